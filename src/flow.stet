@@ -1,0 +1,116 @@
+// How much water crosses the face between two neighboring cells in one step.
+//
+// This is the local inertial form of the shallow water equations (Bates, Horritt and Fewtrell,
+// 2010). Each face has a current, which the difference in levels speeds up and Manning's friction
+// slows down. Floats only decide how much to move. What moves is a whole number of units, which one
+// cell loses and the other gains.
+import ./units { Depth, Height, max_depth, units_per_meter, units_per_mm }
+
+const gravity = 9.81
+
+// The share of a cell that a wave may cross in a step. The scheme is unstable above 0.707.
+const courant_number = 0.6
+
+// Steps are sized for water at least this deep, in meters. A face passes at most a quarter of a
+// cell's water in a step, so longer steps would hold shallow water to less than 2.6 m/s.
+const least_design_depth = 4.0
+
+// The side of a cell in millimeters. In a smaller cell, a step could be under a millisecond.
+pub type CellSize = Int where 250 <= it <= 1_000_000
+
+// `roughness` is Manning's n.
+pub data Physics { cell_size: CellSize, roughness: F64 }
+
+// `crest` is the height that water has to top to get in or out: the ground, or a closed gate.
+pub data Side { depth: Depth, ground: Height, crest: Height }
+
+// `current` is in units a second. Both are positive from the first cell to the second.
+pub data Crossing { moved: i32, current: F32 }
+
+// The factors that are the same for every face in a step.
+pub type Step { seconds: F32, per_second: F32, push: F32, drag: F32 }
+
+pub fn Physics.step(self, ms: Int) -> Step {
+  require ms > 0
+
+  seconds = F64(ms) / 1000.0
+  meters = F64(@cell_size) / 1000.0
+
+  // The powers of ten are there because depths and currents are in units, and not in meters.
+  Step {
+    seconds: F32(seconds),
+    per_second: F32(1.0 / seconds),
+    push: F32(gravity * seconds / (meters * meters) * 1e-6),
+    drag: F32(gravity * seconds * @roughness * @roughness * meters * 1e8),
+  }
+}
+
+// Returns the longest stable step, in milliseconds.
+pub fn Physics.longest_step(self, deepest: Depth) -> Int {
+  require deepest <= max_depth
+
+  wave_speed = (gravity * max(F64(deepest) / F64(units_per_meter), least_design_depth)).sqrt()
+  (courant_number * F64(@cell_size) / wave_speed).to_int(1)
+    else panic("the smallest cell and the deepest water allow a step of a millisecond")
+}
+
+pub inline fn cross(from: Side, to: Side, current: F32, step: Step) -> Crossing {
+  // A cell has four faces, so it can never give more than it has.
+  claim -to.depth <= 4 * result.moved <= from.depth
+
+  // Water that doesn't top a bank or a closed gate doesn't get past it.
+  claim if from.depth <= max_depth and level(from) <= to.crest * units_per_mm { result.moved <= 0 }
+  claim if to.depth <= max_depth and level(to) <= from.crest * units_per_mm { result.moved >= 0 }
+
+  sill = max(from.crest, to.crest)
+  (from_above, to_above) = (depth_above(from, sill), depth_above(to, sill))
+  flow_depth = F32(max(max(from_above, to_above), 1))
+  drop = F32(from.depth - to.depth) + F32(from.ground - to.ground) * F32(units_per_mm)
+  pushed = current + step.push * flow_depth * drop
+  wanted = after_friction(pushed, flow_depth, step.drag) * step.seconds
+
+  (least, most) = (-(to_above >> 2), from_above >> 2)
+  Crossing {
+    moved: min(max(i32(wanted.to_int_clamped(-max_depth, max_depth)), least), most),
+    current: limited(wanted, F32(least), F32(most)) * step.per_second,
+  }
+}
+
+spec fn level(side: Side) -> Int { side.ground * units_per_mm + side.depth }
+
+inline fn depth_above(side: Side, sill: Height) -> Depth {
+  // No water tops a rise of more than `max_depth`, and a greater one wouldn't fit in 32 bits.
+  rise = max(min(sill - side.ground, max_depth / units_per_mm), 0)
+  max(side.depth - rise * units_per_mm, 0)
+}
+
+// Solves `u + drag * u * |u| / depth^(7/3) = current` for u. Taking friction at the new speed, and
+// not the old one, keeps thin sheets on steep streets from oscillating.
+inline fn after_friction(current: F32, depth: F32, drag: F32) -> F32 {
+  root = inverse_cube_root(depth)
+  squared = root * root
+  current / (0.5 + (0.25 + drag * current.abs() * root * squared * (squared * squared)).sqrt())
+}
+
+// Within 0.2%, in a few vector instructions: it divides the exponent by -3 for a guess, and then
+// takes one step of Newton's method.
+inline fn inverse_cube_root(x: F32) -> F32 {
+  guess = F32.from_bits(0x54a2_1d2a -% (x.bits() >> 16) *% (0x1_0000 / 3))
+  guess * (1.3345 - 0.33363 * x * guess * (guess * guess))
+}
+
+// This is `clamp` without its handling of NaN, which takes several more vector instructions.
+inline fn limited(x: F32, least: F32, most: F32) -> F32 {
+  capped = if x < most { x } else { most }
+  if capped > least { capped } else { least }
+}
+
+// Whatever its neighbors hold and whatever the currents are, a cell isn't overdrawn.
+pub proof fn no_cell_goes_negative(cell: Side, around: [Side; 4], currents: [F32; 4], step: Step) {
+  claim cell.depth
+      + cross(around[0], cell, currents[0], step).moved
+      + cross(around[1], cell, currents[1], step).moved
+      - cross(cell, around[2], currents[2], step).moved
+      - cross(cell, around[3], currents[3], step).moved
+    >= 0
+}

@@ -1,0 +1,46 @@
+const physics = Physics { cell_size: 5000, roughness: 0.03 }
+
+fn open(depth: Depth, ground: Height) -> Side { Side { depth, ground, crest: ground } }
+
+test "the quick cube root is within 0.2% at every depth" {
+  var depth = 1.0
+  while depth <= F64(max_depth) {
+    expect (F64(inverse_cube_root(F32(depth))) * depth.cbrt()).is_near(1.0, 0.002)
+    depth *= 1.01
+  }
+}
+
+test "steady flow down a slope follows Manning's formula" {
+  depth: Depth = each(2000, 50_000, 600_000)
+  fall: Height = each(1, 5, 40)
+  var current = F32(0)
+  for _ in 0..5000 {
+    current = cross(open(depth, fall), open(depth, 0), current, physics.step(400)).current
+  }
+
+  expected = (F64(depth) * 1e-6).pow(5.0 / 3.0) * (F64(fall) / 5000.0).sqrt() / 0.03
+  expect (F64(current) * 1e-6 * 5.0 / expected).is_near(1.0, 0.007)
+}
+
+test "level water stays still over uneven ground" (ground: i16, rise: u16, above: u16) {
+  low = open(i32(rise) * 1000 + i32(above), i32(ground))
+  high = open(i32(above), i32(ground) + i32(rise))
+  expect cross(low, high, 0.0, physics.step(400)) == Crossing { moved: 0, current: 0.0 }
+}
+
+test "water flows the same way in both directions" (a: Side, b: Side, current: i32) {
+  there = cross(a, b, F32(current), physics.step(400))
+  back = cross(b, a, -F32(current), physics.step(400))
+  expect there == Crossing { moved: -back.moved, current: -back.current }
+}
+
+test "a current dies between dry cells" (a: Height, b: Height, current: i32) {
+  expect cross(open(0, a), open(0, b), F32(current), physics.step(400))
+    == Crossing { moved: 0, current: 0.0 }
+}
+
+test "steps get shorter as water gets deeper, down to a millisecond" {
+  expect physics.longest_step(0) == 478
+  expect physics.longest_step(16_000_000) == 239
+  expect Physics { ..physics, cell_size: 250 }.longest_step(max_depth) == 1
+}
