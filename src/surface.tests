@@ -1,0 +1,116 @@
+import random
+import ./flow { Physics }
+import ./plain_surface { PlainSurface }
+
+const physics = Physics { cell_size: 5000, roughness: 0.03 }
+const calm = Weather { rain: 0, drain: 0 }
+
+fn flat(width: Size, height: Size) -> Surface {
+  Surface(Frozen.of(Grid<Height>.filled_by(width, height, _ => 0)), _ => 0)
+}
+
+fn Surface.shares(self) -> List<Int> { @territories.map(territory => territory.holdings.size) }
+
+// Favors the cells at and near the patches' borders.
+fn any_offset(edit rng: random.Rng, size: Size) -> Size {
+  if rng.below(4) == 0 {
+    rng.below(size)
+  } else {
+    (side * (1 + rng.below(2)) - 3 + rng.below(6)) % size
+  }
+}
+
+test "patches, sleep and territories never alter a depth" (seed: u32) {
+  set_time_limit(120s)
+  var rng = random.new(seed)
+  (width, height) = [(70, 36), (35, 67), (64, 32), (1, 70), (97, 2)][rng.below(5)]
+  ground = Grid<Height>.filled_by(width, height, _ => if rng.below(12) == 0 {
+    wall
+  } else {
+    i32(rng.below(60) - 30)
+  })
+
+  var surface = Surface(Frozen.of(ground), _ => 0), plain = PlainSurface(ground), expected_store = 0
+  for time in 0..12 {
+    for _ in 0..rng.below(10) {
+      cell = Cell { x: any_offset(edit rng, width), y: any_offset(edit rng, height) }
+      at = cell.y * width + cell.x
+      if ground.at(cell) == wall { continue }
+      match rng.below(5) {
+        0 => {
+          depth = [0, 3, 80_000, 4_000_000][rng.below(4)]
+          expected_store += depth - plain.depth[at]
+          surface.set_depth(cell, i32(depth))
+          plain.depth[at] = depth
+        }
+        1 => {
+          plain.crest[at] = ground.at(cell) + i32(rng.below(3) * 50)
+          surface.set_crest(cell, plain.crest[at])
+        }
+        else => {
+          step = physics.step(100 + rng.below(400))
+          surface.step(step)
+          plain.step(step)
+          expect Int(surface.deepest) == plain.depth.max()
+        }
+      }
+    }
+
+    weather = Weather {
+      rain: u16([0, 0, 40][rng.below(3)]),
+      drain: u16([0, 40, 60_000, 60_000][rng.below(4)]),
+    }
+
+    (rained, drained) = plain.end_spell(weather.rain, weather.drain, 5000, i32(time))
+    expected_store += rained - drained
+    expect surface.end_spell(weather, 5000, i32(time))
+      == Tally { rained, drained, stored: expected_store }
+    if rng.below(3) > 0 { surface.redraw(1 + rng.below(7)) }
+    for at in 0..width * height {
+      cell = Cell { x: at % width, y: at / width }
+      expect surface.depth(cell) == plain.depth[at]
+      expect surface.peak(cell) == plain.peak[at]
+      expect surface.flood_time(cell) == plain.flooded_at[at]
+    }
+  }
+}
+
+test "a patch wakes when water reaches it, and sleeps once it has dried" {
+  var surface = flat(96, 1)
+  expect surface.shares() == [0]
+  surface.set_depth(Cell { x: 30, y: 0 }, 60_000)
+  expect surface.shares() == [1]
+  surface.step(physics.step(400))
+  _ = surface.end_spell(calm, 1, 0)
+  surface.redraw(2)
+  expect surface.shares() == [1, 1]
+
+  // It stays awake until its currents have died too.
+  _ = surface.end_spell(Weather { rain: 0, drain: 60_000 }, 1, 0)
+  surface.redraw(2)
+  expect surface.shares() == [1, 0]
+  surface.step(physics.step(400))
+  _ = surface.end_spell(calm, 1, 0)
+  surface.redraw(2)
+  expect surface.shares() == [0, 0]
+}
+
+test "rain wakes patches only if the drains can't take it" {
+  var surface = flat(96, 96)
+  expect surface.end_spell(Weather { rain: 5, drain: 5 }, 1, 0)
+    == Tally { rained: 5 * 96 * 96, drained: 5 * 96 * 96, stored: 0 }
+  expect surface.shares() == [0]
+  expect surface.end_spell(Weather { rain: 6, drain: 5 }, 1, 0).stored == 96 * 96
+  surface.redraw(4)
+  expect surface.shares() == [3, 2, 2, 2]
+}
+
+test "a gate on a patch's border holds from both sides" {
+  var surface = flat(64, 1)
+  (gate, water) = each((31, 32), (32, 31))
+  surface.set_crest(Cell { x: gate, y: 0 }, 5000)
+  surface.set_depth(Cell { x: water, y: 0 }, 1_000_000)
+  for _ in 0..5 { surface.step(physics.step(400)) }
+  expect surface.peak(Cell { x: gate, y: 0 }) == 0
+  expect surface.end_spell(calm, 1, 0).stored == 1_000_000
+}
