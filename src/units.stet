@@ -14,8 +14,11 @@ pub type Depth = i32 where it >= 0
 // greatest depth, so the step after any allowed state still fits in 32 bits.
 pub const max_depth = 1_000_000_000
 
+// No ground or water level is further from the datum than this many millimeters.
+pub const max_height = 10_000_000
+
 // The height of a cell that's outside the city. No water can reach it.
 pub const wall = 20_000_000
 
 // Millimeters above the map's datum.
-pub type Height = i32 where -10_000_000 <= it <= wall
+pub type Height = i32 where -max_height <= it <= wall
