@@ -1,0 +1,80 @@
+// The ground, and the cells that points and lines on the map fall in.
+import ./grid { Cell, Grid }
+import ./invalid { Invalid }
+import ./raster { Frame, Raster }
+import ./units { Height, wall }
+
+// East and north, in the meters of the ground's map.
+pub type Point = (F64, F64)
+
+pub data City { frame: Frame, ground: Frozen<Grid<Height>> }
+
+pub fn City.new(take ground: Raster<Height>) -> City {
+  City { frame: ground.frame, ground: Frozen.of(take ground.grid) }
+}
+
+pub fn City.is_open(self, cell: Cell) -> Bool { @ground.at(cell) != wall }
+
+// `what` names the thing that's being placed, for a message.
+pub fn City.cell_at(self, what: Str, point: Point) -> Cell {
+  cell = @position(what, point).cell
+  if not @is_open(cell) {
+    fail Invalid { message: "{what}: the ground has no data at {point}" }
+  }
+
+  cell
+}
+
+// Returns each open cell that a line passes through, once. A line can be a single point.
+pub fn City.cells_along(self, what: Str, line: [Point]) -> List<Cell> {
+  positions = line.map(point => @position(what, point))
+  var cells = Set<Cell>()
+  for at, position in positions { add_segment(positions[max(at - 1, 0)], position, edit cells) }
+  open_cells = cells.keys().filter(cell => @is_open(cell))
+  if open_cells.is_empty() {
+    fail Invalid { message: "{what}: its line touches no ground" }
+  }
+
+  open_cells
+}
+
+// `x` and `y` count cells from the north-west corner.
+data Position { x: F64, y: F64, cell: Cell }
+
+fn City.position(self, what: Str, point: Point) -> Position {
+  x = (point.0 - @frame.west) / @frame.cell_meters
+  y = F64(@frame.height) - (point.1 - @frame.south) / @frame.cell_meters
+  if not (0.0 <= x <= F64(@frame.width) and 0.0 <= y <= F64(@frame.height)) {
+    fail Invalid { message: "{what}: {point} is outside the grid" }
+  }
+
+  // A point on the grid's east or south edge is in the last cell.
+  cell = Cell {
+    x: x.to_int_clamped(0, @frame.width - 1),
+    y: y.to_int_clamped(0, @frame.height - 1),
+  }
+
+  Position { x, y, cell }
+}
+
+// Walks from cell to cell, across whichever side the segment reaches first. It never cuts a corner,
+// so a gate has no gaps, and a street misses no puddle.
+fn add_segment(from: Position, to: Position, edit cells: Set<Cell>) {
+  var cell = from.cell
+  cells.add(cell)
+  while cell != to.cell {
+    (dx, dy) = ((to.cell.x - cell.x).sign(), (to.cell.y - cell.y).sign())
+    if share_to_side(from.x, to.x, cell.x, dx) <= share_to_side(from.y, to.y, cell.y, dy) {
+      cell.x += dx
+    } else {
+      cell.y += dy
+    }
+
+    cells.add(cell)
+  }
+}
+
+// How far along the segment it leaves a cell on one axis, from 0 to 1.
+fn share_to_side(from: F64, to: F64, cell: Int, direction: Int) -> F64 {
+  if direction == 0 { F64.infinity() } else { (F64(cell + max(direction, 0)) - from) / (to - from) }
+}
