@@ -1,0 +1,60 @@
+import ./fixtures { city_of }
+import ./grid { Cell }
+import ./water { Ledger, TooDeep }
+
+const sharing = Sharing { threads: 2, spells_per_redraw: 1 }
+
+fn scenario(ground: [Str], storm: Str) -> Scenario {
+  city = city_of(ground)
+  Scenario { storm: Storm.read(storm, city), city, starting_depths: none, flood_depth: 300_000 }
+}
+
+fn forecast(ground: [Str], storm: Str) -> Outcome { run(scenario(ground, storm), sharing) }
+
+fn Outcome.depth(self, x: Size) -> Int { @water.surface.depth(Cell { x, y: 0 }) }
+
+fn Outcome.peak(self, x: Size) -> Int { @water.surface.peak(Cell { x, y: 0 }) }
+
+test "rain less drains fills a flat yard, which floods no later than it's said to" {
+  outcome = forecast(
+    ["0 0"],
+    `{"minutes": 4, "rain_mm_per_hour": [[0, 7260], [3, 0]], "drains_mm_per_hour": 60}`,
+  )
+  expect outcome.peak(0) == 360_000 and outcome.depth(0) == 359_000
+  expect outcome.water.ledger == Ledger { rain: 726_000, drained: 8000, stored: 718_000 }
+
+  // At 2 mm a second, it's 0.3 m deep at the end of the spell from 140 to 150 s.
+  expect outcome.water.surface.flood_time(Cell { x: 0, y: 0 }) == 140
+}
+
+test "a river brings the area under its curve" {
+  river = `{"name": "r", "line": [[5, 5], [25, 5]], "m3_per_second": [[0, 0], [1, 3]]}`
+  outcome = forecast(["0 0 0"], `{"minutes": 2, "rivers": [` + river + "]}")
+
+  expect outcome.water.ledger.stored == 2_700_000  // That's 270 cubic meters.
+}
+
+test "a river settles at Manning's depth, and leaves by a low tide" {
+  set_time_limit(120s)
+  slope = List.filled_by(30, x => "{F64(30 - x) / 10.0}").join(" ")
+  river = `{"name": "r", "line": [[5, 5]], "m3_per_second": [[0, 4]]}`
+  outfall = `{"name": "t", "line": [[295, 5]], "level_m": [[0, -9]]}`
+  outcome =
+    forecast([slope], `{"minutes": 5, "rivers": [` + river + `], "tides": [` + outfall + "]}")
+
+  // (0.4 * 0.03 / sqrt(0.01))^0.6 is 0.280 m.
+  expect (outcome.depth(15) - 280_200).abs() < 1500
+  expect outcome.water.ledger.tide_out > 0 and outcome.water.ledger.tide_in == 0
+}
+
+test "the tide comes in as far as a bank, and goes out again" {
+  tide = `{"name": "t", "line": [[5, 5]], "level_m": [[0, 0], [1, 0.8], [2, -1]]}`
+  outcome = forecast(["-1 0 0.1 1.5 0"], `{"minutes": 3, "tides": [` + tide + "]}")
+  expect outcome.peak(2) > 600_000 and outcome.depth(2) < 20_000
+  expect outcome.peak(4) == 0
+}
+
+test "a forecast stops if the water gets too deep to count" {
+  river = `{"name": "r", "line": [[5, 5]], "m3_per_second": [[0, 500000]]}`
+  expect forecast(["0 0"], `{"minutes": 1, "rivers": [` + river + "]}") fails TooDeep {}
+}

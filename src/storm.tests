@@ -1,0 +1,15 @@
+import ./fixtures { city_of }
+
+fn complaint(text: Str) -> Text {
+  _ = Storm.read(text, city_of(["0"])) catch e { return e.message }
+  "none"
+}
+
+test complaint {
+  `{"minutes": 1}`                                => "none"
+  `{"minutes": 0}`                                => `"minutes": must be at least 1`
+  `{"minutes": 1, "river": []}`                   => "line 1: river isn't allowed here. Did you mean rivers?"
+  `{"minutes": 1, "roughness": 0}`                => `"roughness": must be from 0.01 to 1`
+  `{"minutes": 1, "rain_mm_per_hour": [[0, -1]]}` => "rain_mm_per_hour: -1 isn't from 0 to 10000 mm an hour"
+  `{"minutes": 1, "rivers": [{"m3_per_second": [[0, -1]]}]}` => `"rivers[0].name": is needed`
+}
