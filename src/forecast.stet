@@ -1,9 +1,10 @@
-// Runs a storm over a city.
+// Runs a storm over a city, under one plan.
 //
 // Time passes in *spells* of ten seconds, each cut into steps that are short enough to be stable.
 // Rain, drains, flood times and the books are dealt with once a spell, and all else at every step.
 import ./city { City }
 import ./grid { Grid }
+import ./plan { Plan }
 import ./series { ms_per_minute }
 import ./storm { Storm }
 import ./tiling { Threads }
@@ -18,9 +19,10 @@ pub data Scenario { city: City, starting_depths: Grid<Depth>?, storm: Storm, flo
 // How the work is shared, which has no effect on the result.
 pub data Sharing { threads: Threads, spells_per_redraw: Int where it > 0 }
 
-pub data Outcome { water: Water }
+// The plan has the record of what its pumps and gates did.
+pub data Outcome { water: Water, plan: Plan }
 
-pub fn run(scenario: Scenario, sharing: Sharing) -> Outcome {
+pub fn run(scenario: Scenario, take plan: Plan, sharing: Sharing) -> Outcome {
   var water = Water(scenario.city, scenario.starting_depths), storm = copy scenario.storm
   for spell in 0..storm.minutes * ms_per_minute / spell_ms {
     if spell % sharing.spells_per_redraw == 0 { water.redraw(sharing.threads) }
@@ -29,6 +31,7 @@ pub fn run(scenario: Scenario, sharing: Sharing) -> Outcome {
     while now < end {
       storm.hold_tides(edit water, now)
       ms = even_step(end - now, storm.physics.longest_step(water.surface.deepest))
+      plan.operate(edit water, now, ms)
       storm.feed_rivers(edit water, now, ms)
       water.step(storm.physics.step(ms))
       now += ms
@@ -38,7 +41,7 @@ pub fn run(scenario: Scenario, sharing: Sharing) -> Outcome {
     water.end_spell(storm.weather(start, spell_ms), scenario.flood_depth, i32(start / 1000))
   }
 
-  Outcome { water }
+  Outcome { water, plan }
 }
 
 // Cuts the time that's left into equal steps, since a sliver of a step at its end would set up

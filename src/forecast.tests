@@ -9,7 +9,9 @@ fn scenario(ground: [Str], storm: Str) -> Scenario {
   Scenario { storm: Storm.read(storm, city), city, starting_depths: none, flood_depth: 300_000 }
 }
 
-fn forecast(ground: [Str], storm: Str) -> Outcome { run(scenario(ground, storm), sharing) }
+fn forecast(ground: [Str], storm: Str) -> Outcome {
+  run(scenario(ground, storm), Plan.empty(), sharing)
+}
 
 fn Outcome.depth(self, x: Size) -> Int { @water.surface.depth(Cell { x, y: 0 }) }
 
