@@ -1,0 +1,181 @@
+// What a forecast comes to, as tables for people and for spreadsheets.
+import csv
+import unicode { Align }
+import ./flow { CellSize }
+import ./forecast { Outcome }
+import ./grid { Cell }
+import ./plan { Plan }
+import ./raster { Frame }
+import ./streets { Fate, Street }
+import ./units { Depth, units_per_mm }
+import ./water { Ledger }
+
+// This is all that's kept of one plan's forecast while the next runs. `fates` is in the streets'
+// order.
+pub data Summary {
+  name: Text,
+  cell_size: CellSize,
+  ledger: Ledger,
+  plan: Plan,
+  fates: List<Fate>,
+  flooded_cells: Int,
+}
+
+pub fn Summary.new(name: Str, frame: Frame, outcome: Outcome, streets: [Street]) -> Summary {
+  surface = outcome.water.surface
+  var flooded_cells = 0
+  for y in 0..frame.height {
+    for x in 0..frame.width {
+      flooded_cells += Int(surface.flood_time(Cell { x, y }) is not none)
+    }
+  }
+
+  Summary {
+    name,
+    cell_size: frame.cell_size(),
+    ledger: outcome.water.ledger,
+    plan: outcome.plan,
+    fates: streets.map(street => street.fate(surface)),
+    flooded_cells,
+  }
+}
+
+// Sets the plans side by side.
+pub fn comparison(summaries: [Summary], streets: [Street]) -> Text {
+  tables = [totals(summaries), closures(summaries, streets), workings(summaries)]
+  alignments =
+    List.filled_by(summaries.size + 2, column => if column == 0 { Align.left } else { :right })
+  tables
+    .filter(rows => rows.size > 1)
+    .map(rows => unicode.format_table(rows, alignments))
+    .join("\n")
+}
+
+type Row = List<Text>
+
+fn row(title: Str, summaries: [Summary], cell: fn(Summary) -> Text) -> Row {
+  var cells = summaries.map(cell)
+  cells.insert(0, title)
+  cells
+}
+
+fn totals(summaries: [Summary]) -> List<Row> {
+  var rows: List<Row> = [
+    row("Plan", summaries, summary => summary.name),
+    row("impassable streets", summaries, summary => summary.closed_streets().with_commas()),
+    row("impassable area, m2", summaries, summary => summary.flooded_area().with_commas()),
+  ]
+  for account in Account.all {
+    rows.push(row("{account.title}, m3", summaries, summary => {
+      summary.cubic_meters(account.units(summary.ledger)).with_commas()
+    }))
+  }
+
+  rows
+}
+
+// Lists the streets that close under any plan, the earliest first.
+fn closures(summaries: [Summary], streets: [Street]) -> List<Row> {
+  var timed_rows = List<(i32, Row)>()
+  for at, street in streets {
+    earliest = summaries.filter_map(summary => summary.fates[at].closes_at).min() else continue
+    times = row(
+      street.name,
+      summaries,
+      summary => summary.fates[at].closes_at.map(time => clock(time)) else "-",
+    )
+    timed_rows.push((earliest, times))
+  }
+
+  timed_rows.sort_by(((earliest, _)) => earliest)
+  [row("Impassable from", summaries, summary => summary.name)]
+    + timed_rows.map(((_, times)) => times)
+}
+
+fn workings(summaries: [Summary]) -> List<Row> {
+  var rows: List<Row> = [["Pumps and gates", "time", "m3"]]
+  for summary in summaries {
+    for station in summary.plan.stations {
+      lifted = summary.cubic_meters(station.pump.lifted).with_commas()
+      rows.push(["{summary.name}: {station.name} ran", clock(station.pump.ran_ms / 1000), lifted])
+    }
+
+    for gate in summary.plan.gates {
+      rows.push(["{summary.name}: {gate.name} was closed", clock(gate.closed_ms / 1000)])
+    }
+  }
+
+  rows
+}
+
+pub fn Summary.streets_csv(self, streets: [Street]) -> Text {
+  var sheet = csv.Writer.for_people(',')
+  sheet.write_row(["street", "impassable_from_s", "peak_depth_m"])
+  for at, fate in @fates {
+    sheet.write_row([
+      streets[at].name,
+      fate.closes_at.map(time => "{time}") else "",
+      meters(fate.peak),
+    ])
+  }
+
+  sheet.take_text()
+}
+
+// The units add up exactly. The cubic meters are rounded.
+pub fn Summary.balance_csv(self) -> Text {
+  var sheet = csv.Writer.for_programs(',')
+  sheet.write_row(["account", "units", "m3"])
+  for account in Account.all {
+    amount = account.units(@ledger)
+    sheet.write_row([account.name, "{amount}", "{@cubic_meters(amount)}"])
+  }
+
+  sheet.take_text()
+}
+
+table Account | title: Str {
+  started     | "starting water"
+  rain        | "+ rain"
+  rivers      | "+ rivers"
+  tide_in     | "+ from the sea"
+  tide_out    | "- to the sea"
+  drained     | "- drained"
+  pumped_out  | "- pumped out"
+  stored      | "= stored"
+}
+
+fn Account.units(self, ledger: Ledger) -> Int {
+  match self {
+    :started => ledger.started
+    :rain => ledger.rain
+    :rivers => ledger.rivers
+    :tide_in => ledger.tide_in
+    :tide_out => ledger.tide_out
+    :drained => ledger.drained
+    :pumped_out => ledger.pumped_out
+    :stored => ledger.stored
+  }
+}
+
+pub fn Summary.closed_streets(self) -> Int { @fates.count(fate => fate.closes_at is not none) }
+
+fn Summary.flooded_area(self) -> Int {
+  @flooded_cells.mul_div(@cell_size * @cell_size, 1_000_000, :half_even)
+    else panic("a grid that fits in memory has an area that fits in 64 bits")
+}
+
+fn Summary.cubic_meters(self, amount: Int) -> Int {
+  amount.mul_div(@cell_size * @cell_size, 1_000_000_000_000, :half_even)
+    else panic("a unit is at most a cubic meter")
+}
+
+// It rounds down, so a street that stayed open never shows the depth that would close it.
+fn meters(depth: Depth) -> Text {
+  mm = Int(depth) / units_per_mm
+  "{mm / 1000}.{(mm % 1000).zero_pad(3)}"
+}
+
+pub fn clock(seconds: Int) -> Text {
+  "{seconds / 3600}:{(seconds / 60 % 60).zero_pad(2)}:{(seconds % 60).zero_pad(2)}"
+}
