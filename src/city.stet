@@ -2,7 +2,7 @@
 import ./grid { Cell, Grid }
 import ./invalid { Invalid }
 import ./raster { Frame, Raster }
-import ./units { Height, wall }
+import ./units { Depth, Height, wall }
 
 // East and north, in the meters of the ground's map.
 pub type Point = (F64, F64)
@@ -14,6 +14,22 @@ pub fn City.new(take ground: Raster<Height>) -> City {
 }
 
 pub fn City.is_open(self, cell: Cell) -> Bool { @ground.at(cell) != wall }
+
+// Reads a grid of depths that has to lie on this ground.
+pub fn City.read_depths(self, bytes: [u8]) -> Grid<Depth> {
+  depths = raster.read_depths(bytes)
+  if not depths.frame.matches(@frame) {
+    fail Invalid { message: "its header doesn't match the ground's" }
+  }
+
+  for at, depth in depths.grid.cells {
+    if depth > 0 and @ground.cells[at] == wall {
+      fail Invalid { message: "{@frame.describe(at)}: there's water where the ground has no data" }
+    }
+  }
+
+  depths.grid
+}
 
 // `what` names the thing that's being placed, for a message.
 pub fn City.cell_at(self, what: Str, point: Point) -> Cell {

@@ -20,6 +20,17 @@ pub fn Frame.cell_size(self) -> CellSize {
   (@cell_meters * 1000.0).round().to_int() else panic("the size was checked when it was read")
 }
 
+// Whether two grids have the same cells. Programs round a header differently, so this goes by
+// millimeters.
+pub fn Frame.matches(self, other: Frame) -> Bool {
+  (@width, @height, @cell_size()) == (other.width, other.height, other.cell_size())
+    and (@west - other.west).abs() < 0.001
+    and (@south - other.south).abs() < 0.001
+}
+
+// Says where a file's cell is, for a message.
+pub fn Frame.describe(self, at: Size) -> Text { "row {at / @width + 1}, column {at % @width + 1}" }
+
 // A cell with no data is a wall.
 pub fn read_ground(bytes: [u8]) -> Raster<Height> {
   read_raster<Height>(bytes, wall, "a height from -10000 to 10000 m", meters => {
@@ -51,10 +62,7 @@ fn read_raster<T: Plain>(
       none => none
     }
 
-    value = cell else {
-      (row, column) = (cells.size / frame.width + 1, cells.size % frame.width + 1)
-      fail Invalid { message: "row {row}, column {column}: expected {expected}" }
-    }
+    value = cell else fail Invalid { message: "{frame.describe(cells.size)}: expected {expected}" }
 
     cells.push(value)
   }

@@ -1,0 +1,110 @@
+// These tests run the real main on a simulated machine.
+import server/scenarios { CommandResult, read_file, run_command, write_file }
+import ./fixtures { grid_text }
+
+// Two yards with a wall between them get a millimeter of rain a second.
+fn with_tool(scene: fn()) {
+  scenarios.run(main, autostart: false, () => {
+    write_file("ground", grid_text(["0 -9999 2"]))
+    write_file("storm", `{"minutes": 1, "rain_mm_per_hour": [[0, 3600]]}`)
+    write_file(
+      "streets",
+      `[{"name": "West", "line": [[5, 5]]}, {"name": "East", "line": [[25, 5]]}]`,
+    )
+    write_file("water", grid_text(["0.275 -9999 0"]))
+    write_file("idle.json", "\{}")
+    write_file(
+      "pump.json",
+      `{"pumps": [{"name": "P", "intake": [5, 5], "m3_per_second": 0.1, "on_level_m": 0.2, "off_level_m": 0.1}]}`,
+    )
+    scene()
+  })
+}
+
+fn saved_lines(path: Str) -> List<Text> {
+  (read_file(path) else panic("{path} wasn't saved")).lines().map(line => "{line}")
+}
+
+test "a pump keeps a street open" with scenarios {
+  with_tool(() => {
+    result = run_command("ground storm idle.json pump.json --streets streets --water water -o out")
+    expect result == CommandResult {
+      stdout: """
+        Plan                 idle  pump
+        impassable streets      1     0
+        impassable area, m2   100     0
+        starting water, m3     28    28
+        + rain, m3             12    12
+        + rivers, m3            0     0
+        + from the sea, m3      0     0
+        - to the sea, m3        0     0
+        - drained, m3           0     0
+        - pumped out, m3        0     6
+        = stored, m3           40    34
+
+        Impassable from     idle  pump
+        West             0:00:20     -
+
+        Pumps and gates     time  m3
+        pump: P ran      0:01:00   6
+
+        """,
+    }
+
+    expect saved_lines("out/idle/final.asc")[6] == "0.335 -9999 0.06"
+    expect saved_lines("out/idle/impassable.asc")[6] == "20 -9999 -9999"
+    expect saved_lines("out/idle/streets.csv")[1..] == ["West,20,0.335", "East,,0.060"]
+    expect saved_lines("out/pump/balance.csv")[7..] == ["pumped_out,60000,6", "stored,335000,34"]
+  })
+}
+
+test "a street that starts under water is closed from the start, even if it drains" with scenarios {
+  with_tool(() => {
+    write_file("storm", `{"minutes": 1}`)
+    expect run_command(
+      "ground storm pump.json --streets streets --water water -o out --impassable 0.275"
+    ).exit_code == 0
+    expect saved_lines("out/pump/streets.csv")[1] == "West,0,0.275"
+    expect saved_lines("out/pump/peak.asc")[6] == "0.275 -9999 0"
+    expect saved_lines("out/pump/final.asc")[6] == "0.215 -9999 0"
+  })
+}
+
+fn refusal(exit_code: Int, message: Str) -> CommandResult {
+  CommandResult { exit_code, stderr: "flood: {message}\n" }
+}
+
+test "bad input is refused, with the file's name" with scenarios {
+  with_tool(() => {
+    expect run_command("ground x") == refusal(2, "x: no such file or folder")
+    expect run_command("storm ground") == refusal(2, "storm: the header has no ncols")
+    expect run_command("ground storm idle.json ./idle.json")
+      == refusal(2, "two plans are named idle")
+    expect run_command("ground storm --threads 0").exit_code == 2
+    write_file("water", grid_text(["0 0"]))
+    expect run_command("ground storm --water water")
+      == refusal(2, "water: its header doesn't match the ground's")
+    write_file("water", grid_text(["0 1 0"]))
+    expect run_command("ground storm --water water")
+      == refusal(2, "water: row 1, column 2: there's water where the ground has no data")
+  })
+}
+
+test "a forecast can go on from another's water, but can't save over it" with scenarios {
+  with_tool(() => {
+    expect run_command("ground storm -o a").exit_code == 0
+    expect run_command("ground storm --water a/no-plan/final.asc -o a")
+      == refusal(2, "a/no-plan/final.asc is in a folder that results are saved in")
+    expect run_command("ground storm --water a/no-plan/final.asc -o b").exit_code == 0
+    expect saved_lines("b/no-plan/final.asc")[6] == "0.12 -9999 0.12"
+  })
+}
+
+test "a forecast that can't finish or be saved says so" with scenarios {
+  with_tool(() => {
+    write_file("water", grid_text(["1000 0 0"]))
+    expect run_command("ground storm --water water")
+      == refusal(1, "no-plan: stopped, as some water got over 1000 m deep")
+    expect run_command("ground storm -o streets").exit_code == 3
+  })
+}
