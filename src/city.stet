@@ -54,12 +54,16 @@ pub fn City.cells_along(self, what: Str, line: [Point]) -> List<Cell> {
   open_cells
 }
 
-// `x` and `y` count cells from the north-west corner.
+// Returns how many cells east and south of the north-west corner a point is.
+pub fn City.in_cells(self, point: Point) -> (F64, F64) {
+  (east, north) = (point.0 - @frame.west, point.1 - @frame.south)
+  (east / @frame.cell_meters, F64(@frame.height) - north / @frame.cell_meters)
+}
+
 data Position { x: F64, y: F64, cell: Cell }
 
 fn City.position(self, what: Str, point: Point) -> Position {
-  x = (point.0 - @frame.west) / @frame.cell_meters
-  y = F64(@frame.height) - (point.1 - @frame.south) / @frame.cell_meters
+  (x, y) = @in_cells(point)
   if not (0.0 <= x <= F64(@frame.width) and 0.0 <= y <= F64(@frame.height)) {
     fail Invalid { message: "{what}: {point} is outside the grid" }
   }

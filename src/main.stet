@@ -9,6 +9,7 @@ import ./city { City }
 import ./forecast { Scenario, Sharing }
 import ./grid { Cell }
 import ./invalid { Invalid }
+import ./maps { Mapper }
 import ./plan { Plan }
 import ./raster
 import ./report { Summary }
@@ -81,7 +82,13 @@ fn run(options: Options) {
     outcome = forecast.run(scenario, plan, sharing) catch TooDeep(_) { fail Failure.too_deep(name) }
     summary = Summary(name, city.frame, outcome, watched)
     if options.out is some(out) {
-      save_results("{out.path()}/{name}", city, outcome.water.surface, watched, summary) catch e {
+      save_results(
+        "{out.path()}/{name}",
+        scenario,
+        outcome.water.surface,
+        watched,
+        summary,
+      ) catch e {
         fail Failure.lost_output("{e.unquoted()}")
       }
     }
@@ -143,12 +150,22 @@ fn prepare_folder(folder: Path, options: Options) {
   }
 }
 
-fn save_results(folder: Path, city: City, surface: Surface, watched: [Street], summary: Summary) {
+fn save_results(
+  folder: Path,
+  scenario: Scenario,
+  surface: Surface,
+  watched: [Street],
+  summary: Summary,
+) {
+  city = scenario.city
   save_grid("{folder}/peak.asc", city, cell => surface.peak(cell))
   save_grid("{folder}/final.asc", city, cell => surface.depth(cell))
   save_grid("{folder}/impassable.asc", city, cell => Int(try surface.flood_time(cell)) * 1_000_000)
   io.save("{folder}/streets.csv", summary.streets_csv(watched))
   io.save("{folder}/balance.csv", summary.balance_csv())
+  mapper = Mapper { city, surface, streets: watched, plan_name: summary.name }
+  io.save("{folder}/peak.svg", mapper.peak_depths())
+  io.save("{folder}/impassable.svg", mapper.flood_times(scenario.storm.minutes))
 }
 
 fn save_grid(path: Path, city: City, millionths: fn(Cell) -> Size?) {

@@ -158,7 +158,7 @@ fn Account.units(self, ledger: Ledger) -> Int {
   }
 }
 
-pub fn Summary.closed_streets(self) -> Int { @fates.count(fate => fate.closes_at is not none) }
+fn Summary.closed_streets(self) -> Int { @fates.count(fate => fate.closes_at is not none) }
 
 fn Summary.flooded_area(self) -> Int {
   @flooded_cells.mul_div(@cell_size * @cell_size, 1_000_000, :half_even)

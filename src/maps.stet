@@ -1,0 +1,203 @@
+// Maps of a forecast, as SVG: a picture of the cells, with streets, labels and a legend over it.
+import codec
+import markup
+import ./city { City, Point }
+import ./grid { Cell, Grid }
+import ./png { Color }
+import ./report { clock }
+import ./streets { Street }
+import ./surface { Surface }
+import ./units { units_per_mm, wall }
+
+// The length of a map's longer side on the page, and the most pixels that its picture has there.
+const map_size = 1200
+
+// The page is at least wide enough for the legend.
+const least_page_width = 720.0
+const heading_height = 72.0
+
+// A picture's palette has the color for no data, then the ground's shades, and then the bands.
+const ground_shades = 64
+const first_band = 1 + ground_shades
+
+// A legend's entry. Bands go from the mildest to the worst.
+data Band { label: Text, color: Color }
+
+const depth_bands: List<(Int, Color)> = [
+  (50, [198, 226, 245]),
+  (150, [140, 196, 235]),
+  (300, [74, 155, 220]),
+  (600, [33, 110, 190]),
+  (1000, [18, 72, 150]),
+  (2000, [14, 42, 98]),
+]
+
+const time_colors: List<Color> = [
+  [254, 232, 160],
+  [254, 196, 99],
+  [251, 146, 60],
+  [234, 88, 44],
+  [190, 30, 45],
+  [120, 10, 50],
+]
+
+const standing_water: Color = [150, 176, 200]
+
+pub data Mapper { city: read City, surface: read Surface, streets: [Street], plan_name: Str }
+
+pub fn Mapper.peak_depths(self) -> Text {
+  bands = depth_bands.map(((mm, color)) => Band { label: "{F64(mm) / 1000.0} m +", color })
+  @draw("Peak depth", bands, cell => {
+    peak = @surface.peak(cell)
+    depth_bands.find_last_where(((mm, _)) => peak >= mm * units_per_mm)
+  })
+}
+
+pub fn Mapper.flood_times(self, minutes: Int) -> Text {
+  count = time_colors.size
+  band_seconds = minutes * 60 / count
+  var bands = List.filled_by(count, at => Band {
+    label: "by {clock((count - at) * band_seconds)}",
+    color: time_colors[at],
+  })
+
+  bands.push(Band { label: "at once", color: standing_water })
+  @draw("When it becomes impassable", bands, cell => {
+    time = Int(try @surface.flood_time(cell))
+    if time == 0 { count } else { count - 1 - time / band_seconds }
+  })
+}
+
+fn Mapper.draw(self, title: Str, bands: [Band], band_at: fn(Cell) -> Int?) -> Text {
+  frame = @city.frame
+  block = max(frame.width, frame.height).ceil_div(map_size)
+  pixels = @picture(block, band_at)
+  address = Url.picture("data:image/png;base64,{codec.base64(png.encode(pixels, palette(bands)))}")
+    else panic("a PNG in base64 is a picture")
+  (width, height) = (@on_page(F64(pixels.width * block)), @on_page(F64(pixels.height * block)))
+  page_width = max(width, least_page_width)
+  svg: Html = """
+    <svg xmlns="http://www.w3.org/2000/svg" viewBox="0 0 {page_width} {height + heading_height}" font-family="sans-serif" font-size="13">
+    <rect width="100%" height="100%" fill="white"/>
+    <text x="12" y="28" font-size="20">{title}: {@plan_name}</text>
+    {legend(bands)}
+    <g transform="translate(0 {heading_height})">
+    <image width="{width}" height="{height}" style="image-rendering: pixelated" href="{address}"/>
+    <g fill="none">{@street_lines()}</g>
+    <g stroke="white" stroke-width="3" stroke-linejoin="round" paint-order="stroke">{@labels(page_width)}</g>
+    </g>
+    </svg>
+
+    """
+  svg.xml()
+}
+
+// A pixel shows the worst band in its block of cells, so a large map doesn't hide a small flood.
+fn Mapper.picture(self, block: Size, band_at: fn(Cell) -> Int?) -> Grid<u8> {
+  frame = @city.frame
+  Grid<u8>.filled_by(frame.width.ceil_div(block), frame.height.ceil_div(block), pixel => {
+    corner = Cell { x: pixel.x * block, y: pixel.y * block }
+    var color = @ground_color(corner)
+    for y in corner.y..min(corner.y + block, frame.height) {
+      for x in corner.x..min(corner.x + block, frame.width) {
+        if band_at(Cell { x, y }) is some(band) { color = max(color, first_band + band) }
+      }
+    }
+
+    u8(color)
+  })
+}
+
+// Shades the ground as if it were lit from the north-west.
+fn Mapper.ground_color(self, cell: Cell) -> Int {
+  height = @city.ground.at(cell)
+  if height == wall { return 0 }
+  behind = @city.ground.get(cell.x - 1, cell.y - 1) else wall
+  slope = if behind == wall { 0.0 } else { F64(height - behind) / F64(@city.frame.cell_size()) }
+  1 + (44.0 + 45.0 * slope.abs().sqrt().copysign(slope)).to_int_clamped(0, ground_shades - 1)
+}
+
+fn palette(bands: [Band]) -> List<Color> {
+  var colors: List<Color> = [[255, 255, 255]]
+  for shade in 0..ground_shades {
+    colors.push([u8(188 + shade), u8(186 + shade), u8(180 + shade)])
+  }
+
+  colors + bands.map(band => band.color)
+}
+
+fn legend(bands: [Band]) -> List<Html> {
+  var entries = List<Html>()
+  for at, band in bands {
+    x = 12 + 102 * at
+    entries.push("""
+      <rect x="{x}" y="44" width="18" height="16" fill="#{codec.hex(band.color)}"/><text x="{x + 23}" y="57">{band.label}</text>
+      """)
+  }
+
+  entries
+}
+
+fn Mapper.street_lines(self) -> List<Html> {
+  var lines = List<Html>()
+  for street in @streets {
+    (color, thickness, note) = match street.fate(@surface).closes_at {
+      some(time) => ("#c81e1e", 1.6, "impassable from {clock(time)}")
+      none => ("#77776f", 1.0, "stays open")
+    }
+
+    for line in street.lines {
+      points = line.map(point => @point_text(point)).join(" ")
+      lines.push("""
+        <polyline points="{points}" stroke="{color}" stroke-width="{thickness}"><title>{street.name}: {note}</title></polyline>
+        """)
+    }
+  }
+
+  lines
+}
+
+// The page's space that a label takes.
+data Extent { left: F64, right: F64, baseline: F64 }
+
+fn Extent.overlaps(self, other: Extent) -> Bool {
+  @left < other.right and other.left < @right and (@baseline - other.baseline).abs() < 15.0
+}
+
+// Marks where each street first floods. Where labels would collide, the earlier closure gets the
+// room.
+fn Mapper.labels(self, page_width: F64) -> List<Html> {
+  var marks = List<Html>(), labels = List<Html>(), taken = List<Extent>()
+  for (time, cell, name) in @first_floods() {
+    (x, y) = (@on_page(F64(cell.x) + 0.5), @on_page(F64(cell.y) + 0.5))
+    marks.push("<circle cx='{x}' cy='{y}' r='3.5'/>")
+    text = "{name} {clock(time)}"
+    length = 7.0 * F64(text.char_count())
+    places = [(7.0, -5.0), (-7.0 - length, -5.0), (7.0, 15.0), (-7.0 - length, 15.0)]
+      .map(((dx, dy)) => Extent { left: x + dx, right: x + dx + length, baseline: y + dy })
+      .filter(place => place.left >= 0.0 and place.right <= page_width)
+    free = places.first_where(place => not taken.any(other => other.overlaps(place))) else continue
+    labels.push("<text x='{free.left}' y='{free.baseline}'>{text}</text>")
+    taken.push(free)
+  }
+
+  marks + labels
+}
+
+fn Mapper.first_floods(self) -> List<(i32, Cell, Text)> {
+  floods = @streets.filter_map(street => {
+    time = try street.fate(@surface).closes_at
+    (time, try street.cells.first_where(cell => @surface.flood_time(cell) == time), street.name)
+  })
+
+  floods.sorted_by(flood => flood.0)
+}
+
+fn Mapper.point_text(self, point: Point) -> Text {
+  (x, y) = @city.in_cells(point)
+  "{@on_page(x)},{@on_page(y)}"
+}
+
+fn Mapper.on_page(self, cells: F64) -> F64 {
+  (cells * F64(map_size) / F64(max(@city.frame.width, @city.frame.height))).round_to(1)
+}

@@ -1,0 +1,27 @@
+import ./fixtures { city_of }
+import ./patch { Weather }
+
+test "a map names its streets safely, with their times" {
+  city = city_of(["0 0 0", "0 0 0"])
+  watched = streets.read(
+    `[{"name": "<A&B>", "line": [[5, 15], [25, 15]]}, {"name": "C", "line": [[5, 5]]}]`,
+    city,
+  )
+  var surface = Surface(city.ground, cell => if cell == Cell { x: 1, y: 0 } { 400_000 } else { 0 })
+  _ = surface.end_spell(Weather { rain: 0, drain: 0 }, 300_000, 50)
+  mapper = Mapper { city, surface, streets: watched, plan_name: "p" }
+  for svg in [mapper.peak_depths(), mapper.flood_times(1)] {
+    expect svg.contains(`href="data:image/png;base64,iVBOR`)
+    expect svg.contains(`points="200,200 1000,200"`)
+    expect svg.contains(">&lt;A&amp;B&gt; 0:00:50</text>")
+    expect svg.contains("<title>C: stays open</title>")
+  }
+}
+
+test "a shrunken picture keeps the worst cell of each block" {
+  city = city_of(["0 0 -9999", "0 0 -9999"])
+  surface = Surface(city.ground, _ => 0)
+  mapper = Mapper { city, surface, streets: [], plan_name: "p" }
+  pixels = mapper.picture(2, cell => if cell.x == 1 { 3 - cell.y } else { none })
+  expect pixels.cells == [first_band + 3, 0]
+}
