@@ -8,8 +8,14 @@ import ./units { Depth, Height, max_depth, units_per_meter, units_per_mm }
 
 const gravity = 9.81
 
-// The share of a cell that a wave may cross in a step. The scheme is unstable above 0.707.
+// The share of a cell that a wave may cross in a step. The scheme is unstable unless
+// `2 * courant_number^2 * (1 + 2 * damping)` is less than 1.
 const courant_number = 0.6
+
+// Friction hardly slows ripples on deep water, and changes in the steps' length would pump them up
+// into waves that are meters high. So each step overdoes its push by this share, and the next takes
+// that back. This cancels out in steady flow, but soon flattens whatever changes from step to step.
+const damping: F32 = 0.1
 
 // Steps are sized for water at least this deep, in meters. A face passes at most a quarter of a
 // cell's water in a step, so longer steps would hold shallow water to less than 2.6 m/s.
@@ -64,15 +70,16 @@ pub inline fn cross(from: Side, to: Side, current: F32, step: Step) -> Crossing 
 
   sill = max(from.crest, to.crest)
   (from_above, to_above) = (depth_above(from, sill), depth_above(to, sill))
-  flow_depth = F32(max(max(from_above, to_above), 1))
+  flow_depth = max(from_above, to_above)
   drop = F32(from.depth - to.depth) + F32(from.ground - to.ground) * F32(units_per_mm)
-  pushed = current + step.push * flow_depth * drop
-  wanted = after_friction(pushed, flow_depth, step.drag) * step.seconds
+  push = step.push * F32(flow_depth) * drop
+  pushed = current + (1.0 + damping) * push
+  wanted = after_friction(pushed, F32(max(flow_depth, 1)), step.drag) * step.seconds
 
   (least, most) = (-(to_above >> 2), from_above >> 2)
   Crossing {
     moved: min(max(i32(wanted.to_int_clamped(-max_depth, max_depth)), least), most),
-    current: limited(wanted, F32(least), F32(most)) * step.per_second,
+    current: limited(wanted, F32(least), F32(most)) * step.per_second - damping * push,
   }
 }
 

@@ -13,13 +13,17 @@ test "the quick cube root is within 0.2% at every depth" {
 test "steady flow down a slope follows Manning's formula" {
   depth: Depth = each(2000, 50_000, 600_000)
   fall: Height = each(1, 5, 40)
-  var current = F32(0)
+  step = physics.step(400)
+  var last = Crossing { moved: 0, current: 0.0 }
   for _ in 0..5000 {
-    current = cross(open(depth, fall), open(depth, 0), current, physics.step(400)).current
+    last = cross(open(depth, fall), open(depth, 0), last.current, step)
   }
 
+  // The current that's kept is already less the damping that the next step takes back.
+  passing = F64(last.current + damping * step.push * F32(depth) * F32(fall * 1000))
   expected = (F64(depth) * 1e-6).pow(5.0 / 3.0) * (F64(fall) / 5000.0).sqrt() / 0.03
-  expect (F64(current) * 1e-6 * 5.0 / expected).is_near(1.0, 0.007)
+  expect (passing * 1e-6 * 5.0 / expected).is_near(1.0, 0.007)
+  expect F64(last.moved).is_near(passing * 0.4, 1.0)
 }
 
 test "level water stays still over uneven ground" (ground: i16, rise: u16, above: u16) {

@@ -1,5 +1,6 @@
 import ./fixtures { city_of }
 import ./grid { Cell }
+import ./raster
 import ./water { Ledger, TooDeep }
 
 const sharing = Sharing { threads: 2, spells_per_redraw: 1 }
@@ -59,4 +60,22 @@ test "the tide comes in as far as a bank, and goes out again" {
 test "a forecast stops if the water gets too deep to count" {
   river = `{"name": "r", "line": [[5, 5]], "m3_per_second": [[0, 500000]]}`
   expect forecast(["0 0"], `{"minutes": 1, "rivers": [` + river + "]}") fails TooDeep {}
+}
+
+test "ripples on deep water die away" {
+  set_time_limit(120s)
+  frame = raster.Frame { width: 32, height: 32, west: 0.0, south: 0.0, cell_meters: 2.0 }
+  city = City { frame, ground: Frozen.of(Grid<units.Height>.filled_by(32, 32, _ => 0)) }
+  splash = Grid<Depth>.filled_by(32, 32, cell => if cell == Cell { x: 9, y: 14 } {
+    9_000_000
+  } else {
+    7_000_000
+  })
+
+  storm = Storm.read(`{"minutes": 1, "roughness": 0.015}`, city)
+  outcome =
+    run(Scenario { city, starting_depths: splash, storm, flood_depth: 1 }, Plan.empty(), sharing)
+  for x in 1..32 {
+    expect (outcome.depth(x) - outcome.depth(x - 1)).abs() < 5000
+  }
 }
