@@ -30,8 +30,12 @@ pub data Physics { cell_size: CellSize, roughness: F64 }
 // `crest` is the height that water has to top to get in or out: the ground, or a closed gate.
 pub data Side { depth: Depth, ground: Height, crest: Height }
 
+// The range lets a cell's four moves be added up with no test for overflow.
+pub type Move = i32 where -max_move <= it <= max_move
+const max_move = max_depth / 4
+
 // `current` is in units a second. Both are positive from the first cell to the second.
-pub data Crossing { moved: i32, current: F32 }
+pub data Crossing { moved: Move, current: F32 }
 
 // The factors that are the same for every face in a step.
 pub type Step { seconds: F32, per_second: F32, push: F32, drag: F32 }
@@ -78,7 +82,7 @@ pub inline fn cross(from: Side, to: Side, current: F32, step: Step) -> Crossing 
 
   (least, most) = (-(to_above >> 2), from_above >> 2)
   Crossing {
-    moved: min(max(i32(wanted.to_int_clamped(-max_depth, max_depth)), least), most),
+    moved: min(max(i32(wanted.to_int_clamped(-max_move, max_move)), least), most),
     current: limited(wanted, F32(least), F32(most)) * step.per_second - damping * push,
   }
 }

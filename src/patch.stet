@@ -3,7 +3,7 @@
 // A patch is stored with a ring of extra cells around it, its *halo*, which holds copies of its
 // neighbors' bordering rows. Both patches work out the flow across a face that they share. They
 // have the same inputs, so they get the same answer, and what one loses the other gains.
-import ./flow { Side, Step }
+import ./flow { Move, Side, Step }
 import ./grid { Cell, Grid }
 import ./units { Depth, Height, wall }
 
@@ -43,7 +43,7 @@ type Heights = [Height; padded_size]
 
 // A face has the index of the cell to its west or north.
 type Currents = [F32; padded_size]
-type Moves = [i32; padded_size]
+type Moves = [Move; padded_size]
 
 pub type Patch {
   depth: Depths = [0; padded_size],
@@ -120,8 +120,7 @@ pub fn Patch.step(edit self, step: Step) -> Depth {
 
   terrain.cross_eastward(step, edit @eastward, edit east)
   terrain.cross_southward(step, edit @southward, edit south)
-  apply_moves(east, south, edit @depth)
-  @record_peaks()
+  @apply_moves(east, south)
 }
 
 type Terrain { depth: read Depths, ground: read Heights, crest: read Heights }
@@ -151,7 +150,7 @@ inline fn Terrain.cross_run(
 ) {
   require start + apart + side <= padded_size
 
-  var moved = [i32(0); side], current = [F32(0); side]
+  var moved: [Move; side] = [0; side], current = [F32(0); side]
   for k in 0..side {
     at = start + k
     crossing = flow.cross(@side_at(at), @side_at(at + apart), currents[at], step)
@@ -169,13 +168,20 @@ inline fn Terrain.side_at(self, at: Size) -> Side {
   Side { depth: @depth[at], ground: @ground[at], crest: @crest[at] }
 }
 
-simd fn apply_moves(east: Moves, south: Moves, edit depth: Depths) {
+// It records the peaks in the same pass, and returns the greatest depth.
+simd fn Patch.apply_moves(edit self, east: Moves, south: Moves) -> Depth {
+  var deepest: Depth = 0
   for y in 0..side {
     for x in 0..side {
       at = index(x, y)
-      depth[at] += east[at - 1] - east[at] + south[at - stride] - south[at]
+      depth = @depth[at] + (east[at - 1] - east[at] + south[at - stride] - south[at])
+      @depth[at] = depth
+      @peak[y * side + x] = max(@peak[y * side + x], depth)
+      deepest = max(deepest, depth)
     }
   }
+
+  deepest
 }
 
 // Raises each cell's peak to its depth, and returns the greatest depth.
