@@ -41,6 +41,9 @@ type Tide { cells: List<Cell>, level: Series }
 pub fn Storm.read(bytes: [u8], city: City) -> Storm {
   file = read_json<StormFile>(bytes)
   cell_size = city.frame.cell_size()
+
+  // Where tides meet, the first has the cell. Otherwise they'd fill and empty it at every step.
+  var tidal = Set<Cell>()
   Storm {
     minutes: file.minutes,
     physics: Physics { cell_size, roughness: file.roughness },
@@ -54,7 +57,7 @@ pub fn Storm.read(bytes: [u8], city: City) -> Storm {
       meter: Meter.for_flow(cell_size),
     }),
     tides: file.tides.map(tide => Tide {
-      cells: city.cells_along(tide.name, tide.line),
+      cells: city.cells_along(tide.name, tide.line).filter(cell => tidal.add(cell)),
       level: Series(tide.name, :level, tide.level_m),
     }),
   }

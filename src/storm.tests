@@ -13,3 +13,12 @@ test complaint {
   `{"minutes": 1, "rain_mm_per_hour": [[0, -1]]}` => "rain_mm_per_hour: -1 isn't from 0 to 10000 mm an hour"
   `{"minutes": 1, "rivers": [{"m3_per_second": [[0, -1]]}]}` => `"rivers[0].name": is needed`
 }
+
+test "where two tides meet, the first has the cell" {
+  city = city_of(["0"])
+  tide = `{"name": "t", "line": [[5, 5]], "level_m": [[0, 2]]}`
+  storm = Storm.read(`{"minutes": 1, "tides": [` + "{tide}, {tide.replace("2", "1")}]}", city)
+  var water = Water(city, none)
+  storm.hold_tides(edit water, 0)
+  expect water.ledger.tide_in == 2_000_000 and water.ledger.tide_out == 0
+}
