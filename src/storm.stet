@@ -80,8 +80,11 @@ pub fn Storm.feed_rivers(edit self, edit water: Water, now: Size, ms: Millisecon
 
 // Returns the weather for a spell, which has to lie within one minute.
 pub fn Storm.weather(edit self, start: Size, ms: Milliseconds) -> Weather {
-  Weather {
-    rain: u16(@rain_meter.measure(@rain.held(start) * ms)),
-    drain: u16(@drain_meter.measure(@drain_rate * ms)),
-  }
+  rain_rate = @rain.held(start)
+  rain = u16(@rain_meter.measure(rain_rate * ms))
+  drain = u16(@drain_meter.measure(@drain_rate * ms))
+
+  // The meters round in different spells. If the drains keep up with the rain, that mustn't leave a
+  // unit in every cell, and wake the whole city.
+  Weather { rain, drain: if rain_rate <= @drain_rate { max(drain, rain) } else { drain } }
 }

@@ -22,3 +22,14 @@ test "where two tides meet, the first has the cell" {
   storm.hold_tides(edit water, 0)
   expect water.ledger.tide_in == 2_000_000 and water.ledger.tide_out == 0
 }
+
+test "rain that's just within the drains' capacity never wets a cell" {
+  var storm = Storm.read(
+    `{"minutes": 9, "rain_mm_per_hour": [[0, 9.9]], "drains_mm_per_hour": 10}`,
+    city_of(["0"]),
+  )
+  for spell in 0..54 {
+    weather = storm.weather(spell * 10_000, 10_000)
+    expect 27 <= weather.rain <= weather.drain <= 28
+  }
+}
