@@ -16,3 +16,20 @@
 4. Neither the number of threads nor the redrawing of their territories ever alters a depth.
 5. Letting dry patches sleep never alters a depth.
 6. A street is never reported as passable for longer than it is.
+
+## Other rules
+- Heights and levels are rounded to the millimeter, and flows to the liter a second. Cells are from
+  0.25 to 1,000 m wide, and heights within 10,000 m of the datum.
+- A point outside the grid is refused. A line covers each cell that it crosses, except those with no
+  data, and is refused if that leaves none. Unknown JSON fields are refused.
+- Rain falls, and then drains work, at the end of every ten seconds, on roofs and open water too.
+- Water moves at most a quarter of a cell in a step. That cap is never below 2.6 m/s.
+- A river's flow is shared equally among its line's cells. A cell on two tides' lines follows the first.
+- A dry cell has no water level: a pump there is off, and a gauge there doesn't close its gate.
+- Pumps start off and gates open, and their rules apply from the first step. Pumps act in the plan's
+  order, and each sees what the one before has left. A pump's rate doesn't depend on its lift.
+- Gates move at once. Water in a closed gate's own cells stays there, up to its crest.
+- Peaks include the starting water, and so the impassable area includes the sea and the rivers.
+- A run that starts from another's final.asc starts with still water.
+- A plan is named after its file, or "no-plan" if there's none. Two plans can't share a name, and no
+  input may be in a folder that results are saved in. Earlier results there are replaced.
