@@ -108,3 +108,15 @@ test "a forecast that can't finish or be saved says so" with scenarios {
     expect run_command("ground storm -o streets").exit_code == 3
   })
 }
+
+test "the report says how long each gate was closed, on any number of threads" with scenarios {
+  with_tool(() => {
+    write_file(
+      "g.json",
+      `{"gates": [{"name": "G", "line": [[5, 5]], "crest_m": 1, "closed_minutes": [[0, 5]]}]}`,
+    )
+    result = run_command("ground storm g.json --threads 1")
+    expect result.stdout.lines().last() == "g: G was closed  0:01:00"
+    expect run_command("ground storm g.json --threads 256 --redraw-every 2") == result
+  })
+}

@@ -25,3 +25,12 @@ test "a shrunken picture keeps the worst cell of each block" {
   pixels = mapper.picture(2, cell => if cell.x == 1 { 3 - cell.y } else { none })
   expect pixels.cells == [first_band + 3, 0]
 }
+
+test "where many streets flood at one spot, each is marked, and labels stop when the room runs out" {
+  city = city_of(["0 0 0"])
+  watched = List.filled_by(6, n => Street { name: "S{n}", cells: [Cell { x: 1, y: 0 }] })
+  var surface = Surface(city.ground, _ => 400_000)
+  _ = surface.end_spell(Weather { rain: 0, drain: 0 }, 300_000, 0)
+  svg = Mapper { city, surface, streets: watched, plan_name: "p" }.peak_depths()
+  expect svg.count("<circle") == 6 and svg.count("0:00:00</text>") == 4
+}
