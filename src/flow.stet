@@ -4,7 +4,10 @@
 // 2010). Each face has a current, which the difference in levels speeds up and Manning's friction
 // slows down. Floats only decide how much to move. What moves is a whole number of units, which one
 // cell loses and the other gains.
-import ./units { Depth, Height, max_depth, units_per_meter, units_per_mm }
+part quick_flow
+
+import ./block { Lane, lanes }
+import ./units { Depth, Height, Held, max_depth, units_per_meter, units_per_mm }
 
 const gravity = 9.81
 

@@ -1,3 +1,7 @@
+import random
+import ./block { block_of }
+import ./units { wall }
+
 const physics = Physics { cell_size: 5000, roughness: 0.03 }
 
 fn open(depth: Depth, ground: Height) -> Side { Side { depth, ground, crest: ground } }
@@ -47,4 +51,48 @@ test "steps get shorter as water gets deeper, down to a millisecond" {
   expect physics.longest_step(0) == 478
   expect physics.longest_step(16_000_000) == 239
   expect Physics { ..physics, cell_size: 250 }.longest_step(max_depth) == 1
+}
+
+// Covers every order of magnitude, and favors the limits.
+fn any_amount(edit rng: random.Rng, most: Int) -> Int {
+  match rng.below(8) {
+    0 => 0
+    1 => most
+    else => rng.below(most + 1) >> rng.below(u64(most).bit_width())
+  }
+}
+
+const lowest_mm = -134_000
+
+// The ceiling is at the datum.
+fn any_quick_side(edit rng: random.Rng) -> Side {
+  if rng.below(10) == 0 { return open(0, wall) }
+  depth = any_amount(edit rng, quick_depth - 1)
+  open(i32(depth), i32(-headroom_mm - any_amount(edit rng, -lowest_mm - headroom_mm)))
+}
+
+fn quick_sides(sides: [Side]) -> Sides {
+  Sides {
+    depth: block_of<Held>(k => sides[k].depth),
+    relief: block_of<Relief>(k => if sides[k].ground == wall { 0 } else { sides[k].ground * 1000 }),
+  }
+}
+
+test "the quick rule gives exactly the plain one's moves and currents" (seed: u32) {
+  var rng = random.new(seed)
+  for _ in 0..40 {
+    roughness = F64(10 + any_amount(edit rng, 990)) / 1000.0
+    cell_size = 250 + any_amount(edit rng, 999_750)
+    step = Physics { cell_size, roughness }.step(1 + any_amount(edit rng, 9999))
+    from = List.filled_by(lanes, _ => any_quick_side(edit rng))
+    to = List.filled_by(lanes, _ => any_quick_side(edit rng))
+    before = block_of(_ => F32(any_amount(edit rng, 1 << 44) * (2 * rng.below(2) - 1)) / 999.0)
+    var after = still
+    moved =
+      drive(quick_sides(from), quick_sides(to), before, step).resist(step).pass(step, edit after)
+    for k in 0..lanes {
+      expect Crossing { moved: moved[k], current: after[k] }
+        == cross(from[k], to[k], before[k], step)
+    }
+  }
 }

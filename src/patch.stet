@@ -1,26 +1,35 @@
 // A square of cells that one thread steps by itself.
 //
-// A patch is stored with a ring of extra cells around it, its *halo*, which holds copies of its
-// neighbors' bordering rows. Both patches work out the flow across a face that they share. They
-// have the same inputs, so they get the same answer, and what one loses the other gains.
-import ./flow { Move, Side, Step }
-import ./grid { Cell, Grid }
-import ./units { Depth, Height, wall }
+// For each step it's given its *halo*, which is its neighbors' bordering rows. Both patches work
+// out the flow across a face that they share. They have the same inputs, so they get the same
+// answer, and what one loses the other gains.
+part stepping
 
-// A patch of this size fits in a core's fastest cache.
+import masks
+import cpu/simd512
+import ./block { Lane, block_of, block_side, east_of, lanes, north_of, west_of }
+import ./flow { Currents, Driven, Move, QuickMove, Relief, Side, Sides, Step, still }
+import ./grid { Cell, Grid }
+import ./units { Depth, Height, Held, max_depth, units_per_mm, wall }
+
+// A patch of this size fits in a core's fastest cache, and has a block for each bit of a u64.
 pub const side = 32
-const stride = side + 2
-const padded_size = stride * stride
+const span = side / block_side
+const blocks = span * span
 
 pub type Offset = Int where 0 <= it < side
 pub type HaloOffset = Int where -1 <= it <= side
 
-// `x` and `y` are where the bordering row starts, and `along` is the distance between its cells.
-pub table Direction | dx: Int | dy: Int | x: Offset | y: Offset | along: Size {
-  north             | 0       | -1      | 0         | 0         | 1
-  south             | 0       | 1       | 0         | side - 1  | 1
-  west              | -1      | 0       | 0         | 0         | stride
-  east              | 1       | 0       | side - 1  | 0         | stride
+// Blocks are numbered column by column, so a cell's neighbor to the south is always 4 places on.
+type BlockId = Int where 0 <= it < blocks
+type BlockSet = u64
+
+// `border` is the blocks along that side.
+pub table Direction | dx: Int | dy: Int | border: u64 {
+  north             | 0       | -1      | 0x0101_0101_0101_0101
+  south             | 0       | 1       | 0x8080_8080_8080_8080
+  west              | -1      | 0       | 0x0000_0000_0000_00ff
+  east              | 1       | 0       | 0xff00_0000_0000_0000
 }
 
 pub table opposite(direction: Direction) -> Direction {
@@ -30,204 +39,286 @@ pub table opposite(direction: Direction) -> Direction {
   :east  => :west
 }
 
-pub type Edge = [Depth; side]
+pub type Edge = [Held; side]
 pub const dry_edge: Edge = [0; side]
+
+pub data Halo { north: read Edge, south: read Edge, west: read Edge, east: read Edge }
 
 // The units that fall on each cell, and the most that each cell's drain takes.
 pub data Weather { rain: u16, drain: u16 }
 
 const not_flooded: i32 = -1
 
-type Depths = [Depth; padded_size]
-type Heights = [Height; padded_size]
+// A *padded* array has one more row and column of blocks, for the halo to the south and east.
+const column_size = (span + 1) * lanes
+const padded_size = span * column_size + span * lanes
 
-// A face has the index of the cell to its west or north.
-type Currents = [F32; padded_size]
-type Moves = [Move; padded_size]
+// A *ringed* array has the halo to the north and then the west after that.
+const north_halo = padded_size
+const west_halo = north_halo + side
+const ringed_size = west_halo + side
+
+// What a step works on. It holds only whole vectors, so that each lies in one cache line.
+type Cells {
+  depth: [Held; padded_size] = [0; padded_size],
+  relief: [Relief; ringed_size] = [0; ringed_size],
+  // A face belongs to the cell to its west or north. These are the ones that belong to the halo.
+  from_north: [Currents; 2] = [still; 2],
+  from_west: [Currents; 2] = [still; 2],
+  records: [Record; blocks] = [Record {}; blocks],
+}
+
+type Record {
+  eastward: Currents = still,
+  southward: Currents = still,
+  peak: [Held; lanes] = [0; lanes],
+}
+
+// What `flow.cross` needs, where the quick rule won't do.
+type Terrain { ground: [Height; ringed_size], crest: [Height; ringed_size] }
 
 pub type Patch {
-  depth: Depths = [0; padded_size],
-  ground: Heights = [wall; padded_size],
-  crest: Box<Heights>? = none,  // Most patches have no gate, and save reading this.
-  eastward: Currents = [0.0; padded_size],
-  southward: Currents = [0.0; padded_size],
-  peak: [Depth; side * side] = [0; side * side],
-  flooded_at: [i32; side * side] = [not_flooded; side * side],
+  corner: Cell,
+  cells: Box<Cells>,
+  terrain: Box<Terrain>? = none,
+  flooded_at: Box<[[i32; lanes]; blocks]>? = none,
+  wet: BlockSet = 0,                  // No other block has water.
+  stirred: BlockSet = 0,              // No other block has a current.
   pub readonly open_cells: Size = 0,  // This counts the cells that aren't walls.
 }
 
-inline fn index(x: HaloOffset, y: HaloOffset) -> Int { (y + 1) * stride + x + 1 }
+inline fn block_at(x: Offset, y: Offset) -> BlockId { x / block_side * span + y / block_side }
+
+inline fn lane_at(x: Offset, y: Offset) -> Lane { y % block_side * block_side + x % block_side }
+
+inline fn padded(block: BlockId) -> Int { block + block / span }
+
+// The halo's corners have no place of their own, and are never asked for.
+inline fn index(x: HaloOffset, y: HaloOffset) -> Int {
+  if y < 0 {
+    north_halo + x
+  } else if x < 0 {
+    west_halo + y
+  } else {
+    x / block_side * column_size + y * block_side + x % block_side
+  }
+}
 
 // Returns a dry patch whose north-west cell is `corner`. Cells beyond the grid are walls.
-pub fn Patch.dry(ground: Grid<Height>, corner: Cell) -> Box<Patch> {
-  var patch = Box.of(Patch {})
-  for y in -1..=side {
-    for x in -1..=side {
-      height = ground.get(corner.x + x, corner.y + y) else wall
-      patch.ground[index(x, y)] = height
-      if 0 <= x < side and 0 <= y < side and height != wall { patch.open_cells += 1 }
-    }
+pub fn Patch.dry(ground: Grid<Height>, corner: Cell) -> Patch {
+  var patch = Patch { corner, cells: Box.of(Cells {}) }, highest = Int.min_value()
+  heights = heights_around(ground, corner)
+  for height in heights {
+    if height != wall { highest = max(highest, Int(height)) }
+  }
+
+  for at, height in heights {
+    if height == wall { continue }
+    relief = Relief.of((height - highest - flow.headroom_mm) * units_per_mm)
+    if relief is none { patch.need_terrain(ground) }
+
+    // On ground that's too steep, the relief only tells open cells from walls.
+    patch.cells.relief[at] = relief else -1
+  }
+
+  for y in 0..side {
+    for x in 0..side { patch.open_cells += Int(heights[index(x, y)] != wall) }
   }
 
   patch
 }
 
-pub fn Patch.depth_at(self, x: Offset, y: Offset) -> Depth { @depth[index(x, y)] }
-
-pub fn Patch.peak_at(self, x: Offset, y: Offset) -> Depth { @peak[y * side + x] }
-
-pub fn Patch.flood_time_at(self, x: Offset, y: Offset) -> i32? {
-  time = @flooded_at[y * side + x]
-  if time == not_flooded { none } else { time }
-}
-
-pub fn Patch.set_depth(edit self, x: Offset, y: Offset, depth: Depth) {
-  require depth == 0 or @ground[index(x, y)] != wall
-
-  @depth[index(x, y)] = depth
-}
-
-pub fn Patch.set_crest(edit self, x: HaloOffset, y: HaloOffset, height: Height) {
-  require height >= @ground[index(x, y)]
-
-  var crest = @crest.take() else Box.of(@ground)
-  crest.value[index(x, y)] = height
-  @crest = crest
-}
-
-pub inline fn Patch.edge(self, toward: Direction) -> Edge {
-  var edge = dry_edge
-  for k in 0..side {
-    edge[k] = @depth[index(toward.x, toward.y) + k * toward.along]
-  }
-
-  edge
-}
-
-pub inline fn Patch.set_halo(edit self, toward: Direction, edge: Edge) {
-  start = index(toward.x + toward.dx, toward.y + toward.dy)
-  for k in 0..side { @depth[start + k * toward.along] = edge[k] }
-}
-
-// Moves water for one step, and returns the greatest depth after it. The halo has to be up to date.
-pub fn Patch.step(edit self, step: Step) -> Depth {
-  var east: Moves = [0; padded_size], south: Moves = [0; padded_size]
-  terrain = Terrain {
-    depth: @depth,
-    ground: @ground,
-    crest: if @crest is some(gated) { gated.value } else { @ground },
-  }
-
-  terrain.cross_eastward(step, edit @eastward, edit east)
-  terrain.cross_southward(step, edit @southward, edit south)
-  @apply_moves(east, south)
-}
-
-type Terrain { depth: read Depths, ground: read Heights, crest: read Heights }
-
-// A row has 33 faces, which doesn't fill whole vectors, so this runs straight through the rows'
-// ends. That adds a false face between two halo cells, which `apply_moves` never reads.
-simd fn Terrain.cross_eastward(self, step: Step, edit currents: Currents, edit moves: Moves) {
-  for run in 0..stride {
-    @cross_run(stride + run * side, 1, step, edit currents, edit moves)
-  }
-}
-
-simd fn Terrain.cross_southward(self, step: Step, edit currents: Currents, edit moves: Moves) {
-  for y in -1..side {
-    @cross_run(index(0, y), stride, step, edit currents, edit moves)
-  }
-}
-
-// Works out the faces between `side` cells from `start`, and the cells that are `apart` after them.
-inline fn Terrain.cross_run(
-  self,
-  start: Size,
-  apart: Size,
-  step: Step,
-  edit currents: Currents,
-  edit moves: Moves,
-) {
-  require start + apart + side <= padded_size
-
-  var moved: [Move; side] = [0; side], current = [F32(0); side]
-  for k in 0..side {
-    at = start + k
-    crossing = flow.cross(@side_at(at), @side_at(at + apart), currents[at], step)
-    (moved[k], current[k]) = (crossing.moved, crossing.current)
-  }
-
-  for k in 0..side {
-    (moves[start + k], currents[start + k]) = (moved[k], current[k])
-  }
-}
-
-inline fn Terrain.side_at(self, at: Size) -> Side {
-  require at < padded_size
-
-  Side { depth: @depth[at], ground: @ground[at], crest: @crest[at] }
-}
-
-// It records the peaks in the same pass, and returns the greatest depth.
-simd fn Patch.apply_moves(edit self, east: Moves, south: Moves) -> Depth {
-  var deepest: Depth = 0
-  for y in 0..side {
-    for x in 0..side {
-      at = index(x, y)
-      depth = @depth[at] + (east[at - 1] - east[at] + south[at - stride] - south[at])
-      @depth[at] = depth
-      @peak[y * side + x] = max(@peak[y * side + x], depth)
-      deepest = max(deepest, depth)
+fn heights_around(ground: Grid<Height>, corner: Cell) -> [Height; ringed_size] {
+  var heights: [Height; ringed_size] = [wall; ringed_size]
+  for y in -1..=side {
+    for x in -1..=side {
+      if 0 <= x < side or 0 <= y < side {
+        heights[index(x, y)] = ground.get(corner.x + x, corner.y + y) else wall
+      }
     }
   }
 
-  deepest
+  heights
+}
+
+fn Patch.need_terrain(edit self, ground: Grid<Height>) {
+  if @terrain is not none { return }
+  heights = heights_around(ground, @corner)
+  @terrain = Box.of(Terrain { ground: heights, crest: heights })
+}
+
+pub fn Patch.depth_at(self, x: Offset, y: Offset) -> Depth { @cells.depth[index(x, y)] }
+
+pub fn Patch.peak_at(self, x: Offset, y: Offset) -> Depth {
+  @cells.records[block_at(x, y)].peak[lane_at(x, y)]
+}
+
+pub fn Patch.flood_time_at(self, x: Offset, y: Offset) -> i32? {
+  time = (try @flooded_at).value[block_at(x, y)][lane_at(x, y)]
+  if time == not_flooded { none } else { time }
+}
+
+pub fn Patch.set_depth(edit self, x: Offset, y: Offset, depth: Held) {
+  require depth == 0 or @cells.relief[index(x, y)] < 0
+
+  @cells.depth[index(x, y)] = depth
+  if depth > 0 { @wet |= u64(1) << block_at(x, y) }
+}
+
+pub fn Patch.set_crest(
+  edit self,
+  ground: Grid<Height>,
+  x: HaloOffset,
+  y: HaloOffset,
+  height: Height,
+) {
+  require height >= ground.at(Cell { x: @corner.x + x, y: @corner.y + y })
+
+  @need_terrain(ground)
+  edit terrain = @terrain else panic("it was just made")
+  terrain.crest[index(x, y)] = height
+}
+
+// A patch's bordering rows, by Direction.
+pub type Borders = [Edge; 4]
+
+pub simd fn Patch.post(self, edit borders: Borders) {
+  simd512.enable()
+  for half in 0..2 {
+    put(edit borders[Int(Direction.north)], half * lanes, half_row(@cells.depth, half, 0))
+    put(edit borders[Int(Direction.south)], half * lanes, half_row(@cells.depth, half, side - 1))
+    put(edit borders[Int(Direction.west)], half * lanes, half_column(@cells.depth, half, 0))
+    put(edit borders[Int(Direction.east)], half * lanes, half_column(@cells.depth, half, side - 1))
+  }
+}
+
+type Half = Int where 0 <= it < 2
+
+inline fn half_row<T: Plain, n>(cells: [T; n], half: Half, y: Offset) -> [T; lanes] {
+  gather(
+    cells,
+    index(half * lanes, y - y % block_side),
+    column_size,
+    k => y % block_side * block_side + k,
+  )
+}
+
+inline fn half_column<T: Plain, n>(cells: [T; n], half: Half, x: Offset) -> [T; lanes] {
+  gather(
+    cells,
+    index(x - x % block_side, half * lanes),
+    lanes,
+    k => k * block_side + x % block_side,
+  )
+}
+
+// Takes the same four lanes from each of four blocks.
+inline fn gather<T: Plain, n>(
+  cells: [T; n],
+  first: Int,
+  apart: Int,
+  lane: fn(Int) -> Int,
+) -> [T; lanes] {
+  (a, b) = (load(cells, first), load(cells, first + apart))
+  (c, d) = (load(cells, first + 2 * apart), load(cells, first + 3 * apart))
+  block_of(k => [a, b, c, d][k / block_side][lane(k % block_side)])
+}
+
+inline fn load<T: Plain, n>(cells: [T; n], at: Int) -> [T; lanes] {
+  require 0 <= at <= n - lanes
+
+  block_of(k => cells[at + k])
+}
+
+inline fn put<T: Plain, n>(edit cells: [T; n], at: Int, block: [T; lanes]) {
+  require 0 <= at <= n - lanes
+
+  for k in 0..lanes { cells[at + k] = block[k] }
 }
 
 // Raises each cell's peak to its depth, and returns the greatest depth.
 pub simd fn Patch.record_peaks(edit self) -> Depth {
-  var deepest: Depth = 0
-  for y in 0..side {
-    for x in 0..side {
-      depth = @depth[index(x, y)]
-      @peak[y * side + x] = max(@peak[y * side + x], depth)
-      deepest = max(deepest, depth)
-    }
+  edit cells = @cells.value
+  var deepest: [Held; lanes] = [0; lanes]
+  for block in 0..blocks {
+    depth = load(cells.depth, padded(block) * lanes)
+    cells.records[block].peak = higher(cells.records[block].peak, depth)
+    deepest = higher(deepest, depth)
   }
 
+  highest(deepest)
+}
+
+// This is the check that no negative depth is ever stored, in one test for the whole block.
+inline fn held(sums: [i32; lanes]) -> [Held; lanes] {
+  var is_wrong = false
+  for k in 0..lanes {
+    invariant is_wrong or every j in 0..k { 0 <= sums[j] <= 2 * max_depth }
+
+    is_wrong = is_wrong | (u32.wrap(sums[k]) > 2 * max_depth)
+  }
+
+  if is_wrong { panic("a cell was overdrawn") }
+  var depth: [Held; lanes] = [0; lanes]
+  for k in 0..lanes { depth[k] = sums[k] }
+  depth
+}
+
+inline fn higher(a: [Held; lanes], b: [Held; lanes]) -> [Held; lanes] {
+  block_of<Held>(k => max(a[k], b[k]))
+}
+
+inline fn highest(depths: [Held]) -> Held {
+  var deepest: Held = 0
+  for depth in depths { deepest = max(deepest, depth) }
   deepest
 }
 
 // Rains on each open cell and then drains it. Returns the units that the drains took.
 pub simd fn Patch.rain_and_drain(edit self, weather: Weather) -> Int {
-  var drained: i32 = 0
-  for y in 0..side {
-    for x in 0..side {
-      at = index(x, y)
-      wetted = @depth[at] + if @ground[at] == wall { 0 } else { i32(weather.rain) }
-      taken = min(wetted, i32(weather.drain))
-      @depth[at] = wetted - taken
-      drained += taken
-    }
+  if weather.rain > weather.drain { @wet = ~u64(0) }
+  edit cells = @cells.value
+  var drained = [0; lanes]
+  for block in 0..blocks {
+    at = padded(block) * lanes
+    (depth, relief) = (load(cells.depth, at), load(cells.relief, at))
+    wetted = block_of(k => depth[k] + if relief[k] == 0 { 0 } else { i32(weather.rain) })
+    taken = block_of(k => min(wetted[k], i32(weather.drain)))
+    put(edit cells.depth, at, held(block_of(k => wetted[k] - taken[k])))
+    for k in 0..lanes { drained[k] += taken[k] }
   }
 
-  drained
+  drained.sum()
 }
 
 // Gives this time to each cell whose peak has newly reached `flood_depth`.
 pub simd fn Patch.mark_flooded(edit self, flood_depth: Depth, time: i32) {
   require time >= 0
 
-  for at in 0..side * side {
-    is_new = (@peak[at] >= flood_depth) & (@flooded_at[at] == not_flooded)
-    @flooded_at[at] = if is_new { time } else { @flooded_at[at] }
+  if @flooded_at is none {
+    var peaks: [Held; lanes] = [0; lanes]
+    for record in @cells.records { peaks = higher(peaks, record.peak) }
+    if highest(peaks) < flood_depth { return }
   }
+
+  var times = @flooded_at.take() else Box.of([[not_flooded; lanes]; blocks])
+  for block in 0..blocks {
+    (peak, before) = (@cells.records[block].peak, times.value[block])
+    times.value[block] = block_of(k => if (peak[k] >= flood_depth) & (before[k] == not_flooded) {
+      time
+    } else {
+      before[k]
+    })
+  }
+
+  @flooded_at = times
 }
 
+// It counts every cell, and doesn't trust `wet`, since the books are checked against this.
 pub simd fn Patch.stored(self) -> Int {
   var total = 0
-  for y in 0..side {
-    for x in 0..side { total += @depth[index(x, y)] }
+  for column in 0..span {
+    for k in 0..span * lanes { total += @cells.depth[column * column_size + k] }
   }
 
   total
@@ -236,6 +327,7 @@ pub simd fn Patch.stored(self) -> Int {
 // Whether a step would change nothing, as long as the halo is dry.
 pub fn Patch.is_at_rest(self) -> Bool {
   @stored() == 0
-    and @eastward.all(current => current == 0.0)
-    and @southward.all(current => current == 0.0)
+    and @cells.records.all(record => record.eastward == still and record.southward == still)
+    and @cells.from_north == [still; 2]
+    and @cells.from_west == [still; 2]
 }

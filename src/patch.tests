@@ -2,14 +2,27 @@ import ./flow { Physics }
 
 const physics = Physics { cell_size: 5000, roughness: 0.03 }
 
-fn patch_on(width: Size, height: Size, ground: fn(Cell) -> Height) -> Box<Patch> {
+fn patch_on(width: Size, height: Size, ground: fn(Cell) -> Height) -> Patch {
   Patch.dry(Grid.filled_by(width, height, ground), Cell { x: 0, y: 0 })
+}
+
+const dry_halo = Halo { north: dry_edge, south: dry_edge, west: dry_edge, east: dry_edge }
+
+fn Patch.advance(edit self, halo: Halo = dry_halo) {
+  var scratch = Scratch()
+  _ = @step(physics.step(400), halo, edit scratch)
+}
+
+fn Patch.edge(self, toward: Direction) -> Edge {
+  var borders: Borders = [dry_edge; 4]
+  @post(edit borders)
+  borders[Int(toward)]
 }
 
 test "a column of water spreads evenly, and none is lost" {
   var patch = patch_on(31, 31, _ => 0)
   patch.set_depth(15, 15, 3_000_000)
-  for _ in 0..40 { _ = patch.step(physics.step(400)) }
+  for _ in 0..40 { patch.advance() }
   expect patch.stored() == 3_000_000
   expect patch.depth_at(17, 15) > 0
   for (x, y) in [(13, 15), (15, 13), (15, 17)] {
@@ -20,7 +33,7 @@ test "a column of water spreads evenly, and none is lost" {
 test "water runs downhill, and leaves its peak behind" {
   var patch = patch_on(4, 1, cell => i32(3000 - 1000 * cell.x))
   patch.set_depth(0, 0, 500_000)
-  for _ in 0..200 { _ = patch.step(physics.step(400)) }
+  for _ in 0..200 { patch.advance() }
   expect patch.depth_at(3, 0) > 495_000
   expect patch.peak_at(1, 0) > 100_000
 }
@@ -34,7 +47,7 @@ test "a wave crosses a basin at the speed that theory gives" {
   }
 
   depths = List.filled_by(120, _ => {
-    _ = patch.step(physics.step(400))
+    patch.advance()
     patch.depth_at(0, 0)
   })
 
@@ -46,10 +59,9 @@ test "two patches agree on what crosses between them" {
   var west = Patch.dry(ground, Cell { x: 0, y: 0 }), east = Patch.dry(ground, Cell { x: 32, y: 0 })
   west.set_depth(30, 31, 2_000_000)
   for _ in 0..20 {
-    west.set_halo(:east, east.edge(:west))
-    east.set_halo(:west, west.edge(:east))
-    _ = west.step(physics.step(400))
-    _ = east.step(physics.step(400))
+    (from_west, from_east) = (west.edge(:east), east.edge(:west))
+    west.advance(Halo { ..dry_halo, east: from_east })
+    east.advance(Halo { ..dry_halo, west: from_west })
     expect west.stored() + east.stored() == 2_000_000
   }
 
@@ -60,8 +72,8 @@ test "a crest holds water back until it's topped" {
   crest: Height = each(1000, 900)
   var patch = patch_on(3, 1, _ => 0)
   patch.set_depth(0, 0, 1_000_000)
-  patch.set_crest(1, 0, crest)
-  for _ in 0..20 { _ = patch.step(physics.step(400)) }
+  patch.set_crest(Grid<Height>.filled_by(3, 1, _ => 0), 1, 0, crest)
+  for _ in 0..20 { patch.advance() }
   expect (patch.depth_at(0, 0) == 1_000_000) == (crest == 1000)
   expect patch.depth_at(0, 0) >= 900_000
 }

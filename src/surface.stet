@@ -10,7 +10,9 @@
 import parallel
 import ./flow { Step }
 import ./grid { Cell, Grid }
-import ./patch { Direction, Edge, Patch, Weather, dry_edge, opposite, side }
+import ./patch {
+  Borders, Direction, Edge, Halo, Patch, Scratch, Weather, dry_edge, is_wet, opposite, side,
+}
 import ./tiling { PatchId, Spot, Threads, Tiling, owner }
 import ./units { Depth, Height, wall }
 
@@ -28,15 +30,18 @@ pub type Surface {
 // What all threads may read during a step. `borders` has a list for each territory, in its order.
 type Directory { tiling: Tiling, places: List<Place>, borders: List<List<Borders>> }
 
-type Place = asleep(Box<Patch>) | awake(Seat)
+type Place = asleep(Patch) | awake(Seat)
 data Seat { territory: Size, slot: Size }
 
-// A patch's bordering rows, by Direction.
-type Borders = [Edge; 4]
 const dry_borders: Borders = [dry_edge; 4]
 
-type Holding { id: PatchId, patch: Box<Patch> }
-type Territory { holdings: List<Holding> = [], report: Report = Report {} }
+type Holding { id: PatchId, patch: Patch }
+
+type Territory {
+  holdings: List<Holding> = [],
+  report: Report = Report {},
+  scratch: Box<Scratch> = Box.of(Scratch()),
+}
 
 // What a thread found in its last pass over its patches.
 type Report {
@@ -75,15 +80,19 @@ pub fn Surface.new(
     }
   }
 
-  surface.sweep((_, edit holding, edit report) => report.note_depth(holding.patch.record_peaks()))
+  surface.sweep(
+    (_, edit holding, edit report, _) => report.note_depth(holding.patch.record_peaks())
+  )
   surface
 }
 
 pub fn Surface.step(edit self, step: Step) {
   @is_between_spells = false
-  @sweep((directory, edit holding, edit report) => {
-    directory.fill_halo(edit holding)
-    report.note_depth(holding.patch.step(step))
+  (ground, is_deep) = (@ground, @deepest >= flow.quick_depth)
+  @sweep((directory, edit holding, edit report, edit scratch) => {
+    halo = directory.halo(holding.id)
+    if is_deep { holding.patch.allow_for_depth(ground.value, halo) }
+    report.note_depth(holding.patch.step(step, halo, edit scratch))
   })
 }
 
@@ -97,7 +106,7 @@ pub fn Surface.end_spell(edit self, weather: Weather, flood_depth: Depth, time: 
     for id in 0..@directory.places.size { _ = @wake(id) }
   }
 
-  @sweep((_, edit holding, edit report) => {
+  @sweep((_, edit holding, edit report, _) => {
     report.drained += holding.patch.rain_and_drain(weather)
     report.note_depth(holding.patch.record_peaks())
     holding.patch.mark_flooded(flood_depth, time)
@@ -177,18 +186,23 @@ pub fn Surface.set_depth(edit self, cell: Cell, depth: Depth) {
 
 // Sets the height that water has to top to get into or out of a cell.
 pub fn Surface.set_crest(edit self, cell: Cell, height: Height) {
+  ground = @ground
   spot = @directory.tiling.locate(cell)
   seat = @wake(spot.patch)
-  @seated(seat).set_crest(spot.x, spot.y, height)
+  @seated(seat).set_crest(ground.value, spot.x, spot.y, height)
   for toward in Direction.all {
     neighbor = @wake(@directory.copier_of(spot, toward) else continue)
-    @seated(neighbor).set_crest(spot.x - side * toward.dx, spot.y - side * toward.dy, height)
+    @seated(neighbor)
+      .set_crest(ground.value, spot.x - side * toward.dx, spot.y - side * toward.dy, height)
   }
 }
 
 // Has each thread update its own patches and post their borders, and then wakes the patches that
 // water has reached.
-inline fn Surface.sweep(edit self, update: pure fn(Directory, edit Holding, edit Report)) {
+inline fn Surface.sweep(
+  edit self,
+  update: pure fn(Directory, edit Holding, edit Report, edit Scratch),
+) {
   edit territories = @territories[..]
   edit next_borders = @next_borders[..]
   directory = @directory
@@ -198,7 +212,7 @@ inline fn Surface.sweep(edit self, update: pure fn(Directory, edit Holding, edit
     posted.grow_to(territory.holdings.size, dry_borders)
     var report = Report {}
     for slot, edit holding in territory.holdings {
-      update(directory, edit holding, edit report)
+      update(directory, edit holding, edit report, edit territory.scratch.value)
       directory.post_borders(holding, edit posted[slot], edit report.to_wake)
     }
 
@@ -224,12 +238,12 @@ fn Surface.wake(edit self, id: PatchId, territory: Size = 0) -> Seat {
 }
 
 fn Surface.seated(self, seat: Seat) -> edit Patch {
-  @territories[seat.territory].holdings[seat.slot].patch.value
+  @territories[seat.territory].holdings[seat.slot].patch
 }
 
 fn Surface.patch(self, id: PatchId) -> read Patch {
   match @directory.places[id] {
-    :asleep(patch) => patch.value
+    :asleep(patch) => patch
     :awake(seat) => @seated(seat)
   }
 }
@@ -242,9 +256,12 @@ inline fn Directory.facing_edge(self, id: PatchId, toward: Direction) -> read Ed
   @borders[seat.territory][seat.slot][Int(opposite(toward))]
 }
 
-fn Directory.fill_halo(self, edit holding: Holding) {
-  for toward in Direction.all {
-    holding.patch.set_halo(toward, @facing_edge(holding.id, toward) else dry_edge)
+inline fn Directory.halo(self, id: PatchId) -> Halo {
+  Halo {
+    north: @facing_edge(id, :north) else dry_edge,
+    south: @facing_edge(id, :south) else dry_edge,
+    west: @facing_edge(id, :west) else dry_edge,
+    east: @facing_edge(id, :east) else dry_edge,
   }
 }
 
@@ -258,12 +275,10 @@ fn Directory.post_borders(
   edit borders: Borders,
   edit to_wake: List<PatchId>,
 ) {
+  holding.patch.post(edit borders)
   for toward in Direction.all {
-    borders[Int(toward)] = holding.patch.edge(toward)
     neighbor = @tiling.neighbor(holding.id, toward) else continue
-    if @places[neighbor] is :asleep(_) and borders[Int(toward)] != dry_edge {
-      to_wake.push(neighbor)
-    }
+    if @places[neighbor] is :asleep(_) and is_wet(borders[Int(toward)]) { to_wake.push(neighbor) }
   }
 }
 

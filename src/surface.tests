@@ -24,8 +24,13 @@ test "patches, sleep and territories never alter a depth" (seed: u32) {
   set_time_limit(120s)
   var rng = random.new(seed)
   (width, height) = [(70, 36), (35, 67), (64, 32), (1, 70), (97, 2)][rng.below(5)]
+
+  // A few pits are at the limit of the quick rule, or past it.
+  pit = [-100, -116_971, -116_972, -9_000_000][rng.below(4)]
   ground = Grid<Height>.filled_by(width, height, _ => if rng.below(12) == 0 {
     wall
+  } else if rng.below(500) == 0 {
+    i32(pit)
   } else {
     i32(rng.below(60) - 30)
   })
@@ -38,7 +43,7 @@ test "patches, sleep and territories never alter a depth" (seed: u32) {
       if ground.at(cell) == wall { continue }
       match rng.below(5) {
         0 => {
-          depth = [0, 3, 80_000, 4_000_000][rng.below(4)]
+          depth = [0, 3, 80_000, 4_000_000, flow.quick_depth - 1, 90_000_001][rng.below(6)]
           expected_store += depth - plain.depth[at]
           surface.set_depth(cell, i32(depth))
           plain.depth[at] = depth

@@ -14,6 +14,9 @@ pub type Depth = i32 where it >= 0
 // greatest depth, so the step after any allowed state still fits in 32 bits.
 pub const max_depth = 1_000_000_000
 
+// What a cell can hold after such a step.
+pub type Held = i32 where 0 <= it <= 2 * max_depth
+
 // No ground or water level is further from the datum than this many millimeters.
 pub const max_height = 10_000_000
 
