@@ -6,7 +6,7 @@
 // cell loses and the other gains.
 part quick_flow
 
-import ./block { Lane, lanes }
+import ./block { Lane, block_of, lanes }
 import ./units { Depth, Height, Held, max_depth, units_per_meter, units_per_mm }
 
 const gravity = 9.81

@@ -1,5 +1,4 @@
 import random
-import ./block { block_of }
 import ./units { wall }
 
 const physics = Physics { cell_size: 5000, roughness: 0.03 }
@@ -87,9 +86,8 @@ test "the quick rule gives exactly the plain one's moves and currents" (seed: u3
     from = List.filled_by(lanes, _ => any_quick_side(edit rng))
     to = List.filled_by(lanes, _ => any_quick_side(edit rng))
     before = block_of(_ => F32(any_amount(edit rng, 1 << 44) * (2 * rng.below(2) - 1)) / 999.0)
-    var after = still
-    moved =
-      drive(quick_sides(from), quick_sides(to), before, step).resist(step).pass(step, edit after)
+    var after = copy before
+    moved = cross_quickly(quick_sides(from), quick_sides(to), step, edit after)
     for k in 0..lanes {
       expect Crossing { moved: moved[k], current: after[k] }
         == cross(from[k], to[k], before[k], step)

@@ -8,7 +8,10 @@ part stepping
 import masks
 import cpu/simd512
 import ./block { Lane, block_of, block_side, east_of, lanes, north_of, west_of }
-import ./flow { Currents, Driven, Move, QuickMove, Relief, Side, Sides, Step, still }
+import ./flow {
+  Currents, Driven, Limits, Move, QuickMove, Relief, Resisted, Side, Sides, Slowed, Step, no_limits,
+  still,
+}
 import ./grid { Cell, Grid }
 import ./units { Depth, Height, Held, max_depth, units_per_mm, wall }
 
@@ -249,8 +252,9 @@ pub simd fn Patch.record_peaks(edit self) -> Depth {
   highest(deepest)
 }
 
-// This is the check that no negative depth is ever stored, in one test for the whole block.
-inline fn held(sums: [i32; lanes]) -> [Held; lanes] {
+// This is the check that no negative depth is ever stored, in one test for the whole block. If it
+// were marked `inline`, each copy would be proved separately, and some would keep a guard per lane.
+fn held(sums: [i32; lanes]) -> [Held; lanes] {
   var is_wrong = false
   for k in 0..lanes {
     invariant is_wrong or every j in 0..k { 0 <= sums[j] <= 2 * max_depth }

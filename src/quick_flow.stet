@@ -2,8 +2,8 @@
 // gate, water under `quick_depth`, and ground that a Relief can describe. There a level is one
 // 32-bit number, and floats hold every difference exactly.
 //
-// It's in three stages, `drive`, `resist` and `pass`. Each is a long chain of instructions, and a
-// caller keeps the processor busy by running the stages of different blocks side by side.
+// It's in four stages, `drive`, `resist`, `slow` and `pass`. Each is a long chain of instructions,
+// and a caller keeps the processor busy by running the stages of different blocks side by side.
 part of flow
 
 import arrays
@@ -21,10 +21,13 @@ pub type QuickMove = i32 where -quick_depth / 4 <= it <= quick_depth / 4
 pub type Currents = [F32; lanes]
 pub const still: Currents = [0.0; lanes]
 
-// `most` is what may leave the cell that the current comes from.
-type Urge { push: Currents, pushed: Currents, most: [F32; lanes] }
-pub type Driven { urge: Urge, inverse_root: [F32; lanes] }
-pub type Resisted { urge: Urge, friction: [F32; lanes] }
+// What `drive` leaves for the last stage. `most` is what may leave the cell that's upstream.
+pub type Limits { most: [F32; lanes] = still, damped: Currents = still }
+pub const no_limits = Limits {}
+
+pub type Driven { pushed: Currents, inverse_root: [F32; lanes] }
+pub type Resisted { pushed: Currents, friction: [F32; lanes] }
+pub type Slowed { current: Currents }
 
 // The depth of water over a face's sill. Where that's 0, nothing moves and the current dies.
 pub inline fn depth_over_sill(from: Sides, to: Sides, k: Lane) -> i32 {
@@ -33,17 +36,37 @@ pub inline fn depth_over_sill(from: Sides, to: Sides, k: Lane) -> i32 {
 
 inline fn Sides.level(self, k: Lane) -> i32 { @depth[k] + @relief[k] }
 
-pub inline fn drive(from: Sides, to: Sides, current: Currents, step: Step) -> Driven {
-  var urge = Urge { push: still, pushed: still, most: still }, depth_bits = [u32(0); lanes]
+pub inline fn cross_quickly(
+  from: Sides,
+  to: Sides,
+  step: Step,
+  edit currents: Currents,
+) -> [QuickMove; lanes] {
+  var limits = no_limits
+  driven = drive(from, to, currents, step, edit limits)
+  driven.resist(step).slow().pass(limits, step, edit currents)
+}
+
+pub inline fn drive(
+  from: Sides,
+  to: Sides,
+  current: Currents,
+  step: Step,
+  edit limits: Limits,
+) -> Driven {
+  var pushed = still, most = still, damped = still, depth_bits = [u32(0); lanes]
   for k in 0..lanes {
     depth_bits[k] = F32(depth_over_sill(from, to, k)).bits()
-    urge.push[k] = step.push * F32.from_bits(depth_bits[k]) * F32(from.level(k) - to.level(k))
-    urge.pushed[k] = current[k] + (1.0 + damping) * urge.push[k]
-    source = if urge.pushed[k] < 0.0 { to.level(k) } else { from.level(k) }
-    urge.most[k] = F32(max(source - max(from.relief[k], to.relief[k]), 0) >> 2)
+    push = step.push * F32.from_bits(depth_bits[k]) * F32(from.level(k) - to.level(k))
+    pushed[k] = current[k] + (1.0 + damping) * push
+    damped[k] = damping * push
+    sill = max(from.relief[k], to.relief[k])
+    upstream = if pushed[k] < 0.0 { max(to.level(k), sill) } else { max(from.level(k), sill) }
+    most[k] = F32((upstream - sill) >> 2)
   }
 
-  Driven { urge, inverse_root: inverse_cube_roots(depth_bits) }
+  (limits.most, limits.damped) = (most, damped)
+  Driven { pushed, inverse_root: inverse_cube_roots(depth_bits) }
 }
 
 pub inline fn Driven.resist(self, step: Step) -> Resisted {
@@ -52,19 +75,28 @@ pub inline fn Driven.resist(self, step: Step) -> Resisted {
     root = @inverse_root[k]
     squared = root * root
     friction[k] =
-      (0.25 + step.drag * @urge.pushed[k].abs() * root * squared * (squared * squared)).sqrt()
+      (0.25 + step.drag * @pushed[k].abs() * root * squared * (squared * squared)).sqrt()
   }
 
-  Resisted { urge: @urge, friction }
+  Resisted { pushed: @pushed, friction }
 }
 
-pub inline fn Resisted.pass(self, step: Step, edit currents: Currents) -> [QuickMove; lanes] {
+pub inline fn Resisted.slow(self) -> Slowed {
+  Slowed { current: block_of(k => @pushed[k] / (0.5 + @friction[k])) }
+}
+
+pub inline fn Slowed.pass(
+  self,
+  limits: Limits,
+  step: Step,
+  edit currents: Currents,
+) -> [QuickMove; lanes] {
   var moved: [QuickMove; lanes] = [0; lanes], current = still
   for k in 0..lanes {
-    wanted = @urge.pushed[k] / (0.5 + @friction[k]) * step.seconds
-    allowed = limited(wanted, -@urge.most[k], @urge.most[k])
+    // A dry face's friction is infinite or NaN, and either way this makes its flow 0.
+    allowed = limited(@current[k] * step.seconds, -limits.most[k], limits.most[k])
     moved[k] = i32(allowed.to_int_clamped(-quick_depth / 4, quick_depth / 4))
-    current[k] = allowed * step.per_second - damping * @urge.push[k]
+    current[k] = allowed * step.per_second - limits.damped[k]
   }
 
   currents = current

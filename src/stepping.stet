@@ -11,7 +11,14 @@ import hint
 // one of these serves patch after patch.
 type Handover<T> { from_west: [[T; lanes]; 80], from_north: [[T; lanes]; 80] }
 
-pub type Scratch { handover: Handover<QuickMove> }
+type AllLimits = [(Limits, Limits); 3]
+type Turn = Int where 0 <= it < 3
+
+inline fn after(turn: Turn) -> Turn {
+  if turn < 2 { turn + 1 } else { 0 }
+}
+
+pub type Scratch { handover: Handover<QuickMove>, limits: AllLimits = [(no_limits, no_limits); 3] }
 
 pub fn Scratch.new() -> Scratch {
   Scratch { handover: Handover { from_west: [[0; lanes]; 80], from_north: [[0; lanes]; 80] } }
@@ -40,7 +47,10 @@ pub simd fn Patch.step(edit self, step: Step, halo: Halo, edit scratch: Scratch)
       | ((@wet >> 1) & ~Direction.south.border)
       | border_if_wet(:east, halo.east)
       | border_if_wet(:south, halo.south))
-  busy = @wet | if @terrain is none { cells.overtopped(shore) } else { shore }
+  var busy = @wet | if @terrain is none { cells.overtopped(shore) } else { shore }
+
+  // It takes three blocks to fill the quick rule's stages, and there's no harm in dry ones.
+  if 0 < busy.count_ones() < 3 { busy |= 0b111 }
   each_block(@stirred & ~busy, block => {
     (cells.records[block].eastward, cells.records[block].southward) = (still, still)
   })
@@ -57,7 +67,14 @@ pub simd fn Patch.step(edit self, step: Step, halo: Halo, edit scratch: Scratch)
   if @terrain is some(terrain) {
     cells.step_by_plain_rule(terrain.value, step, halo, work, edit survey)
   } else {
-    cells.step_by_quick_rule(step, halo, work, edit scratch.handover, edit survey)
+    cells.step_by_quick_rule(
+      step,
+      halo,
+      work,
+      edit scratch.handover,
+      edit scratch.limits,
+      edit survey,
+    )
   }
 
   @stirred = busy
@@ -160,6 +177,7 @@ inline fn Cells.step_by_quick_rule(
   halo: Halo,
   work: Work,
   edit handover: Handover<QuickMove>,
+  edit limits: AllLimits,
   edit survey: Survey,
 ) {
   for half in 0..2 {
@@ -172,9 +190,7 @@ inline fn Cells.step_by_quick_rule(
       }
 
       inside = Sides { depth: half_row(@depth, half, 0), relief: half_row(@relief, half, 0) }
-      moved = flow.drive(outside, inside, @from_north[half], step)
-        .resist(step)
-        .pass(step, edit @from_north[half])
+      moved = flow.cross_quickly(outside, inside, step, edit @from_north[half])
       handover.enter_from_north(half, moved)
     }
 
@@ -187,33 +203,33 @@ inline fn Cells.step_by_quick_rule(
       }
 
       inside = Sides { depth: half_column(@depth, half, 0), relief: half_column(@relief, half, 0) }
-      moved = flow.drive(outside, inside, @from_west[half], step)
-        .resist(step)
-        .pass(step, edit @from_west[half])
+      moved = flow.cross_quickly(outside, inside, step, edit @from_west[half])
       handover.enter_from_west(half, moved)
     }
   }
 
-  // Three blocks are under way at once, each at a different stage.
-  var left = work.busy
-  if left != 0 {
-    var older = take_first(edit left)
-    first = @drive(older, step)
-    var resisted = (first.0.resist(step), first.1.resist(step))
-    if left != 0 {
-      var newer = take_first(edit left), driven = @drive(newer, step)
-      while left != 0 {
-        @finish(older, resisted, step, edit handover, edit survey)
-        (older, resisted) = (newer, (driven.0.resist(step), driven.1.resist(step)))
-        newer = take_first(edit left)
-        driven = @drive(newer, step)
-      }
-
-      @finish(older, resisted, step, edit handover, edit survey)
-      (older, resisted) = (newer, (driven.0.resist(step), driven.1.resist(step)))
+  // Four blocks are under way at once, each at a different stage.
+  if work.busy != 0 {
+    var left = work.busy
+    var first = take_first(edit left), second = take_first(edit left), third = take_first(edit left)
+    (one, two) = (@drive(first, step, edit limits[0]), @drive(second, step, edit limits[1]))
+    leading = resist(one, step)
+    var driven = @drive(third, step, edit limits[2])
+    var resisted = resist(two, step), slowed = slow(leading), turn: Turn = 0
+    while left != 0 {
+      @finish(first, slowed, limits[turn], step, edit handover, edit survey)
+      slowed = slow(resisted)
+      resisted = resist(driven, step)
+      (first, second, third) = (second, third, take_first(edit left))
+      driven = @drive(third, step, edit limits[turn])
+      turn = after(turn)
     }
 
-    @finish(older, resisted, step, edit handover, edit survey)
+    (next, last) = (slow(resisted), resist(driven, step))
+    @finish(first, slowed, limits[turn], step, edit handover, edit survey)
+    slowed = slow(last)
+    @finish(second, next, limits[after(turn)], step, edit handover, edit survey)
+    @finish(third, slowed, limits[after(after(turn))], step, edit handover, edit survey)
   }
 
   each_block(work.fringe, block => {
@@ -222,24 +238,36 @@ inline fn Cells.step_by_quick_rule(
   })
 }
 
-inline fn Cells.drive(self, block: BlockId, step: Step) -> (Driven, Driven) {
+inline fn Cells.drive(
+  self,
+  block: BlockId,
+  step: Step,
+  edit limits: (Limits, Limits),
+) -> (Driven, Driven) {
   (own, east, south) = @sides(block)
   (
-    flow.drive(own, east, @records[block].eastward, step),
-    flow.drive(own, south, @records[block].southward, step),
+    flow.drive(own, east, @records[block].eastward, step, edit limits.0),
+    flow.drive(own, south, @records[block].southward, step, edit limits.1),
   )
 }
+
+inline fn resist(faces: (Driven, Driven), step: Step) -> (Resisted, Resisted) {
+  (faces.0.resist(step), faces.1.resist(step))
+}
+
+inline fn slow(faces: (Resisted, Resisted)) -> (Slowed, Slowed) { (faces.0.slow(), faces.1.slow()) }
 
 inline fn Cells.finish(
   edit self,
   block: BlockId,
-  faces: (flow.Resisted, flow.Resisted),
+  faces: (Slowed, Slowed),
+  limits: (Limits, Limits),
   step: Step,
   edit handover: Handover<QuickMove>,
   edit survey: Survey,
 ) {
-  east = faces.0.pass(step, edit @records[block].eastward)
-  south = faces.1.pass(step, edit @records[block].southward)
+  east = faces.0.pass(limits.0, step, edit @records[block].eastward)
+  south = faces.1.pass(limits.1, step, edit @records[block].southward)
   (west, north) = handover.exchange(block, east, south, 0)
   @settle(block, block_of(k => west[k] - east[k] + north[k] - south[k]), edit survey)
 }
