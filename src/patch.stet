@@ -47,6 +47,19 @@ pub const dry_edge: Edge = [0; side]
 
 pub data Halo { north: read Edge, south: read Edge, west: read Edge, east: read Edge }
 
+pub fn Halo.is_dry(self) -> Bool {
+  not (is_wet(@north) or is_wet(@south) or is_wet(@west) or is_wet(@east))
+}
+
+pub inline fn Halo.prefetch(self) {
+  for at in [0, lanes] {
+    @north.prefetch(at)
+    @south.prefetch(at)
+    @west.prefetch(at)
+    @east.prefetch(at)
+  }
+}
+
 // The units that fall on each cell, and the most that each cell's drain takes.
 pub data Weather { rain: u16, drain: u16 }
 
@@ -280,9 +293,8 @@ inline fn highest(depths: [Held]) -> Held {
 
 // Rains on each open cell and then drains it. Returns the units that the drains took.
 pub simd fn Patch.rain_and_drain(edit self, weather: Weather) -> Int {
-  if weather.rain > weather.drain { @wet = ~u64(0) }
   edit cells = @cells.value
-  var drained = [0; lanes]
+  var drained = [0; lanes], wet: BlockSet = 0
   for block in 0..blocks {
     at = padded(block) * lanes
     (depth, relief) = (load(cells.depth, at), load(cells.relief, at))
@@ -290,8 +302,10 @@ pub simd fn Patch.rain_and_drain(edit self, weather: Weather) -> Int {
     taken = block_of(k => min(wetted[k], i32(weather.drain)))
     put(edit cells.depth, at, held(block_of(k => wetted[k] - taken[k])))
     for k in 0..lanes { drained[k] += taken[k] }
+    wet |= u64(masks.bitmask_x16(k => wetted[k] > taken[k]) != 0) << block
   }
 
+  @wet = wet
   drained.sum()
 }
 
@@ -330,7 +344,7 @@ pub simd fn Patch.stored(self) -> Int {
 
 // Whether a step would change nothing, as long as the halo is dry.
 pub fn Patch.is_at_rest(self) -> Bool {
-  @stored() == 0
+  @wet == 0
     and @cells.records.all(record => record.eastward == still and record.southward == still)
     and @cells.from_north == [still; 2]
     and @cells.from_west == [still; 2]

@@ -10,7 +10,7 @@ const dry_halo = Halo { north: dry_edge, south: dry_edge, west: dry_edge, east: 
 
 fn Patch.advance(edit self, halo: Halo = dry_halo) {
   var scratch = Scratch()
-  _ = @step(physics.step(400), halo, edit scratch)
+  _ = @step(physics.step(400), halo, edit scratch, copy self)
 }
 
 fn Patch.edge(self, toward: Direction) -> Edge {

@@ -35,8 +35,15 @@ pub simd fn Patch.allow_for_depth(edit self, ground: Grid<Height>, halo: Halo) {
   if max(highest(@cells.depth), around) >= flow.quick_depth { @need_terrain(ground) }
 }
 
-// Moves water for one step, and returns the greatest depth after it.
-pub simd fn Patch.step(edit self, step: Step, halo: Halo, edit scratch: Scratch) -> Depth {
+// Moves water for one step, and returns the greatest depth after it. Meanwhile it fetches the
+// `upcoming` patch, since a wet city doesn't fit in the cores' own caches.
+pub simd fn Patch.step(
+  edit self,
+  step: Step,
+  halo: Halo,
+  edit scratch: Scratch,
+  upcoming: Patch,
+) -> Depth {
   simd512.enable()
   edit cells = @cells.value
   cells.set_halo(halo)
@@ -68,6 +75,7 @@ pub simd fn Patch.step(edit self, step: Step, halo: Halo, edit scratch: Scratch)
     cells.step_by_plain_rule(terrain.value, step, halo, work, edit survey)
   } else {
     cells.step_by_quick_rule(
+      upcoming.cells.value,
       step,
       halo,
       work,
@@ -80,6 +88,12 @@ pub simd fn Patch.step(edit self, step: Step, halo: Halo, edit scratch: Scratch)
   @stirred = busy
   @wet = masks.bitmask_x64(block => survey.wet_lanes[block] != 0)
   highest(survey.deepest)
+}
+
+// Estimates the time of a step, in blocks.
+pub fn Patch.work(self) -> Size {
+  busy = (@wet | @stirred).count_ones()
+  6 + if @terrain is none { busy } else { 2 * busy }
 }
 
 // A block is `damp` if it or the halo to its north or west may have water.
@@ -173,6 +187,7 @@ inline fn Cells.overtopped(self, among: BlockSet) -> BlockSet {
 
 inline fn Cells.step_by_quick_rule(
   edit self,
+  upcoming: Cells,
   step: Step,
   halo: Halo,
   work: Work,
@@ -223,6 +238,7 @@ inline fn Cells.step_by_quick_rule(
       (first, second, third) = (second, third, take_first(edit left))
       driven = @drive(third, step, edit limits[turn])
       turn = after(turn)
+      upcoming.prefetch(third)
     }
 
     (next, last) = (slow(resisted), resist(driven, step))
@@ -236,6 +252,14 @@ inline fn Cells.step_by_quick_rule(
     (west, north) = handover.exchange(block, [0; lanes], [0; lanes], 0)
     @settle(block, block_of(k => west[k] + north[k]), edit survey)
   })
+}
+
+inline fn Cells.prefetch(self, block: BlockId) {
+  @depth.prefetch(padded(block) * lanes)
+  @relief.prefetch(padded(block) * lanes)
+  @records[block].eastward.prefetch(0)
+  @records[block].southward.prefetch(0)
+  @records[block].peak.prefetch(0)
 }
 
 inline fn Cells.drive(

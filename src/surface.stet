@@ -1,19 +1,20 @@
 // The water on the whole city, as patches that threads own.
 //
-// A patch that's awake belongs to one thread's *territory*. In a step, each patch fills its halo
+// A patch that's awake belongs to a *territory*, which one thread steps. Each patch takes its halo
 // from the borders that its neighbors posted last time, moves its water, and posts its new borders
 // in a second set of lists. No thread reads what another is writing, so it can't matter which
 // thread has a patch, or which finishes first.
 //
 // A patch may sleep only while it's at rest and no neighbor's bordering row is wet. A step would
 // change nothing in such a patch. Whatever wets a bordering row wakes the patch that it faces.
+import arrays
 import parallel
 import ./flow { Step }
 import ./grid { Cell, Grid }
 import ./patch {
   Borders, Direction, Edge, Halo, Patch, Scratch, Weather, dry_edge, is_wet, opposite, side,
 }
-import ./tiling { PatchId, Spot, Threads, Tiling, owner }
+import ./tiling { PatchId, Spot, Tiling, owner }
 import ./units { Depth, Height, wall }
 
 pub type Surface {
@@ -28,20 +29,22 @@ pub type Surface {
 }
 
 // What all threads may read during a step. `borders` has a list for each territory, in its order.
-type Directory { tiling: Tiling, places: List<Place>, borders: List<List<Borders>> }
+type Directory {
+  ground: Frozen<Grid<Height>>,
+  blank: Patch,  // This stands in for the patch after a territory's last.
+  tiling: Tiling,
+  places: List<Place>,
+  borders: List<List<Borders>>,
+}
 
 type Place = asleep(Patch) | awake(Seat)
 data Seat { territory: Size, slot: Size }
 
 const dry_borders: Borders = [dry_edge; 4]
 
-type Holding { id: PatchId, patch: Patch }
-
-type Territory {
-  holdings: List<Holding> = [],
-  report: Report = Report {},
-  scratch: Box<Scratch> = Box.of(Scratch()),
-}
+// `neighbors` is by Direction.
+type Holding { id: PatchId, neighbors: [PatchId?; 4], patch: Patch }
+type Territory { holdings: List<Holding> = [], report: Report = Report {} }
 
 // What a thread found in its last pass over its patches.
 type Report {
@@ -68,7 +71,13 @@ pub fn Surface.new(
   var surface = Surface {
     open_cells: ground.cells.count(height => height != wall),
     ground,
-    directory: Directory { tiling, places, borders: [[]] },
+    directory: Directory {
+      ground,
+      blank: Patch.dry(ground.value, tiling.corner(0)),
+      tiling,
+      places,
+      borders: [[]],
+    },
     territories: [Territory {}],
     next_borders: [[]],
   }
@@ -80,20 +89,45 @@ pub fn Surface.new(
     }
   }
 
-  surface.sweep(
-    (_, edit holding, edit report, _) => report.note_depth(holding.patch.record_peaks())
+  surface.update_each(
+    (edit holding, edit report) => report.note_depth(holding.patch.record_peaks())
   )
   surface
 }
 
 pub fn Surface.step(edit self, step: Step) {
   @is_between_spells = false
-  (ground, is_deep) = (@ground, @deepest >= flow.quick_depth)
-  @sweep((directory, edit holding, edit report, edit scratch) => {
-    halo = directory.halo(holding.id)
-    if is_deep { holding.patch.allow_for_depth(ground.value, halo) }
-    report.note_depth(holding.patch.step(step, halo, edit scratch))
+  is_deep = @deepest >= flow.quick_depth
+  @sweep((directory, edit territory, edit posted) => {
+    territory.step(directory, step, is_deep, edit posted)
   })
+}
+
+simd fn Territory.step(
+  edit self,
+  directory: Directory,
+  step: Step,
+  is_deep: Bool,
+  edit posted: [Borders],
+) {
+  var scratch = Scratch()
+  for slot in 0..@holdings.size {
+    halo = directory.halo(@holdings[slot].neighbors)
+    if is_deep {
+      @holdings[slot].patch.allow_for_depth(directory.ground.value, halo)
+    }
+
+    deepest = if slot + 1 < @holdings.size {
+      // Some of the next halo may be in another core's cache.
+      directory.halo(@holdings[slot + 1].neighbors).prefetch()
+      @holdings[slot].patch.step(step, halo, edit scratch, @holdings[slot + 1].patch)
+    } else {
+      @holdings[slot].patch.step(step, halo, edit scratch, directory.blank)
+    }
+
+    @report.note_depth(deepest)
+    directory.post_borders(@holdings[slot], edit posted[slot], edit @report.to_wake)
+  }
 }
 
 // Applies a spell of weather, and then gives `time` to each cell that has newly reached
@@ -106,7 +140,7 @@ pub fn Surface.end_spell(edit self, weather: Weather, flood_depth: Depth, time: 
     for id in 0..@directory.places.size { _ = @wake(id) }
   }
 
-  @sweep((_, edit holding, edit report, _) => {
+  @update_each((edit holding, edit report) => {
     report.drained += holding.patch.rain_and_drain(weather)
     report.note_depth(holding.patch.record_peaks())
     holding.patch.mark_flooded(flood_depth, time)
@@ -124,16 +158,18 @@ pub fn Surface.end_spell(edit self, weather: Weather, flood_depth: Depth, time: 
   }
 }
 
-// Puts dry patches to sleep, and shares the rest equally among this many threads.
-pub fn Surface.redraw(edit self, threads: Threads) {
+// Puts dry patches to sleep, and shares the rest among this many territories, by their work.
+pub fn Surface.redraw(edit self, territories: Size) {
+  require territories > 0
+
   // A patch that flooded, dried and fell asleep within a spell would get no flood times.
   require @is_between_spells
 
   var staying = List<(Holding, Seat)>()
-  for territory in take replace(edit @territories, List.filled(threads, Territory {})) {
+  for territory in take replace(edit @territories, List.filled(territories, Territory {})) {
     for holding in take territory.holdings {
       :awake(seat) = @directory.places[holding.id] else panic("a patch in a territory is awake")
-      if holding.patch.is_at_rest() and @directory.has_dry_halo(holding.id) {
+      if holding.patch.is_at_rest() and @directory.halo(holding.neighbors).is_dry() {
         @directory.places[holding.id] = :asleep(holding.patch)
       } else {
         staying.push((holding, seat))
@@ -142,17 +178,23 @@ pub fn Surface.redraw(edit self, threads: Threads) {
   }
 
   staying.sort_by(((holding, _)) => holding.id)
-  awake = staying.size
-  var borders = List.filled(threads, List<Borders>())
-  for rank, (holding, old_seat) in take staying {
-    territory = owner(rank, awake, threads)
+  all_work = staying.sum(((holding, _)) => holding.patch.work())
+  var work_before = 0
+  var borders = List.filled(territories, List<Borders>())
+  for (holding, old_seat) in take staying {
+    territory = owner(work_before, all_work, territories)
+    work_before += holding.patch.work()
     @directory.places[holding.id] = :awake(Seat { territory, slot: borders[territory].size })
     borders[territory].push(@directory.borders[old_seat.territory][old_seat.slot])
     @territories[territory].holdings.push(holding)
   }
 
   @directory.borders = borders
-  @next_borders = List.filled(threads, List<Borders>())
+  @next_borders = List.filled(territories, List<Borders>())
+}
+
+pub fn Surface.awake_patches(self) -> Size {
+  @territories.sum(territory => territory.holdings.size)
 }
 
 pub fn Surface.depth(self, cell: Cell) -> Depth {
@@ -197,33 +239,37 @@ pub fn Surface.set_crest(edit self, cell: Cell, height: Height) {
   }
 }
 
-// Has each thread update its own patches and post their borders, and then wakes the patches that
+inline fn Surface.update_each(edit self, update: pure fn(edit Holding, edit Report)) {
+  @sweep((directory, edit territory, edit posted) => {
+    for slot, edit holding in territory.holdings {
+      update(edit holding, edit territory.report)
+      directory.post_borders(holding, edit posted[slot], edit territory.report.to_wake)
+    }
+  })
+}
+
+// Has the threads update their territories and post their borders, and then wakes the patches that
 // water has reached.
-inline fn Surface.sweep(
-  edit self,
-  update: pure fn(Directory, edit Holding, edit Report, edit Scratch),
-) {
+inline fn Surface.sweep(edit self, update: pure fn(Directory, edit Territory, edit [Borders])) {
   edit territories = @territories[..]
   edit next_borders = @next_borders[..]
   directory = @directory
-  parallel.each_index(territories.size, thread => {
-    edit territory = territories[thread]
-    edit posted = next_borders[thread]
+  parallel.each_index(territories.size, at => {
+    edit territory = territories[at]
+    edit posted = next_borders[at]
     posted.grow_to(territory.holdings.size, dry_borders)
-    var report = Report {}
-    for slot, edit holding in territory.holdings {
-      update(directory, edit holding, edit report, edit territory.scratch.value)
-      directory.post_borders(holding, edit posted[slot], edit report.to_wake)
-    }
-
-    territory.report = report
+    territory.report = Report {}
+    update(directory, edit territory, edit posted[..])
   })
 
   swap(edit @directory.borders, edit @next_borders)
   @deepest = 0
-  for thread in 0..@territories.size {
-    @deepest = max(@deepest, @territories[thread].report.deepest)
-    for id in replace(edit @territories[thread].report.to_wake, []) { _ = @wake(id, thread) }
+  for at in 0..@territories.size {
+    @deepest = max(@deepest, @territories[at].report.deepest)
+
+    // Only reading a report leaves it in its own core's cache.
+    if @territories[at].report.to_wake.is_empty() { continue }
+    for id in replace(edit @territories[at].report.to_wake, []) { _ = @wake(id, at) }
   }
 }
 
@@ -232,7 +278,8 @@ fn Surface.wake(edit self, id: PatchId, territory: Size = 0) -> Seat {
   if @directory.places[id] is :awake(seat) { return seat }
   seat = Seat { territory, slot: @territories[territory].holdings.size }
   :asleep(patch) = replace(edit @directory.places[id], :awake(seat)) else panic("it wasn't awake")
-  @territories[territory].holdings.push(Holding { id, patch })
+  neighbors = arrays.map(Direction.all, toward => @directory.tiling.neighbor(id, toward))
+  @territories[territory].holdings.push(Holding { id, neighbors, patch })
   @directory.borders[territory].push(dry_borders)
   seat
 }
@@ -250,26 +297,23 @@ fn Surface.patch(self, id: PatchId) -> read Patch {
 
 fn Report.note_depth(edit self, depth: Depth) { @deepest = max(@deepest, depth) }
 
-// Returns the row that a neighbor posted toward this patch, or none if it's asleep or isn't there.
-inline fn Directory.facing_edge(self, id: PatchId, toward: Direction) -> read Edge? {
-  :awake(seat) = @places[try @tiling.neighbor(id, toward)] else return none
+// Returns the row that a neighbor posted toward this patch. It's dry if that's asleep or isn't
+// there.
+inline fn Directory.facing_edge(self, neighbor: PatchId?, toward: Direction) -> read Edge {
+  :awake(seat) = @places[neighbor else return dry_edge] else return dry_edge
   @borders[seat.territory][seat.slot][Int(opposite(toward))]
 }
 
-inline fn Directory.halo(self, id: PatchId) -> Halo {
+inline fn Directory.halo(self, take neighbors: [PatchId?; 4]) -> Halo {
   Halo {
-    north: @facing_edge(id, :north) else dry_edge,
-    south: @facing_edge(id, :south) else dry_edge,
-    west: @facing_edge(id, :west) else dry_edge,
-    east: @facing_edge(id, :east) else dry_edge,
+    north: @facing_edge(neighbors[Int(Direction.north)], :north),
+    south: @facing_edge(neighbors[Int(Direction.south)], :south),
+    west: @facing_edge(neighbors[Int(Direction.west)], :west),
+    east: @facing_edge(neighbors[Int(Direction.east)], :east),
   }
 }
 
-fn Directory.has_dry_halo(self, id: PatchId) -> Bool {
-  Direction.all.all(toward => (@facing_edge(id, toward) else dry_edge) == dry_edge)
-}
-
-fn Directory.post_borders(
+inline fn Directory.post_borders(
   self,
   holding: Holding,
   edit borders: Borders,
@@ -277,7 +321,7 @@ fn Directory.post_borders(
 ) {
   holding.patch.post(edit borders)
   for toward in Direction.all {
-    neighbor = @tiling.neighbor(holding.id, toward) else continue
+    neighbor = holding.neighbors[Int(toward)] else continue
     if @places[neighbor] is :asleep(_) and is_wet(borders[Int(toward)]) { to_wake.push(neighbor) }
   }
 }

@@ -119,3 +119,14 @@ test "a gate on a patch's border holds from both sides" {
   expect surface.peak(Cell { x: gate, y: 0 }) == 0
   expect surface.end_spell(calm, 1, 0).stored == 1_000_000
 }
+
+test "territories are equal in work, and not in patches" {
+  var surface = flat(32, 8 * 32)
+  for y in 0..31 {
+    for x in 0..32 { surface.set_depth(Cell { x, y }, 1) }
+  }
+
+  for y in 48..8 * 32 by 32 { surface.set_depth(Cell { x: 16, y }, 1) }
+  surface.redraw(2)
+  expect surface.shares() == [1, 7]
+}

@@ -31,12 +31,20 @@ pub fn Tiling.neighbor(self, id: PatchId, toward: Direction) -> PatchId? {
 
 pub type Threads = Int where 1 <= it <= 256
 
-// Returns the thread for the patch that's number `rank` among those that are awake. Each thread
-// gets an equal run of them, which is a band across the wet area, so most halos stay within a
-// thread.
-pub fn owner(rank: Size, awake: Size, threads: Threads) -> Size {
-  require rank < awake
-  claim result < threads
+// A thread has several territories, which lie together. Cores don't all run at one speed, and a
+// thread that finishes early takes some of another's for that step.
+const territories_per_thread = 8
 
-  rank * threads / awake
+pub fn territory_count(threads: Threads, awake_patches: Size) -> Size {
+  min(threads * territories_per_thread, max(awake_patches / 2, 1))
+}
+
+// Returns the territory for a patch, given the work in the awake patches that come before it. Each
+// territory gets a run of equal work, which is a band across the wet area, so most halos stay
+// within a thread.
+pub fn owner(work_before: Size, all_work: Size, territories: Size) -> Size {
+  require work_before < all_work, territories > 0
+  claim result < territories
+
+  work_before * territories / all_work
 }

@@ -5,7 +5,7 @@ import ./flow { Step }
 import ./grid { Cell, Grid }
 import ./patch { Weather }
 import ./surface { Surface }
-import ./tiling { Threads }
+import ./tiling { Threads, territory_count }
 import ./units { Depth, Height, max_depth, units_per_mm }
 
 // Totals in units. `stored` is counted from the cells at the end of each spell.
@@ -73,7 +73,9 @@ pub fn Water.pump(edit self, intake: Cell, outlet: Cell?, amount: Depth) {
 
 pub fn Water.set_crest(edit self, cell: Cell, height: Height) { @surface.set_crest(cell, height) }
 
-pub fn Water.redraw(edit self, threads: Threads) { @surface.redraw(threads) }
+pub fn Water.redraw(edit self, threads: Threads) {
+  @surface.redraw(territory_count(threads, @surface.awake_patches()))
+}
 
 fn Water.change(edit self, cell: Cell, amount: Int) {
   depth = @surface.depth(cell) + amount
