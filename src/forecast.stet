@@ -24,17 +24,18 @@ pub data Outcome { water: Water, plan: Plan }
 
 pub fn run(scenario: Scenario, take plan: Plan, sharing: Sharing) -> Outcome {
   var water = Water(scenario.city, scenario.starting_depths), storm = copy scenario.storm
+  storm.add_tides(edit water)
   for spell in 0..storm.minutes * ms_per_minute / spell_ms {
     if spell % sharing.spells_per_redraw == 0 { water.redraw(sharing.threads) }
     (start, end) = (spell * spell_ms, (spell + 1) * spell_ms)
+    water.hold_tides(storm.tide_levels(start))
     var now = start
     while now < end {
-      storm.hold_tides(edit water, now)
       ms = even_step(end - now, storm.physics.longest_step(water.surface.deepest))
       plan.operate(edit water, now, ms)
       storm.feed_rivers(edit water, now, ms)
-      water.step(storm.physics.step(ms))
       now += ms
+      water.step(storm.physics.step(ms), if now < end { storm.tide_levels(now) } else { [] })
     }
 
     // A cell that flooded during the spell gets the time of its start, so a warning is never late.

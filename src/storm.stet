@@ -7,6 +7,7 @@ import ./invalid { read_json }
 import ./meter { Meter, Milliseconds, Rate }
 import ./patch { Weather }
 import ./series { Minute, Quantity, Series }
+import ./units { Height }
 import ./water { Water }
 
 // The storm's file. README.md describes each field.
@@ -63,11 +64,12 @@ pub fn Storm.read(bytes: [u8], city: City) -> Storm {
   }
 }
 
-pub fn Storm.hold_tides(self, edit water: Water, now: Size) {
-  for tide in @tides {
-    level = i32(tide.level.interpolated(now))
-    for cell in tide.cells { water.hold_at_tide(cell, level) }
-  }
+pub fn Storm.add_tides(self, edit water: Water) {
+  for tide in @tides { water.add_tide(tide.cells) }
+}
+
+pub fn Storm.tide_levels(self, now: Size) -> List<Height> {
+  @tides.map(tide => Height(i32(tide.level.interpolated(now))))
 }
 
 pub fn Storm.feed_rivers(edit self, edit water: Water, now: Size, ms: Milliseconds) {

@@ -19,7 +19,8 @@ test "where two tides meet, the first has the cell" {
   tide = `{"name": "t", "line": [[5, 5]], "level_m": [[0, 2]]}`
   storm = Storm.read(`{"minutes": 1, "tides": [` + "{tide}, {tide.replace("2", "1")}]}", city)
   var water = Water(city, none)
-  storm.hold_tides(edit water, 0)
+  storm.add_tides(edit water)
+  water.hold_tides(storm.tide_levels(0))
   expect water.ledger.tide_in == 2_000_000 and water.ledger.tide_out == 0
 }
 

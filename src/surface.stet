@@ -12,10 +12,10 @@ import parallel
 import ./flow { Step }
 import ./grid { Cell, Grid }
 import ./patch {
-  Borders, Direction, Edge, Halo, Patch, Scratch, Weather, dry_edge, is_wet, opposite, side,
+  Borders, Direction, Edge, Halo, Offset, Patch, Scratch, Weather, dry_edge, is_wet, opposite, side,
 }
 import ./tiling { PatchId, Spot, Tiling, owner }
-import ./units { Depth, Height, wall }
+import ./units { Depth, Height, units_per_mm, wall }
 
 pub type Surface {
   pub readonly ground: Frozen<Grid<Height>>,
@@ -25,6 +25,8 @@ pub type Surface {
   next_borders: List<List<Borders>>,
   // The greatest depth after the last step or weather, or any greater one that's been set since.
   pub readonly deepest: Depth = 0,
+  // This is the total for all of its tides so far.
+  pub readonly sea: Exchange = Exchange {},
   pub readonly is_between_spells: Bool = true,
 }
 
@@ -43,8 +45,13 @@ data Seat { territory: Size, slot: Size }
 const dry_borders: Borders = [dry_edge; 4]
 
 // `neighbors` is by Direction.
-type Holding { id: PatchId, neighbors: [PatchId?; 4], patch: Patch }
+type Holding { id: PatchId, neighbors: [PatchId?; 4], patch: Patch, tidal: List<TidalCell> = [] }
 type Territory { holdings: List<Holding> = [], report: Report = Report {} }
+
+data TidalCell { x: Offset, y: Offset, ground: Height, tide: Size }
+
+// The units that the sea brought and took.
+pub data Exchange { came_in: Int = 0, went_out: Int = 0 }
 
 // What a thread found in its last pass over its patches.
 type Report {
@@ -52,6 +59,7 @@ type Report {
   drained: Int = 0,
   stored: Int = 0,
   open_cells: Int = 0,
+  sea: Exchange = Exchange {},
   to_wake: List<PatchId> = [],
 }
 
@@ -95,11 +103,44 @@ pub fn Surface.new(
   surface
 }
 
-pub fn Surface.step(edit self, step: Step) {
+// Makes these cells follow the tide with this number. Their patches never sleep.
+pub fn Surface.add_tide(edit self, tide: Size, cells: [Cell]) {
+  for cell in cells {
+    spot = @directory.tiling.locate(cell)
+    seat = @wake(spot.patch)
+    tidal = TidalCell { x: spot.x, y: spot.y, ground: @ground.at(cell), tide }
+    @territories[seat.territory].holdings[seat.slot].tidal.push(tidal)
+  }
+}
+
+// Fills or empties each tide's cells to its level.
+pub fn Surface.hold_tides(edit self, levels: [Height]) {
+  if levels.is_empty() { return }
+  deepest = @deepest
+  @update_each((edit holding, edit report) => holding.hold_tides(levels, edit report))
+  @deepest = max(@deepest, deepest)
+}
+
+fn Holding.hold_tides(edit self, levels: [Height], edit report: Report) {
+  var sea = report.sea, deepest = report.deepest
+  for cell in @tidal {
+    depth = max(levels[cell.tide] - cell.ground, 0) * units_per_mm
+    rise = depth - @patch.depth_at(cell.x, cell.y)
+    @patch.set_depth(cell.x, cell.y, depth)
+    sea.came_in += max(rise, 0)
+    sea.went_out += max(-rise, 0)
+    deepest = max(deepest, depth)
+  }
+
+  (report.sea, report.deepest) = (sea, deepest)
+}
+
+// If it's given the tides' next levels, it then does `hold_tides` in the same pass.
+pub fn Surface.step(edit self, step: Step, next_tides: [Height] = []) {
   @is_between_spells = false
   is_deep = @deepest >= flow.quick_depth
   @sweep((directory, edit territory, edit posted) => {
-    territory.step(directory, step, is_deep, edit posted)
+    territory.step(directory, step, is_deep, next_tides, edit posted)
   })
 }
 
@@ -108,6 +149,7 @@ simd fn Territory.step(
   directory: Directory,
   step: Step,
   is_deep: Bool,
+  next_tides: [Height],
   edit posted: [Borders],
 ) {
   var scratch = Scratch()
@@ -126,6 +168,7 @@ simd fn Territory.step(
     }
 
     @report.note_depth(deepest)
+    if not next_tides.is_empty() { @holdings[slot].hold_tides(next_tides, edit @report) }
     directory.post_borders(@holdings[slot], edit posted[slot], edit @report.to_wake)
   }
 }
@@ -169,7 +212,8 @@ pub fn Surface.redraw(edit self, territories: Size) {
   for territory in take replace(edit @territories, List.filled(territories, Territory {})) {
     for holding in take territory.holdings {
       :awake(seat) = @directory.places[holding.id] else panic("a patch in a territory is awake")
-      if holding.patch.is_at_rest() and @directory.halo(holding.neighbors).is_dry() {
+      is_idle = holding.tidal.is_empty() and holding.patch.is_at_rest()
+      if is_idle and @directory.halo(holding.neighbors).is_dry() {
         @directory.places[holding.id] = :asleep(holding.patch)
       } else {
         staying.push((holding, seat))
@@ -266,6 +310,8 @@ inline fn Surface.sweep(edit self, update: pure fn(Directory, edit Territory, ed
   @deepest = 0
   for at in 0..@territories.size {
     @deepest = max(@deepest, @territories[at].report.deepest)
+    @sea.came_in += @territories[at].report.sea.came_in
+    @sea.went_out += @territories[at].report.sea.went_out
 
     // Only reading a report leaves it in its own core's cache.
     if @territories[at].report.to_wake.is_empty() { continue }

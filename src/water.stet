@@ -6,7 +6,7 @@ import ./grid { Cell, Grid }
 import ./patch { Weather }
 import ./surface { Surface }
 import ./tiling { Threads, territory_count }
-import ./units { Depth, Height, max_depth, units_per_mm }
+import ./units { Depth, Height, max_depth, units_per_mm, wall }
 
 // Totals in units. `stored` is counted from the cells at the end of each spell.
 pub data Ledger {
@@ -27,7 +27,11 @@ pub fn Ledger.outflow(self) -> Int { @tide_out + @drained + @pumped_out }
 // Some water got deeper than `max_depth`.
 pub data TooDeep {}
 
-pub type Water { pub readonly surface: Surface, pub readonly ledger: Ledger }
+pub type Water {
+  pub readonly surface: Surface,
+  pub readonly ledger: Ledger,
+  sea_beds: List<Height> = [],  // The lowest ground under each tide.
+}
 
 pub fn Water.new(city: City, starting_depths: Grid<Depth>?) -> Water {
   surface = Surface(city.ground, cell => starting_depths?.at(cell) else 0)
@@ -35,8 +39,11 @@ pub fn Water.new(city: City, starting_depths: Grid<Depth>?) -> Water {
   Water { surface, ledger: Ledger { started, stored: started } }
 }
 
-pub fn Water.step(edit self, step: Step) {
-  @surface.step(step)
+// If it's given the tides' next levels, it then does `hold_tides`.
+pub fn Water.step(edit self, step: Step, next_tides: [Height] = []) {
+  @check_tides(next_tides)
+  @surface.step(step, next_tides)
+  @book_tides()
   if @surface.deepest > max_depth { fail TooDeep {} }
 }
 
@@ -57,12 +64,27 @@ pub fn Water.add_from_river(edit self, cell: Cell, amount: Size) {
   @ledger.rivers += amount
 }
 
-// Lets the sea fill or empty a cell to its own level.
-pub fn Water.hold_at_tide(edit self, cell: Cell, level: Height) {
-  depth = max(Int(level - @surface.ground.at(cell)), 0) * units_per_mm
-  rise = depth - @surface.depth(cell)
-  @change(cell, rise)
-  if rise > 0 { @ledger.tide_in += rise } else { @ledger.tide_out -= rise }
+pub fn Water.add_tide(edit self, cells: [Cell]) {
+  @surface.add_tide(@sea_beds.size, cells)
+  @sea_beds.push(cells.map(cell => @surface.ground.at(cell)).min() else wall)
+}
+
+// Lets each tide fill or empty its cells to its own level. They're in the order that they were
+// added.
+pub fn Water.hold_tides(edit self, levels: [Height]) {
+  @check_tides(levels)
+  @surface.hold_tides(levels)
+  @book_tides()
+}
+
+fn Water.check_tides(self, levels: [Height]) {
+  for tide, level in levels {
+    if Int(level - @sea_beds[tide]) * units_per_mm > max_depth { fail TooDeep {} }
+  }
+}
+
+fn Water.book_tides(edit self) {
+  (@ledger.tide_in, @ledger.tide_out) = (@surface.sea.came_in, @surface.sea.went_out)
 }
 
 // With no outlet, the water leaves the city.
