@@ -1,29 +1,31 @@
 // The ground, and the cells that points and lines on the map fall in.
-import ./grid { Cell, Grid }
+import ./grid { Cell }
 import ./invalid { Invalid }
+import ./packed_grid { PackedGrid }
 import ./raster { Frame, Raster }
 import ./units { Depth, Height, wall }
 
 // East and north, in the meters of the ground's map.
 pub type Point = (F64, F64)
 
-pub data City { frame: Frame, ground: Frozen<Grid<Height>> }
+pub data City { frame: Frame, ground: Frozen<PackedGrid> }
 
-pub fn City.new(take ground: Raster<Height>) -> City {
+pub fn City.new(take ground: Raster) -> City {
   City { frame: ground.frame, ground: Frozen.of(take ground.grid) }
 }
 
 pub fn City.is_open(self, cell: Cell) -> Bool { @ground.at(cell) != wall }
 
 // Reads a grid of depths that has to lie on this ground.
-pub fn City.read_depths(self, bytes: [u8]) -> Grid<Depth> {
+pub fn City.read_depths(self, bytes: [u8]) -> PackedGrid {
   depths = raster.read_depths(bytes)
   if not depths.frame.matches(@frame) {
     fail Invalid { message: "its header doesn't match the ground's" }
   }
 
-  for at, depth in depths.grid.cells {
-    if depth > 0 and @ground.cells[at] == wall {
+  for at in 0..@frame.width * @frame.height {
+    cell = Cell { x: at % @frame.width, y: at / @frame.width }
+    if depths.grid.at(cell) > 0 and not @is_open(cell) {
       fail Invalid { message: "{@frame.describe(at)}: there's water where the ground has no data" }
     }
   }

@@ -3,7 +3,7 @@
 // Time passes in *spells* of ten seconds, each cut into steps that are short enough to be stable.
 // Rain, drains, flood times and the books are dealt with once a spell, and all else at every step.
 import ./city { City }
-import ./grid { Grid }
+import ./packed_grid { PackedGrid }
 import ./plan { Plan }
 import ./series { ms_per_minute }
 import ./storm { Storm }
@@ -14,7 +14,7 @@ import ./water { Water }
 const spell_ms = 10_000
 
 // All that the plans have in common. A cell is impassable once it's `flood_depth` deep.
-pub data Scenario { city: City, starting_depths: Grid<Depth>?, storm: Storm, flood_depth: Depth }
+pub data Scenario { city: City, starting_depths: PackedGrid?, storm: Storm, flood_depth: Depth }
 
 // How the work is shared, which has no effect on the result.
 pub data Sharing { threads: Threads, spells_per_redraw: Int where it > 0 }

@@ -65,8 +65,8 @@ test "a forecast stops if the water gets too deep to count" {
 test "ripples on deep water die away" {
   set_time_limit(120s)
   frame = raster.Frame { width: 32, height: 32, west: 0.0, south: 0.0, cell_meters: 2.0 }
-  city = City { frame, ground: Frozen.of(Grid<units.Height>.filled_by(32, 32, _ => 0)) }
-  splash = Grid<Depth>.filled_by(32, 32, cell => if cell == Cell { x: 9, y: 14 } {
+  city = City { frame, ground: Frozen.of(PackedGrid.filled_by(32, 32, _ => 0)) }
+  splash = PackedGrid.filled_by(32, 32, cell => if cell == Cell { x: 9, y: 14 } {
     9_000_000
   } else {
     7_000_000

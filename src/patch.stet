@@ -12,7 +12,8 @@ import ./flow {
   Currents, Driven, Limits, Move, QuickMove, Relief, Resisted, Side, Sides, Slowed, Step, no_limits,
   still,
 }
-import ./grid { Cell, Grid }
+import ./grid { Cell }
+import ./packed_grid { PackedGrid }
 import ./units { Depth, Height, Held, max_depth, units_per_mm, wall }
 
 // A patch of this size fits in a core's fastest cache, and has a block for each bit of a u64.
@@ -121,7 +122,7 @@ inline fn index(x: HaloOffset, y: HaloOffset) -> Int {
 }
 
 // Returns a dry patch whose north-west cell is `corner`. Cells beyond the grid are walls.
-pub fn Patch.dry(ground: Grid<Height>, corner: Cell) -> Patch {
+pub fn Patch.dry(ground: PackedGrid, corner: Cell) -> Patch {
   var patch = Patch { corner, cells: Box.of(Cells {}) }, highest = Int.min_value()
   heights = heights_around(ground, corner)
   for height in heights {
@@ -144,7 +145,7 @@ pub fn Patch.dry(ground: Grid<Height>, corner: Cell) -> Patch {
   patch
 }
 
-fn heights_around(ground: Grid<Height>, corner: Cell) -> [Height; ringed_size] {
+fn heights_around(ground: PackedGrid, corner: Cell) -> [Height; ringed_size] {
   var heights: [Height; ringed_size] = [wall; ringed_size]
   for y in -1..=side {
     for x in -1..=side {
@@ -157,7 +158,7 @@ fn heights_around(ground: Grid<Height>, corner: Cell) -> [Height; ringed_size] {
   heights
 }
 
-fn Patch.need_terrain(edit self, ground: Grid<Height>) {
+fn Patch.need_terrain(edit self, ground: PackedGrid) {
   if @terrain is not none { return }
   heights = heights_around(ground, @corner)
   @terrain = Box.of(Terrain { ground: heights, crest: heights })
@@ -183,7 +184,7 @@ pub fn Patch.set_depth(edit self, x: Offset, y: Offset, depth: Held) {
 
 pub fn Patch.set_crest(
   edit self,
-  ground: Grid<Height>,
+  ground: PackedGrid,
   x: HaloOffset,
   y: HaloOffset,
   height: Height,

@@ -3,7 +3,7 @@ import ./flow { Physics }
 const physics = Physics { cell_size: 5000, roughness: 0.03 }
 
 fn patch_on(width: Size, height: Size, ground: fn(Cell) -> Height) -> Patch {
-  Patch.dry(Grid.filled_by(width, height, ground), Cell { x: 0, y: 0 })
+  Patch.dry(PackedGrid.filled_by(width, height, cell => ground(cell)), Cell { x: 0, y: 0 })
 }
 
 const dry_halo = Halo { north: dry_edge, south: dry_edge, west: dry_edge, east: dry_edge }
@@ -55,7 +55,7 @@ test "a wave crosses a basin at the speed that theory gives" {
 }
 
 test "two patches agree on what crosses between them" {
-  ground = Grid<Height>.filled_by(64, 32, cell => i32(cell.x * cell.y % 7))
+  ground = PackedGrid.filled_by(64, 32, cell => i32(cell.x * cell.y % 7))
   var west = Patch.dry(ground, Cell { x: 0, y: 0 }), east = Patch.dry(ground, Cell { x: 32, y: 0 })
   west.set_depth(30, 31, 2_000_000)
   for _ in 0..20 {
@@ -72,7 +72,7 @@ test "a crest holds water back until it's topped" {
   crest: Height = each(1000, 900)
   var patch = patch_on(3, 1, _ => 0)
   patch.set_depth(0, 0, 1_000_000)
-  patch.set_crest(Grid<Height>.filled_by(3, 1, _ => 0), 1, 0, crest)
+  patch.set_crest(PackedGrid.filled_by(3, 1, _ => 0), 1, 0, crest)
   for _ in 0..20 { patch.advance() }
   expect (patch.depth_at(0, 0) == 1_000_000) == (crest == 1000)
   expect patch.depth_at(0, 0) >= 900_000

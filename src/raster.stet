@@ -1,14 +1,15 @@
 // Esri ASCII grids, which GIS programs read and write: a header of names and numbers, and then a
 // number for each cell, row by row from the north.
 import ./flow { CellSize }
-import ./grid { Cell, Grid }
+import ./grid { Cell }
 import ./invalid { Invalid }
+import ./packed_grid { PackedGrid, Packer, Value }
 import ./units { Depth, Height, max_depth, max_height, units_per_meter, wall }
 
 // Where a grid lies on the map. The last three are in meters.
 pub data Frame { width: Size, height: Size, west: F64, south: F64, cell_meters: F64 }
 
-pub data Raster<T> { frame: Frame, grid: Grid<T> }
+pub data Raster { frame: Frame, grid: PackedGrid }
 
 const header_names: List<Text> = [
   "ncols", "nrows", "xllcorner", "xllcenter", "yllcorner", "yllcenter", "cellsize", "nodata_value",
@@ -32,29 +33,24 @@ pub fn Frame.matches(self, other: Frame) -> Bool {
 pub fn Frame.describe(self, at: Size) -> Text { "row {at / @width + 1}, column {at % @width + 1}" }
 
 // A cell with no data is a wall.
-pub fn read_ground(bytes: [u8]) -> Raster<Height> {
-  read_raster<Height>(bytes, wall, "a height from -10000 to 10000 m", meters => {
+pub fn read_ground(bytes: [u8]) -> Raster {
+  read_raster(bytes, wall, "a height from -10000 to 10000 m", meters => {
     i32(try (meters * 1000.0).round().to_int(-max_height, max_height))
   })
 }
 
 // A cell with no data is dry.
-pub fn read_depths(bytes: [u8]) -> Raster<Depth> {
-  read_raster<Depth>(bytes, 0, "a depth from 0 to 1000 m", meters => {
+pub fn read_depths(bytes: [u8]) -> Raster {
+  read_raster(bytes, 0, "a depth from 0 to 1000 m", meters => {
     i32(try (meters * F64(units_per_meter)).round().to_int(0, max_depth))
   })
 }
 
-fn read_raster<T: Plain>(
-  bytes: [u8],
-  missing: T,
-  expected: Str,
-  convert: fn(F64) -> T?,
-) -> Raster<T> {
+fn read_raster(bytes: [u8], missing: Value, expected: Str, convert: fn(F64) -> Value?) -> Raster {
   (header, body) = split_header(bytes.strip_prefix("\u{feff}") else bytes)
   frame = header.frame()
   no_data = header.values.get("nodata_value") else F64(usual_no_data)
-  var cells = List<T>()
+  var cells = List<Value>()
   for word in body.words() {
     cell = match read_number(word) {
       some(number) if number == no_data or (number.is_nan() and no_data.is_nan()) => some(missing)
@@ -73,7 +69,9 @@ fn read_raster<T: Plain>(
     }
   }
 
-  Raster { frame, grid: Grid { width: frame.width, height: frame.height, cells } }
+  var packer = Packer()
+  packer.add([cells])
+  Raster { frame, grid: packer.finish(frame.width, frame.height) }
 }
 
 // GDAL marks missing cells with "nan" in some grids.

@@ -1,6 +1,10 @@
 const header = "ncols 3\nnrows 2\nxllcorner 100.5\nyllcorner -20\ncellsize 2\nNODATA_value -9999\n"
 const frame = Frame { width: 3, height: 2, west: 100.5, south: -20.0, cell_meters: 2.0 }
 
+fn Raster.cells(self) -> List<i32> {
+  List.filled_by(6, at => i32(@grid.at(Cell { x: at % 3, y: at / 3 })))
+}
+
 fn complaint(text: Str) -> Text {
   _ = read_ground(text) catch e { return e.message }
   "none"
@@ -9,7 +13,7 @@ fn complaint(text: Str) -> Text {
 test "heights are read to the millimeter, and missing ones are walls" {
   ground = read_ground(header + "1 -2.5 0.0006\n-9999 1e1 -10000\n")
   expect ground.frame == frame and frame.cell_size() == 2000
-  expect ground.grid.cells == [1000, -2500, 1, wall, 10_000, -10_000_000]
+  expect ground.cells() == [1000, -2500, 1, wall, 10_000, -10_000_000]
 }
 
 test "other programs' spellings are read" {
@@ -18,7 +22,7 @@ test "other programs' spellings are read" {
       + "nodata_value nan\r\n nan 2 3 4\r\n 5 6"
   )
   expect ground.frame == frame
-  expect ground.grid.cells[..2] == [wall, 2000]
+  expect ground.cells()[..2] == [wall, 2000]
 }
 
 test complaint {
@@ -43,7 +47,7 @@ test "depths read back exactly" (depths: [Depth; 6]) {
   frame.write(cell => depths[cell.y * 3 + cell.x], piece => text.extend(piece))
   if depths.all(depth => depth <= max_depth) {
     read_back = read_depths(text)
-    expect read_back.frame == frame and read_back.grid.cells == depths
+    expect read_back.frame == frame and read_back.cells() == depths
   } else {
     expect read_depths(text) fails Invalid { .. }
   }

@@ -28,7 +28,7 @@ pub fn Scratch.new() -> Scratch {
 type Survey { deepest: [Held; lanes] = [0; lanes], wet_lanes: [u16; blocks] = [0; blocks] }
 
 // Call this before a step, if there may be water that's too deep for the quick rule.
-pub simd fn Patch.allow_for_depth(edit self, ground: Grid<Height>, halo: Halo) {
+pub simd fn Patch.allow_for_depth(edit self, ground: PackedGrid, halo: Halo) {
   if @terrain is not none { return }
   around =
     max(max(highest(halo.north), highest(halo.south)), max(highest(halo.west), highest(halo.east)))

@@ -10,7 +10,8 @@
 import arrays
 import parallel
 import ./flow { Step }
-import ./grid { Cell, Grid }
+import ./grid { Cell }
+import ./packed_grid { PackedGrid }
 import ./patch {
   Borders, Direction, Edge, Halo, Offset, Patch, Scratch, Weather, dry_edge, is_wet, opposite, side,
 }
@@ -18,7 +19,7 @@ import ./tiling { PatchId, Spot, Tiling, owner }
 import ./units { Depth, Height, units_per_mm, wall }
 
 pub type Surface {
-  pub readonly ground: Frozen<Grid<Height>>,
+  pub readonly ground: Frozen<PackedGrid>,
   open_cells: Size,
   directory: Directory,
   territories: List<Territory>,
@@ -32,7 +33,7 @@ pub type Surface {
 
 // What all threads may read during a step. `borders` has a list for each territory, in its order.
 type Directory {
-  ground: Frozen<Grid<Height>>,
+  ground: Frozen<PackedGrid>,
   blank: Patch,  // This stands in for the patch after a territory's last.
   tiling: Tiling,
   places: List<Place>,
@@ -67,17 +68,14 @@ type Report {
 // it.
 pub data Tally { rained: Int, drained: Int, stored: Int }
 
-pub fn Surface.new(
-  take ground: Frozen<Grid<Height>>,
-  starting_depth: fn(Cell) -> Depth,
-) -> Surface {
+pub fn Surface.new(take ground: Frozen<PackedGrid>, starting_depth: fn(Cell) -> Depth) -> Surface {
   tiling = Tiling(ground.width, ground.height)
   places = parallel.filled_by(
     tiling.patch_count(),
     id => Place.asleep(Patch.dry(ground.value, tiling.corner(id))),
   )
   var surface = Surface {
-    open_cells: ground.cells.count(height => height != wall),
+    open_cells: ground.sum(height => Int(height != wall)),
     ground,
     directory: Directory {
       ground,

@@ -6,7 +6,7 @@ const physics = Physics { cell_size: 5000, roughness: 0.03 }
 const calm = Weather { rain: 0, drain: 0 }
 
 fn flat(width: Size, height: Size) -> Surface {
-  Surface(Frozen.of(Grid<Height>.filled_by(width, height, _ => 0)), _ => 0)
+  Surface(Frozen.of(PackedGrid.filled_by(width, height, _ => 0)), _ => 0)
 }
 
 fn Surface.shares(self) -> List<Int> { @territories.map(territory => territory.holdings.size) }
@@ -27,7 +27,7 @@ test "patches, sleep and territories never alter a depth" (seed: u32) {
 
   // A few pits are at the limit of the quick rule, or past it.
   pit = [-100, -116_971, -116_972, -9_000_000][rng.below(4)]
-  ground = Grid<Height>.filled_by(width, height, _ => if rng.below(12) == 0 {
+  ground = PackedGrid.filled_by(width, height, _ => if rng.below(12) == 0 {
     wall
   } else if rng.below(500) == 0 {
     i32(pit)
@@ -35,7 +35,9 @@ test "patches, sleep and territories never alter a depth" (seed: u32) {
     i32(rng.below(60) - 30)
   })
 
-  var surface = Surface(Frozen.of(ground), _ => 0), plain = PlainSurface(ground), expected_store = 0
+  var surface = Surface(Frozen.of(ground), _ => 0)
+  var plain = PlainSurface(grid.Grid<Height>.filled_by(width, height, cell => ground.at(cell)))
+  var expected_store = 0
   for time in 0..12 {
     for _ in 0..rng.below(10) {
       cell = Cell { x: any_offset(edit rng, width), y: any_offset(edit rng, height) }

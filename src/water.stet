@@ -2,7 +2,8 @@
 // module.
 import ./city { City }
 import ./flow { Step }
-import ./grid { Cell, Grid }
+import ./grid { Cell }
+import ./packed_grid { PackedGrid }
 import ./patch { Weather }
 import ./surface { Surface }
 import ./tiling { Threads, territory_count }
@@ -33,9 +34,9 @@ pub type Water {
   sea_beds: List<Height> = [],  // The lowest ground under each tide.
 }
 
-pub fn Water.new(city: City, starting_depths: Grid<Depth>?) -> Water {
+pub fn Water.new(city: City, starting_depths: PackedGrid?) -> Water {
   surface = Surface(city.ground, cell => starting_depths?.at(cell) else 0)
-  started = starting_depths?.cells.sum(depth => Int(depth)) else 0
+  started = starting_depths?.sum(depth => Int(depth)) else 0
   Water { surface, ledger: Ledger { started, stored: started } }
 }
 

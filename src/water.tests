@@ -5,7 +5,7 @@ const west = Cell { x: 0, y: 0 }
 const east = Cell { x: 1, y: 0 }
 
 test "each way in and out has its own line in the books" {
-  var water = Water(city_of(["0 -1"]), Grid<Depth>.filled_by(2, 1, _ => 100))
+  var water = Water(city_of(["0 -1"]), PackedGrid.filled_by(2, 1, _ => 100))
   water.add_from_river(west, 50)
   water.add_tide([east])
   water.hold_tides([-998])
@@ -26,7 +26,7 @@ test "each way in and out has its own line in the books" {
 }
 
 test "water may not be poured or flow deeper than the limit" {
-  var water = Water(city_of(["0 -900"]), Grid<Depth>.filled_by(2, 1, _ => max_depth))
+  var water = Water(city_of(["0 -900"]), PackedGrid.filled_by(2, 1, _ => max_depth))
   expect water.add_from_river(west, 1) fails TooDeep {}
   expect water.step(Physics { cell_size: 10_000, roughness: 0.03 }.step(50)) fails TooDeep {}
 }
@@ -41,7 +41,7 @@ test "nor may a tide be deeper than that" {
 }
 
 test "holding the tides in a step is the same as holding them after it" {
-  var together = Water(city_of(["0 -1"]), Grid<Depth>.filled_by(2, 1, _ => 100_000))
+  var together = Water(city_of(["0 -1"]), PackedGrid.filled_by(2, 1, _ => 100_000))
   together.add_tide([east])
   var apart = copy together
   (step, level) = (Physics { cell_size: 10_000, roughness: 0.03 }.step(500), i32(each(-2000, 300)))
