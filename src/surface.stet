@@ -34,13 +34,14 @@ pub type Surface {
 // What all threads may read during a step. `borders` has a list for each territory, in its order.
 type Directory {
   ground: Frozen<PackedGrid>,
-  blank: Patch,  // This stands in for the patch after a territory's last.
+  blank: Patch,  // This stands in for an untouched patch, and the one after a territory's last.
   tiling: Tiling,
   places: List<Place>,
   borders: List<List<Borders>>,
 }
 
-type Place = asleep(Patch) | awake(Seat)
+// A patch isn't built until something wakes it.
+type Place = untouched | asleep(Box<Patch>) | awake(Seat)
 data Seat { territory: Size, slot: Size }
 
 const dry_borders: Borders = [dry_edge; 4]
@@ -68,26 +69,25 @@ type Report {
 // it.
 pub data Tally { rained: Int, drained: Int, stored: Int }
 
-pub fn Surface.new(take ground: Frozen<PackedGrid>, starting_depth: fn(Cell) -> Depth) -> Surface {
+pub fn Surface.dry(take ground: Frozen<PackedGrid>) -> Surface {
   tiling = Tiling(ground.width, ground.height)
-  places = parallel.filled_by(
-    tiling.patch_count(),
-    id => Place.asleep(Patch.dry(ground.value, tiling.corner(id))),
-  )
-  var surface = Surface {
+  Surface {
     open_cells: ground.sum(height => Int(height != wall)),
     ground,
     directory: Directory {
       ground,
       blank: Patch.dry(ground.value, tiling.corner(0)),
       tiling,
-      places,
+      places: List.filled(tiling.patch_count(), Place.untouched),
       borders: [[]],
     },
     territories: [Territory {}],
     next_borders: [[]],
   }
+}
 
+pub fn Surface.new(take ground: Frozen<PackedGrid>, starting_depth: fn(Cell) -> Depth) -> Surface {
+  var surface = Surface.dry(ground)
   for y in 0..surface.ground.height {
     for x in 0..surface.ground.width {
       depth = starting_depth(Cell { x, y })
@@ -177,10 +177,7 @@ pub fn Surface.end_spell(edit self, weather: Weather, flood_depth: Depth, time: 
   require flood_depth > 0
 
   @is_between_spells = true
-  if weather.rain > weather.drain {
-    for id in 0..@directory.places.size { _ = @wake(id) }
-  }
-
+  if weather.rain > weather.drain { @wake_all() }
   @update_each((edit holding, edit report) => {
     report.drained += holding.patch.rain_and_drain(weather)
     report.note_depth(holding.patch.record_peaks())
@@ -212,7 +209,7 @@ pub fn Surface.redraw(edit self, territories: Size) {
       :awake(seat) = @directory.places[holding.id] else panic("a patch in a territory is awake")
       is_idle = holding.tidal.is_empty() and holding.patch.is_at_rest()
       if is_idle and @directory.halo(holding.neighbors).is_dry() {
-        @directory.places[holding.id] = :asleep(holding.patch)
+        @directory.places[holding.id] = :asleep(Box.of(holding.patch))
       } else {
         staying.push((holding, seat))
       }
@@ -317,11 +314,29 @@ inline fn Surface.sweep(edit self, update: pure fn(Directory, edit Territory, ed
   }
 }
 
+fn Surface.wake_all(edit self) {
+  if @awake_patches() == @directory.places.size { return }
+  (ground, tiling) = (@ground, @directory.tiling)
+  @directory.places.parallel_each((id, edit place) => {
+    if place is :untouched {
+      place = :asleep(Box.of(Patch.dry(ground.value, tiling.corner(id))))
+    }
+  })
+
+  count = @directory.places.size
+  for id in 0..count { _ = @wake(id, owner(id, count, @territories.size)) }
+}
+
 // A patch that was asleep joins this territory, until the next redrawing.
 fn Surface.wake(edit self, id: PatchId, territory: Size = 0) -> Seat {
   if @directory.places[id] is :awake(seat) { return seat }
   seat = Seat { territory, slot: @territories[territory].holdings.size }
-  :asleep(patch) = replace(edit @directory.places[id], :awake(seat)) else panic("it wasn't awake")
+  patch = match replace(edit @directory.places[id], :awake(seat)) {
+    :untouched => Patch.dry(@ground.value, @directory.tiling.corner(id))
+    :asleep(sleeper) => take sleeper.value
+    :awake(_) => panic("it wasn't awake")
+  }
+
   neighbors = arrays.map(Direction.all, toward => @directory.tiling.neighbor(id, toward))
   @territories[territory].holdings.push(Holding { id, neighbors, patch })
   @directory.borders[territory].push(dry_borders)
@@ -334,7 +349,8 @@ fn Surface.seated(self, seat: Seat) -> edit Patch {
 
 fn Surface.patch(self, id: PatchId) -> read Patch {
   match @directory.places[id] {
-    :asleep(patch) => patch
+    :untouched => @directory.blank
+    :asleep(patch) => patch.value
     :awake(seat) => @seated(seat)
   }
 }
@@ -366,7 +382,9 @@ inline fn Directory.post_borders(
   holding.patch.post(edit borders)
   for toward in Direction.all {
     neighbor = holding.neighbors[Int(toward)] else continue
-    if @places[neighbor] is :asleep(_) and is_wet(borders[Int(toward)]) { to_wake.push(neighbor) }
+    if @places[neighbor] is not :awake(_) and is_wet(borders[Int(toward)]) {
+      to_wake.push(neighbor)
+    }
   }
 }
 

@@ -35,8 +35,10 @@ pub type Water {
 }
 
 pub fn Water.new(city: City, starting_depths: PackedGrid?) -> Water {
-  surface = Surface(city.ground, cell => starting_depths?.at(cell) else 0)
-  started = starting_depths?.sum(depth => Int(depth)) else 0
+  depths = starting_depths
+    else return Water { surface: Surface.dry(city.ground), ledger: Ledger {} }
+  surface = Surface(city.ground, cell => depths.at(cell))
+  started = depths.sum(depth => Int(depth))
   Water { surface, ledger: Ledger { started, stored: started } }
 }
 
