@@ -16,9 +16,8 @@ pub fn City.new(take ground: Raster) -> City {
 
 pub fn City.is_open(self, cell: Cell) -> Bool { @ground.at(cell) != wall }
 
-// Reads a grid of depths that has to lie on this ground.
-pub fn City.read_depths(self, bytes: [u8]) -> PackedGrid {
-  depths = raster.read_depths(bytes)
+// Checks that a grid of depths lies on this ground.
+pub fn City.place_depths(self, take depths: Raster) -> PackedGrid {
   if not depths.frame.matches(@frame) {
     fail Invalid { message: "its header doesn't match the ground's" }
   }

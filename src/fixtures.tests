@@ -7,4 +7,4 @@ pub fn grid_text(rows: [Str]) -> Text {
   "{size}xllcorner 0\nyllcorner 0\ncellsize 10\nNODATA_value -9999\n{rows.join("\n")}\n"
 }
 
-pub fn city_of(rows: [Str]) -> City { City(raster.read_ground(grid_text(rows))) }
+pub fn city_of(rows: [Str]) -> City { City(raster.read(:ground, grid_text(rows))) }

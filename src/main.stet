@@ -11,7 +11,7 @@ import ./grid { Cell }
 import ./invalid { Invalid }
 import ./maps { Mapper }
 import ./plan { Plan }
-import ./raster
+import ./raster { Kind, Raster, Reader }
 import ./report { Summary }
 import ./storm { Storm }
 import ./streets { Street }
@@ -106,11 +106,41 @@ fn load<T: Owned>(file: cli.File, parse: fn([u8]) -> T fails Invalid) -> T {
   parse(bytes) catch e { fail Failure.bad_input("{file.text()}: {e.message}") }
 }
 
+fn load_raster<T: Owned>(
+  file: cli.File,
+  kind: Kind,
+  place: fn(take Raster) -> T fails Invalid,
+) -> T {
+  place(read_raster(file.path(), kind)) catch e {
+    fail Failure.bad_input(match e {
+      io.Error(reason) => "{reason.unquoted()}"
+      Invalid(reason) => "{file.text()}: {reason.message}"
+    })
+  }
+}
+
+// A grid's text is far larger than the grid, so an ordinary file is read in pieces. `io.read` deals
+// with pipes, and with a file that changes meanwhile.
+fn read_raster(path: Path, kind: Kind) -> Raster {
+  if io.stat(path)?.kind != :file { return raster.read(kind, io.read(path)) }
+  file = io.open(path)
+  var reader = Reader(kind)
+  file.fail_if_changed(
+    () => file.read_with(piece => reader.add(piece))
+  ) catch io.Error { reason: :changed, .. } {
+    return raster.read(kind, io.read(path))
+  }
+
+  reader.finish()
+}
+
 fn load_scenario(options: Options) -> Scenario {
-  city = load(options.ground, bytes => City(raster.read_ground(bytes)))
+  city = load_raster(options.ground, :ground, (take ground) => City(ground))
   Scenario {
     storm: load(options.storm, bytes => Storm.read(bytes, city)),
-    starting_depths: options.water.map(file => load(file, bytes => city.read_depths(bytes))),
+    starting_depths: options.water.map(
+      file => load_raster(file, :depths, (take depths) => city.place_depths(depths))
+    ),
     flood_depth: i32(
       (options.impassable * F64(units_per_meter)).round().to_int() else panic("it's a FloodDepth")
     ),

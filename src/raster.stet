@@ -1,10 +1,11 @@
 // Esri ASCII grids, which GIS programs read and write: a header of names and numbers, and then a
 // number for each cell, row by row from the north.
+import parallel
 import ./flow { CellSize }
 import ./grid { Cell }
 import ./invalid { Invalid }
 import ./packed_grid { PackedGrid, Packer, Value }
-import ./units { Depth, Height, max_depth, max_height, units_per_meter, wall }
+import ./units { max_depth, max_height, units_per_meter, wall }
 
 // Where a grid lies on the map. The last three are in meters.
 pub data Frame { width: Size, height: Size, west: F64, south: F64, cell_meters: F64 }
@@ -32,46 +33,160 @@ pub fn Frame.matches(self, other: Frame) -> Bool {
 // Says where a file's cell is, for a message.
 pub fn Frame.describe(self, at: Size) -> Text { "row {at / @width + 1}, column {at % @width + 1}" }
 
-// A cell with no data is a wall.
-pub fn read_ground(bytes: [u8]) -> Raster {
-  read_raster(bytes, wall, "a height from -10000 to 10000 m", meters => {
-    i32(try (meters * 1000.0).round().to_int(-max_height, max_height))
-  })
+// What a grid's meters are turned into. A cell with no data is a wall, or is dry.
+pub table Kind | per_meter: Int  | least: Int  | most: Int  | missing: Value | expected: Str {
+  ground       | 1000            | -max_height | max_height | wall           | "a height from -10000 to 10000 m"
+  depths       | units_per_meter | 0           | max_depth  | 0              | "a depth from 0 to 1000 m"
 }
 
-// A cell with no data is dry.
-pub fn read_depths(bytes: [u8]) -> Raster {
-  read_raster(bytes, 0, "a depth from 0 to 1000 m", meters => {
-    i32(try (meters * F64(units_per_meter)).round().to_int(0, max_depth))
-  })
+pub fn read(kind: Kind, bytes: [u8]) -> Raster {
+  var reader = Reader(kind)
+  for piece in bytes.chunks(1 << 16) { reader.add(piece) }
+  reader.finish()
 }
 
-fn read_raster(bytes: [u8], missing: Value, expected: Str, convert: fn(F64) -> Value?) -> Raster {
-  (header, body) = split_header(bytes.strip_prefix("\u{feff}") else bytes)
-  frame = header.frame()
-  no_data = header.values.get("nodata_value") else F64(usual_no_data)
-  var cells = List<Value>()
-  for word in body.words() {
-    cell = match read_number(word) {
-      some(number) if number == no_data or (number.is_nan() and no_data.is_nan()) => some(missing)
-      some(number) => convert(number)
-      none => none
-    }
+// Reads a file as it comes, a batch of text at a time, on all cores.
+pub type Reader {
+  kind: Kind,
+  batch_size: Size,
+  unread: List<u8> = [],
+  layout: Layout? = none,
+  cells: Packer = Packer(),
+}
 
-    value = cell else fail Invalid { message: "{frame.describe(cells.size)}: expected {expected}" }
+data Layout { frame: Frame, no_data: F64 }
 
-    cells.push(value)
-  }
+pub fn Reader.new(kind: Kind, batch_size: Size = 1 << 19) -> Reader { Reader { kind, batch_size } }
 
-  if frame.width.checked_mul(frame.height) != cells.size {
+pub fn Reader.add(edit self, piece: [u8]) {
+  @unread.extend(piece)
+  if @unread.size < @batch_size { return }
+  @read_batch(is_last: false)
+
+  // What's left may be a very long word or line, which mustn't be searched again for each piece.
+  @batch_size = max(@batch_size, 2 * @unread.size)
+}
+
+pub fn Reader.finish(take self) -> Raster {
+  @read_batch(is_last: true)
+  frame = @layout?.frame else panic("the last batch has the rest of the header")
+  if frame.width.checked_mul(frame.height) != @cells.count() {
     fail Invalid {
-      message: "expected {frame.width} by {frame.height} cells, but found {cells.size}",
+      message: "expected {frame.width} by {frame.height} cells, but found {@cells.count()}",
     }
   }
 
-  var packer = Packer()
-  packer.add([cells])
-  Raster { frame, grid: packer.finish(frame.width, frame.height) }
+  Raster { frame, grid: (take @cells).finish(frame.width, frame.height) }
+}
+
+fn Reader.read_batch(edit self, is_last: Bool) {
+  if @layout is none { @read_header(is_last) }
+  layout = @layout else return
+  end = if is_last { @unread.size } else { @unread.find_last_where(byte => byte.is_space()) else 0 }
+  kind = @kind
+  var pieces = List<List<Value>>(), count = @cells.count()
+  for part in take parallel.map(
+    cut_between_words(@unread[..end]),
+    text => read_cells(text, kind, layout.no_data),
+  ) {
+    count += part.values.size
+    if not part.is_valid {
+      fail Invalid { message: "{layout.frame.describe(count)}: expected {kind.expected}" }
+    }
+
+    pieces.push(take part.values)
+  }
+
+  @cells.add(pieces)
+  @unread.remove_range(0, end)
+}
+
+// Does nothing until a whole line has shown that the header is over.
+fn Reader.read_header(edit self, is_last: Bool) {
+  lines = @unread[..if is_last { @unread.size } else { @unread.find_last('\n') else 0 }]
+  (header, body) = split_header(lines.strip_prefix("\u{feff}") else lines)
+  if not is_last and body.trim_start().is_empty() { return }
+  no_data = header.values.get("nodata_value") else F64(usual_no_data)
+  @layout = Layout { frame: header.frame(), no_data }
+  header_size = lines.size - body.size
+  @unread.remove_range(0, header_size)
+}
+
+fn cut_between_words(text: [u8]) -> List<[u8]> {
+  var parts = List<[u8]>(), start: Size = 0
+  while start < text.size {
+    var end = min(start + (1 << 15), text.size)
+    while end < text.size and not text[end].is_space() { end += 1 }
+    parts.push(text[start..end])
+    start = end
+  }
+
+  parts
+}
+
+// If the text isn't valid, these are the values before its first mistake.
+data Cells { values: List<Value>, is_valid: Bool }
+
+simd fn read_cells(text: [u8], kind: Kind, no_data: F64) -> Cells {
+  var values = List<Value>()
+  values.reserve(text.size / 4)
+  (per_meter, least, most) = (F64(kind.per_meter), kind.least, kind.most)
+  var at: Size = 0
+  while at < text.size {
+    if text[at].is_space() {
+      at += 1
+      continue
+    }
+
+    number = next_number(text, edit at) else return Cells { values, is_valid: false }
+    if number == no_data or (number.is_nan() and no_data.is_nan()) {
+      values.push(kind.missing)
+    } else {
+      value = (number * per_meter).round().to_int(least, most)
+        else return Cells { values, is_valid: false }
+      values.push(i32(value))
+    }
+  }
+
+  Cells { values, is_valid: true }
+}
+
+const powers_of_ten: [F64; 8] = [1.0, 1e1, 1e2, 1e3, 1e4, 1e5, 1e6, 1e7]
+
+// Reads the word that starts here, and moves past it. Nearly every word is a short, plain decimal.
+// Its digits and their scale are exact as floats, so one division gives what `to_float` would.
+inline fn next_number(text: [u8], edit at: Size) -> F64? {
+  if at + 20 <= text.size {
+    word = text[at..at + 20]
+    sign = Int(word[0] == '-')
+    var digits = 0, end = sign
+    whole = add_digits(word, edit end, edit digits)
+    var places = 0
+    if word[end] == '.' and word[end + 1].is_digit() {
+      end += 1
+      places = add_digits(word, edit end, edit digits)
+    }
+
+    if whole > 0 and word[end].is_space() {
+      at += end + 1
+      return F64(digits * (1 - 2 * sign)) / powers_of_ten[places]
+    }
+  }
+
+  start = at
+  while at < text.size and not text[at].is_space() { at += 1 }
+  read_number(text[start..at])
+}
+
+// Returns how many digits it read, which is at most 7.
+inline fn add_digits(word: [u8], edit at: Int, edit number: Int) -> Int {
+  for count in 0..7 {
+    if not word[at].is_digit() { return count }
+    number = number * 10 + Int(word[at] - '0')
+    at += 1
+  }
+
+  7
 }
 
 // GDAL marks missing cells with "nan" in some grids.
