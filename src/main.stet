@@ -7,9 +7,9 @@ import io
 import system
 import ./city { City }
 import ./forecast { Scenario, Sharing }
-import ./grid { Cell }
 import ./invalid { Invalid }
 import ./maps { Mapper }
+import ./patch { Layer }
 import ./plan { Plan }
 import ./raster { Kind, Raster, Reader }
 import ./report { Summary }
@@ -17,7 +17,7 @@ import ./storm { Storm }
 import ./streets { Street }
 import ./surface { Surface }
 import ./tiling { Threads }
-import ./units { units_per_meter }
+import ./units { units_per_meter, wall }
 import ./water { TooDeep }
 
 // Forecasts street flooding in a storm, under each plan for pumps and gates.
@@ -180,6 +180,16 @@ fn prepare_folder(folder: Path, options: Options) {
   }
 }
 
+// A plan's files are saved side by side, and the slowest start first.
+type Output =
+  | impassable_grid
+  | peak_grid
+  | peak_map
+  | impassable_map
+  | final_grid
+  | streets
+  | balance
+
 fn save_results(
   folder: Path,
   scenario: Scenario,
@@ -188,18 +198,26 @@ fn save_results(
   summary: Summary,
 ) {
   city = scenario.city
-  save_grid("{folder}/peak.asc", city, cell => surface.peak(cell))
-  save_grid("{folder}/final.asc", city, cell => surface.depth(cell))
-  save_grid("{folder}/impassable.asc", city, cell => Int(try surface.flood_time(cell)) * 1_000_000)
-  io.save("{folder}/streets.csv", summary.streets_csv(watched))
-  io.save("{folder}/balance.csv", summary.balance_csv())
   mapper = Mapper { city, surface, streets: watched, plan_name: summary.name }
-  io.save("{folder}/peak.svg", mapper.peak_depths())
-  io.save("{folder}/impassable.svg", mapper.flood_times(scenario.storm.minutes))
+  _ = cores.map(Output.all, output => match output {
+    :impassable_grid => save_grid("{folder}/impassable.asc", city, surface, :flood_time)
+    :peak_grid => save_grid("{folder}/peak.asc", city, surface, :peak)
+    :final_grid => save_grid("{folder}/final.asc", city, surface, :depth)
+    :peak_map => io.save("{folder}/peak.svg", mapper.peak_depths())
+    :impassable_map =>
+      io.save("{folder}/impassable.svg", mapper.flood_times(scenario.storm.minutes))
+    :streets => io.save("{folder}/streets.csv", summary.streets_csv(watched))
+    :balance => io.save("{folder}/balance.csv", summary.balance_csv())
+  })
 }
 
-fn save_grid(path: Path, city: City, millionths: fn(Cell) -> Size?) {
-  io.save_with(path, add => {
-    city.frame.write(cell => if city.is_open(cell) { millionths(cell) } else { none }, add)
-  })
+fn save_grid(path: Path, city: City, surface: Surface, layer: Layer) {
+  scale = if layer is :flood_time { raster.Scale.whole } else { :millionths }
+  io.save_with(
+    path,
+    add => city.frame.write(scale, (y, edit row) => {
+      surface.read_row(layer, y, edit row)
+      city.ground.each_at_least(y, wall, x => { row[x] = raster.no_value })
+    }, add),
+  )
 }

@@ -3,6 +3,7 @@ import codec
 import markup
 import ./city { City, Point }
 import ./grid { Cell, Grid }
+import ./patch { Layer }
 import ./png { Color }
 import ./report { clock }
 import ./streets { Street }
@@ -47,8 +48,7 @@ pub data Mapper { city: read City, surface: read Surface, streets: [Street], pla
 
 pub fn Mapper.peak_depths(self) -> Text {
   bands = depth_bands.map(((mm, color)) => Band { label: "{F64(mm) / 1000.0} m +", color })
-  @draw("Peak depth", bands, cell => {
-    peak = @surface.peak(cell)
+  @draw("Peak depth", bands, :peak, peak => {
     depth_bands.find_last_where(((mm, _)) => peak >= mm * units_per_mm)
   })
 }
@@ -62,16 +62,15 @@ pub fn Mapper.flood_times(self, minutes: Int) -> Text {
   })
 
   bands.push(Band { label: "at once", color: standing_water })
-  @draw("When it becomes impassable", bands, cell => {
-    time = Int(try @surface.flood_time(cell))
+  @draw("When it becomes impassable", bands, :flood_time, time => {
     if time == 0 { count } else { count - 1 - time / band_seconds }
   })
 }
 
-fn Mapper.draw(self, title: Str, bands: [Band], band_at: fn(Cell) -> Int?) -> Text {
+fn Mapper.draw(self, title: Str, bands: [Band], layer: Layer, band_of: fn(Int) -> Int?) -> Text {
   frame = @city.frame
   block = max(frame.width, frame.height).ceil_div(map_size)
-  pixels = @picture(block, band_at)
+  pixels = @picture(block, layer, band_of)
   address = Url.picture("data:image/png;base64,{codec.base64(png.encode(pixels, palette(bands)))}")
     else panic("a PNG in base64 is a picture")
   (width, height) = (@on_page(F64(pixels.width * block)), @on_page(F64(pixels.height * block)))
@@ -93,19 +92,29 @@ fn Mapper.draw(self, title: Str, bands: [Band], band_at: fn(Cell) -> Int?) -> Te
 }
 
 // A pixel shows the worst band in its block of cells, so a large map doesn't hide a small flood.
-fn Mapper.picture(self, block: Size, band_at: fn(Cell) -> Int?) -> Grid<u8> {
+fn Mapper.picture(self, block: Size, layer: Layer, band_of: fn(Int) -> Int?) -> Grid<u8> {
   frame = @city.frame
-  Grid<u8>.filled_by(frame.width.ceil_div(block), frame.height.ceil_div(block), pixel => {
-    corner = Cell { x: pixel.x * block, y: pixel.y * block }
-    var color = @ground_color(corner)
-    for y in corner.y..min(corner.y + block, frame.height) {
-      for x in corner.x..min(corner.x + block, frame.width) {
-        if band_at(Cell { x, y }) is some(band) { color = max(color, first_band + band) }
-      }
-    }
+  var pixels = Grid<u8>.filled_by(
+    frame.width.ceil_div(block),
+    frame.height.ceil_div(block),
+    pixel => {
+      u8(@ground_color(Cell { x: pixel.x * block, y: pixel.y * block }))
+    },
+  )
 
-    u8(color)
-  })
+  var row = List<i32>.filled(frame.width, 0)
+  width = pixels.width
+  for y in 0..frame.height {
+    @surface.read_row(layer, y, edit row)
+    for x, value in row {
+      if value == layer.if_never_wet { continue }
+      band = band_of(value) else continue
+      edit pixel = pixels.cells[y / block * width + x / block]
+      pixel = max(pixel, u8(first_band + band))
+    }
+  }
+
+  pixels
 }
 
 // Shades the ground as if it were lit from the north-west.

@@ -20,9 +20,9 @@ test "a map names its streets safely, with their times" {
 
 test "a shrunken picture keeps the worst cell of each block" {
   city = city_of(["0 0 -9999", "0 0 -9999"])
-  surface = Surface(city.ground, _ => 0)
+  surface = Surface(city.ground, cell => if cell.x == 1 { i32(3 - cell.y) } else { 0 })
   mapper = Mapper { city, surface, streets: [], plan_name: "p" }
-  pixels = mapper.picture(2, cell => if cell.x == 1 { 3 - cell.y } else { none })
+  pixels = mapper.picture(2, :peak, peak => peak)
   expect pixels.cells == [first_band + 3, 0]
 }
 

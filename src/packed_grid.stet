@@ -104,6 +104,20 @@ pub fn PackedGrid.get(self, x: Int, y: Int) -> Value? {
   if 0 <= x < @width and 0 <= y < @height { @at(Cell { x, y }) } else { none }
 }
 
+// Visits each x in a row whose value is `least` or more. It skips the runs that can't reach that.
+pub inline fn PackedGrid.each_at_least(self, y: Size, least: Value, visit: fn(Size)) {
+  require y < @height
+
+  (first, end) = (y * @width, (y + 1) * @width)
+  for start in first - first % run_size..end by run_size {
+    run = @pages[start / page_size].runs[start % page_size / run_size]
+    if run.base + max(run.rise, 0) + (1 << Int(run.bits)) <= least { continue }
+    for at in max(start, first)..min(start + run_size, end) {
+      if @value(at) >= least { visit(at - first) }
+    }
+  }
+}
+
 pub inline fn PackedGrid.sum(self, amount: pure fn(Value) -> Int) -> Int {
   parallel
     .filled_by(@pages.size, number => {

@@ -14,6 +14,13 @@ test "every value reads back, however smooth or rough the grid is" (seed: u32) {
   expect Grid<Value>.filled_by(width, height, cell => packed.at(cell)) == plain
   expect packed.sum(value => Int(value)) == plain.cells.sum(value => Int(value))
   expect packed.get(width, 0) is none and packed.get(0, -1) is none
+
+  y = rng.below(height)
+  row = plain.cells[y * width..(y + 1) * width]
+  least = row[rng.below(width)]
+  var found = List.filled(width, false)
+  packed.each_at_least(y, least, x => { found[x] = true })
+  expect found == row.map(value => value >= least)
 }
 
 test "an even slope takes two bits a cell or less" {

@@ -64,6 +64,13 @@ pub inline fn Halo.prefetch(self) {
 // The units that fall on each cell, and the most that each cell's drain takes.
 pub data Weather { rain: u16, drain: u16 }
 
+// What's known about each cell.
+pub table Layer | if_never_wet: i32 {
+  depth         | 0
+  peak          | 0
+  flood_time    | not_flooded
+}
+
 const not_flooded: i32 = -1
 
 // A *padded* array has one more row and column of blocks, for the halo to the south and east.
@@ -173,6 +180,23 @@ pub fn Patch.peak_at(self, x: Offset, y: Offset) -> Depth {
 pub fn Patch.flood_time_at(self, x: Offset, y: Offset) -> i32? {
   time = (try @flooded_at).value[block_at(x, y)][lane_at(x, y)]
   if time == not_flooded { none } else { time }
+}
+
+pub fn Patch.read_row(self, layer: Layer, y: Offset, edit row: [i32]) {
+  require row.size <= side
+
+  for x, edit value in row {
+    value = match layer {
+      :depth => @depth_at(x, y)
+      :peak => @peak_at(x, y)
+      :flood_time => @flood_time_at(x, y) else not_flooded
+    }
+  }
+}
+
+pub fn Patch.flooded_cells(self) -> Int {
+  times = @flooded_at else return 0
+  times.value.sum(block => block.count(time => time != not_flooded))
 }
 
 pub fn Patch.set_depth(edit self, x: Offset, y: Offset, depth: Held) {

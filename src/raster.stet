@@ -2,7 +2,6 @@
 // number for each cell, row by row from the north.
 import parallel
 import ./flow { CellSize }
-import ./grid { Cell }
 import ./invalid { Invalid }
 import ./packed_grid { PackedGrid, Packer, Value }
 import ./units { max_depth, max_height, units_per_meter, wall }
@@ -246,34 +245,87 @@ fn Header.corner(self, axis: Str, cell_meters: F64) -> F64 {
   if @values.has(center) { @number(center) - cell_meters / 2.0 } else { @number("{axis}llcorner") }
 }
 
-// Passes a grid's text to `add`, a row at a time. `millionths` gives each cell's value, if it has
-// one.
-pub fn Frame.write<E>(self, millionths: fn(Cell) -> Size?, add: fn([u8]) fails E) {
+// How a grid's values are written.
+pub type Scale = whole | millionths
+
+pub const no_value: i32 = -1
+
+// No i32 takes more than this, with its point and the space after it.
+const longest_word = 12
+
+// Passes a grid's text to `add`, a row at a time. `read_row` gives each cell's value, or
+// `no_value`.
+pub fn Frame.write<E>(self, scale: Scale, read_row: fn(Size, edit [i32]), add: fn([u8]) fails E) {
   add("ncols {@width}\nnrows {@height}\nxllcorner {@west}\nyllcorner {@south}\n")
   add("cellsize {@cell_meters}\nNODATA_value {usual_no_data}\n")
-  var row = List<u8>()
+  var row = List<i32>.filled(@width, 0), text = List<u8>.filled(@width * longest_word + 8, 0)
   for y in 0..@height {
-    row.clear()
-    for x in 0..@width {
-      match millionths(Cell { x, y }) {
-        some(value) => add_millionths(edit row, value)
-        none => row.extend_number(usual_no_data, 10)
-      }
-
-      row.push(if x + 1 < @width { ' ' } else { '\n' })
-    }
-
-    add(row)
+    read_row(y, edit row)
+    size = write_row(row, scale, edit text)
+    add(text[..size])
   }
 }
 
-// Writes the exact decimal, without trailing zeros.
-fn add_millionths(edit out: List<u8>, value: Size) {
-  out.extend_number(value / 1_000_000, 10)
-  var fraction = value % 1_000_000
-  if fraction > 0 { out.push('.') }
-  while fraction > 0 {
-    out.push('0' + u8(fraction / 100_000))
-    fraction = fraction % 100_000 * 10
+// Most of a large grid is dry, so such cells are written eight at a time.
+const zeros = "0 0 0 0 0 0 0 0 "
+const gaps = "-9999 -9999 -9999 -9999 -9999 -9999 -9999 -9999 "
+
+// Returns the size of the line.
+simd fn write_row(row: [i32], scale: Scale, edit text: [u8]) -> Size {
+  var x: Size = 0, end: Size = 0
+  while x < row.size {
+    if starts_with_eight(row[x..], 0) {
+      put(edit text, edit end, zeros)
+      x += 8
+    } else if starts_with_eight(row[x..], no_value) {
+      put(edit text, edit end, gaps)
+      x += 8
+    } else {
+      if row[x] == no_value {
+        put(edit text, edit end, gaps[..gaps.size / 8])
+      } else if scale is :whole {
+        put_decimal(edit text, edit end, u32(row[x]), 0)
+      } else {
+        put_decimal(edit text, edit end, u32(row[x]) / 1_000_000, u32(row[x]) % 1_000_000)
+      }
+
+      x += 1
+    }
   }
+
+  text[end - 1] = '\n'
+  end
+}
+
+inline fn starts_with_eight(values: [i32], value: i32) -> Bool {
+  if values.size < 8 { return false }
+  var differences: i32 = 0
+  for k in 0..8 { differences |= values[k] ^ value }
+  differences == 0
+}
+
+inline fn put(edit text: [u8], edit end: Size, piece: [u8]) {
+  text[end..end + piece.size].copy_from(piece)
+  end += piece.size
+}
+
+// Writes the exact decimal, without trailing zeros, and then a space.
+inline fn put_decimal(edit text: [u8], edit end: Size, whole: u32, millionths: u32) {
+  var size = 1, rest = whole / 10
+  while rest > 0 { (size, rest) = (size + 1, rest / 10) }
+  put_digits(edit text[end..end + size], whole)
+  end += size
+  if millionths > 0 {
+    put(edit text, edit end, ".")
+    put_digits(edit text[end..end + 6], millionths)
+    end += 6
+    while text[end - 1] == '0' { end -= 1 }
+  }
+
+  put(edit text, edit end, " ")
+}
+
+inline fn put_digits(edit digits: [u8], number: u32) {
+  var rest = number
+  for at in reverse 0..digits.size { (digits[at], rest) = ('0' + u8(rest % 10), rest / 10) }
 }

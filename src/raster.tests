@@ -1,10 +1,11 @@
 import sim
+import ./grid
 
 const header = "ncols 3\nnrows 2\nxllcorner 100.5\nyllcorner -20\ncellsize 2\nNODATA_value -9999\n"
 const frame = Frame { width: 3, height: 2, west: 100.5, south: -20.0, cell_meters: 2.0 }
 
 fn Raster.cells(self) -> List<i32> {
-  List.filled_by(6, at => i32(@grid.at(Cell { x: at % 3, y: at / 3 })))
+  List.filled_by(6, at => i32(@grid.at(grid.Cell { x: at % 3, y: at / 3 })))
 }
 
 fn complaint(text: Str) -> Text {
@@ -45,9 +46,18 @@ test "a grid in degrees is refused, and so is a negative depth" {
   expect read(:depths, header + "0 0 0 0 0 -0.001") fails Invalid { .. }
 }
 
-test "depths read back exactly" (depths: [units.Depth; 6]) {
+fn written(shape: Frame, scale: Scale, values: [i32]) -> List<u8> {
   var text = List<u8>()
-  frame.write(cell => depths[cell.y * 3 + cell.x], piece => text.extend(piece))
+  shape.write(
+    scale,
+    (y, edit row) => row.copy_from(values.chunk(y, shape.width)),
+    piece => text.extend(piece),
+  )
+  text
+}
+
+test "depths read back exactly" (depths: [units.Depth; 6]) {
+  text = written(frame, :millionths, depths)
   if depths.all(depth => depth <= max_depth) {
     read_back = read(:depths, text)
     expect read_back.frame == frame and read_back.cells() == depths
@@ -57,9 +67,7 @@ test "depths read back exactly" (depths: [units.Depth; 6]) {
 }
 
 test "numbers are written plainly" {
-  values: [Size?; 6] = [0, 1, 1_500_000, none, 20_000_000, 10_010]
-  var text = List<u8>()
-  frame.write(cell => values[cell.y * 3 + cell.x], piece => text.extend(piece))
+  text = written(frame, :millionths, [0, 1, 1_500_000, no_value, 20_000_000, 10_010])
   expect text.utf8_lossy() == header + "0 0.000001 1.5\n-9999 20 0.01001\n"
 }
 
@@ -130,4 +138,22 @@ test "a short decimal is read as any other number is" (_run: u8) {
     expect number == read_number(word) or word == "NaN"
     expect word.size <= at <= word.size + 1
   }
+}
+
+test "stretches of equal values are written as single ones are" (
+  stretches: [(i32, u8); 6],
+  scale: Scale,
+) {
+  var values: List<i32> = [i32.max_value()]
+  for (value, count) in stretches { values.grow_by(count % 20, max(value, no_value)) }
+  words = values.map(value => if value == no_value {
+    "-9999"
+  } else if scale is :whole {
+    "{value}"
+  } else {
+    "{value / 1_000_000}.{(Int(value) % 1_000_000).zero_pad(6)}".without_trailing_zeros()
+  })
+
+  text = written(Frame { ..frame, width: values.size, height: 1 }, scale, values)
+  expect text.utf8_lossy().ends_with("-9999\n{words.join(" ")}\n")
 }

@@ -3,7 +3,6 @@ import csv
 import unicode { Align }
 import ./flow { CellSize }
 import ./forecast { Outcome }
-import ./grid { Cell }
 import ./plan { Plan }
 import ./raster { Frame }
 import ./streets { Fate, Street }
@@ -23,20 +22,13 @@ pub data Summary {
 
 pub fn Summary.new(name: Str, frame: Frame, outcome: Outcome, streets: [Street]) -> Summary {
   surface = outcome.water.surface
-  var flooded_cells = 0
-  for y in 0..frame.height {
-    for x in 0..frame.width {
-      flooded_cells += Int(surface.flood_time(Cell { x, y }) is not none)
-    }
-  }
-
   Summary {
     name,
     cell_size: frame.cell_size(),
     ledger: outcome.water.ledger,
     plan: outcome.plan,
     fates: streets.map(street => street.fate(surface)),
-    flooded_cells,
+    flooded_cells: surface.flooded_cells(),
   }
 }
 

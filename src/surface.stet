@@ -13,7 +13,8 @@ import ./flow { Step }
 import ./grid { Cell }
 import ./packed_grid { PackedGrid }
 import ./patch {
-  Borders, Direction, Edge, Halo, Offset, Patch, Scratch, Weather, dry_edge, is_wet, opposite, side,
+  Borders, Direction, Edge, Halo, Layer, Offset, Patch, Scratch, Weather, dry_edge, is_wet,
+  opposite, side,
 }
 import ./tiling { PatchId, Spot, Tiling, owner }
 import ./units { Depth, Height, units_per_mm, wall }
@@ -71,8 +72,13 @@ pub data Tally { rained: Int, drained: Int, stored: Int }
 
 pub fn Surface.dry(take ground: Frozen<PackedGrid>) -> Surface {
   tiling = Tiling(ground.width, ground.height)
+  var open_cells = ground.width * ground.height
+  for y in 0..ground.height {
+    ground.each_at_least(y, wall, _ => { open_cells -= 1 })
+  }
+
   Surface {
-    open_cells: ground.sum(height => Int(height != wall)),
+    open_cells,
     ground,
     directory: Directory {
       ground,
@@ -249,6 +255,24 @@ pub fn Surface.peak(self, cell: Cell) -> Depth {
 pub fn Surface.flood_time(self, cell: Cell) -> i32? {
   spot = @directory.tiling.locate(cell)
   @patch(spot.patch).flood_time_at(spot.x, spot.y)
+}
+
+pub fn Surface.read_row(self, layer: Layer, y: Size, edit row: [i32]) {
+  require row.size == @ground.width, y < @ground.height
+
+  row.fill(layer.if_never_wet)
+  for x in 0..row.size by side {
+    spot = @directory.tiling.locate(Cell { x, y })
+    if @directory.places[spot.patch] is :untouched { continue }
+    end = min(x + side, row.size)
+    @patch(spot.patch).read_row(layer, spot.y, edit row[x..end])
+  }
+}
+
+pub fn Surface.flooded_cells(self) -> Int {
+  var count = 0
+  for id in 0..@directory.places.size { count += @patch(id).flooded_cells() }
+  count
 }
 
 pub fn Surface.set_depth(edit self, cell: Cell, depth: Depth) {
