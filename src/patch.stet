@@ -48,7 +48,7 @@ pub const dry_edge: Edge = [0; side]
 
 pub data Halo { north: read Edge, south: read Edge, west: read Edge, east: read Edge }
 
-pub fn Halo.is_dry(self) -> Bool {
+pub inline fn Halo.is_dry(self) -> Bool {
   not (is_wet(@north) or is_wet(@south) or is_wet(@west) or is_wet(@east))
 }
 
@@ -106,8 +106,10 @@ pub type Patch {
   cells: Box<Cells>,
   terrain: Box<Terrain>? = none,
   flooded_at: Box<[[i32; lanes]; blocks]>? = none,
-  wet: BlockSet = 0,                  // No other block has water.
+  wet: BlockSet = 0,                  // No other block has had water in this spell.
+  all_flooded: BlockSet = 0,          // Each cell of these has its time.
   stirred: BlockSet = 0,              // No other block has a current.
+  has_currents: Bool = false,         // If not, the halo's faces have none either.
   pub readonly open_cells: Size = 0,  // This counts the cells that aren't walls.
 }
 
@@ -316,43 +318,54 @@ inline fn highest(depths: [Held]) -> Held {
   deepest
 }
 
-// Rains on each open cell and then drains it. Returns the units that the drains took.
-pub simd fn Patch.rain_and_drain(edit self, weather: Weather) -> Int {
+pub data SpellEnd { drained: Int, deepest: Depth }
+
+// Rains on each open cell and drains it, and then gives `time` to each cell whose peak has newly
+// reached `flood_depth`.
+pub simd fn Patch.end_spell(
+  edit self,
+  weather: Weather,
+  flood_depth: Depth,
+  time: i32,
+) -> SpellEnd {
+  require flood_depth > 0, time >= 0
+
   edit cells = @cells.value
-  var drained = [0; lanes], wet: BlockSet = 0
-  for block in 0..blocks {
+  var wet: BlockSet = 0, flooded: BlockSet = 0, deepest: [Held; lanes] = [0; lanes]
+
+  // This is what the drains take less what falls, which is 0 in the blocks that are skipped.
+  var surplus = [0; lanes]
+  each_block(if weather.rain > weather.drain { ~u64(0) } else { @wet }, block => {
     at = padded(block) * lanes
-    (depth, relief) = (load(cells.depth, at), load(cells.relief, at))
-    wetted = block_of(k => depth[k] + if relief[k] == 0 { 0 } else { i32(weather.rain) })
-    taken = block_of(k => min(wetted[k], i32(weather.drain)))
-    put(edit cells.depth, at, held(block_of(k => wetted[k] - taken[k])))
-    for k in 0..lanes { drained[k] += taken[k] }
-    wet |= u64(masks.bitmask_x16(k => wetted[k] > taken[k]) != 0) << block
-  }
+    (before, relief) = (load(cells.depth, at), load(cells.relief, at))
+    fallen = block_of(k => if relief[k] == 0 { 0 } else { i32(weather.rain) })
+    taken = block_of(k => min(before[k] + fallen[k], i32(weather.drain)))
+    depth = held(block_of(k => before[k] + fallen[k] - taken[k]))
+    peak = higher(cells.records[block].peak, depth)
+    put(edit cells.depth, at, depth)
+    cells.records[block].peak = peak
+    deepest = higher(deepest, depth)
+    for k in 0..lanes { surplus[k] += taken[k] - fallen[k] }
+    wet |= u64(masks.bitmask_x16(k => depth[k] > 0) != 0) << block
+    flooded |= u64(masks.bitmask_x16(k => peak[k] >= flood_depth) != 0) << block
+  })
 
   @wet = wet
-  drained.sum()
+  @mark_flooded(flooded & ~@all_flooded, flood_depth, time)
+  SpellEnd { drained: @open_cells * weather.rain + surplus.sum(), deepest: highest(deepest) }
 }
 
-// Gives this time to each cell whose peak has newly reached `flood_depth`.
-pub simd fn Patch.mark_flooded(edit self, flood_depth: Depth, time: i32) {
-  require time >= 0
-
-  if @flooded_at is none {
-    var peaks: [Held; lanes] = [0; lanes]
-    for record in @cells.records { peaks = higher(peaks, record.peak) }
-    if highest(peaks) < flood_depth { return }
-  }
-
+inline fn Patch.mark_flooded(edit self, among: BlockSet, flood_depth: Depth, time: i32) {
+  if among == 0 { return }
   var times = @flooded_at.take() else Box.of([[not_flooded; lanes]; blocks])
-  for block in 0..blocks {
+  each_block(among, block => {
     (peak, before) = (@cells.records[block].peak, times.value[block])
-    times.value[block] = block_of(k => if (peak[k] >= flood_depth) & (before[k] == not_flooded) {
-      time
-    } else {
-      before[k]
+    times.value[block] = block_of(k => {
+      if (peak[k] >= flood_depth) & (before[k] == not_flooded) { time } else { before[k] }
     })
-  }
+
+    @all_flooded |= u64(masks.bitmask_x16(k => peak[k] < flood_depth) == 0) << block
+  })
 
   @flooded_at = times
 }

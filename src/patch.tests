@@ -82,9 +82,9 @@ test "rain misses walls, and a drain takes only what's there" {
   var patch = patch_on(3, 1, cell => if cell.x == 1 { wall } else { 0 })
   patch.set_depth(0, 0, 10)
   expect patch.open_cells == 2
-  expect patch.rain_and_drain(Weather { rain: 3, drain: 5 }) == 5 + 3
+  expect patch.end_spell(Weather { rain: 3, drain: 5 }, 1, 0).drained == 5 + 3
   expect patch.stored() == 8 and not patch.is_at_rest()
-  expect patch.rain_and_drain(Weather { rain: 0, drain: 9 }) == 8
+  expect patch.end_spell(Weather { rain: 0, drain: 9 }, 1, 0).drained == 8
   expect patch.is_at_rest()
 }
 
@@ -93,7 +93,7 @@ test "a cell keeps the time at which it first flooded" {
   patch.set_depth(0, 0, 300)
   patch.set_depth(1, 0, 299)
   expect patch.record_peaks() == 300
-  patch.mark_flooded(300, 10)
-  patch.mark_flooded(300, 20)
+  _ = patch.end_spell(Weather { rain: 0, drain: 0 }, 300, 10)
+  _ = patch.end_spell(Weather { rain: 0, drain: 0 }, 300, 20)
   expect patch.flood_time_at(0, 0) == 10 and patch.flood_time_at(1, 0) is none
 }

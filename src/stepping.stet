@@ -24,8 +24,8 @@ pub fn Scratch.new() -> Scratch {
   Scratch { handover: Handover { from_west: [[0; lanes]; 80], from_north: [[0; lanes]; 80] } }
 }
 
-// What a step finds: the greatest depth in each lane, and each block's wet lanes.
-type Survey { deepest: [Held; lanes] = [0; lanes], wet_lanes: [u16; blocks] = [0; blocks] }
+// What a step finds: the greatest depth in each lane, and the fringe's blocks that got wet.
+type Survey { deepest: [Held; lanes] = [0; lanes], wetted: BlockSet = 0 }
 
 // Call this before a step, if there may be water that's too deep for the quick rule.
 pub simd fn Patch.allow_for_depth(edit self, ground: PackedGrid, halo: Halo) {
@@ -45,6 +45,7 @@ pub simd fn Patch.step(
   upcoming: Patch,
 ) -> Depth {
   simd512.enable()
+  if not @has_currents and @wet == 0 and halo.is_dry() { return 0 }
   edit cells = @cells.value
   cells.set_halo(halo)
 
@@ -68,6 +69,7 @@ pub simd fn Patch.step(
     busy,
     fringe: ~busy & ((busy <<% span) | ((busy <<% 1) & ~Direction.north.border) | entered),
     damp: @wet | entered,
+    wanted: upcoming.wet,
   }
 
   var survey = Survey {}
@@ -85,8 +87,8 @@ pub simd fn Patch.step(
     )
   }
 
-  @stirred = busy
-  @wet = masks.bitmask_x64(block => survey.wet_lanes[block] != 0)
+  (@stirred, @has_currents) = (busy, (busy | entered) != 0)
+  @wet = busy | survey.wetted
   highest(survey.deepest)
 }
 
@@ -96,8 +98,9 @@ pub fn Patch.work(self) -> Size {
   6 + if @terrain is none { busy } else { 2 * busy }
 }
 
-// A block is `damp` if it or the halo to its north or west may have water.
-data Work { busy: BlockSet, fringe: BlockSet, damp: BlockSet }
+// A block is `damp` if it or the halo to its north or west may have water. `wanted` is the upcoming
+// patch's wet blocks.
+data Work { busy: BlockSet, fringe: BlockSet, damp: BlockSet, wanted: BlockSet }
 
 inline fn border_if_wet(toward: Direction, edge: Edge) -> BlockSet {
   if is_wet(edge) { toward.border } else { 0 }
@@ -195,37 +198,41 @@ inline fn Cells.step_by_quick_rule(
   edit limits: AllLimits,
   edit survey: Survey,
 ) {
-  for half in 0..2 {
-    if work.damp & (u64(0x0101_0101) << (half * 32)) == 0 {
-      @from_north[half] = still
-    } else {
-      outside = Sides {
+  if work.damp & Direction.north.border == 0 {
+    @from_north = [still; 2]
+  } else {
+    moved = cross_border(
+      half => Sides {
         depth: load(halo.north, half * lanes),
         relief: load(@relief, north_halo + half * lanes),
-      }
+      },
+      half => Sides { depth: half_row(@depth, half, 0), relief: half_row(@relief, half, 0) },
+      step,
+      edit @from_north,
+    )
+    handover.enter_from_north(0, moved.0)
+    handover.enter_from_north(1, moved.1)
+  }
 
-      inside = Sides { depth: half_row(@depth, half, 0), relief: half_row(@relief, half, 0) }
-      moved = flow.cross_quickly(outside, inside, step, edit @from_north[half])
-      handover.enter_from_north(half, moved)
-    }
-
-    if work.damp & (u64(0xf) << (half * 4)) == 0 {
-      @from_west[half] = still
-    } else {
-      outside = Sides {
+  if work.damp & Direction.west.border == 0 {
+    @from_west = [still; 2]
+  } else {
+    moved = cross_border(
+      half => Sides {
         depth: load(halo.west, half * lanes),
         relief: load(@relief, west_halo + half * lanes),
-      }
-
-      inside = Sides { depth: half_column(@depth, half, 0), relief: half_column(@relief, half, 0) }
-      moved = flow.cross_quickly(outside, inside, step, edit @from_west[half])
-      handover.enter_from_west(half, moved)
-    }
+      },
+      half => Sides { depth: half_column(@depth, half, 0), relief: half_column(@relief, half, 0) },
+      step,
+      edit @from_west,
+    )
+    handover.enter_from_west(0, moved.0)
+    handover.enter_from_west(1, moved.1)
   }
 
   // Four blocks are under way at once, each at a different stage.
   if work.busy != 0 {
-    var left = work.busy
+    var left = work.busy, wanted = work.wanted
     var first = take_first(edit left), second = take_first(edit left), third = take_first(edit left)
     (one, two) = (@drive(first, step, edit limits[0]), @drive(second, step, edit limits[1]))
     leading = resist(one, step)
@@ -238,9 +245,10 @@ inline fn Cells.step_by_quick_rule(
       (first, second, third) = (second, third, take_first(edit left))
       driven = @drive(third, step, edit limits[turn])
       turn = after(turn)
-      upcoming.prefetch(third)
+      upcoming.prefetch_first(edit wanted)
     }
 
+    for _ in 0..3 { upcoming.prefetch_first(edit wanted) }
     (next, last) = (slow(resisted), resist(driven, step))
     @finish(first, slowed, limits[turn], step, edit handover, edit survey)
     slowed = slow(last)
@@ -250,11 +258,29 @@ inline fn Cells.step_by_quick_rule(
 
   each_block(work.fringe, block => {
     (west, north) = handover.exchange(block, [0; lanes], [0; lanes], 0)
-    @settle(block, block_of(k => west[k] + north[k]), edit survey)
+    @settle_fringe(block, block_of(k => west[k] + north[k]), edit survey)
   })
 }
 
-inline fn Cells.prefetch(self, block: BlockId) {
+inline fn cross_border(
+  outside: fn(Half) -> Sides,
+  inside: fn(Half) -> Sides,
+  step: Step,
+  edit currents: [Currents; 2],
+) -> ([QuickMove; lanes], [QuickMove; lanes]) {
+  var limits = (no_limits, no_limits)
+  driven = (
+    flow.drive(outside(0), inside(0), currents[0], step, edit limits.0),
+    flow.drive(outside(1), inside(1), currents[1], step, edit limits.1),
+  )
+  slowed = slow(resist(driven, step))
+  (slowed.0.pass(limits.0, step, edit currents[0]), slowed.1.pass(limits.1, step, edit currents[1]))
+}
+
+// If there are none left, it's cheaper to fetch block 0 again than to test for that.
+inline fn Cells.prefetch_first(self, edit wanted: BlockSet) {
+  block = masks.first_set_bit(wanted) % blocks
+  wanted = masks.clear_first_set_bit(wanted)
   @depth.prefetch(padded(block) * lanes)
   @relief.prefetch(padded(block) * lanes)
   @records[block].eastward.prefetch(0)
@@ -346,7 +372,7 @@ simd fn Cells.step_by_plain_rule(
 
   each_block(work.fringe, block => {
     (west, north) = handover.exchange(block, [0; lanes], [0; lanes], 0)
-    @settle(block, block_of(k => west[k] + north[k]), edit survey)
+    @settle_fringe(block, block_of(k => west[k] + north[k]), edit survey)
   })
 }
 
@@ -402,5 +428,10 @@ inline fn Cells.settle(edit self, block: BlockId, gain: [i32; lanes], edit surve
   put(edit @depth, padded(block) * lanes, depth)
   @records[block].peak = higher(@records[block].peak, depth)
   survey.deepest = higher(survey.deepest, depth)
-  survey.wet_lanes[block] = masks.bitmask_x16(k => depth[k] != 0)
+}
+
+inline fn Cells.settle_fringe(edit self, block: BlockId, gain: [i32; lanes], edit survey: Survey) {
+  if masks.bitmask_x16(k => gain[k] != 0) == 0 { return }
+  @settle(block, gain, edit survey)
+  survey.wetted |= u64(1) << block
 }

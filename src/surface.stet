@@ -185,9 +185,9 @@ pub fn Surface.end_spell(edit self, weather: Weather, flood_depth: Depth, time: 
   @is_between_spells = true
   if weather.rain > weather.drain { @wake_all() }
   @update_each((edit holding, edit report) => {
-    report.drained += holding.patch.rain_and_drain(weather)
-    report.note_depth(holding.patch.record_peaks())
-    holding.patch.mark_flooded(flood_depth, time)
+    found = holding.patch.end_spell(weather, flood_depth, time)
+    report.drained += found.drained
+    report.note_depth(found.deepest)
     report.stored += holding.patch.stored()
     report.open_cells += holding.patch.open_cells
   })
