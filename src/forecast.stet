@@ -31,7 +31,7 @@ pub fn run(scenario: Scenario, take plan: Plan, sharing: Sharing) -> Outcome {
     water.hold_tides(storm.tide_levels(start))
     var now = start
     while now < end {
-      ms = even_step(end - now, storm.physics.longest_step(water.surface.deepest))
+      ms = even_step(end - now, storm.physics.longest_step(water.surface.deepest[0]))
       plan.operate(edit water, now, ms)
       storm.feed_rivers(edit water, now, ms)
       now += ms

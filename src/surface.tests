@@ -20,6 +20,17 @@ fn any_offset(edit rng: random.Rng, size: Size) -> Size {
   }
 }
 
+fn expect_same(surface: Surface, plain: PlainSurface) {
+  for at in 0..plain.depth.size {
+    cell = Cell { x: at % plain.width, y: at / plain.width }
+    expect surface.depth(cell) == plain.depth[at]
+    expect surface.peak(cell) == plain.peak[at]
+    expect surface.flood_time(cell) == plain.flooded_at[at]
+  }
+
+  expect surface.flooded_cells() == plain.flooded_at.count(time => time is not none)
+}
+
 test "patches, sleep and territories never alter a depth" (seed: u32) {
   set_time_limit(120s)
   var rng = random.new(seed)
@@ -58,7 +69,7 @@ test "patches, sleep and territories never alter a depth" (seed: u32) {
           step = physics.step(100 + rng.below(400))
           surface.step(step)
           plain.step(step)
-          expect Int(surface.deepest) == plain.depth.max()
+          expect Int(surface.deepest[0]) == plain.depth.max()
         }
       }
     }
@@ -70,15 +81,10 @@ test "patches, sleep and territories never alter a depth" (seed: u32) {
 
     (rained, drained) = plain.end_spell(weather.rain, weather.drain, 5000, i32(time))
     expected_store += rained - drained
-    expect surface.end_spell(weather, 5000, i32(time))
+    expect surface.end_spell(weather, 5000, i32(time))[0]
       == Tally { rained, drained, stored: expected_store }
     if rng.below(3) > 0 { surface.redraw(1 + rng.below(7)) }
-    for at in 0..width * height {
-      cell = Cell { x: at % width, y: at / width }
-      expect surface.depth(cell) == plain.depth[at]
-      expect surface.peak(cell) == plain.peak[at]
-      expect surface.flood_time(cell) == plain.flooded_at[at]
-    }
+    expect_same(surface, plain)
   }
 }
 
@@ -104,10 +110,10 @@ test "a patch wakes when water reaches it, and sleeps once it has dried" {
 
 test "rain wakes patches only if the drains can't take it" {
   var surface = flat(96, 96)
-  expect surface.end_spell(Weather { rain: 5, drain: 5 }, 1, 0)
+  expect surface.end_spell(Weather { rain: 5, drain: 5 }, 1, 0)[0]
     == Tally { rained: 5 * 96 * 96, drained: 5 * 96 * 96, stored: 0 }
   expect surface.shares() == [0]
-  expect surface.end_spell(Weather { rain: 6, drain: 5 }, 1, 0).stored == 96 * 96
+  expect surface.end_spell(Weather { rain: 6, drain: 5 }, 1, 0)[0].stored == 96 * 96
   surface.redraw(4)
   expect surface.shares() == [3, 2, 2, 2]
 }
@@ -119,7 +125,7 @@ test "a gate on a patch's border holds from both sides" {
   surface.set_depth(Cell { x: water, y: 0 }, 1_000_000)
   for _ in 0..5 { surface.step(physics.step(400)) }
   expect surface.peak(Cell { x: gate, y: 0 }) == 0
-  expect surface.end_spell(calm, 1, 0).stored == 1_000_000
+  expect surface.end_spell(calm, 1, 0)[0].stored == 1_000_000
 }
 
 test "territories are equal in work, and not in patches" {
@@ -141,4 +147,80 @@ test "a patch that water never reaches is never built" {
   expect surface.directory.places.count(place => place is :untouched) == 2
   far = Cell { x: 67, y: 0 }
   expect surface.depth(far) == 0 and surface.peak(far) == 0 and surface.flood_time(far) is none
+}
+
+test "sharing patches among variants never alters a depth" (seed: u32) {
+  set_time_limit(120s)
+  var rng = random.new(seed)
+  (width, height) = [(100, 2), (2, 100), (34, 34)][rng.below(3)]
+  heights = grid.Grid<Height>.filled_by(width, height, _ => i32(rng.below(20)))
+  var all = Surface.dry(Frozen.of(PackedGrid.filled_by(width, height, cell => heights.at(cell))))
+  all.branch(0b1111)
+  var surfaces: List<Surface> = [all], plains = List.filled(max_variants, PlainSurface(heights))
+  for time in 0..6 {
+    for _ in 0..rng.below(14) {
+      cell = Cell { x: any_offset(edit rng, width), y: any_offset(edit rng, height) }
+      (at, chosen, amount) =
+        (cell.y * width + cell.x, u8(rng.below(16)), i32([0, 30, 900_000][rng.below(3)]))
+      which = rng.below(surfaces.size)
+      variants = surfaces[which].variants
+      match rng.below(16) {
+        0 => if variants & chosen != 0 and variants & ~chosen != 0 {
+          other = surfaces[which].split_off(variants & chosen)
+          surfaces.push(other)
+        }
+        1..=3 => for variant in members(variants & chosen) {
+          surfaces[which].set_depth(cell, amount, variant)
+          plains[variant].depth[at] = amount
+        }
+        4 => for variant in members(variants & chosen) {
+          surfaces[which].set_crest(cell, 500, variant)
+          plains[variant].crest[at] = 500
+        }
+        5 | 6 => {
+          surfaces[which].pour(cell, amount)
+          for variant in members(variants) { plains[variant].depth[at] += amount }
+        }
+        else => {
+          surfaces[which].step(physics.step(400))
+          for variant in members(variants) {
+            plains[variant].step(physics.step(400))
+            expect Int(surfaces[which].deepest[variant]) == plains[variant].depth.max()
+          }
+        }
+      }
+    }
+
+    weather = Weather {
+      rain: u16(40 * rng.below(2)),
+      drain: u16([0, 60_000, 60_000][rng.below(3)]),
+    }
+
+    for edit surface in surfaces {
+      tallies = surface.end_spell(weather, 5000, i32(time))
+      if rng.below(4) > 0 { surface.redraw(1 + rng.below(4)) }
+      for variant in members(surface.variants) {
+        edit plain = plains[variant]
+        (rained, drained) = plain.end_spell(weather.rain, weather.drain, 5000, i32(time))
+        expect tallies[variant] == Tally { rained, drained, stored: plain.depth.sum() }
+        var alone = copy surface
+        if alone.variants != only(variant) { alone = alone.split_off(only(variant)) }
+        expect_same(alone, plain)
+      }
+    }
+  }
+}
+
+test "variants share a patch until they differ in it, and again once they're alike" {
+  var surface = Surface(Frozen.of(PackedGrid.filled_by(96, 1, _ => 0)), _ => 100_000)
+  surface.branch(0b111)
+  surface.pour(Cell { x: 50, y: 0 }, 7)
+  expect surface.awake_patches() == 3
+  for variant in 1..=2 { surface.set_depth(Cell { x: 30, y: 0 }, 900_000, variant) }
+  expect surface.awake_patches() == 5
+  surface.redraw(1)
+  surface.step(physics.step(400))
+  expect surface.awake_patches() == 4
+  surface.step(physics.step(400))
+  expect surface.awake_patches() == 5
 }

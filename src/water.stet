@@ -47,13 +47,13 @@ pub fn Water.step(edit self, step: Step, next_tides: [Height] = []) {
   @check_tides(next_tides)
   @surface.step(step, next_tides)
   @book_tides()
-  if @surface.deepest > max_depth { fail TooDeep {} }
+  if @surface.deepest[0] > max_depth { fail TooDeep {} }
 }
 
 // Applies a spell's weather, marks the cells that flooded in it, and checks the books.
 pub fn Water.end_spell(edit self, weather: Weather, flood_depth: Depth, time: i32) {
-  tally = @surface.end_spell(weather, flood_depth, time)
-  if @surface.deepest > max_depth { fail TooDeep {} }
+  tally = @surface.end_spell(weather, flood_depth, time)[0]
+  if @surface.deepest[0] > max_depth { fail TooDeep {} }
   @ledger.rain += tally.rained
   @ledger.drained += tally.drained
   @ledger.stored = tally.stored
@@ -87,7 +87,7 @@ fn Water.check_tides(self, levels: [Height]) {
 }
 
 fn Water.book_tides(edit self) {
-  (@ledger.tide_in, @ledger.tide_out) = (@surface.sea.came_in, @surface.sea.went_out)
+  (@ledger.tide_in, @ledger.tide_out) = (@surface.sea[0].came_in, @surface.sea[0].went_out)
 }
 
 // With no outlet, the water leaves the city.
