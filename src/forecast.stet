@@ -1,4 +1,4 @@
-// Runs a storm over a city, under one plan.
+// Runs a storm over a city, under each plan.
 //
 // Time passes in *spells* of ten seconds, each cut into steps that are short enough to be stable.
 // Rain, drains, flood times and the books are dealt with once a spell, and all else at every step.
@@ -7,9 +7,10 @@ import ./packed_grid { PackedGrid }
 import ./plan { Plan }
 import ./series { ms_per_minute }
 import ./storm { Storm }
+import ./surface { Variant, Variants, has, max_variants, members, only }
 import ./tiling { Threads }
 import ./units { Depth }
-import ./water { Water }
+import ./water { TooDeep, Water }
 
 const spell_ms = 10_000
 
@@ -22,27 +23,136 @@ pub data Sharing { threads: Threads, spells_per_redraw: Int where it > 0 }
 // The plan has the record of what its pumps and gates did.
 pub data Outcome { water: Water, plan: Plan }
 
+// Runs one plan by itself.
 pub fn run(scenario: Scenario, take plan: Plan, sharing: Sharing) -> Outcome {
-  var water = Water(scenario.city, scenario.starting_depths), storm = copy scenario.storm
-  storm.add_tides(edit water)
-  for spell in 0..storm.minutes * ms_per_minute / spell_ms {
-    if spell % sharing.spells_per_redraw == 0 { water.redraw(sharing.threads) }
-    (start, end) = (spell * spell_ms, (spell + 1) * spell_ms)
-    water.hold_tides(storm.tide_levels(start))
-    var now = start
-    while now < end {
-      ms = even_step(end - now, storm.physics.longest_step(water.surface.deepest[0]))
-      plan.operate(edit water, now, ms)
-      storm.feed_rivers(edit water, now, ms)
-      now += ms
-      water.step(storm.physics.step(ms), if now < end { storm.tide_levels(now) } else { [] })
-    }
+  var party = Party(scenario, [plan], sharing), parked = List<Party>()
+  party.finish(0, edit parked)
+}
 
-    // A cell that flooded during the spell gets the time of its start, so a warning is never late.
-    water.end_spell(storm.weather(start, spell_ms), scenario.flood_depth, i32(start / 1000))
+// Gives each plan's outcome in turn. They're the same as `run` would give, but plans are run
+// together for as long as their steps are the same length, and so share most of that work.
+pub type Forecasts {
+  scenario: read Scenario,
+  plans: [Plan],
+  sharing: Sharing,
+  done: Size = 0,
+  parked: List<Party> = [],
+}
+
+pub fn Forecasts.new(scenario: Scenario, plans: [Plan], take sharing: Sharing) -> Forecasts {
+  Forecasts { scenario, plans, sharing }
+}
+
+pub fn Forecasts.next(edit self) -> Outcome {
+  require @done < @plans.size
+
+  (number, variant) = (@done, @done % max_variants)
+  @done += 1
+  if variant == 0 {
+    @parked = [Party(@scenario, @plans[number..].first_items(max_variants), @sharing)]
   }
 
-  Outcome { water, plan }
+  if @parked.find_where(party => has(party.variants(), variant)) is some(at) {
+    party = @parked.remove(at)
+    was_alone = party.variants() == only(variant)
+    outcome = some(party.finish(variant, edit @parked)) catch TooDeep(e) {
+      if was_alone { fail e }
+
+      // The water may have been another plan's, so each of the party starts again by itself.
+      none
+    }
+
+    if take outcome is some(finished) { return finished }
+  }
+
+  run(@scenario, @plans[number], @sharing)
+}
+
+// Plans that have taken the same steps so far. `plans` is by Variant.
+type Party {
+  water: Water,
+  storm: Storm,
+  plans: List<Plan>,
+  flood_depth: Depth,
+  sharing: Sharing,
+  now: Size = 0,
+}
+
+fn Party.new(scenario: Scenario, plans: [Plan], sharing: Sharing) -> Party {
+  var water = Water(scenario.city, scenario.starting_depths)
+  scenario.storm.add_tides(edit water)
+  water.branch(u8((1 << plans.size) - 1))
+  var party = Party {
+    water,
+    storm: scenario.storm,
+    plans,
+    flood_depth: scenario.flood_depth,
+    sharing,
+  }
+
+  party.begin_spell()
+  party
+}
+
+fn Party.variants(self) -> Variants { @water.surface.variants }
+
+// Runs to the end of the storm for one plan, and parks the others where they part from it.
+fn Party.finish(take self, wanted: Variant, edit parked: List<Party>) -> Outcome {
+  while @now < @storm.minutes * ms_per_minute {
+    ms = @step_length(wanted)
+    var leaving: Variants = 0
+    for variant in members(@variants() & ~only(wanted)) {
+      if @step_length(variant) != ms { leaving |= only(variant) }
+    }
+
+    @park(leaving, edit parked)
+    @step(ms)
+  }
+
+  @park(@variants() & ~only(wanted), edit parked)
+  Outcome { plan: @plans[wanted], water: take @water }
+}
+
+fn Party.park(edit self, leaving: Variants, edit parked: List<Party>) {
+  if leaving == 0 { return }
+  water = @water.split_off(leaving)
+  parked.push(Party {
+    water,
+    storm: @storm,
+    plans: @plans,
+    flood_depth: @flood_depth,
+    sharing: @sharing,
+    now: @now,
+  })
+}
+
+fn Party.begin_spell(edit self) {
+  if @now / spell_ms % @sharing.spells_per_redraw == 0 { @water.redraw(@sharing.threads) }
+  @water.hold_tides(@storm.tide_levels(@now))
+}
+
+fn Party.step_length(self, variant: Variant) -> Int {
+  even_step(
+    spell_ms - @now % spell_ms,
+    @storm.physics.longest_step(@water.surface.deepest[variant]),
+  )
+}
+
+fn Party.step(edit self, ms: Int) {
+  for variant in members(@variants()) { @plans[variant].operate(edit @water, @now, ms, variant) }
+  @storm.feed_rivers(edit @water, @now, ms)
+  @now += ms
+  if @now % spell_ms != 0 {
+    return @water.step(@storm.physics.step(ms), @storm.tide_levels(@now))
+  }
+
+  @water.step(@storm.physics.step(ms))
+
+  // A cell that flooded during the spell gets the time of its start, so a warning is never late.
+  start = @now - spell_ms
+  weather = @storm.weather(start, spell_ms)
+  @water.end_spell(weather, @flood_depth, i32(start / 1000))
+  if @now < @storm.minutes * ms_per_minute { @begin_spell() }
 }
 
 // Cuts the time that's left into equal steps, since a sliver of a step at its end would set up

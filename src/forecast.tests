@@ -24,7 +24,7 @@ test "rain less drains fills a flat yard, which floods no later than it's said t
     `{"minutes": 4, "rain_mm_per_hour": [[0, 7260], [3, 0]], "drains_mm_per_hour": 60}`,
   )
   expect outcome.peak(0) == 360_000 and outcome.depth(0) == 359_000
-  expect outcome.water.ledger == Ledger { rain: 726_000, drained: 8000, stored: 718_000 }
+  expect outcome.water.ledger() == Ledger { rain: 726_000, drained: 8000, stored: 718_000 }
 
   // At 2 mm a second, it's 0.3 m deep at the end of the spell from 140 to 150 s.
   expect outcome.water.surface.flood_time(Cell { x: 0, y: 0 }) == 140
@@ -34,7 +34,7 @@ test "a river brings the area under its curve" {
   river = `{"name": "r", "line": [[5, 5], [25, 5]], "m3_per_second": [[0, 0], [1, 3]]}`
   outcome = forecast(["0 0 0"], `{"minutes": 2, "rivers": [` + river + "]}")
 
-  expect outcome.water.ledger.stored == 2_700_000  // That's 270 cubic meters.
+  expect outcome.water.ledger().stored == 2_700_000  // That's 270 cubic meters.
 }
 
 test "a river settles at Manning's depth, and leaves by a low tide" {
@@ -47,7 +47,7 @@ test "a river settles at Manning's depth, and leaves by a low tide" {
 
   // (0.4 * 0.03 / sqrt(0.01))^0.6 is 0.280 m.
   expect (outcome.depth(15) - 280_200).abs() < 1500
-  expect outcome.water.ledger.tide_out > 0 and outcome.water.ledger.tide_in == 0
+  expect outcome.water.ledger().tide_out > 0 and outcome.water.ledger().tide_in == 0
 }
 
 test "the tide comes in as far as a bank, and goes out again" {
@@ -78,4 +78,61 @@ test "ripples on deep water die away" {
   for x in 1..32 {
     expect (outcome.depth(x) - outcome.depth(x - 1)).abs() < 5000
   }
+}
+
+// Its pump lifts water from the first cell of a row, to this many meters east.
+fn pumping(city: City, outlet: Int, rate: Int) -> Plan {
+  levels = `"name": "p", "intake": [5, 5], "on_level_m": 0.2, "off_level_m": 0.1`
+  Plan.read(
+    `{"pumps": [{`
+      + levels
+      + `, "outlet": `
+      + "[{outlet}, 5]"
+      + `, "m3_per_second": `
+      + "{rate}}]}",
+    city,
+  )
+}
+
+test "plans that are run together end as they would alone" {
+  set_time_limit(120s)
+  tide = `{"name": "t", "line": [[5, 5]], "level_m": [[0, 0], [1, 1]]}`
+  river = `{"name": "r", "line": [[315, 5], [325, 5]], "m3_per_second": [[0, 3]]}`
+  storm = `{"minutes": 1, "rain_mm_per_hour": [[0, 70]], "tides": [`
+    + tide
+    + `], "rivers": [`
+    + river
+    + "]}"
+  town = scenario(["0 ".repeat(70) + "-9999 0"], storm)
+
+  // The strong pumps fill the last cell so deep that their plans take shorter steps.
+  plans = [0, 1, 90, 90, 30, 0].map(rate => pumping(town.city, 715, rate))
+  var forecasts = Forecasts(town, plans, sharing)
+  for number, plan in plans {
+    together = forecasts.next()
+    alone = run(town, plan, sharing)
+    if number == 0 {
+      expect forecasts.parked.map(party => party.variants()) == [0b1100, 0b10]
+    }
+
+    expect together.water.ledger() == alone.water.ledger()
+    expect together.plan.stations[0].pump.lifted == alone.plan.stations[0].pump.lifted
+    for x in 0..72 {
+      expect together.depth(x) == alone.depth(x) and together.peak(x) == alone.peak(x)
+    }
+  }
+}
+
+test "one plan's water getting too deep doesn't stop the others" {
+  tide = `{"name": "t", "line": [[5, 5]], "level_m": [[0, 600]]}`
+  frame = raster.Frame { width: 3, height: 1, west: 0.0, south: 0.0, cell_meters: 1000.0 }
+  city = City { ..city_of(["0 -9999 0"]), frame }
+  storm = Storm.read(`{"minutes": 1, "tides": [` + tide + "]}", city)
+  full = PackedGrid.filled_by(3, 1, cell => if cell.x == 2 { units.max_depth } else { 0 })
+  town = Scenario { city, storm, starting_depths: full, flood_depth: 1 }
+  plans = [Plan.empty(), pumping(city, 2500, 100), Plan.empty()]
+  var forecasts = Forecasts(town, plans, sharing)
+  expect forecasts.next().depth(2) == units.max_depth
+  expect forecasts.next() fails TooDeep {}
+  expect forecasts.next().depth(2) == units.max_depth
 }

@@ -6,7 +6,7 @@ import cores
 import io
 import system
 import ./city { City }
-import ./forecast { Scenario, Sharing }
+import ./forecast { Forecasts, Scenario, Sharing }
 import ./invalid { Invalid }
 import ./maps { Mapper }
 import ./patch { Layer }
@@ -77,9 +77,10 @@ fn run(options: Options) {
     for name, _ in plans { prepare_folder("{out.path()}/{name}", options) }
   }
 
-  var summaries = List<Summary>()
-  for name, plan in plans {
-    outcome = forecast.run(scenario, plan, sharing) catch TooDeep(_) { fail Failure.too_deep(name) }
+  in_order = plans.values()
+  var forecasts = Forecasts(scenario, in_order, sharing), summaries = List<Summary>()
+  for name, _ in plans {
+    outcome = forecasts.next() catch TooDeep(_) { fail Failure.too_deep(name) }
     summary = Summary(name, city.frame, outcome, watched)
     if options.out is some(out) {
       save_results(

@@ -6,6 +6,7 @@ import ./grid { Cell }
 import ./invalid { Invalid, read_json }
 import ./meter { Milliseconds }
 import ./series { Minute, Quantity, ms_per_minute }
+import ./surface { Variant }
 import ./units { Height }
 import ./water { Water }
 
@@ -93,25 +94,31 @@ fn read_switch(what: Str, on_at: F64, off_at: F64) -> Switch {
 }
 
 // Works the gates and then the pumps, for the step that begins now.
-pub fn Plan.operate(edit self, edit water: Water, now: Size, ms: Milliseconds) {
+pub fn Plan.operate(
+  edit self,
+  edit water: Water,
+  now: Size,
+  ms: Milliseconds,
+  variant: Variant = 0,
+) {
   for at in 0..@gates.size {
     was_closed = @gates[at].is_closed
-    @gates[at].update(water, now, ms)
+    @gates[at].update(water, variant, now, ms)
     if @gates[at].is_closed != was_closed {
-      for cell in @gates[at].cells { water.set_crest(cell, @crest_at(cell, water)) }
+      for cell in @gates[at].cells { water.set_crest(cell, @crest_at(cell, water), variant) }
     }
   }
 
   for edit station in @stations {
-    lifted = station.pump.run(gauge_at(station.intake, water), ms)
-    water.pump(station.intake, station.outlet, lifted)
+    lifted = station.pump.run(gauge_at(station.intake, water, variant), ms)
+    water.pump(station.intake, station.outlet, lifted, variant)
   }
 }
 
-fn Gate.update(edit self, water: Water, now: Size, ms: Milliseconds) {
+fn Gate.update(edit self, water: Water, variant: Variant, now: Size, ms: Milliseconds) {
   @is_closed = @closed_minutes.any(((from, until)) => from <= now / ms_per_minute < until)
   if edit @trigger is some(trigger) {
-    trigger.switch.update(gauge_at(trigger.gauge, water))
+    trigger.switch.update(gauge_at(trigger.gauge, water, variant))
     if trigger.switch.is_on { @is_closed = true }
   }
 
@@ -128,6 +135,6 @@ fn Plan.crest_at(self, cell: Cell, water: Water) -> Height {
   crest
 }
 
-fn gauge_at(cell: Cell, water: Water) -> Gauge {
-  Gauge { ground: water.surface.ground.at(cell), depth: water.surface.depth(cell) }
+fn gauge_at(cell: Cell, water: Water, variant: Variant) -> Gauge {
+  Gauge { ground: water.surface.ground.at(cell), depth: water.surface.depth_in(variant, cell) }
 }

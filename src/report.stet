@@ -25,7 +25,7 @@ pub fn Summary.new(name: Str, frame: Frame, outcome: Outcome, streets: [Street])
   Summary {
     name,
     cell_size: frame.cell_size(),
-    ledger: outcome.water.ledger,
+    ledger: outcome.water.ledger(),
     plan: outcome.plan,
     fates: streets.map(street => street.fate(surface)),
     flooded_cells: surface.flooded_cells(),

@@ -21,7 +21,7 @@ test "where two tides meet, the first has the cell" {
   var water = Water(city, none)
   storm.add_tides(edit water)
   water.hold_tides(storm.tide_levels(0))
-  expect water.ledger.tide_in == 2_000_000 and water.ledger.tide_out == 0
+  expect water.ledger().tide_in == 2_000_000 and water.ledger().tide_out == 0
 }
 
 test "rain that's just within the drains' capacity never wets a cell" {

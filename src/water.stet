@@ -5,7 +5,7 @@ import ./flow { Step }
 import ./grid { Cell }
 import ./packed_grid { PackedGrid }
 import ./patch { Weather }
-import ./surface { Surface }
+import ./surface { Surface, Variant, Variants, first, max_variants, members }
 import ./tiling { Threads, territory_count }
 import ./units { Depth, Height, max_depth, units_per_mm, wall }
 
@@ -30,16 +30,32 @@ pub data TooDeep {}
 
 pub type Water {
   pub readonly surface: Surface,
-  pub readonly ledger: Ledger,
+  ledgers: [Ledger; max_variants],
   sea_beds: List<Height> = [],  // The lowest ground under each tide.
 }
 
 pub fn Water.new(city: City, starting_depths: PackedGrid?) -> Water {
   depths = starting_depths
-    else return Water { surface: Surface.dry(city.ground), ledger: Ledger {} }
+    else return Water { surface: Surface.dry(city.ground), ledgers: [Ledger {}; max_variants] }
   surface = Surface(city.ground, cell => depths.at(cell))
   started = depths.sum(depth => Int(depth))
-  Water { surface, ledger: Ledger { started, stored: started } }
+  Water { surface, ledgers: [Ledger { started, stored: started }; max_variants] }
+}
+
+pub fn Water.branch(edit self, variants: Variants) {
+  @surface.branch(variants)
+  @ledgers = [@ledgers[0]; max_variants]
+}
+
+pub fn Water.split_off(edit self, leaving: Variants) -> Water {
+  surface = @surface.split_off(leaving)
+  Water { surface, ledgers: @ledgers, sea_beds: @sea_beds }
+}
+
+pub fn Water.ledger(self) -> Ledger {
+  require @surface.variants.count_ones() == 1
+
+  @ledgers[first(@surface.variants)]
 }
 
 // If it's given the tides' next levels, it then does `hold_tides`.
@@ -47,24 +63,35 @@ pub fn Water.step(edit self, step: Step, next_tides: [Height] = []) {
   @check_tides(next_tides)
   @surface.step(step, next_tides)
   @book_tides()
-  if @surface.deepest[0] > max_depth { fail TooDeep {} }
+  @check_depths()
+}
+
+fn Water.check_depths(self) {
+  if @surface.deepest.any(depth => depth > max_depth) { fail TooDeep {} }
 }
 
 // Applies a spell's weather, marks the cells that flooded in it, and checks the books.
 pub fn Water.end_spell(edit self, weather: Weather, flood_depth: Depth, time: i32) {
-  tally = @surface.end_spell(weather, flood_depth, time)[0]
-  if @surface.deepest[0] > max_depth { fail TooDeep {} }
-  @ledger.rain += tally.rained
-  @ledger.drained += tally.drained
-  @ledger.stored = tally.stored
-  if tally.stored != @ledger.started + @ledger.inflow() - @ledger.outflow() {
-    panic("water was made or lost")
+  tallies = @surface.end_spell(weather, flood_depth, time)
+  @check_depths()
+  for variant in members(@surface.variants) {
+    edit ledger = @ledgers[variant]
+    ledger.rain += tallies[variant].rained
+    ledger.drained += tallies[variant].drained
+    ledger.stored = tallies[variant].stored
+    if ledger.stored != ledger.started + ledger.inflow() - ledger.outflow() {
+      panic("water was made or lost")
+    }
   }
 }
 
 pub fn Water.add_from_river(edit self, cell: Cell, amount: Size) {
-  @change(cell, amount)
-  @ledger.rivers += amount
+  for variant in members(@surface.variants) {
+    if @surface.depth_in(variant, cell) + amount > max_depth { fail TooDeep {} }
+    @ledgers[variant].rivers += amount
+  }
+
+  @surface.pour(cell, i32(amount))
 }
 
 pub fn Water.add_tide(edit self, cells: [Cell]) {
@@ -87,23 +114,31 @@ fn Water.check_tides(self, levels: [Height]) {
 }
 
 fn Water.book_tides(edit self) {
-  (@ledger.tide_in, @ledger.tide_out) = (@surface.sea[0].came_in, @surface.sea[0].went_out)
+  for variant, sea in @surface.sea {
+    (@ledgers[variant].tide_in, @ledgers[variant].tide_out) = (sea.came_in, sea.went_out)
+  }
 }
 
 // With no outlet, the water leaves the city.
-pub fn Water.pump(edit self, intake: Cell, outlet: Cell?, amount: Depth) {
-  @change(intake, -amount)
-  if outlet is some(cell) { @change(cell, amount) } else { @ledger.pumped_out += amount }
+pub fn Water.pump(edit self, intake: Cell, outlet: Cell?, amount: Depth, variant: Variant = 0) {
+  @change(variant, intake, -amount)
+  if outlet is some(cell) {
+    @change(variant, cell, amount)
+  } else {
+    @ledgers[variant].pumped_out += amount
+  }
 }
 
-pub fn Water.set_crest(edit self, cell: Cell, height: Height) { @surface.set_crest(cell, height) }
+pub fn Water.set_crest(edit self, cell: Cell, height: Height, variant: Variant) {
+  @surface.set_crest(cell, height, variant)
+}
 
 pub fn Water.redraw(edit self, threads: Threads) {
   @surface.redraw(territory_count(threads, @surface.awake_patches()))
 }
 
-fn Water.change(edit self, cell: Cell, amount: Int) {
-  depth = @surface.depth(cell) + amount
+fn Water.change(edit self, variant: Variant, cell: Cell, amount: Int) {
+  depth = @surface.depth_in(variant, cell) + amount
   if depth > max_depth { fail TooDeep {} }
-  @surface.set_depth(cell, i32(depth))
+  @surface.set_depth(cell, i32(depth), variant)
 }

@@ -13,7 +13,7 @@ test "each way in and out has its own line in the books" {
   water.pump(west, none, 30)
   water.hold_tides([-5000])
   water.end_spell(Weather { rain: 4, drain: 7 }, 1, 0)
-  expect water.ledger == Ledger {
+  expect water.ledger() == Ledger {
     started: 200,
     rain: 8,
     rivers: 50,
@@ -48,7 +48,7 @@ test "holding the tides in a step is the same as holding them after it" {
   together.step(step, [level])
   apart.step(step)
   apart.hold_tides([level])
-  expect together.ledger == apart.ledger and together.surface.deepest == apart.surface.deepest
+  expect together.ledger() == apart.ledger() and together.surface.deepest == apart.surface.deepest
   expect together.surface.depth(east) == apart.surface.depth(east)
   expect together.surface.peak(east) == apart.surface.peak(east)
 }
