@@ -10,7 +10,7 @@ import ./storm { Storm }
 import ./surface { Variant, Variants, has, max_variants, members, only }
 import ./tiling { Threads }
 import ./units { Depth }
-import ./water { TooDeep, Water }
+import ./water { ParkedWater, TooDeep, Water }
 
 const spell_ms = 10_000
 
@@ -25,7 +25,7 @@ pub data Outcome { water: Water, plan: Plan }
 
 // Runs one plan by itself.
 pub fn run(scenario: Scenario, take plan: Plan, sharing: Sharing) -> Outcome {
-  var party = Party(scenario, [plan], sharing), parked = List<Party>()
+  var party = Party(scenario, [plan], sharing), parked = List<Parked>()
   party.finish(0, edit parked)
 }
 
@@ -36,7 +36,7 @@ pub type Forecasts {
   plans: [Plan],
   sharing: Sharing,
   done: Size = 0,
-  parked: List<Party> = [],
+  parked: List<Parked> = [],
 }
 
 pub fn Forecasts.new(scenario: Scenario, plans: [Plan], take sharing: Sharing) -> Forecasts {
@@ -48,24 +48,29 @@ pub fn Forecasts.next(edit self) -> Outcome {
 
   (number, variant) = (@done, @done % max_variants)
   @done += 1
-  if variant == 0 {
-    @parked = [Party(@scenario, @plans[number..].first_items(max_variants), @sharing)]
-  }
-
-  if @parked.find_where(party => has(party.variants(), variant)) is some(at) {
-    party = @parked.remove(at)
-    was_alone = party.variants() == only(variant)
-    outcome = some(party.finish(variant, edit @parked)) catch TooDeep(e) {
-      if was_alone { fail e }
-
-      // The water may have been another plan's, so each of the party starts again by itself.
-      none
+  party = if variant == 0 {
+    Party(@scenario, @plans[number..].first_items(max_variants), @sharing)
+  } else if @parked.find_where(parked => has(parked.variants(), variant)) is some(at) {
+    Parked { water, storm, plans, now } = @parked.remove(at)
+    Party {
+      water: water.resume(),
+      storm,
+      plans,
+      flood_depth: @scenario.flood_depth,
+      sharing: @sharing,
+      now,
     }
-
-    if take outcome is some(finished) { return finished }
+  } else {
+    return run(@scenario, @plans[number], @sharing)
   }
 
-  run(@scenario, @plans[number], @sharing)
+  was_alone = party.variants() == only(variant)
+  party.finish(variant, edit @parked) catch TooDeep(e) {
+    if was_alone { fail e }
+
+    // The water may have been another plan's, so each of the party starts again by itself.
+    run(@scenario, @plans[number], @sharing)
+  }
 }
 
 // Plans that have taken the same steps so far. `plans` is by Variant.
@@ -77,6 +82,10 @@ type Party {
   sharing: Sharing,
   now: Size = 0,
 }
+
+type Parked { water: ParkedWater, storm: Storm, plans: List<Plan>, now: Size }
+
+fn Parked.variants(self) -> Variants { @water.surface.variants() }
 
 fn Party.new(scenario: Scenario, plans: [Plan], sharing: Sharing) -> Party {
   var water = Water(scenario.city, scenario.starting_depths)
@@ -97,7 +106,7 @@ fn Party.new(scenario: Scenario, plans: [Plan], sharing: Sharing) -> Party {
 fn Party.variants(self) -> Variants { @water.surface.variants }
 
 // Runs to the end of the storm for one plan, and parks the others where they part from it.
-fn Party.finish(take self, wanted: Variant, edit parked: List<Party>) -> Outcome {
+fn Party.finish(take self, wanted: Variant, edit parked: List<Parked>) -> Outcome {
   while @now < @storm.minutes * ms_per_minute {
     ms = @step_length(wanted)
     var leaving: Variants = 0
@@ -113,17 +122,10 @@ fn Party.finish(take self, wanted: Variant, edit parked: List<Party>) -> Outcome
   Outcome { plan: @plans[wanted], water: take @water }
 }
 
-fn Party.park(edit self, leaving: Variants, edit parked: List<Party>) {
+fn Party.park(edit self, leaving: Variants, edit parked: List<Parked>) {
   if leaving == 0 { return }
-  water = @water.split_off(leaving)
-  parked.push(Party {
-    water,
-    storm: @storm,
-    plans: @plans,
-    flood_depth: @flood_depth,
-    sharing: @sharing,
-    now: @now,
-  })
+  water = @water.park(leaving)
+  parked.push(Parked { water, storm: @storm, plans: @plans, now: @now })
 }
 
 fn Party.begin_spell(edit self) {

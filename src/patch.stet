@@ -3,7 +3,7 @@
 // For each step it's given its *halo*, which is its neighbors' bordering rows. Both patches work
 // out the flow across a face that they share. They have the same inputs, so they get the same
 // answer, and what one loses the other gains.
-part stepping
+part packed_patch, stepping
 
 import masks
 import cpu/simd512

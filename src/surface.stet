@@ -15,8 +15,8 @@ import ./flow { Step }
 import ./grid { Cell }
 import ./packed_grid { PackedGrid }
 import ./patch {
-  Borders, Direction, Edge, Halo, Layer, Offset, Patch, Scratch, Weather, dry_edge, is_wet,
-  opposite, side,
+  Borders, Direction, Edge, Halo, Layer, Offset, PackedPatch, Patch, Scratch, Weather, dry_edge,
+  is_wet, opposite, side,
 }
 import ./tiling { PatchId, Spot, Tiling, owner }
 import ./units { Depth, Height, units_per_mm, wall }

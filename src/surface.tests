@@ -166,7 +166,7 @@ test "sharing patches among variants never alters a depth" (seed: u32) {
       variants = surfaces[which].variants
       match rng.below(16) {
         0 => if variants & chosen != 0 and variants & ~chosen != 0 {
-          other = surfaces[which].split_off(variants & chosen)
+          other = surfaces[which].park(variants & chosen).resume()
           surfaces.push(other)
         }
         1..=3 => for variant in members(variants & chosen) {
@@ -204,7 +204,7 @@ test "sharing patches among variants never alters a depth" (seed: u32) {
         (rained, drained) = plain.end_spell(weather.rain, weather.drain, 5000, i32(time))
         expect tallies[variant] == Tally { rained, drained, stored: plain.depth.sum() }
         var alone = copy surface
-        if alone.variants != only(variant) { alone = alone.split_off(only(variant)) }
+        if alone.variants != only(variant) { alone = alone.park(only(variant)).resume() }
         expect_same(alone, plain)
       }
     }

@@ -234,8 +234,12 @@ fn Surface.wake(edit self, id: PatchId, territory: Size = 0) -> Seats {
 }
 
 fn Holding.dry(ground: PackedGrid, tiling: Tiling, id: PatchId, variants: Variants) -> Holding {
-  neighbors = arrays.map(Direction.all, toward => tiling.neighbor(id, toward))
+  neighbors = neighbors_of(tiling, id)
   Holding { variants, id, neighbors, patch: Patch.dry(ground, tiling.corner(id)) }
+}
+
+fn neighbors_of(tiling: Tiling, id: PatchId) -> [PatchId?; 4] {
+  arrays.map(Direction.all, toward => tiling.neighbor(id, toward))
 }
 
 fn Surface.seated(self, seat: Seat) -> edit Holding {

@@ -47,54 +47,71 @@ pub fn Surface.branch(edit self, variants: Variants) {
   }
 }
 
-// Moves some of the variants to a surface of their own.
-pub fn Surface.split_off(edit self, leaving: Variants) -> Surface {
+// Variants that are waiting for their turn. `empty` has everything but their patches.
+pub type ParkedSurface { empty: Surface, holdings: List<PackedHolding> }
+
+type PackedHolding { variants: Variants, id: PatchId, patch: PackedPatch, tidal: List<TidalCell> }
+
+// Takes some of the variants out of this surface.
+pub fn Surface.park(edit self, leaving: Variants) -> ParkedSurface {
   require leaving != 0, leaving != @variants, leaving & ~@variants == 0
 
   territories = replace(edit @territories, [])
   borders = @clear_territories(territories.size)
-  places =
-    replace(edit @directory.places, List.filled(@directory.tiling.patch_count(), Place.untouched))
-  var other = copy self
-  (other.variants, @variants) = (leaving, @variants & ~leaving)
+  var places = List.filled(@directory.places.size, Place.untouched), packed = List<PackedHolding>()
+  swap(edit places, edit @directory.places)
+  var empty = copy self
+  (empty.variants, @variants) = (leaving, @variants & ~leaving)
   for at, territory in take territories {
     for slot, holding in take territory.holdings {
-      (kept, given) = holding.divide(leaving)
-      if take kept is some(version) { @seat(version, at, borders[at][slot]) }
-      if take given is some(version) { other.seat(version, at, borders[at][slot]) }
+      kept = holding.without(leaving, edit packed) else continue
+      @seat(kept, at, borders[at][slot])
     }
   }
 
-  for place in take places {
+  for id, place in take places {
     :asleep(versions) = take place else continue
+    var kept = List<Holding>()
     for holding in take versions {
-      (kept, given) = holding.divide(leaving)
-      if take kept is some(version) { @directory.add_sleeper(version) }
-      if take given is some(version) { other.directory.add_sleeper(version) }
+      kept.push(holding.without(leaving, edit packed) else continue)
     }
+
+    @directory.places[id] = :asleep(kept)
   }
 
-  other
+  ParkedSurface { empty, holdings: packed }
 }
 
-// Returns the patch for the variants that stay, and for those that leave. It's copied only if both
-// have it.
-fn Holding.divide(take self, leaving: Variants) -> (Holding?, Holding?) {
-  if @variants & leaving == 0 { return (self, none) }
-  if @variants & ~leaving == 0 { return (none, self) }
-  given = @part_with(@variants & leaving)
-  (self, given)
+// Packs a patch for any of its variants that leave, and returns it if any stay.
+fn Holding.without(take self, leaving: Variants, edit packed: List<PackedHolding>) -> Holding? {
+  if @variants & leaving != 0 {
+    packed.push(PackedHolding {
+      variants: @variants & leaving,
+      id: @id,
+      patch: @patch.pack(),
+      tidal: @tidal,
+    })
+  }
+
+  @variants &= ~leaving
+  if @variants == 0 { none } else { self }
 }
 
-fn Holding.part_with(edit self, leaving: Variants) -> Holding {
-  var other = copy self
-  (other.variants, @variants) = (leaving, @variants & ~leaving)
-  other
-}
+pub fn ParkedSurface.variants(self) -> Variants { @empty.variants }
 
-fn Directory.add_sleeper(edit self, take holding: Holding) {
-  edit place = @places[holding.id]
-  if edit place is :asleep(versions) { versions.push(holding) } else { place = :asleep([holding]) }
+// Any patches that were asleep are awake until the next redrawing.
+pub fn ParkedSurface.resume(take self) -> Surface {
+  var surface = take @empty
+  count = @holdings.size
+  for rank, packed in take @holdings {
+    PackedHolding { variants, id, patch, tidal } = take packed
+    neighbors = neighbors_of(surface.directory.tiling, id)
+    holding = Holding { variants, id, neighbors, patch: patch.unpack(surface.ground.value), tidal }
+    surface.seat(holding, owner(rank, count, surface.territories.size), dry_borders)
+  }
+
+  surface.update_each((_, _) => {})  // This posts the borders.
+  surface
 }
 
 // Wakes a patch, and returns the seat of a version that's this variant's alone.
@@ -107,7 +124,8 @@ fn Surface.own_seat(edit self, id: PatchId, variant: Variant) -> Seat {
 
 // Gives some of a patch's variants a copy of it, and returns the copy's seat.
 fn Surface.unshare(edit self, seat: Seat, leaving: Variants) -> Seat {
-  other = @seated(seat).part_with(leaving)
+  other = Holding { ..@seated(seat), variants: leaving }
+  @seated(seat).variants &= ~leaving
   @seat(other, seat.territory, @directory.borders[seat.territory][seat.slot])
   Seat { ..seat, slot: @territories[seat.territory].holdings.size - 1 }
 }

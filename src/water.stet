@@ -5,7 +5,7 @@ import ./flow { Step }
 import ./grid { Cell }
 import ./packed_grid { PackedGrid }
 import ./patch { Weather }
-import ./surface { Surface, Variant, Variants, first, max_variants, members }
+import ./surface { ParkedSurface, Surface, Variant, Variants, first, max_variants, members }
 import ./tiling { Threads, territory_count }
 import ./units { Depth, Height, max_depth, units_per_mm, wall }
 
@@ -47,9 +47,20 @@ pub fn Water.branch(edit self, variants: Variants) {
   @ledgers = [@ledgers[0]; max_variants]
 }
 
-pub fn Water.split_off(edit self, leaving: Variants) -> Water {
-  surface = @surface.split_off(leaving)
-  Water { surface, ledgers: @ledgers, sea_beds: @sea_beds }
+pub type ParkedWater {
+  pub readonly surface: ParkedSurface,
+  ledgers: [Ledger; max_variants],
+  sea_beds: List<Height>,
+}
+
+pub fn Water.park(edit self, leaving: Variants) -> ParkedWater {
+  surface = @surface.park(leaving)
+  ParkedWater { surface, ledgers: @ledgers, sea_beds: @sea_beds }
+}
+
+pub fn ParkedWater.resume(take self) -> Water {
+  ParkedWater { surface, ledgers, sea_beds } = take self
+  Water { surface: surface.resume(), ledgers, sea_beds }
 }
 
 pub fn Water.ledger(self) -> Ledger {
