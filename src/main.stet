@@ -181,15 +181,9 @@ fn prepare_folder(folder: Path, options: Options) {
   }
 }
 
-// A plan's files are saved side by side, and the slowest start first.
-type Output =
-  | impassable_grid
-  | peak_grid
-  | peak_map
-  | impassable_map
-  | final_grid
-  | streets
-  | balance
+// A plan's files are saved side by side, and the slowest start first. The maps take turns, since
+// they need the most memory.
+type Output = impassable_grid | maps | peak_grid | final_grid | streets | balance
 
 fn save_results(
   folder: Path,
@@ -204,9 +198,10 @@ fn save_results(
     :impassable_grid => save_grid("{folder}/impassable.asc", city, surface, :flood_time)
     :peak_grid => save_grid("{folder}/peak.asc", city, surface, :peak)
     :final_grid => save_grid("{folder}/final.asc", city, surface, :depth)
-    :peak_map => io.save("{folder}/peak.svg", mapper.peak_depths())
-    :impassable_map =>
+    :maps => {
+      io.save("{folder}/peak.svg", mapper.peak_depths())
       io.save("{folder}/impassable.svg", mapper.flood_times(scenario.storm.minutes))
+    }
     :streets => io.save("{folder}/streets.csv", summary.streets_csv(watched))
     :balance => io.save("{folder}/balance.csv", summary.balance_csv())
   })

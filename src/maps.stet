@@ -70,10 +70,28 @@ pub fn Mapper.flood_times(self, minutes: Int) -> Text {
 fn Mapper.draw(self, title: Str, bands: [Band], layer: Layer, band_of: fn(Int) -> Int?) -> Text {
   frame = @city.frame
   block = max(frame.width, frame.height).ceil_div(map_size)
-  pixels = @picture(block, layer, band_of)
-  address = Url.picture("data:image/png;base64,{codec.base64(png.encode(pixels, palette(bands)))}")
-    else panic("a PNG in base64 is a picture")
-  (width, height) = (@on_page(F64(pixels.width * block)), @on_page(F64(pixels.height * block)))
+  file = png.encode(@picture(block, layer, band_of), palette(bands))
+  with_picture(@page(title, bands, block), file)
+}
+
+// The picture goes in last, so that there aren't several copies of it while the page is made.
+fn with_picture(page: Str, file: [u8]) -> Text {
+  // Names have their "<" escaped, so none can be taken for the image.
+  image = page.find_bytes("<image ") else panic("a page has an image")
+  at = image + (page[image..].find_bytes(`"/>`) else panic("the image ends with its address"))
+  var svg = ""
+  svg.reserve(page.size + file.size.ceil_div(3) * 4)
+  svg.add(page[..at])
+  for piece in file.chunks(3 * 4096) { svg.add(codec.base64(piece)) }
+  svg.add(page[at..])
+  svg
+}
+
+fn Mapper.page(self, title: Str, bands: [Band], block: Size) -> Text {
+  frame = @city.frame
+  address = Url.picture("data:image/png;base64,") else panic("a PNG in base64 is a picture")
+  width = @on_page(F64(frame.width.round_up(block)))
+  height = @on_page(F64(frame.height.round_up(block)))
   page_width = max(width, least_page_width)
   svg: Html = """
     <svg xmlns="http://www.w3.org/2000/svg" viewBox="0 0 {page_width} {height + heading_height}" font-family="sans-serif" font-size="13">
