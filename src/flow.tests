@@ -77,6 +77,17 @@ fn quick_sides(sides: [Side]) -> Sides {
   }
 }
 
+fn cross_quickly(
+  from: Sides,
+  to: Sides,
+  step: Step,
+  edit currents: Currents,
+) -> [QuickMove; lanes] {
+  var limits = no_limits
+  driven = drive(from, to, currents, step, edit limits)
+  driven.resist(step).slow().pass(limits, step, edit currents)
+}
+
 test "the quick rule gives exactly the plain one's moves and currents" (seed: u32) {
   var rng = random.new(seed)
   for _ in 0..40 {

@@ -20,8 +20,3 @@ pub fn Grid.at<T: Plain>(self, cell: Cell) -> T {
 
   @cells[cell.y * @width + cell.x]
 }
-
-// Returns none outside the grid.
-pub fn Grid.get<T: Plain>(self, x: Int, y: Int) -> T? {
-  if 0 <= x < @width and 0 <= y < @height { @at(Cell { x, y }) } else { none }
-}

@@ -29,7 +29,7 @@ data Options {
   water: cli.File?,              // starting depths in meters, on the same grid as the ground
   out: cli.File?,                // save each plan's maps and tables in this folder
   impassable: FloodDepth = 0.3,  // the depth that closes a street
-  threads: Threads?,             // how many territories to draw (default: one for each core)
+  threads: Threads?,             // how many threads to draw territories for (default: all cores)
   redraw_every: Spells = 1,      // redraw the territories after this many spells of 10 s
 }
 

@@ -75,7 +75,8 @@ const not_flooded: i32 = -1
 
 // A *padded* array has one more row and column of blocks, for the halo to the south and east.
 const column_size = (span + 1) * lanes
-const padded_size = span * column_size + span * lanes
+const padded_blocks = blocks + 2 * span
+const padded_size = padded_blocks * lanes
 
 // A *ringed* array has the halo to the north and then the west after that.
 const north_halo = padded_size

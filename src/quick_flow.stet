@@ -36,17 +36,6 @@ pub inline fn depth_over_sill(from: Sides, to: Sides, k: Lane) -> i32 {
 
 inline fn Sides.level(self, k: Lane) -> i32 { @depth[k] + @relief[k] }
 
-pub inline fn cross_quickly(
-  from: Sides,
-  to: Sides,
-  step: Step,
-  edit currents: Currents,
-) -> [QuickMove; lanes] {
-  var limits = no_limits
-  driven = drive(from, to, currents, step, edit limits)
-  driven.resist(step).slow().pass(limits, step, edit currents)
-}
-
 pub inline fn drive(
   from: Sides,
   to: Sides,

@@ -9,8 +9,9 @@ import hint
 
 // What each padded block has been handed, as its neighbor's moves. A block clears what it takes, so
 // one of these serves patch after patch.
-type Handover<T> { from_west: [[T; lanes]; 80], from_north: [[T; lanes]; 80] }
+type Handover<T> { from_west: [[T; lanes]; padded_blocks], from_north: [[T; lanes]; padded_blocks] }
 
+// Those of the blocks that are between their first stage and their last, which take turns.
 type AllLimits = [(Limits, Limits); 3]
 type Turn = Int where 0 <= it < 3
 
@@ -21,10 +22,15 @@ inline fn after(turn: Turn) -> Turn {
 pub type Scratch { handover: Handover<QuickMove>, limits: AllLimits = [(no_limits, no_limits); 3] }
 
 pub fn Scratch.new() -> Scratch {
-  Scratch { handover: Handover { from_west: [[0; lanes]; 80], from_north: [[0; lanes]; 80] } }
+  Scratch {
+    handover: Handover {
+      from_west: [[0; lanes]; padded_blocks],
+      from_north: [[0; lanes]; padded_blocks],
+    },
+  }
 }
 
-// What a step finds: the greatest depth in each lane, and the fringe's blocks that got wet.
+// What a step finds: the greatest depth in each lane, and the blocks that may have got wet.
 type Survey { deepest: [Held; lanes] = [0; lanes], wetted: BlockSet = 0 }
 
 // Call this before a step, if there may be water that's too deep for the quick rule.
@@ -88,7 +94,7 @@ pub simd fn Patch.step(
   }
 
   (@stirred, @has_currents) = (busy, (busy | entered) != 0)
-  @wet = busy | survey.wetted
+  @wet |= survey.wetted
   highest(survey.deepest)
 }
 
@@ -98,8 +104,9 @@ pub fn Patch.work(self) -> Size {
   6 + if @terrain is none { busy } else { 2 * busy }
 }
 
-// A block is `damp` if it or the halo to its north or west may have water. `wanted` is the upcoming
-// patch's wet blocks.
+// `busy` blocks work out their faces, and the `fringe` only takes what it's handed. A block is
+// `damp` if it or the halo to its north or west may have water. `wanted` is the upcoming patch's
+// wet blocks.
 data Work { busy: BlockSet, fringe: BlockSet, damp: BlockSet, wanted: BlockSet }
 
 inline fn border_if_wet(toward: Direction, edge: Edge) -> BlockSet {
@@ -230,6 +237,9 @@ inline fn Cells.step_by_quick_rule(
     handover.enter_from_west(1, moved.1)
   }
 
+  // A block with water at its sill is soon wet, so it isn't worth a test in the loop.
+  survey.wetted = work.busy
+
   // Four blocks are under way at once, each at a different stage.
   if work.busy != 0 {
     var left = work.busy, wanted = work.wanted
@@ -322,6 +332,7 @@ inline fn Cells.finish(
   @settle(block, block_of(k => west[k] - east[k] + north[k] - south[k]), edit survey)
 }
 
+// This is for a patch with a gate, a cliff or deep water.
 simd fn Cells.step_by_plain_rule(
   edit self,
   terrain: Terrain,
@@ -332,7 +343,11 @@ simd fn Cells.step_by_plain_rule(
 ) {
   simd512.enable()
   hint.no_inline()
-  var handover = Handover<Move> { from_west: [[0; lanes]; 80], from_north: [[0; lanes]; 80] }
+  var handover = Handover<Move> {
+    from_west: [[0; lanes]; padded_blocks],
+    from_north: [[0; lanes]; padded_blocks],
+  }
+
   for half in 0..2 {
     north = terrain.beyond(halo.north, north_halo, half)
     row = Banks {
@@ -367,7 +382,9 @@ simd fn Cells.step_by_plain_rule(
       edit @records[block].southward,
     )
     (west, north) = handover.exchange(block, east, south, 0)
-    @settle(block, block_of(k => west[k] - east[k] + north[k] - south[k]), edit survey)
+    gain = block_of(k => west[k] - east[k] + north[k] - south[k])
+    @settle(block, gain, edit survey)
+    survey.wetted |= u64(masks.bitmask_x16(k => gain[k] != 0) != 0) << block
   })
 
   each_block(work.fringe, block => {
