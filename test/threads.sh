@@ -17,6 +17,12 @@ for sharing in 2-1 3-7 4-99999 64-1; do
   diff -rq 1-1 "$sharing"
 done
 
+# Plans that run together share patches, which mustn't show in any of them.
+"$PROGRAM" ground.asc "$example/storm.json" \
+  "$example/do-nothing.json" "$example/gate.json" "$example/gate-and-pumps.json" \
+  --water water.asc --streets streets.json -o together > report
+diff -rq 1-1/gate-and-pumps together/gate-and-pumps
+
 python3 - <<'END'
 import csv
 from decimal import Decimal
