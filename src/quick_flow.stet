@@ -6,8 +6,6 @@
 // and a caller keeps the processor busy by running the stages of different blocks side by side.
 part of flow
 
-import arrays
-
 pub const quick_depth = 1 << 24
 
 // The ground's height in units, from a ceiling that's `headroom_mm` above the highest ground
@@ -92,7 +90,13 @@ pub inline fn Slowed.pass(
   moved
 }
 
-const half_weights: [i16; 2 * lanes] = arrays.filled_by(k => i16(k % 2 * -(0x1_0000 / 3)))
+const half_weights = in_high_halves(-(0x1_0000 / 3))
+
+fn in_high_halves(weight: Int) -> [i16; 2 * lanes] {
+  var halves = [i16(0); 2 * lanes]
+  for k in 0..lanes { halves[2 * k + 1] = i16(weight) }
+  halves
+}
 
 // This is `inverse_cube_root`, with its guess written as a weighted sum of each float's two halves.
 // That takes one instruction in place of three.

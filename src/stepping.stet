@@ -5,8 +5,6 @@
 // has what crosses its other faces, and no later block reads it, so its depths change in place.
 part of patch
 
-import hint
-
 // What each padded block has been handed, as its neighbor's moves. A block clears what it takes, so
 // one of these serves patch after patch.
 type Handover<T> { from_west: [[T; lanes]; padded_blocks], from_north: [[T; lanes]; padded_blocks] }
@@ -342,7 +340,6 @@ simd fn Cells.step_by_plain_rule(
   edit survey: Survey,
 ) {
   simd512.enable()
-  hint.no_inline()
   var handover = Handover<Move> {
     from_west: [[0; lanes]; padded_blocks],
     from_north: [[0; lanes]; padded_blocks],

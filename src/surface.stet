@@ -9,7 +9,6 @@
 // change nothing in such a patch. Whatever wets a bordering row wakes the patch that it faces.
 part territories, variants
 
-import arrays
 import parallel
 import ./flow { Step }
 import ./grid { Cell }

@@ -239,7 +239,9 @@ fn Holding.dry(ground: PackedGrid, tiling: Tiling, id: PatchId, variants: Varian
 }
 
 fn neighbors_of(tiling: Tiling, id: PatchId) -> [PatchId?; 4] {
-  arrays.map(Direction.all, toward => tiling.neighbor(id, toward))
+  var neighbors: [PatchId?; 4] = [none; 4]
+  for toward in Direction.all { neighbors[Int(toward)] = tiling.neighbor(id, toward) }
+  neighbors
 }
 
 fn Surface.seated(self, seat: Seat) -> edit Holding {
