@@ -298,6 +298,7 @@ pub simd fn Patch.record_peaks(edit self) -> Depth {
 fn held(sums: [i32; lanes]) -> [Held; lanes] {
   var is_wrong = false
   for k in 0..lanes {
+    // No claim needs this, but it lets the compiler drop the guards from the loop below.
     invariant is_wrong or every j in 0..k { 0 <= sums[j] <= 2 * max_depth }
 
     is_wrong = is_wrong | (u32.wrap(sums[k]) > 2 * max_depth)
