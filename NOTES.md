@@ -16,6 +16,7 @@
 4. Neither the number of threads nor the redrawing of their territories ever alters a depth.
 5. Letting dry patches sleep never alters a depth.
 6. A street is never reported as passable for longer than it is.
+7. A plan's results never depend on which other plans are run with it.
 
 ## Other rules
 - Heights and levels are rounded to the millimeter, and flows to the liter a second. Cells are from
