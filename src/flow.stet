@@ -7,7 +7,7 @@
 part quick_flow
 
 import ./block { Lane, block_of, lanes }
-import ./units { Depth, Height, Held, max_depth, units_per_meter, units_per_mm }
+import ./units { Depth, Height, Held, max_depth, max_height, units_per_meter, units_per_mm, wall }
 
 const gravity = 9.81
 
@@ -42,6 +42,7 @@ pub data Crossing { moved: Move, current: F32 }
 
 // The factors that are the same for every face in a step.
 pub type Step { seconds: F32, per_second: F32, push: F32, drag: F32 }
+  claim 0.0 < @per_second <= 1e4 and @push.abs() <= 1e15
 
 pub fn Physics.step(self, ms: Int) -> Step {
   require ms > 0
@@ -78,15 +79,27 @@ pub inline fn cross(from: Side, to: Side, current: F32, step: Step) -> Crossing 
   sill = max(from.crest, to.crest)
   (from_above, to_above) = (depth_above(from, sill), depth_above(to, sill))
   flow_depth = max(from_above, to_above)
-  drop = F32(from.depth - to.depth) + F32(from.ground - to.ground) * F32(units_per_mm)
+  (deeper, higher) = (from.depth - to.depth, from.ground - to.ground)
+
+  // Floats hold small numbers exactly, so `is_small` never changes an answer. The prover can't see
+  // that, so those cases are spelled as the quick rule spells them.
+  is_small = (max(from.depth, to.depth) < quick_depth) & (higher.abs() <= max_relief_mm)
+  drop = if is_small {
+    F32(deeper +% higher *% units_per_mm)
+  } else {
+    F32(deeper) + F32(higher) * F32(units_per_mm)
+  }
+
   push = step.push * F32(flow_depth) * drop
   pushed = current + (1.0 + damping) * push
   wanted = after_friction(pushed, F32(max(flow_depth, 1)), step.drag) * step.seconds
 
   (least, most) = (-(to_above >> 2), from_above >> 2)
+  allowed = limited(wanted, F32(least), F32(most))
+  whole = (if is_small { allowed } else { wanted }).to_int_clamped(-max_move, max_move)
   Crossing {
-    moved: min(max(i32(wanted.to_int_clamped(-max_move, max_move)), least), most),
-    current: limited(wanted, F32(least), F32(most)) * step.per_second - damping * push,
+    moved: min(max(i32(whole), least), most),
+    current: allowed * step.per_second - damping * push,
   }
 }
 
@@ -101,15 +114,19 @@ inline fn depth_above(side: Side, sill: Height) -> Depth {
 // Solves `u + drag * u * |u| / depth^(7/3) = current` for u. Taking friction at the new speed, and
 // not the old one, keeps thin sheets on steep streets from oscillating.
 inline fn after_friction(current: F32, depth: F32, drag: F32) -> F32 {
-  root = inverse_cube_root(depth)
-  squared = root * root
-  current / (0.5 + (0.25 + drag * current.abs() * root * squared * (squared * squared)).sqrt())
+  current / (0.5 + friction(current, inverse_cube_root(depth), drag))
+}
+
+inline fn friction(current: F32, inverse_root: F32, drag: F32) -> F32 {
+  squared = inverse_root * inverse_root
+  (0.25 + drag * current.abs() * inverse_root * squared * (squared * squared)).sqrt()
 }
 
 // Within 0.2%, in a few vector instructions: it divides the exponent by -3 for a guess, and then
 // takes one step of Newton's method.
 inline fn inverse_cube_root(x: F32) -> F32 {
-  guess = F32.from_bits(0x54a2_1d2a -% (x.bits() >> 16) *% (0x1_0000 / 3))
+  high_half = i32(i16.wrap(x.bits() >> 16))
+  guess = F32.from_bits(u32.wrap(0x54a2_1d2a +% high_half * -(0x1_0000 / 3)))
   guess * (1.3345 - 0.33363 * x * guess * (guess * guess))
 }
 

@@ -1,5 +1,4 @@
 import random
-import ./units { wall }
 
 const physics = Physics { cell_size: 5000, roughness: 0.03 }
 
@@ -104,4 +103,20 @@ test "the quick rule gives exactly the plain one's moves and currents" (seed: u3
         == cross(from[k], to[k], before[k], step)
     }
   }
+}
+
+test "both spellings of a small drop give the same float" (seed: u32) {
+  var rng = random.new(seed)
+  for _ in 0..1000 {
+    deeper = any_amount(edit rng, quick_depth - 1) * (2 * rng.below(2) - 1)
+    higher = any_amount(edit rng, max_relief_mm) * (2 * rng.below(2) - 1)
+    expect F32(deeper + higher * 1000) == F32(deeper) + F32(higher) * 1000.0
+  }
+}
+
+test "a current that isn't a finite number takes nothing from a dry cell" {
+  var currents = [F32.from_bits(each(0x7f80_0000, 0xff80_0000, 0x7fc0_0000)); lanes]
+  (dry, wet) = ([open(0, -20_000); lanes], [open(400, -20_000); lanes])
+  moved = cross_quickly(quick_sides(dry), quick_sides(wet), physics.step(400), edit currents)
+  expect moved == [0; lanes]
 }

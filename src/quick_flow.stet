@@ -10,7 +10,8 @@ pub const quick_depth = 1 << 24
 
 // The ground's height in units, from a ceiling that's `headroom_mm` above the highest ground
 // nearby. A wall reaches the ceiling, and water under `quick_depth` doesn't.
-pub type Relief = i32 where -134_000_000 <= it <= 0
+pub type Relief = i32 where -max_relief_mm * units_per_mm <= it <= 0
+const max_relief_mm = 134_000
 pub const headroom_mm = 17_000
 
 pub data Sides { depth: [Held; lanes], relief: [Relief; lanes] }
@@ -19,13 +20,79 @@ pub type QuickMove = i32 where -quick_depth / 4 <= it <= quick_depth / 4
 pub type Currents = [F32; lanes]
 pub const still: Currents = [0.0; lanes]
 
-// What `drive` leaves for the last stage. `most` is what may leave the cell that's upstream.
-pub type Limits { most: [F32; lanes] = still, damped: Currents = still }
+// What `drive` leaves for the last stage. A move has to be from `least` to `most`.
+pub type Limits {
+  least: [F32; lanes] = still,
+  most: [F32; lanes] = still,
+  damped: Currents = still,
+}
+
 pub const no_limits = Limits {}
 
 pub type Driven { pushed: Currents, inverse_root: [F32; lanes] }
 pub type Resisted { pushed: Currents, friction: [F32; lanes] }
 pub type Slowed { current: Currents }
+
+// One lane of a Sides.
+pub data QuickSide { depth: Held, relief: Relief }
+
+pub spec fn Sides.at(self, k: Lane) -> QuickSide {
+  QuickSide { depth: @depth[k], relief: @relief[k] }
+}
+
+// What the four stages come to, for one face. Each stage claims its part of that.
+pub spec fn quick_cross(from: QuickSide, to: QuickSide, current: F32, step: Step) -> Crossing {
+  opaque
+
+  // A cell has four faces, so it can never give more than it has.
+  claim -to.depth <= 4 * result.moved <= from.depth
+
+  // Water that doesn't top a bank doesn't get past it.
+  claim if from.relief + from.depth <= to.relief { result.moved <= 0 }
+  claim if to.relief + to.depth <= from.relief { result.moved >= 0 }
+
+  sill = max(from.relief, to.relief)
+  (from_level, to_level) = (from.depth + from.relief, to.depth + to.relief)
+  (from_above, to_above) = (max(from_level, sill) - sill, max(to_level, sill) - sill)
+  flow_depth = F32(max(from_above, to_above))
+  push = step.push * flow_depth * F32(from_level - to_level)
+  slowed = after_friction(current + (1.0 + damping) * push, flow_depth, step.drag)
+  proof stays_within(slowed * step.seconds, -(to_above >> 2), from_above >> 2)
+  passed(slowed, F32(-(to_above >> 2)), F32(from_above >> 2), damping * push, step)
+}
+
+spec fn passed(current: F32, least: F32, most: F32, damped: F32, step: Step) -> Crossing {
+  allowed = limited(current * step.seconds, least, most)
+  Crossing {
+    moved: i32(allowed.to_int_clamped(-quick_depth / 4, quick_depth / 4)),
+    current: allowed * step.per_second - damped,
+  }
+}
+
+proof fn stays_within(wanted: F32, least: i32, most: i32) {
+  require least <= 0 <= most
+
+  spec allowed = limited(wanted, F32(least), F32(most))
+  spec moved = allowed.to_int_clamped(-quick_depth / 4, quick_depth / 4)
+  claim least <= moved <= most
+  claim if max(-least, most) < quick_depth / 4 {
+    moved == allowed.to_int_clamped(-max_move, max_move)
+  }
+}
+
+// These give the current that a lane will have after friction.
+pub spec fn Driven.slowed(self, step: Step, k: Lane) -> F32 {
+  @pushed[k] / (0.5 + friction(@pushed[k], @inverse_root[k], step.drag))
+}
+
+pub spec fn Resisted.slowed(self, k: Lane) -> F32 { @pushed[k] / (0.5 + @friction[k]) }
+
+pub spec fn Slowed.slowed(self, k: Lane) -> F32 { @current[k] }
+
+// What crosses a lane's face, given that current.
+pub spec fn Limits.crossing(self, slowed: F32, step: Step, k: Lane) -> Crossing {
+  passed(slowed, @least[k], @most[k], @damped[k], step)
+}
 
 // The depth of water over a face's sill. Where that's 0, nothing moves and the current dies.
 pub inline fn depth_over_sill(from: Sides, to: Sides, k: Lane) -> i32 {
@@ -41,34 +108,42 @@ pub inline fn drive(
   step: Step,
   edit limits: Limits,
 ) -> Driven {
-  var pushed = still, most = still, damped = still, depth_bits = [u32(0); lanes]
+  claim every k in 0..lanes {
+    identical(
+      limits.crossing(result.slowed(step, k), step, k),
+      quick_cross(from.at(k), to.at(k), current[k], step),
+    )
+  }
+
+  var pushed = still, least = still, most = still, damped = still, depth_bits = [u32(0); lanes]
   for k in 0..lanes {
-    depth_bits[k] = F32(depth_over_sill(from, to, k)).bits()
+    sill = max(from.relief[k], to.relief[k])
+    (from_above, to_above) = (max(from.level(k), sill) - sill, max(to.level(k), sill) - sill)
+    depth_bits[k] = F32(max(from_above, to_above)).bits()
     push = step.push * F32.from_bits(depth_bits[k]) * F32(from.level(k) - to.level(k))
     pushed[k] = current[k] + (1.0 + damping) * push
     damped[k] = damping * push
-    sill = max(from.relief[k], to.relief[k])
-    upstream = if pushed[k] < 0.0 { max(to.level(k), sill) } else { max(from.level(k), sill) }
-    most[k] = F32((upstream - sill) >> 2)
+    (least[k], most[k]) = (F32(-(to_above >> 2)), F32(from_above >> 2))
   }
 
-  (limits.most, limits.damped) = (most, damped)
+  (limits.least, limits.most, limits.damped) = (least, most, damped)
   Driven { pushed, inverse_root: inverse_cube_roots(depth_bits) }
 }
 
 pub inline fn Driven.resist(self, step: Step) -> Resisted {
-  var friction = still
+  claim every k in 0..lanes { identical(result.slowed(k), @slowed(step, k)) }
+
+  var frictions = still
   for k in 0..lanes {
-    root = @inverse_root[k]
-    squared = root * root
-    friction[k] =
-      (0.25 + step.drag * @pushed[k].abs() * root * squared * (squared * squared)).sqrt()
+    frictions[k] = friction(@pushed[k], @inverse_root[k], step.drag)
   }
 
-  Resisted { pushed: @pushed, friction }
+  Resisted { pushed: @pushed, friction: frictions }
 }
 
 pub inline fn Resisted.slow(self) -> Slowed {
+  claim every k in 0..lanes { identical(result.slowed(k), @slowed(k)) }
+
   Slowed { current: block_of(k => @pushed[k] / (0.5 + @friction[k])) }
 }
 
@@ -78,10 +153,15 @@ pub inline fn Slowed.pass(
   step: Step,
   edit currents: Currents,
 ) -> [QuickMove; lanes] {
+  claim every k in 0..lanes {
+    crossing = limits.crossing(@slowed(k), step, k)
+    result[k] == crossing.moved and identical(currents[k], crossing.current)
+  }
+
   var moved: [QuickMove; lanes] = [0; lanes], current = still
   for k in 0..lanes {
     // A dry face's friction is infinite or NaN, and either way this makes its flow 0.
-    allowed = limited(@current[k] * step.seconds, -limits.most[k], limits.most[k])
+    allowed = limited(@current[k] * step.seconds, limits.least[k], limits.most[k])
     moved[k] = i32(allowed.to_int_clamped(-quick_depth / 4, quick_depth / 4))
     current[k] = allowed * step.per_second - limits.damped[k]
   }
@@ -101,6 +181,11 @@ fn in_high_halves(weight: Int) -> [i16; 2 * lanes] {
 // This is `inverse_cube_root`, with its guess written as a weighted sum of each float's two halves.
 // That takes one instruction in place of three.
 inline fn inverse_cube_roots(bits: [u32; lanes]) -> [F32; lanes] {
+  claim every k in 0..lanes {
+    x = F32.from_bits(bits[k])
+    if x.bits() == bits[k] { identical(result[k], inverse_cube_root(x)) }
+  }
+
   var halves = [i16(0); 2 * lanes], roots = still
   for k in 0..2 * lanes { halves[k] = i16.wrap(bits[k / 2] >> (16 * (k % 2))) }
   for k in 0..lanes {
@@ -111,4 +196,90 @@ inline fn inverse_cube_roots(bits: [u32; lanes]) -> [F32; lanes] {
   }
 
   roots
+}
+
+// Whatever its neighbors hold and whatever the currents are, a cell isn't overdrawn.
+pub proof fn no_cell_goes_negative_quickly(
+  cell: QuickSide,
+  around: [QuickSide; 4],
+  currents: [F32; 4],
+  step: Step,
+) {
+  claim cell.depth
+      + quick_cross(around[0], cell, currents[0], step).moved
+      + quick_cross(around[1], cell, currents[1], step).moved
+      - quick_cross(cell, around[2], currents[2], step).moved
+      - quick_cross(cell, around[3], currents[3], step).moved
+    >= 0
+}
+
+// Whether the quick rule can stand in for a cell, under a ceiling at this height.
+pub spec fn QuickSide.describes(self, side: Side, ceiling: Int) -> Bool {
+  @depth == side.depth
+    and @depth < quick_depth
+    and side.crest == side.ground
+    and if side.ground == wall {
+      @relief == 0 and @depth == 0
+    } else {
+      side.ground <= min(ceiling - headroom_mm, max_height)
+        and @relief == (side.ground - ceiling) * units_per_mm
+    }
+}
+
+pub const no_crossing = Crossing { moved: 0, current: 0.0 }
+
+// With no water over its sill, a face moves nothing, and its current dies.
+pub proof fn quick_face_is_dry(from: QuickSide, to: QuickSide, current: F32, step: Step) {
+  require max(from.depth + from.relief, to.depth + to.relief) == max(from.relief, to.relief)
+  claim identical(quick_cross(from, to, current, step), no_crossing)
+
+  current_dies(F32(from.depth + from.relief - (to.depth + to.relief)), step)
+}
+
+pub proof fn face_is_dry(from: Side, to: Side, current: F32, step: Step) {
+  require depth_above(from, max(from.crest, to.crest)) == 0
+  require depth_above(to, max(from.crest, to.crest)) == 0
+  claim identical(cross(from, to, current, step), no_crossing)
+
+  spec deeper = from.depth - to.depth
+  spec higher = from.ground - to.ground
+  current_dies(F32(deeper +% higher *% units_per_mm), step)
+  current_dies(F32(deeper) + F32(higher) * F32(units_per_mm), step)
+}
+
+proof fn current_dies(drop: F32, step: Step) {
+  require drop.abs() <= 1e12
+  claim identical(F32(0) * step.per_second - damping * (step.push * F32(0) * drop), F32(0))
+
+  prove identical(F32(0) * step.per_second, F32(0))
+  prove damping * (step.push * F32(0) * drop) == 0.0
+}
+
+// Wherever the quick rule applies, it has the plain rule's move and current, to the last bit.
+pub proof fn rules_agree(
+  from: (QuickSide, Side),
+  to: (QuickSide, Side),
+  ceiling: Int,
+  current: F32,
+  step: Step,
+) {
+  require from.0.describes(from.1, ceiling), to.0.describes(to.1, ceiling)
+  claim identical(quick_cross(from.0, to.0, current, step), cross(from.1, to.1, current, step))
+
+  spec sill = max(from.0.relief, to.0.relief)
+  spec from_above = depth_above(from.1, max(from.1.crest, to.1.crest))
+  spec to_above = depth_above(to.1, max(from.1.crest, to.1.crest))
+  prove from_above == max(from.0.depth + from.0.relief, sill) - sill
+  prove to_above == max(to.0.depth + to.0.relief, sill) - sill
+  if from_above == 0 and to_above == 0 {
+    quick_face_is_dry(from.0, to.0, current, step)
+    face_is_dry(from.1, to.1, current, step)
+  } else {
+    prove from.1.ground != wall and to.1.ground != wall
+    spec flow_depth = F32(max(from_above, to_above))
+    spec drop = F32(from.0.depth + from.0.relief - (to.0.depth + to.0.relief))
+    spec pushed = current + (1.0 + damping) * (step.push * flow_depth * drop)
+    spec wanted = after_friction(pushed, flow_depth, step.drag) * step.seconds
+    stays_within(wanted, -(to_above >> 2), from_above >> 2)
+  }
 }
