@@ -3,14 +3,14 @@
 // For each step it's given its *halo*, which is its neighbors' bordering rows. Both patches work
 // out the flow across a face that they share. They have the same inputs, so they get the same
 // answer, and what one loses the other gains.
-part packed_patch, stepping
+part packed_patch, scene, stepping, totals
 
 import masks
 import cpu/simd512
 import ./block { Lane, block_of, block_side, east_of, lanes, north_of, west_of }
 import ./flow {
-  Currents, Driven, Limits, Move, QuickMove, Relief, Resisted, Side, Sides, Slowed, Step, no_limits,
-  still,
+  Crossing, Currents, Driven, Limits, Move, QuickMove, QuickSide, Relief, Resisted, Side, Sides,
+  Slowed, Step, no_crossing, no_limits, still,
 }
 import ./grid { Cell }
 import ./packed_grid { PackedGrid }
