@@ -76,12 +76,7 @@ fn quick_sides(sides: [Side]) -> Sides {
   }
 }
 
-fn cross_quickly(
-  from: Sides,
-  to: Sides,
-  step: Step,
-  edit currents: Currents,
-) -> [QuickMove; lanes] {
+fn cross_quickly(from: Sides, to: Sides, step: Step, edit currents: Currents) -> [Move; lanes] {
   var limits = no_limits
   driven = drive(from, to, currents, step, edit limits)
   driven.resist(step).slow().pass(limits, step, edit currents)

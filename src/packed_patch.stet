@@ -40,18 +40,25 @@ pub fn PackedPatch.unpack(take self, ground: PackedGrid) -> Patch {
   var patch = Patch.dry(ground, @corner), left = @stirred
   for y in 0..side {
     for x in 0..side {
-      patch.cells.depth[index(x, y)] = @amounts.at(Cell { x, y })
-      patch.cells.records[block_at(x, y)].peak[lane_at(x, y)] = @amounts.at(Cell { x, y: side + y })
+      patch.set_depth(x, y, @amounts.at(Cell { x, y }))
+      patch.set_peak(x, y, @amounts.at(Cell { x, y: side + y }))
     }
   }
 
-  for (eastward, southward) in @currents {
-    edit record = patch.cells.records[take_first(edit left)]
-    (record.eastward, record.southward) = (eastward, southward)
-  }
-
+  for (eastward, southward) in @currents { patch.stir(take_first(edit left), eastward, southward) }
+  patch.has_currents = true
   (patch.cells.from_north, patch.cells.from_west) = (@from_north, @from_west)
-  (patch.wet, patch.stirred, patch.has_currents) = (@wet, @stirred, true)
+  patch.wet |= @wet
   (patch.terrain, patch.flooded_at) = (take @terrain, take @flooded_at)
   patch
+}
+
+fn Patch.set_peak(edit self, x: Offset, y: Offset, peak: Held) {
+  @cells.records[block_at(x, y)].peak[lane_at(x, y)] = peak
+}
+
+fn Patch.stir(edit self, block: BlockId, eastward: Currents, southward: Currents) {
+  @has_currents = true
+  add_if(edit @stirred, block, true)
+  (@cells.records[block].eastward, @cells.records[block].southward) = (eastward, southward)
 }

@@ -3,14 +3,14 @@
 // For each step it's given its *halo*, which is its neighbors' bordering rows. Both patches work
 // out the flow across a face that they share. They have the same inputs, so they get the same
 // answer, and what one loses the other gains.
-part packed_patch, scene, stepping, totals
+part block_set, packed_patch, scene, stepping, totals, proofs/skipping, proofs/sweep
 
 import masks
 import cpu/simd512
 import ./block { Lane, block_of, block_side, east_of, lanes, north_of, west_of }
 import ./flow {
-  Crossing, Currents, Driven, Limits, Move, QuickMove, QuickSide, Relief, Resisted, Side, Sides,
-  Slowed, Step, no_crossing, no_limits, still,
+  Crossing, Currents, Driven, Limits, Move, QuickSide, Relief, Resisted, Side, Sides, Slowed, Step,
+  no_crossing, no_limits, still,
 }
 import ./grid { Cell }
 import ./packed_grid { PackedGrid }
@@ -26,7 +26,6 @@ pub type HaloOffset = Int where -1 <= it <= side
 
 // Blocks are numbered column by column, so a cell's neighbor to the south is always 4 places on.
 type BlockId = Int where 0 <= it < blocks
-type BlockSet = u64
 
 // `border` is the blocks along that side.
 pub table Direction | dx: Int | dy: Int | border: u64 {
@@ -64,6 +63,10 @@ pub inline fn Halo.prefetch(self) {
 // The units that fall on each cell, and the most that each cell's drain takes.
 pub data Weather { rain: u16, drain: u16 }
 
+inline fn Weather.gain(self, depth: Held, relief: Relief) -> i32 {
+  max((if relief == 0 { 0 } else { i32(@rain) }) - i32(@drain), -depth)
+}
+
 // What's known about each cell.
 pub table Layer | if_never_wet: i32 {
   depth         | 0
@@ -90,8 +93,10 @@ type Cells {
   // A face belongs to the cell to its west or north. These are the ones that belong to the halo.
   from_north: [Currents; 2] = [still; 2],
   from_west: [Currents; 2] = [still; 2],
-  records: [Record; blocks] = [Record {}; blocks],
+  records: Records = [Record {}; blocks],
 }
+
+type Records = [Record; blocks]
 
 type Record {
   eastward: Currents = still,
@@ -112,6 +117,31 @@ pub type Patch {
   stirred: BlockSet = 0,              // No other block has a current.
   has_currents: Bool = false,         // If not, the halo's faces have none either.
   pub readonly open_cells: Size = 0,  // This counts the cells that aren't walls.
+}
+  claim has_all_water(@wet, @cells.depth)
+  claim has_all_currents(@stirred, @cells.records)
+  claim @has_currents
+    or (@stirred == 0 and is_still(@cells.from_north) and is_still(@cells.from_west))
+
+spec fn has_all_water(wet: BlockSet, depth: [Held; padded_size]) -> Bool {
+  opaque
+
+  every x in 0..side, y in 0..side { covers(wet, x, y) or depth[index(x, y)] == 0 }
+}
+
+spec fn has_all_currents(stirred: BlockSet, records: Records) -> Bool {
+  opaque
+
+  every block in 0..blocks {
+    has_bit(stirred, block)
+      or (identical(records[block].eastward, still) and identical(records[block].southward, still))
+  }
+}
+
+spec fn is_still(currents: [Currents; 2]) -> Bool {
+  opaque
+
+  every at in 0..side { identical(currents[at / lanes][at % lanes], F32(0)) }
 }
 
 inline fn block_at(x: Offset, y: Offset) -> BlockId { x / block_side * span + y / block_side }
@@ -239,6 +269,9 @@ pub simd fn Patch.post(self, edit borders: Borders) {
 type Half = Int where 0 <= it < 2
 
 inline fn half_row<T: Plain, n>(cells: [T; n], half: Half, y: Offset) -> [T; lanes] {
+  require n >= padded_size
+  claim every k in 0..lanes { identical(result[k], cells[index(half * lanes + k, y)]) }
+
   gather(
     cells,
     index(half * lanes, y - y % block_side),
@@ -248,6 +281,9 @@ inline fn half_row<T: Plain, n>(cells: [T; n], half: Half, y: Offset) -> [T; lan
 }
 
 inline fn half_column<T: Plain, n>(cells: [T; n], half: Half, x: Offset) -> [T; lanes] {
+  require n >= padded_size
+  claim every k in 0..lanes { identical(result[k], cells[index(x, half * lanes + k)]) }
+
   gather(
     cells,
     index(x - x % block_side, half * lanes),
@@ -270,12 +306,16 @@ inline fn gather<T: Plain, n>(
 
 inline fn load<T: Plain, n>(cells: [T; n], at: Int) -> [T; lanes] {
   require 0 <= at <= n - lanes
+  claim every k in 0..lanes { identical(result[k], cells[at + k]) }
 
   block_of(k => cells[at + k])
 }
 
 inline fn put<T: Plain, n>(edit cells: [T; n], at: Int, block: [T; lanes]) {
   require 0 <= at <= n - lanes
+  claim every i in 0..n {
+    identical(cells[i], if at <= i < at + lanes { block[i - at] } else { (old cells)[i] })
+  }
 
   for k in 0..lanes { cells[at + k] = block[k] }
 }
@@ -295,7 +335,11 @@ pub simd fn Patch.record_peaks(edit self) -> Depth {
 
 // This is the check that no negative depth is ever stored, in one test for the whole block. If it
 // were marked `inline`, each copy would be proved separately, and some would keep a guard per lane.
-fn held(sums: [i32; lanes]) -> [Held; lanes] {
+fn held(before: [Held; lanes], gain: [i32; lanes]) -> [Held; lanes] {
+  proved require every k in 0..lanes { before[k] + gain[k] >= 0 }
+  claim every k in 0..lanes { result[k] == before[k] + gain[k] }
+
+  sums = block_of(k => before[k] +% gain[k])
   var is_wrong = false
   for k in 0..lanes {
     // No claim needs this, but it lets the compiler drop the guards from the loop below.
@@ -311,10 +355,15 @@ fn held(sums: [i32; lanes]) -> [Held; lanes] {
 }
 
 inline fn higher(a: [Held; lanes], b: [Held; lanes]) -> [Held; lanes] {
+  claim every k in 0..lanes { result[k] == max(a[k], b[k]) }
+
   block_of<Held>(k => max(a[k], b[k]))
 }
 
 inline fn highest(depths: [Held]) -> Held {
+  claim every depth in depths { depth <= result }
+  claim result == 0 or depths.has(result)
+
   var deepest: Held = 0
   for depth in depths { deepest = max(deepest, depth) }
   deepest
@@ -337,20 +386,27 @@ pub simd fn Patch.end_spell(
 
   // This is what the drains take less what falls, which is 0 in the blocks that are skipped.
   var surplus = [0; lanes]
-  each_block(if weather.rain > weather.drain { ~u64(0) } else { @wet }, block => {
+  among = if weather.rain > weather.drain { ~u64(0) } else { @wet }
+  var left = among
+  spec var from = 0
+  while left != 0 {
+    invariant is_rest(left, among, from), have_same_currents(cells.records, old @cells.records)
+    invariant every x in 0..side, y in 0..side {
+      covers(wet, x, y) or covers(left, x, y) or cells.depth[index(x, y)] == 0
+    }
+
+    block = take_first(edit left)
     at = padded(block) * lanes
     (before, relief) = (load(cells.depth, at), load(cells.relief, at))
-    fallen = block_of(k => if relief[k] == 0 { 0 } else { i32(weather.rain) })
-    taken = block_of(k => min(before[k] + fallen[k], i32(weather.drain)))
-    depth = held(block_of(k => before[k] + fallen[k] - taken[k]))
-    peak = higher(cells.records[block].peak, depth)
-    put(edit cells.depth, at, depth)
-    cells.records[block].peak = peak
+    gain = block_of(k => weather.gain(before[k], relief[k]))
+    depth = cells.add_water(block, gain)
+    peak = cells.records[block].peak
     deepest = higher(deepest, depth)
-    for k in 0..lanes { surplus[k] += taken[k] - fallen[k] }
-    wet |= u64(masks.bitmask_x16(k => depth[k] > 0) != 0) << block
-    flooded |= u64(masks.bitmask_x16(k => peak[k] >= flood_depth) != 0) << block
-  })
+    for k in 0..lanes { surplus[k] -= gain[k] }
+    add_if(edit wet, block, masks.bitmask_x16(k => depth[k] > 0) != 0)
+    add_if(edit flooded, block, masks.bitmask_x16(k => peak[k] >= flood_depth) != 0)
+    spec from = block + 1
+  }
 
   @wet = wet
   @mark_flooded(flooded & ~@all_flooded, flood_depth, time)

@@ -16,7 +16,6 @@ pub const headroom_mm = 17_000
 
 pub data Sides { depth: [Held; lanes], relief: [Relief; lanes] }
 
-pub type QuickMove = i32 where -quick_depth / 4 <= it <= quick_depth / 4
 pub type Currents = [F32; lanes]
 pub const still: Currents = [0.0; lanes]
 
@@ -82,6 +81,8 @@ proof fn stays_within(wanted: F32, least: i32, most: i32) {
 
 // These give the current that a lane will have after friction.
 pub spec fn Driven.slowed(self, step: Step, k: Lane) -> F32 {
+  opaque
+
   @pushed[k] / (0.5 + friction(@pushed[k], @inverse_root[k], step.drag))
 }
 
@@ -91,6 +92,8 @@ pub spec fn Slowed.slowed(self, k: Lane) -> F32 { @current[k] }
 
 // What crosses a lane's face, given that current.
 pub spec fn Limits.crossing(self, slowed: F32, step: Step, k: Lane) -> Crossing {
+  opaque
+
   passed(slowed, @least[k], @most[k], @damped[k], step)
 }
 
@@ -152,13 +155,13 @@ pub inline fn Slowed.pass(
   limits: Limits,
   step: Step,
   edit currents: Currents,
-) -> [QuickMove; lanes] {
+) -> [Move; lanes] {
   claim every k in 0..lanes {
     crossing = limits.crossing(@slowed(k), step, k)
     result[k] == crossing.moved and identical(currents[k], crossing.current)
   }
 
-  var moved: [QuickMove; lanes] = [0; lanes], current = still
+  var moved: [Move; lanes] = [0; lanes], current = still
   for k in 0..lanes {
     // A dry face's friction is infinite or NaN, and either way this makes its flow 0.
     allowed = limited(@current[k] * step.seconds, limits.least[k], limits.most[k])

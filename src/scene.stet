@@ -4,11 +4,15 @@ part of patch
 // All that a patch's step depends on.
 pub spec type Scene { cells: Cells, terrain: Box<Terrain>?, halo: Borders, step: Step }
 
+pub spec fn Halo.edges(self) -> Borders { [@north, @south, @west, @east] }
+
 spec fn is_in_ring(x: Int, y: Int) -> Bool {
   (0 <= x < side and -1 <= y <= side) or (0 <= y < side and -1 <= x <= side)
 }
 
 pub spec fn Scene.depth(self, x: Int, y: Int) -> Held {
+  opaque
+
   if not is_in_ring(x, y) { return 0 }
   if y < 0 { return @halo[Int(Direction.north)][x] }
   if y == side { return @halo[Int(Direction.south)][x] }
@@ -52,21 +56,25 @@ spec fn Scene.crossing(self, x: Int, y: Int, to_x: Int, to_y: Int, current: F32)
 spec fn Cells.eastward(self, x: Int, y: Int) -> F32 {
   require -1 <= x < side, 0 <= y < side
 
-  if x < 0 {
-    @from_west[y / lanes][y % lanes]
-  } else {
-    @records[block_at(x, y)].eastward[lane_at(x, y)]
-  }
+  if x < 0 { @from_west[y / lanes][y % lanes] } else { eastward_in(@records, x, y) }
 }
 
 spec fn Cells.southward(self, x: Int, y: Int) -> F32 {
   require 0 <= x < side, -1 <= y < side
 
-  if y < 0 {
-    @from_north[x / lanes][x % lanes]
-  } else {
-    @records[block_at(x, y)].southward[lane_at(x, y)]
-  }
+  if y < 0 { @from_north[x / lanes][x % lanes] } else { southward_in(@records, x, y) }
+}
+
+spec fn eastward_in(records: Records, x: Offset, y: Offset) -> F32 {
+  records[block_at(x, y)].eastward[lane_at(x, y)]
+}
+
+spec fn southward_in(records: Records, x: Offset, y: Offset) -> F32 {
+  records[block_at(x, y)].southward[lane_at(x, y)]
+}
+
+spec fn peak_in(records: Records, x: Offset, y: Offset) -> Held {
+  records[block_at(x, y)].peak[lane_at(x, y)]
 }
 
 // What crosses from a cell to the one on its east.
@@ -95,6 +103,8 @@ pub spec fn Scene.south(self, x: Int, y: Int) -> Crossing {
 }
 
 pub spec fn Scene.next_depth(self, x: Int, y: Int) -> Int {
+  opaque
+
   // No cell goes negative, under either rule.
   claim result >= 0
 
@@ -103,6 +113,13 @@ pub spec fn Scene.next_depth(self, x: Int, y: Int) -> Int {
     - @east(x, y).moved
     + @south(x, y - 1).moved
     - @south(x, y).moved
+}
+
+// Whether some cell will be this deep. A depth of 0 always counts.
+pub spec fn Scene.reaches(self, depth: Int) -> Bool {
+  opaque
+
+  depth == 0 or any x in 0..side, y in 0..side { @next_depth(x, y) == depth }
 }
 
 // The units that leave the patch on one side, less those that enter there.
@@ -152,4 +169,31 @@ proof fn column_keeps_water(scene: Scene, x: Int, count: Int) {
       - scene.south(x, count - 1).moved
 
   if count > 0 { column_keeps_water(scene, x, count - 1) }
+}
+
+pub spec fn Patch.scene(self, halo: Borders, step: Step) -> Scene {
+  Scene { cells: @cells.value, terrain: @terrain, halo, step }
+}
+
+// Whether a patch has the depths, peaks and currents that a step has to give.
+pub spec fn Patch.follows(self, scene: Scene) -> Bool { @cells.follows(scene) }
+
+spec fn Cells.follows(self, scene: Scene) -> Bool {
+  opaque
+
+  (every x in 0..side, y in 0..side { @depth[index(x, y)] == scene.next_depth(x, y) })
+    and (every x in 0..side, y in 0..side {
+      peak_in(@records, x, y)
+        == max(Int(peak_in(scene.cells.records, x, y)), scene.next_depth(x, y))
+    })
+    and (every x in -1..side, y in 0..side { identical(@eastward(x, y), scene.east(x, y).current) })
+    and (every x in 0..side, y in -1..side {
+      identical(@southward(x, y), scene.south(x, y).current)
+    })
+}
+
+pub spec fn Scene.has_greatest(self, depth: Int) -> Bool {
+  opaque
+
+  @reaches(depth) and every x in 0..side, y in 0..side { @next_depth(x, y) <= depth }
 }
