@@ -3,7 +3,8 @@
 // For each step it's given its *halo*, which is its neighbors' bordering rows. Both patches work
 // out the flow across a face that they share. They have the same inputs, so they get the same
 // answer, and what one loses the other gains.
-part block_set, packed_patch, scene, stepping, totals, proofs/skipping, proofs/sweep
+part block_set, handover, packed_patch, plain_step, quick_step, scene, stepping, totals
+part proofs/skipping, proofs/sweep
 
 import masks
 import cpu/simd512
