@@ -207,6 +207,9 @@ fn Patch.need_terrain(edit self, ground: PackedGrid) {
 
 pub fn Patch.depth_at(self, x: Offset, y: Offset) -> Depth { @cells.depth[index(x, y)] }
 
+// The units in all of its cells.
+pub spec fn Patch.water(self) -> Int { water_in(@cells.depth) }
+
 pub fn Patch.peak_at(self, x: Offset, y: Offset) -> Depth {
   @cells.records[block_at(x, y)].peak[lane_at(x, y)]
 }
@@ -235,6 +238,13 @@ pub fn Patch.flooded_cells(self) -> Int {
 
 pub fn Patch.set_depth(edit self, x: Offset, y: Offset, depth: Held) {
   require depth == 0 or @cells.relief[index(x, y)] < 0
+  claim every i in 0..side, j in 0..side {
+    @depth_at(i, j) == if i == x and j == y { depth } else { (old self).depth_at(i, j) }
+  }
+
+  claim @water() == old @water() + depth - (old self).depth_at(x, y) by {
+    cell_changes_total(old @cells.depth, @cells.depth, x, y)
+  }
 
   @cells.depth[index(x, y)] = depth
   if depth > 0 { @wet |= u64(1) << block_at(x, y) }
@@ -382,6 +392,9 @@ pub simd fn Patch.end_spell(
 ) -> SpellEnd {
   require flood_depth > 0, time >= 0
 
+  // No water is made or lost.
+  claim @water() == old @water() + @open_cells * weather.rain - result.drained
+
   edit cells = @cells.value
   var wet: BlockSet = 0, flooded: BlockSet = 0, deepest: [Held; lanes] = [0; lanes]
 
@@ -396,6 +409,8 @@ pub simd fn Patch.end_spell(
       covers(wet, x, y) or covers(left, x, y) or cells.depth[index(x, y)] == 0
     }
 
+    invariant water_in(cells.depth) == old @water() - surplus.sum()
+
     block = take_first(edit left)
     at = padded(block) * lanes
     (before, relief) = (load(cells.depth, at), load(cells.relief, at))
@@ -403,7 +418,7 @@ pub simd fn Patch.end_spell(
     depth = cells.add_water(block, gain)
     peak = cells.records[block].peak
     deepest = higher(deepest, depth)
-    for k in 0..lanes { surplus[k] -= gain[k] }
+    surplus = less(surplus, gain)
     add_if(edit wet, block, masks.bitmask_x16(k => depth[k] > 0) != 0)
     add_if(edit flooded, block, masks.bitmask_x16(k => peak[k] >= flood_depth) != 0)
     spec from = block + 1
@@ -412,6 +427,12 @@ pub simd fn Patch.end_spell(
   @wet = wet
   @mark_flooded(flooded & ~@all_flooded, flood_depth, time)
   SpellEnd { drained: @open_cells * weather.rain + surplus.sum(), deepest: highest(deepest) }
+}
+
+inline fn less(totals: [Int; lanes], amounts: [i32; lanes]) -> [Int; lanes] {
+  claim result.sum() == totals.sum() - amounts.sum()
+
+  block_of(k => totals[k] - amounts[k])
 }
 
 inline fn Patch.mark_flooded(edit self, among: BlockSet, flood_depth: Depth, time: i32) {
@@ -431,10 +452,22 @@ inline fn Patch.mark_flooded(edit self, among: BlockSet, flood_depth: Depth, tim
 
 // It counts every cell, and doesn't trust `wet`, since the books are checked against this.
 pub simd fn Patch.stored(self) -> Int {
+  claim result == @water()
+
   var total = 0
   for column in 0..span {
-    for k in 0..span * lanes { total += @cells.depth[column * column_size + k] }
+    invariant total == in_columns(@cells.depth, column)
+
+    start = column * column_size
+    for k in 0..span * lanes {
+      invariant total == in_columns(@cells.depth, column) + @cells.depth[start..start + k].sum()
+
+      total += @cells.depth[start + k]
+    }
   }
+
+  proof columns_add_up(@cells.depth, span)
+  proof is_all_of(@cells.depth, no_water, @cells.depth, span * column_size)
 
   total
 }

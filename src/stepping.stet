@@ -37,6 +37,9 @@ pub simd fn Patch.step(
   // Neither the stages nor the skipping of dry blocks alters a depth, a peak or a current.
   claim @follows(scene) and scene.has_greatest(result)
 
+  // No water is made or lost.
+  claim @water() == old @water() - scene.all_outflow() by { step_balances(scene, @cells.value) }
+
   simd512.enable()
   if not @has_currents and @wet == 0 and halo.is_dry() {
     proof rest_is_a_step(self, halo.edges(), step)
@@ -350,6 +353,9 @@ inline fn Cells.add_water(edit self, block: BlockId, gain: [i32; lanes]) -> [Hel
   }
 
   claim have_same_currents(@records, old @records)
+  claim water_in(@depth) == water_in(old @depth) + gain.sum() by {
+    block_changes_total(old @depth, @depth, block, gain)
+  }
 
   depth = held(load(@depth, padded(block) * lanes), gain)
   put(edit @depth, padded(block) * lanes, depth)
