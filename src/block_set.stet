@@ -12,6 +12,10 @@ spec fn is_in(block: BlockId, x: Int, y: Int) -> Bool {
   0 <= x < side and 0 <= y < side and block_at(x, y) == block
 }
 
+spec fn has_all(set: BlockSet, part: BlockSet) -> Bool {
+  every block in 0..blocks { has_bit(set, block) or not has_bit(part, block) }
+}
+
 // Whether `left` is those of a set's blocks that are `from` or later.
 spec fn is_rest(left: BlockSet, set: BlockSet, from: Int) -> Bool {
   every block in 0..blocks {

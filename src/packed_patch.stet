@@ -9,19 +9,38 @@ pub type PackedPatch {
   from_north: [Currents; 2],
   from_west: [Currents; 2],
   terrain: Box<Terrain>?,
-  flooded_at: Box<[[i32; lanes]; blocks]>?,
-  wet: BlockSet,
+  flooded_at: Box<Times>?,
+  flood_depth: Depth where it > 0,
   stirred: BlockSet,
 }
 
+fn PackedPatch.depth_at(self, x: Offset, y: Offset) -> i32? { @amounts.get(x, y) }
+
+fn PackedPatch.peak_at(self, x: Offset, y: Offset) -> i32? { @amounts.get(x, side + y) }
+
+fn PackedPatch.has_cell_of(self, patch: Patch, x: Offset, y: Offset) -> Bool {
+  @depth_at(x, y) == patch.depth_at(x, y) and @peak_at(x, y) == patch.peak_at(x, y)
+}
+
+// Whether it has a patch's depths, peaks and flood times.
+pub spec fn PackedPatch.is_of(self, patch: Patch) -> Bool {
+  opaque
+
+  @flooded_at == patch.flooded_at
+    and @flood_depth == patch.flood_depth
+    and every x in 0..side, y in 0..side { @has_cell_of(patch, x, y) }
+}
+
 pub fn Patch.pack(self) -> PackedPatch {
+  claim result.is_of(self)
+
   var currents = List<(Currents, Currents)>()
   currents.reserve(@stirred.count_ones())
   each_block(@stirred, block => {
     currents.push((@cells.records[block].eastward, @cells.records[block].southward))
   })
 
-  PackedPatch {
+  packed = PackedPatch {
     corner: @corner,
     amounts: PackedGrid.filled_by(side, 2 * side, cell => {
       if cell.y < side { @depth_at(cell.x, cell.y) } else { @peak_at(cell.x, cell.y - side) }
@@ -31,34 +50,88 @@ pub fn Patch.pack(self) -> PackedPatch {
     from_west: @cells.from_west,
     terrain: @terrain,
     flooded_at: @flooded_at,
-    wet: @wet,
+    flood_depth: @flood_depth,
     stirred: @stirred,
   }
+
+  // Nothing is proved of a PackedGrid, so the claim rests on reading it back.
+  if not packed.has_cells_of(self) { panic("packing altered a cell") }
+  packed
 }
 
-pub fn PackedPatch.unpack(take self, ground: PackedGrid) -> Patch {
-  var patch = Patch.dry(ground, @corner), left = @stirred
-  for y in 0..side {
-    for x in 0..side {
-      patch.set_depth(x, y, @amounts.at(Cell { x, y }))
-      patch.set_peak(x, y, @amounts.at(Cell { x, y: side + y }))
-    }
+fn PackedPatch.has_cells_of(self, patch: Patch) -> Bool {
+  claim if result {
+    every x in 0..side, y in 0..side { @has_cell_of(patch, x, y) }
   }
 
-  for (eastward, southward) in @currents { patch.stir(take_first(edit left), eastward, southward) }
+  for at in 0..side * side {
+    invariant every x in 0..side, y in 0..side {
+      if y * side + x < at { @has_cell_of(patch, x, y) }
+    }
+
+    if not @has_cell_of(patch, at % side, at / side) { return false }
+  }
+
+  true
+}
+
+pub fn PackedPatch.unpack(self, ground: PackedGrid) -> Patch {
+  claim @is_of(result)
+
+  var patch = Patch.dry(ground, @corner), left = @stirred
+  (patch.terrain, patch.flooded_at, patch.flood_depth) = (@terrain, @flooded_at, @flood_depth)
   patch.has_currents = true
   (patch.cells.from_north, patch.cells.from_west) = (@from_north, @from_west)
-  patch.wet |= @wet
-  (patch.terrain, patch.flooded_at) = (take @terrain, take @flooded_at)
+  for (eastward, southward) in @currents {
+    invariant every x in 0..side, y in 0..side { patch.peak_at(x, y) == 0 }
+
+    patch.stir(take_first(edit left), eastward, southward)
+  }
+
+  for at in 0..side * side {
+    invariant every x in 0..side, y in 0..side {
+      if y * side + x < at { @has_cell_of(patch, x, y) } else { patch.peak_at(x, y) == 0 }
+    }
+
+    (x, y) = (at % side, at / side)
+    (some(depth), some(peak)) = (@depth_at(x, y), @peak_at(x, y)) else panic("each cell was packed")
+    patch.set_depth(x, y, depth)
+    patch.raise_peak(x, y, peak)
+  }
+
   patch
 }
 
-fn Patch.set_peak(edit self, x: Offset, y: Offset, peak: Held) {
-  @cells.records[block_at(x, y)].peak[lane_at(x, y)] = peak
+fn Patch.raise_peak(edit self, x: Offset, y: Offset, peak: Held) {
+  claim every i in 0..side, j in 0..side {
+    @peak_at(i, j) == max((old self).peak_at(i, j), if i == x and j == y { peak } else { 0 })
+  }
+
+  add_if(edit @wet, block_at(x, y), peak >= @flood_depth and @flood_time_at(x, y) is none)
+  edit known = @cells.records[block_at(x, y)].peak[lane_at(x, y)]
+  known = max(known, peak)
 }
 
 fn Patch.stir(edit self, block: BlockId, eastward: Currents, southward: Currents) {
+  claim every x in 0..side, y in 0..side { @peak_at(x, y) == (old self).peak_at(x, y) }
+
   @has_currents = true
   add_if(edit @stirred, block, true)
   (@cells.records[block].eastward, @cells.records[block].southward) = (eastward, southward)
+}
+
+// So what's unpacked has the depths, peaks and flood times of what was packed.
+pub proof fn packing_loses_nothing(
+  packed: PackedPatch,
+  before: Patch,
+  after: Patch,
+  x: Offset,
+  y: Offset,
+) {
+  require packed.is_of(before), packed.is_of(after)
+  claim after.depth_at(x, y) == before.depth_at(x, y)
+    and after.peak_at(x, y) == before.peak_at(x, y)
+    and after.flood_time_at(x, y) == before.flood_time_at(x, y)
+
+  prove packed.has_cell_of(before, x, y) and packed.has_cell_of(after, x, y)
 }

@@ -3,7 +3,7 @@
 // For each step it's given its *halo*, which is its neighbors' bordering rows. Both patches work
 // out the flow across a face that they share. They have the same inputs, so they get the same
 // answer, and what one loses the other gains.
-part block_set, handover, packed_patch, plain_step, quick_step, scene, stepping, totals
+part block_set, handover, packed_patch, plain_step, quick_step, scene, spell, stepping, totals
 part proofs/skipping, proofs/sweep
 
 import masks
@@ -64,10 +64,6 @@ pub inline fn Halo.prefetch(self) {
 // The units that fall on each cell, and the most that each cell's drain takes.
 pub data Weather { rain: u16, drain: u16 }
 
-inline fn Weather.gain(self, depth: Held, relief: Relief) -> i32 {
-  max((if relief == 0 { 0 } else { i32(@rain) }) - i32(@drain), -depth)
-}
-
 // What's known about each cell.
 pub table Layer | if_never_wet: i32 {
   depth         | 0
@@ -108,11 +104,14 @@ type Record {
 // What `flow.cross` needs, where the quick rule won't do.
 type Terrain { ground: [Height; ringed_size], crest: [Height; ringed_size] }
 
+type Times = [[i32; lanes]; blocks]
+
 pub type Patch {
   corner: Cell,
   cells: Box<Cells>,
   terrain: Box<Terrain>? = none,
-  flooded_at: Box<[[i32; lanes]; blocks]>? = none,
+  flooded_at: Box<Times>? = none,
+  flood_depth: Depth = 1,             // The one that the last spell ended with.
   wet: BlockSet = 0,                  // No other block has had water in this spell.
   all_flooded: BlockSet = 0,          // Each cell of these has its time.
   stirred: BlockSet = 0,              // No other block has a current.
@@ -123,6 +122,45 @@ pub type Patch {
   claim has_all_currents(@stirred, @cells.records)
   claim @has_currents
     or (@stirred == 0 and is_still(@cells.from_north) and is_still(@cells.from_west))
+  // A cell that has flooded has its time, or is in a block that will give it one when the spell
+  // ends.
+  claim @flood_depth > 0 and has_all_untimed(@wet, @cells.records, @flooded_at, @flood_depth)
+  claim is_all_timed(@all_flooded, @flooded_at)
+  // No peak ever falls, and no time is ever lost or put off.
+  claim every method { @remembers(old self) }
+
+pub spec fn Patch.remembers(self, earlier: Patch) -> Bool {
+  every x in 0..side, y in 0..side {
+    @peak_at(x, y) >= earlier.peak_at(x, y)
+      and (time_in(earlier.flooded_at, x, y) == not_flooded
+        or time_in(@flooded_at, x, y) == time_in(earlier.flooded_at, x, y))
+  }
+}
+
+spec fn time_in(times: Box<Times>?, x: Offset, y: Offset) -> i32 {
+  if times is some(all) { all.value[block_at(x, y)][lane_at(x, y)] } else { not_flooded }
+}
+
+spec fn has_all_untimed(
+  wet: BlockSet,
+  records: Records,
+  times: Box<Times>?,
+  flood_depth: Depth,
+) -> Bool {
+  opaque
+
+  every x in 0..side, y in 0..side {
+    peak_in(records, x, y) < flood_depth or time_in(times, x, y) != not_flooded or covers(wet, x, y)
+  }
+}
+
+spec fn is_all_timed(set: BlockSet, times: Box<Times>?) -> Bool {
+  opaque
+
+  every x in 0..side, y in 0..side {
+    if covers(set, x, y) { time_in(times, x, y) != not_flooded }
+  }
+}
 
 spec fn has_all_water(wet: BlockSet, depth: [Held; padded_size]) -> Bool {
   opaque
@@ -162,8 +200,20 @@ inline fn index(x: HaloOffset, y: HaloOffset) -> Int {
   }
 }
 
+// Whether it has never had any water.
+pub spec fn Patch.is_blank(self) -> Bool {
+  opaque
+
+  @wet == 0
+    and not @has_currents
+    and @flooded_at is none
+    and every x in 0..side, y in 0..side { @peak_at(x, y) == 0 }
+}
+
 // Returns a dry patch whose north-west cell is `corner`. Cells beyond the grid are walls.
 pub fn Patch.dry(ground: PackedGrid, corner: Cell) -> Patch {
+  claim result.is_blank() and result.all_flooded == 0
+
   var patch = Patch { corner, cells: Box.of(Cells {}) }, highest = Int.min_value()
   heights = heights_around(ground, corner)
   for height in heights {
@@ -336,6 +386,14 @@ pub simd fn Patch.record_peaks(edit self) -> Depth {
   edit cells = @cells.value
   var deepest: [Held; lanes] = [0; lanes]
   for block in 0..blocks {
+    invariant have_same_currents(cells.records, old @cells.records)
+    invariant every x in 0..side, y in 0..side {
+      peak_in(cells.records, x, y) == max(
+        peak_in(old @cells.records, x, y),
+        if block_at(x, y) < block { cells.depth[index(x, y)] } else { 0 },
+      )
+    }
+
     depth = load(cells.depth, padded(block) * lanes)
     cells.records[block].peak = higher(cells.records[block].peak, depth)
     deepest = higher(deepest, depth)
@@ -378,76 +436,6 @@ inline fn highest(depths: [Held]) -> Held {
   var deepest: Held = 0
   for depth in depths { deepest = max(deepest, depth) }
   deepest
-}
-
-pub data SpellEnd { drained: Int, deepest: Depth }
-
-// Rains on each open cell and drains it, and then gives `time` to each cell whose peak has newly
-// reached `flood_depth`.
-pub simd fn Patch.end_spell(
-  edit self,
-  weather: Weather,
-  flood_depth: Depth,
-  time: i32,
-) -> SpellEnd {
-  require flood_depth > 0, time >= 0
-
-  // No water is made or lost.
-  claim @water() == old @water() + @open_cells * weather.rain - result.drained
-
-  edit cells = @cells.value
-  var wet: BlockSet = 0, flooded: BlockSet = 0, deepest: [Held; lanes] = [0; lanes]
-
-  // This is what the drains take less what falls, which is 0 in the blocks that are skipped.
-  var surplus = [0; lanes]
-  among = if weather.rain > weather.drain { ~u64(0) } else { @wet }
-  var left = among
-  spec var from = 0
-  while left != 0 {
-    invariant is_rest(left, among, from), have_same_currents(cells.records, old @cells.records)
-    invariant every x in 0..side, y in 0..side {
-      covers(wet, x, y) or covers(left, x, y) or cells.depth[index(x, y)] == 0
-    }
-
-    invariant water_in(cells.depth) == old @water() - surplus.sum()
-
-    block = take_first(edit left)
-    at = padded(block) * lanes
-    (before, relief) = (load(cells.depth, at), load(cells.relief, at))
-    gain = block_of(k => weather.gain(before[k], relief[k]))
-    depth = cells.add_water(block, gain)
-    peak = cells.records[block].peak
-    deepest = higher(deepest, depth)
-    surplus = less(surplus, gain)
-    add_if(edit wet, block, masks.bitmask_x16(k => depth[k] > 0) != 0)
-    add_if(edit flooded, block, masks.bitmask_x16(k => peak[k] >= flood_depth) != 0)
-    spec from = block + 1
-  }
-
-  @wet = wet
-  @mark_flooded(flooded & ~@all_flooded, flood_depth, time)
-  SpellEnd { drained: @open_cells * weather.rain + surplus.sum(), deepest: highest(deepest) }
-}
-
-inline fn less(totals: [Int; lanes], amounts: [i32; lanes]) -> [Int; lanes] {
-  claim result.sum() == totals.sum() - amounts.sum()
-
-  block_of(k => totals[k] - amounts[k])
-}
-
-inline fn Patch.mark_flooded(edit self, among: BlockSet, flood_depth: Depth, time: i32) {
-  if among == 0 { return }
-  var times = @flooded_at.take() else Box.of([[not_flooded; lanes]; blocks])
-  each_block(among, block => {
-    (peak, before) = (@cells.records[block].peak, times.value[block])
-    times.value[block] = block_of(k => {
-      if (peak[k] >= flood_depth) & (before[k] == not_flooded) { time } else { before[k] }
-    })
-
-    @all_flooded |= u64(masks.bitmask_x16(k => peak[k] < flood_depth) == 0) << block
-  })
-
-  @flooded_at = times
 }
 
 // It counts every cell, and doesn't trust `wet`, since the books are checked against this.

@@ -97,3 +97,15 @@ test "a cell keeps the time at which it first flooded" {
   _ = patch.end_spell(Weather { rain: 0, drain: 0 }, 300, 20)
   expect patch.flood_time_at(0, 0) == 10 and patch.flood_time_at(1, 0) is none
 }
+
+test "a cell that floods, dries and is packed within one spell still gets its time" {
+  ground = PackedGrid.filled_by(1, 1, _ => 0)
+  var patch = Patch.dry(ground, Cell { x: 0, y: 0 })
+  _ = patch.end_spell(Weather { rain: 0, drain: 0 }, 300, 0)
+  patch.set_depth(0, 0, 300)
+  patch.advance()
+  patch.set_depth(0, 0, 0)
+  patch = patch.pack().unpack(ground)
+  _ = patch.end_spell(Weather { rain: 0, drain: 0 }, 300, 10)
+  expect patch.flood_time_at(0, 0) == 10
+}

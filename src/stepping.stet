@@ -79,6 +79,7 @@ pub simd fn Patch.step(
   }
 
   proof is_finished(sweep.at(blocks, blocks), cells, scratch.handover, survey, @wet)
+  proof peaks_only_rise(scene, cells)
   (@stirred, @has_currents) = (work.busy, (work.busy | work.damp) != 0)
   @wet |= survey.wetted
   highest(survey.deepest)

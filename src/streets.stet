@@ -26,6 +26,16 @@ pub fn read(bytes: [u8], city: City) -> List<Street> {
 }
 
 pub fn Street.fate(self, surface: Surface) -> Fate {
+  // It closes no later than any of its cells, and not before the first of them.
+  claim every cell in @cells {
+    if surface.flood_time(cell) is some(time) {
+      result.closes_at is some(closing) and closing <= time
+    }
+  }
+
+  claim result.closes_at is none
+    or any cell in @cells { surface.flood_time(cell) == result.closes_at }
+
   Fate {
     peak: @cells.map(cell => surface.peak(cell)).max() else panic("a street has a cell"),
     closes_at: @cells.filter_map(cell => surface.flood_time(cell)).min(),

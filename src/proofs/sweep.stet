@@ -558,3 +558,11 @@ proof fn is_finished(
     prove scene.is_idle(x_of(block, k), y_of(block, k))
   }
 }
+
+proof fn peaks_only_rise(scene: Scene, cells: Cells) {
+  require cells.follows(scene)
+  claim every x in 0..side, y in 0..side {
+    peak_in(cells.records, x, y)
+      == max(peak_in(scene.cells.records, x, y), cells.depth[index(x, y)])
+  }
+}

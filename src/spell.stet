@@ -1,0 +1,265 @@
+// The end of a spell in a patch: rain, drains and flood times.
+part of patch
+
+pub data SpellEnd { drained: Int, deepest: Depth }
+
+// Rain misses walls, and a drain takes only what's there.
+spec fn Cells.weathered(self, weather: Weather, x: Offset, y: Offset) -> Int {
+  opaque
+
+  rain = if @relief[index(x, y)] == 0 { 0 } else { Int(weather.rain) }
+  max(rain + @depth[index(x, y)] - weather.drain, 0)
+}
+
+// Whether each cell that has flooded has its time.
+pub spec fn Patch.is_timed(self) -> Bool {
+  opaque
+
+  every x in 0..side, y in 0..side {
+    @peak_at(x, y) < @flood_depth or @flood_time_at(x, y) is not none
+  }
+}
+
+// Rains on each open cell and drains it, and then gives `time` to each cell whose peak has newly
+// reached `flood_depth`.
+pub simd fn Patch.end_spell(
+  edit self,
+  weather: Weather,
+  flood_depth: Depth,
+  time: i32,
+) -> SpellEnd {
+  // Dry blocks aren't looked at again, so they'd be missed if the depth were lowered.
+  require flood_depth >= @flood_depth, time >= 0
+
+  // No water is made or lost.
+  claim @water() == old @water() + @open_cells * weather.rain - result.drained
+
+  // Skipping dry blocks, and those that have flooded, alters no depth, peak or time.
+  claim every x in 0..side, y in 0..side {
+    @depth_at(x, y) == (old @cells).weathered(weather, x, y)
+      and @peak_at(x, y) == max((old self).peak_at(x, y), @depth_at(x, y))
+  }
+
+  claim every x in 0..side, y in 0..side {
+    before = (old self).flood_time_at(x, y)
+    if before is none and @peak_at(x, y) >= flood_depth {
+      @flood_time_at(x, y) == time
+    } else {
+      @flood_time_at(x, y) == before
+    }
+  }
+
+  claim @flood_depth == flood_depth and @is_timed()
+
+  among = if weather.rain > weather.drain { ~u64(0) } else { @wet }
+  prove every x in 0..side, y in 0..side {
+    covers(among, x, y)
+      or (not covers(@wet, x, y) and @depth_at(x, y) == 0 and @cells.weathered(weather, x, y) == 0)
+  }
+
+  found = @cells.value.rain_on(among, weather, flood_depth)
+  mark_flooded(
+    edit @flooded_at,
+    edit @all_flooded,
+    found.flooded,
+    @cells.records,
+    flood_depth,
+    time,
+  )
+  (@wet, @flood_depth) = (found.wet, flood_depth)
+  SpellEnd {
+    drained: @open_cells * weather.rain - found.gained.sum(),
+    deepest: highest(found.deepest),
+  }
+}
+
+// `gained` is what fell less what drained, which is 0 in the blocks that are skipped.
+data Rainfall {
+  gained: [Int; lanes] = [0; lanes],
+  deepest: [Held; lanes] = [0; lanes],
+  wet: BlockSet = 0,
+  flooded: BlockSet = 0,
+}
+
+// Whether the weather has been applied to those of the blocks that come before `until`.
+spec fn Cells.has_weather(
+  self,
+  before: Cells,
+  weather: Weather,
+  among: BlockSet,
+  until: Int,
+) -> Bool {
+  every x in 0..side, y in 0..side {
+    (depth, peak) = (@depth[index(x, y)], peak_in(@records, x, y))
+    if covers(among, x, y) and block_at(x, y) < until {
+      depth == before.weathered(weather, x, y) and peak == max(peak_in(before.records, x, y), depth)
+    } else {
+      depth == before.depth[index(x, y)] and peak == peak_in(before.records, x, y)
+    }
+  }
+}
+
+spec fn Rainfall.has_seen(
+  self,
+  cells: Cells,
+  flood_depth: Depth,
+  among: BlockSet,
+  until: Int,
+) -> Bool {
+  every x in 0..side, y in 0..side {
+    if covers(among, x, y) and block_at(x, y) < until {
+      (cells.depth[index(x, y)] == 0 or covers(@wet, x, y))
+        and (peak_in(cells.records, x, y) < flood_depth or covers(@flooded, x, y))
+    }
+  }
+}
+
+inline fn Cells.rain_on(
+  edit self,
+  among: BlockSet,
+  weather: Weather,
+  flood_depth: Depth,
+) -> Rainfall {
+  claim @has_weather(old self, weather, among, blocks)
+    and result.has_seen(self, flood_depth, among, blocks)
+  claim have_same_currents(@records, old @records)
+  claim water_in(@depth) == water_in(old @depth) + result.gained.sum()
+
+  var found = Rainfall {}, left = among
+  spec var until = 0
+  while left != 0 {
+    invariant is_rest(left, among, until), have_same_currents(@records, old @records)
+    invariant @has_weather(old self, weather, among, until)
+    invariant found.has_seen(self, flood_depth, among, until)
+    invariant water_in(@depth) == water_in(old @depth) + found.gained.sum()
+
+    block = take_first(edit left)
+    @rain_on_block(block, weather, flood_depth, edit found)
+    spec until = block + 1
+  }
+
+  found
+}
+
+inline fn Cells.rain_on_block(
+  edit self,
+  block: BlockId,
+  weather: Weather,
+  flood_depth: Depth,
+  edit found: Rainfall,
+) {
+  claim every x in 0..side, y in 0..side {
+    (depth, peak) = (@depth[index(x, y)], peak_in(@records, x, y))
+    if is_in(block, x, y) {
+      depth == (old self).weathered(weather, x, y)
+        and peak == max(peak_in(old @records, x, y), depth)
+        and (depth == 0 or has_bit(found.wet, block))
+        and (peak < flood_depth or has_bit(found.flooded, block))
+    } else {
+      depth == (old @depth)[index(x, y)] and peak == peak_in(old @records, x, y)
+    }
+  }
+
+  claim has_all(found.wet, old found.wet) and has_all(found.flooded, old found.flooded)
+  claim have_same_currents(@records, old @records)
+  claim water_in(@depth) - found.gained.sum() == water_in(old @depth) - (old found.gained).sum()
+
+  at = padded(block) * lanes
+  (before, relief) = (load(@depth, at), load(@relief, at))
+  fallen = block_of(k => if relief[k] == 0 { 0 } else { i32(weather.rain) })
+  gain = block_of(k => max(fallen[k] - i32(weather.drain), -before[k]))
+  prove every x in 0..side, y in 0..side {
+    if is_in(block, x, y) {
+      @depth[index(x, y)] + gain[lane_at(x, y)] == @weathered(weather, x, y)
+    }
+  }
+
+  depth = @add_water(block, gain)
+  found.gained = plus(found.gained, gain)
+  found.deepest = higher(found.deepest, depth)
+  add_if(edit found.wet, block, any_reaches(depth, 1))
+  add_if(edit found.flooded, block, any_reaches(@records[block].peak, flood_depth))
+}
+
+inline fn any_reaches(depths: [Held; lanes], least: Depth) -> Bool {
+  claim result or every k in 0..lanes { depths[k] < least }
+
+  masks.bitmask_x16(k => depths[k] >= least) != 0
+}
+
+inline fn plus(totals: [Int; lanes], amounts: [i32; lanes]) -> [Int; lanes] {
+  claim result.sum() == totals.sum() + amounts.sum()
+
+  block_of(k => totals[k] + amounts[k])
+}
+
+inline fn mark_flooded(
+  edit flooded_at: Box<Times>?,
+  edit all_flooded: BlockSet,
+  flooded: BlockSet,
+  records: Records,
+  flood_depth: Depth,
+  time: i32,
+) {
+  proved require time >= 0, is_all_timed(all_flooded, flooded_at)
+  claim is_all_timed(all_flooded, flooded_at)
+  claim every x in 0..side, y in 0..side {
+    before = time_in(old flooded_at, x, y)
+    is_new =
+      before == not_flooded and covers(flooded, x, y) and peak_in(records, x, y) >= flood_depth
+    time_in(flooded_at, x, y) == if is_new { time } else { before }
+  }
+
+  among = flooded & ~all_flooded
+  if among == 0 { return }
+  var times = flooded_at.take() else Box.of([[not_flooded; lanes]; blocks]), left = among
+  spec var until = 0
+  while left != 0 {
+    invariant is_rest(left, among, until)
+    invariant every x in 0..side, y in 0..side {
+      (before, now) = (time_in(old flooded_at, x, y), times.value[block_at(x, y)][lane_at(x, y)])
+      is_new = before == not_flooded
+        and covers(among, x, y)
+        and block_at(x, y) < until
+        and peak_in(records, x, y) >= flood_depth
+      now == (if is_new { time } else { before })
+        and (now != not_flooded or not covers(all_flooded, x, y))
+    }
+
+    block = take_first(edit left)
+    is_full = mark_block(edit times.value[block], records[block].peak, flood_depth, time)
+    add_if(edit all_flooded, block, is_full)
+    spec until = block + 1
+  }
+
+  flooded_at = times
+}
+
+// Returns whether all of its cells have flooded.
+inline fn mark_block(
+  edit times: [i32; lanes],
+  peak: [Held; lanes],
+  flood_depth: Depth,
+  time: i32,
+) -> Bool {
+  claim every k in 0..lanes {
+    times[k]
+      == if peak[k] >= flood_depth and (old times)[k] == not_flooded {
+        time
+      } else {
+        (old times)[k]
+      }
+  }
+
+  claim if result {
+    every k in 0..lanes { peak[k] >= flood_depth }
+  }
+
+  times = block_of(k => if (peak[k] >= flood_depth) & (times[k] == not_flooded) {
+    time
+  } else {
+    times[k]
+  })
+
+  masks.bitmask_x16(k => peak[k] < flood_depth) == 0
+}
