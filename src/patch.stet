@@ -3,8 +3,8 @@
 // For each step it's given its *halo*, which is its neighbors' bordering rows. Both patches work
 // out the flow across a face that they share. They have the same inputs, so they get the same
 // answer, and what one loses the other gains.
-part block_set, handover, packed_patch, plain_step, quick_step, scene, spell, stepping, totals
-part proofs/skipping, proofs/sweep
+part block_set, handover, packed_patch, plain_step, quick_step, spell, stepping
+part scene, seams, totals, proofs/skipping, proofs/sweep
 
 import masks
 import cpu/simd512
@@ -214,19 +214,17 @@ pub spec fn Patch.is_blank(self) -> Bool {
 pub fn Patch.dry(ground: PackedGrid, corner: Cell) -> Patch {
   claim result.is_blank() and result.all_flooded == 0
 
-  var patch = Patch { corner, cells: Box.of(Cells {}) }, highest = Int.min_value()
-  heights = heights_around(ground, corner)
-  for height in heights {
-    if height != wall { highest = max(highest, Int(height)) }
+  // It uses the quick rule only if its relief is true to the ground.
+  claim if result.terrain is none {
+    any ceiling: i32 {
+      is_relief_of(result.cells.relief, heights_around(ground, corner), ceiling)
+    }
   }
 
-  for at, height in heights {
-    if height == wall { continue }
-    relief = Relief.of((height - highest - flow.headroom_mm) * units_per_mm)
-    if relief is none { patch.need_terrain(ground) }
-
-    // On ground that's too steep, the relief only tells open cells from walls.
-    patch.cells.relief[at] = relief else -1
+  var patch = Patch { corner, cells: Box.of(Cells {}) }
+  heights = heights_around(ground, corner)
+  if not measure_relief(heights, ceiling_over(heights), edit patch.cells.relief) {
+    patch.need_terrain(ground)
   }
 
   for y in 0..side {
@@ -234,6 +232,57 @@ pub fn Patch.dry(ground: PackedGrid, corner: Cell) -> Patch {
   }
 
   patch
+}
+
+spec fn is_relief_of(
+  relief: [Relief; ringed_size],
+  heights: [Height; ringed_size],
+  ceiling: i32,
+) -> Bool {
+  is_ceiling(ceiling, heights) and every at in 0..ringed_size {
+    relief[at] == if heights[at] == wall { 0 } else { (heights[at] - ceiling) * units_per_mm }
+  }
+}
+
+spec fn is_ceiling(ceiling: i32, heights: [Height]) -> Bool {
+  every height in heights { height == wall or height <= ceiling - flow.headroom_mm }
+}
+
+fn ceiling_over(heights: [Height; ringed_size]) -> i32 {
+  claim is_ceiling(result, heights)
+
+  var highest: Height = -units.max_height
+  for height in heights {
+    if height != wall { highest = max(highest, height) }
+  }
+
+  highest + flow.headroom_mm
+}
+
+// Returns false if the ground is too steep, and then the relief only tells open cells from walls.
+fn measure_relief(
+  heights: [Height; ringed_size],
+  ceiling: i32,
+  edit reliefs: [Relief; ringed_size],
+) -> Bool {
+  proved require is_ceiling(ceiling, heights)
+  claim if result { is_relief_of(reliefs, heights, ceiling) }
+
+  var fits = true
+  for at, height in heights {
+    invariant every done in 0..at {
+      if fits {
+        reliefs[done]
+          == if heights[done] == wall { 0 } else { (heights[done] - ceiling) * units_per_mm }
+      }
+    }
+
+    relief = Relief.of(if height == wall { 0 } else { (Int(height) - ceiling) * units_per_mm })
+    if relief is none { fits = false }
+    reliefs[at] = relief else -1
+  }
+
+  fits
 }
 
 fn heights_around(ground: PackedGrid, corner: Cell) -> [Height; ringed_size] {
@@ -317,7 +366,20 @@ pub fn Patch.set_crest(
 // A patch's bordering rows, by Direction.
 pub type Borders = [Edge; 4]
 
+pub spec fn Patch.has_borders(self, borders: Borders) -> Bool {
+  opaque
+
+  every at in 0..side {
+    borders[Int(Direction.north)][at] == @depth_at(at, 0)
+      and borders[Int(Direction.south)][at] == @depth_at(at, side - 1)
+      and borders[Int(Direction.west)][at] == @depth_at(0, at)
+      and borders[Int(Direction.east)][at] == @depth_at(side - 1, at)
+  }
+}
+
 pub simd fn Patch.post(self, edit borders: Borders) {
+  claim @has_borders(borders)
+
   simd512.enable()
   for half in 0..2 {
     put(edit borders[Int(Direction.north)], half * lanes, half_row(@cells.depth, half, 0))

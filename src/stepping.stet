@@ -17,6 +17,11 @@ type Survey { deepest: [Held; lanes] = [0; lanes], wetted: BlockSet = 0 }
 
 // Call this before a step, if there may be water that's too deep for the quick rule.
 pub simd fn Patch.allow_for_depth(edit self, ground: PackedGrid, halo: Halo) {
+  claim if @terrain is none {
+    (every depth in @cells.depth { depth < flow.quick_depth })
+      and every toward in 0..4, at in 0..side { halo.edges()[toward][at] < flow.quick_depth }
+  }
+
   if @terrain is not none { return }
   around =
     max(max(highest(halo.north), highest(halo.south)), max(highest(halo.west), highest(halo.east)))
