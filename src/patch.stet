@@ -523,9 +523,4 @@ pub simd fn Patch.stored(self) -> Int {
 }
 
 // Whether a step would change nothing, as long as the halo is dry.
-pub fn Patch.is_at_rest(self) -> Bool {
-  @wet == 0
-    and @cells.records.all(record => record.eastward == still and record.southward == still)
-    and @cells.from_north == [still; 2]
-    and @cells.from_west == [still; 2]
-}
+pub fn Patch.is_at_rest(self) -> Bool { @wet == 0 and not @has_currents }

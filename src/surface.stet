@@ -31,7 +31,6 @@ pub type Surface {
   pub readonly deepest: [Depth; max_variants] = [0; max_variants],
   // This is the total for all of its tides so far.
   pub readonly sea: [Exchange; max_variants] = [Exchange {}; max_variants],
-  pub readonly is_between_spells: Bool = true,
 }
 
 // The units that the sea brought and took.
@@ -77,10 +76,7 @@ pub fn Surface.new(take ground: Frozen<PackedGrid>, starting_depth: fn(Cell) -> 
     }
   }
 
-  surface.update_each((edit holding, edit report) => {
-    report.note_depth(holding.variants, holding.patch.record_peaks())
-  })
-
+  surface.sweep(:record_peaks)
   surface
 }
 
@@ -99,17 +95,14 @@ pub fn Surface.add_tide(edit self, tide: Size, cells: [Cell]) {
 // Fills or empties each tide's cells to its level.
 pub fn Surface.hold_tides(edit self, levels: [Height]) {
   if levels.is_empty() { return }
-  @update_each((edit holding, edit report) => holding.hold_tides(levels, edit report))
+  @sweep(:hold_tides(levels))
 }
 
 // If it's given the tides' next levels, it then does `hold_tides` in the same pass.
 pub fn Surface.step(edit self, step: Step, next_tides: [Height] = []) {
-  @is_between_spells = false
   @part_where_halos_differ()
   is_deep = replace(edit @deepest, [0; max_variants]).any(depth => depth >= flow.quick_depth)
-  @sweep((directory, edit territory, edit posted) => {
-    territory.step(directory, step, is_deep, next_tides, edit posted)
-  })
+  @sweep(:step(step, is_deep, next_tides))
 }
 
 // Applies a spell of weather, and then gives `time` to each cell that has newly reached
@@ -122,19 +115,9 @@ pub fn Surface.end_spell(
 ) -> [Tally; max_variants] {
   require flood_depth > 0
 
-  (@is_between_spells, @deepest) = (true, [0; max_variants])
+  @deepest = [0; max_variants]
   if weather.rain > weather.drain { @wake_all() }
-  @update_each((edit holding, edit report) => {
-    found = holding.patch.end_spell(weather, flood_depth, time)
-    report.note_depth(holding.variants, found.deepest)
-    stored = holding.patch.stored()
-    for variant in members(holding.variants) {
-      edit tally = report.tallies[variant]
-      tally.rained += holding.patch.open_cells * weather.rain
-      tally.drained += found.drained
-      tally.stored += stored
-    }
-  })
+  @sweep(:end_spell(weather, flood_depth, time))
 
   // In a patch that's still asleep, the drains take all the rain.
   rained = @open_cells * weather.rain

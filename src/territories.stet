@@ -46,35 +46,64 @@ inline fn Report.note_depth(edit self, variants: Variants, depth: Depth) {
   for variant in members(variants) { @deepest[variant] = max(@deepest[variant], depth) }
 }
 
-simd fn Territory.step(
-  edit self,
-  directory: Directory,
-  step: Step,
-  is_deep: Bool,
-  next_tides: [Height],
-  edit posted: [Borders],
-) {
+// What a pass does to each patch that's awake, before it posts that patch's borders.
+type Job =
+  | post
+  | record_peaks
+  | hold_tides(levels: [Height])
+  | step(Step, is_deep: Bool, next_tides: [Height])
+  | end_spell(Weather, flood_depth: Depth, time: i32)
+
+simd fn Territory.run(edit self, job: Job, directory: Directory, edit posted: List<Borders>) {
+  posted.grow_to(@holdings.size, dry_borders)
+  @report = Report {}
   var scratch = Scratch()
   for slot in 0..@holdings.size {
-    halo = directory.halo(@holdings[slot])
-    if is_deep {
-      @holdings[slot].patch.allow_for_depth(directory.ground.value, halo)
-    }
-
-    deepest = if slot + 1 < @holdings.size {
+    if slot + 1 < @holdings.size {
       // Some of the next halo may be in another core's cache.
       directory.halo(@holdings[slot + 1]).prefetch()
-      @holdings[slot].patch.step(step, halo, edit scratch, @holdings[slot + 1].patch)
+      @holdings[slot].run(job, directory, @holdings[slot + 1].patch, edit scratch, edit @report)
     } else {
-      @holdings[slot].patch.step(step, halo, edit scratch, directory.blank)
-    }
-
-    @report.note_depth(@holdings[slot].variants, deepest)
-    if not (next_tides.is_empty() or @holdings[slot].tidal.is_empty()) {
-      @holdings[slot].hold_tides(next_tides, edit @report)
+      @holdings[slot].run(job, directory, directory.blank, edit scratch, edit @report)
     }
 
     directory.post_borders(@holdings[slot], edit posted[slot], edit @report.to_wake)
+  }
+}
+
+simd fn Holding.run(
+  edit self,
+  job: Job,
+  directory: Directory,
+  upcoming: Patch,
+  edit scratch: Scratch,
+  edit report: Report,
+) {
+  match job {
+    :post => {}
+    :record_peaks => report.note_depth(@variants, @patch.record_peaks())
+    :hold_tides(levels) => @hold_tides(levels, edit report)
+    :step(step, is_deep, next_tides) => {
+      halo = directory.halo(self)
+      if is_deep { @patch.allow_for_depth(directory.ground.value, halo) }
+      report.note_depth(@variants, @patch.step(step, halo, edit scratch, upcoming))
+      if not (next_tides.is_empty() or @tidal.is_empty()) { @hold_tides(next_tides, edit report) }
+    }
+    :end_spell(weather, flood_depth, time) => {
+      found = @patch.end_spell(weather, flood_depth, time)
+      report.note_depth(@variants, found.deepest)
+      rained = @patch.open_cells * weather.rain
+      report.tally(@variants, Tally { rained, drained: found.drained, stored: @patch.stored() })
+    }
+  }
+}
+
+fn Report.tally(edit self, variants: Variants, more: Tally) {
+  for variant in members(variants) {
+    edit tally = @tallies[variant]
+    tally.rained += more.rained
+    tally.drained += more.drained
+    tally.stored += more.stored
   }
 }
 
@@ -93,29 +122,9 @@ fn Holding.hold_tides(edit self, levels: [Height], edit report: Report) {
   for variant in members(@variants) { report.sea[variant].add(sea) }
 }
 
-inline fn Surface.update_each(edit self, update: pure fn(edit Holding, edit Report)) {
-  @sweep((directory, edit territory, edit posted) => {
-    for slot, edit holding in territory.holdings {
-      update(edit holding, edit territory.report)
-      directory.post_borders(holding, edit posted[slot], edit territory.report.to_wake)
-    }
-  })
-}
-
-// Has the threads update their territories and post their borders, and then wakes the patches that
-// water has reached.
-inline fn Surface.sweep(edit self, update: pure fn(Directory, edit Territory, edit [Borders])) {
-  edit territories = @territories[..]
-  edit next_borders = @next_borders[..]
-  directory = @directory
-  parallel.each_index(territories.size, at => {
-    edit territory = territories[at]
-    edit posted = next_borders[at]
-    posted.grow_to(territory.holdings.size, dry_borders)
-    territory.report = Report {}
-    update(directory, edit territory, edit posted[..])
-  })
-
+// Has the threads do a job in their territories, and then wakes the patches that water has reached.
+fn Surface.sweep(edit self, job: Job) {
+  run_all(job, @directory, edit @territories, edit @next_borders)
   swap(edit @directory.borders, edit @next_borders)
   for at in 0..@territories.size {
     for variant in members(@variants) {
@@ -125,41 +134,47 @@ inline fn Surface.sweep(edit self, update: pure fn(Directory, edit Territory, ed
 
     // Only reading a report leaves it in its own core's cache.
     if @territories[at].report.to_wake.is_empty() { continue }
-    for id in replace(edit @territories[at].report.to_wake, []) { _ = @wake(id, at) }
+    for id in copy @territories[at].report.to_wake { _ = @wake(id, at) }
   }
+}
+
+fn run_all(
+  job: Job,
+  directory: Directory,
+  edit territories: [Territory],
+  edit posted: [List<Borders>],
+) {
+  parallel.each_index(territories.size, at => territories[at].run(job, directory, edit posted[at]))
 }
 
 // Puts dry patches to sleep, and shares the rest among this many territories, by their work.
 pub fn Surface.redraw(edit self, territories: Size) {
   require territories > 0
 
-  // A patch that flooded, dried and fell asleep within a spell would get no flood times.
-  require @is_between_spells
-
-  var staying = List<Versions>()
-  for versions in take @take_versions() {
-    if versions.all(holding => @directory.may_sleep(holding)) {
-      id = versions[0].id
-      @directory.places[id] = :asleep(versions)
-    } else {
-      staying.push(versions)
-    }
+  restless = @restless_patches()
+  @unseat_all(territories)
+  if @variants.count_ones() > 1 {
+    @directory.places.parallel_each((_, edit place) => {
+      if edit place is :asleep(versions) { rejoin(edit versions) }
+    })
   }
 
-  old_borders = @clear_territories(territories)
-  all_work = staying.sum(versions => work_in(versions))
-  var work_before = 0
-  for versions in take staying {
-    territory = owner(work_before, all_work, territories)
-    work_before += work_in(versions)
-    for holding in take versions {
-      old_seat = @directory.seats(holding.id)[first(holding.variants)]
-      @seat(holding, territory, old_borders[old_seat.territory][old_seat.slot])
-    }
-  }
+  @share_out(restless)
 }
 
-fn work_in(versions: [Holding]) -> Size { versions.sum(holding => holding.patch.work()) }
+// Returns the patches that may not sleep, in order.
+fn Surface.restless_patches(self) -> List<PatchId> {
+  var ids = List<PatchId>()
+  for territory in @territories {
+    for holding in territory.holdings {
+      if not @directory.may_sleep(holding) { ids.push(holding.id) }
+    }
+  }
+
+  ids.sort()
+  ids.dedup()
+  ids
+}
 
 fn Directory.may_sleep(self, holding: Holding) -> Bool {
   holding.tidal.is_empty()
@@ -167,31 +182,36 @@ fn Directory.may_sleep(self, holding: Holding) -> Bool {
     and members(holding.variants).all(variant => @halo_in(variant, holding.neighbors).is_dry())
 }
 
-// Empties the territories, and returns their patches in order.
-fn Surface.take_versions(edit self) -> List<Versions> {
-  var holdings = List<Holding>(), patches = List<Versions>()
-  for edit territory in @territories { holdings.append(replace(edit territory.holdings, [])) }
-  holdings.sort_by(holding => holding.id)
-  for holding in take holdings {
-    if patches.last() is some(versions) and versions[0].id == holding.id {
-      patches[patches.size - 1].push(holding)
-    } else {
-      patches.push([holding])
-    }
+// Puts every patch to sleep for the moment, and leaves this many empty territories.
+fn Surface.unseat_all(edit self, count: Size) {
+  territories = replace(edit @territories, List.filled(count, Territory {}))
+  @directory.borders = List.filled(count, List<Borders>())
+  @next_borders = List.filled(count, List<Borders>())
+  for territory in take territories {
+    for holding in take territory.holdings { @directory.places[holding.id].lay_down(holding) }
   }
-
-  if @variants.count_ones() > 1 {
-    patches.parallel_each((_, edit versions) => rejoin(edit versions))
-  }
-
-  patches
 }
 
-// Returns the borders that were posted.
-fn Surface.clear_territories(edit self, count: Size) -> List<List<Borders>> {
-  @territories = List.filled(count, Territory {})
-  @next_borders = List.filled(count, List<Borders>())
-  replace(edit @directory.borders, List.filled(count, List<Borders>()))
+fn Place.lay_down(edit self, take holding: Holding) {
+  if edit self is :asleep(versions) { versions.push(holding) } else { self = :asleep([holding]) }
+}
+
+// Wakes these patches, and gives each territory an equal share of their work.
+fn Surface.share_out(edit self, ids: [PatchId]) {
+  work = ids.map(id => @directory.places[id].work())
+  all_work = work.sum()
+  var work_before = 0
+  for at, id in ids {
+    _ = @wake(id, owner(work_before, all_work, @territories.size))
+    work_before += work[at]
+  }
+
+  @sweep(:post)
+}
+
+fn Place.work(self) -> Size {
+  :asleep(versions) = self else panic("a patch is asleep until it's shared out")
+  versions.sum(holding => holding.patch.work())
 }
 
 fn Surface.seat(edit self, take holding: Holding, territory: Size, borders: Borders) {

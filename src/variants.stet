@@ -47,70 +47,86 @@ pub fn Surface.branch(edit self, variants: Variants) {
   }
 }
 
-// Variants that are waiting for their turn. `empty` has everything but their patches.
-pub type ParkedSurface { empty: Surface, holdings: List<PackedHolding> }
+// Variants that are waiting for their turn. `empty` has everything but their patches, which are by
+// PatchId.
+pub type ParkedSurface { empty: Surface, patches: List<List<PackedHolding>> }
 
-type PackedHolding { variants: Variants, id: PatchId, patch: PackedPatch, tidal: List<TidalCell> }
+type PackedHolding { variants: Variants, patch: PackedPatch, tidal: List<TidalCell> }
 
 // Takes some of the variants out of this surface.
 pub fn Surface.park(edit self, leaving: Variants) -> ParkedSurface {
   require leaving != 0, leaving != @variants, leaving & ~@variants == 0
 
-  territories = replace(edit @territories, [])
-  borders = @clear_territories(territories.size)
-  var places = List.filled(@directory.places.size, Place.untouched), packed = List<PackedHolding>()
-  swap(edit places, edit @directory.places)
-  var empty = copy self
-  (empty.variants, @variants) = (leaving, @variants & ~leaving)
-  for at, territory in take territories {
-    for slot, holding in take territory.holdings {
-      kept = holding.without(leaving, edit packed) else continue
-      @seat(kept, at, borders[at][slot])
-    }
-  }
-
-  for id, place in take places {
-    :asleep(versions) = take place else continue
-    var kept = List<Holding>()
-    for holding in take versions {
-      kept.push(holding.without(leaving, edit packed) else continue)
-    }
-
-    @directory.places[id] = :asleep(kept)
-  }
-
-  ParkedSurface { empty, holdings: packed }
+  restless = @restless_patches()
+  @unseat_all(@territories.size)
+  parked = @take_out(leaving)
+  @share_out(restless)
+  parked
 }
 
-// Packs a patch for any of its variants that leave, and returns it if any stay.
-fn Holding.without(take self, leaving: Variants, edit packed: List<PackedHolding>) -> Holding? {
-  if @variants & leaving != 0 {
+// This is for a surface that's all asleep.
+fn Surface.take_out(edit self, leaving: Variants) -> ParkedSurface {
+  var patches = List<List<PackedHolding>>()
+  for id in 0..@directory.places.size { patches.push(@directory.places[id].take_out(leaving)) }
+  @variants &= ~leaving
+  directory = Directory { ..@directory, places: List.filled(patches.size, Place.untouched) }
+  ParkedSurface { empty: Surface { ..self, variants: leaving, directory }, patches }
+}
+
+fn Place.take_out(edit self, leaving: Variants) -> List<PackedHolding> {
+  if edit self is :asleep(versions) {
+    packed = pack(versions, leaving)
+    versions = without(replace(edit versions, []), leaving)
+    return packed
+  }
+
+  []
+}
+
+fn pack(versions: [Holding], variants: Variants) -> List<PackedHolding> {
+  var packed = List<PackedHolding>()
+  for holding in versions {
+    if holding.variants & variants == 0 { continue }
     packed.push(PackedHolding {
-      variants: @variants & leaving,
-      id: @id,
-      patch: @patch.pack(),
-      tidal: @tidal,
+      variants: holding.variants & variants,
+      patch: holding.patch.pack(),
+      tidal: holding.tidal,
     })
   }
 
-  @variants &= ~leaving
-  if @variants == 0 { none } else { self }
+  packed
+}
+
+fn without(take versions: Versions, leaving: Variants) -> Versions {
+  var kept = Versions()
+  for holding in take versions {
+    variants = holding.variants & ~leaving
+    if variants != 0 { kept.push(Holding { ..holding, variants }) }
+  }
+
+  kept
 }
 
 pub fn ParkedSurface.variants(self) -> Variants { @empty.variants }
 
 // Any patches that were asleep are awake until the next redrawing.
 pub fn ParkedSurface.resume(take self) -> Surface {
-  var surface = take @empty
-  count = @holdings.size
-  for rank, packed in take @holdings {
-    PackedHolding { variants, id, patch, tidal } = take packed
+  var surface = take @empty, ids = List<PatchId>()
+  for id, packed in take @patches {
+    if packed.is_empty() { continue }
     neighbors = neighbors_of(surface.directory.tiling, id)
-    holding = Holding { variants, id, neighbors, patch: patch.unpack(surface.ground.value), tidal }
-    surface.seat(holding, owner(rank, count, surface.territories.size), dry_borders)
+    surface.directory.places[id] = :asleep(packed.map(each => Holding {
+      variants: each.variants,
+      id,
+      neighbors,
+      patch: each.patch.unpack(surface.ground.value),
+      tidal: each.tidal,
+    }))
+
+    ids.push(id)
   }
 
-  surface.update_each((_, _) => {})  // This posts the borders.
+  surface.share_out(ids)
   surface
 }
 
