@@ -202,11 +202,9 @@ inline fn index(x: HaloOffset, y: HaloOffset) -> Int {
 
 // Whether it has never had any water.
 pub spec fn Patch.is_blank(self) -> Bool {
-  opaque
-
-  @wet == 0
-    and not @has_currents
+  @is_at_rest()
     and @flooded_at is none
+    and (every x in 0..side, y in 0..side { @depth(x, y) == 0 })
     and every x in 0..side, y in 0..side { @peak_at(x, y) == 0 }
 }
 
@@ -304,7 +302,20 @@ fn Patch.need_terrain(edit self, ground: PackedGrid) {
   @terrain = Box.of(Terrain { ground: heights, crest: heights })
 }
 
-pub fn Patch.depth_at(self, x: Offset, y: Offset) -> Depth { @cells.depth[index(x, y)] }
+pub fn Patch.depth_at(self, x: Offset, y: Offset) -> Depth {
+  claim result == @depth(x, y)
+
+  @cells.depth[index(x, y)]
+}
+
+// Other modules' claims use this, so that their proofs needn't look at the layout.
+pub spec fn Patch.depth(self, x: Offset, y: Offset) -> Held { depth_in(@cells.depth, x, y) }
+
+spec fn depth_in(depth: [Held; padded_size], x: Offset, y: Offset) -> Held {
+  opaque
+
+  depth[index(x, y)]
+}
 
 // The units in all of its cells.
 pub spec fn Patch.water(self) -> Int { water_in(@cells.depth) }
@@ -338,7 +349,7 @@ pub fn Patch.flooded_cells(self) -> Int {
 pub fn Patch.set_depth(edit self, x: Offset, y: Offset, depth: Held) {
   require depth == 0 or @cells.relief[index(x, y)] < 0
   claim every i in 0..side, j in 0..side {
-    @depth_at(i, j) == if i == x and j == y { depth } else { (old self).depth_at(i, j) }
+    @depth(i, j) == if i == x and j == y { depth } else { (old self).depth(i, j) }
   }
 
   claim @water() == old @water() + depth - (old self).depth_at(x, y) by {
@@ -370,10 +381,10 @@ pub spec fn Patch.has_borders(self, borders: Borders) -> Bool {
   opaque
 
   every at in 0..side {
-    borders[Int(Direction.north)][at] == @depth_at(at, 0)
-      and borders[Int(Direction.south)][at] == @depth_at(at, side - 1)
-      and borders[Int(Direction.west)][at] == @depth_at(0, at)
-      and borders[Int(Direction.east)][at] == @depth_at(side - 1, at)
+    borders[Int(Direction.north)][at] == @depth(at, 0)
+      and borders[Int(Direction.south)][at] == @depth(at, side - 1)
+      and borders[Int(Direction.west)][at] == @depth(0, at)
+      and borders[Int(Direction.east)][at] == @depth(side - 1, at)
   }
 }
 
@@ -387,6 +398,14 @@ pub simd fn Patch.post(self, edit borders: Borders) {
     put(edit borders[Int(Direction.west)], half * lanes, half_column(@cells.depth, half, 0))
     put(edit borders[Int(Direction.east)], half * lanes, half_column(@cells.depth, half, side - 1))
   }
+}
+
+// Brings posted borders up to date, after one cell's depth has been set.
+pub fn post_cell(edit borders: Borders, x: Offset, y: Offset, depth: Held) {
+  if y == 0 { borders[Int(Direction.north)][x] = depth }
+  if y == side - 1 { borders[Int(Direction.south)][x] = depth }
+  if x == 0 { borders[Int(Direction.west)][y] = depth }
+  if x == side - 1 { borders[Int(Direction.east)][y] = depth }
 }
 
 type Half = Int where 0 <= it < 2

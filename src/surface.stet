@@ -7,15 +7,15 @@
 //
 // A patch may sleep only while it's at rest and no neighbor's bordering row is wet. A step would
 // change nothing in such a patch. Whatever wets a bordering row wakes the patch that it faces.
-part territories, variants
+part seating, territories, variants, proofs/seats
 
 import parallel
 import ./flow { Step }
 import ./grid { Cell }
 import ./packed_grid { PackedGrid }
 import ./patch {
-  Borders, Direction, Edge, Halo, Layer, Offset, PackedPatch, Patch, Scratch, Weather, dry_edge,
-  is_wet, opposite, side,
+  Borders, Direction, Edge, Halo, HaloOffset, Layer, Offset, PackedPatch, Patch, Scratch, Weather,
+  dry_edge, is_wet, opposite, side,
 }
 import ./tiling { PatchId, Spot, Tiling, owner }
 import ./units { Depth, Height, units_per_mm, wall }
@@ -32,6 +32,7 @@ pub type Surface {
   // This is the total for all of its tides so far.
   pub readonly sea: [Exchange; max_variants] = [Exchange {}; max_variants],
 }
+  claim @directory.blank.is_blank() and @directory.tiling.spans(@ground.width)
 
 // The units that the sea brought and took.
 pub data Exchange { came_in: Int = 0, went_out: Int = 0 }
@@ -46,6 +47,8 @@ fn Exchange.add(edit self, more: Exchange) {
 pub data Tally { rained: Int, drained: Int, stored: Int }
 
 pub fn Surface.dry(take ground: Frozen<PackedGrid>) -> Surface {
+  claim result.is_seated()
+
   tiling = Tiling(ground.width, ground.height)
   var open_cells = ground.width * ground.height
   for y in 0..ground.height {
@@ -133,7 +136,8 @@ pub fn Surface.end_spell(
 }
 
 pub fn Surface.depth_in(self, variant: Variant, cell: Cell) -> Depth {
-  require has(@variants, variant)
+  require has(@variants, variant), cell.x < @ground.width
+  claim result == @depth_of(variant, cell)
 
   spot = @directory.tiling.locate(cell)
   @patch(spot.patch, variant).depth_at(spot.x, spot.y)
@@ -180,47 +184,127 @@ pub fn Surface.flooded_cells(self) -> Int {
 }
 
 pub fn Surface.set_depth(edit self, cell: Cell, depth: Depth, variant: Variant = 0) {
+  claim if (old self).is_seated() {
+    @is_seated()
+      and @has_gained(old self, cell, depth - (old self).depth_of(variant, cell), only(variant))
+  }
+
   if depth == @depth_in(variant, cell) { return }
-  spot = @directory.tiling.locate(cell)
-  @store(@own_seat(spot.patch, variant), spot, depth)
+  seat = @own_seat(@directory.tiling.locate(cell).patch, variant)
+  proof if (old self).is_seated() { keeping_keeps_depths(old self, self) }
+  @store(seat, cell, depth)
 }
 
 // Adds water to a cell in every variant, so those that share its patch still do.
 pub fn Surface.pour(edit self, cell: Cell, amount: Depth) {
+  require cell.x < @ground.width
+  claim if (old self).is_seated() {
+    @is_seated() and @has_gained(old self, cell, amount, @variants)
+  }
+
   if amount == 0 { return }
-  spot = @directory.tiling.locate(cell)
-  seats = @wake(spot.patch)
   var left = @variants
   while left != 0 {
-    seat = seats[first(left)]
-    left &= ~@seated(seat).variants
-    @store(seat, spot, @seated(seat).patch.depth_at(spot.x, spot.y) + amount)
+    invariant if (old self).is_seated() {
+      @is_seated() and @has_gained(old self, cell, amount, @variants & ~left)
+    }
+
+    poured = @pour_into(first(left), cell, amount)
+    if poured & ~left != 0 { panic("a variant has only one version") }
+    proof splits_in_two(@variants, left)
+    proof splits_in_two(left, poured)
+    left &= ~poured
+    proof splits_in_two(@variants, left)
   }
 }
 
-fn Surface.store(edit self, seat: Seat, spot: Spot, depth: Depth) {
+// Returns the variants that share the cell's patch with this one, and so got the water too.
+fn Surface.pour_into(edit self, variant: Variant, cell: Cell, amount: Depth) -> Variants {
+  require has(@variants, variant)
+  claim if (old self).is_seated() { @is_seated() and @has_gained(old self, cell, amount, result) }
+
+  spot = @directory.tiling.locate(cell)
+  seat = @wake(spot.patch)[variant]
+  proof if (old self).is_seated() {
+    keeping_keeps_depths(old self, self)
+    is_its_version(self, seat, @seated(seat))
+  }
+
+  variants = @seated(seat).variants
+  @store(seat, cell, @seated(seat).patch.depth_at(spot.x, spot.y) + amount)
+  variants
+}
+
+fn Surface.store(edit self, seat: Seat, cell: Cell, depth: Depth) {
+  require cell.x < @ground.width
+  spec holding = (old self).seated(seat)
+  claim if (old self).is_seated() and holding.id == @directory.tiling.patch_of(cell) {
+    @is_seated()
+      and @has_gained(
+        old self,
+        cell,
+        depth - holding.patch.depth(cell.x % side, cell.y % side),
+        holding.variants,
+      )
+  }
+
+  spot = @directory.tiling.locate(cell)
   @seated(seat).patch.set_depth(spot.x, spot.y, depth)
+  patch.post_cell(edit @directory.borders[seat.territory][seat.slot], spot.x, spot.y, depth)
   for variant in members(@seated(seat).variants) {
     @deepest[variant] = max(@deepest[variant], depth)
   }
 
-  for toward in Direction.all {
-    neighbor = @directory.copier_of(spot, toward) else continue
-    along = if toward.dx == 0 { spot.x } else { spot.y }
-    @directory.borders[seat.territory][seat.slot][Int(toward)][along] = depth
-    _ = @wake(neighbor)
+  spec stored = self
+  proof if (old self).is_seated() and holding.id == spot.patch {
+    storing_changes_one_cell(old self, self, seat, cell, depth)
   }
+
+  for toward in Direction.all {
+    invariant if stored.is_seated() { @is_seated() and @keeps(stored) }
+
+    _ = @wake(@directory.copier_of(spot, toward) else continue)
+  }
+
+  proof if stored.is_seated() { keeping_keeps_depths(stored, self) }
 }
 
 // Sets the height that water has to top to get into or out of a cell.
 pub fn Surface.set_crest(edit self, cell: Cell, height: Height, variant: Variant = 0) {
-  ground = @ground
+  claim if (old self).is_seated() {
+    @is_seated() and @has_depths_of(old self) and @spares(old self, variant)
+  }
+
   spot = @directory.tiling.locate(cell)
-  seat = @own_seat(spot.patch, variant)
-  @seated(seat).patch.set_crest(ground.value, spot.x, spot.y, height)
+  @set_crest_in(spot.patch, spot.x, spot.y, height, variant)
   for toward in Direction.all {
-    neighbor = @own_seat(@directory.copier_of(spot, toward) else continue, variant)
-    (x, y) = (spot.x - side * toward.dx, spot.y - side * toward.dy)
-    @seated(neighbor).patch.set_crest(ground.value, x, y, height)
+    invariant if (old self).is_seated() {
+      @is_seated() and @has_depths_of(old self) and @spares(old self, variant)
+    }
+
+    neighbor = @directory.copier_of(spot, toward) else continue
+    @set_crest_in(neighbor, spot.x - side * toward.dx, spot.y - side * toward.dy, height, variant)
+  }
+}
+
+fn Surface.set_crest_in(
+  edit self,
+  id: PatchId,
+  x: HaloOffset,
+  y: HaloOffset,
+  height: Height,
+  variant: Variant,
+) {
+  claim if (old self).is_seated() {
+    @is_seated() and @has_depths_of(old self) and @spares(old self, variant)
+  }
+
+  seat = @own_seat(id, variant)
+  spec owned = self
+  ground = @ground
+  @seated(seat).patch.set_crest(ground.value, x, y, height)
+  proof if (old self).is_seated() {
+    keeping_keeps_depths(old self, owned)
+    editing_changes_one_patch(owned, self, seat)
   }
 }

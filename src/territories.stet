@@ -214,16 +214,6 @@ fn Place.work(self) -> Size {
   versions.sum(holding => holding.patch.work())
 }
 
-fn Surface.seat(edit self, take holding: Holding, territory: Size, borders: Borders) {
-  seat = Seat { territory, slot: @territories[territory].holdings.size }
-  edit place = @directory.places[holding.id]
-  var seats = if place is :awake(others) { others } else { [seat; max_variants] }
-  for variant in members(holding.variants) { seats[variant] = seat }
-  place = :awake(seats)
-  @territories[territory].holdings.push(holding)
-  @directory.borders[territory].push(borders)
-}
-
 pub fn Surface.awake_patches(self) -> Size {
   @territories.sum(territory => territory.holdings.size)
 }
@@ -232,9 +222,7 @@ fn Surface.wake_all(edit self) {
   if @directory.places.all(place => place is :awake(_)) { return }
   (ground, tiling, variants) = (@ground, @directory.tiling, @variants)
   @directory.places.parallel_each((id, edit place) => {
-    if place is :untouched {
-      place = :asleep([Holding.dry(ground.value, tiling, id, variants)])
-    }
+    if place is :untouched { place = :asleep(unbuilt(ground.value, tiling, id, variants)) }
   })
 
   count = @directory.places.size
@@ -243,19 +231,48 @@ fn Surface.wake_all(edit self) {
 
 // A patch that was asleep joins this territory, until the next redrawing.
 fn Surface.wake(edit self, id: PatchId, territory: Size = 0) -> Seats {
+  claim if (old self).is_seated() { @is_seated() and @keeps(old self) }
+  claim id < (old @directory.places).size
+    and identical(@directory.places, (old @directory.places).with_item_at(id, :awake(result)))
+
   if @directory.places[id] is :awake(seats) { return seats }
   versions = match replace(edit @directory.places[id], :untouched) {
     :asleep(sleepers) => sleepers
-    else => [Holding.dry(@ground.value, @directory.tiling, id, @variants)]
+    else => unbuilt(@ground.value, @directory.tiling, id, @variants)
   }
 
-  for holding in take versions { @seat(holding, territory, dry_borders) }
-  @directory.seats(id)
+  spec woken = versions
+  seats = seats_for(versions, territory, @territories[territory].holdings.size)
+  @directory.places[id] = :awake(seats)
+  @directory.borders[territory].grow_by(versions.size, dry_borders)
+  @territories[territory].holdings.append(versions)
+  proof if (old self).is_seated() {
+    waking_keeps_seats(old self, self, id, territory, woken, seats)
+    finds_its_own(woken)
+  }
+
+  seats
 }
 
-fn Holding.dry(ground: PackedGrid, tiling: Tiling, id: PatchId, variants: Variants) -> Holding {
+fn seats_for(versions: [Holding], territory: Size, from: Size) -> Seats {
+  claim if are_apart(versions) { seat_in_order(result, versions, territory, from) }
+
+  var seats = [Seat { territory, slot: from }; max_variants]
+  for variant in 0..max_variants {
+    seats[variant].slot += versions.find_where(holding => has(holding.variants, variant)) else 0
+  }
+
+  seats
+}
+
+// Returns the one version of a patch that nothing has touched.
+fn unbuilt(ground: PackedGrid, tiling: Tiling, id: PatchId, variants: Variants) -> Versions {
+  require variants != 0
+  claim is_split(result, id, variants) and result.size == 1
+  claim result[0].patch.is_blank() and result[0].tidal.is_empty()
+
   neighbors = neighbors_of(tiling, id)
-  Holding { variants, id, neighbors, patch: Patch.dry(ground, tiling.corner(id)) }
+  [Holding { variants, id, neighbors, patch: Patch.dry(ground, tiling.corner(id)) }]
 }
 
 fn neighbors_of(tiling: Tiling, id: PatchId) -> [PatchId?; 4] {
@@ -269,6 +286,12 @@ fn Surface.seated(self, seat: Seat) -> edit Holding {
 }
 
 fn Surface.patch(self, id: PatchId, variant: Variant) -> read Patch {
+  claim if @version(id, variant) is some(version) {
+    identical(result, version.patch)
+  } else {
+    identical(result, @directory.blank)
+  }
+
   match @directory.places[id] {
     :untouched => @directory.blank
     :awake(seats) => @seated(seats[variant]).patch

@@ -11,6 +11,8 @@ pub data Spot { patch: PatchId, x: Offset, y: Offset }
 pub type Tiling { across: Size, down: Size } where across > 0, down > 0
 
 pub fn Tiling.new(width: Size, height: Size) -> Tiling {
+  claim result.spans(width)
+
   Tiling { across: width.ceil_div(side), down: height.ceil_div(side) }
 }
 
@@ -20,7 +22,29 @@ pub fn Tiling.corner(self, id: PatchId) -> Cell {
   Cell { x: id % @across * side, y: id / @across * side }
 }
 
+pub spec fn Tiling.patch_of(self, cell: Cell) -> Int {
+  opaque
+
+  cell.y / side * @across + cell.x / side
+}
+
+pub spec fn Tiling.spans(self, width: Int) -> Bool { width <= @across * side }
+
+pub proof fn each_cell_has_its_own_spot(tiling: Tiling, width: Int, a: Cell) {
+  require tiling.spans(width), a.x < width
+  claim every b: Cell {
+    if b.x < width
+        and tiling.patch_of(a) == tiling.patch_of(b)
+        and a.x % side == b.x % side
+        and a.y % side == b.y % side {
+      a == b
+    }
+  }
+}
+
 pub fn Tiling.locate(self, cell: Cell) -> Spot {
+  claim result.patch == @patch_of(cell) and result.x == cell.x % side and result.y == cell.y % side
+
   Spot { patch: cell.y / side * @across + cell.x / side, x: cell.x % side, y: cell.y % side }
 }
 

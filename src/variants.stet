@@ -133,6 +133,9 @@ pub fn ParkedSurface.resume(take self) -> Surface {
 // Wakes a patch, and returns the seat of a version that's this variant's alone.
 fn Surface.own_seat(edit self, id: PatchId, variant: Variant) -> Seat {
   require has(@variants, variant)
+  claim if (old self).is_seated() {
+    @is_seated() and @keeps(old self) and @is_seat_of(result, id, only(variant))
+  }
 
   seat = @wake(id)[variant]
   if @seated(seat).variants == only(variant) { seat } else { @unshare(seat, only(variant)) }
@@ -140,10 +143,31 @@ fn Surface.own_seat(edit self, id: PatchId, variant: Variant) -> Seat {
 
 // Gives some of a patch's variants a copy of it, and returns the copy's seat.
 fn Surface.unshare(edit self, seat: Seat, leaving: Variants) -> Seat {
+  require leaving != 0, leaving != @seated(seat).variants, leaving & ~@seated(seat).variants == 0
+  claim if (old self).is_seated() { @is_seated() and @keeps(old self) }
+  claim @is_seat_of(result, (old self).seated(seat).id, leaving)
+
   other = Holding { ..@seated(seat), variants: leaving }
+  new_seat = Seat { ..seat, slot: @territories[seat.territory].holdings.size }
+  @directory.places[other.id] = :awake(moved(@directory.seats(other.id), leaving, new_seat))
+  @directory.borders[seat.territory].push(@directory.borders[seat.territory][seat.slot])
   @seated(seat).variants &= ~leaving
-  @seat(other, seat.territory, @directory.borders[seat.territory][seat.slot])
-  Seat { ..seat, slot: @territories[seat.territory].holdings.size - 1 }
+  @territories[seat.territory].holdings.push(other)
+  proof if (old self).is_seated() { parting_keeps_seats(old self, self, seat, leaving) }
+  new_seat
+}
+
+fn moved(seats: Seats, variants: Variants, to: Seat) -> Seats {
+  claim every variant in 0..max_variants {
+    result[variant] == if has(variants, variant) { to } else { seats[variant] }
+  }
+
+  var after = seats
+  for variant in 0..max_variants {
+    if has(variants, variant) { after[variant] = to }
+  }
+
+  after
 }
 
 fn Surface.part_where_halos_differ(edit self) {

@@ -1,0 +1,294 @@
+// Why each change to the seating keeps every variant's patches.
+part of surface
+
+proof fn finds_its_own(versions: [Holding]) {
+  require are_apart(versions)
+  claim every holding in versions {
+    every variant in 0..max_variants {
+      if has(holding.variants, variant) {
+        version_among(versions, variant) is some(found) and identical(found, holding.version())
+      }
+    }
+  }
+}
+
+spec fn has_joined(
+  before: [Territory],
+  after: [Territory],
+  territory: Int,
+  joining: [Holding],
+) -> Bool {
+  after.size == before.size and 0 <= territory < before.size and every at in 0..before.size {
+    identical(
+      after[at].holdings,
+      if at == territory { before[at].holdings + joining } else { before[at].holdings },
+    )
+  }
+}
+
+proof fn joining_moves_nobody(
+  before: [Territory],
+  after: [Territory],
+  territory: Int,
+  joining: [Holding],
+) {
+  require has_joined(before, after, territory, joining)
+  claim every at: Size, slot: Size {
+    if holding_at(before, at, slot) is not none {
+      identical(holding_at(after, at, slot), holding_at(before, at, slot))
+    }
+  }
+}
+
+spec fn seat_in_order(seats: Seats, versions: [Holding], territory: Int, from: Int) -> Bool {
+  every at in 0..versions.size {
+    Place.awake(seats).seats_at(versions[at].variants, territory, from + at)
+  }
+}
+
+proof fn waking_keeps_seats(
+  before: Surface,
+  after: Surface,
+  id: PatchId,
+  territory: Size,
+  versions: [Holding],
+  seats: Seats,
+) {
+  spec places = before.directory.places
+
+  require before.is_seated(),
+    after.variants == before.variants,
+    is_split(versions, id, before.variants)
+  require id < places.size,
+    places[id] is not :awake(_),
+    identical(after.directory.places, places.with_item_at(id, :awake(seats)))
+  require has_joined(before.territories, after.territories, territory, versions)
+  require seat_in_order(seats, versions, territory, before.territories[territory].holdings.size)
+
+  claim are_all_placed(after.directory.places, after.territories, after.variants)
+  claim are_all_listed(after.directory.places, after.territories, after.variants)
+  claim every other in 0..places.size, variant in 0..max_variants {
+    if has(before.variants, variant) {
+      identical(
+        after.version(other, variant),
+        if other == id { version_among(versions, variant) } else { before.version(other, variant) },
+      )
+    }
+  }
+
+  finds_its_own(versions)
+  joining_moves_nobody(before.territories, after.territories, territory, versions)
+}
+
+// Whether the same holdings are in the same seats, whatever has been done to their patches.
+spec fn has_same_seats(before: [Territory], after: [Territory]) -> Bool {
+  after.size == before.size and every at in 0..before.size {
+    after[at].holdings.size == before[at].holdings.size
+      and every slot in 0..before[at].holdings.size {
+        after[at].holdings[slot].is_still(before[at].holdings[slot])
+      }
+  }
+}
+
+spec fn Holding.is_still(self, earlier: Holding) -> Bool {
+  @id == earlier.id and @variants == earlier.variants and @neighbors == earlier.neighbors
+}
+
+proof fn same_seats_stay_seated(before: Surface, after: Surface) {
+  require before.is_seated(), has_same_seats(before.territories, after.territories)
+  require after.variants == before.variants,
+    identical(after.directory.places, before.directory.places)
+  claim after.is_seated()
+}
+
+// A holding is the version of each of its variants, and of no other.
+proof fn is_its_version(surface: Surface, seat: Seat, holding: Holding) {
+  require surface.is_seated(),
+    holding_at(surface.territories, seat.territory, seat.slot) is some(found)
+      and identical(found, holding)
+  claim holding.id < surface.directory.places.size and is_part(holding.variants, surface.variants)
+  claim surface.directory.places[holding.id].seats_at(holding.variants, seat.territory, seat.slot)
+  claim every variant in 0..max_variants {
+    if has(holding.variants, variant) {
+      surface.version(holding.id, variant) is some(found) and identical(found, holding.version())
+    }
+  }
+}
+
+spec fn has_parted(before: Surface, after: Surface, seat: Seat, leaving: Variants) -> Bool {
+  holding = holding_at(before.territories, seat.territory, seat.slot) else return false
+  (places, holdings) = (before.directory.places, before.territories[seat.territory].holdings)
+  after.variants == before.variants
+    and leaving != 0
+    and leaving != holding.variants
+    and leaving & ~holding.variants == 0
+    and after.territories.size == before.territories.size
+    and (every at in 0..before.territories.size {
+      at == seat.territory
+        or identical(after.territories[at].holdings, before.territories[at].holdings)
+    })
+    and identical(
+      after.territories[seat.territory].holdings,
+      holdings.with_item_at(seat.slot, Holding { ..holding, variants: holding.variants & ~leaving })
+        + [Holding { ..holding, variants: leaving }],
+    )
+    and after.directory.places.size == places.size
+    and (every id in 0..places.size {
+      id == holding.id or identical(after.directory.places[id], places[id])
+    })
+    and holding.id < places.size
+    and places[holding.id] is :awake(seats)
+    and after.directory.places[holding.id] is :awake(new_seats)
+    and every variant in 0..max_variants {
+      if has(leaving, variant) {
+        new_seats[variant].territory == seat.territory and new_seats[variant].slot == holdings.size
+      } else {
+        new_seats[variant] == seats[variant]
+      }
+    }
+}
+
+proof fn splits_in_two(variants: Variants, leaving: Variants) {
+  claim every variant in 0..max_variants {
+    has(variants & ~leaving, variant) == (has(variants, variant) and not has(leaving, variant))
+      and has(variants & leaving, variant) == (has(variants, variant) and has(leaving, variant))
+      and has(variants | leaving, variant) == (has(variants, variant) or has(leaving, variant))
+  }
+
+  claim if leaving != 0 and leaving != variants and leaving & ~variants == 0 {
+    is_part(leaving, variants) and is_part(variants & ~leaving, variants)
+  }
+}
+
+proof fn parting_keeps_seats(before: Surface, after: Surface, seat: Seat, leaving: Variants) {
+  require before.is_seated(), has_parted(before, after, seat, leaving)
+  claim are_all_placed(after.directory.places, after.territories, after.variants)
+  claim are_all_listed(after.directory.places, after.territories, after.variants)
+  claim every id in 0..before.directory.places.size, variant in 0..max_variants {
+    if has(before.variants, variant) {
+      identical(after.version(id, variant), before.version(id, variant))
+    }
+  }
+
+  spec holding = before.territories[seat.territory].holdings[seat.slot]
+  is_its_version(before, seat, holding)
+  splits_in_two(holding.variants, leaving)
+}
+
+proof fn keeping_keeps_depths(before: Surface, after: Surface) {
+  require after.keeps(before), after.directory.tiling == before.directory.tiling
+  claim after.has_depths_of(before)
+
+  prove every variant: Variant, cell: Cell {
+    if has(after.variants, variant) {
+      after.depth_of(variant, cell) == before.depth_of(variant, cell)
+    }
+  } by {
+    spec id = before.directory.tiling.patch_of(cell)
+    kept_depth(
+      before.version(id, variant),
+      after.version(id, variant),
+      cell.x % side,
+      cell.y % side,
+    )
+  }
+}
+
+proof fn kept_depth(before: Version?, after: Version?, x: Offset, y: Offset) {
+  require is_kept(before, after)
+  claim depth_under(after, x, y) == depth_under(before, x, y)
+}
+
+// Whether nothing has changed but the patch and the tidal cells in one seat.
+spec fn has_edited(before: Surface, after: Surface, seat: Seat) -> Bool {
+  earlier = holding_at(before.territories, seat.territory, seat.slot) else return false
+  later = holding_at(after.territories, seat.territory, seat.slot) else return false
+  after.variants == before.variants
+    and identical(after.directory.places, before.directory.places)
+    and later.is_still(earlier)
+    and after.territories.size == before.territories.size
+    and every at in 0..before.territories.size {
+      holdings = before.territories[at].holdings
+      identical(
+        after.territories[at].holdings,
+        if at == seat.territory { holdings.with_item_at(seat.slot, later) } else { holdings },
+      )
+    }
+}
+
+proof fn editing_changes_one_patch(before: Surface, after: Surface, seat: Seat) {
+  require before.is_seated(), has_edited(before, after, seat)
+
+  spec holding = before.territories[seat.territory].holdings[seat.slot]
+  spec edited = after.territories[seat.territory].holdings[seat.slot]
+  claim after.is_seated() and holding.id < before.directory.places.size
+  claim every id in 0..before.directory.places.size, variant in 0..max_variants {
+    if id == holding.id and has(holding.variants, variant) {
+      before.version(id, variant) is some(earlier)
+        and identical(earlier, holding.version())
+        and after.version(id, variant) is some(later)
+        and identical(later, edited.version())
+    } else if has(before.variants, variant) {
+      identical(after.version(id, variant), before.version(id, variant))
+    }
+  }
+
+  same_seats_stay_seated(before, after)
+  is_its_version(before, seat, holding)
+  is_its_version(after, seat, edited)
+}
+
+proof fn storing_changes_one_cell(
+  before: Surface,
+  after: Surface,
+  seat: Seat,
+  cell: Cell,
+  depth: Depth,
+) {
+  require before.is_seated(), has_edited(before, after, seat), cell.x < before.ground.width
+  require after.directory.tiling == before.directory.tiling,
+    after.ground.width == before.ground.width
+
+  spec holding = before.territories[seat.territory].holdings[seat.slot]
+  spec edited = after.territories[seat.territory].holdings[seat.slot]
+
+  require holding.id == before.directory.tiling.patch_of(cell)
+  require every x in 0..side, y in 0..side {
+    edited.patch.depth(x, y)
+      == if x == cell.x % side and y == cell.y % side { depth } else { holding.patch.depth(x, y) }
+  }
+
+  claim after.is_seated()
+  spec amount = depth - holding.patch.depth(cell.x % side, cell.y % side)
+  claim after.has_gained(before, cell, amount, holding.variants)
+
+  editing_changes_one_patch(before, after, seat)
+  tiling.each_cell_has_its_own_spot(before.directory.tiling, before.ground.width, cell)
+  spec tiles = before.directory.tiling
+  prove every variant: Variant, other: Cell {
+    if has(after.variants, variant) and other.x < after.ground.width {
+      after.gain_since(before, variant, other)
+        == if other == cell and has(holding.variants, variant) { amount } else { 0 }
+    }
+  } by {
+    spec id = tiles.patch_of(other)
+    spec x = other.x % side
+    spec y = other.y % side
+    prove after.gain_since(before, variant, other)
+      == depth_under(after.version(id, variant), x, y)
+        - depth_under(before.version(id, variant), x, y)
+    if id == holding.id and has(holding.variants, variant) {
+      prove after.gain_since(before, variant, other)
+        == edited.patch.depth(x, y) - holding.patch.depth(x, y)
+      if other == cell {
+        prove after.gain_since(before, variant, other) == amount
+      } else {
+        prove x != cell.x % side or y != cell.y % side
+        prove edited.patch.depth(x, y) == holding.patch.depth(x, y)
+      }
+    } else {
+      prove not (other == cell and has(holding.variants, variant))
+      kept_depth(before.version(id, variant), after.version(id, variant), x, y)
+    }
+  }
+}

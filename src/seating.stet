@@ -1,0 +1,188 @@
+// What a surface holds, wherever its patches are, and the rules that keep it so. None of this runs.
+part of surface
+
+// One variant's patch, without its territory or the variants that share it.
+pub spec data Version { patch: Patch, tidal: List<TidalCell> }
+
+spec fn Holding.version(self) -> Version { Version { patch: @patch, tidal: @tidal } }
+
+spec fn holding_at(territories: [Territory], territory: Int, slot: Int) -> Holding? {
+  if 0 <= territory < territories.size and 0 <= slot < territories[territory].holdings.size {
+    territories[territory].holdings[slot]
+  } else {
+    none
+  }
+}
+
+spec fn version_among(versions: [Holding], variant: Variant) -> Version? {
+  opaque
+
+  if versions.find_where(holding => has(holding.variants, variant)) is some(at) {
+    versions[at].version()
+  } else {
+    none
+  }
+}
+
+spec fn version_in(
+  places: [Place],
+  territories: [Territory],
+  id: Int,
+  variant: Variant,
+) -> Version? {
+  opaque
+
+  claim 0 <= id < places.size or result is none
+
+  if not (0 <= id < places.size) { return none }
+  match places[id] {
+    :untouched => none
+    :asleep(versions) => version_among(versions, variant)
+    :awake(seats) => if holding_at(territories, seats[variant].territory, seats[variant].slot)
+        is some(holding) {
+      holding.version()
+    } else {
+      none
+    }
+  }
+}
+
+// This is none if the patch hasn't been built.
+pub spec fn Surface.version(self, id: Int, variant: Variant) -> Version? {
+  version_in(@directory.places, @territories, id, variant)
+}
+
+// Whether each variant has just one version of each patch that's built, and the directory finds it.
+pub spec fn Surface.is_seated(self) -> Bool {
+  are_all_placed(@directory.places, @territories, @variants)
+    and are_all_listed(@directory.places, @territories, @variants)
+}
+
+pub spec fn Surface.depth_of(self, variant: Variant, cell: Cell) -> Int {
+  depth_under(@version(@directory.tiling.patch_of(cell), variant), cell.x % side, cell.y % side)
+}
+
+spec fn depth_under(version: Version?, x: Offset, y: Offset) -> Int {
+  opaque
+
+  if version is some(built) { built.patch.depth(x, y) } else { 0 }
+}
+
+pub spec fn Surface.gain_since(self, earlier: Surface, variant: Variant, cell: Cell) -> Int {
+  @depth_of(variant, cell) - earlier.depth_of(variant, cell)
+}
+
+// Whether one cell has gained this amount in some variants, and no other depth has changed.
+pub spec fn Surface.has_gained(
+  self,
+  earlier: Surface,
+  cell: Cell,
+  amount: Int,
+  variants: Variants,
+) -> Bool {
+  every variant: Variant, other: Cell {
+    if has(@variants, variant) and other.x < @ground.width {
+      @gain_since(earlier, variant, other)
+        == if other == cell and has(variants, variant) { amount } else { 0 }
+    }
+  }
+}
+
+pub spec fn Surface.has_depths_of(self, earlier: Surface) -> Bool {
+  every variant: Variant, cell: Cell {
+    if has(@variants, variant) { @depth_of(variant, cell) == earlier.depth_of(variant, cell) }
+  }
+}
+
+spec fn are_all_placed(places: [Place], territories: [Territory], variants: Variants) -> Bool {
+  opaque
+
+  (every id in 0..places.size {
+    if places[id] is :asleep(versions) { is_split(versions, id, variants) }
+  })
+    and every id in 0..places.size, variant in 0..max_variants {
+      if places[id] is :awake(seats) and has(variants, variant) {
+        holding_at(territories, seats[variant].territory, seats[variant].slot) is some(holding)
+          and holding.id == id
+          and has(holding.variants, variant)
+      }
+    }
+}
+
+spec fn are_all_listed(places: [Place], territories: [Territory], variants: Variants) -> Bool {
+  opaque
+
+  every territory in 0..territories.size {
+    every slot in 0..territories[territory].holdings.size {
+      holding = territories[territory].holdings[slot]
+      holding.id < places.size
+        and is_part(holding.variants, variants)
+        and places[holding.id].seats_at(holding.variants, territory, slot)
+    }
+  }
+}
+
+spec fn Place.seats_at(self, variants: Variants, territory: Int, slot: Int) -> Bool {
+  self is :awake(seats) and every variant in 0..max_variants {
+    if has(variants, variant) {
+      seats[variant].territory == territory and seats[variant].slot == slot
+    }
+  }
+}
+
+spec fn is_part(some_of: Variants, variants: Variants) -> Bool {
+  some_of != 0 and every variant in 0..max_variants {
+    if has(some_of, variant) { has(variants, variant) }
+  }
+}
+
+// Whether each of the variants has one of these versions.
+spec fn is_split(versions: [Holding], id: Int, variants: Variants) -> Bool {
+  opaque
+
+  (every holding in versions { holding.id == id and is_part(holding.variants, variants) })
+    and are_apart(versions)
+    and every variant in 0..max_variants {
+      if has(variants, variant) {
+        any holding in versions { has(holding.variants, variant) }
+      }
+    }
+}
+
+spec fn are_apart(versions: [Holding]) -> Bool {
+  every a in 0..versions.size, b in 0..versions.size, variant in 0..max_variants {
+    if has(versions[a].variants, variant) and has(versions[b].variants, variant) { a == b }
+  }
+}
+
+// Whether a version is just as it was, or has only been built.
+pub spec fn is_kept(before: Version?, after: Version?) -> Bool {
+  identical(after, before)
+    or (before is none
+      and after is some(built)
+      and built.patch.is_blank()
+      and built.tidal.is_empty())
+}
+
+pub spec fn Surface.keeps(self, earlier: Surface) -> Bool {
+  @directory.places.size == earlier.directory.places.size
+    and every id in 0..@directory.places.size, variant in 0..max_variants {
+      if has(@variants, variant) { is_kept(earlier.version(id, variant), @version(id, variant)) }
+    }
+}
+
+// Whether it keeps the patches of every variant but this one.
+pub spec fn Surface.spares(self, earlier: Surface, changed: Variant) -> Bool {
+  @directory.places.size == earlier.directory.places.size
+    and every id in 0..@directory.places.size, variant in 0..max_variants {
+      if has(@variants, variant) and variant != changed {
+        is_kept(earlier.version(id, variant), @version(id, variant))
+      }
+    }
+}
+
+spec fn Surface.is_seat_of(self, seat: Seat, id: Int, variants: Variants) -> Bool {
+  holding_at(@territories, seat.territory, seat.slot) is some(holding)
+    and holding.id == id
+    and holding.variants == variants
+}
