@@ -377,14 +377,28 @@ pub fn Patch.set_crest(
 // A patch's bordering rows, by Direction.
 pub type Borders = [Edge; 4]
 
+// Where a cell of a bordering row is.
+pub spec fn edge_x(toward: Direction, at: Offset) -> Offset {
+  match toward {
+    :north | :south => at
+    :west => 0
+    :east => side - 1
+  }
+}
+
+pub spec fn edge_y(toward: Direction, at: Offset) -> Offset {
+  match toward {
+    :west | :east => at
+    :north => 0
+    :south => side - 1
+  }
+}
+
 pub spec fn Patch.has_borders(self, borders: Borders) -> Bool {
   opaque
 
-  every at in 0..side {
-    borders[Int(Direction.north)][at] == @depth(at, 0)
-      and borders[Int(Direction.south)][at] == @depth(at, side - 1)
-      and borders[Int(Direction.west)][at] == @depth(0, at)
-      and borders[Int(Direction.east)][at] == @depth(side - 1, at)
+  every toward: Direction, at: Offset {
+    borders[Int(toward)][at] == @depth(edge_x(toward, at), edge_y(toward, at))
   }
 }
 
@@ -402,6 +416,15 @@ pub simd fn Patch.post(self, edit borders: Borders) {
 
 // Brings posted borders up to date, after one cell's depth has been set.
 pub fn post_cell(edit borders: Borders, x: Offset, y: Offset, depth: Held) {
+  claim every toward: Direction, at: Offset {
+    borders[Int(toward)][at]
+      == if edge_x(toward, at) == x and edge_y(toward, at) == y {
+        depth
+      } else {
+        (old borders)[Int(toward)][at]
+      }
+  }
+
   if y == 0 { borders[Int(Direction.north)][x] = depth }
   if y == side - 1 { borders[Int(Direction.south)][x] = depth }
   if x == 0 { borders[Int(Direction.west)][y] = depth }

@@ -186,3 +186,117 @@ spec fn Surface.is_seat_of(self, seat: Seat, id: Int, variants: Variants) -> Boo
     and holding.id == id
     and holding.variants == variants
 }
+
+// What every method of a Surface keeps true.
+pub spec fn Surface.is_sound(self) -> Bool { @is_seated() and @is_in_order() and @is_alert() }
+
+spec fn Surface.is_in_order(self) -> Bool {
+  are_all_posted(@directory.borders, @territories) and sleepers_rest(@directory.places)
+}
+
+spec fn are_all_posted(borders: [List<Borders>], territories: [Territory]) -> Bool {
+  opaque
+
+  borders.size == territories.size
+    and every at in 0..borders.size { are_posted(borders[at], territories[at].holdings) }
+}
+
+spec fn are_posted(borders: [Borders], holdings: [Holding]) -> Bool {
+  borders.size == holdings.size
+    and every slot in 0..holdings.size { holdings[slot].patch.has_borders(borders[slot]) }
+}
+
+spec fn sleepers_rest(places: [Place]) -> Bool {
+  opaque
+
+  every place in places { place.rests_if_asleep() }
+}
+
+spec fn Place.rests_if_asleep(self) -> Bool {
+  if self is :asleep(versions) {
+    every holding in versions { holding.is_resting() }
+  } else {
+    true
+  }
+}
+
+spec fn Holding.is_resting(self) -> Bool {
+  @tidal.is_empty() and @patch.is_at_rest() and @patch.has_borders(dry_borders)
+}
+
+// Whether a patch is there, and isn't being stepped.
+spec fn is_idle(places: [Place], id: Int) -> Bool {
+  0 <= id < places.size and places[id] is not :awake(_)
+}
+
+spec fn edge_of(version: Version?, toward: Direction, at: Offset) -> Int {
+  opaque
+
+  depth_under(version, edge_x(toward, at), edge_y(toward, at))
+}
+
+// Whether every patch that has water in its halo is awake.
+spec fn Surface.is_alert(self) -> Bool {
+  are_alert(@directory.places, @territories, @directory.tiling, @variants)
+}
+
+spec fn are_alert(
+  places: [Place],
+  territories: [Territory],
+  tiling: Tiling,
+  variants: Variants,
+) -> Bool {
+  opaque
+
+  every id in 0..places.size {
+    every variant: Variant, toward: Direction, at: Offset {
+      if has(variants, variant) and is_idle(places, tiling.beside(id, toward)) {
+        edge_of(version_in(places, territories, id, variant), toward, at) == 0
+      }
+    }
+  }
+}
+
+// Whether patches have only been built, woken or copied.
+spec fn Surface.is_rearranged(self, earlier: Surface) -> Bool {
+  @is_seated()
+    and @keeps(earlier)
+    and stay_awake(earlier.directory.places, @directory.places)
+    and (@is_in_order() or not earlier.is_in_order())
+    and (@is_alert() or not earlier.is_alert())
+}
+
+spec fn stay_awake(before: [Place], after: [Place]) -> Bool {
+  after.size == before.size and every id in 0..before.size {
+    if before[id] is :awake(_) { after[id] is :awake(_) }
+  }
+}
+
+// What a patch's neighbors read of it.
+spec fn Directory.posted(self, id: Int, variant: Variant) -> Borders {
+  opaque
+
+  if 0 <= id < @places.size
+      and @places[id] is :awake(seats)
+      and seats[variant].territory < @borders.size {
+    @borders[seats[variant].territory].get(seats[variant].slot) else dry_borders
+  } else {
+    dry_borders
+  }
+}
+
+spec fn Directory.edge_toward(self, id: Int, variant: Variant, toward: Direction) -> Edge {
+  neighbor: Int = if 0 <= id < @neighbors.size { @neighbors[id][Int(toward)] else -1 } else { -1 }
+  @posted(neighbor, variant)[Int(opposite(toward))]
+}
+
+spec fn Directory.halo_of(self, id: Int, variant: Variant) -> Borders {
+  opaque
+
+  [
+    @edge_toward(id, variant, :north),
+    @edge_toward(id, variant, :south),
+    @edge_toward(id, variant, :west),
+    @edge_toward(id, variant, :east),
+  ]
+}

@@ -15,9 +15,9 @@ import ./grid { Cell }
 import ./packed_grid { PackedGrid }
 import ./patch {
   Borders, Direction, Edge, Halo, HaloOffset, Layer, Offset, PackedPatch, Patch, Scratch, Weather,
-  dry_edge, is_wet, opposite, side,
+  dry_edge, edge_x, edge_y, is_wet, opposite, side,
 }
-import ./tiling { PatchId, Spot, Tiling, owner }
+import ./tiling { Neighbors, PatchId, Spot, Tiling, owner }
 import ./units { Depth, Height, units_per_mm, wall }
 
 pub type Surface {
@@ -33,6 +33,9 @@ pub type Surface {
   pub readonly sea: [Exchange; max_variants] = [Exchange {}; max_variants],
 }
   claim @directory.blank.is_blank() and @directory.tiling.spans(@ground.width)
+  claim @directory.tiling.has_neighbors(@directory.neighbors)
+  claim @directory.tiling.has_count(@directory.neighbors.size)
+    and @directory.places.size == @directory.neighbors.size
 
 // The units that the sea brought and took.
 pub data Exchange { came_in: Int = 0, went_out: Int = 0 }
@@ -47,9 +50,10 @@ fn Exchange.add(edit self, more: Exchange) {
 pub data Tally { rained: Int, drained: Int, stored: Int }
 
 pub fn Surface.dry(take ground: Frozen<PackedGrid>) -> Surface {
-  claim result.is_seated()
+  claim result.is_sound()
 
   tiling = Tiling(ground.width, ground.height)
+  neighbors = tiling.all_neighbors()
   var open_cells = ground.width * ground.height
   for y in 0..ground.height {
     ground.each_at_least(y, wall, _ => { open_cells -= 1 })
@@ -62,7 +66,8 @@ pub fn Surface.dry(take ground: Frozen<PackedGrid>) -> Surface {
       ground,
       blank: Patch.dry(ground.value, tiling.corner(0)),
       tiling,
-      places: List.filled(tiling.patch_count(), Place.untouched),
+      places: List.filled(neighbors.size, Place.untouched),
+      neighbors,
       borders: [[]],
     },
     territories: [Territory {}],
@@ -184,29 +189,35 @@ pub fn Surface.flooded_cells(self) -> Int {
 }
 
 pub fn Surface.set_depth(edit self, cell: Cell, depth: Depth, variant: Variant = 0) {
-  claim if (old self).is_seated() {
-    @is_seated()
+  claim if (old self).is_sound() {
+    @is_sound()
       and @has_gained(old self, cell, depth - (old self).depth_of(variant, cell), only(variant))
   }
 
   if depth == @depth_in(variant, cell) { return }
   seat = @own_seat(@directory.tiling.locate(cell).patch, variant)
-  proof if (old self).is_seated() { keeping_keeps_depths(old self, self) }
+  proof if (old self).is_sound() {
+    keeping_keeps_depths(old self, self)
+    is_its_version(self, seat, @seated(seat))
+    prove (old self).depth_of(variant, cell)
+      == @seated(seat).patch.depth(cell.x % side, cell.y % side)
+  }
+
   @store(seat, cell, depth)
 }
 
 // Adds water to a cell in every variant, so those that share its patch still do.
 pub fn Surface.pour(edit self, cell: Cell, amount: Depth) {
   require cell.x < @ground.width
-  claim if (old self).is_seated() {
-    @is_seated() and @has_gained(old self, cell, amount, @variants)
+  claim if (old self).is_sound() {
+    @is_sound() and @has_gained(old self, cell, amount, @variants)
   }
 
   if amount == 0 { return }
   var left = @variants
   while left != 0 {
-    invariant if (old self).is_seated() {
-      @is_seated() and @has_gained(old self, cell, amount, @variants & ~left)
+    invariant if (old self).is_sound() {
+      @is_sound() and @has_gained(old self, cell, amount, @variants & ~left)
     }
 
     poured = @pour_into(first(left), cell, amount)
@@ -221,11 +232,11 @@ pub fn Surface.pour(edit self, cell: Cell, amount: Depth) {
 // Returns the variants that share the cell's patch with this one, and so got the water too.
 fn Surface.pour_into(edit self, variant: Variant, cell: Cell, amount: Depth) -> Variants {
   require has(@variants, variant)
-  claim if (old self).is_seated() { @is_seated() and @has_gained(old self, cell, amount, result) }
+  claim if (old self).is_sound() { @is_sound() and @has_gained(old self, cell, amount, result) }
 
   spot = @directory.tiling.locate(cell)
   seat = @wake(spot.patch)[variant]
-  proof if (old self).is_seated() {
+  proof if (old self).is_sound() {
     keeping_keeps_depths(old self, self)
     is_its_version(self, seat, @seated(seat))
   }
@@ -238,8 +249,8 @@ fn Surface.pour_into(edit self, variant: Variant, cell: Cell, amount: Depth) -> 
 fn Surface.store(edit self, seat: Seat, cell: Cell, depth: Depth) {
   require cell.x < @ground.width
   spec holding = (old self).seated(seat)
-  claim if (old self).is_seated() and holding.id == @directory.tiling.patch_of(cell) {
-    @is_seated()
+  claim if (old self).is_sound() and holding.id == @directory.tiling.patch_of(cell) {
+    @is_sound()
       and @has_gained(
         old self,
         cell,
@@ -256,30 +267,47 @@ fn Surface.store(edit self, seat: Seat, cell: Cell, depth: Depth) {
   }
 
   spec stored = self
-  proof if (old self).is_seated() and holding.id == spot.patch {
+  proof if (old self).is_sound() and holding.id == spot.patch {
     storing_changes_one_cell(old self, self, seat, cell, depth)
+    prove @is_in_order()
+    editing_changes_one_patch(old self, self, seat)
+    one_cell_needs_watching(old self, self, spot)
   }
 
-  for toward in Direction.all {
-    invariant if stored.is_seated() { @is_seated() and @keeps(stored) }
+  @wake_around(spot)
+  proof if stored.is_seated() { keeping_keeps_depths(stored, self) }
+}
+
+// Wakes the patches that have a cell in their halos.
+fn Surface.wake_around(edit self, spot: Spot) {
+  claim if (old self).is_seated() { @is_rearranged(old self) }
+  claim if (old self).is_seated() and (old self).is_alert_but_for(spot) { @is_alert() }
+
+  for at, toward in Direction.all {
+    invariant if (old self).is_seated() { @is_rearranged(old self) }
+    invariant every earlier: Direction {
+      if Int(earlier) < at and is_on_edge(spot.x, spot.y, earlier) {
+        not is_idle(@directory.places, @directory.tiling.beside(spot.patch, earlier))
+      }
+    }
 
     _ = @wake(@directory.copier_of(spot, toward) else continue)
   }
 
-  proof if stored.is_seated() { keeping_keeps_depths(stored, self) }
+  proof if (old self).is_seated() { keeping_keeps_edges(old self, self) }
 }
 
 // Sets the height that water has to top to get into or out of a cell.
 pub fn Surface.set_crest(edit self, cell: Cell, height: Height, variant: Variant = 0) {
-  claim if (old self).is_seated() {
-    @is_seated() and @has_depths_of(old self) and @spares(old self, variant)
+  claim if (old self).is_sound() {
+    @is_sound() and @has_depths_of(old self) and @spares(old self, variant)
   }
 
   spot = @directory.tiling.locate(cell)
   @set_crest_in(spot.patch, spot.x, spot.y, height, variant)
   for toward in Direction.all {
-    invariant if (old self).is_seated() {
-      @is_seated() and @has_depths_of(old self) and @spares(old self, variant)
+    invariant if (old self).is_sound() {
+      @is_sound() and @has_depths_of(old self) and @spares(old self, variant)
     }
 
     neighbor = @directory.copier_of(spot, toward) else continue
@@ -295,16 +323,17 @@ fn Surface.set_crest_in(
   height: Height,
   variant: Variant,
 ) {
-  claim if (old self).is_seated() {
-    @is_seated() and @has_depths_of(old self) and @spares(old self, variant)
+  claim if (old self).is_sound() {
+    @is_sound() and @has_depths_of(old self) and @spares(old self, variant)
   }
 
   seat = @own_seat(id, variant)
   spec owned = self
   ground = @ground
   @seated(seat).patch.set_crest(ground.value, x, y, height)
-  proof if (old self).is_seated() {
+  proof if (old self).is_sound() {
     keeping_keeps_depths(old self, owned)
+    same_depths_stay_sound(owned, self, seat)
     editing_changes_one_patch(owned, self, seat)
   }
 }

@@ -6,6 +6,7 @@ type Directory {
   ground: Frozen<PackedGrid>,
   blank: Patch,  // This stands in for an untouched patch, and the one after a territory's last.
   tiling: Tiling,
+  neighbors: List<Neighbors>,
   places: List<Place>,
   borders: List<List<Borders>>,
 }
@@ -22,13 +23,7 @@ data Seat { territory: Size, slot: Size }
 
 const dry_borders: Borders = [dry_edge; 4]
 
-type Holding {
-  variants: Variants,
-  id: PatchId,
-  neighbors: [PatchId?; 4],  // These are by Direction.
-  patch: Patch,
-  tidal: List<TidalCell> = [],
-}
+type Holding { variants: Variants, id: PatchId, patch: Patch, tidal: List<TidalCell> = [] }
 
 data TidalCell { x: Offset, y: Offset, ground: Height, tide: Size }
 
@@ -179,7 +174,7 @@ fn Surface.restless_patches(self) -> List<PatchId> {
 fn Directory.may_sleep(self, holding: Holding) -> Bool {
   holding.tidal.is_empty()
     and holding.patch.is_at_rest()
-    and members(holding.variants).all(variant => @halo_in(variant, holding.neighbors).is_dry())
+    and members(holding.variants).all(variant => @halo_in(variant, holding.id).is_dry())
 }
 
 // Puts every patch to sleep for the moment, and leaves this many empty territories.
@@ -231,7 +226,7 @@ fn Surface.wake_all(edit self) {
 
 // A patch that was asleep joins this territory, until the next redrawing.
 fn Surface.wake(edit self, id: PatchId, territory: Size = 0) -> Seats {
-  claim if (old self).is_seated() { @is_seated() and @keeps(old self) }
+  claim if (old self).is_seated() { @is_rearranged(old self) }
   claim id < (old @directory.places).size
     and identical(@directory.places, (old @directory.places).with_item_at(id, :awake(result)))
 
@@ -249,6 +244,12 @@ fn Surface.wake(edit self, id: PatchId, territory: Size = 0) -> Seats {
   proof if (old self).is_seated() {
     waking_keeps_seats(old self, self, id, territory, woken, seats)
     finds_its_own(woken)
+    prove if (old self).is_in_order() {
+      every holding in woken { holding.is_resting() }
+    }
+
+    prove if (old self).is_in_order() { @is_in_order() }
+    keeping_stays_alert(old self, self)
   }
 
   seats
@@ -269,16 +270,9 @@ fn seats_for(versions: [Holding], territory: Size, from: Size) -> Seats {
 fn unbuilt(ground: PackedGrid, tiling: Tiling, id: PatchId, variants: Variants) -> Versions {
   require variants != 0
   claim is_split(result, id, variants) and result.size == 1
-  claim result[0].patch.is_blank() and result[0].tidal.is_empty()
+  claim result[0].patch.is_blank() and result[0].is_resting()
 
-  neighbors = neighbors_of(tiling, id)
-  [Holding { variants, id, neighbors, patch: Patch.dry(ground, tiling.corner(id)) }]
-}
-
-fn neighbors_of(tiling: Tiling, id: PatchId) -> [PatchId?; 4] {
-  var neighbors: [PatchId?; 4] = [none; 4]
-  for toward in Direction.all { neighbors[Int(toward)] = tiling.neighbor(id, toward) }
-  neighbors
+  [Holding { variants, id, patch: Patch.dry(ground, tiling.corner(id)) }]
 }
 
 fn Surface.seated(self, seat: Seat) -> edit Holding {
@@ -312,26 +306,32 @@ fn Directory.seats(self, id: PatchId) -> Seats {
 inline fn Directory.facing_edge(
   self,
   variant: Variant,
-  neighbor: PatchId?,
+  id: PatchId,
   toward: Direction,
 ) -> read Edge {
-  :awake(seats) = @places[neighbor else return dry_edge] else return dry_edge
+  claim result == @edge_toward(id, variant, toward)
+
+  neighbor = @neighbors[id][Int(toward)] else return dry_edge
+  :awake(seats) = @places[neighbor] else return dry_edge
   seat = seats[variant]
   @borders[seat.territory][seat.slot][Int(opposite(toward))]
 }
 
 inline fn Directory.halo(self, holding: Holding) -> Halo {
   from self
+  claim result.edges() == @halo_of(holding.id, first(holding.variants))
 
-  @halo_in(first(holding.variants), holding.neighbors)
+  @halo_in(first(holding.variants), holding.id)
 }
 
-inline fn Directory.halo_in(self, variant: Variant, take neighbors: [PatchId?; 4]) -> Halo {
+inline fn Directory.halo_in(self, variant: Variant, id: PatchId) -> Halo {
+  claim result.edges() == @halo_of(id, variant)
+
   Halo {
-    north: @facing_edge(variant, neighbors[Int(Direction.north)], :north),
-    south: @facing_edge(variant, neighbors[Int(Direction.south)], :south),
-    west: @facing_edge(variant, neighbors[Int(Direction.west)], :west),
-    east: @facing_edge(variant, neighbors[Int(Direction.east)], :east),
+    north: @facing_edge(variant, id, :north),
+    south: @facing_edge(variant, id, :south),
+    west: @facing_edge(variant, id, :west),
+    east: @facing_edge(variant, id, :east),
   }
 }
 
@@ -343,7 +343,7 @@ inline fn Directory.post_borders(
 ) {
   holding.patch.post(edit borders)
   for toward in Direction.all {
-    neighbor = holding.neighbors[Int(toward)] else continue
+    neighbor = @neighbors[holding.id][Int(toward)] else continue
     if @places[neighbor] is not :awake(_) and is_wet(borders[Int(toward)]) {
       to_wake.push(neighbor)
     }
@@ -352,6 +352,9 @@ inline fn Directory.post_borders(
 
 // Returns the neighbor in this direction if it has a copy of the spot in its halo.
 fn Directory.copier_of(self, spot: Spot, toward: Direction) -> PatchId? {
+  claim (result else -1)
+    == if is_on_edge(spot.x, spot.y, toward) { @tiling.beside(spot.patch, toward) } else { -1 }
+
   if 0 <= spot.x + toward.dx < side and 0 <= spot.y + toward.dy < side { return none }
   @tiling.neighbor(spot.patch, toward)
 }

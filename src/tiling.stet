@@ -1,6 +1,6 @@
 // How a grid is cut into patches, and how patches are shared among threads.
 import ./grid { Cell }
-import ./patch { Direction, Offset, side }
+import ./patch { Direction, Offset, opposite, side }
 
 // Patches are numbered row by row.
 pub type PatchId = Size
@@ -48,7 +48,66 @@ pub fn Tiling.locate(self, cell: Cell) -> Spot {
   Spot { patch: cell.y / side * @across + cell.x / side, x: cell.x % side, y: cell.y % side }
 }
 
+// This is `neighbor` for claims, with -1 for none.
+pub spec fn Tiling.beside(self, id: Int, toward: Direction) -> Int {
+  opaque
+
+  (column, row) = (id % @across + toward.dx, id / @across + toward.dy)
+  if 0 <= column < @across and 0 <= row < @down { row * @across + column } else { -1 }
+}
+
+pub spec fn Tiling.has_count(self, count: Int) -> Bool {
+  opaque
+
+  count == @across * @down
+}
+
+pub proof fn neighbors_are_mutual(tiling: Tiling, count: Int, id: Int, toward: Direction) {
+  spec other = tiling.beside(id, toward)
+
+  require tiling.has_count(count), 0 <= id < count
+
+  claim other == -1 or (0 <= other < count and tiling.beside(other, opposite(toward)) == id)
+
+  spec column = id % tiling.across + toward.dx
+  spec row = id / tiling.across + toward.dy
+  prove id / tiling.across < tiling.down
+  prove opposite(toward).dx == -toward.dx and opposite(toward).dy == -toward.dy
+  prove other == -1 or (other / tiling.across == row and other % tiling.across == column)
+}
+
+// A patch's neighbors, by Direction.
+pub type Neighbors = [PatchId?; 4]
+
+pub spec fn Tiling.has_neighbors(self, all: [Neighbors]) -> Bool {
+  opaque
+
+  every id in 0..all.size {
+    every toward: Direction { (all[id][Int(toward)] else -1) == @beside(id, toward) }
+  }
+}
+
+pub fn Tiling.all_neighbors(self) -> List<Neighbors> {
+  claim @has_count(result.size) and @has_neighbors(result)
+
+  var all = List<Neighbors>()
+  for id in 0..@patch_count() {
+    invariant all.size == id, @has_neighbors(all)
+
+    all.push([
+      @neighbor(id, :north),
+      @neighbor(id, :south),
+      @neighbor(id, :west),
+      @neighbor(id, :east),
+    ])
+  }
+
+  all
+}
+
 pub fn Tiling.neighbor(self, id: PatchId, toward: Direction) -> PatchId? {
+  claim (result else -1) == @beside(id, toward)
+
   (column, row) = (id % @across + toward.dx, id / @across + toward.dy)
   if 0 <= column < @across and 0 <= row < @down { row * @across + column } else { none }
 }

@@ -1,5 +1,3 @@
-import ./patch { opposite }
-
 test "each cell is found in the patch that covers it" {
   tiling = Tiling(70, 33)
   cell = Cell { x: each(0, 31, 32, 69), y: each(0, 31, 32) }

@@ -114,11 +114,9 @@ pub fn ParkedSurface.resume(take self) -> Surface {
   var surface = take @empty, ids = List<PatchId>()
   for id, packed in take @patches {
     if packed.is_empty() { continue }
-    neighbors = neighbors_of(surface.directory.tiling, id)
     surface.directory.places[id] = :asleep(packed.map(each => Holding {
       variants: each.variants,
       id,
-      neighbors,
       patch: each.patch.unpack(surface.ground.value),
       tidal: each.tidal,
     }))
@@ -134,7 +132,7 @@ pub fn ParkedSurface.resume(take self) -> Surface {
 fn Surface.own_seat(edit self, id: PatchId, variant: Variant) -> Seat {
   require has(@variants, variant)
   claim if (old self).is_seated() {
-    @is_seated() and @keeps(old self) and @is_seat_of(result, id, only(variant))
+    @is_rearranged(old self) and @is_seat_of(result, id, only(variant))
   }
 
   seat = @wake(id)[variant]
@@ -144,7 +142,7 @@ fn Surface.own_seat(edit self, id: PatchId, variant: Variant) -> Seat {
 // Gives some of a patch's variants a copy of it, and returns the copy's seat.
 fn Surface.unshare(edit self, seat: Seat, leaving: Variants) -> Seat {
   require leaving != 0, leaving != @seated(seat).variants, leaving & ~@seated(seat).variants == 0
-  claim if (old self).is_seated() { @is_seated() and @keeps(old self) }
+  claim if (old self).is_seated() { @is_rearranged(old self) }
   claim @is_seat_of(result, (old self).seated(seat).id, leaving)
 
   other = Holding { ..@seated(seat), variants: leaving }
@@ -153,7 +151,12 @@ fn Surface.unshare(edit self, seat: Seat, leaving: Variants) -> Seat {
   @directory.borders[seat.territory].push(@directory.borders[seat.territory][seat.slot])
   @seated(seat).variants &= ~leaving
   @territories[seat.territory].holdings.push(other)
-  proof if (old self).is_seated() { parting_keeps_seats(old self, self, seat, leaving) }
+  proof if (old self).is_seated() {
+    parting_keeps_seats(old self, self, seat, leaving)
+    prove if (old self).is_in_order() { @is_in_order() }
+    keeping_stays_alert(old self, self)
+  }
+
   new_seat
 }
 
@@ -202,11 +205,11 @@ fn Directory.dissenters(self, holding: Holding) -> Variants {
   if others == 0 { return 0 }
   var found: Variants = 0
   for toward in Direction.all {
-    neighbor = holding.neighbors[Int(toward)] else continue
+    neighbor = @neighbors[holding.id][Int(toward)] else continue
     :awake(seats) = @places[neighbor] else continue
     for variant in members(others) {
       if seats[variant] == seats[leader] { continue }
-      if @facing_edge(variant, neighbor, toward) != @facing_edge(leader, neighbor, toward) {
+      if @facing_edge(variant, holding.id, toward) != @facing_edge(leader, holding.id, toward) {
         found |= only(variant)
       }
     }

@@ -91,7 +91,7 @@ spec fn has_same_seats(before: [Territory], after: [Territory]) -> Bool {
 }
 
 spec fn Holding.is_still(self, earlier: Holding) -> Bool {
-  @id == earlier.id and @variants == earlier.variants and @neighbors == earlier.neighbors
+  @id == earlier.id and @variants == earlier.variants
 }
 
 proof fn same_seats_stay_seated(before: Surface, after: Surface) {
@@ -291,4 +291,83 @@ proof fn storing_changes_one_cell(
       kept_depth(before.version(id, variant), after.version(id, variant), x, y)
     }
   }
+}
+
+proof fn keeping_keeps_edges(before: Surface, after: Surface) {
+  require after.keeps(before)
+  claim every id in -1..before.directory.places.size {
+    every variant: Variant, toward: Direction, at: Offset {
+      if has(after.variants, variant) {
+        edge_of(after.version(id, variant), toward, at)
+          == edge_of(before.version(id, variant), toward, at)
+      }
+    }
+  }
+}
+
+proof fn keeping_stays_alert(before: Surface, after: Surface) {
+  require after.keeps(before), stay_awake(before.directory.places, after.directory.places)
+  require after.variants == before.variants, after.directory.tiling == before.directory.tiling
+  claim if before.is_alert() { after.is_alert() }
+
+  keeping_keeps_edges(before, after)
+}
+
+spec fn is_on_edge(x: Offset, y: Offset, toward: Direction) -> Bool {
+  not (0 <= x + toward.dx < side and 0 <= y + toward.dy < side)
+}
+
+spec fn Surface.is_alert_but_for(self, spot: Spot) -> Bool {
+  every id in 0..@directory.places.size {
+    every variant: Variant, toward: Direction, at: Offset {
+      if has(@variants, variant)
+          and is_idle(@directory.places, @directory.tiling.beside(id, toward)) {
+        edge_of(@version(id, variant), toward, at) == 0
+          or (id == spot.patch and is_on_edge(spot.x, spot.y, toward))
+      }
+    }
+  }
+}
+
+proof fn one_cell_needs_watching(before: Surface, after: Surface, spot: Spot) {
+  require before.is_alert(), identical(after.directory.places, before.directory.places)
+  require after.variants == before.variants, after.directory.tiling == before.directory.tiling
+  require every id in 0..before.directory.places.size {
+    every variant: Variant, x: Offset, y: Offset {
+      if has(before.variants, variant) and not (id == spot.patch and x == spot.x and y == spot.y) {
+        depth_under(after.version(id, variant), x, y)
+          == depth_under(before.version(id, variant), x, y)
+      }
+    }
+  }
+
+  claim after.is_alert_but_for(spot)
+
+  prove every id in 0..before.directory.places.size {
+    every variant: Variant, toward: Direction, at: Offset {
+      if has(before.variants, variant)
+          and not (id == spot.patch and is_on_edge(spot.x, spot.y, toward)) {
+        edge_of(after.version(id, variant), toward, at)
+          == edge_of(before.version(id, variant), toward, at)
+      }
+    }
+  }
+}
+
+proof fn same_depths_stay_sound(before: Surface, after: Surface, seat: Seat) {
+  require before.is_sound(),
+    has_edited(before, after, seat),
+    identical(after.directory, before.directory)
+
+  spec holding = before.territories[seat.territory].holdings[seat.slot]
+  spec edited = after.territories[seat.territory].holdings[seat.slot]
+
+  require every x in 0..side, y in 0..side { edited.patch.depth(x, y) == holding.patch.depth(x, y) }
+
+  claim after.is_sound()
+
+  editing_changes_one_patch(before, after, seat)
+  one_cell_needs_watching(before, after, Spot { patch: 0, x: 1, y: 1 })
+  prove holding.patch.has_borders(before.directory.borders[seat.territory][seat.slot])
+  prove edited.patch.has_borders(before.directory.borders[seat.territory][seat.slot])
 }
