@@ -566,3 +566,15 @@ pub simd fn Patch.stored(self) -> Int {
 
 // Whether a step would change nothing, as long as the halo is dry.
 pub fn Patch.is_at_rest(self) -> Bool { @wet == 0 and not @has_currents }
+
+// So a patch may sleep through a step or a spell, and it has no water to count and no times owed.
+pub proof fn rest_changes_nothing(patch: Patch) {
+  require patch.is_at_rest()
+  claim every step: Step { patch.is_after_step(patch, [dry_edge; 4], step) } by {
+    rest_is_a_step(patch, [dry_edge; 4], step)
+  }
+
+  claim every flood_depth: Depth { patch.is_timed(flood_depth) }
+  claim patch.has_borders([dry_edge; 4])
+  claim patch.water() == 0 by { dry_cells_hold_nothing(patch.cells.depth) }
+}

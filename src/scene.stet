@@ -197,3 +197,11 @@ pub spec fn Scene.has_greatest(self, depth: Int) -> Bool {
 
   @reaches(depth) and every x in 0..side, y in 0..side { @next_depth(x, y) <= depth }
 }
+
+// The same, if the patch may first have been switched to the plain rule.
+pub spec fn Patch.is_after_step(self, before: Patch, halo: Borders, step: Step) -> Bool {
+  opaque
+
+  (before.terrain is none or @terrain == before.terrain)
+    and @follows(Scene { ..before.scene(halo, step), terrain: @terrain })
+}

@@ -11,12 +11,33 @@ spec fn Cells.weathered(self, weather: Weather, x: Offset, y: Offset) -> Int {
   max(rain + @depth[index(x, y)] - weather.drain, 0)
 }
 
-// Whether each cell that has flooded has its time.
-pub spec fn Patch.is_timed(self) -> Bool {
+pub spec fn Patch.is_after_spell(
+  self,
+  before: Patch,
+  weather: Weather,
+  flood_depth: Depth,
+  time: i32,
+) -> Bool {
   opaque
 
-  every x in 0..side, y in 0..side {
-    @peak_at(x, y) < @flood_depth or @flood_time_at(x, y) is not none
+  (every x in 0..side, y in 0..side {
+    @depth_at(x, y) == before.cells.weathered(weather, x, y)
+      and @peak_at(x, y) == max(before.peak_at(x, y), @depth_at(x, y))
+  })
+    and every x in 0..side, y in 0..side {
+      earlier = time_in(before.flooded_at, x, y)
+      time_in(@flooded_at, x, y)
+        == if earlier == not_flooded and @peak_at(x, y) >= flood_depth { time } else { earlier }
+    }
+}
+
+// Whether each cell that has been this deep has its time. That's only owed if no earlier spell
+// ended with a greater depth.
+pub spec fn Patch.is_timed(self, flood_depth: Depth) -> Bool {
+  opaque
+
+  flood_depth < @flood_depth or every x in 0..side, y in 0..side {
+    @peak_at(x, y) < flood_depth or @flood_time_at(x, y) is not none
   }
 }
 
@@ -35,21 +56,8 @@ pub simd fn Patch.end_spell(
   claim @water() == old @water() + @open_cells * weather.rain - result.drained
 
   // Skipping dry blocks, and those that have flooded, alters no depth, peak or time.
-  claim every x in 0..side, y in 0..side {
-    @depth_at(x, y) == (old @cells).weathered(weather, x, y)
-      and @peak_at(x, y) == max((old self).peak_at(x, y), @depth_at(x, y))
-  }
-
-  claim every x in 0..side, y in 0..side {
-    before = (old self).flood_time_at(x, y)
-    if before is none and @peak_at(x, y) >= flood_depth {
-      @flood_time_at(x, y) == time
-    } else {
-      @flood_time_at(x, y) == before
-    }
-  }
-
-  claim @flood_depth == flood_depth and @is_timed()
+  claim @is_after_spell(old self, weather, flood_depth, time)
+  claim @is_timed(flood_depth)
 
   among = if weather.rain > weather.drain { ~u64(0) } else { @wet }
   prove every x in 0..side, y in 0..side {

@@ -7,7 +7,7 @@
 //
 // A patch may sleep only while it's at rest and no neighbor's bordering row is wet. A step would
 // change nothing in such a patch. Whatever wets a bordering row wakes the patch that it faces.
-part seating, territories, variants, proofs/seats
+part seating, territories, variants, passes, proofs/seats, proofs/sweeps
 
 import parallel
 import ./flow { Step }
@@ -39,6 +39,8 @@ pub type Surface {
 
 // The units that the sea brought and took.
 pub data Exchange { came_in: Int = 0, went_out: Int = 0 }
+
+spec fn Exchange.net(self) -> Int { @came_in - @went_out }
 
 fn Exchange.add(edit self, more: Exchange) {
   @came_in += more.came_in
@@ -102,15 +104,24 @@ pub fn Surface.add_tide(edit self, tide: Size, cells: [Cell]) {
 
 // Fills or empties each tide's cells to its level.
 pub fn Surface.hold_tides(edit self, levels: [Height]) {
+  claim if (old self).is_sound() { @is_sound() }
+
   if levels.is_empty() { return }
   @sweep(:hold_tides(levels))
 }
 
 // If it's given the tides' next levels, it then does `hold_tides` in the same pass.
 pub fn Surface.step(edit self, step: Step, next_tides: [Height] = []) {
+  // No thread, territory or other variant comes into what happens to a patch.
+  claim if (old self).is_sound() { @is_sound() and @is_after_step(old self, step) }
+
   @part_where_halos_differ()
   is_deep = replace(edit @deepest, [0; max_variants]).any(depth => depth >= flow.quick_depth)
+  spec parted = self
   @sweep(:step(step, is_deep, next_tides))
+  proof if (old self).is_sound() {
+    sweeping_is_a_step(old self, parted, self, step, is_deep, next_tides)
+  }
 }
 
 // Applies a spell of weather, and then gives `time` to each cell that has newly reached
@@ -122,10 +133,17 @@ pub fn Surface.end_spell(
   time: i32,
 ) -> [Tally; max_variants] {
   require flood_depth > 0
+  claim if (old self).is_sound() {
+    @is_sound() and @is_after_spell(old self, weather, flood_depth, time)
+  }
 
   @deepest = [0; max_variants]
   if weather.rain > weather.drain { @wake_all() }
+  spec woken = self
   @sweep(:end_spell(weather, flood_depth, time))
+  proof if (old self).is_sound() {
+    sweeping_ends_a_spell(old self, woken, self, weather, flood_depth, time)
+  }
 
   // In a patch that's still asleep, the drains take all the rain.
   rained = @open_cells * weather.rain

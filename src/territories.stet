@@ -50,10 +50,27 @@ type Job =
   | end_spell(Weather, flood_depth: Depth, time: i32)
 
 simd fn Territory.run(edit self, job: Job, directory: Directory, edit posted: List<Borders>) {
+  claim @has_done(old self, job, directory, posted)
+
+  posted.truncate(@holdings.size)
   posted.grow_to(@holdings.size, dry_borders)
   @report = Report {}
   var scratch = Scratch()
   for slot in 0..@holdings.size {
+    invariant @holdings.size == (old @holdings).size, posted.size == @holdings.size
+    invariant every later in slot..@holdings.size {
+      identical(@holdings[later], (old @holdings)[later])
+    }
+
+    invariant every done in 0..slot {
+      @holdings[done].has_done((old @holdings)[done], job, directory)
+    }
+
+    invariant every done in 0..slot { @holdings[done].patch.has_borders(posted[done]) }
+    invariant every done in 0..slot {
+      directory.will_wake(@holdings[done].id, posted[done], @report.to_wake)
+    }
+
     if slot + 1 < @holdings.size {
       // Some of the next halo may be in another core's cache.
       directory.halo(@holdings[slot + 1]).prefetch()
@@ -74,6 +91,8 @@ simd fn Holding.run(
   edit scratch: Scratch,
   edit report: Report,
 ) {
+  claim @has_done(old self, job, directory)
+
   match job {
     :post => {}
     :record_peaks => report.note_depth(@variants, @patch.record_peaks())
@@ -82,7 +101,10 @@ simd fn Holding.run(
       halo = directory.halo(self)
       if is_deep { @patch.allow_for_depth(directory.ground.value, halo) }
       report.note_depth(@variants, @patch.step(step, halo, edit scratch, upcoming))
+      spec stepped = @patch
+      prove stepped.is_after_step(old @patch, directory.halo_of(@id, leader_of(@variants)), step)
       if not (next_tides.is_empty() or @tidal.is_empty()) { @hold_tides(next_tides, edit report) }
+      prove @version().is_after_tides(Version { patch: stepped, tidal: @tidal })
     }
     :end_spell(weather, flood_depth, time) => {
       found = @patch.end_spell(weather, flood_depth, time)
@@ -103,8 +125,23 @@ fn Report.tally(edit self, variants: Variants, more: Tally) {
 }
 
 fn Holding.hold_tides(edit self, levels: [Height], edit report: Report) {
+  // All that the patch gains or loses is booked to the sea, in just the variants that share it.
+  claim every variant in 0..max_variants {
+    report.sea[variant].net()
+      == (old report.sea)[variant].net()
+        + if has(@variants, variant) { @patch.water() - old @patch.water() } else { 0 }
+  }
+
+  claim @version().is_after_tides((old self).version())
+
+  if @tidal.is_empty() { return }
   var sea = Exchange {}, deepest: Depth = 0
   for cell in @tidal {
+    invariant sea.net() == @patch.water() - old @patch.water()
+    invariant every x: Offset, y: Offset {
+      @patch.depth(x, y) == (old @patch).depth(x, y) or is_tidal(@tidal, x, y)
+    }
+
     depth = max(levels[cell.tide] - cell.ground, 0) * units_per_mm
     rise = depth - @patch.depth_at(cell.x, cell.y)
     @patch.set_depth(cell.x, cell.y, depth)
@@ -114,22 +151,87 @@ fn Holding.hold_tides(edit self, levels: [Height], edit report: Report) {
   }
 
   report.note_depth(@variants, deepest)
-  for variant in members(@variants) { report.sea[variant].add(sea) }
+  for variant in 0..max_variants {
+    if has(@variants, variant) { report.sea[variant].add(sea) }
+  }
 }
 
 // Has the threads do a job in their territories, and then wakes the patches that water has reached.
 fn Surface.sweep(edit self, job: Job) {
+  spec was_ready = (old self).is_seated() and sleepers_rest(old @directory.places)
+  claim if was_ready { @is_sound() }
+  claim if was_ready and (job is not :step(_, _, _) or (old self).is_agreed()) {
+    @has_done(old self, job)
+  }
+
   run_all(job, @directory, edit @territories, edit @next_borders)
   swap(edit @directory.borders, edit @next_borders)
-  for at in 0..@territories.size {
+  for territory in @territories {
     for variant in members(@variants) {
-      @deepest[variant] = max(@deepest[variant], @territories[at].report.deepest[variant])
-      @sea[variant].add(@territories[at].report.sea[variant])
+      @deepest[variant] = max(@deepest[variant], territory.report.deepest[variant])
+      @sea[variant].add(territory.report.sea[variant])
+    }
+  }
+
+  reached = all_to_wake(@territories)
+  spec swept = self
+  proof if was_ready { sweeping_does_its_job(old self, self, job, reached) }
+  @wake_each(reached)
+  proof if was_ready {
+    waking_makes_alert(swept, self, reached)
+    if swept.has_done(old self, job) { job_stays_done(old self, swept, self, job) }
+  }
+}
+
+// Each patch comes with the territory that asked for it.
+fn all_to_wake(territories: [Territory]) -> List<(PatchId, Size)> {
+  claim every territory in territories {
+    every id in territory.report.to_wake { is_listed(result, id) }
+  }
+
+  var all = List<(PatchId, Size)>()
+  for at, territory in territories {
+    invariant every done in territories[..at] {
+      every id in done.report.to_wake { is_listed(all, id) }
     }
 
-    // Only reading a report leaves it in its own core's cache.
-    if @territories[at].report.to_wake.is_empty() { continue }
-    for id in copy @territories[at].report.to_wake { _ = @wake(id, at) }
+    add_all(edit all, territory.report.to_wake, at)
+  }
+
+  all
+}
+
+fn add_all(edit all: List<(PatchId, Size)>, ids: [PatchId], territory: Size) {
+  claim every id: PatchId {
+    if is_listed(old all, id) or ids.has(id) { is_listed(all, id) }
+  }
+
+  for at, id in ids {
+    invariant every other: PatchId {
+      if is_listed(old all, other) or ids[..at].has(other) { is_listed(all, other) }
+    }
+
+    all.push((id, territory))
+  }
+}
+
+fn Surface.wake_each(edit self, wanted: [(PatchId, Size)]) {
+  claim if (old self).is_seated() { @is_rearranged(old self) }
+  claim every id in 0..@directory.places.size {
+    @directory.places[id] is :awake(_)
+      or (not is_listed(wanted, id)
+        and identical(@directory.places[id], (old @directory.places)[id]))
+  }
+
+  for at, (id, territory) in wanted {
+    invariant if (old self).is_seated() { @is_rearranged(old self) }
+    invariant every other in 0..@directory.places.size {
+      @directory.places[other] is :awake(_)
+        or (not is_listed(wanted[..at], other)
+          and identical(@directory.places[other], (old @directory.places)[other]))
+    }
+
+    _ = @wake(id, territory)
   }
 }
 
@@ -139,7 +241,22 @@ fn run_all(
   edit territories: [Territory],
   edit posted: [List<Borders>],
 ) {
-  parallel.each_index(territories.size, at => territories[at].run(job, directory, edit posted[at]))
+  require posted.size == territories.size
+  claim every at in 0..territories.size {
+    territories[at].has_done((old territories)[at], job, directory, posted[at])
+  }
+
+  parallel.each_index(territories.size, at => {
+    invariant every done in 0..at {
+      territories[done].has_done((old territories)[done], job, directory, posted[done])
+    }
+
+    invariant every later in at..territories.size {
+      identical(territories[later], (old territories)[later])
+    }
+
+    territories[at].run(job, directory, edit posted[at])
+  })
 }
 
 // Puts dry patches to sleep, and shares the rest among this many territories, by their work.
@@ -214,14 +331,33 @@ pub fn Surface.awake_patches(self) -> Size {
 }
 
 fn Surface.wake_all(edit self) {
-  if @directory.places.all(place => place is :awake(_)) { return }
-  (ground, tiling, variants) = (@ground, @directory.tiling, @variants)
-  @directory.places.parallel_each((id, edit place) => {
-    if place is :untouched { place = :asleep(unbuilt(ground.value, tiling, id, variants)) }
-  })
+  claim if (old self).is_seated() { @is_seated() and @keeps(old self) }
+  claim every place in @directory.places { place is :awake(_) }
 
+  if @directory.places.all(place => place is :awake(_)) { return }
+  build_all(edit @directory.places, @ground.value, @directory.tiling, @variants)
+  proof if (old self).is_seated() { building_keeps_seats(old self, self) }
   count = @directory.places.size
-  for id in 0..count { _ = @wake(id, owner(id, count, @territories.size)) }
+  for id in 0..count {
+    invariant if (old self).is_seated() { @is_seated() and @keeps(old self) }
+    invariant every done in 0..id { @directory.places[done] is :awake(_) }
+
+    _ = @wake(id, owner(id, count, @territories.size))
+  }
+}
+
+fn build_all(edit places: [Place], ground: PackedGrid, tiling: Tiling, variants: Variants) {
+  claim every id in 0..places.size { places[id].is_built_from((old places)[id], id, variants) }
+
+  places.parallel_each((id, edit place) => {
+    invariant every done in 0..id {
+      places[done].is_built_from((old places)[done], done, variants)
+    }
+
+    invariant every later in id..places.size { identical(places[later], (old places)[later]) }
+
+    if place is :untouched { place = :asleep(unbuilt(ground, tiling, id, variants)) }
+  })
 }
 
 // A patch that was asleep joins this territory, until the next redrawing.
@@ -341,8 +477,21 @@ inline fn Directory.post_borders(
   edit borders: Borders,
   edit to_wake: List<PatchId>,
 ) {
+  claim holding.patch.has_borders(borders) and @will_wake(holding.id, borders, to_wake)
+  claim every id: PatchId {
+    if (old to_wake).has(id) { to_wake.has(id) }
+  }
+
   holding.patch.post(edit borders)
-  for toward in Direction.all {
+  for at, toward in Direction.all {
+    invariant every id: PatchId {
+      if (old to_wake).has(id) { to_wake.has(id) }
+    }
+
+    invariant every done: Direction {
+      if Int(done) < at { @will_wake_toward(holding.id, done, borders, to_wake) }
+    }
+
     neighbor = @neighbors[holding.id][Int(toward)] else continue
     if @places[neighbor] is not :awake(_) and is_wet(borders[Int(toward)]) {
       to_wake.push(neighbor)

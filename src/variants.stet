@@ -144,6 +144,8 @@ fn Surface.unshare(edit self, seat: Seat, leaving: Variants) -> Seat {
   require leaving != 0, leaving != @seated(seat).variants, leaving & ~@seated(seat).variants == 0
   claim if (old self).is_seated() { @is_rearranged(old self) }
   claim @is_seat_of(result, (old self).seated(seat).id, leaving)
+    and has_parted(old self, self, seat, leaving)
+  claim if (old self).is_sound() { @has_halos_of(old self) }
 
   other = Holding { ..@seated(seat), variants: leaving }
   new_seat = Seat { ..seat, slot: @territories[seat.territory].holdings.size }
@@ -155,6 +157,7 @@ fn Surface.unshare(edit self, seat: Seat, leaving: Variants) -> Seat {
     parting_keeps_seats(old self, self, seat, leaving)
     prove if (old self).is_in_order() { @is_in_order() }
     keeping_stays_alert(old self, self)
+    if (old self).is_sound() { keeping_keeps_halos(old self, self) }
   }
 
   new_seat
@@ -174,48 +177,109 @@ fn moved(seats: Seats, variants: Variants, to: Seat) -> Seats {
 }
 
 fn Surface.part_where_halos_differ(edit self) {
-  if @variants.count_ones() == 1 { return }
+  claim if (old self).is_sound() { @is_rearranged(old self) and @is_agreed() }
+  claim stay_awake(@directory.places, old @directory.places)
+
+  if @variants.count_ones() == 1 {
+    proof if @is_seated() { one_variant_agrees(self) }
+    return
+  }
+
   directory = @directory
-  disputed = parallel.map(@territories, territory => {
-    var slots = List<Size>()
-    for slot, holding in territory.holdings {
-      if directory.dissenters(holding) != 0 { slots.push(slot) }
-    }
-
-    slots
-  })
-
-  for territory, slots in disputed {
-    for slot in slots {
-      // Those that leave may differ among themselves too.
-      var seat = Seat { territory, slot }
-      loop {
-        leaving = @directory.dissenters(@seated(seat))
-        if leaving == 0 { break }
-        seat = @unshare(seat, leaving)
+  disputed = parallel.map(@territories, territory => directory.has_dissent(territory.holdings))
+  for territory, is_disputed in disputed {
+    invariant @territories.size == disputed.size,
+      stay_awake(@directory.places, old @directory.places)
+    invariant if (old self).is_sound() {
+      @is_rearranged(old self) and every at in 0..disputed.size {
+        (at >= territory and disputed[at]) or @directory.all_agree(@territories[at].holdings)
       }
     }
+
+    if is_disputed { @part_within(territory) }
   }
+}
+
+fn Surface.part_within(edit self, territory: Size) {
+  require territory < @territories.size
+  claim @has_only_changed(old self, territory)
+  claim if (old self).is_sound() {
+    @is_rearranged(old self)
+      and @has_halos_of(old self)
+      and @directory.all_agree(@territories[territory].holdings)
+  }
+
+  // Those that leave go to the end, and may differ among themselves too.
+  var slot: Size = 0
+  while slot < @territories[territory].holdings.size {
+    invariant @has_only_changed(old self, territory), slot <= @territories[territory].holdings.size
+    invariant if (old self).is_sound() { @is_rearranged(old self) and @has_halos_of(old self) }
+    invariant if (old self).is_sound() {
+      every done in 0..slot { @directory.agrees(@territories[territory].holdings[done]) }
+    }
+
+    seat = Seat { territory, slot }
+    leaving = @directory.dissenters(@seated(seat))
+    proof splits_in_two(@seated(seat).variants, leaving)
+    if leaving != 0 { _ = @unshare(seat, leaving) }
+    slot += 1
+  }
+}
+
+fn Directory.has_dissent(self, holdings: [Holding]) -> Bool {
+  claim result or @all_agree(holdings)
+
+  holdings.any(holding => @dissenters(holding) != 0)
 }
 
 // Returns those of a patch's variants whose halo isn't the first one's.
 fn Directory.dissenters(self, holding: Holding) -> Variants {
+  claim holding.variants != 0
+  claim every variant in 0..max_variants {
+    if has(holding.variants, variant) and not has(result, variant) {
+      @halo_of(holding.id, variant) == @halo_of(holding.id, first(holding.variants))
+    }
+  }
+
   leader = first(holding.variants)
-  others = holding.variants & ~only(leader)
-  if others == 0 { return 0 }
   var found: Variants = 0
-  for toward in Direction.all {
-    neighbor = @neighbors[holding.id][Int(toward)] else continue
-    :awake(seats) = @places[neighbor] else continue
-    for variant in members(others) {
-      if seats[variant] == seats[leader] { continue }
-      if @facing_edge(variant, holding.id, toward) != @facing_edge(leader, holding.id, toward) {
-        found |= only(variant)
+  for variant in 0..max_variants {
+    invariant every done in 0..variant {
+      if has(holding.variants, done) and not has(found, done) {
+        @halo_of(holding.id, done) == @halo_of(holding.id, leader)
       }
+    }
+
+    if variant != leader
+        and has(holding.variants, variant)
+        and not @has_same_halo(holding.id, variant, leader) {
+      found |= only(variant)
     }
   }
 
   found
+}
+
+inline fn Directory.has_same_halo(self, id: PatchId, a: Variant, b: Variant) -> Bool {
+  claim if result { @halo_of(id, a) == @halo_of(id, b) }
+
+  @has_same_edge(id, a, b, :north)
+    and @has_same_edge(id, a, b, :south)
+    and @has_same_edge(id, a, b, :west)
+    and @has_same_edge(id, a, b, :east)
+}
+
+inline fn Directory.has_same_edge(
+  self,
+  id: PatchId,
+  a: Variant,
+  b: Variant,
+  toward: Direction,
+) -> Bool {
+  claim if result { @edge_toward(id, a, toward) == @edge_toward(id, b, toward) }
+
+  :awake(seats) = @places[@neighbors[id][Int(toward)] else return true] else return true
+  seats[a] == seats[b] or @facing_edge(a, id, toward) == @facing_edge(b, id, toward)
 }
 
 // Merges versions that are alike, as they are where two plans close the same gate.

@@ -371,3 +371,30 @@ proof fn same_depths_stay_sound(before: Surface, after: Surface, seat: Seat) {
   prove holding.patch.has_borders(before.directory.borders[seat.territory][seat.slot])
   prove edited.patch.has_borders(before.directory.borders[seat.territory][seat.slot])
 }
+
+spec fn Place.is_built_from(self, earlier: Place, id: Int, variants: Variants) -> Bool {
+  if earlier is :untouched {
+    self is :asleep(versions)
+      and is_split(versions, id, variants)
+      and versions.size == 1
+      and versions[0].patch.is_blank()
+      and versions[0].tidal.is_empty()
+  } else {
+    identical(self, earlier)
+  }
+}
+
+proof fn building_keeps_seats(before: Surface, after: Surface) {
+  spec places = after.directory.places
+
+  require before.is_seated(),
+    after.variants == before.variants,
+    identical(after.territories, before.territories)
+  require places.size == before.directory.places.size
+  require every id in 0..places.size {
+    places[id].is_built_from(before.directory.places[id], id, before.variants)
+  }
+
+  claim after.is_seated()
+  claim after.keeps(before)
+}
