@@ -300,3 +300,22 @@ spec fn Directory.halo_of(self, id: Int, variant: Variant) -> Borders {
     @edge_toward(id, variant, :east),
   ]
 }
+
+// Versions are merged if they're `==`, so a current of 0 may change its sign.
+spec fn is_alike(before: Version?, after: Version?) -> Bool {
+  is_kept(before, after) or (before is some(was) and after is some(now) and now.is_like(was))
+}
+
+spec fn Version.is_like(self, other: Version) -> Bool {
+  opaque
+
+  identical(self, other) or (@patch == other.patch and @tidal == other.tidal)
+}
+
+pub spec fn Surface.is_like(self, earlier: Surface) -> Bool {
+  every id in 0..@directory.places.size, variant in 0..max_variants {
+    if has(@variants, variant) {
+      is_alike(earlier.version(id, variant), @version(id, variant))
+    }
+  }
+}

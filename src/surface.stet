@@ -7,7 +7,7 @@
 //
 // A patch may sleep only while it's at rest and no neighbor's bordering row is wet. A step would
 // change nothing in such a patch. Whatever wets a bordering row wakes the patch that it faces.
-part seating, territories, variants, passes, proofs/seats, proofs/sweeps
+part seating, territories, variants, passes, proofs/seats, proofs/sweeps, proofs/unseating
 
 import parallel
 import ./flow { Step }
@@ -32,6 +32,7 @@ pub type Surface {
   // This is the total for all of its tides so far.
   pub readonly sea: [Exchange; max_variants] = [Exchange {}; max_variants],
 }
+  claim @variants != 0
   claim @directory.blank.is_blank() and @directory.tiling.spans(@ground.width)
   claim @directory.tiling.has_neighbors(@directory.neighbors)
   claim @directory.tiling.has_count(@directory.neighbors.size)

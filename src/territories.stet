@@ -263,25 +263,43 @@ fn run_all(
 pub fn Surface.redraw(edit self, territories: Size) {
   require territories > 0
 
+  // Every variant's patches are as they were, to the last depth, peak, time and current.
+  claim if (old self).is_sound() { @is_sound() and @is_like(old self) }
+
   restless = @restless_patches()
   @unseat_all(territories)
+  spec unseated = self
   if @variants.count_ones() > 1 {
-    @directory.places.parallel_each((_, edit place) => {
-      if edit place is :asleep(versions) { rejoin(edit versions) }
-    })
+    rejoin_all(edit @directory.places)
+    proof if (old self).is_sound() { rejoining_keeps_seats(unseated, self, restless) }
   }
 
+  prove if (old self).is_sound() { @is_like(old self) and @rests_outside(restless) }
   @share_out(restless)
 }
 
 // Returns the patches that may not sleep, in order.
 fn Surface.restless_patches(self) -> List<PatchId> {
+  claim if @is_sound() { @rests_outside(result) }
+
   var ids = List<PatchId>()
-  for territory in @territories {
-    for holding in territory.holdings {
+  for at, territory in @territories {
+    invariant every done in 0..at { rest_or_are_in(@territories[done].holdings, ids) }
+
+    for slot, holding in territory.holdings {
+      invariant every done in 0..at { rest_or_are_in(@territories[done].holdings, ids) }
+      invariant rest_or_are_in(territory.holdings[..slot], ids)
+
       if not @directory.may_sleep(holding) { ids.push(holding.id) }
     }
   }
+
+  prove if @is_sound() { @rests_outside(ids) }
+  in_order(ids)
+}
+
+fn in_order(take ids: List<PatchId>) -> List<PatchId> {
+  claim every id in old ids { result.has(id) }
 
   ids.sort()
   ids.dedup()
@@ -289,6 +307,8 @@ fn Surface.restless_patches(self) -> List<PatchId> {
 }
 
 fn Directory.may_sleep(self, holding: Holding) -> Bool {
+  claim if result { is_at_rest(holding.version()) }
+
   holding.tidal.is_empty()
     and holding.patch.is_at_rest()
     and members(holding.variants).all(variant => @halo_in(variant, holding.id).is_dry())
@@ -296,29 +316,78 @@ fn Directory.may_sleep(self, holding: Holding) -> Bool {
 
 // Puts every patch to sleep for the moment, and leaves this many empty territories.
 fn Surface.unseat_all(edit self, count: Size) {
+  claim @is_all_asleep() or not (old self).is_seated()
+  claim if (old self).is_seated() { @is_seated() and @has_versions_of(old self) }
+
   territories = replace(edit @territories, List.filled(count, Territory {}))
   @directory.borders = List.filled(count, List<Borders>())
   @next_borders = List.filled(count, List<Borders>())
-  for territory in take territories {
-    for holding in take territory.holdings { @directory.places[holding.id].lay_down(holding) }
+  proof if (old self).is_seated() { unseating_begins(old self) }
+  for at, territory in take territories {
+    invariant @directory.places.size == (old @directory.places).size
+    invariant if (old self).is_seated() { are_unseated(@directory.places, old self, at, 0) }
+
+    lay_down_all(edit @directory.places, take territory.holdings, proof_only((old self, at)))
   }
+
+  proof if (old self).is_seated() { unseating_ends(old self, self) }
+}
+
+// `origin` is the surface and the territory that they come from.
+fn lay_down_all(
+  edit places: [Place],
+  take holdings: List<Holding>,
+  origin: ProofOnly<(Surface, Int)>,
+) {
+  spec before = origin.0
+  spec at = origin.1
+  spec is_next = before.is_seated()
+    and 0 <= at < before.territories.size
+    and identical(old holdings, before.territories[at].holdings)
+    and are_unseated(old places, before, at, 0)
+  claim if is_next { are_unseated(places, before, at + 1, 0) }
+
+  for slot, holding in take holdings {
+    invariant if is_next { are_unseated(places, before, at, slot) }
+
+    spec earlier = places
+    places[holding.id].lay_down(holding)
+    proof if is_next { unseats_one(earlier, places, before, at, slot) }
+  }
+
+  proof if is_next { unseats_a_territory(places, before, at) }
 }
 
 fn Place.lay_down(edit self, take holding: Holding) {
+  claim @has_taken(old self, old holding)
+
   if edit self is :asleep(versions) { versions.push(holding) } else { self = :asleep([holding]) }
 }
 
 // Wakes these patches, and gives each territory an equal share of their work.
 fn Surface.share_out(edit self, ids: [PatchId]) {
+  claim if (old self).is_seated() and (old self).rests_outside(ids) {
+    @is_sound() and @keeps(old self)
+  }
+
   work = ids.map(id => @directory.places[id].work())
   all_work = work.sum()
   var work_before = 0
   for at, id in ids {
+    invariant if (old self).is_seated() { @is_seated() and @keeps(old self) }
+    invariant every done in ids[..at] { not is_idle(@directory.places, done) }
+
     _ = @wake(id, owner(work_before, all_work, @territories.size))
     work_before += work[at]
   }
 
+  spec woken = self
+  proof if (old self).is_seated() and (old self).rests_outside(ids) {
+    only_the_resting_sleep(self, ids)
+  }
+
   @sweep(:post)
+  prove if @has_done(woken, :post) { @keeps(woken) }
 }
 
 fn Place.work(self) -> Size {

@@ -66,6 +66,8 @@ pub fn Surface.park(edit self, leaving: Variants) -> ParkedSurface {
 
 // This is for a surface that's all asleep.
 fn Surface.take_out(edit self, leaving: Variants) -> ParkedSurface {
+  require leaving != 0, @variants & ~leaving != 0
+
   var patches = List<List<PackedHolding>>()
   for id in 0..@directory.places.size { patches.push(@directory.places[id].take_out(leaving)) }
   @variants &= ~leaving
@@ -282,12 +284,36 @@ inline fn Directory.has_same_edge(
   seats[a] == seats[b] or @facing_edge(a, id, toward) == @facing_edge(b, id, toward)
 }
 
+fn rejoin_all(edit places: [Place]) {
+  claim every id in 0..places.size { places[id].is_rejoined((old places)[id]) }
+
+  places.parallel_each((id, edit place) => {
+    invariant every done in 0..id { places[done].is_rejoined((old places)[done]) }
+    invariant every later in id..places.size { identical(places[later], (old places)[later]) }
+
+    if edit place is :asleep(versions) { rejoin(edit versions) }
+  })
+}
+
 // Merges versions that are alike, as they are where two plans close the same gate.
 fn rejoin(edit versions: Versions) {
+  claim are_rejoined(old versions, versions)
+
+  proof nothing_joins(versions)
   for later in reverse 1..versions.size {
+    invariant are_rejoined(old versions, versions)
+
     earlier =
-      versions[..later].find_where(holding => holding.patch == versions[later].patch) else continue
+      versions[..later].find_where(holding => holding.is_like(versions[later])) else continue
+    spec apart = versions
     joining = versions.remove(later).variants
     versions[earlier].variants |= joining
+    proof two_join(old versions, apart, versions, earlier, later)
   }
+}
+
+fn Holding.is_like(self, other: Holding) -> Bool {
+  claim if result { @version().is_like(other.version()) }
+
+  @patch == other.patch and @tidal == other.tidal
 }
