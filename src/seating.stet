@@ -319,3 +319,31 @@ pub spec fn Surface.is_like(self, earlier: Surface) -> Bool {
     }
   }
 }
+
+// Whether each variant has the patches that the only one had.
+pub spec fn Surface.is_branched(self, earlier: Surface) -> Bool {
+  every id in 0..@directory.places.size, variant in 0..max_variants {
+    if has(@variants, variant) { is_kept(earlier.version(id, 0), @version(id, variant)) }
+  }
+}
+
+// Whether its variants have the depths, peaks and flood times that they have in a surface.
+pub spec fn ParkedSurface.is_of(self, surface: Surface) -> Bool {
+  every id in 0..@patches.size, variant in 0..max_variants {
+    if has(@empty.variants, variant) {
+      hold_version(@patches[id], variant, surface.version(id, variant))
+    }
+  }
+}
+
+spec fn hold_version(packed: [PackedHolding], variant: Variant, version: Version?) -> Bool {
+  opaque
+
+  if packed.is_empty() { return is_kept(none, version) }
+  version is some(built)
+    and any holding in packed { has(holding.variants, variant) and holding.is_of(built) }
+}
+
+spec fn PackedHolding.is_of(self, version: Version) -> Bool {
+  @patch.is_of(version.patch) and @tidal == version.tidal
+}

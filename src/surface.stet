@@ -7,7 +7,14 @@
 //
 // A patch may sleep only while it's at rest and no neighbor's bordering row is wet. A step would
 // change nothing in such a patch. Whatever wets a bordering row wakes the patch that it faces.
-part seating, territories, variants, passes, proofs/seats, proofs/sweeps, proofs/unseating
+part seating
+part territories
+part variants
+part passes
+part proofs/seats
+part proofs/sweeps
+part proofs/unseating
+part proofs/parking
 
 import parallel
 import ./flow { Step }
@@ -79,9 +86,15 @@ pub fn Surface.dry(take ground: Frozen<PackedGrid>) -> Surface {
 }
 
 pub fn Surface.new(take ground: Frozen<PackedGrid>, starting_depth: fn(Cell) -> Depth) -> Surface {
+  claim result.is_sound()
+
   var surface = Surface.dry(ground)
   for y in 0..surface.ground.height {
+    invariant surface.is_sound()
+
     for x in 0..surface.ground.width {
+      invariant surface.is_sound()
+
       depth = starting_depth(Cell { x, y })
       if depth > 0 { surface.set_depth(Cell { x, y }, depth) }
     }
@@ -94,12 +107,17 @@ pub fn Surface.new(take ground: Frozen<PackedGrid>, starting_depth: fn(Cell) -> 
 // Makes these cells follow the tide with this number. Their patches never sleep.
 pub fn Surface.add_tide(edit self, tide: Size, cells: [Cell]) {
   require @variants == only(0)
+  claim if (old self).is_sound() { @is_sound() }
 
   for cell in cells {
+    invariant if (old self).is_sound() { @is_sound() }
+
     spot = @directory.tiling.locate(cell)
     seat = @wake(spot.patch)[0]
     tidal = TidalCell { x: spot.x, y: spot.y, ground: @ground.at(cell), tide }
+    spec woken = self
     @seated(seat).tidal.push(tidal)
+    proof if (old self).is_sound() { same_depths_stay_sound(woken, self, seat) }
   }
 }
 

@@ -34,22 +34,33 @@ pub Members is Iterator {
 // Turns a surface with one variant into one with these, which are all alike.
 pub fn Surface.branch(edit self, variants: Variants) {
   require @variants == only(0), variants != 0
+  claim if (old self).is_sound() { @is_sound() and @is_branched(old self) }
 
+  restless = @restless_patches()
+  @unseat_all(@territories.size)
+  spec unseated = self
   @variants = variants
   (@deepest, @sea) = ([@deepest[0]; max_variants], [@sea[0]; max_variants])
-  for edit territory in @territories {
-    for edit holding in territory.holdings { holding.variants = variants }
-  }
+  for id, edit place in @directory.places {
+    invariant every done in 0..id {
+      @directory.places[done].is_branched(unseated.directory.places[done], variants)
+    }
 
-  for edit place in @directory.places {
-    if place is :awake(seats) { place = :awake([seats[0]; max_variants]) }
+    invariant every later in id..@directory.places.size {
+      identical(@directory.places[later], unseated.directory.places[later])
+    }
+
     if edit place is :asleep(versions) { versions[0].variants = variants }
   }
+
+  proof if (old self).is_sound() { branching_keeps_seats(unseated, self, restless) }
+  @share_out(restless)
 }
 
 // Variants that are waiting for their turn. `empty` has everything but their patches, which are by
 // PatchId.
 pub type ParkedSurface { empty: Surface, patches: List<List<PackedHolding>> }
+  claim @patches.size == @empty.directory.places.size
 
 type PackedHolding { variants: Variants, patch: PackedPatch, tidal: List<TidalCell> }
 
@@ -57,37 +68,88 @@ type PackedHolding { variants: Variants, patch: PackedPatch, tidal: List<TidalCe
 pub fn Surface.park(edit self, leaving: Variants) -> ParkedSurface {
   require leaving != 0, leaving != @variants, leaving & ~@variants == 0
 
+  // Those that stay are untouched, and those that leave take their water with them.
+  claim if (old self).is_sound() { @is_sound() and @keeps(old self) }
+  claim if (old self).is_sound() { result.is_sound() and result.is_of(old self) }
+  claim result.variants() == leaving and @variants == old @variants & ~leaving
+
+  proof splits_in_two(@variants, leaving)
   restless = @restless_patches()
   @unseat_all(@territories.size)
   parked = @take_out(leaving)
+  prove if (old self).is_sound() { @has_versions_of(old self) and @rests_outside(restless) }
   @share_out(restless)
   parked
 }
 
 // This is for a surface that's all asleep.
 fn Surface.take_out(edit self, leaving: Variants) -> ParkedSurface {
-  require leaving != 0, @variants & ~leaving != 0
-
-  var patches = List<List<PackedHolding>>()
-  for id in 0..@directory.places.size { patches.push(@directory.places[id].take_out(leaving)) }
-  @variants &= ~leaving
-  directory = Directory { ..@directory, places: List.filled(patches.size, Place.untouched) }
-  ParkedSurface { empty: Surface { ..self, variants: leaving, directory }, patches }
-}
-
-fn Place.take_out(edit self, leaving: Variants) -> List<PackedHolding> {
-  if edit self is :asleep(versions) {
-    packed = pack(versions, leaving)
-    versions = without(replace(edit versions, []), leaving)
-    return packed
+  require leaving != 0, @variants & ~leaving != 0, leaving & ~@variants == 0
+  claim if (old self).is_seated() and (old self).is_all_asleep() {
+    @is_seated() and @has_versions_of(old self) and result.is_sound() and result.is_of(old self)
   }
 
-  []
+  claim result.variants() == leaving and @variants == old @variants & ~leaving
+
+  (kept, patches) = part_all(replace(edit @directory.places, []), leaving)
+  @directory.places = kept
+  @variants &= ~leaving
+  directory = Directory { ..@directory, places: List.filled(patches.size, Place.untouched) }
+  parked = ParkedSurface { empty: Surface { ..self, variants: leaving, directory }, patches }
+  proof if (old self).is_seated() and (old self).is_all_asleep() {
+    parking_keeps_seats(old self, self, parked)
+  }
+
+  parked
+}
+
+fn part_all(
+  take places: List<Place>,
+  leaving: Variants,
+) -> (List<Place>, List<List<PackedHolding>>) {
+  claim result.0.size == (old places).size
+    and result.1.size == (old places).size
+    and every id in 0..(old places).size {
+      result.0[id].is_parted((old places)[id], leaving, result.1[id])
+    }
+
+  var staying = List<Place>(), patches = List<List<PackedHolding>>()
+  for id, place in take places {
+    invariant staying.size == id, patches.size == id
+    invariant every done in 0..id {
+      staying[done].is_parted((old places)[done], leaving, patches[done])
+    }
+
+    (kept, packed) = place.part(leaving)
+    staying.push(kept)
+    patches.push(packed)
+  }
+
+  (staying, patches)
+}
+
+fn Place.part(take self, leaving: Variants) -> (Place, List<PackedHolding>) {
+  claim result.0.is_parted(old self, leaving, result.1)
+
+  match take self {
+    :untouched => (:untouched, [])
+    :awake(_) => panic("every patch is asleep")
+    :asleep(versions) => {
+      packed = pack(versions, leaving)
+      (:asleep(without(versions, leaving)), packed)
+    }
+  }
 }
 
 fn pack(versions: [Holding], variants: Variants) -> List<PackedHolding> {
+  claim if are_apart(versions) { are_packed(result, versions, variants, versions.size) }
+
   var packed = List<PackedHolding>()
-  for holding in versions {
+  proof if are_apart(versions) { finds_its_own(versions) }
+  for at, holding in versions {
+    invariant if are_apart(versions) { are_packed(packed, versions, variants, at) }
+
+    proof splits_in_two(holding.variants, variants)
     if holding.variants & variants == 0 { continue }
     packed.push(PackedHolding {
       variants: holding.variants & variants,
@@ -100,8 +162,14 @@ fn pack(versions: [Holding], variants: Variants) -> List<PackedHolding> {
 }
 
 fn without(take versions: Versions, leaving: Variants) -> Versions {
+  claim if are_apart(old versions) { are_left(result, old versions, leaving, (old versions).size) }
+
   var kept = Versions()
-  for holding in take versions {
+  proof if are_apart(versions) { finds_its_own(versions) }
+  for at, holding in take versions {
+    invariant if are_apart(old versions) { are_left(kept, old versions, leaving, at) }
+
+    proof splits_in_two(holding.variants, leaving)
     variants = holding.variants & ~leaving
     if variants != 0 { kept.push(Holding { ..holding, variants }) }
   }
@@ -113,21 +181,49 @@ pub fn ParkedSurface.variants(self) -> Variants { @empty.variants }
 
 // Any patches that were asleep are awake until the next redrawing.
 pub fn ParkedSurface.resume(take self) -> Surface {
-  var surface = take @empty, ids = List<PatchId>()
-  for id, packed in take @patches {
-    if packed.is_empty() { continue }
-    surface.directory.places[id] = :asleep(packed.map(each => Holding {
-      variants: each.variants,
-      id,
-      patch: each.patch.unpack(surface.ground.value),
-      tidal: each.tidal,
-    }))
+  claim if (old self).is_sound() { result.is_sound() and (old self).is_of(result) }
+  claim result.variants == (old self).variants()
 
-    ids.push(id)
+  var surface = take @empty, ids = List<PatchId>(), places = List<Place>()
+  for id, packed in take @patches {
+    invariant places.size == id
+    invariant every done in 0..id {
+      places[done].is_unpacked((old @patches)[done], done)
+        and ((old @patches)[done].is_empty() or ids.has(done))
+    }
+
+    if packed.is_empty() {
+      places.push(:untouched)
+    } else {
+      places.push(:asleep(unpack(packed, id, surface.ground.value)))
+      ids.push(id)
+    }
   }
 
+  surface.directory.places = places
+  spec unpacked = surface
+  proof if (old self).is_sound() { unpacking_seats_all(old self, surface, ids) }
   surface.share_out(ids)
+  proof if (old self).is_sound() { keeping_keeps_parked(old self, unpacked, surface) }
   surface
+}
+
+fn unpack(packed: [PackedHolding], id: PatchId, ground: PackedGrid) -> Versions {
+  claim are_unpacked(result, packed, id)
+
+  var versions = Versions()
+  for at, each in packed {
+    invariant are_unpacked(versions, packed[..at], id)
+
+    versions.push(Holding {
+      variants: each.variants,
+      id,
+      patch: each.patch.unpack(ground),
+      tidal: each.tidal,
+    })
+  }
+
+  versions
 }
 
 // Wakes a patch, and returns the seat of a version that's this variant's alone.
