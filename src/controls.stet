@@ -55,6 +55,23 @@ pub fn Pump.new(switch: Switch, capacity: Rate, cell_size: CellSize) -> Pump {
   Pump { switch, capacity, meter: Meter.for_flow(cell_size) }
 }
 
+// Whether a pump has run for a step if its rule called for that at this intake, and only then.
+pub spec fn Pump.has_obeyed(self, before: Pump, intake: Gauge, ms: Milliseconds) -> Bool {
+  opaque
+
+  taken = @lifted - before.lifted
+  if not is_called_for(before.switch, intake) {
+    return taken == 0 and @ran_ms == before.ran_ms and not @switch.is_on
+  }
+
+  full_rate =
+    (before.meter.carry + before.capacity * ms * before.meter.scale) / before.meter.per_unit
+  available = min(Int(intake.depth), level(intake) - before.switch.off_at * 1000)
+  @ran_ms == before.ran_ms + ms
+    and taken == min(full_rate, available)
+    and @switch.is_on == (taken < available)
+}
+
 // Returns the units that the pump takes from its intake in one step.
 pub fn Pump.run(edit self, intake: Gauge, ms: Milliseconds) -> Depth {
   // It runs when its rule calls for it, and only then. It takes all that it can.
@@ -77,6 +94,8 @@ pub fn Pump.run(edit self, intake: Gauge, ms: Milliseconds) -> Depth {
       and result < intake.depth
       and level(intake) - result > @switch.off_at * 1000)
   claim @switch.on_at == old @switch.on_at and @switch.off_at == old @switch.off_at
+
+  claim @lifted == old @lifted + result and @has_obeyed(old self, intake, ms)
 
   @switch.update(intake)
   if not @switch.is_on { return 0 }

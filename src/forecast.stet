@@ -141,7 +141,29 @@ fn Party.step_length(self, variant: Variant) -> Int {
 }
 
 fn Party.step(edit self, ms: Int) {
-  for variant in members(@variants()) { @plans[variant].operate(edit @water, @now, ms, variant) }
+  proved require 0 < ms <= spell_ms - @now % spell_ms
+
+  // No step runs past the end of a spell, and no cell gets a later time than any step in its spell.
+  claim if succeeds {
+    (Water.end_spell called) == (@now / spell_ms > old @now / spell_ms)
+  }
+
+  claim before Water.end_spell(_, _, depth, time) {
+    depth == old @flood_depth and time * 1000 == old @now - old @now % spell_ms
+  }
+
+  // Each plan works on its own water.
+  claim before Plan.operate(plan, _, _, _, variant) {
+    variant < (old @plans).size and identical(plan, (old @plans)[variant])
+  }
+
+  for variant in 0..max_variants {
+    invariant @plans.size == (old @plans).size
+    invariant every later in variant..@plans.size { identical(@plans[later], (old @plans)[later]) }
+
+    if has(@variants(), variant) { @plans[variant].operate(edit @water, @now, ms, variant) }
+  }
+
   @storm.feed_rivers(edit @water, @now, ms)
   @now += ms
   if @now % spell_ms != 0 {

@@ -6,9 +6,9 @@ import ./grid { Cell }
 import ./invalid { Invalid, read_json }
 import ./meter { Milliseconds }
 import ./series { Minute, Quantity, ms_per_minute }
-import ./surface { Variant }
+import ./surface { Surface, Variant, has }
 import ./units { Height }
-import ./water { Water }
+import ./water { Water, pumped_into }
 
 // A plan's file. README.md describes each field.
 data PlanFile is Json { pumps: List<PumpEntry> = [], gates: List<GateEntry> = [] }
@@ -101,17 +101,137 @@ pub fn Plan.operate(
   ms: Milliseconds,
   variant: Variant = 0,
 ) {
-  for at in 0..@gates.size {
-    was_closed = @gates[at].is_closed
-    @gates[at].update(water, variant, now, ms)
-    if @gates[at].is_closed != was_closed {
-      for cell in @gates[at].cells { water.set_crest(cell, @crest_at(cell, water), variant) }
+  // Each pump obeys its rule, at its own intake and in its own plan's water.
+  claim if succeeds {
+    have_obeyed(old @stations, @stations, @stations.size, old water.surface, variant, ms)
+  }
+
+  // The water has moved by just what they lifted, and no other plan's has moved at all.
+  claim if succeeds {
+    have_moved(old @stations, @stations, @stations.size, old water.surface, water.surface, variant)
+  }
+
+  claim before Water.set_crest(_, _, _, gated) { gated == variant }
+  claim before gauge_at(_, _, gauged) { gauged == variant }
+
+  @work_gates(edit water, now, ms, variant)
+  for at in 0..@stations.size {
+    invariant @stations.size == (old @stations).size
+    invariant every later in at..@stations.size { @stations[later] == (old @stations)[later] }
+    invariant have_obeyed(old @stations, @stations, at, old water.surface, variant, ms)
+    invariant have_moved(old @stations, @stations, at, old water.surface, water.surface, variant)
+
+    spec earlier = @stations
+    @stations[at].operate(edit water, ms, variant)
+    proof later_pumps_dont_count(old @stations, earlier, @stations, at)
+  }
+}
+
+// What the first `count` pumps have added to a cell.
+spec fn pumped_by(before: [Station], after: [Station], count: Int, cell: Cell) -> Int {
+  if not (0 < count <= min(before.size, after.size)) { return 0 }
+  pumped_by(before, after, count - 1, cell) + after[count - 1].pumped_since(before[count - 1], cell)
+}
+
+spec fn Station.pumped_since(self, before: Station, cell: Cell) -> Int {
+  pumped_into(cell, before.intake, before.outlet, @pump.lifted - before.pump.lifted)
+}
+
+// Each pump sees what those before it have left.
+spec fn have_obeyed(
+  before: [Station],
+  after: [Station],
+  count: Int,
+  start: Surface,
+  variant: Variant,
+  ms: Milliseconds,
+) -> Bool {
+  count <= min(before.size, after.size) and every at in 0..count {
+    intake = before[at].intake
+    depth = start.depth_of(variant, intake) + pumped_by(before, after, at, intake)
+    after[at].has_obeyed(before[at], start.ground.get(intake.x, intake.y), depth, ms)
+  }
+}
+
+spec fn Station.has_obeyed(
+  self,
+  before: Station,
+  ground: i32?,
+  depth: Int,
+  ms: Milliseconds,
+) -> Bool {
+  any gauge: Gauge {
+    ground == gauge.ground and depth == gauge.depth and @pump.has_obeyed(before.pump, gauge, ms)
+  }
+}
+
+spec fn have_moved(
+  before: [Station],
+  after: [Station],
+  count: Int,
+  start: Surface,
+  now: Surface,
+  variant: Variant,
+) -> Bool {
+  every other: Variant, cell: Cell {
+    if has(now.variants, other) and cell.x < now.ground.width {
+      now.gain_since(start, other, cell)
+        == if other == variant { pumped_by(before, after, count, cell) } else { 0 }
+    }
+  }
+}
+
+proof fn later_pumps_dont_count(
+  before: [Station],
+  earlier: [Station],
+  after: [Station],
+  count: Int,
+) {
+  require 0 <= count <= after.size, earlier.size == after.size
+  require every at in 0..count { after[at].pump.lifted == earlier[at].pump.lifted }
+  claim every at in 0..=count {
+    every cell: Cell {
+      pumped_by(before, after, at, cell) == pumped_by(before, earlier, at, cell)
     }
   }
 
-  for edit station in @stations {
-    lifted = station.pump.run(gauge_at(station.intake, water, variant), ms)
-    water.pump(station.intake, station.outlet, lifted, variant)
+  if count > 0 { later_pumps_dont_count(before, earlier, after, count - 1) }
+}
+
+fn Station.operate(edit self, edit water: Water, ms: Milliseconds, variant: Variant) {
+  spec start = old water.surface
+  claim has(start.variants, variant) and @intake.x < start.ground.width
+  claim @has_obeyed(
+    old self,
+    start.ground.get(@intake.x, @intake.y),
+    start.depth_of(variant, @intake),
+    ms,
+  )
+  claim every other: Variant, cell: Cell {
+    if succeeds and has(start.variants, other) and cell.x < start.ground.width {
+      water.surface.gain_since(start, other, cell)
+        == if other == variant { @pumped_since(old self, cell) } else { 0 }
+    }
+  }
+
+  lifted = @pump.run(gauge_at(@intake, water, variant), ms)
+  water.pump(@intake, @outlet, lifted, variant)
+}
+
+fn Plan.work_gates(edit self, edit water: Water, now: Size, ms: Milliseconds, variant: Variant) {
+  claim water.surface.has_depths_of(old water.surface)
+
+  for at in 0..@gates.size {
+    invariant water.surface.has_depths_of(old water.surface)
+
+    was_closed = @gates[at].is_closed
+    @gates[at].update(water, variant, now, ms)
+    if @gates[at].is_closed == was_closed { continue }
+    for cell in @gates[at].cells {
+      invariant water.surface.has_depths_of(old water.surface)
+
+      water.set_crest(cell, @crest_at(cell, water), variant)
+    }
   }
 }
 

@@ -5,7 +5,9 @@ import ./flow { Step }
 import ./grid { Cell }
 import ./packed_grid { PackedGrid }
 import ./patch { Weather }
-import ./surface { ParkedSurface, Surface, Variant, Variants, first, max_variants, members }
+import ./surface {
+  ParkedSurface, Surface, Variant, Variants, first, has, max_variants, members, only,
+}
 import ./tiling { Threads, territory_count }
 import ./units { Depth, Height, max_depth, units_per_mm, wall }
 
@@ -25,6 +27,11 @@ pub fn Ledger.inflow(self) -> Int { @rain + @rivers + @tide_in }
 
 pub fn Ledger.outflow(self) -> Int { @tide_out + @drained + @pumped_out }
 
+// What the cells have to hold.
+pub spec fn Ledger.due(self) -> Int {
+  @started + @rain + @rivers + @tide_in - @tide_out - @drained - @pumped_out
+}
+
 // Some water got deeper than `max_depth`.
 pub data TooDeep {}
 
@@ -33,6 +40,10 @@ pub type Water {
   ledgers: [Ledger; max_variants],
   sea_beds: List<Height> = [],  // The lowest ground under each tide.
 }
+  // So the claims of Surface's methods apply to every call that a forecast makes.
+  claim @surface.is_sound()
+
+pub spec fn Water.ledger_of(self, variant: Variant) -> Ledger { @ledgers[variant] }
 
 pub fn Water.new(city: City, starting_depths: PackedGrid?) -> Water {
   depths = starting_depths
@@ -52,6 +63,7 @@ pub type ParkedWater {
   ledgers: [Ledger; max_variants],
   sea_beds: List<Height>,
 }
+  claim @surface.is_sound()
 
 pub fn Water.park(edit self, leaving: Variants) -> ParkedWater {
   surface = @surface.park(leaving)
@@ -97,7 +109,19 @@ pub fn Water.end_spell(edit self, weather: Weather, flood_depth: Depth, time: i3
 }
 
 pub fn Water.add_from_river(edit self, cell: Cell, amount: Size) {
-  for variant in members(@surface.variants) {
+  // Each variant gets just what it books.
+  claim if succeeds {
+    @surface.has_gained(old @surface, cell, amount, @surface.variants)
+  }
+
+  claim every variant in 0..max_variants {
+    if succeeds and has(@surface.variants, variant) {
+      @ledgers[variant].due() == (old @ledgers)[variant].due() + amount
+    }
+  }
+
+  for variant in 0..max_variants {
+    if not has(@surface.variants, variant) { continue }
     if @surface.depth_in(variant, cell) + amount > max_depth { fail TooDeep {} }
     @ledgers[variant].rivers += amount
   }
@@ -130,8 +154,28 @@ fn Water.book_tides(edit self) {
   }
 }
 
+pub spec fn pumped_into(cell: Cell, intake: Cell, outlet: Cell?, amount: Int) -> Int {
+  (if outlet == cell { amount } else { 0 }) - if intake == cell { amount } else { 0 }
+}
+
 // With no outlet, the water leaves the city.
 pub fn Water.pump(edit self, intake: Cell, outlet: Cell?, amount: Depth, variant: Variant = 0) {
+  // What the intake loses, the outlet gains or the books show. No other cell or variant changes.
+  claim every other: Variant, cell: Cell {
+    if succeeds and has(@surface.variants, other) and cell.x < @surface.ground.width {
+      @surface.gain_since(old @surface, other, cell)
+        == if other == variant { pumped_into(cell, intake, outlet, amount) } else { 0 }
+    }
+  }
+
+  claim every other in 0..max_variants {
+    if succeeds {
+      @ledgers[other].due()
+        == (old @ledgers)[other].due()
+          - if other == variant and outlet is none { amount } else { 0 }
+    }
+  }
+
   @change(variant, intake, -amount)
   if outlet is some(cell) {
     @change(variant, cell, amount)
@@ -141,6 +185,8 @@ pub fn Water.pump(edit self, intake: Cell, outlet: Cell?, amount: Depth, variant
 }
 
 pub fn Water.set_crest(edit self, cell: Cell, height: Height, variant: Variant) {
+  claim @surface.has_depths_of(old @surface)
+
   @surface.set_crest(cell, height, variant)
 }
 
@@ -149,6 +195,10 @@ pub fn Water.redraw(edit self, threads: Threads) {
 }
 
 fn Water.change(edit self, variant: Variant, cell: Cell, amount: Int) {
+  claim if succeeds {
+    @surface.has_gained(old @surface, cell, amount, only(variant))
+  }
+
   depth = @surface.depth_in(variant, cell) + amount
   if depth > max_depth { fail TooDeep {} }
   @surface.set_depth(cell, i32(depth), variant)
