@@ -18,6 +18,8 @@ fn Outcome.depth(self, x: Size) -> Int { @water.surface.depth(Cell { x, y: 0 }) 
 
 fn Outcome.peak(self, x: Size) -> Int { @water.surface.peak(Cell { x, y: 0 }) }
 
+fn Outcome.flood_time(self, x: Size) -> i32? { @water.surface.flood_time(Cell { x, y: 0 }) }
+
 test "rain less drains fills a flat yard, which floods no later than it's said to" {
   outcome = forecast(
     ["0 0"],
@@ -119,6 +121,7 @@ test "plans that are run together end as they would alone" {
     expect together.plan.stations[0].pump.lifted == alone.plan.stations[0].pump.lifted
     for x in 0..72 {
       expect together.depth(x) == alone.depth(x) and together.peak(x) == alone.peak(x)
+      expect together.flood_time(x) == alone.flood_time(x)
     }
   }
 }
@@ -135,4 +138,16 @@ test "one plan's water getting too deep doesn't stop the others" {
   expect forecasts.next().depth(2) == units.max_depth
   expect forecasts.next() fails TooDeep {}
   expect forecasts.next().depth(2) == units.max_depth
+}
+
+test "a cell that floods and dries within one spell is impassable from that spell's start" {
+  heap = PackedGrid.filled_by(3, 1, cell => if cell.x == 0 { 2_000_000 } else { 0 })
+  slope = Scenario {
+    ..scenario(["20 10 0"], `{"minutes": 1, "drains_mm_per_hour": 10000}`),
+    starting_depths: heap,
+  }
+
+  outcome = run(slope, Plan.empty(), sharing)
+  expect outcome.depth(1) == 0 and outcome.peak(1) >= 300_000
+  expect outcome.flood_time(0) == 0 and outcome.flood_time(1) == 0
 }

@@ -65,3 +65,17 @@ test "rules that are back to front are refused" {
     ..,
   }
 }
+
+test "a pump and a gate go by their own plan's water" {
+  city = city_of(["0 0 0 -9999 0"])
+  rule = `"closed_by_level": {"gauge": [5, 5], "close_level_m": 1, "open_level_m": 0.4}`
+  var water = Water(city, none)
+  var plan = Plan.read(`{"pumps": [` + pump + `], "gates": [` + gate(rule) + "]}", city)
+  (intake, lowered, operating) = (Cell { x: 0, y: 0 }, each(0, 1), each(0, 1))
+  water.add_from_river(intake, 1_000_000)
+  water.branch(0b11)
+  water.pump(intake, none, 1, lowered)
+  plan.operate(edit water, 0, 500, operating)
+  busy_ms = if operating == lowered { 0 } else { 500 }
+  expect plan.stations[0].pump.ran_ms == busy_ms and plan.gates[0].closed_ms == busy_ms
+}

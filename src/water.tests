@@ -1,5 +1,8 @@
+import random
 import ./fixtures { city_of }
 import ./flow { Physics }
+import ./plain_surface { PlainSurface }
+import ./raster { Frame }
 
 const west = Cell { x: 0, y: 0 }
 const east = Cell { x: 1, y: 0 }
@@ -51,4 +54,123 @@ test "holding the tides in a step is the same as holding them after it" {
   expect together.ledger() == apart.ledger() and together.surface.deepest == apart.surface.deepest
   expect together.surface.depth(east) == apart.surface.depth(east)
   expect together.surface.peak(east) == apart.surface.peak(east)
+}
+
+// One plan's water, with books that are kept a cell at a time.
+data PlainWater { surface: PlainSurface, ledger: Ledger = Ledger {} }
+
+fn PlainWater.depth(self, cell: Cell) -> edit Int {
+  @surface.depth[cell.y * @surface.width + cell.x]
+}
+
+fn PlainWater.hold_tides(edit self, tides: [Cell], levels: [Height]) {
+  for tide, level in levels {
+    cell = tides[tide]
+    depth = max(Int(level) - @surface.ground[cell.y * @surface.width + cell.x], 0) * 1000
+    @ledger.tide_in += max(depth - @depth(cell), 0)
+    @ledger.tide_out += max(@depth(cell) - depth, 0)
+    @depth(cell) = depth
+  }
+}
+
+fn Water.expect_same(self, variant: Variant, plain: PlainWater) {
+  var alone = copy self
+  if alone.surface.variants != only(variant) { alone = alone.park(only(variant)).resume() }
+  expect alone.ledger() == Ledger { ..plain.ledger, stored: plain.surface.depth.sum() }
+  for at, depth in plain.surface.depth {
+    cell = Cell { x: at % plain.surface.width, y: at / plain.surface.width }
+    expect alone.surface.depth(cell) == depth
+    expect alone.surface.peak(cell) == plain.surface.peak[at]
+    expect alone.surface.flood_time(cell) == plain.surface.flooded_at[at]
+  }
+}
+
+// This covers what the proofs leave out: adding up the books, and switching to the plain rule in
+// time, whether a river, a pump or a tide brings the deep water.
+test "each plan's water and books match a plain version's" (seed: u32) {
+  set_time_limit(120s)
+  var rng = random.new(seed)
+  (width, height) = [(36, 2), (2, 36)][rng.below(2)]
+
+  // These lie on both sides of the border between two patches.
+  var cells = List.filled_by(8, n => if width > height {
+    Cell { x: 30 + n / 2, y: n % 2 }
+  } else {
+    Cell { x: n % 2, y: 30 + n / 2 }
+  })
+
+  rng.shuffle(edit cells)
+  tides = cells[..rng.below(3)]
+  heights = grid.Grid<Height>.filled_by(width, height, cell => {
+    if rng.below(4) == 0 and not cells.has(cell) { wall } else { i32(rng.below(300)) }
+  })
+
+  frame = Frame { width, height, west: 0.0, south: 0.0, cell_meters: 5.0 }
+  ground = Frozen.of(PackedGrid.filled_by(width, height, cell => heights.at(cell)))
+  var all = Water(City { frame, ground }, none)
+  for cell in tides { all.add_tide([cell]) }
+  all.branch(0b111)
+  var waters: List<Water> = [all]
+  var plains = List.filled(3, PlainWater { surface: PlainSurface(heights) })
+  for time in 0..40 {
+    which = rng.below(waters.size)
+    variants = waters[which].surface.variants
+    chosen = members(variants).list()[rng.below(variants.count_ones())]
+    (cell, other) = (cells[rng.below(8)], cells.get(rng.below(12)))
+    levels = tides.map(_ => Height(i32([-50, 320, 320, 40_001][rng.below(4)])))
+    match rng.below(12) {
+      0 => if variants != only(chosen) {
+        parted = waters[which].park(only(chosen)).resume()
+        waters.push(parted)
+      }
+      1 | 2 => {
+        amount = [7, 400_000, 9_000_001, 50_000_001][rng.below(4)]
+        waters[which].add_from_river(cell, amount)
+        for variant in members(variants) {
+          plains[variant].depth(cell) += amount
+          plains[variant].ledger.rivers += amount
+        }
+      }
+      3 | 4 => {
+        edit plain = plains[chosen]
+        amount = plain.depth(cell) / (1 + rng.below(2))
+        waters[which].pump(cell, other, i32(amount), chosen)
+        plain.depth(cell) -= amount
+        if other is some(outlet) {
+          plain.depth(outlet) += amount
+        } else {
+          plain.ledger.pumped_out += amount
+        }
+      }
+      5 => {
+        waters[which].hold_tides(levels)
+        for variant in members(variants) { plains[variant].hold_tides(tides, levels) }
+      }
+      6 | 7 => {
+        weather = Weather { rain: u16(40 * rng.below(2)), drain: u16(60_000 * rng.below(2)) }
+        waters[which].end_spell(weather, 5000, i32(time))
+        for variant in members(variants) {
+          edit plain = plains[variant]
+          (rained, drained) = plain.surface.end_spell(weather.rain, weather.drain, 5000, i32(time))
+          plain.ledger.rain += rained
+          plain.ledger.drained += drained
+          waters[which].expect_same(variant, plain)
+        }
+      }
+      8 => waters[which].redraw(1 + rng.below(3))
+      else => {
+        step = Physics { cell_size: 5000, roughness: 0.03 }.step(100)
+        next_tides = levels[..levels.size * rng.below(2)]
+        waters[which].step(step, next_tides)
+        for variant in members(variants) {
+          edit plain = plains[variant]
+          plain.surface.step(step)
+          stepped = plain.surface.depth.max() else 0
+          plain.hold_tides(tides, next_tides)
+          expect waters[which].surface.deepest[variant]
+            == max(stepped, plain.surface.depth.max() else 0)
+        }
+      }
+    }
+  }
 }
