@@ -158,7 +158,6 @@ fn Party.step(edit self, ms: Int) {
   }
 
   for variant in 0..max_variants {
-    invariant @plans.size == (old @plans).size
     invariant every later in variant..@plans.size { identical(@plans[later], (old @plans)[later]) }
 
     if has(@variants(), variant) { @plans[variant].operate(edit @water, @now, ms, variant) }

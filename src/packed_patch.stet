@@ -82,11 +82,7 @@ pub fn PackedPatch.unpack(self, ground: PackedGrid) -> Patch {
   (patch.terrain, patch.flooded_at, patch.flood_depth) = (@terrain, @flooded_at, @flood_depth)
   patch.has_currents = true
   (patch.cells.from_north, patch.cells.from_west) = (@from_north, @from_west)
-  for (eastward, southward) in @currents {
-    invariant every x in 0..side, y in 0..side { patch.peak_at(x, y) == 0 }
-
-    patch.stir(take_first(edit left), eastward, southward)
-  }
+  for (eastward, southward) in @currents { patch.stir(take_first(edit left), eastward, southward) }
 
   for at in 0..side * side {
     invariant every x in 0..side, y in 0..side {

@@ -268,13 +268,6 @@ fn measure_relief(
 
   var fits = true
   for at, height in heights {
-    invariant every done in 0..at {
-      if fits {
-        reliefs[done]
-          == if heights[done] == wall { 0 } else { (heights[done] - ceiling) * units_per_mm }
-      }
-    }
-
     relief = Relief.of(if height == wall { 0 } else { (Int(height) - ceiling) * units_per_mm })
     if relief is none { fits = false }
     reliefs[at] = relief else -1
@@ -490,14 +483,6 @@ pub simd fn Patch.record_peaks(edit self) -> Depth {
   edit cells = @cells.value
   var deepest: [Held; lanes] = [0; lanes]
   for block in 0..blocks {
-    invariant have_same_currents(cells.records, old @cells.records)
-    invariant every x in 0..side, y in 0..side {
-      peak_in(cells.records, x, y) == max(
-        peak_in(old @cells.records, x, y),
-        if block_at(x, y) < block { cells.depth[index(x, y)] } else { 0 },
-      )
-    }
-
     depth = load(cells.depth, padded(block) * lanes)
     cells.records[block].peak = higher(cells.records[block].peak, depth)
     deepest = higher(deepest, depth)

@@ -23,8 +23,6 @@ simd fn Cells.step_by_plain_rule(
   var left = work.busy
   spec var crossed = 0
   while left != 0 {
-    invariant sweep.at(crossed, 0).holds(self, handover, survey), is_rest(left, work.busy, crossed)
-
     block = take_first(edit left)
     @cross_plainly(
       block,

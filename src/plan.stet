@@ -116,7 +116,6 @@ pub fn Plan.operate(
 
   @work_gates(edit water, now, ms, variant)
   for at in 0..@stations.size {
-    invariant @stations.size == (old @stations).size
     invariant every later in at..@stations.size { @stations[later] == (old @stations)[later] }
     invariant have_obeyed(old @stations, @stations, at, old water.surface, variant, ms)
     invariant have_moved(old @stations, @stations, at, old water.surface, water.surface, variant)
@@ -222,16 +221,10 @@ fn Plan.work_gates(edit self, edit water: Water, now: Size, ms: Milliseconds, va
   claim water.surface.has_depths_of(old water.surface)
 
   for at in 0..@gates.size {
-    invariant water.surface.has_depths_of(old water.surface)
-
     was_closed = @gates[at].is_closed
     @gates[at].update(water, variant, now, ms)
     if @gates[at].is_closed == was_closed { continue }
-    for cell in @gates[at].cells {
-      invariant water.surface.has_depths_of(old water.surface)
-
-      water.set_crest(cell, @crest_at(cell, water), variant)
-    }
+    for cell in @gates[at].cells { water.set_crest(cell, @crest_at(cell, water), variant) }
   }
 }
 

@@ -253,9 +253,6 @@ pub proof fn face_is_dry(from: Side, to: Side, current: F32, step: Step) {
 proof fn current_dies(drop: F32, step: Step) {
   require drop.abs() <= 1e12
   claim identical(F32(0) * step.per_second - damping * (step.push * F32(0) * drop), F32(0))
-
-  prove identical(F32(0) * step.per_second, F32(0))
-  prove damping * (step.push * F32(0) * drop) == 0.0
 }
 
 // Wherever the quick rule applies, it has the plain rule's move and current, to the last bit.

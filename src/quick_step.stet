@@ -190,7 +190,6 @@ inline fn Cells.cross_in_stages(
   var resisted = resist(two, step), slowed = slow(leading), turn: Turn = 0
   spec var crossed = 0
   while left != 0 {
-    invariant sweep.at(crossed, 0).holds(self, handover, survey), survey.wetted == work.busy
     invariant is_next(first, work.busy, crossed), scene.is_slowed(first, limits[turn], slowed)
     invariant is_next(second, work.busy, first + 1),
       scene.is_resisted(second, limits[after(turn)], resisted)

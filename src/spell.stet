@@ -139,7 +139,6 @@ inline fn Cells.rain_on(
     invariant is_rest(left, among, until), have_same_currents(@records, old @records)
     invariant @has_weather(old self, weather, among, until)
     invariant found.has_seen(self, flood_depth, among, until)
-    invariant water_in(@depth) == water_in(old @depth) + found.gained.sum()
 
     block = take_first(edit left)
     @rain_on_block(block, weather, flood_depth, edit found)

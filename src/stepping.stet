@@ -53,8 +53,6 @@ pub simd fn Patch.step(
 
   edit cells = @cells.value
   cells.set_halo(halo)
-  prove scene.is_loaded(cells.depth)
-  prove scene.is_dry_outside(@wet)
   work = cells.work(@wet, halo, @terrain is none, upcoming.wet, proof_only(scene))
   cells.calm(@stirred & ~work.busy)
   spec sweep = Sweep { scene, work }
@@ -326,8 +324,6 @@ inline fn Cells.settle(
     sum = @depth[padded(block) * lanes + k] + gain[k]
     sum >= 0 and sweep.scene.reaches(sum)
   } by {
-    lane_has_cell(block, k)
-    prove is_in(block, x_of(block, k), y_of(block, k))
     prove @depth[padded(block) * lanes + k] + gain[k]
       == sweep.scene.next_depth(x_of(block, k), y_of(block, k))
   }

@@ -93,8 +93,6 @@ pub fn Surface.new(take ground: Frozen<PackedGrid>, starting_depth: fn(Cell) -> 
     invariant surface.is_sound()
 
     for x in 0..surface.ground.width {
-      invariant surface.is_sound()
-
       depth = starting_depth(Cell { x, y })
       if depth > 0 { surface.set_depth(Cell { x, y }, depth) }
     }
@@ -110,8 +108,6 @@ pub fn Surface.add_tide(edit self, tide: Size, cells: [Cell]) {
   claim if (old self).is_sound() { @is_sound() }
 
   for cell in cells {
-    invariant if (old self).is_sound() { @is_sound() }
-
     spot = @directory.tiling.locate(cell)
     seat = @wake(spot.patch)[0]
     tidal = TidalCell { x: spot.x, y: spot.y, ground: @ground.at(cell), tide }
@@ -259,10 +255,7 @@ pub fn Surface.pour(edit self, cell: Cell, amount: Depth) {
 
     poured = @pour_into(first(left), cell, amount)
     if poured & ~left != 0 { panic("a variant has only one version") }
-    proof splits_in_two(@variants, left)
-    proof splits_in_two(left, poured)
     left &= ~poured
-    proof splits_in_two(@variants, left)
   }
 }
 
@@ -303,7 +296,6 @@ fn Surface.store(edit self, seat: Seat, cell: Cell, depth: Depth) {
     @deepest[variant] = max(@deepest[variant], depth)
   }
 
-  spec stored = self
   proof if (old self).is_sound() and holding.id == spot.patch {
     storing_changes_one_cell(old self, self, seat, cell, depth)
     prove @is_in_order()
@@ -312,7 +304,6 @@ fn Surface.store(edit self, seat: Seat, cell: Cell, depth: Depth) {
   }
 
   @wake_around(spot)
-  proof if stored.is_seated() { keeping_keeps_depths(stored, self) }
 }
 
 // Wakes the patches that have a cell in their halos.
@@ -343,10 +334,6 @@ pub fn Surface.set_crest(edit self, cell: Cell, height: Height, variant: Variant
   spot = @directory.tiling.locate(cell)
   @set_crest_in(spot.patch, spot.x, spot.y, height, variant)
   for toward in Direction.all {
-    invariant if (old self).is_sound() {
-      @is_sound() and @has_depths_of(old self) and @spares(old self, variant)
-    }
-
     neighbor = @directory.copier_of(spot, toward) else continue
     @set_crest_in(neighbor, spot.x - side * toward.dx, spot.y - side * toward.dy, height, variant)
   }

@@ -57,7 +57,6 @@ simd fn Territory.run(edit self, job: Job, directory: Directory, edit posted: Li
   @report = Report {}
   var scratch = Scratch()
   for slot in 0..@holdings.size {
-    invariant @holdings.size == (old @holdings).size, posted.size == @holdings.size
     invariant every later in slot..@holdings.size {
       identical(@holdings[later], (old @holdings)[later])
     }
@@ -104,7 +103,6 @@ simd fn Holding.run(
       spec stepped = @patch
       prove stepped.is_after_step(old @patch, directory.halo_of(@id, leader_of(@variants)), step)
       if not (next_tides.is_empty() or @tidal.is_empty()) { @hold_tides(next_tides, edit report) }
-      prove @version().is_after_tides(Version { patch: stepped, tidal: @tidal })
     }
     :end_spell(weather, flood_depth, time) => {
       found = @patch.end_spell(weather, flood_depth, time)
@@ -138,9 +136,6 @@ fn Holding.hold_tides(edit self, levels: [Height], edit report: Report) {
   var sea = Exchange {}, deepest: Depth = 0
   for cell in @tidal {
     invariant sea.net() == @patch.water() - old @patch.water()
-    invariant every x: Offset, y: Offset {
-      @patch.depth(x, y) == (old @patch).depth(x, y) or is_tidal(@tidal, x, y)
-    }
 
     depth = max(levels[cell.tide] - cell.ground, 0) * units_per_mm
     rise = depth - @patch.depth_at(cell.x, cell.y)
@@ -190,13 +185,7 @@ fn all_to_wake(territories: [Territory]) -> List<(PatchId, Size)> {
   }
 
   var all = List<(PatchId, Size)>()
-  for at, territory in territories {
-    invariant every done in territories[..at] {
-      every id in done.report.to_wake { is_listed(all, id) }
-    }
-
-    add_all(edit all, territory.report.to_wake, at)
-  }
+  for at, territory in territories { add_all(edit all, territory.report.to_wake, at) }
 
   all
 }
@@ -206,13 +195,7 @@ fn add_all(edit all: List<(PatchId, Size)>, ids: [PatchId], territory: Size) {
     if is_listed(old all, id) or ids.has(id) { is_listed(all, id) }
   }
 
-  for at, id in ids {
-    invariant every other: PatchId {
-      if is_listed(old all, other) or ids[..at].has(other) { is_listed(all, other) }
-    }
-
-    all.push((id, territory))
-  }
+  for id in ids { all.push((id, territory)) }
 }
 
 fn Surface.wake_each(edit self, wanted: [(PatchId, Size)]) {
@@ -223,13 +206,8 @@ fn Surface.wake_each(edit self, wanted: [(PatchId, Size)]) {
         and identical(@directory.places[id], (old @directory.places)[id]))
   }
 
-  for at, (id, territory) in wanted {
+  for (id, territory) in wanted {
     invariant if (old self).is_seated() { @is_rearranged(old self) }
-    invariant every other in 0..@directory.places.size {
-      @directory.places[other] is :awake(_)
-        or (not is_listed(wanted[..at], other)
-          and identical(@directory.places[other], (old @directory.places)[other]))
-    }
 
     _ = @wake(id, territory)
   }
@@ -247,14 +225,6 @@ fn run_all(
   }
 
   parallel.each_index(territories.size, at => {
-    invariant every done in 0..at {
-      territories[done].has_done((old territories)[done], job, directory, posted[done])
-    }
-
-    invariant every later in at..territories.size {
-      identical(territories[later], (old territories)[later])
-    }
-
     territories[at].run(job, directory, edit posted[at])
   })
 }
@@ -274,7 +244,6 @@ pub fn Surface.redraw(edit self, territories: Size) {
     proof if (old self).is_sound() { rejoining_keeps_seats(unseated, self, restless) }
   }
 
-  prove if (old self).is_sound() { @is_like(old self) and @rests_outside(restless) }
   @share_out(restless)
 }
 
@@ -286,9 +255,8 @@ fn Surface.restless_patches(self) -> List<PatchId> {
   for at, territory in @territories {
     invariant every done in 0..at { rest_or_are_in(@territories[done].holdings, ids) }
 
-    for slot, holding in territory.holdings {
+    for holding in territory.holdings {
       invariant every done in 0..at { rest_or_are_in(@territories[done].holdings, ids) }
-      invariant rest_or_are_in(territory.holdings[..slot], ids)
 
       if not @directory.may_sleep(holding) { ids.push(holding.id) }
     }
@@ -324,9 +292,6 @@ fn Surface.unseat_all(edit self, count: Size) {
   @next_borders = List.filled(count, List<Borders>())
   proof if (old self).is_seated() { unseating_begins(old self) }
   for at, territory in take territories {
-    invariant @directory.places.size == (old @directory.places).size
-    invariant if (old self).is_seated() { are_unseated(@directory.places, old self, at, 0) }
-
     lay_down_all(edit @directory.places, take territory.holdings, proof_only((old self, at)))
   }
 
@@ -348,6 +313,7 @@ fn lay_down_all(
   claim if is_next { are_unseated(places, before, at + 1, 0) }
 
   for slot, holding in take holdings {
+    // Each place has got back the versions that sat before this slot, and no others.
     invariant if is_next { are_unseated(places, before, at, slot) }
 
     spec earlier = places
@@ -375,7 +341,6 @@ fn Surface.share_out(edit self, ids: [PatchId]) {
   var work_before = 0
   for at, id in ids {
     invariant if (old self).is_seated() { @is_seated() and @keeps(old self) }
-    invariant every done in ids[..at] { not is_idle(@directory.places, done) }
 
     _ = @wake(id, owner(work_before, all_work, @territories.size))
     work_before += work[at]
@@ -409,7 +374,6 @@ fn Surface.wake_all(edit self) {
   count = @directory.places.size
   for id in 0..count {
     invariant if (old self).is_seated() { @is_seated() and @keeps(old self) }
-    invariant every done in 0..id { @directory.places[done] is :awake(_) }
 
     _ = @wake(id, owner(id, count, @territories.size))
   }
@@ -419,12 +383,6 @@ fn build_all(edit places: [Place], ground: PackedGrid, tiling: Tiling, variants:
   claim every id in 0..places.size { places[id].is_built_from((old places)[id], id, variants) }
 
   places.parallel_each((id, edit place) => {
-    invariant every done in 0..id {
-      places[done].is_built_from((old places)[done], done, variants)
-    }
-
-    invariant every later in id..places.size { identical(places[later], (old places)[later]) }
-
     if place is :untouched { place = :asleep(unbuilt(ground, tiling, id, variants)) }
   })
 }
@@ -448,7 +406,6 @@ fn Surface.wake(edit self, id: PatchId, territory: Size = 0) -> Seats {
   @territories[territory].holdings.append(versions)
   proof if (old self).is_seated() {
     waking_keeps_seats(old self, self, id, territory, woken, seats)
-    finds_its_own(woken)
     prove if (old self).is_in_order() {
       every holding in woken { holding.is_resting() }
     }
@@ -553,10 +510,6 @@ inline fn Directory.post_borders(
 
   holding.patch.post(edit borders)
   for at, toward in Direction.all {
-    invariant every id: PatchId {
-      if (old to_wake).has(id) { to_wake.has(id) }
-    }
-
     invariant every done: Direction {
       if Int(done) < at { @will_wake_toward(holding.id, done, borders, to_wake) }
     }

@@ -68,12 +68,6 @@ pub proof fn neighbors_are_mutual(tiling: Tiling, count: Int, id: Int, toward: D
   require tiling.has_count(count), 0 <= id < count
 
   claim other == -1 or (0 <= other < count and tiling.beside(other, opposite(toward)) == id)
-
-  spec column = id % tiling.across + toward.dx
-  spec row = id / tiling.across + toward.dy
-  prove id / tiling.across < tiling.down
-  prove opposite(toward).dx == -toward.dx and opposite(toward).dy == -toward.dy
-  prove other == -1 or (other / tiling.across == row and other % tiling.across == column)
 }
 
 // A patch's neighbors, by Direction.
@@ -92,8 +86,6 @@ pub fn Tiling.all_neighbors(self) -> List<Neighbors> {
 
   var all = List<Neighbors>()
   for id in 0..@patch_count() {
-    invariant all.size == id, @has_neighbors(all)
-
     all.push([
       @neighbor(id, :north),
       @neighbor(id, :south),

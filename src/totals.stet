@@ -149,9 +149,6 @@ proof fn block_changes_total(
   is_all_of(before, before, after, at)
   takes_a_run(before, after, at, lanes)
   is_all_of(after, before, after, at + lanes)
-  prove every n in 0..=lanes {
-    after[at..at + n].sum() == before[at..at + n].sum() + gain[..n].sum()
-  }
 }
 
 const no_water: [Held; padded_size] = [0; padded_size]
@@ -192,8 +189,6 @@ proof fn columns_add_up(depth: [Held; padded_size], count: Int) {
 proof fn dry_cells_hold_nothing(depth: [Held; padded_size]) {
   require every x in 0..side, y in 0..side { depth[index(x, y)] == 0 }
   claim water_in(depth) == 0
-
-  same_total((x, y) => depth[index(x, y)], (_, _) => 0)
 }
 
 proof fn step_balances(scene: Scene, cells: Cells) {

@@ -76,7 +76,9 @@ pub fn Surface.park(edit self, leaving: Variants) -> ParkedSurface {
   proof splits_in_two(@variants, leaving)
   restless = @restless_patches()
   @unseat_all(@territories.size)
+  spec unseated = self
   parked = @take_out(leaving)
+  proof if (old self).is_sound() { unseating_keeps_parked(parked, old self, unseated) }
   prove if (old self).is_sound() { @has_versions_of(old self) and @rests_outside(restless) }
   @share_out(restless)
   parked
@@ -169,7 +171,6 @@ fn without(take versions: Versions, leaving: Variants) -> Versions {
   for at, holding in take versions {
     invariant if are_apart(old versions) { are_left(kept, old versions, leaving, at) }
 
-    proof splits_in_two(holding.variants, leaving)
     variants = holding.variants & ~leaving
     if variants != 0 { kept.push(Holding { ..holding, variants }) }
   }
@@ -278,16 +279,11 @@ fn Surface.part_where_halos_differ(edit self) {
   claim if (old self).is_sound() { @is_rearranged(old self) and @is_agreed() }
   claim stay_awake(@directory.places, old @directory.places)
 
-  if @variants.count_ones() == 1 {
-    proof if @is_seated() { one_variant_agrees(self) }
-    return
-  }
+  if @variants.count_ones() == 1 { return }
 
   directory = @directory
   disputed = parallel.map(@territories, territory => directory.has_dissent(territory.holdings))
   for territory, is_disputed in disputed {
-    invariant @territories.size == disputed.size,
-      stay_awake(@directory.places, old @directory.places)
     invariant if (old self).is_sound() {
       @is_rearranged(old self) and every at in 0..disputed.size {
         (at >= territory and disputed[at]) or @directory.all_agree(@territories[at].holdings)
@@ -310,7 +306,6 @@ fn Surface.part_within(edit self, territory: Size) {
   // Those that leave go to the end, and may differ among themselves too.
   var slot: Size = 0
   while slot < @territories[territory].holdings.size {
-    invariant @has_only_changed(old self, territory), slot <= @territories[territory].holdings.size
     invariant if (old self).is_sound() { @is_rearranged(old self) and @has_halos_of(old self) }
     invariant if (old self).is_sound() {
       every done in 0..slot { @directory.agrees(@territories[territory].holdings[done]) }
@@ -342,12 +337,6 @@ fn Directory.dissenters(self, holding: Holding) -> Variants {
   leader = first(holding.variants)
   var found: Variants = 0
   for variant in 0..max_variants {
-    invariant every done in 0..variant {
-      if has(holding.variants, done) and not has(found, done) {
-        @halo_of(holding.id, done) == @halo_of(holding.id, leader)
-      }
-    }
-
     if variant != leader
         and has(holding.variants, variant)
         and not @has_same_halo(holding.id, variant, leader) {
@@ -384,7 +373,6 @@ fn rejoin_all(edit places: [Place]) {
   claim every id in 0..places.size { places[id].is_rejoined((old places)[id]) }
 
   places.parallel_each((id, edit place) => {
-    invariant every done in 0..id { places[done].is_rejoined((old places)[done]) }
     invariant every later in id..places.size { identical(places[later], (old places)[later]) }
 
     if edit place is :asleep(versions) { rejoin(edit versions) }
@@ -397,6 +385,7 @@ fn rejoin(edit versions: Versions) {
 
   proof nothing_joins(versions)
   for later in reverse 1..versions.size {
+    // Each variant still has just one version, which is like the one that it began with.
     invariant are_rejoined(old versions, versions)
 
     earlier =

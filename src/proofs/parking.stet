@@ -15,12 +15,7 @@ proof fn one_variant_has_one_version(versions: [Holding], id: Int) {
   require is_split(versions, id, only(0))
   claim versions.size == 1 and has(versions[0].variants, 0)
 
-  prove every holding in versions { has(holding.variants, 0) } by {
-    prove leader_of(holding.variants) == 0
-  }
-
-  prove has(only(0), 0)
-  prove versions.size < 2 or has(versions[1].variants, 0)
+  prove every holding in versions { has(holding.variants, 0) }
 }
 
 proof fn branching_keeps_seats(before: Surface, after: Surface, ids: [PatchId]) {
@@ -161,8 +156,6 @@ proof fn parking_splits(
     }
   }
 
-  splits_in_two(variants, leaving)
-  finds_its_own(kept)
   prove every variant in 0..max_variants {
     has(variants, variant) == is_among(versions, versions.size, variant)
   }
@@ -297,4 +290,12 @@ proof fn keeping_keeps_parked(parked: ParkedSurface, before: Surface, after: Sur
   require parked.is_of(before), after.keeps(before), after.variants == parked.empty.variants
   require before.directory.places.size == parked.patches.size
   claim parked.is_of(after)
+}
+
+proof fn unseating_keeps_parked(parked: ParkedSurface, before: Surface, after: Surface) {
+  require parked.is_of(after),
+    after.has_versions_of(before),
+    is_part(parked.empty.variants, after.variants)
+  require before.directory.places.size == parked.patches.size
+  claim parked.is_of(before)
 }

@@ -76,7 +76,6 @@ proof fn waking_keeps_seats(
     }
   }
 
-  finds_its_own(versions)
   joining_moves_nobody(before.territories, after.territories, territory, versions)
 }
 
@@ -178,25 +177,6 @@ proof fn parting_keeps_seats(before: Surface, after: Surface, seat: Seat, leavin
 proof fn keeping_keeps_depths(before: Surface, after: Surface) {
   require after.keeps(before), after.directory.tiling == before.directory.tiling
   claim after.has_depths_of(before)
-
-  prove every variant: Variant, cell: Cell {
-    if has(after.variants, variant) {
-      after.depth_of(variant, cell) == before.depth_of(variant, cell)
-    }
-  } by {
-    spec id = before.directory.tiling.patch_of(cell)
-    kept_depth(
-      before.version(id, variant),
-      after.version(id, variant),
-      cell.x % side,
-      cell.y % side,
-    )
-  }
-}
-
-proof fn kept_depth(before: Version?, after: Version?, x: Offset, y: Offset) {
-  require is_kept(before, after)
-  claim depth_under(after, x, y) == depth_under(before, x, y)
 }
 
 // Whether nothing has changed but the patch and the tidal cells in one seat.
@@ -235,7 +215,6 @@ proof fn editing_changes_one_patch(before: Surface, after: Surface, seat: Seat) 
 
   same_seats_stay_seated(before, after)
   is_its_version(before, seat, holding)
-  is_its_version(after, seat, edited)
 }
 
 proof fn storing_changes_one_cell(
@@ -264,33 +243,6 @@ proof fn storing_changes_one_cell(
 
   editing_changes_one_patch(before, after, seat)
   tiling.each_cell_has_its_own_spot(before.directory.tiling, before.ground.width, cell)
-  spec tiles = before.directory.tiling
-  prove every variant: Variant, other: Cell {
-    if has(after.variants, variant) and other.x < after.ground.width {
-      after.gain_since(before, variant, other)
-        == if other == cell and has(holding.variants, variant) { amount } else { 0 }
-    }
-  } by {
-    spec id = tiles.patch_of(other)
-    spec x = other.x % side
-    spec y = other.y % side
-    prove after.gain_since(before, variant, other)
-      == depth_under(after.version(id, variant), x, y)
-        - depth_under(before.version(id, variant), x, y)
-    if id == holding.id and has(holding.variants, variant) {
-      prove after.gain_since(before, variant, other)
-        == edited.patch.depth(x, y) - holding.patch.depth(x, y)
-      if other == cell {
-        prove after.gain_since(before, variant, other) == amount
-      } else {
-        prove x != cell.x % side or y != cell.y % side
-        prove edited.patch.depth(x, y) == holding.patch.depth(x, y)
-      }
-    } else {
-      prove not (other == cell and has(holding.variants, variant))
-      kept_depth(before.version(id, variant), after.version(id, variant), x, y)
-    }
-  }
 }
 
 proof fn keeping_keeps_edges(before: Surface, after: Surface) {

@@ -62,8 +62,6 @@ proof fn dry_faces_pass_nothing(scene: Scene) {
     if scene.depth(x, y) == 0 and scene.depth(x, y + 1) == 0 {
       identical(scene.south(x, y), no_crossing)
     }
-  } by {
-    dry_cells_pass_nothing(scene, x, y, x, y + 1, scene.cells.southward(x, y))
   }
 }
 
@@ -80,8 +78,6 @@ proof fn shifts_reach_neighbors(set: BlockSet, has_east: Bool, has_south: Bool, 
       or (if block % span < span - 1 { has_bit(set, block + 1) } else { has_south }))
   claim has_bit(east_or_south_of(set), block)
     == (has_bit(set, block - span) or (block % span > 0 and has_bit(set, block - 1)))
-
-  borders_have(block)
 }
 
 proof fn neighbors_blocks(x: Offset, y: Offset) {
@@ -109,7 +105,6 @@ proof fn shore_is_enough(scene: Scene, wet: BlockSet, has_east: Bool, has_south:
       scene.depth(x, y) == 0 and scene.depth(x + 1, y) == 0 and scene.depth(x, y + 1) == 0
     }
   } by {
-    neighbors_blocks(x, y)
     shifts_reach_neighbors(wet, has_east, has_south, block_at(x, y))
   }
 
@@ -152,14 +147,10 @@ proof fn fringe_is_enough(
 
   prove every x in 0..side {
     if work.damp & Direction.north.border == 0 { identical(scene.south(x, -1), no_crossing) }
-  } by {
-    border_is_dry(wet, has_west, has_north, x)
   }
 
   prove every y in 0..side {
     if work.damp & Direction.west.border == 0 { identical(scene.east(-1, y), no_crossing) }
-  } by {
-    border_is_dry(wet, has_west, has_north, y)
   }
 }
 
@@ -177,12 +168,6 @@ proof fn is_beyond_fringe(work: Work, has_west: Bool, has_north: Bool, x: Offset
   shifts_reach_neighbors(work.busy, false, false, block_at(x, y))
 }
 
-proof fn border_is_dry(wet: BlockSet, has_west: Bool, has_north: Bool, at: Offset) {
-  spec damp = wet | border_if(:west, has_west) | border_if(:north, has_north)
-  claim if damp & Direction.north.border == 0 { not (has_north or covers(wet, at, 0)) }
-  claim if damp & Direction.west.border == 0 { not (has_west or covers(wet, 0, at)) }
-}
-
 // A step would change nothing in a patch that's at rest, so it needn't be taken.
 proof fn rest_is_a_step(patch: Patch, halo: Borders, step: Step) {
   spec scene = patch.scene(halo, step)
@@ -194,5 +179,4 @@ proof fn rest_is_a_step(patch: Patch, halo: Borders, step: Step) {
 
   prove every x in -1..=side, y in -1..=side { scene.depth(x, y) == 0 }
   dry_faces_pass_nothing(scene)
-  prove every x in 0..side, y in 0..side { scene.next_depth(x, y) == 0 }
 }

@@ -161,12 +161,6 @@ spec fn x_of(block: BlockId, k: Lane) -> Int { block / span * block_side + k % b
 
 spec fn y_of(block: BlockId, k: Lane) -> Int { block % span * block_side + k / block_side }
 
-proof fn lane_has_cell(block: BlockId, k: Lane) {
-  claim 0 <= x_of(block, k) < side and 0 <= y_of(block, k) < side
-  claim block_at(x_of(block, k), y_of(block, k)) == block
-  claim lane_at(x_of(block, k), y_of(block, k)) == k
-}
-
 // A block's turn comes after those that hand it moves, and before those that it reads.
 proof fn takes_turn(sweep: Sweep, block: BlockId) {
   require sweep.comes_to(block)
@@ -181,16 +175,6 @@ proof fn takes_turn(sweep: Sweep, block: BlockId) {
       not (sweep.is_settled(x, y)
         or sweep.past(block).is_pending(x - 1, y)
         or sweep.past(block).is_pending(x, y - 1))
-    }
-  }
-}
-
-proof fn reads_old_depths(sweep: Sweep, block: BlockId) {
-  require sweep.awaits(block)
-  claim every x in 0..side, y in 0..side {
-    if is_in(block, x, y) {
-      sweep.is_pending(x, y)
-        and not (sweep.is_settled(x, y) or sweep.is_settled(x + 1, y) or sweep.is_settled(x, y + 1))
     }
   }
 }
@@ -377,8 +361,6 @@ proof fn is_still_to_come(sweep: Sweep, block: BlockId, cells: Cells) {
         and identical(southward_in(cells.records, x, y), scene.cells.southward(x, y))
     }
   }
-
-  reads_old_depths(sweep, block)
 }
 
 // Nothing is handed to a block that has had its turn.
@@ -391,8 +373,6 @@ proof fn hands_on_in_time(sweep: Sweep, block: BlockId) {
   claim every x in 0..side, y in 0..side {
     if sweep.is_settled(x, y) and is_in(block, x, y - 1) { sweep.scene.south(x, y - 1).moved == 0 }
   }
-
-  if has_bit(sweep.work.busy, block) { reads_old_depths(sweep, block) }
 }
 
 proof fn crosses(
@@ -502,21 +482,6 @@ proof fn is_ready(sweep: Sweep, cells: Cells, stirred: BlockSet) {
   claim sweep.has_depths(cells.depth)
   claim sweep.has_peaks(cells.records)
   claim sweep.has_currents(cells.records)
-
-  prove every x in 0..=side, y in 0..=side {
-    not sweep.is_settled(x, y) and sweep.is_pending(x, y) == covers(sweep.work.busy, x, y)
-  }
-
-  prove every block in 0..blocks {
-    identical(
-      cells.records[block],
-      if has_bit(sweep.work.busy, block) {
-        before[block]
-      } else {
-        Record { peak: before[block].peak }
-      },
-    )
-  }
 }
 
 proof fn is_finished(
@@ -554,7 +519,6 @@ proof fn is_finished(
         and identical(cells.records[block].southward[k], F32(0))
     }
   } by {
-    lane_has_cell(block, k)
     prove scene.is_idle(x_of(block, k), y_of(block, k))
   }
 }

@@ -88,17 +88,6 @@ spec fn Surface.has_only_changed(self, earlier: Surface, territory: Int) -> Bool
     }
 }
 
-proof fn one_variant_agrees(surface: Surface) {
-  require surface.is_seated(), surface.variants.count_ones() == 1
-  claim surface.is_agreed()
-
-  prove every variants: Variants, variant: Variant {
-    if is_part(variants, surface.variants) and has(variants, variant) {
-      variant == leader_of(variants)
-    }
-  }
-}
-
 proof fn posted_is_true(
   surface: Surface,
   id: Int,
@@ -125,11 +114,6 @@ proof fn halo_is_true(surface: Surface, id: Int, variant: Variant) {
   spec directory = surface.directory
   claim surface.has_halo(id, variant, directory.halo_of(id, variant))
 
-  prove every toward: Direction {
-    directory.halo_of(id, variant)[Int(toward)]
-      == directory.posted(directory.tiling.beside(id, toward), variant)[Int(opposite(toward))]
-  }
-
   prove every toward: Direction, at: Offset {
     directory.halo_of(id, variant)[Int(toward)][at] == edge_of(
       surface.version(directory.tiling.beside(id, toward), variant),
@@ -144,12 +128,6 @@ proof fn halo_is_true(surface: Surface, id: Int, variant: Variant) {
 proof fn same_borders(a: Borders, b: Borders) {
   require every toward: Direction, at: Offset { a[Int(toward)][at] == b[Int(toward)][at] }
   claim a == b
-
-  prove every toward: Direction { a[Int(toward)] == b[Int(toward)] }
-  prove a[Int(Direction.north)] == b[Int(Direction.north)]
-    and a[Int(Direction.south)] == b[Int(Direction.south)]
-  prove a[Int(Direction.west)] == b[Int(Direction.west)]
-    and a[Int(Direction.east)] == b[Int(Direction.east)]
 }
 
 proof fn keeping_keeps_halos(before: Surface, after: Surface) {
@@ -214,7 +192,6 @@ proof fn sweeping_does_its_job(
   claim if job is not :step(_, _, _) or before.is_agreed() { after.has_done(before, job) }
 
   same_seats_stay_seated(before, after)
-  prove after.is_in_order()
   prove every id in 0..before.directory.places.size, variant in 0..max_variants {
     if has(before.variants, variant) and (job is not :step(_, _, _) or before.is_agreed()) {
       after.has_done_to(before, job, id, variant)
@@ -249,12 +226,6 @@ proof fn sweeping_reaches(before: Surface, after: Surface, job: Job, id: Int, va
     prove holding_at(before.territories, at, slot) is some(holding)
       and holding.id == id
       and has(holding.variants, variant)
-    prove after.territories[at].holdings.size == before.territories[at].holdings.size
-    prove after.territories[at].holdings[slot].has_done(
-      before.territories[at].holdings[slot],
-      job,
-      before.directory,
-    )
   }
 }
 
@@ -284,14 +255,12 @@ proof fn wet_border_is_reported(
     spec at = seats[variant].territory
     spec slot = seats[variant].slot
     prove holding_at(before.territories, at, slot) is some(holding) and holding.id == id
-    prove after.directory.borders[at].size == before.territories[at].holdings.size
     prove before.directory.will_wake_toward(
       id,
       toward,
       after.directory.borders[at][slot],
       after.territories[at].report.to_wake,
     )
-    prove before.directory.neighbors[id][Int(toward)] is some(found) and found == neighbor
   }
 }
 
@@ -328,8 +297,6 @@ proof fn idle_patch_rests(surface: Surface, id: Int, variant: Variant) {
   } by {
     tiling.neighbors_are_mutual(surface.directory.tiling, surface.directory.places.size, id, toward)
   }
-
-  same_borders(surface.directory.halo_of(id, variant), dry_borders)
 }
 
 proof fn sweeping_is_a_step(
@@ -363,12 +330,7 @@ proof fn sweeping_is_a_step(
   } by {
     halo_is_true(before, id, variant)
     prove after.has_done_to(parted, :step(step, is_deep, tides), id, variant)
-    prove is_kept(before.version(id, variant), parted.version(id, variant))
-    if is_idle(before.directory.places, id) {
-      idle_patch_rests(before, id, variant)
-    } else {
-      prove before.version(id, variant) is not none
-    }
+    if is_idle(before.directory.places, id) { idle_patch_rests(before, id, variant) }
   }
 }
 
@@ -409,9 +371,6 @@ proof fn sweeping_ends_a_spell(
     if is_idle(woken.directory.places, id) {
       idle_patch_rests(before, id, variant)
       if after.version(id, variant) is some(later) { patch.rest_changes_nothing(later.patch) }
-    } else {
-      prove woken.version(id, variant) is some(built)
-        and is_patch_of(built.patch, before.version(id, variant))
     }
   }
 }

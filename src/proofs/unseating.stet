@@ -117,7 +117,6 @@ proof fn unseats_one(
 
   is_its_version(before, Seat { territory, slot }, holding)
   prove every id in 0..places.size { places[id].is_unseated(before, id, territory, slot + 1) } by {
-    prove earlier[id].is_unseated(before, id, territory, slot)
     if before.directory.places[id] is :awake(seats) {
       prove every variant in 0..max_variants {
         if has(before.variants, variant) {
@@ -127,8 +126,6 @@ proof fn unseats_one(
         }
       }
     }
-
-    cases id == holding.id
   }
 }
 
@@ -140,17 +137,6 @@ proof fn unseats_a_territory(places: [Place], before: Surface, territory: Int) {
   require are_unseated(places, before, territory, count)
 
   claim are_unseated(places, before, territory + 1, 0)
-
-  prove every id in 0..places.size { places[id].is_unseated(before, id, territory + 1, 0) } by {
-    prove places[id].is_unseated(before, id, territory, count)
-    if before.directory.places[id] is :awake(seats) {
-      prove every variant in 0..max_variants {
-        if has(before.variants, variant) {
-          seats[variant].is_before(territory + 1, 0) == seats[variant].is_before(territory, count)
-        }
-      }
-    }
-  }
 }
 
 proof fn unseating_ends(before: Surface, after: Surface) {
@@ -165,7 +151,6 @@ proof fn unseating_ends(before: Surface, after: Surface) {
   claim after.is_seated()
   claim after.has_versions_of(before)
 
-  prove places.size == before.directory.places.size
   prove every id in 0..places.size { places[id].is_laid_down(before, id) } by {
     is_all_unseated(places[id], before, id)
   }
@@ -190,14 +175,7 @@ proof fn is_all_unseated(place: Place, before: Surface, id: Int) {
     place.is_unseated(before, id, before.territories.size, 0)
   claim place.is_laid_down(before, id)
 
-  if before.directory.places[id] is :awake(seats) {
-    prove every variant in 0..max_variants {
-      if has(before.variants, variant) { seats[variant].is_before(before.territories.size, 0) }
-    }
-
-    prove any holding in place.sleepers() { has(holding.variants, leader_of(before.variants)) }
-    finds_its_own(place.sleepers())
-  }
+  if before.directory.places[id] is :awake(seats) { finds_its_own(place.sleepers()) }
 }
 
 spec fn are_rejoined(before: [Holding], after: [Holding]) -> Bool {
@@ -227,11 +205,7 @@ spec fn Place.is_rejoined(self, earlier: Place) -> Bool {
   }
 }
 
-proof fn nothing_joins(versions: [Holding]) {
-  claim are_rejoined(versions, versions)
-
-  if are_apart(versions) { finds_its_own(versions) }
-}
+proof fn nothing_joins(versions: [Holding]) { claim are_rejoined(versions, versions) }
 
 proof fn likeness_chains(a: Version, b: Version, c: Version) {
   require a.is_like(b), b.is_like(c)
@@ -257,16 +231,6 @@ proof fn joining_keeps_split(
   require have_joined(before, after, earlier, later), is_split(before, id, variants)
   claim is_split(after, id, variants)
 
-  splits_in_two(before[earlier].variants, before[later].variants)
-  prove every at in 0..before.size, variant in 0..max_variants {
-    if has(before[at].variants, variant) {
-      has(
-        after[if at < later { at } else if at == later { earlier } else { at - 1 }].variants,
-        variant,
-      )
-    }
-  }
-
   prove are_apart(after)
 }
 
@@ -275,7 +239,6 @@ proof fn two_join(start: [Holding], before: [Holding], after: [Holding], earlier
   require before[earlier].version().is_like(before[later].version())
   claim are_rejoined(start, after)
 
-  splits_in_two(before[earlier].variants, before[later].variants)
   if come_from(start, before) {
     prove every variant in 0..max_variants {
       if has(before[later].variants, variant) {
@@ -286,8 +249,6 @@ proof fn two_join(start: [Holding], before: [Holding], after: [Holding], earlier
         likeness_chains(before[earlier].version(), before[later].version(), found)
       }
     }
-
-    prove come_from(start, after)
   }
 
   prove every id: PatchId, variants: Variants {
