@@ -491,8 +491,8 @@ pub simd fn Patch.record_peaks(edit self) -> Depth {
   highest(deepest)
 }
 
-// This is the check that no negative depth is ever stored, in one test for the whole block. If it
-// were marked `inline`, each copy would be proved separately, and some would keep a guard per lane.
+// Its callers prove that no cell is overdrawn. The upper limit isn't proved, so this tests the
+// whole block at once. If it were marked `inline`, some copies would keep a guard per lane.
 fn held(before: [Held; lanes], gain: [i32; lanes]) -> [Held; lanes] {
   proved require every k in 0..lanes { before[k] + gain[k] >= 0 }
   claim every k in 0..lanes { result[k] == before[k] + gain[k] }
@@ -506,7 +506,7 @@ fn held(before: [Held; lanes], gain: [i32; lanes]) -> [Held; lanes] {
     is_wrong = is_wrong | (u32.wrap(sums[k]) > 2 * max_depth)
   }
 
-  if is_wrong { panic("a cell was overdrawn") }
+  if is_wrong { panic("a depth is out of range") }
   var depth: [Held; lanes] = [0; lanes]
   for k in 0..lanes { depth[k] = sums[k] }
   depth

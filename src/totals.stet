@@ -1,4 +1,4 @@
-// Sums over a patch's cells, for claims.
+// Sums over a patch's cells, and how each kind of change alters them. None of this runs.
 part of patch
 
 pub spec fn along_edge(amount: fn(Offset) -> Int) -> Int { along_first(side, amount) }
