@@ -52,6 +52,41 @@ test "a river settles at Manning's depth, and leaves by a low tide" {
   expect outcome.water.ledger().tide_out > 0 and outcome.water.ledger().tide_in == 0
 }
 
+// A street that's one cell wide. A stream at its top rises for two minutes and then holds, and its
+// foot is an outfall. `flow` is for each meter of its width.
+data Hill { cell_meters: F64, slope: F64, roughness: F64, flow: F64 }
+
+const hill_cells = 60
+
+fn Hill.forecast(self) -> Outcome {
+  frame = raster.Frame {
+    width: hill_cells,
+    height: 1,
+    west: 0.0,
+    south: 0.0,
+    cell_meters: @cell_meters,
+  }
+
+  fall = (@slope * @cell_meters * 1000.0).round().to_int() else panic("a hill isn't a cliff")
+  ground = PackedGrid.filled_by(hill_cells, 1, cell => i32(-fall * cell.x))
+  city = City { frame, ground: Frozen.of(ground) }
+  (foot, rate) = (F64(hill_cells) * @cell_meters - 0.1, @flow * @cell_meters)
+  text = """
+    \{"minutes": 3, "roughness": {@roughness},
+    "rivers": [\{"name": "r", "line": [[0, 0]], "m3_per_second": [[0, 0], [2, {rate}]]}],
+    "tides": [\{"name": "t", "line": [[{foot}, 0]], "level_m": [[0, -999]]}]}
+    """
+  storm = Storm.read(text, city)
+  run(Scenario { city, storm, starting_depths: none, flood_depth: 300_000 }, Plan.empty(), sharing)
+}
+
+test "a stream that's 15 cm deep doesn't close a steep street" {
+  set_time_limit(120s)
+  outcome = Hill { cell_meters: 2.0, slope: 0.05, roughness: 0.03, flow: 0.3 }.forecast()
+  expect outcome.water.surface.flooded_cells() == 0
+  expect (outcome.peak(50) - 145_500).abs() < 1000
+}
+
 test "the tide comes in as far as a bank, and goes out again" {
   tide = `{"name": "t", "line": [[5, 5]], "level_m": [[0, 0], [1, 0.8], [2, -1]]}`
   outcome = forecast(["-1 0 0.1 1.5 0"], `{"minutes": 3, "tides": [` + tide + "]}")
