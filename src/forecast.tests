@@ -1,3 +1,4 @@
+import random
 import ./fixtures { city_of }
 import ./grid { Cell }
 import ./raster
@@ -85,6 +86,23 @@ test "a stream that's 15 cm deep doesn't close a steep street" {
   outcome = Hill { cell_meters: 2.0, slope: 0.05, roughness: 0.03, flow: 0.3 }.forecast()
   expect outcome.water.surface.flooded_cells() == 0
   expect (outcome.peak(50) - 145_500).abs() < 1000
+}
+
+test "on any hill, a rising stream reaches its steady depth and never passes it" (seed: u32) {
+  set_time_limit(120s)
+  var rng = random.new(seed)
+  hill = Hill {
+    cell_meters: F64(3 + rng.below(6)),
+    slope: F64(10 + rng.below(140)) / 1000.0,
+    roughness: F64(10 + rng.below(31)) / 1000.0,
+    flow: F64(5 + rng.below(96)) / 100.0,
+  }
+
+  // That's Manning's depth, unless the water would have to pass its top speed.
+  steady = max((hill.flow * hill.roughness / hill.slope.sqrt()).pow(0.6), hill.flow / 2.6) * 1e6
+  outcome = hill.forecast()
+  expect F64(outcome.peak(1)) > 0.9 * steady
+  for x in 0..hill_cells { expect F64(outcome.peak(x)) < 1.02 * steady }
 }
 
 test "the tide comes in as far as a bank, and goes out again" {
