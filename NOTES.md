@@ -3,7 +3,8 @@
 ## Open questions
 - **How does water move "according to levels"?** The spec gives no law. This uses the local inertial
   equations with Manning's friction, as most city flood models do, with one roughness for the whole
-  city. It hasn't been calibrated against a real flood.
+  city. Fast, shallow water is given less inertia, since those equations would heap it into false
+  waves. It hasn't been calibrated against a real flood.
 - **When is a street impassable?** Here, when any cell along it has been 0.3 m deep, which the user
   can change. The water's speed isn't counted, and nothing says when a street opens again.
 - **What is a pump's level rule?** Here, it starts at one water level and stops at a lower one.

@@ -24,11 +24,20 @@ const damping: F32 = 0.1
 // cell's water in a step, so longer steps would hold shallow water to less than 2.6 m/s.
 const least_design_depth = 4.0
 
+// These equations leave out the momentum that water carries along. So where a flood, which travels
+// at 5/3 of the water's speed, outruns its own ripples, they'd heap it into waves many times its
+// true depth. Such water is *hastened*: push and friction both act on it faster, which leaves its
+// steady speed as it was. Its ripples then travel as if it were deeper, though never deeper than
+// this many units. That outruns any flood at 2.6 m/s, and more would need shorter steps.
+const hastened_depth: F32 = 2e6
+
 // The side of a cell in millimeters. In a smaller cell, a step could be under a millisecond.
 pub type CellSize = Int where 250 <= it <= 1_000_000
 
-// `roughness` is Manning's n.
-pub data Physics { cell_size: CellSize, roughness: F64 }
+// Manning's n.
+pub type Roughness = F64 where 0.01 <= it <= 1.0, "must be from 0.01 to 1"
+
+pub data Physics { cell_size: CellSize, roughness: Roughness }
 
 // `crest` is the height that water has to top to get in or out: the ground, or a closed gate.
 pub data Side { depth: Depth, ground: Height, crest: Height }
@@ -41,8 +50,8 @@ const max_move = max_depth / 4
 pub data Crossing { moved: Move, current: F32 }
 
 // The factors that are the same for every face in a step.
-pub type Step { seconds: F32, per_second: F32, push: F32, drag: F32 }
-  claim 0.0 < @per_second <= 1e4 and @push.abs() <= 1e15
+pub type Step { seconds: F32, per_second: F32, push: F32, drag: F32, haste: F32 }
+  claim 0.0 < @per_second <= 1e4 and @push.abs() <= 1e15 and @haste.abs() <= 1e15
 
 pub fn Physics.step(self, ms: Int) -> Step {
   require ms > 0
@@ -56,6 +65,7 @@ pub fn Physics.step(self, ms: Int) -> Step {
     per_second: F32(1.0 / seconds),
     push: F32(gravity * seconds / (meters * meters) * 1e-6),
     drag: F32(gravity * seconds * @roughness * @roughness * meters * 1e8),
+    haste: F32(3.0 * meters / (gravity * gravity * seconds * @roughness * @roughness) * 1e-2),
   }
 }
 
@@ -90,9 +100,9 @@ pub inline fn cross(from: Side, to: Side, current: F32, step: Step) -> Crossing 
     F32(deeper) + F32(higher) * F32(units_per_mm)
   }
 
-  push = step.push * F32(flow_depth) * drop
-  pushed = current + (1.0 + damping) * push
-  wanted = after_friction(pushed, F32(max(flow_depth, 1)), step.drag) * step.seconds
+  inverse_root = inverse_cube_root(F32(max(flow_depth, 1)))
+  (push, drag) = forces(F32(flow_depth), inverse_root, drop, step)
+  wanted = after_friction(current + (1.0 + damping) * push, inverse_root, drag) * step.seconds
 
   (least, most) = (-(to_above >> 2), from_above >> 2)
   allowed = limited(wanted, F32(least), F32(most))
@@ -111,10 +121,19 @@ inline fn depth_above(side: Side, sill: Height) -> Depth {
   max(side.depth - rise * units_per_mm, 0)
 }
 
+// Returns a face's push and drag. They're hastened by three times the square of the Froude number
+// that steady flow would have at this depth and slope, which is a little over (5/3)^2 times.
+inline fn forces(depth: F32, inverse_root: F32, drop: F32, step: Step) -> (F32, F32) {
+  push = step.push * depth * drop
+  squared = inverse_root * inverse_root
+  haste = limited(step.haste * push.abs() * squared, 1.0, hastened_depth * inverse_root * squared)
+  (push * haste, step.drag * haste)
+}
+
 // Solves `u + drag * u * |u| / depth^(7/3) = current` for u. Taking friction at the new speed, and
 // not the old one, keeps thin sheets on steep streets from oscillating.
-inline fn after_friction(current: F32, depth: F32, drag: F32) -> F32 {
-  current / (0.5 + friction(current, inverse_cube_root(depth), drag))
+inline fn after_friction(current: F32, inverse_root: F32, drag: F32) -> F32 {
+  current / (0.5 + friction(current, inverse_root, drag))
 }
 
 inline fn friction(current: F32, inverse_root: F32, drag: F32) -> F32 {
@@ -130,7 +149,8 @@ inline fn inverse_cube_root(x: F32) -> F32 {
   guess * (1.3345 - 0.33363 * x * guess * (guess * guess))
 }
 
-// This is `clamp` without its handling of NaN, which takes several more vector instructions.
+// This is `clamp` without its handling of NaN, which takes several more vector instructions. If the
+// limits cross, `least` wins.
 inline fn limited(x: F32, least: F32, most: F32) -> F32 {
   capped = if x < most { x } else { most }
   if capped > least { capped } else { least }

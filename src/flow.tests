@@ -22,7 +22,8 @@ test "steady flow down a slope follows Manning's formula" {
   }
 
   // The current that's kept is already less the damping that the next step takes back.
-  passing = F64(last.current + damping * step.push * F32(depth) * F32(fall * 1000))
+  (push, _) = forces(F32(depth), inverse_cube_root(F32(depth)), F32(fall * 1000), step)
+  passing = F64(last.current + damping * push)
   expected = (F64(depth) * 1e-6).pow(5.0 / 3.0) * (F64(fall) / 5000.0).sqrt() / 0.03
   expect (passing * 1e-6 * 5.0 / expected).is_near(1.0, 0.007)
   expect F64(last.moved).is_near(passing * 0.4, 1.0)
@@ -79,7 +80,7 @@ fn quick_sides(sides: [Side]) -> Sides {
 fn cross_quickly(from: Sides, to: Sides, step: Step, edit currents: Currents) -> [Move; lanes] {
   var limits = no_limits
   driven = drive(from, to, currents, step, edit limits)
-  driven.resist(step).slow().pass(limits, step, edit currents)
+  driven.resist().slow().pass(limits, step, edit currents)
 }
 
 test "the quick rule gives exactly the plain one's moves and currents" (seed: u32) {

@@ -39,19 +39,20 @@ test "water runs downhill, and leaves its peak behind" {
 }
 
 test "a wave crosses a basin at the speed that theory gives" {
-  // The basin is 160 m long and 2 m deep, so a tilt reverses in 160 / sqrt(2 g) = 36.1 s.
+  // The basin is 160 m long, so a tilt reverses in 160 / sqrt(g * depth), or 36.1 and 57.1 s.
+  (still_depth, ms) = each((2_000_000, 36_000), (800_000, 56_800))
   var patch = patch_on(32, 1, _ => 0)
   for x in 0..32 {
     tilt = 10_000.0 * (180.0 * (F64(x) + 0.5) / 32.0).to_radians().cos()
-    patch.set_depth(x, 0, i32(2_000_000 + tilt.to_int_clamped()))
+    patch.set_depth(x, 0, i32(still_depth + tilt.to_int_clamped()))
   }
 
-  depths = List.filled_by(120, _ => {
+  depths = List.filled_by(160, _ => {
     patch.advance()
     patch.depth_at(0, 0)
   })
 
-  expect depths.find_min_by(depth => depth) == 36_000 / 400 - 1
+  expect depths.find_min_by(depth => depth) == ms / 400 - 1
 }
 
 test "two patches agree on what crosses between them" {

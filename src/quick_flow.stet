@@ -28,7 +28,7 @@ pub type Limits {
 
 pub const no_limits = Limits {}
 
-pub type Driven { pushed: Currents, inverse_root: [F32; lanes] }
+pub type Driven { pushed: Currents, inverse_root: [F32; lanes], drag: [F32; lanes] }
 pub type Resisted { pushed: Currents, friction: [F32; lanes] }
 pub type Slowed { current: Currents }
 
@@ -54,8 +54,9 @@ pub spec fn quick_cross(from: QuickSide, to: QuickSide, current: F32, step: Step
   (from_level, to_level) = (from.depth + from.relief, to.depth + to.relief)
   (from_above, to_above) = (max(from_level, sill) - sill, max(to_level, sill) - sill)
   flow_depth = F32(max(from_above, to_above))
-  push = step.push * flow_depth * F32(from_level - to_level)
-  slowed = after_friction(current + (1.0 + damping) * push, flow_depth, step.drag)
+  inverse_root = inverse_cube_root(flow_depth)
+  (push, drag) = forces(flow_depth, inverse_root, F32(from_level - to_level), step)
+  slowed = after_friction(current + (1.0 + damping) * push, inverse_root, drag)
   proof stays_within(slowed * step.seconds, -(to_above >> 2), from_above >> 2)
   passed(slowed, F32(-(to_above >> 2)), F32(from_above >> 2), damping * push, step)
 }
@@ -80,10 +81,10 @@ proof fn stays_within(wanted: F32, least: i32, most: i32) {
 }
 
 // These give the current that a lane will have after friction.
-pub spec fn Driven.slowed(self, step: Step, k: Lane) -> F32 {
+pub spec fn Driven.slowed(self, k: Lane) -> F32 {
   opaque
 
-  @pushed[k] / (0.5 + friction(@pushed[k], @inverse_root[k], step.drag))
+  @pushed[k] / (0.5 + friction(@pushed[k], @inverse_root[k], @drag[k]))
 }
 
 pub spec fn Resisted.slowed(self, k: Lane) -> F32 { @pushed[k] / (0.5 + @friction[k]) }
@@ -113,32 +114,37 @@ pub inline fn drive(
 ) -> Driven {
   claim every k in 0..lanes {
     identical(
-      limits.crossing(result.slowed(step, k), step, k),
+      limits.crossing(result.slowed(k), step, k),
       quick_cross(from.at(k), to.at(k), current[k], step),
     )
   }
 
-  var pushed = still, least = still, most = still, damped = still, depth_bits = [u32(0); lanes]
+  var drop = still, least = still, most = still, depth_bits = [u32(0); lanes]
   for k in 0..lanes {
     sill = max(from.relief[k], to.relief[k])
     (from_above, to_above) = (max(from.level(k), sill) - sill, max(to.level(k), sill) - sill)
     depth_bits[k] = F32(max(from_above, to_above)).bits()
-    push = step.push * F32.from_bits(depth_bits[k]) * F32(from.level(k) - to.level(k))
-    pushed[k] = current[k] + (1.0 + damping) * push
-    damped[k] = damping * push
+    drop[k] = F32(from.level(k) - to.level(k))
     (least[k], most[k]) = (F32(-(to_above >> 2)), F32(from_above >> 2))
   }
 
+  inverse_root = inverse_cube_roots(depth_bits)
+  var pushed = still, damped = still, drags = still
+  for k in 0..lanes {
+    (push, drag) = forces(F32.from_bits(depth_bits[k]), inverse_root[k], drop[k], step)
+    (pushed[k], damped[k], drags[k]) = (current[k] + (1.0 + damping) * push, damping * push, drag)
+  }
+
   (limits.least, limits.most, limits.damped) = (least, most, damped)
-  Driven { pushed, inverse_root: inverse_cube_roots(depth_bits) }
+  Driven { pushed, inverse_root, drag: drags }
 }
 
-pub inline fn Driven.resist(self, step: Step) -> Resisted {
-  claim every k in 0..lanes { identical(result.slowed(k), @slowed(step, k)) }
+pub inline fn Driven.resist(self) -> Resisted {
+  claim every k in 0..lanes { identical(result.slowed(k), @slowed(k)) }
 
   var frictions = still
   for k in 0..lanes {
-    frictions[k] = friction(@pushed[k], @inverse_root[k], step.drag)
+    frictions[k] = friction(@pushed[k], @inverse_root[k], @drag[k])
   }
 
   Resisted { pushed: @pushed, friction: frictions }
@@ -252,7 +258,10 @@ pub proof fn face_is_dry(from: Side, to: Side, current: F32, step: Step) {
 
 proof fn current_dies(drop: F32, step: Step) {
   require drop.abs() <= 1e12
-  claim identical(F32(0) * step.per_second - damping * (step.push * F32(0) * drop), F32(0))
+  claim every depth in [F32(0), F32(1)] {
+    push = forces(0.0, inverse_cube_root(depth), drop, step).0
+    identical(F32(0) * step.per_second - damping * push, F32(0))
+  }
 }
 
 // Wherever the quick rule applies, it has the plain rule's move and current, to the last bit.
@@ -278,8 +287,10 @@ pub proof fn rules_agree(
     prove from.1.ground != wall and to.1.ground != wall
     spec flow_depth = F32(max(from_above, to_above))
     spec drop = F32(from.0.depth + from.0.relief - (to.0.depth + to.0.relief))
-    spec pushed = current + (1.0 + damping) * (step.push * flow_depth * drop)
-    spec wanted = after_friction(pushed, flow_depth, step.drag) * step.seconds
+    spec inverse_root = inverse_cube_root(flow_depth)
+    spec acting = forces(flow_depth, inverse_root, drop, step)
+    spec pushed = current + (1.0 + damping) * acting.0
+    spec wanted = after_friction(pushed, inverse_root, acting.1) * step.seconds
     stays_within(wanted, -(to_above >> 2), from_above >> 2)
   }
 }

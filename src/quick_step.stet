@@ -156,7 +156,7 @@ inline fn cross_border(
     flow.drive(outside.0, inside.0, currents[0], step, edit limits.0),
     flow.drive(outside.1, inside.1, currents[1], step, edit limits.1),
   )
-  slowed = slow(resist(driven, step))
+  slowed = slow(resist(driven))
   (slowed.0.pass(limits.0, step, edit currents[0]), slowed.1.pass(limits.1, step, edit currents[1]))
 }
 
@@ -185,9 +185,9 @@ inline fn Cells.cross_in_stages(
   var first = take_first(edit left), second = take_first(edit left), third = take_first(edit left)
   one = @drive(first, step, edit limits[0], sweep)
   two = @drive(second, step, edit limits[1], sweep)
-  leading = resist(one, step)
+  leading = resist(one)
   var driven = @drive(third, step, edit limits[2], sweep)
-  var resisted = resist(two, step), slowed = slow(leading), turn: Turn = 0
+  var resisted = resist(two), slowed = slow(leading), turn: Turn = 0
   spec var crossed = 0
   while left != 0 {
     invariant is_next(first, work.busy, crossed), scene.is_slowed(first, limits[turn], slowed)
@@ -208,7 +208,7 @@ inline fn Cells.cross_in_stages(
     )
     spec crossed = first + 1
     slowed = slow(resisted)
-    resisted = resist(driven, step)
+    resisted = resist(driven)
     (first, second, third) = (second, third, take_first(edit left))
     driven = @drive(third, step, edit limits[turn], proof_only(sweep.at(crossed, 0)))
     turn = after(turn)
@@ -216,7 +216,7 @@ inline fn Cells.cross_in_stages(
   }
 
   for _ in 0..3 { upcoming.prefetch_first(edit wanted) }
-  (next, last) = (slow(resisted), resist(driven, step))
+  (next, last) = (slow(resisted), resist(driven))
   @finish(
     first,
     slowed,
@@ -294,10 +294,10 @@ inline fn Cells.drive(
   )
 }
 
-inline fn resist(faces: (Driven, Driven), step: Step) -> (Resisted, Resisted) {
-  claim is_resisted_form(result, faces, step)
+inline fn resist(faces: (Driven, Driven)) -> (Resisted, Resisted) {
+  claim is_resisted_form(result, faces)
 
-  (faces.0.resist(step), faces.1.resist(step))
+  (faces.0.resist(), faces.1.resist())
 }
 
 inline fn slow(faces: (Resisted, Resisted)) -> (Slowed, Slowed) {

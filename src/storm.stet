@@ -1,7 +1,7 @@
 // What the sky, the rivers and the sea do, which is the same for every plan.
 import json { Json }
 import ./city { City, Point }
-import ./flow { Physics }
+import ./flow { Physics, Roughness }
 import ./grid { Cell }
 import ./invalid { read_json }
 import ./meter { Meter, Milliseconds, Rate }
@@ -20,7 +20,6 @@ data StormFile is Json {
   tides: List<TideEntry> = [],
 }
 
-type Roughness = F64 where 0.01 <= it <= 1.0, "must be from 0.01 to 1"
 data RiverEntry { name: Text, line: List<Point>, m3_per_second: List<(Minute, F64)> }
 data TideEntry { name: Text, line: List<Point>, level_m: List<(Minute, F64)> }
 

@@ -1,6 +1,6 @@
 #!/bin/sh
-# Runs both examples in coarse cells. The sums are of what the program printed and saved before it was
-# tuned, so they change only if a forecast or a file's format is meant to.
+# Runs both examples in coarse cells. The sums are of all that the program prints and saves, so they
+# change only if a forecast or a file's format is meant to.
 set -e
 export LC_ALL=C
 example=$(dirname "$0")/../example
@@ -18,6 +18,6 @@ for name in town valley; do
 done > sums
 
 diff sums - <<'END'
-town 2006255741 2478357
-valley 709079387 3258025
+town 3758327282 2478003
+valley 1000832886 3258033
 END

@@ -223,7 +223,7 @@ spec fn Scene.is_driven(
 ) -> Bool {
   opaque
 
-  @follows_from(block, limits, k => faces.0.slowed(@step, k), k => faces.1.slowed(@step, k))
+  @follows_from(block, limits, k => faces.0.slowed(k), k => faces.1.slowed(k))
 }
 
 spec fn Scene.is_resisted(
@@ -442,10 +442,10 @@ proof fn stays_wetted(sweep: Sweep, block: BlockId, before: BlockSet, after: Blo
   takes_turn(sweep, block)
 }
 
-spec fn is_resisted_form(faces: (Resisted, Resisted), from: (Driven, Driven), step: Step) -> Bool {
+spec fn is_resisted_form(faces: (Resisted, Resisted), from: (Driven, Driven)) -> Bool {
   every k in 0..lanes {
-    identical(faces.0.slowed(k), from.0.slowed(step, k))
-      and identical(faces.1.slowed(k), from.1.slowed(step, k))
+    identical(faces.0.slowed(k), from.0.slowed(k))
+      and identical(faces.1.slowed(k), from.1.slowed(k))
   }
 }
 
