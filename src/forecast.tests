@@ -112,6 +112,20 @@ test "the tide comes in as far as a bank, and goes out again" {
   expect outcome.peak(4) == 0
 }
 
+test "a street where a river comes in is as deep as the stream below it" {
+  outcome = Hill { cell_meters: 10.0, slope: 0.01, roughness: 0.03, flow: 0.5 }.forecast()
+  expect outcome.flood_time(0) is not none and outcome.flood_time(1) is not none
+  expect (outcome.peak(0) - 320_400).abs() < 1500
+}
+
+test "a quay closes in the spell in which the tide covers it, though the water runs off it" {
+  tide = `{"name": "t", "line": [[5, 5]], "level_m": [[0, 1], [1, 1.362]]}`
+  outcome = forecast(["1 -9"], `{"minutes": 1, "tides": [` + tide + "]}")
+
+  // It's 0.3 m deep after 49.7 s.
+  expect outcome.flood_time(0) == 40 and outcome.peak(0) == 362_000
+}
+
 test "a forecast stops if the water gets too deep to count" {
   river = `{"name": "r", "line": [[5, 5]], "m3_per_second": [[0, 500000]]}`
   expect forecast(["0 0"], `{"minutes": 1, "rivers": [` + river + "]}") fails TooDeep {}
