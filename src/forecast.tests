@@ -126,6 +126,16 @@ test "a quay closes in the spell in which the tide covers it, though the water r
   expect outcome.flood_time(0) == 40 and outcome.peak(0) == 362_000
 }
 
+test "however fast a tide rises, its quay closes in the spell in which it's covered" (more: u8) {
+  mm = 300 + 2 * Int(more)
+  tide = `{"name": "t", "line": [[5, 5]], "level_m": [[0, 0], ` + "[1, {F64(mm) / 1000.0}]]}"
+  outcome = forecast([each("0", "0 -9")], `{"minutes": 1, "tides": [` + tide + "]}")
+  time = Int(outcome.flood_time(0) else 60)
+
+  // The level is rounded to the millimeter.
+  expect mm * time < 300 * 60 and 2 * mm * (time + 10) >= 599 * 60
+}
+
 test "a forecast stops if the water gets too deep to count" {
   river = `{"name": "r", "line": [[5, 5]], "m3_per_second": [[0, 500000]]}`
   expect forecast(["0 0"], `{"minutes": 1, "rivers": [` + river + "]}") fails TooDeep {}

@@ -122,6 +122,8 @@ pub type Patch {
   claim has_all_currents(@stirred, @cells.records)
   claim @has_currents
     or (@stirred == 0 and is_still(@cells.from_north) and is_still(@cells.from_west))
+  // However water gets into a cell, it counts toward that cell's peak.
+  claim has_all_peaks(@cells.records, @cells.depth)
   // A cell that has flooded has its time, or is in a block that will give it one when the spell
   // ends.
   claim @flood_depth > 0 and has_all_untimed(@wet, @cells.records, @flooded_at, @flood_depth)
@@ -139,6 +141,12 @@ pub spec fn Patch.remembers(self, earlier: Patch) -> Bool {
 
 spec fn time_in(times: Box<Times>?, x: Offset, y: Offset) -> i32 {
   if times is some(all) { all.value[block_at(x, y)][lane_at(x, y)] } else { not_flooded }
+}
+
+spec fn has_all_peaks(records: Records, depth: [Held; padded_size]) -> Bool {
+  opaque
+
+  every x in 0..side, y in 0..side { peak_in(records, x, y) >= depth[index(x, y)] }
 }
 
 spec fn has_all_untimed(
