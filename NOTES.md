@@ -31,8 +31,8 @@
 - Pumps start off and gates open, and their rules apply from the first step. Pumps act in the plan's
   order, and each sees what the one before has left. A pump's rate doesn't depend on its lift.
 - Gates move at once. Water in a closed gate's own cells stays there, up to its crest.
-- A peak is the greatest depth after a step or after rain. What a river, a pump or a tide puts in a
-  cell counts once the next step has spread it.
+- A peak is the greatest depth that a cell has had. What a river, a pump or a tide puts in a cell
+  counts at once.
 - Peaks include the starting water, and so the impassable area includes the sea and the rivers.
 - A run that starts from another's final.asc starts with still water.
 - A plan is named after its file, or "no-plan" if there's none. Two plans can't share a name, and no

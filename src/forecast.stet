@@ -165,11 +165,8 @@ fn Party.step(edit self, ms: Int) {
 
   @storm.feed_rivers(edit @water, @now, ms)
   @now += ms
-  if @now % spell_ms != 0 {
-    return @water.step(@storm.physics.step(ms), @storm.tide_levels(@now))
-  }
-
-  @water.step(@storm.physics.step(ms))
+  @water.step(@storm.physics.step(ms), @storm.tide_levels(@now))
+  if @now % spell_ms != 0 { return }
 
   // A cell that flooded during the spell gets the time of its start, so a warning is never late.
   start = @now - spell_ms

@@ -91,6 +91,7 @@ pub fn PackedPatch.unpack(self, ground: PackedGrid) -> Patch {
 
     (x, y) = (at % side, at / side)
     (some(depth), some(peak)) = (@depth_at(x, y), @peak_at(x, y)) else panic("each cell was packed")
+    if depth > peak { panic("no cell was deeper than its peak") }
     patch.set_depth(x, y, depth)
     patch.raise_peak(x, y, peak)
   }

@@ -100,7 +100,6 @@ spec fn is_patch_of(patch: Patch, version: Version?) -> Bool {
 spec fn Job.turns(self, before: Version, after: Version, halo: Borders) -> Bool {
   match self {
     :post => identical(after, before)
-    :record_peaks => true
     :hold_tides(_) => after.is_after_tides(before)
     :step(step, _, _) => after.is_after_step(before, halo, step)
     :end_spell(weather, flood_depth, time) => after.patch.is_after_spell(

@@ -353,11 +353,17 @@ pub fn Patch.set_depth(edit self, x: Offset, y: Offset, depth: Held) {
     @depth(i, j) == if i == x and j == y { depth } else { (old self).depth(i, j) }
   }
 
+  claim every i in 0..side, j in 0..side {
+    @peak_at(i, j) == max((old self).peak_at(i, j), if i == x and j == y { depth } else { 0 })
+  }
+
   claim @water() == old @water() + depth - (old self).depth_at(x, y) by {
     cell_changes_total(old @cells.depth, @cells.depth, x, y)
   }
 
   @cells.depth[index(x, y)] = depth
+  edit peak = @cells.records[block_at(x, y)].peak[lane_at(x, y)]
+  peak = max(peak, depth)
   if depth > 0 { @wet |= u64(1) << block_at(x, y) }
 }
 
@@ -484,19 +490,6 @@ inline fn put<T: Plain, n>(edit cells: [T; n], at: Int, block: [T; lanes]) {
   }
 
   for k in 0..lanes { cells[at + k] = block[k] }
-}
-
-// Raises each cell's peak to its depth, and returns the greatest depth.
-pub simd fn Patch.record_peaks(edit self) -> Depth {
-  edit cells = @cells.value
-  var deepest: [Held; lanes] = [0; lanes]
-  for block in 0..blocks {
-    depth = load(cells.depth, padded(block) * lanes)
-    cells.records[block].peak = higher(cells.records[block].peak, depth)
-    deepest = higher(deepest, depth)
-  }
-
-  highest(deepest)
 }
 
 // Its callers prove that no cell is overdrawn. The upper limit isn't proved, so this tests the

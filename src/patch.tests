@@ -93,7 +93,7 @@ test "a cell keeps the time at which it first flooded" {
   var patch = patch_on(2, 1, _ => 0)
   patch.set_depth(0, 0, 300)
   patch.set_depth(1, 0, 299)
-  expect patch.record_peaks() == 300
+  expect patch.peak_at(0, 0) == 300
   _ = patch.end_spell(Weather { rain: 0, drain: 0 }, 300, 10)
   _ = patch.end_spell(Weather { rain: 0, drain: 0 }, 300, 20)
   expect patch.flood_time_at(0, 0) == 10 and patch.flood_time_at(1, 0) is none

@@ -35,6 +35,12 @@ pub fn PlainSurface.new(ground: Grid<Height>) -> PlainSurface {
   }
 }
 
+pub fn PlainSurface.set_depth(edit self, at: Int, depth: Int) {
+  (@depth[at], @peak[at]) = (depth, max(@peak[at], depth))
+}
+
+pub fn PlainSurface.pour(edit self, at: Int, amount: Int) { @set_depth(at, @depth[at] + amount) }
+
 pub fn PlainSurface.step(edit self, step: Step) {
   before = List.filled_by(@depth.size, at => Side {
     depth: i32(@depth[at]),

@@ -98,7 +98,6 @@ pub fn Surface.new(take ground: Frozen<PackedGrid>, starting_depth: fn(Cell) -> 
     }
   }
 
-  surface.sweep(:record_peaks)
   surface
 }
 

@@ -59,7 +59,7 @@ test "patches, sleep and territories never alter a depth" (seed: u32) {
           depth = [0, 3, 80_000, 4_000_000, flow.quick_depth - 1, 90_000_001][rng.below(6)]
           expected_store += depth - plain.depth[at]
           surface.set_depth(cell, i32(depth))
-          plain.depth[at] = depth
+          plain.set_depth(at, depth)
         }
         1 => {
           plain.crest[at] = ground.at(cell) + i32(rng.below(3) * 50)
@@ -171,7 +171,7 @@ test "sharing patches among variants never alters a depth" (seed: u32) {
         }
         1..=3 => for variant in members(variants & chosen) {
           surfaces[which].set_depth(cell, amount, variant)
-          plains[variant].depth[at] = amount
+          plains[variant].set_depth(at, amount)
         }
         4 => for variant in members(variants & chosen) {
           surfaces[which].set_crest(cell, 500, variant)
@@ -179,7 +179,7 @@ test "sharing patches among variants never alters a depth" (seed: u32) {
         }
         5 | 6 => {
           surfaces[which].pour(cell, amount)
-          for variant in members(variants) { plains[variant].depth[at] += amount }
+          for variant in members(variants) { plains[variant].pour(at, amount) }
         }
         else => {
           surfaces[which].step(physics.step(400))

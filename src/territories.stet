@@ -44,7 +44,6 @@ inline fn Report.note_depth(edit self, variants: Variants, depth: Depth) {
 // What a pass does to each patch that's awake, before it posts that patch's borders.
 type Job =
   | post
-  | record_peaks
   | hold_tides(levels: [Height])
   | step(Step, is_deep: Bool, next_tides: [Height])
   | end_spell(Weather, flood_depth: Depth, time: i32)
@@ -94,7 +93,6 @@ simd fn Holding.run(
 
   match job {
     :post => {}
-    :record_peaks => report.note_depth(@variants, @patch.record_peaks())
     :hold_tides(levels) => @hold_tides(levels, edit report)
     :step(step, is_deep, next_tides) => {
       halo = directory.halo(self)

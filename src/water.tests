@@ -59,8 +59,10 @@ test "holding the tides in a step is the same as holding them after it" {
 // One plan's water, with books that are kept a cell at a time.
 data PlainWater { surface: PlainSurface, ledger: Ledger = Ledger {} }
 
-fn PlainWater.depth(self, cell: Cell) -> edit Int {
-  @surface.depth[cell.y * @surface.width + cell.x]
+fn PlainWater.depth(self, cell: Cell) -> Int { @surface.depth[cell.y * @surface.width + cell.x] }
+
+fn PlainWater.add(edit self, cell: Cell, amount: Int) {
+  @surface.pour(cell.y * @surface.width + cell.x, amount)
 }
 
 fn PlainWater.hold_tides(edit self, tides: [Cell], levels: [Height]) {
@@ -69,7 +71,7 @@ fn PlainWater.hold_tides(edit self, tides: [Cell], levels: [Height]) {
     depth = max(Int(level) - @surface.ground[cell.y * @surface.width + cell.x], 0) * 1000
     @ledger.tide_in += max(depth - @depth(cell), 0)
     @ledger.tide_out += max(@depth(cell) - depth, 0)
-    @depth(cell) = depth
+    @add(cell, depth - @depth(cell))
   }
 }
 
@@ -127,7 +129,7 @@ test "each plan's water and books match a plain version's" (seed: u32) {
         amount = [7, 400_000, 9_000_001, 50_000_001][rng.below(4)]
         waters[which].add_from_river(cell, amount)
         for variant in members(variants) {
-          plains[variant].depth(cell) += amount
+          plains[variant].add(cell, amount)
           plains[variant].ledger.rivers += amount
         }
       }
@@ -135,9 +137,9 @@ test "each plan's water and books match a plain version's" (seed: u32) {
         edit plain = plains[chosen]
         amount = plain.depth(cell) / (1 + rng.below(2))
         waters[which].pump(cell, other, i32(amount), chosen)
-        plain.depth(cell) -= amount
+        plain.add(cell, -amount)
         if other is some(outlet) {
-          plain.depth(outlet) += amount
+          plain.add(outlet, amount)
         } else {
           plain.ledger.pumped_out += amount
         }
