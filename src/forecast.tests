@@ -59,7 +59,7 @@ data Hill { cell_meters: F64, slope: F64, roughness: F64, flow: F64 }
 
 const hill_cells = 60
 
-fn Hill.forecast(self) -> Outcome {
+fn Hill.forecast(self, plan_text: Str = "\{}") -> Outcome {
   frame = raster.Frame {
     width: hill_cells,
     height: 1,
@@ -78,7 +78,8 @@ fn Hill.forecast(self) -> Outcome {
     "tides": [\{"name": "t", "line": [[{foot}, 0]], "level_m": [[0, -999]]}]}
     """
   storm = Storm.read(text, city)
-  run(Scenario { city, storm, starting_depths: none, flood_depth: 300_000 }, Plan.empty(), sharing)
+  street = Scenario { city, storm, starting_depths: none, flood_depth: 300_000 }
+  run(street, Plan.read(plan_text, city), sharing)
 }
 
 test "a stream that's 15 cm deep doesn't close a steep street" {
@@ -116,6 +117,17 @@ test "a street where a river comes in is as deep as the stream below it" {
   outcome = Hill { cell_meters: 10.0, slope: 0.01, roughness: 0.03, flow: 0.5 }.forecast()
   expect outcome.flood_time(0) is not none and outcome.flood_time(1) is not none
   expect (outcome.peak(0) - 320_400).abs() < 1500
+}
+
+test "a pump and a gate see the river's level where it comes in" {
+  outcome = Hill { cell_meters: 10.0, slope: 0.01, roughness: 0.03, flow: 0.5 }.forecast(
+    `{"pumps": [{"name": "p", "intake": [5, 5], "m3_per_second": 0.001, `
+      + `"on_level_m": 0.3, "off_level_m": 0.1}], `
+      + `"gates": [{"name": "g", "line": [[555, 5]], "crest_m": 0, `
+      + `"closed_by_level": {"gauge": [5, 5], "close_level_m": 0.3, "open_level_m": 0.1}}]}`
+  )
+  expect outcome.peak(0) > 310_000
+  expect outcome.plan.stations[0].pump.ran_ms > 60_000 and outcome.plan.gates[0].closed_ms > 60_000
 }
 
 test "a quay closes in the spell in which the tide covers it, though the water runs off it" {
