@@ -152,6 +152,11 @@ fn Party.step(edit self, ms: Int) {
     depth == old @flood_depth and time * 1000 == old @now - old @now % spell_ms
   }
 
+  // Gauges see the water that the step will move, with all that the rivers bring for it.
+  claim before Plan.operate(_, _, now, length, _) {
+    Storm.feed_rivers(now: now, ms: length) returned _
+  }
+
   // Each plan works on its own water.
   claim before Plan.operate(plan, _, _, _, variant) {
     variant < (old @plans).size and identical(plan, (old @plans)[variant])
