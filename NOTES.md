@@ -28,8 +28,9 @@
 - Water moves at most a quarter of a cell in a step. That cap is never below 2.6 m/s.
 - A river's flow is shared equally among its line's cells. A cell on two tides' lines follows the first.
 - A dry cell has no water level: a pump there is off, and a gauge there doesn't close its gate.
-- Pumps start off and gates open, and their rules apply from the first step. Pumps act in the plan's
-  order, and each sees what the one before has left. A pump's rate doesn't depend on its lift.
+- Pumps start off and gates open, and their rules apply from the first step. In a step, the tides and
+  rivers come first, then the gates, and then the pumps in the plan's order, each seeing what the one
+  before has left. A pump's rate doesn't depend on its lift.
 - Gates move at once. Water in a closed gate's own cells stays there, up to its crest.
 - A peak is the greatest depth that a cell has had. What a river, a pump or a tide puts in a cell
   counts at once.

@@ -162,13 +162,13 @@ fn Party.step(edit self, ms: Int) {
     variant < (old @plans).size and identical(plan, (old @plans)[variant])
   }
 
+  @storm.feed_rivers(edit @water, @now, ms)
   for variant in 0..max_variants {
     invariant every later in variant..@plans.size { identical(@plans[later], (old @plans)[later]) }
 
     if has(@variants(), variant) { @plans[variant].operate(edit @water, @now, ms, variant) }
   }
 
-  @storm.feed_rivers(edit @water, @now, ms)
   @now += ms
   @water.step(@storm.physics.step(ms), @storm.tide_levels(@now))
   if @now % spell_ms != 0 { return }
