@@ -34,3 +34,15 @@ test "rain that's just within the drains' capacity never wets a cell" {
     expect 27 <= weather.rain <= weather.drain <= 28
   }
 }
+
+// Returns the units that fall on a pond's cell in a storm, and those that its drain takes.
+fn rained_and_drained(text: Str) -> (Int, Int) {
+  var storm = Storm.read(text, city_of(["0"]))
+  spells = List.filled_by(storm.minutes * 6, spell => storm.weather(spell * 10_000, 10_000))
+  (spells.sum(weather => Int(weather.rain)), spells.sum(weather => Int(weather.drain)))
+}
+
+test "drains that just match the rain take no more than their rate" {
+  rain = `"rain_mm_per_hour": [[0, 0.03], [1, 0.9]]`
+  expect rained_and_drained(`{"minutes": 60, "drains_mm_per_hour": 0.9, ` + rain + "}").1 == 900
+}
