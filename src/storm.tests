@@ -46,3 +46,18 @@ test "drains that just match the rain take no more than their rate" {
   rain = `"rain_mm_per_hour": [[0, 0.03], [1, 0.9]]`
   expect rained_and_drained(`{"minutes": 60, "drains_mm_per_hour": 0.9, ` + rain + "}").1 == 900
 }
+
+test "rain and drains add up to their rates, however close those are" (
+  drains: u16,
+  differences: [i8; 30],
+) {
+  rates = differences.map(difference => max(Int(drains) + difference, 0))
+  series = List.filled_by(30, minute => "[{minute}, {F64(rates[minute]) / 1000.0}]").join(", ")
+  (rained, drained) = rained_and_drained("""
+    \{"minutes": 30, "drains_mm_per_hour": {F64(drains) / 1000.0}, "rain_mm_per_hour": [{series}]}
+    """)
+
+  // Neither is ever ahead, or two units behind.
+  expect 0 <= rates.sum() - 60 * rained < 2 * 60
+  expect 0 <= 30 * Int(drains) - 60 * drained < 2 * 60
+}
