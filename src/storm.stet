@@ -28,6 +28,7 @@ pub type Storm {
   pub readonly physics: Physics,
   rain: Series,
   rain_meter: Meter,
+  waiting_rain: u16 = 0,  // This has been measured, but hasn't fallen.
   drain_rate: Rate,
   drain_meter: Meter,
   rivers: List<River>,
@@ -82,10 +83,12 @@ pub fn Storm.feed_rivers(edit self, edit water: Water, now: Size, ms: Millisecon
 // Returns the weather for a spell, which has to lie within one minute.
 pub fn Storm.weather(edit self, start: Size, ms: Milliseconds) -> Weather {
   rain_rate = @rain.held(start)
-  rain = u16(@rain_meter.measure(rain_rate * ms))
+  due = @waiting_rain + u16(@rain_meter.measure(rain_rate * ms))
   drain = u16(@drain_meter.measure(@drain_rate * ms))
 
   // The meters round in different spells. If the drains keep up with the rain, that mustn't leave a
-  // unit in every cell, and wake the whole city.
-  Weather { rain, drain: if rain_rate <= @drain_rate { max(drain, rain) } else { drain } }
+  // unit in every cell, and wake the whole city. So that unit waits for a later spell.
+  rain = if rain_rate <= @drain_rate { min(due, drain) } else { due }
+  @waiting_rain = due - rain
+  Weather { rain, drain }
 }
