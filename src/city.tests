@@ -11,6 +11,18 @@ test "the first row is the north one, and the grid's edges are inside it" {
   expect town().cell_at("it", (40.0, 30.0)) == Cell { x: 3, y: 0 }
 }
 
+// `corner` and `cell_size` are in meters, as a header has them.
+fn square(cells: Size, corner: Str, cell_size: Str) -> City {
+  header = "ncols {cells}\nnrows {cells}\nxllcorner {corner}\nyllcorner {corner}\n"
+  City(raster.read(:ground, header + "cellsize {cell_size}\n" + "0 ".repeat(cells * cells)))
+}
+
+test "a line may end on an edge that floats can't hold exactly" {
+  expect square(2, "524280.3", "5")
+      .cells_along("Sea", [(524_280.3, 524_280.3), (524_290.3, 524_280.3)]).size
+    == 2
+}
+
 test "a place has to be on the ground" {
   expect town().cell_at("pump", (-0.1, 5.0)) fails Invalid {
     message: "pump: (-0.1, 5) is outside the grid",
