@@ -23,6 +23,20 @@ test "a line may end on an edge that floats can't hold exactly" {
     == 2
 }
 
+test "any grid has its own corners, and nothing a millimeter beyond" (low: i32, extra_mm: u16) {
+  (cells, cell_mm) = (each(1, 7), 250 + Int(extra_mm))
+  city = square(cells, "{meters(low)}", "{meters(cell_mm)}")
+  high = Int(low) + cells * cell_mm
+  expect city.cell_at("it", (meters(low), meters(high))) == Cell { x: 0, y: 0 }
+  expect city.cell_at("it", (meters(high), meters(low))) == Cell { x: cells - 1, y: cells - 1 }
+  for beyond in [Int(low) - 1, high + 1] {
+    expect city.cell_at("it", (meters(beyond), meters(low))) fails Invalid { .. }
+    expect city.cell_at("it", (meters(low), meters(beyond))) fails Invalid { .. }
+  }
+}
+
+fn meters(mm: Int) -> F64 { F64(mm) / 1000.0 }
+
 test "a place has to be on the ground" {
   expect town().cell_at("pump", (-0.1, 5.0)) fails Invalid {
     message: "pump: (-0.1, 5) is outside the grid",
