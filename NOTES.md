@@ -20,10 +20,11 @@
 7. A plan's results never depend on which other plans are run with it.
 
 ## Other rules
-- Heights and levels are rounded to the millimeter, and flows to the liter a second. Cells are from
-  0.25 to 1,000 m wide, and heights within 10,000 m of the datum.
-- A point outside the grid is refused. A line covers each cell that it crosses, except those with no
-  data, and is refused if that leaves none. Unknown JSON fields are refused.
+- Heights, levels and the cells' size are rounded to the millimeter, and flows to the liter a second.
+  Cells are from 0.25 to 1,000 m wide, and heights within 10,000 m of the datum.
+- A point that's over half a millimeter outside the grid is refused. A line covers each cell that it
+  crosses, except those with no data, and is refused if that leaves none. Unknown JSON fields are
+  refused.
 - Rain falls, and then drains work, at the end of every ten seconds, on roofs and open water too.
 - Water moves at most a quarter of a cell in a step. That cap is never below 2.6 m/s.
 - A river's flow is shared equally among its line's cells. A cell on two tides' lines follows the first.

@@ -61,11 +61,15 @@ pub fn City.in_cells(self, point: Point) -> (F64, F64) {
   (east / @frame.cell_meters, F64(@frame.height) - north / @frame.cell_meters)
 }
 
+// Rounding can put a point that's on the grid's edge just outside it. This is in meters.
+const edge_slack = 0.0005
+
 data Position { x: F64, y: F64, cell: Cell }
 
 fn City.position(self, what: Str, point: Point) -> Position {
   (x, y) = @in_cells(point)
-  if not (0.0 <= x <= F64(@frame.width) and 0.0 <= y <= F64(@frame.height)) {
+  slack = edge_slack / @frame.cell_meters
+  if not (-slack <= x <= F64(@frame.width) + slack and -slack <= y <= F64(@frame.height) + slack) {
     fail Invalid { message: "{what}: {point} is outside the grid" }
   }
 
