@@ -171,7 +171,7 @@ fn prepare_folder(folder: Path, options: Options) {
 
   at_risk = {
     io.make_folders(folder)
-    inputs.first_where(file => io.is_within(file.path(), folder))
+    inputs.first_where(file => is_in(file, folder))
   } catch e {
     fail Failure.lost_output("{e.unquoted()}")
   }
@@ -179,6 +179,12 @@ fn prepare_folder(folder: Path, options: Options) {
   if at_risk is some(file) {
     fail Failure.bad_input("{file.text()} is in a folder that results are saved in")
   }
+}
+
+// The program may look anywhere in a folder of results. So an input that leads where it may not, as
+// a shell's pipe does, isn't in one.
+fn is_in(input: cli.File, folder: Path) -> Bool {
+  io.is_within(input.path(), folder) catch io.Error { reason: :denied, .. } { false }
 }
 
 // A plan's files are saved side by side, and the slowest start first. The maps take turns, since
