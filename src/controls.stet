@@ -88,12 +88,13 @@ pub fn Pump.run(edit self, intake: Gauge, ms: Milliseconds) -> Depth {
   claim result <= intake.depth
   claim if result > 0 { level(intake) - result >= @switch.off_at * 1000 }
 
-  // It stays on until it has reached that level or run dry, and its levels never change.
+  // It stays on until it has reached that level or run dry, and its levels and rate never change.
   claim @switch.is_on
     == (is_called_for(old @switch, intake)
       and result < intake.depth
       and level(intake) - result > @switch.off_at * 1000)
   claim @switch.on_at == old @switch.on_at and @switch.off_at == old @switch.off_at
+  claim @capacity == old @capacity
 
   claim @lifted == old @lifted + result and @has_obeyed(old self, intake, ms)
 

@@ -143,6 +143,18 @@ fn Party.step_length(self, variant: Variant) -> Int {
 fn Party.step(edit self, ms: Int) {
   proved require 0 < ms <= spell_ms - @now % spell_ms
 
+  // The time passes, the water moves, and each plan's pumps and gates work for all of it, once.
+  claim if succeeds { @now == old @now + ms and Water.step.calls.size == 1 }
+  claim before Plan.operate(_, _, now, length, which) {
+    now == old @now and length == ms and Plan.operate(variant: which) never called
+  }
+
+  claim if succeeds {
+    every which in 0..max_variants {
+      if has((old self).variants(), which) { Plan.operate(variant: which) returned _ }
+    }
+  }
+
   // No step runs past the end of a spell, and no cell gets a later time than any step in its spell.
   claim if succeeds {
     (Water.end_spell called) == (@now / spell_ms > old @now / spell_ms)

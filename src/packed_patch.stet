@@ -22,12 +22,13 @@ fn PackedPatch.has_cell_of(self, patch: Patch, x: Offset, y: Offset) -> Bool {
   @depth_at(x, y) == patch.depth_at(x, y) and @peak_at(x, y) == patch.peak_at(x, y)
 }
 
-// Whether it has a patch's depths, peaks and flood times.
+// Whether it has a patch's depths, peaks, flood times and gates.
 pub spec fn PackedPatch.is_of(self, patch: Patch) -> Bool {
   opaque
 
   @flooded_at == patch.flooded_at
     and @flood_depth == patch.flood_depth
+    and @terrain == patch.terrain
     and every x in 0..side, y in 0..side { @has_cell_of(patch, x, y) }
 }
 
@@ -117,7 +118,7 @@ fn Patch.stir(edit self, block: BlockId, eastward: Currents, southward: Currents
   (@cells.records[block].eastward, @cells.records[block].southward) = (eastward, southward)
 }
 
-// So what's unpacked has the depths, peaks and flood times of what was packed.
+// So what's unpacked has the depths, peaks, flood times and gates of what was packed.
 pub proof fn packing_loses_nothing(
   packed: PackedPatch,
   before: Patch,
@@ -129,6 +130,7 @@ pub proof fn packing_loses_nothing(
   claim after.depth_at(x, y) == before.depth_at(x, y)
     and after.peak_at(x, y) == before.peak_at(x, y)
     and after.flood_time_at(x, y) == before.flood_time_at(x, y)
+    and after.terrain == before.terrain
 
   prove packed.has_cell_of(before, x, y) and packed.has_cell_of(after, x, y)
 }

@@ -327,7 +327,7 @@ pub spec fn Surface.is_branched(self, earlier: Surface) -> Bool {
   }
 }
 
-// Whether its variants have the depths, peaks and flood times that they have in a surface.
+// Whether its variants have the depths, peaks, flood times and gates that they have in a surface.
 pub spec fn ParkedSurface.is_of(self, surface: Surface) -> Bool {
   every id in 0..@patches.size, variant in 0..max_variants {
     if has(@empty.variants, variant) {

@@ -83,6 +83,8 @@ pub fn Water.ledger(self) -> Ledger {
 
 // If it's given the tides' next levels, it then does `hold_tides`.
 pub fn Water.step(edit self, step: Step, next_tides: [Height] = []) {
+  claim if succeeds { @surface.is_after_step(old @surface, step) }
+
   @check_tides(next_tides)
   @surface.step(step, next_tides)
   @book_tides()
@@ -95,6 +97,8 @@ fn Water.check_depths(self) {
 
 // Applies a spell's weather, marks the cells that flooded in it, and checks the books.
 pub fn Water.end_spell(edit self, weather: Weather, flood_depth: Depth, time: i32) {
+  claim @surface.is_after_spell(old @surface, weather, flood_depth, time)
+
   tallies = @surface.end_spell(weather, flood_depth, time)
   @check_depths()
   for variant in members(@surface.variants) {
