@@ -185,6 +185,14 @@ fn pumping(city: City, outlet: Int, rate: Int) -> Plan {
   )
 }
 
+fn expect_same(together: Outcome, alone: Outcome) {
+  expect together.water.ledger() == alone.water.ledger() and together.plan == alone.plan
+  for x in 0..alone.water.surface.ground.width {
+    expect together.depth(x) == alone.depth(x) and together.peak(x) == alone.peak(x)
+    expect together.flood_time(x) == alone.flood_time(x)
+  }
+}
+
 test "plans that are run together end as they would alone" {
   set_time_limit(120s)
   tide = `{"name": "t", "line": [[5, 5]], "level_m": [[0, 0], [1, 1]]}`
@@ -206,13 +214,50 @@ test "plans that are run together end as they would alone" {
       expect forecasts.parked.map(party => party.variants()) == [0b1100, 0b10]
     }
 
-    expect together.water.ledger() == alone.water.ledger()
-    expect together.plan.stations[0].pump.lifted == alone.plan.stations[0].pump.lifted
-    for x in 0..72 {
-      expect together.depth(x) == alone.depth(x) and together.peak(x) == alone.peak(x)
-      expect together.flood_time(x) == alone.flood_time(x)
-    }
+    expect_same(together, alone)
   }
+}
+
+// Its gate and its pump's intake are near the border between two patches. A strong pump fills the
+// last cell so deep that the plan takes shorter steps, and has to wait for its turn.
+fn any_plan(edit rng: random.Rng, city: City) -> Plan {
+  places = List.filled_by(3, _ => "[{2950 + 100 * rng.below(6)}, 50]")
+  rule = if rng.below(2) == 0 {
+    `"closed_minutes": ` + ["[]", "[[0, 2]]", "[[1, 9]]"][rng.below(3)]
+  } else {
+    `"closed_by_level": {"close_level_m": 0.4, "open_level_m": 0.3, "gauge": ` + places[2] + "}"
+  }
+
+  text = """
+    \{"gates": [\{"name": "g", "line": [{places[0]}], "crest_m": 2, {rule}}],
+    "pumps": [\{"name": "p", "intake": {places[1]}, "outlet": [3750, 50],
+    "m3_per_second": {[0, 50, 500, 900][rng.below(4)]}, "on_level_m": 0.2, "off_level_m": 0.1}]}
+    """
+  Plan.read(text, city)
+}
+
+test "neither other plans nor the sharing of the work alters a forecast" (seed: u32) {
+  set_time_limit(120s)
+  var rng = random.new(seed)
+  frame = raster.Frame { width: 38, height: 1, west: 0.0, south: 0.0, cell_meters: 100.0 }
+  city = City { ..city_of(["0 ".repeat(36) + "-9999 0"]), frame }
+  storm = `{"minutes": 3, "rain_mm_per_hour": [[0, 7], [1, 70]], "drains_mm_per_hour": 11, `
+    + `"rivers": [{"name": "r", "line": [[3150, 50]], "m3_per_second": [[0, 700], [3, 1000]]}], `
+    + `"tides": [{"name": "t", "line": [[3550, 50]], "level_m": [[0, 1], [3, -1]]}]}`
+
+  // In these cells, steps get shorter at 14.7 m.
+  tank = PackedGrid.filled_by(38, 1, cell => if cell.x == 37 { 14_000_000 } else { 0 })
+  town = Scenario {
+    city,
+    storm: Storm.read(storm, city),
+    starting_depths: tank,
+    flood_depth: 300_000,
+  }
+
+  plans = List.filled_by(2 + rng.below(5), _ => any_plan(edit rng, city))
+  shared = Sharing { threads: 1 + rng.below(8), spells_per_redraw: 1 + rng.below(20) }
+  var forecasts = Forecasts(town, plans, shared)
+  for plan in plans { expect_same(forecasts.next(), run(town, plan, sharing)) }
 }
 
 test "one plan's water getting too deep doesn't stop the others" {
