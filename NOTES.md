@@ -9,6 +9,16 @@
   can change. The water's speed isn't counted, and nothing says when a street opens again.
 - **What is a pump's level rule?** Here, it starts at one water level and stops at a lower one.
 - **Does rain differ across the city?** Here it doesn't.
+- **Should water run faster than 2.6 m/s?** Here it may be held to that, so a torrent is too deep and
+  may arrive late: 2 m3/s for each meter of a 5% street is 0.75 m deep, where Manning's formula gives
+  0.45 m. Doubling the cap would double a forecast's time.
+- **Should a pump draw from more than one cell?** Here it doesn't. In cells of 2.5 m or less, a large
+  pump in shallow water falls short of its rate, and the splash when it stops can close a street that
+  crosses its intake: 2 m3/s in 0.25 m of water peaks at 0.31 m. An intake could be a line or a sump.
+- **Should water over a wall or a gate follow a weir's formula?** Here it follows the same law as
+  elsewhere, which in 5 m cells passes about twice as much at 0.2 m over the crest.
+- **Should one plan's failure stop the rest?** Here, if a plan's water gets too deep, later plans
+  aren't finished and nothing is printed. The others could be reported without it.
 
 ## Rules that must always hold
 1. No water is made or lost: what's stored is exactly the starting water, plus inflow, minus outflow.
@@ -36,6 +46,9 @@
 - A peak is the greatest depth that a cell has had. What a river, a pump or a tide puts in a cell
   counts at once.
 - Peaks include the starting water, and so the impassable area includes the sea and the rivers.
+- final.asc is taken after the last step has carried water on, so a river's or an outlet's own cells
+  are lower there than the stream that leaves them. A gate's gauge at a pump's outlet sees that too.
 - A run that starts from another's final.asc starts with still water.
 - A plan is named after its file, or "no-plan" if there's none. Two plans can't share a name, and no
-  input may be in a folder that results are saved in. Earlier results there are replaced.
+  input may be in a folder that results are saved in. Earlier results there are replaced a file at a
+  time, so a run that fails or is killed can leave some of them beside its own.
