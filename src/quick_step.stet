@@ -274,6 +274,8 @@ inline fn Cells.drive(
 
   proof is_still_to_come(sweep, block, self)
   (own, east, south) = @sides(block)
+
+  // No earlier block has changed these cells, so their faces are still the scene's.
   prove every x in 0..side, y in 0..side {
     k = lane_at(x, y)
     if is_in(block, x, y) {

@@ -254,8 +254,6 @@ fn Surface.restless_patches(self) -> List<PatchId> {
     invariant every done in 0..at { rest_or_are_in(@territories[done].holdings, ids) }
 
     for holding in territory.holdings {
-      invariant every done in 0..at { rest_or_are_in(@territories[done].holdings, ids) }
-
       if not @directory.may_sleep(holding) { ids.push(holding.id) }
     }
   }
@@ -370,11 +368,7 @@ fn Surface.wake_all(edit self) {
   build_all(edit @directory.places, @ground.value, @directory.tiling, @variants)
   proof if (old self).is_seated() { building_keeps_seats(old self, self) }
   count = @directory.places.size
-  for id in 0..count {
-    invariant if (old self).is_seated() { @is_seated() and @keeps(old self) }
-
-    _ = @wake(id, owner(id, count, @territories.size))
-  }
+  for id in 0..count { _ = @wake(id, owner(id, count, @territories.size)) }
 }
 
 fn build_all(edit places: [Place], ground: PackedGrid, tiling: Tiling, variants: Variants) {

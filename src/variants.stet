@@ -151,7 +151,6 @@ fn pack(versions: [Holding], variants: Variants) -> List<PackedHolding> {
   for at, holding in versions {
     invariant if are_apart(versions) { are_packed(packed, versions, variants, at) }
 
-    proof splits_in_two(holding.variants, variants)
     if holding.variants & variants == 0 { continue }
     packed.push(PackedHolding {
       variants: holding.variants & variants,

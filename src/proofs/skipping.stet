@@ -133,9 +133,7 @@ proof fn fringe_is_enough(
   claim work.is_enough(scene) and work.has_damp(scene)
 
   dry_faces_pass_nothing(scene)
-  prove every x in 0..side, y in 0..side { covers(work.busy, x, y) or scene.is_idle(x, y) } by {
-    prove covers(work.busy, x, y) or scene.has_no_crossings(block_at(x, y))
-  }
+  prove every x in 0..side, y in 0..side { covers(work.busy, x, y) or scene.is_idle(x, y) }
 
   prove every x in 0..side, y in 0..side {
     if not (covers(work.busy, x, y) or covers(work.fringe, x, y)) {
@@ -147,10 +145,6 @@ proof fn fringe_is_enough(
 
   prove every x in 0..side {
     if work.damp & Direction.north.border == 0 { identical(scene.south(x, -1), no_crossing) }
-  }
-
-  prove every y in 0..side {
-    if work.damp & Direction.west.border == 0 { identical(scene.east(-1, y), no_crossing) }
   }
 }
 

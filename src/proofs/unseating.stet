@@ -174,8 +174,6 @@ proof fn is_all_unseated(place: Place, before: Surface, id: Int) {
     0 <= id < before.directory.places.size,
     place.is_unseated(before, id, before.territories.size, 0)
   claim place.is_laid_down(before, id)
-
-  if before.directory.places[id] is :awake(seats) { finds_its_own(place.sleepers()) }
 }
 
 spec fn are_rejoined(before: [Holding], after: [Holding]) -> Bool {
