@@ -70,6 +70,81 @@ test "a street that starts under water is closed from the start, even if it drai
   })
 }
 
+test "a pump doesn't close the street that it drains" with scenarios {
+  with_tool(() => {
+    (ground, water) = ("0 ".repeat(20), "0.28 ".repeat(20))
+    write_file("ground", grid_text(List.filled(20, ground[..]), 5.0))
+    write_file("water", grid_text(List.filled(20, water[..]), 5.0))
+    write_file("storm", `{"minutes": 2}`)
+    write_file("streets", `[{"name": "Low Road", "line": [[1, 51], [99, 51]]}]`)
+    write_file(
+      "pump.json",
+      `{"pumps": [{"name": "Marsh", "intake": [51, 51], "m3_per_second": 2, `
+        + `"on_level_m": 0.2, "off_level_m": 0.05}]}`,
+    )
+    result = run_command("ground storm idle.json pump.json --water water --streets streets")
+    expect result == CommandResult {
+      stdout: """
+        Plan                  idle   pump
+        impassable streets       0      0
+        impassable area, m2      0      0
+        starting water, m3   2,800  2,800
+        + rain, m3               0      0
+        + rivers, m3             0      0
+        + from the sea, m3       0      0
+        - to the sea, m3         0      0
+        - drained, m3            0      0
+        - pumped out, m3         0    240
+        = stored, m3         2,800  2,560
+
+        Pumps and gates     time   m3
+        pump: Marsh ran  0:02:00  240
+
+        """,
+    }
+  })
+}
+
+test "a street that floods at a running pump's intake closes on time" with scenarios {
+  with_tool(() => {
+    write_file("ground", grid_text(["0 0"]))
+    write_file("water", grid_text(["0.135 0.135"]))
+    write_file(
+      "storm",
+      `{"minutes": 5, `
+        + `"tides": [{"name": "Sea", "line": [[5, 5]], "level_m": [[0, 0.135], [5, 0.435]]}]}`,
+    )
+    write_file("streets", `[{"name": "Low Road", "line": [[15, 5]]}]`)
+    write_file(
+      "pump.json",
+      `{"pumps": [{"name": "Marsh", "intake": [15, 5], "m3_per_second": 0.02, `
+        + `"on_level_m": 0.1, "off_level_m": 0.05}]}`,
+    )
+    expect run_command("ground storm pump.json --water water --streets streets") == CommandResult {
+      stdout: """
+        Plan                 pump
+        impassable streets      1
+        impassable area, m2   200
+        starting water, m3     27
+        + rain, m3              0
+        + rivers, m3            0
+        + from the sea, m3     66
+        - to the sea, m3        0
+        - drained, m3           0
+        - pumped out, m3        6
+        = stored, m3           87
+
+        Impassable from     pump
+        Low Road         0:02:40
+
+        Pumps and gates     time  m3
+        pump: Marsh ran  0:05:00   6
+
+        """,
+    }
+  })
+}
+
 fn refusal(exit_code: Int, message: Str) -> CommandResult {
   CommandResult { exit_code, stderr: "flood: {message}\n" }
 }
