@@ -171,6 +171,96 @@ test "ripples on deep water die away" {
   }
 }
 
+// It lifts water out of the city, from the middle of a cell.
+fn pump_text(city: City, intake: Cell, rate: F64, on_mm: Int, off_mm: Int) -> Text {
+  east = (F64(intake.x) + 0.5) * city.frame.cell_meters
+  north = (F64(city.frame.height - intake.y) - 0.5) * city.frame.cell_meters
+  """
+    \{"name": "p", "intake": [{east}, {north}], "m3_per_second": {rate},
+    "on_level_m": {F64(on_mm) / 1000.0}, "off_level_m": {F64(off_mm) / 1000.0}}
+    """
+}
+
+fn plan_of_pumps(city: City, pumps: [Text]) -> Plan {
+  Plan.read(`{"pumps": [` + pumps.join(", ") + "]}", city)
+}
+
+test "pumps that drain a pond never raise a peak by a centimeter" (seed: u32) {
+  set_time_limit(120s)
+  var rng = random.new(seed)
+  row = "0 ".repeat(20)
+  city = city_of(List.filled(20, row[..]), F64(4 + rng.below(37)) / 4.0)
+  pond = Scenario {
+    city,
+    storm: Storm.read(`{"minutes": 1, "rain_mm_per_hour": ` + "[[0, {rng.below(9)}]]}", city),
+    starting_depths: PackedGrid.filled_by(20, 20, _ => 280_000),
+    flood_depth: 290_001,
+  }
+
+  count = 1 + rng.below(3)
+  pumps = List.filled_by(count, _ => {
+    pump_text(city, Cell { x: 10, y: 9 }, 2.0 / F64(count), 150 + rng.below(100), rng.below(150))
+  })
+
+  expect run(pond, plan_of_pumps(city, pumps), sharing).water.surface.flooded_cells() == 0
+}
+
+test "all the water that a pump doesn't go on to lift counts, and on time" (seed: u32) {
+  set_time_limit(120s)
+  var rng = random.new(seed)
+  (source, rate) = (5 + 10 * rng.below(3), F64(rng.below(80)) / 10.0)
+  storm = """
+    \{"minutes": 2, "rain_mm_per_hour": [[0, {rng.below(2) * 900}]], "drains_mm_per_hour": 300,
+    "rivers": [\{"name": "r", "line": [[{source}, 5]], "m3_per_second": [[0, {rate}], [1, 0]]}]}
+    """
+  yard = scenario(["0.1 0 0"], storm)
+  intakes = List.filled_by(1 + rng.below(3), _ => Cell { x: rng.below(3), y: 0 })
+  pumps = intakes.map(cell => {
+    pump_text(yard.city, cell, F64(rng.below(40)) / 10.0, 250 + rng.below(200), rng.below(250))
+  })
+
+  var party = Party(yard, [plan_of_pumps(yard.city, pumps)], sharing)
+  while party.now < 2 * ms_per_minute {
+    depths = List.filled_by(3, x => party.water.surface.depth(Cell { x, y: 0 }))
+    (before, ms) = (party.plans[0].stations.map(station => station.pump), party.step_length(0))
+    party.step(ms)
+    for x, depth in depths {
+      (cell, surface) = (Cell { x, y: 0 }, party.water.surface)
+      var lifted = 0, most = 0
+      for at, station in party.plans[0].stations {
+        if intakes[at] != cell or station.pump.ran_ms == 0 { continue }
+        lifted += station.pump.lifted - before[at].lifted
+        most += (station.pump.capacity * ms).ceil_div(100)
+      }
+
+      expect surface.peak(cell) >= max(depth - lifted, surface.depth(cell) - most)
+      if party.now % spell_ms == 0 {
+        expect (surface.flood_time(cell) is not none) == (surface.peak(cell) >= yard.flood_depth)
+      }
+    }
+  }
+}
+
+test "rain or a tide on a running pump's intake counts in full" {
+  (source, peak, time) = each(
+    (`"rain_mm_per_hour": [[0, 9000]]`, 365_000, 140),
+    (`"tides": [{"name": "t", "line": [[5, 5]], "level_m": [[0, 0], [3, 0.3]]}]`, 300_000, 170),
+  )
+  yard = scenario(["0"], `{"minutes": 3, ` + source + "}")
+  pump = pump_text(yard.city, Cell { x: 0, y: 0 }, 0.05, 20, 10)
+  outcome = run(yard, plan_of_pumps(yard.city, [pump]), sharing)
+  expect outcome.peak(0) == peak and outcome.flood_time(0) == i32(time)
+}
+
+test "a street closes if its pump only starts at the impassable depth" {
+  river = `{"name": "r", "line": [[5, 5]], "m3_per_second": [[0, 0.5]]}`
+  yard = scenario(["1 0"], `{"minutes": 3, "rivers": [` + river + "]}")
+  pump = pump_text(yard.city, Cell { x: 1, y: 0 }, 2.0, 300, 100)
+  outcome = run(yard, plan_of_pumps(yard.city, [pump]), sharing)
+  expect 300_000 <= outcome.peak(1) < 305_000
+  expect outcome.flood_time(1) == run(yard, Plan.empty(), sharing).flood_time(1)
+}
+
 // Its pump lifts water from the first cell of a row, to this many meters east.
 fn pumping(city: City, outlet: Int, rate: Int) -> Plan {
   levels = `"name": "p", "intake": [5, 5], "on_level_m": 0.2, "off_level_m": 0.1`
