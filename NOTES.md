@@ -13,8 +13,7 @@
   may arrive late: 2 m3/s for each meter of a 5% street is 0.75 m deep, where Manning's formula gives
   0.45 m. Doubling the cap would double a forecast's time.
 - **Should a pump draw from more than one cell?** Here it doesn't. In cells of 2.5 m or less, a large
-  pump in shallow water falls short of its rate, and the splash when it stops can close a street that
-  crosses its intake: 2 m3/s in 0.25 m of water peaks at 0.31 m. An intake could be a line or a sump.
+  pump in shallow water falls short of its rate. An intake could be a line or a sump.
 - **Should water over a wall or a gate follow a weir's formula?** Here it follows the same law as
   elsewhere, which in 5 m cells passes about twice as much at 0.2 m over the crest.
 - **Should one plan's failure stop the rest?** Here, if a plan's water gets too deep, later plans
@@ -43,8 +42,13 @@
   rivers come first, then the gates, and then the pumps in the plan's order, each seeing what the one
   before has left. A pump's rate doesn't depend on its lift.
 - Gates move at once. Water in a closed gate's own cells stays there, up to its crest.
-- A peak is the greatest depth that a cell has had. What a river, a pump or a tide puts in a cell
-  counts at once.
+- A peak is the greatest depth that a cell has had, less any water that was only passing into a pump.
+  What rain, a river, a pump or a tide puts in a cell counts at once.
+- Water is passing if it flowed into an intake in the last step, and a pump there that has already run
+  would lift it in the next. The depth that it takes to start a stopped pump always counts, and so does
+  all the water on a tide's line.
+- final.asc has all the water, so at an intake it can be over peak.asc. A run that starts from it
+  counts that as starting water.
 - Peaks include the starting water, and so the impassable area includes the sea and the rivers.
 - final.asc is taken after the last step has carried water on, so a river's or an outlet's own cells
   are lower there than the stream that leaves them. A gate's gauge at a pump's outlet sees that too.

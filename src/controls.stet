@@ -108,6 +108,25 @@ pub fn Pump.run(edit self, intake: Gauge, ms: Milliseconds) -> Depth {
   taken
 }
 
+// Returns the units that the pump would take in another step, and how many of those are only
+// passing through its intake. A large pump in a small cell pauses every few steps, so it needn't be
+// on just now. But the water that it takes to start it does stand in the street.
+pub fn Pump.next_lift(self, intake: Gauge, ms: Milliseconds) -> (Depth, Depth) {
+  claim result.1 <= result.0 <= intake.depth
+  claim result.0 <= (@meter.carry + @capacity * ms * @meter.scale) / @meter.per_unit
+  claim if result.1 > 0 {
+    @ran_ms > 0
+      and is_called_for(@switch, intake)
+      and level(intake) - result.1
+        >= 1000 * if @switch.is_on { @switch.off_at } else { @switch.on_at }
+  }
+
+  var trial = copy self
+  taken = trial.run(intake, ms)
+  if taken == 0 or @ran_ms == 0 { return (taken, 0) }
+  (taken, if @switch.is_on { taken } else { i32(min(Int(taken), intake.above(@switch.on_at))) })
+}
+
 test "a pump starts at one level, and runs until it reaches the other" {
   var pump = Pump(Switch(1500, 1200) else panic("those are in order"), 10_000, 10_000)
   depths: [Depth; 6] = [499_999, 500_000, 400_000, 230_000, 400_000, 600_000]

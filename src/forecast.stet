@@ -169,6 +169,17 @@ fn Party.step(edit self, ms: Int) {
     Storm.feed_rivers(now: now, ms: length) returned _
   }
 
+  // What flows into an intake is counted in the same step, before any cell is given its time.
+  claim if succeeds {
+    every which in 0..max_variants {
+      if has((old self).variants(), which) { Plan.count_inflow(variant: which) returned _ }
+    }
+  }
+
+  claim before Plan.count_inflow(_, _, _, _) {
+    Water.step returned _ and Water.end_spell never called
+  }
+
   // Each plan works on its own water.
   claim before Plan.operate(plan, _, _, _, variant) {
     variant < (old @plans).size and identical(plan, (old @plans)[variant])
@@ -178,11 +189,17 @@ fn Party.step(edit self, ms: Int) {
   for variant in 0..max_variants {
     invariant every later in variant..@plans.size { identical(@plans[later], (old @plans)[later]) }
 
-    if has(@variants(), variant) { @plans[variant].operate(edit @water, @now, ms, variant) }
+    if not has(@variants(), variant) { continue }
+    @plans[variant].operate(edit @water, @now, ms, variant)
+    @plans[variant].await_inflow(edit @water, variant)
   }
 
   @now += ms
   @water.step(@storm.physics.step(ms), @storm.tide_levels(@now))
+  for variant in 0..max_variants {
+    if has(@variants(), variant) { @plans[variant].count_inflow(edit @water, ms, variant) }
+  }
+
   if @now % spell_ms != 0 { return }
 
   // A cell that flooded during the spell gets the time of its start, so a warning is never late.

@@ -10,6 +10,7 @@ pub type PackedPatch {
   from_west: [Currents; 2],
   terrain: Box<Terrain>?,
   flooded_at: Box<Times>?,
+  passing: Box<Passing>?,
   flood_depth: Depth where it > 0,
   stirred: BlockSet,
 }
@@ -19,7 +20,9 @@ fn PackedPatch.depth_at(self, x: Offset, y: Offset) -> i32? { @amounts.get(x, y)
 fn PackedPatch.peak_at(self, x: Offset, y: Offset) -> i32? { @amounts.get(x, side + y) }
 
 fn PackedPatch.has_cell_of(self, patch: Patch, x: Offset, y: Offset) -> Bool {
-  @depth_at(x, y) == patch.depth_at(x, y) and @peak_at(x, y) == patch.peak_at(x, y)
+  @depth_at(x, y) == patch.depth_at(x, y)
+    and @peak_at(x, y) == patch.peak_at(x, y)
+    and passing_in(@passing, x, y) == passing_in(patch.passing, x, y)
 }
 
 // Whether it has a patch's depths, peaks, flood times and gates.
@@ -51,6 +54,7 @@ pub fn Patch.pack(self) -> PackedPatch {
     from_west: @cells.from_west,
     terrain: @terrain,
     flooded_at: @flooded_at,
+    passing: @passing,
     flood_depth: @flood_depth,
     stirred: @stirred,
   }
@@ -87,12 +91,18 @@ pub fn PackedPatch.unpack(self, ground: PackedGrid) -> Patch {
 
   for at in 0..side * side {
     invariant every x in 0..side, y in 0..side {
-      if y * side + x < at { @has_cell_of(patch, x, y) } else { patch.peak_at(x, y) == 0 }
+      if y * side + x < at {
+        @has_cell_of(patch, x, y)
+      } else {
+        patch.peak_at(x, y) == 0 and patch.depth_at(x, y) == 0
+      }
     }
 
     (x, y) = (at % side, at / side)
     (some(depth), some(peak)) = (@depth_at(x, y), @peak_at(x, y)) else panic("each cell was packed")
-    if depth > peak { panic("no cell was deeper than its peak") }
+    passing = passing_in(@passing, x, y)
+    if depth - passing > peak { panic("each cell's water was counted in its peak") }
+    patch.set_passing(x, y, passing)
     patch.set_depth(x, y, depth)
     patch.raise_peak(x, y, peak)
   }
@@ -107,7 +117,7 @@ fn Patch.raise_peak(edit self, x: Offset, y: Offset, peak: Held) {
 
   add_if(edit @wet, block_at(x, y), peak >= @flood_depth and @flood_time_at(x, y) is none)
   edit known = @cells.records[block_at(x, y)].peak[lane_at(x, y)]
-  known = max(known, peak)
+  known = max(known, peak + passing_in(@passing, x, y))
 }
 
 fn Patch.stir(edit self, block: BlockId, eastward: Currents, southward: Currents) {

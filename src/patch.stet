@@ -95,6 +95,7 @@ type Cells {
 
 type Records = [Record; blocks]
 
+// `peak` includes a cell's passing water, so that a step needn't know about that.
 type Record {
   eastward: Currents = still,
   southward: Currents = still,
@@ -106,11 +107,15 @@ type Terrain { ground: [Height; ringed_size], crest: [Height; ringed_size] }
 
 type Times = [[i32; lanes]; blocks]
 
+// How much of each cell's water is only *passing* into a pump, and so isn't counted in its peak.
+type Passing = [[Held; lanes]; blocks]
+
 pub type Patch {
   corner: Cell,
   cells: Box<Cells>,
   terrain: Box<Terrain>? = none,
   flooded_at: Box<Times>? = none,
+  passing: Box<Passing>? = none,
   flood_depth: Depth = 1,             // The one that the last spell ended with.
   wet: BlockSet = 0,                  // No other block has had water in this spell.
   all_flooded: BlockSet = 0,          // Each cell of these has its time.
@@ -122,11 +127,12 @@ pub type Patch {
   claim has_all_currents(@stirred, @cells.records)
   claim @has_currents
     or (@stirred == 0 and is_still(@cells.from_north) and is_still(@cells.from_west))
-  // However water gets into a cell, it counts toward that cell's peak.
-  claim has_all_peaks(@cells.records, @cells.depth)
+  // However water gets into a cell, all that isn't passing counts toward that cell's peak.
+  claim has_all_peaks(@cells.records, @cells.depth) and has_all_passing(@cells.records, @passing)
   // A cell that has flooded has its time, or is in a block that will give it one when the spell
   // ends.
-  claim @flood_depth > 0 and has_all_untimed(@wet, @cells.records, @flooded_at, @flood_depth)
+  claim @flood_depth > 0
+    and has_all_untimed(@wet, @cells.records, @passing, @flooded_at, @flood_depth)
   claim is_all_timed(@all_flooded, @flooded_at)
   // No peak ever falls, and no time is ever lost or put off.
   claim every method { @remembers(old self) }
@@ -143,22 +149,35 @@ spec fn time_in(times: Box<Times>?, x: Offset, y: Offset) -> i32 {
   if times is some(all) { all.value[block_at(x, y)][lane_at(x, y)] } else { not_flooded }
 }
 
+inline fn passing_in(passing: Box<Passing>?, x: Offset, y: Offset) -> Held {
+  if passing is some(all) { all.value[block_at(x, y)][lane_at(x, y)] } else { 0 }
+}
+
 spec fn has_all_peaks(records: Records, depth: [Held; padded_size]) -> Bool {
   opaque
 
   every x in 0..side, y in 0..side { peak_in(records, x, y) >= depth[index(x, y)] }
 }
 
+spec fn has_all_passing(records: Records, passing: Box<Passing>?) -> Bool {
+  opaque
+
+  every x in 0..side, y in 0..side { peak_in(records, x, y) >= passing_in(passing, x, y) }
+}
+
 spec fn has_all_untimed(
   wet: BlockSet,
   records: Records,
+  passing: Box<Passing>?,
   times: Box<Times>?,
   flood_depth: Depth,
 ) -> Bool {
   opaque
 
   every x in 0..side, y in 0..side {
-    peak_in(records, x, y) < flood_depth or time_in(times, x, y) != not_flooded or covers(wet, x, y)
+    peak_in(records, x, y) - passing_in(passing, x, y) < flood_depth
+      or time_in(times, x, y) != not_flooded
+      or covers(wet, x, y)
   }
 }
 
@@ -212,6 +231,7 @@ inline fn index(x: HaloOffset, y: HaloOffset) -> Int {
 pub spec fn Patch.is_blank(self) -> Bool {
   @is_at_rest()
     and @flooded_at is none
+    and @passing is none
     and (every x in 0..side, y in 0..side { @depth(x, y) == 0 })
     and every x in 0..side, y in 0..side { @peak_at(x, y) == 0 }
 }
@@ -321,8 +341,15 @@ spec fn depth_in(depth: [Held; padded_size], x: Offset, y: Offset) -> Held {
 // The units in all of its cells.
 pub spec fn Patch.water(self) -> Int { water_in(@cells.depth) }
 
-pub fn Patch.peak_at(self, x: Offset, y: Offset) -> Depth {
-  @cells.records[block_at(x, y)].peak[lane_at(x, y)]
+pub fn Patch.peak_at(self, x: Offset, y: Offset) -> i32 {
+  @cells.records[block_at(x, y)].peak[lane_at(x, y)] - passing_in(@passing, x, y)
+}
+
+pub proof fn only_passing_water_is_left_out(patch: Patch, x: Offset, y: Offset) {
+  claim patch.peak_at(x, y) >= max(patch.depth_at(x, y) - passing_in(patch.passing, x, y), 0)
+
+  prove peak_in(patch.cells.records, x, y) >= passing_in(patch.passing, x, y)
+  prove peak_in(patch.cells.records, x, y) >= patch.cells.depth[index(x, y)]
 }
 
 pub fn Patch.flood_time_at(self, x: Offset, y: Offset) -> i32? {
@@ -354,7 +381,8 @@ pub fn Patch.set_depth(edit self, x: Offset, y: Offset, depth: Held) {
   }
 
   claim every i in 0..side, j in 0..side {
-    @peak_at(i, j) == max((old self).peak_at(i, j), if i == x and j == y { depth } else { 0 })
+    counted = if i == x and j == y { depth - passing_in(@passing, x, y) } else { 0 }
+    @peak_at(i, j) == max((old self).peak_at(i, j), counted)
   }
 
   claim @water() == old @water() + depth - (old self).depth_at(x, y) by {
@@ -365,6 +393,28 @@ pub fn Patch.set_depth(edit self, x: Offset, y: Offset, depth: Held) {
   edit peak = @cells.records[block_at(x, y)].peak[lane_at(x, y)]
   peak = max(peak, depth)
   if depth > 0 { @wet |= u64(1) << block_at(x, y) }
+}
+
+// Leaves this much of a cell's depth out of its peak, until it's set again.
+pub fn Patch.set_passing(edit self, x: Offset, y: Offset, amount: Held) {
+  claim every i in 0..side, j in 0..side {
+    passing_in(@passing, i, j)
+      == if i == x and j == y { amount } else { passing_in(old @passing, i, j) }
+  }
+
+  // Water that's no longer passing counts at once.
+  claim every i in 0..side, j in 0..side {
+    counted = if i == x and j == y { @depth_at(x, y) - amount } else { 0 }
+    @peak_at(i, j) == max((old self).peak_at(i, j), counted)
+  }
+
+  if amount == passing_in(@passing, x, y) { return }
+  (block, lane) = (block_at(x, y), lane_at(x, y))
+  peak = max(@peak_at(x, y) + amount, @depth_at(x, y))
+  var passing: Box<Passing> = @passing.take() else Box.of([[0; lanes]; blocks])
+  passing.value[block][lane] = amount
+  @passing = passing
+  @cells.records[block].peak[lane] = peak
 }
 
 pub fn Patch.set_crest(

@@ -10,6 +10,7 @@ pub data PlainSurface {
   crest: List<Height>,
   depth: List<Int>,
   peak: List<Int>,
+  passing: List<Int>,
   flooded_at: List<i32?>,
   faces: List<Face>,
 }
@@ -30,13 +31,18 @@ pub fn PlainSurface.new(ground: Grid<Height>) -> PlainSurface {
     crest: ground.cells,
     depth: List.filled(size, 0),
     peak: List.filled(size, 0),
+    passing: List.filled(size, 0),
     flooded_at: List.filled(size, none),
     faces: faces.filter(face => ground.cells[face.from] != wall and ground.cells[face.to] != wall),
   }
 }
 
 pub fn PlainSurface.set_depth(edit self, at: Int, depth: Int) {
-  (@depth[at], @peak[at]) = (depth, max(@peak[at], depth))
+  (@depth[at], @peak[at]) = (depth, max(@peak[at], depth - @passing[at]))
+}
+
+pub fn PlainSurface.set_passing(edit self, at: Int, amount: Int) {
+  (@passing[at], @peak[at]) = (amount, max(@peak[at], @depth[at] - amount))
 }
 
 pub fn PlainSurface.pour(edit self, at: Int, amount: Int) { @set_depth(at, @depth[at] + amount) }
@@ -55,7 +61,7 @@ pub fn PlainSurface.step(edit self, step: Step) {
     @depth[face.to] += crossing.moved
   }
 
-  for at, depth in @depth { @peak[at] = max(@peak[at], depth) }
+  for at, depth in @depth { @peak[at] = max(@peak[at], depth - @passing[at]) }
 }
 
 // Returns what fell and what drained.
@@ -72,7 +78,7 @@ pub fn PlainSurface.end_spell(
     rained += rain
     drained += min(depth + rain, drain)
     depth = max(depth + rain - drain, 0)
-    @peak[at] = max(@peak[at], depth)
+    @peak[at] = max(@peak[at], depth - @passing[at])
     if @peak[at] >= flood_depth and @flooded_at[at] is none { @flooded_at[at] = time }
   }
 

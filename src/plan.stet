@@ -7,7 +7,7 @@ import ./invalid { Invalid, read_json }
 import ./meter { Milliseconds }
 import ./series { Minute, Quantity, ms_per_minute }
 import ./surface { Surface, Variant, has }
-import ./units { Height }
+import ./units { Depth, Height, max_depth }
 import ./water { Water, pumped_into }
 
 // A plan's file. README.md describes each field.
@@ -32,9 +32,16 @@ data GateEntry {
 
 data TriggerEntry { gauge: Point, close_level_m: F64, open_level_m: F64 }
 
-pub type Plan { pub readonly stations: List<Station>, pub readonly gates: List<Gate> }
+pub type Plan {
+  pub readonly stations: List<Station>,
+  pub readonly gates: List<Gate>,
+  intakes: List<Intake>,
+}
 
 pub type Station { pub readonly name: Text, pub readonly pump: Pump, intake: Cell, outlet: Cell? }
+
+// A cell that these stations draw from. Once one has run, `left` is what they last left in it.
+type Intake { cell: Cell, stations: List<Size> = [], left: Depth? = none }
 
 pub type Gate {
   pub readonly name: Text,
@@ -48,14 +55,17 @@ pub type Gate {
 
 type Trigger { gauge: Cell, switch: Switch }
 
-pub fn Plan.empty() -> Plan { Plan { stations: [], gates: [] } }
+pub fn Plan.empty() -> Plan { Plan { stations: [], gates: [], intakes: [] } }
 
 pub fn Plan.read(bytes: [u8], city: City) -> Plan {
   file = read_json<PlanFile>(bytes)
-  Plan {
-    stations: file.pumps.map(pump => pump.place(city)),
-    gates: file.gates.map(gate => gate.place(city)),
+  stations = file.pumps.map(pump => pump.place(city))
+  var intakes = Map<Cell, Intake>()
+  for at, station in stations {
+    intakes.get_or_insert(station.intake, Intake { cell: station.intake }).stations.push(at)
   }
+
+  Plan { stations, gates: file.gates.map(gate => gate.place(city)), intakes: intakes.values() }
 }
 
 fn PumpEntry.place(self, city: City) -> Station {
@@ -215,6 +225,40 @@ fn Station.operate(edit self, edit water: Water, ms: Milliseconds, variant: Vari
 
   lifted = @pump.run(gauge_at(@intake, water, variant), ms)
   water.pump(@intake, @outlet, lifted, variant)
+}
+
+// Call this just before the water moves. What the pumps have left counts toward their intakes'
+// peaks, but what flows in has to wait for `count_inflow`.
+pub fn Plan.await_inflow(edit self, edit water: Water, variant: Variant) {
+  claim water.surface.has_depths_of(old water.surface)
+  claim before Water.set_passing(_, _, _, whose) { whose == variant }
+
+  for edit intake in @intakes {
+    if intake.stations.all(at => @stations[at].pump.ran_ms == 0) { continue }
+    intake.left = water.surface.depth_in(variant, intake.cell)
+    water.set_passing(intake.cell, 0, variant)
+    water.set_passing(intake.cell, max_depth, variant)
+  }
+}
+
+// A pump takes a whole step's water at once, so that much gathers in its intake first. This counts
+// all that has flowed in except what the pumps are about to take.
+pub fn Plan.count_inflow(self, edit water: Water, ms: Milliseconds, variant: Variant) {
+  claim water.surface.has_depths_of(old water.surface)
+  claim before Water.set_passing(_, _, _, whose) { whose == variant }
+
+  for intake in @intakes {
+    left = intake.left else continue
+    var gauge = gauge_at(intake.cell, water, variant), passing: Depth = 0
+    inflow = max(gauge.depth - left, 0)
+    for at in intake.stations {
+      (taken, passed) = @stations[at].pump.next_lift(gauge, ms)
+      gauge.depth -= taken
+      passing += passed
+    }
+
+    water.set_passing(intake.cell, min(passing, inflow), variant)
+  }
 }
 
 fn Plan.work_gates(edit self, edit water: Water, now: Size, ms: Milliseconds, variant: Variant) {

@@ -22,7 +22,8 @@ pub spec fn Patch.is_after_spell(
 
   (every x in 0..side, y in 0..side {
     @depth_at(x, y) == before.cells.weathered(weather, x, y)
-      and @peak_at(x, y) == max(before.peak_at(x, y), @depth_at(x, y))
+      and @peak_at(x, y)
+        == max(before.peak_at(x, y), @depth_at(x, y) - passing_in(before.passing, x, y))
   })
     and every x in 0..side, y in 0..side {
       earlier = time_in(before.flooded_at, x, y)
@@ -71,6 +72,7 @@ pub simd fn Patch.end_spell(
     edit @all_flooded,
     found.flooded,
     @cells.records,
+    @passing,
     flood_depth,
     time,
   )
@@ -205,6 +207,7 @@ inline fn mark_flooded(
   edit all_flooded: BlockSet,
   flooded: BlockSet,
   records: Records,
+  passing: Box<Passing>?,
   flood_depth: Depth,
   time: i32,
 ) {
@@ -212,8 +215,9 @@ inline fn mark_flooded(
   claim is_all_timed(all_flooded, flooded_at)
   claim every x in 0..side, y in 0..side {
     before = time_in(old flooded_at, x, y)
-    is_new =
-      before == not_flooded and covers(flooded, x, y) and peak_in(records, x, y) >= flood_depth
+    is_new = before == not_flooded
+      and covers(flooded, x, y)
+      and peak_in(records, x, y) - passing_in(passing, x, y) >= flood_depth
     time_in(flooded_at, x, y) == if is_new { time } else { before }
   }
 
@@ -228,13 +232,13 @@ inline fn mark_flooded(
       is_new = before == not_flooded
         and covers(among, x, y)
         and block_at(x, y) < until
-        and peak_in(records, x, y) >= flood_depth
+        and peak_in(records, x, y) - passing_in(passing, x, y) >= flood_depth
       now == (if is_new { time } else { before })
         and (now != not_flooded or not covers(all_flooded, x, y))
     }
 
     block = take_first(edit left)
-    is_full = mark_block(edit times.value[block], records[block].peak, flood_depth, time)
+    is_full = mark_block(edit times.value[block], peaks(records, passing, block), flood_depth, time)
     add_if(edit all_flooded, block, is_full)
     spec until = block + 1
   }
@@ -242,10 +246,15 @@ inline fn mark_flooded(
   flooded_at = times
 }
 
+inline fn peaks(records: Records, passing: Box<Passing>?, block: BlockId) -> [i32; lanes] {
+  uncounted: [Held; lanes] = if passing is some(all) { all.value[block] } else { [0; lanes] }
+  block_of(k => records[block].peak[k] - uncounted[k])
+}
+
 // Returns whether all of its cells have flooded.
 inline fn mark_block(
   edit times: [i32; lanes],
-  peak: [Held; lanes],
+  peak: [i32; lanes],
   flood_depth: Depth,
   time: i32,
 ) -> Bool {

@@ -25,7 +25,7 @@ import ./patch {
   dry_edge, edge_x, edge_y, is_wet, opposite, side,
 }
 import ./tiling { Neighbors, PatchId, Spot, Tiling, owner }
-import ./units { Depth, Height, units_per_mm, wall }
+import ./units { Depth, Height, Held, units_per_mm, wall }
 
 pub type Surface {
   pub readonly ground: Frozen<PackedGrid>,
@@ -322,6 +322,23 @@ fn Surface.wake_around(edit self, spot: Spot) {
   }
 
   proof if (old self).is_seated() { keeping_keeps_edges(old self, self) }
+}
+
+// Leaves this much of a cell's depth out of its peak, until it's set again.
+pub fn Surface.set_passing(edit self, cell: Cell, amount: Held, variant: Variant = 0) {
+  claim if (old self).is_sound() {
+    @is_sound() and @has_depths_of(old self) and @spares(old self, variant)
+  }
+
+  spot = @directory.tiling.locate(cell)
+  seat = @own_seat(spot.patch, variant)
+  spec owned = self
+  @seated(seat).patch.set_passing(spot.x, spot.y, amount)
+  proof if (old self).is_sound() {
+    keeping_keeps_depths(old self, owned)
+    same_depths_stay_sound(owned, self, seat)
+    editing_changes_one_patch(owned, self, seat)
+  }
 }
 
 // Sets the height that water has to top to get into or out of a cell.

@@ -9,7 +9,7 @@ import ./surface {
   ParkedSurface, Surface, Variant, Variants, first, has, max_variants, members, only,
 }
 import ./tiling { Threads, territory_count }
-import ./units { Depth, Height, max_depth, units_per_mm, wall }
+import ./units { Depth, Height, Held, max_depth, units_per_mm, wall }
 
 // Totals in units. `stored` is counted from the cells at the end of each spell.
 pub data Ledger {
@@ -186,6 +186,12 @@ pub fn Water.pump(edit self, intake: Cell, outlet: Cell?, amount: Depth, variant
   } else {
     @ledgers[variant].pumped_out += amount
   }
+}
+
+pub fn Water.set_passing(edit self, cell: Cell, amount: Held, variant: Variant) {
+  claim @surface.has_depths_of(old @surface)
+
+  @surface.set_passing(cell, amount, variant)
 }
 
 pub fn Water.set_crest(edit self, cell: Cell, height: Height, variant: Variant) {

@@ -71,6 +71,7 @@ fn PlainWater.hold_tides(edit self, tides: [Cell], levels: [Height]) {
     depth = max(Int(level) - @surface.ground[cell.y * @surface.width + cell.x], 0) * 1000
     @ledger.tide_in += max(depth - @depth(cell), 0)
     @ledger.tide_out += max(@depth(cell) - depth, 0)
+    @surface.set_passing(cell.y * @surface.width + cell.x, 0)
     @add(cell, depth - @depth(cell))
   }
 }
@@ -114,13 +115,13 @@ test "each plan's water and books match a plain version's" (seed: u32) {
   all.branch(0b111)
   var waters: List<Water> = [all]
   var plains = List.filled(3, PlainWater { surface: PlainSurface(heights) })
-  for time in 0..40 {
+  for time in 0..48 {
     which = rng.below(waters.size)
     variants = waters[which].surface.variants
     chosen = members(variants).list()[rng.below(variants.count_ones())]
     (cell, other) = (cells[rng.below(8)], cells.get(rng.below(12)))
     levels = tides.map(_ => Height(i32([-50, 320, 320, 40_001][rng.below(4)])))
-    match rng.below(12) {
+    match rng.below(14) {
       0 => if variants != only(chosen) {
         parted = waters[which].park(only(chosen)).resume()
         waters.push(parted)
@@ -160,6 +161,11 @@ test "each plan's water and books match a plain version's" (seed: u32) {
         }
       }
       8 => waters[which].redraw(1 + rng.below(3))
+      9 | 10 => {
+        amount = [0, 398_000, max_depth][rng.below(3)]
+        waters[which].set_passing(cell, i32(amount), chosen)
+        plains[chosen].surface.set_passing(cell.y * width + cell.x, amount)
+      }
       else => {
         step = Physics { cell_size: 5000, roughness: 0.03 }.step(100)
         next_tides = levels[..levels.size * rng.below(2)]

@@ -18,6 +18,6 @@ for name in town valley; do
 done > sums
 
 diff sums - <<'END'
-town 3911690299 2477098
+town 2031611096 2477098
 valley 2963126722 3258031
 END
