@@ -145,6 +145,63 @@ test "a street that floods at a running pump's intake closes on time" with scena
   })
 }
 
+// A gate with a crest of 1 m stands in the middle of seven cells, between the sea and an outfall.
+// `point` gives the place that's so many cells along them.
+fn run_slipway(sea_level: F64, minutes: Int, point: fn(F64) -> Text) -> CommandResult {
+  storm = """
+    \{"minutes": {minutes}, "tides": [
+    \{"name": "Sea", "line": [{point(0.5)}, {point(2.5)}], "level_m": [[0, {sea_level}]]},
+    \{"name": "Outfall", "line": [{point(4.5)}, {point(6.5)}], "level_m": [[0, -9]]}]}
+    """
+  plan = """
+    \{"gates": [\{"name": "Slipway", "line": [{point(3.5)}], "crest_m": 1,
+    "closed_minutes": [[0, {minutes}]]}]}
+    """
+  write_file("storm", storm)
+  write_file("gate.json", plan)
+  run_command("ground storm gate.json --water water")
+}
+
+test "an overtopped gate passes what a weir would" with scenarios {
+  with_tool(() => {
+    write_file("ground", grid_text(["0 0 0 0 0 0 0"], 5.0))
+    write_file("water", grid_text(["1.2 1.2 1.2 1 0 0 0"], 5.0))
+    result = run_slipway(1.2, 10, cells => "[{cells * 5.0}, 2.5]")
+    expect result.stdout.lines()[6] == "+ from the sea, m3    456"
+  })
+}
+
+test "so does one in fine cells, to the east or the north" with scenarios {
+  with_tool(() => {
+    report = """
+      Plan                 gate
+      impassable streets      0
+      impassable area, m2     1
+      starting water, m3      1
+      + rain, m3              0
+      + rivers, m3            0
+      + from the sea, m3      4
+      - to the sea, m3        4
+      - drained, m3           0
+      - pumped out, m3        0
+      = stored, m3            1
+
+      Pumps and gates              time  m3
+      gate: Slipway was closed  0:01:00
+
+      """
+    write_file("ground", grid_text(["0 0 0 0 0 0 0"], 0.5))
+    write_file("water", grid_text(["1.19 1.19 1.19 1 0 0 0"], 0.5))
+    expect run_slipway(1.19, 1, cells => "[{cells * 0.5}, 0.25]")
+      == CommandResult { stdout: report }
+
+    write_file("ground", grid_text(["0"; 7], 0.25))
+    write_file("water", grid_text(["0", "0", "0", "1", "1.3", "1.3", "1.3"], 0.25))
+    expect run_slipway(1.3, 1, cells => "[0.125, {cells * 0.25}]")
+      == CommandResult { stdout: report.replace(" 1\n", " 0\n") }
+  })
+}
+
 fn refusal(exit_code: Int, message: Str) -> CommandResult {
   CommandResult { exit_code, stderr: "flood: {message}\n" }
 }
