@@ -1,6 +1,7 @@
 import random
 import ./fixtures { city_of }
 import ./grid { Cell }
+import ./patch { Direction }
 import ./raster
 import ./water { Ledger, TooDeep }
 
@@ -259,6 +260,109 @@ test "a street closes if its pump only starts at the impassable depth" {
   outcome = run(yard, plan_of_pumps(yard.city, [pump]), sharing)
   expect 300_000 <= outcome.peak(1) < 305_000
   expect outcome.flood_time(1) == run(yard, Plan.empty(), sharing).flood_time(1)
+}
+
+// A channel of eight cells, with the sea in the first few and a lower tide beyond its barrier.
+// That's 1 m high, and begins at the fourth cell. Levels are in meters over the barrier.
+data Channel {
+  cell_meters: F64,
+  roughness: F64,
+  toward: Direction,
+  sea: F64,
+  beyond: F64 = -9.0,
+  sea_cells: Int = 3,
+  barrier_cells: Int = 1,
+}
+
+fn any_channel(edit rng: random.Rng) -> Channel {
+  Channel {
+    cell_meters: [1.0, 2.5, 5.0, 10.0, 20.0][rng.below(5)],
+    roughness: [0.015, 0.03, 0.03, 0.06, 0.2][rng.below(5)],
+    toward: Direction.all[rng.below(4)],
+    sea: F64(50 + rng.below(950)) / 1000.0,
+  }
+}
+
+fn Channel.is_across(self) -> Bool { @toward.dy == 0 }
+
+// Returns how many cells from the west or south end one is, by its number from the sea's end.
+fn Channel.offset(self, number: Int) -> Int {
+  if @toward is :east | :north { number } else { 7 - number }
+}
+
+fn Channel.line(self, first: Int, count: Int) -> Text {
+  points = [first, first + count - 1].map(number => {
+    meters = (F64(@offset(number)) + 0.5) * @cell_meters
+    if @is_across() { "[{meters}, 0.1]" } else { "[0.1, {meters}]" }
+  })
+
+  "[{points.join(", ")}]"
+}
+
+fn Channel.grid(self, value_at: fn(Int) -> i32) -> PackedGrid {
+  if @is_across() {
+    return PackedGrid.filled_by(8, 1, cell => value_at(@offset(cell.x)))
+  }
+
+  PackedGrid.filled_by(1, 8, cell => value_at(@offset(7 - cell.y)))
+}
+
+// Returns the m3/s that reach the lower tide in each spell, over a gate or else a wall in the
+// ground.
+fn Channel.flows(self, is_gate: Bool) -> List<F64> {
+  ground = @grid(number => if not is_gate and 3 <= number < 3 + @barrier_cells { 1000 } else { 0 })
+  frame = raster.Frame {
+    width: ground.width,
+    height: ground.height,
+    west: 0.0,
+    south: 0.0,
+    cell_meters: @cell_meters,
+  }
+
+  city = City { frame, ground: Frozen.of(ground) }
+  first_beyond = 3 + @barrier_cells
+  storm = """
+    \{"minutes": {@cell_meters.ceil()}, "roughness": {@roughness}, "tides": [
+    \{"name": "s", "line": {@line(0, @sea_cells)}, "level_m": [[0, {1.0 + @sea}]]},
+    \{"name": "t", "line": {@line(first_beyond, 8 - first_beyond)}, "level_m": [[0, {1.0 + @beyond}]]}]}
+    """
+  gate = """
+    \{"gates": [\{"name": "g", "line": {@line(3, @barrier_cells)}, "crest_m": 1,
+    "closed_minutes": [[0, 99]]}]}
+    """
+  channel = Scenario { city, storm: Storm.read(storm, city), starting_depths: none, flood_depth: 1 }
+  var party = Party(channel, [Plan.read(gate, city)], sharing), flows = List<F64>(), passed = 0
+  while party.now < channel.storm.minutes * ms_per_minute {
+    party.step(party.step_length(0))
+    if party.now % spell_ms != 0 { continue }
+    total = party.water.ledger().tide_out
+    flows.push(F64(total - replace(edit passed, total)) * @cell_meters * @cell_meters / 1e7)
+  }
+
+  flows
+}
+
+fn Channel.weir_flow(self) -> F64 { 1.7 * @cell_meters * @sea.pow(1.5) }
+
+test "a gate passes what a weir would, or what a wall would if that's less" (seed: u32) {
+  set_time_limit(120s)
+  var rng = random.new(seed), channel = any_channel(edit rng)
+  channel.barrier_cells = 1 + rng.below(2)
+  if rng.below(3) == 0 {
+    channel.beyond = channel.sea - F64(5 + rng.below(100)) / 1000.0
+  }
+
+  over_wall = channel.flows(is_gate: false).last() else panic("it ran for a spell")
+  over_gate = channel.flows(is_gate: true).last() else panic("it ran for a spell")
+  expect over_gate <= 1.001 * channel.weir_flow()
+  expect (over_gate / min(over_wall, channel.weir_flow())).is_near(1.0, 0.02)
+}
+
+test "a gate never passes more than a weir, even with the sea in its own cell" (seed: u32) {
+  set_time_limit(120s)
+  var rng = random.new(seed), channel = any_channel(edit rng)
+  channel.sea_cells = 3 + rng.below(2)
+  for flow in channel.flows(is_gate: true) { expect flow <= 1.001 * channel.weir_flow() }
 }
 
 // Its pump lifts water from the first cell of a row, to this many meters east.
