@@ -14,8 +14,9 @@
   0.45 m. Doubling the cap would double a forecast's time.
 - **Should a pump draw from more than one cell?** Here it doesn't. In cells of 2.5 m or less, a large
   pump in shallow water falls short of its rate. An intake could be a line or a sump.
-- **Should water over a wall or a gate follow a weir's formula?** Here it follows the same law as
-  elsewhere, which in 5 m cells passes about twice as much at 0.2 m over the crest.
+- **What is the "upstream level" on a gate's far side?** Here it's that of the water that feeds the
+  gate's cell. The cell's own level is lower, and going by that would hold back more than the tenth
+  that's allowed.
 - **Should one plan's failure stop the rest?** Here, if a plan's water gets too deep, later plans
   aren't finished and nothing is printed. The others could be reported without it.
 
@@ -27,6 +28,7 @@
 5. Letting dry patches sleep never alters a depth.
 6. A street is never reported as passable for longer than it is.
 7. A plan's results never depend on which other plans are run with it.
+8. A closed gate never passes more than the weir's formula allows.
 
 ## Other rules
 - Heights, levels and the cells' size are rounded to the millimeter, and flows to the liter a second.
@@ -42,6 +44,10 @@
   rivers come first, then the gates, and then the pumps in the plan's order, each seeing what the one
   before has left. A pump's rate doesn't depend on its lift.
 - Gates move at once. Water in a closed gate's own cells stays there, up to its crest.
+- Each side of a cell where a closed gate stands above the ground passes at most 1.7 × w × h^1.5 m3/s,
+  either way. For water that leaves such a cell, h is its own height over the crest, or that of any
+  higher water that runs into it, directly or over other gates' cells. What falls in from a higher bank
+  counts there by its depth on the bank.
 - A peak is the greatest depth that a cell has had, less any water that was only passing into a pump.
   What rain, a river, a pump or a tide puts in a cell counts at once.
 - Water is passing if it flowed into an intake in the last step, and a pump there that has already run

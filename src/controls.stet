@@ -7,7 +7,7 @@ import ./units { Depth, Height, units_per_mm }
 pub data Gauge { ground: Height, depth: Depth }
 
 // The units of water above a height, or minus those that it would take to reach it.
-fn Gauge.above(self, height: Height) -> Int { Int(@ground - height) * units_per_mm + @depth }
+pub fn Gauge.above(self, height: Height) -> Int { Int(@ground - height) * units_per_mm + @depth }
 
 // The water's level, in micrometers above the datum.
 spec fn level(gauge: Gauge) -> Int { gauge.ground * 1000 + gauge.depth }

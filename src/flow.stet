@@ -4,7 +4,7 @@
 // 2010). Each face has a current, which the difference in levels speeds up and Manning's friction
 // slows down. Floats only decide how much to move. What moves is a whole number of units, which one
 // cell loses and the other gains.
-part quick_flow
+part quick_flow, proofs/weir
 
 import ./block { Lane, block_of, lanes }
 import ./units { Depth, Height, Held, max_depth, max_height, units_per_meter, units_per_mm, wall }
@@ -31,6 +31,9 @@ const least_design_depth = 4.0
 // this many units. That outruns any flood at 2.6 m/s, and more would need shorter steps.
 const hastened_depth: F32 = 2e6
 
+// Each meter of a weir passes this many m3/s, times the head in meters to the power of 1.5.
+const weir_coefficient = 1.7
+
 // The side of a cell in millimeters. In a smaller cell, a step could be under a millisecond.
 pub type CellSize = Int where 250 <= it <= 1_000_000
 
@@ -39,8 +42,9 @@ pub type Roughness = F64 where 0.01 <= it <= 1.0, "must be from 0.01 to 1"
 
 pub data Physics { cell_size: CellSize, roughness: Roughness }
 
-// `crest` is the height that water has to top to get in or out: the ground, or a closed gate.
-pub data Side { depth: Depth, ground: Height, crest: Height }
+// `crest` is the height that water has to top to get in or out: the ground, or a closed gate. Water
+// dips as it runs over a gate, so `drawdown` is how far below the upstream level it is there.
+pub data Side { depth: Depth, ground: Height, crest: Height, drawdown: Depth = 0 }
 
 // The range lets a cell's four moves be added up with no test for overflow.
 pub type Move = i32 where -max_move <= it <= max_move
@@ -50,7 +54,7 @@ const max_move = max_depth / 4
 pub data Crossing { moved: Move, current: F32 }
 
 // The factors that are the same for every face in a step.
-pub type Step { seconds: F32, per_second: F32, push: F32, drag: F32, haste: F32 }
+pub type Step { seconds: F32, per_second: F32, push: F32, drag: F32, haste: F32, weir: F32 }
   claim 0.0 < @per_second <= 1e4 and @push.abs() <= 1e15 and @haste.abs() <= 1e15
 
 pub fn Physics.step(self, ms: Int) -> Step {
@@ -66,6 +70,7 @@ pub fn Physics.step(self, ms: Int) -> Step {
     push: F32(gravity * seconds / (meters * meters) * 1e-6),
     drag: F32(gravity * seconds * @roughness * @roughness * meters * 1e8),
     haste: F32(3.0 * meters / (gravity * gravity * seconds * @roughness * @roughness) * 1e-2),
+    weir: F32(weir_coefficient * seconds / meters * 1e-3),
   }
 }
 
@@ -86,6 +91,9 @@ pub inline fn cross(from: Side, to: Side, current: F32, step: Step) -> Crossing 
   claim if from.depth <= max_depth and level(from) <= to.crest * units_per_mm { result.moved <= 0 }
   claim if to.depth <= max_depth and level(to) <= from.crest * units_per_mm { result.moved >= 0 }
 
+  // Water that does top a gate is held to a weir's flow, in both directions.
+  claim -weir_limit(to, from, step) <= result.moved <= weir_limit(from, to, step)
+
   sill = max(from.crest, to.crest)
   (from_above, to_above) = (depth_above(from, sill), depth_above(to, sill))
   flow_depth = max(from_above, to_above)
@@ -104,7 +112,8 @@ pub inline fn cross(from: Side, to: Side, current: F32, step: Step) -> Crossing 
   (push, drag) = forces(F32(flow_depth), inverse_root, drop, step)
   wanted = after_friction(current + (1.0 + damping) * push, inverse_root, drag) * step.seconds
 
-  (least, most) = (-(to_above >> 2), from_above >> 2)
+  least = -min(to_above >> 2, weir_limit(to, from, step))
+  most = min(from_above >> 2, weir_limit(from, to, step))
   allowed = limited(wanted, F32(least), F32(most))
   whole = (if is_small { allowed } else { wanted }).to_int_clamped(-max_move, max_move)
   Crossing {
@@ -119,6 +128,34 @@ inline fn depth_above(side: Side, sill: Height) -> Depth {
   // No water tops a rise of more than `max_depth`, and a greater one wouldn't fit in 32 bits.
   rise = max(min(sill - side.ground, max_depth / units_per_mm), 0)
   max(side.depth - rise * units_per_mm, 0)
+}
+
+inline fn Side.has_gate(self) -> Bool { @crest > @ground }
+
+// Returns the most that may go from one cell to the other in a step, if either has a closed gate.
+inline fn weir_limit(from: Side, to: Side, step: Step) -> Depth {
+  most = over_weir(head_over(from, weir_crest(from, to)), step.weir)
+  if from.has_gate() | to.has_gate() { most } else { i32.max_value() }
+}
+
+inline fn weir_crest(a: Side, b: Side) -> Height {
+  if not a.has_gate() {
+    b.crest
+  } else if not b.has_gate() {
+    a.crest
+  } else {
+    max(a.crest, b.crest)
+  }
+}
+
+inline fn head_over(side: Side, crest: Height) -> F32 {
+  F32(depth_above(side, crest))
+    + F32(max(side.ground - crest, 0)) * F32(units_per_mm)
+    + F32(side.drawdown)
+}
+
+inline fn over_weir(head: F32, weir: F32) -> Depth {
+  i32((weir * head * head.sqrt()).to_int_clamped(0, max_move))
 }
 
 // Returns a face's push and drag. They're hastened by three times the square of the Froude number
@@ -164,4 +201,22 @@ pub proof fn no_cell_goes_negative(cell: Side, around: [Side; 4], currents: [F32
       - cross(cell, around[2], currents[2], step).moved
       - cross(cell, around[3], currents[3], step).moved
     >= 0
+}
+
+// A face that's the side of a closed gate's cell passes at most 1.7 * width * head^1.5 m3/s.
+pub proof fn gate_is_a_weir(from: Side, to: Side, gate: Side, physics: Physics, ms: Int) {
+  require gate == from or gate == to, gate.crest > gate.ground
+  require 0 < ms <= 10_000, from.depth <= max_depth, level(from) > gate.crest * 1000
+
+  spec head = level(from) + from.drawdown - gate.crest * 1000
+  claim is_within_weir(weir_limit(from, to, physics.step(ms)), F64(head), physics, ms)
+
+  spec rounded = head_over(from, weir_crest(from, to))
+  head_is_close(from, weir_crest(from, to), head)
+  weir_is_close(rounded, F64(head), physics, ms)
+}
+
+// That formula for one step, in units, with 0.01% for rounding.
+spec fn is_within_weir(moved: i32, head: F64, physics: Physics, ms: Int) -> Bool {
+  F64(moved) <= 1.0001 * 1.7e-3 * F64(ms) / F64(physics.cell_size) * head * head.sqrt()
 }

@@ -169,6 +169,15 @@ fn Party.step(edit self, ms: Int) {
     Storm.feed_rivers(now: now, ms: length) returned _
   }
 
+  // A gate's limit goes by the water that the step will move, once the pumps have worked.
+  claim before Water.step(_, _, _) {
+    every which in 0..max_variants {
+      if has((old self).variants(), which) { Plan.measure_drawdowns(variant: which) returned _ }
+    }
+  }
+
+  claim before Plan.measure_drawdowns(_, _, which) { Plan.operate(variant: which) returned _ }
+
   // What flows into an intake is counted in the same step, before any cell is given its time.
   claim if succeeds {
     every which in 0..max_variants {
@@ -191,6 +200,7 @@ fn Party.step(edit self, ms: Int) {
 
     if not has(@variants(), variant) { continue }
     @plans[variant].operate(edit @water, @now, ms, variant)
+    @plans[variant].measure_drawdowns(edit @water, variant)
     @plans[variant].await_inflow(edit @water, variant)
   }
 

@@ -365,6 +365,29 @@ test "a gate never passes more than a weir, even with the sea in its own cell" (
   for flow in channel.flows(is_gate: true) { expect flow <= 1.001 * channel.weir_flow() }
 }
 
+test "rain on a wall beside a gate doesn't raise its limit" {
+  yard = scenario(
+    ["9 0 0"],
+    `{"minutes": 1, "rain_mm_per_hour": [[0, 60]], "tides": [`
+      + `{"name": "s", "line": [[15, 5]], "level_m": [[0, 2]]}, `
+      + `{"name": "t", "line": [[25, 5]], "level_m": [[0, -9]]}]}`,
+  )
+  gate = `{"gates": [{"name": "g", "line": [[15, 5]], "crest_m": 1, "closed_minutes": [[0, 1]]}]}`
+  ledger = run(yard, Plan.read(gate, yard.city), sharing).water.ledger()
+
+  // That's 17 m3/s, and the rain that fell on the two tides before the last spell ended.
+  expect (ledger.tide_out - (10_200_000 + 2 * 833)).abs() < 100
+}
+
+test "a gate that's open, or no higher than the ground, changes nothing" {
+  rule = each(`"crest_m": 1.1`, `"crest_m": 1, "closed_minutes": [[0, 1]]`)
+  tide = `{"name": "s", "line": [[5, 5]], "level_m": [[0, 2]]}`
+  yard = scenario(["0 1 -9"], `{"minutes": 1, "tides": [` + tide + "]}")
+  plan = Plan.read(`{"gates": [{"name": "g", "line": [[15, 5]], ` + rule + "}]}", yard.city)
+  gated = run(yard, plan, sharing)
+  expect_same(Outcome { ..gated, plan: Plan.empty() }, run(yard, Plan.empty(), sharing))
+}
+
 // Its pump lifts water from the first cell of a row, to this many meters east.
 fn pumping(city: City, outlet: Int, rate: Int) -> Plan {
   levels = `"name": "p", "intake": [5, 5], "on_level_m": 0.2, "off_level_m": 0.1`

@@ -103,7 +103,22 @@ type Record {
 }
 
 // What `flow.cross` needs, where the quick rule won't do.
-type Terrain { ground: [Height; ringed_size], crest: [Height; ringed_size] }
+type Terrain { ground: [Height; ringed_size], gates: Box<Gates>? = none }
+type Gates { crest: Crests, drawdown: Drawdowns = no_drawdown }
+type Crests = [Height; ringed_size]
+type Drawdowns = [Depth; ringed_size]
+const no_drawdown: Drawdowns = [0; ringed_size]
+
+inline fn Terrain.crest(self) -> read Crests {
+  if @gates is some(gates) { gates.value.crest } else { @ground }
+}
+
+inline fn Terrain.drawdown(self) -> read Drawdowns {
+  if @gates is some(gates) { gates.value.drawdown } else { no_drawdown }
+}
+
+// These are as in a Side.
+pub data Crest { height: Height, drawdown: Depth = 0 }
 
 type Times = [[i32; lanes]; blocks]
 
@@ -320,7 +335,7 @@ fn heights_around(ground: PackedGrid, corner: Cell) -> [Height; ringed_size] {
 fn Patch.need_terrain(edit self, ground: PackedGrid) {
   if @terrain is not none { return }
   heights = heights_around(ground, @corner)
-  @terrain = Box.of(Terrain { ground: heights, crest: heights })
+  @terrain = Box.of(Terrain { ground: heights })
 }
 
 pub fn Patch.depth_at(self, x: Offset, y: Offset) -> Depth {
@@ -417,18 +432,14 @@ pub fn Patch.set_passing(edit self, x: Offset, y: Offset, amount: Held) {
   @cells.records[block].peak[lane] = peak
 }
 
-pub fn Patch.set_crest(
-  edit self,
-  ground: PackedGrid,
-  x: HaloOffset,
-  y: HaloOffset,
-  height: Height,
-) {
-  require height >= ground.at(Cell { x: @corner.x + x, y: @corner.y + y })
+pub fn Patch.set_crest(edit self, ground: PackedGrid, x: HaloOffset, y: HaloOffset, crest: Crest) {
+  require crest.height >= ground.at(Cell { x: @corner.x + x, y: @corner.y + y })
 
   @need_terrain(ground)
   edit terrain = @terrain else panic("it was just made")
-  terrain.crest[index(x, y)] = height
+  var gates = terrain.gates.take() else Box.of(Gates { crest: terrain.ground })
+  (gates.crest[index(x, y)], gates.drawdown[index(x, y)]) = (crest.height, crest.drawdown)
+  terrain.gates = gates
 }
 
 // A patch's bordering rows, by Direction.

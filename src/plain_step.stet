@@ -140,10 +140,11 @@ inline fn Cells.plain_moves(
 
   proof is_still_to_come(sweep, block, self)
   (depth, ground, crest) =
-    (around(@depth, block), around(terrain.ground, block), around(terrain.crest, block))
-  own = Banks { depth: depth.0, ground: ground.0, crest: crest.0 }
-  to_east = Banks { depth: depth.1, ground: ground.1, crest: crest.1 }
-  to_south = Banks { depth: depth.2, ground: ground.2, crest: crest.2 }
+    (around(@depth, block), around(terrain.ground, block), around(terrain.crest(), block))
+  drawdown = around(terrain.drawdown(), block)
+  own = Banks { depth: depth.0, ground: ground.0, crest: crest.0, drawdown: drawdown.0 }
+  to_east = Banks { depth: depth.1, ground: ground.1, crest: crest.1, drawdown: drawdown.1 }
+  to_south = Banks { depth: depth.2, ground: ground.2, crest: crest.2, drawdown: drawdown.2 }
   prove every x in 0..side, y in 0..side {
     k = lane_at(x, y)
     if is_in(block, x, y) {
@@ -158,25 +159,56 @@ inline fn Cells.plain_moves(
     }
   }
 
-  east = own.cross(to_east, step, edit @records[block].eastward)
-  south = own.cross(to_south, step, edit @records[block].southward)
+  // Once the compiler can see that there's no weir to work out, this takes a third less time.
+  (east, south) = if terrain.gates is none {
+    (
+      own.ungated().cross(to_east.ungated(), step, edit @records[block].eastward),
+      own.ungated().cross(to_south.ungated(), step, edit @records[block].southward),
+    )
+  } else {
+    (
+      own.cross(to_east, step, edit @records[block].eastward),
+      own.cross(to_south, step, edit @records[block].southward),
+    )
+  }
+
   proof crosses(sweep, block, old @records, @records, east, south)
   (east, south)
 }
 
 // A Side for each lane.
-data Banks { depth: [Held; lanes], ground: [Height; lanes], crest: [Height; lanes] }
+data Banks {
+  depth: [Held; lanes],
+  ground: [Height; lanes],
+  crest: [Height; lanes],
+  drawdown: [Depth; lanes],
+}
 
 inline fn Terrain.beyond(self, edge: Edge, start: Int, half: Half) -> Banks {
+  claim every k in 0..lanes {
+    result.side(k) == @side(start + half * lanes + k, edge[half * lanes + k])
+  }
+
   at = start + half * lanes
-  Banks { depth: load(edge, half * lanes), ground: load(@ground, at), crest: load(@crest, at) }
+  Banks {
+    depth: load(edge, half * lanes),
+    ground: load(@ground, at),
+    crest: load(@crest(), at),
+    drawdown: load(@drawdown(), at),
+  }
 }
 
 inline fn Terrain.first_row(self, depth: [Held; padded_size], half: Half) -> Banks {
+  claim every k in 0..lanes {
+    at = index(half * lanes + k, 0)
+    result.side(k) == @side(at, depth[at])
+  }
+
   Banks {
     depth: half_row(depth, half, 0),
     ground: half_row(@ground, half, 0),
-    crest: half_row(@crest, half, 0),
+    crest: half_row(@crest(), half, 0),
+    drawdown: half_row(@drawdown(), half, 0),
   }
 }
 
@@ -184,13 +216,16 @@ inline fn Terrain.first_column(self, depth: [Held; padded_size], half: Half) -> 
   Banks {
     depth: half_column(depth, half, 0),
     ground: half_column(@ground, half, 0),
-    crest: half_column(@crest, half, 0),
+    crest: half_column(@crest(), half, 0),
+    drawdown: half_column(@drawdown(), half, 0),
   }
 }
 
 inline fn Banks.side(self, k: Lane) -> Side {
-  Side { depth: @depth[k], ground: @ground[k], crest: @crest[k] }
+  Side { depth: @depth[k], ground: @ground[k], crest: @crest[k], drawdown: @drawdown[k] }
 }
+
+inline fn Banks.ungated(self) -> Banks { Banks { ..self, crest: @ground } }
 
 inline fn Banks.cross(self, to: Banks, step: Step, edit currents: Currents) -> Moves {
   claim every k in 0..lanes {

@@ -2,12 +2,13 @@
 // only the rule for one face with the real code, and flow.tests checks that against theory.
 import ./flow { Side, Step }
 import ./grid { Grid }
-import ./units { Height, wall }
+import ./units { Depth, Height, wall }
 
 pub data PlainSurface {
   width: Int,
   ground: List<Height>,
   crest: List<Height>,
+  drawdown: List<Depth>,
   depth: List<Int>,
   peak: List<Int>,
   passing: List<Int>,
@@ -29,6 +30,7 @@ pub fn PlainSurface.new(ground: Grid<Height>) -> PlainSurface {
     width: ground.width,
     ground: ground.cells,
     crest: ground.cells,
+    drawdown: List.filled(size, 0),
     depth: List.filled(size, 0),
     peak: List.filled(size, 0),
     passing: List.filled(size, 0),
@@ -52,6 +54,7 @@ pub fn PlainSurface.step(edit self, step: Step) {
     depth: i32(@depth[at]),
     ground: @ground[at],
     crest: @crest[at],
+    drawdown: @drawdown[at],
   })
 
   for edit face in @faces {

@@ -5,9 +5,10 @@ import ./controls { Gauge, Pump, Switch }
 import ./grid { Cell }
 import ./invalid { Invalid, read_json }
 import ./meter { Milliseconds }
+import ./patch { Crest, Direction }
 import ./series { Minute, Quantity, ms_per_minute }
 import ./surface { Surface, Variant, has }
-import ./units { Depth, Height, max_depth }
+import ./units { Depth, Height, max_depth, units_per_mm }
 import ./water { Water, pumped_into }
 
 // A plan's file. README.md describes each field.
@@ -268,7 +269,9 @@ fn Plan.work_gates(edit self, edit water: Water, now: Size, ms: Milliseconds, va
     was_closed = @gates[at].is_closed
     @gates[at].update(water, variant, now, ms)
     if @gates[at].is_closed == was_closed { continue }
-    for cell in @gates[at].cells { water.set_crest(cell, @crest_at(cell, water), variant) }
+    for cell in @gates[at].cells {
+      water.set_crest(cell, Crest { height: @crest_at(cell, water) }, variant)
+    }
   }
 }
 
@@ -290,6 +293,68 @@ fn Plan.crest_at(self, cell: Cell, water: Water) -> Height {
   }
 
   crest
+}
+
+// Call this just before the water moves. A weir's flow goes by the level upstream, which the far
+// side of a gate can't see, so this tells each overtopped cell how far it is below that.
+pub fn Plan.measure_drawdowns(self, edit water: Water, variant: Variant) {
+  claim water.surface.has_depths_of(old water.surface)
+  claim before Water.set_crest(_, _, _, gated) { gated == variant }
+  claim before gauge_at(_, _, gauged) { gauged == variant }
+
+  var upstream = Map<Cell, Int>()
+  for (cell, level) in @overtopped_cells(water, variant) {
+    fed_from = @upstream_level(cell, upstream, water, variant)
+    upstream[cell] = fed_from
+    crest = Crest { height: @crest_at(cell, water), drawdown: i32(fed_from - level) }
+    water.set_crest(cell, crest, variant)
+  }
+}
+
+// Returns them with their water levels, the highest first, so each follows those that feed it.
+fn Plan.overtopped_cells(self, water: Water, variant: Variant) -> List<(Cell, Int)> {
+  var found = List<(Cell, Int)>()
+  for gate in @gates {
+    if not gate.is_closed { continue }
+    for cell in gate.cells {
+      gauge = gauge_at(cell, water, variant)
+      if gate.crest <= gauge.ground or gauge.above(gate.crest) <= 0 { continue }
+
+      // A higher gate may share the cell.
+      if gauge.above(@crest_at(cell, water)) > 0 { found.push((cell, gauge.above(0))) }
+    }
+  }
+
+  found.sort_by_int(((_, level)) => -level)
+  found
+}
+
+// Returns the level of the highest water that runs into a gate's cell, or else the cell's own.
+// `known` has that for the gates' cells that are higher, since water may have to cross several.
+fn Plan.upstream_level(
+  self,
+  cell: Cell,
+  known: Map<Cell, Int>,
+  water: Water,
+  variant: Variant,
+) -> Int {
+  (own, crest) = (gauge_at(cell, water, variant).above(0), @crest_at(cell, water))
+  var highest = own
+  for toward in Direction.all {
+    (x, y) = (cell.x + toward.dx, cell.y + toward.dy)
+    if water.surface.ground.get(x, y) is none { continue }
+    beside = Cell { x, y }
+    gauge = gauge_at(beside, water, variant)
+    if gauge.above(0) <= own { continue }
+    sill = max(crest, @crest_at(beside, water))
+    if gauge.above(sill) <= 0 { continue }
+
+    // What falls from a higher sill counts by its depth there, or rain on a wall would be a head.
+    level = known.get(beside) else gauge.above(0)
+    highest = max(highest, level - Int(sill - crest) * units_per_mm)
+  }
+
+  highest
 }
 
 fn gauge_at(cell: Cell, water: Water, variant: Variant) -> Gauge {

@@ -30,11 +30,13 @@ spec fn Scene.quick_side(self, x: Int, y: Int) -> QuickSide {
 spec fn Scene.plain_side(self, terrain: Terrain, x: Int, y: Int) -> Side {
   require is_in_ring(x, y)
 
-  Side {
-    depth: @depth(x, y),
-    ground: terrain.ground[index(x, y)],
-    crest: terrain.crest[index(x, y)],
-  }
+  terrain.side(index(x, y), @depth(x, y))
+}
+
+spec fn Terrain.side(self, at: Int, depth: Held) -> Side {
+  require 0 <= at < ringed_size
+
+  Side { depth, ground: @ground[at], crest: @crest()[at], drawdown: @drawdown()[at] }
 }
 
 spec fn Scene.crossing(self, x: Int, y: Int, to_x: Int, to_y: Int, current: F32) -> Crossing {

@@ -21,8 +21,8 @@ import ./flow { Step }
 import ./grid { Cell }
 import ./packed_grid { PackedGrid }
 import ./patch {
-  Borders, Direction, Edge, Halo, HaloOffset, Layer, Offset, PackedPatch, Patch, Scratch, Weather,
-  dry_edge, edge_x, edge_y, is_wet, opposite, side,
+  Borders, Crest, Direction, Edge, Halo, HaloOffset, Layer, Offset, PackedPatch, Patch, Scratch,
+  Weather, dry_edge, edge_x, edge_y, is_wet, opposite, side,
 }
 import ./tiling { Neighbors, PatchId, Spot, Tiling, owner }
 import ./units { Depth, Height, Held, units_per_mm, wall }
@@ -342,16 +342,16 @@ pub fn Surface.set_passing(edit self, cell: Cell, amount: Held, variant: Variant
 }
 
 // Sets the height that water has to top to get into or out of a cell.
-pub fn Surface.set_crest(edit self, cell: Cell, height: Height, variant: Variant = 0) {
+pub fn Surface.set_crest(edit self, cell: Cell, crest: Crest, variant: Variant = 0) {
   claim if (old self).is_sound() {
     @is_sound() and @has_depths_of(old self) and @spares(old self, variant)
   }
 
   spot = @directory.tiling.locate(cell)
-  @set_crest_in(spot.patch, spot.x, spot.y, height, variant)
+  @set_crest_in(spot.patch, spot.x, spot.y, crest, variant)
   for toward in Direction.all {
     neighbor = @directory.copier_of(spot, toward) else continue
-    @set_crest_in(neighbor, spot.x - side * toward.dx, spot.y - side * toward.dy, height, variant)
+    @set_crest_in(neighbor, spot.x - side * toward.dx, spot.y - side * toward.dy, crest, variant)
   }
 }
 
@@ -360,7 +360,7 @@ fn Surface.set_crest_in(
   id: PatchId,
   x: HaloOffset,
   y: HaloOffset,
-  height: Height,
+  crest: Crest,
   variant: Variant,
 ) {
   claim if (old self).is_sound() {
@@ -370,7 +370,7 @@ fn Surface.set_crest_in(
   seat = @own_seat(id, variant)
   spec owned = self
   ground = @ground
-  @seated(seat).patch.set_crest(ground.value, x, y, height)
+  @seated(seat).patch.set_crest(ground.value, x, y, crest)
   proof if (old self).is_sound() {
     keeping_keeps_depths(old self, owned)
     same_depths_stay_sound(owned, self, seat)

@@ -63,7 +63,8 @@ test "patches, sleep and territories never alter a depth" (seed: u32) {
         }
         1 => {
           plain.crest[at] = ground.at(cell) + i32(rng.below(3) * 50)
-          surface.set_crest(cell, plain.crest[at])
+          plain.drawdown[at] = i32(rng.below(2) * 20_000)
+          surface.set_crest(cell, Crest { height: plain.crest[at], drawdown: plain.drawdown[at] })
         }
         else => {
           step = physics.step(100 + rng.below(400))
@@ -121,7 +122,7 @@ test "rain wakes patches only if the drains can't take it" {
 test "a gate on a patch's border holds from both sides" {
   var surface = flat(64, 1)
   (gate, water) = each((31, 32), (32, 31))
-  surface.set_crest(Cell { x: gate, y: 0 }, 5000)
+  surface.set_crest(Cell { x: gate, y: 0 }, Crest { height: 5000 })
   surface.set_depth(Cell { x: water, y: 0 }, 1_000_000)
   for _ in 0..5 { surface.step(physics.step(400)) }
   expect surface.peak(Cell { x: gate, y: 0 }) == 0
@@ -174,8 +175,8 @@ test "sharing patches among variants never alters a depth" (seed: u32) {
           plains[variant].set_depth(at, amount)
         }
         4 => for variant in members(variants & chosen) {
-          surfaces[which].set_crest(cell, 500, variant)
-          plains[variant].crest[at] = 500
+          surfaces[which].set_crest(cell, Crest { height: 500, drawdown: amount }, variant)
+          (plains[variant].crest[at], plains[variant].drawdown[at]) = (500, amount)
         }
         5 | 6 => {
           surfaces[which].pour(cell, amount)

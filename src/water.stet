@@ -4,7 +4,7 @@ import ./city { City }
 import ./flow { Step }
 import ./grid { Cell }
 import ./packed_grid { PackedGrid }
-import ./patch { Weather }
+import ./patch { Crest, Weather }
 import ./surface {
   ParkedSurface, Surface, Variant, Variants, first, has, max_variants, members, only,
 }
@@ -194,10 +194,10 @@ pub fn Water.set_passing(edit self, cell: Cell, amount: Held, variant: Variant) 
   @surface.set_passing(cell, amount, variant)
 }
 
-pub fn Water.set_crest(edit self, cell: Cell, height: Height, variant: Variant) {
+pub fn Water.set_crest(edit self, cell: Cell, crest: Crest, variant: Variant) {
   claim @surface.has_depths_of(old @surface)
 
-  @surface.set_crest(cell, height, variant)
+  @surface.set_crest(cell, crest, variant)
 }
 
 pub fn Water.redraw(edit self, threads: Threads) {

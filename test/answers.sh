@@ -18,6 +18,6 @@ for name in town valley; do
 done > sums
 
 diff sums - <<'END'
-town 2031611096 2477098
+town 2010151924 2477064
 valley 2963126722 3258031
 END
