@@ -241,6 +241,66 @@ test "a forecast that can't finish or be saved says so" with scenarios {
   })
 }
 
+// The sea is beside a walled-in cell. The pump of a mistyped plan fills that past 1,000 m in the
+// long storm, but not in the short one.
+fn with_quay(scene: fn()) {
+  with_tool(() => {
+    write_file("ground", grid_text(["0 -9999 0"], 1.0))
+    sea = `"tides": [{"name": "Sea", "line": [[0.5, 0.5]], "level_m": [[0, 2]]}]}`
+    write_file("short", `{"minutes": 1, ` + sea)
+    write_file("long", `{"minutes": 10, ` + sea)
+    pump = `{"pumps": [{"name": "Quay", "intake": [0.5, 0.5], "m3_per_second": 5, `
+      + `"on_level_m": 0.2, "off_level_m": 0.05`
+    write_file("pump.json", pump + "}]}")
+    for name in ["typo", "slip"] {
+      write_file("{name}.json", pump + `, "outlet": [2.5, 0.5]}]}`)
+    }
+
+    scene()
+  })
+}
+
+fn too_deep(plan: Str) -> Text {
+  "flood: {plan}: stopped, as some water got over 1000 m deep\n"
+}
+
+test "one plan's failure doesn't lose the others" with scenarios {
+  set_time_limit(120s)
+  with_quay(() => {
+    expect run_command("ground long idle.json typo.json pump.json -o out") == CommandResult {
+      exit_code: 1,
+      stderr: too_deep("typo"),
+      stdout: """
+        Plan                 idle   pump
+        impassable streets      0      0
+        impassable area, m2     1      1
+        starting water, m3      0      0
+        + rain, m3              0      0
+        + rivers, m3            0      0
+        + from the sea, m3      2  3,002
+        - to the sea, m3        0      0
+        - drained, m3           0      0
+        - pumped out, m3        0  3,000
+        = stored, m3            2      2
+
+        Pumps and gates     time     m3
+        pump: Quay ran   0:10:00  3,000
+
+        """,
+    }
+
+    expect saved_lines("out/pump/balance.csv")[7] == "pumped_out,3000000000,3000"
+  })
+}
+
+test "if every plan fails, each is named and no table is printed" with scenarios {
+  set_time_limit(120s)
+  with_quay(() => {
+    expect run_command("ground long typo.json slip.json")
+      == CommandResult { exit_code: 1, stderr: too_deep("typo") + too_deep("slip") }
+  })
+}
+
 test "the report says how long each gate was closed, on any number of threads" with scenarios {
   with_tool(() => {
     write_file(
