@@ -1,4 +1,5 @@
 // These tests run the real main on a simulated machine.
+import random
 import server/scenarios { CommandResult, read_file, run_command, write_file }
 import ./fixtures { grid_text }
 
@@ -298,6 +299,52 @@ test "if every plan fails, each is named and no table is printed" with scenarios
   with_quay(() => {
     expect run_command("ground long typo.json slip.json")
       == CommandResult { exit_code: 1, stderr: too_deep("typo") + too_deep("slip") }
+  })
+}
+
+const result_names: List<Text> = [
+  "balance.csv", "final.asc", "impassable.asc", "impassable.svg", "peak.asc", "peak.svg",
+  "streets.csv",
+]
+
+fn results_in(folder: Str) -> List<Text?> { result_names.map(name => read_file("{folder}/{name}")) }
+
+test "whichever plans fail, the rest come out as if those hadn't been given" (seed: u32)
+    with scenarios {
+  set_time_limit(120s)
+  with_tool(() => {
+    // A nearly full tank fails while its plan is still running with others, and an empty one later.
+    var rng = random.new(seed)
+    tank = [0, 990][rng.below(2)]
+    write_file("ground", grid_text(["0 -9999 0"], 100.0))
+    write_file("water", grid_text(["0 -9999 {tank}"], 100.0))
+    write_file(
+      "storm",
+      `{"minutes": 1, "tides": [{"name": "Sea", "line": [[5, 5]], "level_m": [[0, 200]]}]}`,
+    )
+
+    var all = "", sound = List<Text>(), errors = ""
+    for number in reverse 0..1 + rng.below(7) {
+      (name, rise) = ("p{number}", [0, 6, 300, 1200][rng.below(4)])
+      plan = """
+        \{"pumps": [\{"name": "P", "intake": [5, 5], "outlet": [205, 5],
+        "m3_per_second": {rise * 10_000 / 60}, "on_level_m": 2, "off_level_m": 1}]}
+        """
+      write_file(name, plan)
+      all += " {name}"
+      if tank + rise > 1000 { errors += too_deep(name) } else { sound.push(name) }
+    }
+
+    command = "ground storm --water water --streets streets"
+    stdout = if sound.is_empty() {
+      ""
+    } else {
+      run_command("{command} {sound.join(" ")} -o a").stdout
+    }
+
+    expect run_command("{command} {all} -o b")
+      == CommandResult { exit_code: Int(not errors.is_empty()), stdout, stderr: errors }
+    for name in sound { expect results_in("b/{name}") == results_in("a/{name}") }
   })
 }
 
