@@ -17,8 +17,6 @@
 - **What is the "upstream level" on a gate's far side?** Here it's that of the water that feeds the
   gate's cell. The cell's own level is lower, and going by that would hold back more than the tenth
   that's allowed.
-- **Should one plan's failure stop the rest?** Here, if a plan's water gets too deep, later plans
-  aren't finished and nothing is printed. The others could be reported without it.
 
 ## Rules that must always hold
 1. No water is made or lost: what's stored is exactly the starting water, plus inflow, minus outflow.
@@ -27,7 +25,7 @@
 4. Neither the number of threads nor the redrawing of their territories ever alters a depth.
 5. Letting dry patches sleep never alters a depth.
 6. A street is never reported as passable for longer than it is.
-7. A plan's results never depend on which other plans are run with it.
+7. A plan's results never depend on which other plans are run with it, even ones that fail.
 8. A closed gate never passes more than the weir's formula allows.
 
 ## Other rules

@@ -44,26 +44,24 @@ Options is cli.Cli {
   impassable as "--impassable METERS"
 }
 
-type Failure = bad_input(Text) | too_deep(plan: Text) | lost_output(Text)
+type Failure = bad_input(Text) | lost_output(Text)
 
 fn main() -> u8 {
   options = cli.read<Options>("flood") catch e { return cli.report(e) }
   run(options) catch failure {
-    return match failure {
-      :too_deep(plan) => report_error(1, "{plan}: stopped, as some water got over 1000 m deep")
+    match failure {
       :bad_input(message) => report_error(2, message)
       :lost_output(message) => report_error(3, "the output is incomplete: {message}")
     }
   }
-
-  0
 }
 
 fn report_error(exit_code: u8, message: Str) -> u8 {
   io.report(exit_code, "flood: {system.unquoted_line(message)}")
 }
 
-fn run(options: Options) {
+// Returns the exit code, which is 1 if any plan failed.
+fn run(options: Options) -> u8 {
   threads = options.threads else cores.count()
   cores.at_most(threads)
   sharing = Sharing { threads, spells_per_redraw: options.redraw_every }
@@ -79,8 +77,13 @@ fn run(options: Options) {
 
   in_order = plans.values()
   var forecasts = Forecasts(scenario, in_order, sharing), summaries = List<Summary>()
+  var exit_code: u8 = 0
   for name, _ in plans {
-    outcome = forecasts.next() catch TooDeep(_) { fail Failure.too_deep(name) }
+    outcome = forecasts.next() catch TooDeep(_) {
+      exit_code = report_error(1, "{name}: stopped, as some water got over 1000 m deep")
+      continue
+    }
+
     summary = Summary(name, city.frame, outcome, watched)
     if options.out is some(out) {
       save_results(
@@ -97,9 +100,12 @@ fn run(options: Options) {
     summaries.push(summary)
   }
 
+  if summaries.is_empty() { return exit_code }
   io.with_stdout(add => add(report.comparison(summaries, watched))) catch e {
     fail Failure.lost_output("{e.unquoted()}")
   }
+
+  exit_code
 }
 
 fn load<T: Owned>(file: cli.File, parse: fn([u8]) -> T fails Invalid) -> T {
