@@ -348,6 +348,37 @@ test "whichever plans fail, the rest come out as if those hadn't been given" (se
   })
 }
 
+test "a plan that fails doesn't keep an earlier storm's results" with scenarios {
+  set_time_limit(120s)
+  with_quay(() => {
+    expect run_command("ground short idle.json typo.json pump.json -o out") == CommandResult {
+      stdout: """
+        Plan                 idle  typo  pump
+        impassable streets      0     0     0
+        impassable area, m2     1     2     1
+        starting water, m3      0     0     0
+        + rain, m3              0     0     0
+        + rivers, m3            0     0     0
+        + from the sea, m3      2   302   302
+        - to the sea, m3        0     0     0
+        - drained, m3           0     0     0
+        - pumped out, m3        0     0   300
+        = stored, m3            2   302     2
+
+        Pumps and gates     time   m3
+        typo: Quay ran   0:01:00  300
+        pump: Quay ran   0:01:00  300
+
+        """,
+    }
+
+    expect run_command("ground long idle.json typo.json pump.json -o out").exit_code == 1
+    expect results_in("out/typo").all(saved => saved is none)
+    expect run_command("ground short --water out/typo/final.asc")
+      == refusal(2, "out/typo/final.asc: no such file or folder")
+  })
+}
+
 test "the report says how long each gate was closed, on any number of threads" with scenarios {
   with_tool(() => {
     write_file(
