@@ -379,6 +379,54 @@ test "a plan that fails doesn't keep an earlier storm's results" with scenarios 
   })
 }
 
+fn write_earlier_results(plans: [Str]) {
+  for plan in plans {
+    for name in result_names { write_file("out/{plan}/{name}", "earlier") }
+  }
+}
+
+test "however a run ends, no earlier result is left beside one of its own" with scenarios {
+  set_time_limit(120s)
+  with_tool(() => {
+    write_earlier_results(["idle", "pump"])
+    simulate(() => { _ = run_command("ground storm idle.json pump.json -o out") })
+    found = (results_in("out/idle") + results_in("out/pump")).filter_map(saved => saved)
+    expect found.all(text => text == "earlier") or found.all(text => text != "earlier")
+  })
+}
+
+test "a run whose plans all fail removes their results, and nothing else" with scenarios {
+  with_tool(() => {
+    write_earlier_results(["idle", "other"])
+    others = ["out/peak.asc", "out/idle/mine.asc", "out/idle/a/peak.asc", "out/pump/peak.asc/a"]
+    for path in others { write_file(path, "mine") }
+    write_file("water", grid_text(["0 -9999 1000"]))
+    expect run_command("ground storm idle.json pump.json --water water -o out").exit_code == 1
+    expect results_in("out/idle").all(saved => saved is none)
+    expect results_in("out/other").all(saved => saved == "earlier")
+    for path in others { expect read_file(path) == "mine" }
+  })
+}
+
+test "a run that's refused removes nothing" with scenarios {
+  with_tool(() => {
+    write_earlier_results(["idle", "pump"])
+    write_file("out/pump/streets", "[]")
+    mistake = each("missing.json", "--water storm", "--streets out/pump/streets")
+    expect run_command("ground storm idle.json pump.json {mistake} -o out").exit_code == 2
+    expect (results_in("out/idle") + results_in("out/pump")).all(saved => saved == "earlier")
+  })
+}
+
+test "results that can't be saved outrank a failed plan" with scenarios {
+  set_time_limit(120s)
+  with_quay(() => {
+    write_file("out/idle/peak.asc/mine", "")
+    result = run_command("ground long typo.json idle.json -o out")
+    expect result.exit_code == 3 and result.stderr.starts_with(too_deep("typo"))
+  })
+}
+
 test "the report says how long each gate was closed, on any number of threads" with scenarios {
   with_tool(() => {
     write_file(
