@@ -27,6 +27,7 @@
 6. A street is never reported as passable for longer than it is.
 7. A plan's results never depend on which other plans are run with it, even ones that fail.
 8. A closed gate never passes more than the weir's formula allows.
+9. Once a run has saved a result or exited with 1, no earlier result is left in its plans' folders.
 
 ## Other rules
 - Heights, levels and the cells' size are rounded to the millimeter, and flows to the liter a second.
@@ -58,5 +59,7 @@
   are lower there than the stream that leaves them. A gate's gauge at a pump's outlet sees that too.
 - A run that starts from another's final.asc starts with still water.
 - A plan is named after its file, or "no-plan" if there's none. Two plans can't share a name, and no
-  input may be in a folder that results are saved in. Earlier results there are replaced a file at a
-  time, so a run that fails or is killed can leave some of them beside its own.
+  input may be in a folder that results are saved in.
+- Once every input is accepted, and before the first forecast, the seven result files are removed from
+  the folder of each plan that was given. Nothing else is. If one can't be, the run exits with 3. A plan
+  that fails keeps its folder, with no results in it.

@@ -73,6 +73,11 @@ fn run(options: Options) -> u8 {
   plans = load_plans(options.plans, city)
   if options.out is some(out) {
     for name, _ in plans { prepare_folder("{out.path()}/{name}", options) }
+
+    // No input can be refused now. If the run stops later, it leaves no earlier storm's results.
+    for name, _ in plans {
+      remove_results("{out.path()}/{name}") catch e { fail Failure.lost_output("{e.unquoted()}") }
+    }
   }
 
   in_order = plans.values()
@@ -193,9 +198,36 @@ fn is_in(input: cli.File, folder: Path) -> Bool {
   io.is_within(input.path(), folder) catch io.Error { reason: :denied, .. } { false }
 }
 
+table Output      | file: Str {
+  impassable_grid | "impassable.asc"
+  impassable_map  | "impassable.svg"
+  peak_grid       | "peak.asc"
+  peak_map        | "peak.svg"
+  final_grid      | "final.asc"
+  streets         | "streets.csv"
+  balance         | "balance.csv"
+}
+
+fn remove_results(folder: Path) {
+  // `io.remove` would take an empty folder too, and no run saves one.
+  subfolders = io.list(folder).filter(entry => entry.stat.kind == :folder)
+  for output in Output.all {
+    if not subfolders.any(entry => entry.name == output.file) {
+      io.remove("{folder}/{output.file}")
+    }
+  }
+}
+
 // A plan's files are saved side by side, and the slowest start first. The maps take turns, since
 // they need the most memory.
-type Output = impassable_grid | maps | peak_grid | final_grid | streets | balance
+const batches: List<List<Output>> = [
+  [:impassable_grid],
+  [:peak_map, :impassable_map],
+  [:peak_grid],
+  [:final_grid],
+  [:streets],
+  [:balance],
+]
 
 fn save_results(
   folder: Path,
@@ -206,16 +238,19 @@ fn save_results(
 ) {
   city = scenario.city
   mapper = Mapper { city, surface, streets: watched, plan_name: summary.name }
-  _ = cores.map(Output.all, output => match output {
-    :impassable_grid => save_grid("{folder}/impassable.asc", city, surface, :flood_time)
-    :peak_grid => save_grid("{folder}/peak.asc", city, surface, :peak)
-    :final_grid => save_grid("{folder}/final.asc", city, surface, :depth)
-    :maps => {
-      io.save("{folder}/peak.svg", mapper.peak_depths())
-      io.save("{folder}/impassable.svg", mapper.flood_times(scenario.storm.minutes))
+  _ = cores.map(batches, batch => {
+    for output in batch {
+      path: Path = "{folder}/{output.file}"
+      match output {
+        :impassable_grid => save_grid(path, city, surface, :flood_time)
+        :peak_grid => save_grid(path, city, surface, :peak)
+        :final_grid => save_grid(path, city, surface, :depth)
+        :peak_map => io.save(path, mapper.peak_depths())
+        :impassable_map => io.save(path, mapper.flood_times(scenario.storm.minutes))
+        :streets => io.save(path, summary.streets_csv(watched))
+        :balance => io.save(path, summary.balance_csv())
+      }
     }
-    :streets => io.save("{folder}/streets.csv", summary.streets_csv(watched))
-    :balance => io.save("{folder}/balance.csv", summary.balance_csv())
   })
 }
 
