@@ -1,22 +1,11 @@
 # Notes
 
 ## Open questions
-- **How does water move "according to levels"?** The spec gives no law. This uses the local inertial
-  equations with Manning's friction, as most city flood models do, with one roughness for the whole
-  city. Fast, shallow water is given less inertia, since those equations would heap it into false
-  waves. It hasn't been calibrated against a real flood.
-- **When is a street impassable?** Here, when any cell along it has been 0.3 m deep, which the user
-  can change. The water's speed isn't counted, and nothing says when a street opens again.
-- **What is a pump's level rule?** Here, it starts at one water level and stops at a lower one.
-- **Does rain differ across the city?** Here it doesn't.
-- **Should water run faster than 2.6 m/s?** Here it may be held to that, so a torrent is too deep and
-  may arrive late: 2 m3/s for each meter of a 5% street is 0.75 m deep, where Manning's formula gives
-  0.45 m. Doubling the cap would double a forecast's time.
-- **Should a pump draw from more than one cell?** Here it doesn't. In cells of 2.5 m or less, a large
-  pump in shallow water falls short of its rate. An intake could be a line or a sump.
 - **What is the "upstream level" on a gate's far side?** Here it's that of the water that feeds the
   gate's cell. The cell's own level is lower, and going by that would hold back more than the tenth
   that's allowed.
+- **Should a run that starts from final.asc count the water that was passing into a pump?** Here it
+  does, like all starting water, so a street at a large pump's intake may be closed from the start.
 
 ## Rules that must always hold
 1. No water is made or lost: what's stored is exactly the starting water, plus inflow, minus outflow.
@@ -52,8 +41,7 @@
 - Water is passing if it flowed into an intake in the last step, and a pump there that has already run
   would lift it in the next. The depth that it takes to start a stopped pump always counts, and so does
   all the water on a tide's line.
-- final.asc has all the water, so at an intake it can be over peak.asc. A run that starts from it
-  counts that as starting water.
+- final.asc has all the water, so at an intake it can be over peak.asc.
 - Peaks include the starting water, and so the impassable area includes the sea and the rivers.
 - final.asc is taken after the last step has carried water on, so a river's or an outlet's own cells
   are lower there than the stream that leaves them. A gate's gauge at a pump's outlet sees that too.
