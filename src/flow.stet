@@ -212,7 +212,6 @@ pub proof fn gate_is_a_weir(from: Side, to: Side, gate: Side, physics: Physics, 
   claim is_within_weir(weir_limit(from, to, physics.step(ms)), F64(head), physics, ms)
 
   spec rounded = head_over(from, weir_crest(from, to))
-  head_is_close(from, weir_crest(from, to), head)
   weir_is_close(rounded, F64(head), physics, ms)
 }
 

@@ -196,6 +196,7 @@ fn Party.step(edit self, ms: Int) {
 
   @storm.feed_rivers(edit @water, @now, ms)
   for variant in 0..max_variants {
+    // No plan is changed before its own turn.
     invariant every later in variant..@plans.size { identical(@plans[later], (old @plans)[later]) }
 
     if not has(@variants(), variant) { continue }

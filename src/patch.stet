@@ -364,7 +364,6 @@ pub proof fn only_passing_water_is_left_out(patch: Patch, x: Offset, y: Offset) 
   claim patch.peak_at(x, y) >= max(patch.depth_at(x, y) - passing_in(patch.passing, x, y), 0)
 
   prove peak_in(patch.cells.records, x, y) >= passing_in(patch.passing, x, y)
-  prove peak_in(patch.cells.records, x, y) >= patch.cells.depth[index(x, y)]
 }
 
 pub fn Patch.flood_time_at(self, x: Offset, y: Offset) -> i32? {

@@ -1,12 +1,6 @@
 // Why 32-bit floats come close enough to a weir's formula.
 part of flow
 
-proof fn head_is_close(side: Side, crest: Height, head: Int) {
-  require 1 <= head <= 40_000_000_000
-  require depth_above(side, crest) + max(side.ground - crest, 0) * 1000 + side.drawdown <= head
-  claim 0.0 <= F64(head_over(side, crest)) <= 1.00001 * F64(head)
-}
-
 proof fn weir_is_close(rounded: F32, head: F64, physics: Physics, ms: Int) {
   require 1.0 <= head <= 4e10, 0.0 <= F64(rounded) <= 1.00001 * head, 0 < ms <= 10_000
   claim is_within_weir(over_weir(rounded, physics.step(ms).weir), head, physics, ms)
