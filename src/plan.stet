@@ -37,6 +37,7 @@ pub type Plan {
   pub readonly stations: List<Station>,
   pub readonly gates: List<Gate>,
   intakes: List<Intake>,
+  raised: Map<Cell, Height> = Map(),  // The crests that closed gates hold above the ground.
 }
 
 pub type Station { pub readonly name: Text, pub readonly pump: Pump, intake: Cell, outlet: Cell? }
@@ -270,7 +271,13 @@ fn Plan.work_gates(edit self, edit water: Water, now: Size, ms: Milliseconds, va
     @gates[at].update(water, variant, now, ms)
     if @gates[at].is_closed == was_closed { continue }
     for cell in @gates[at].cells {
-      water.set_crest(cell, Crest { height: @crest_at(cell, water) }, variant)
+      height = @crest_at(cell, water)
+      water.set_crest(cell, Crest { height }, variant)
+      if height > water.surface.ground.at(cell) {
+        @raised[cell] = height
+      } else {
+        _ = @raised.swap_remove(cell)
+      }
     }
   }
 }
@@ -306,7 +313,7 @@ pub fn Plan.measure_drawdowns(self, edit water: Water, variant: Variant) {
   for (cell, level) in @overtopped_cells(water, variant) {
     fed_from = @upstream_level(cell, upstream, water, variant)
     upstream[cell] = fed_from
-    crest = Crest { height: @crest_at(cell, water), drawdown: i32(fed_from - level) }
+    crest = Crest { height: @raised[cell], drawdown: i32(fed_from - level) }
     water.set_crest(cell, crest, variant)
   }
 }
@@ -314,15 +321,9 @@ pub fn Plan.measure_drawdowns(self, edit water: Water, variant: Variant) {
 // Returns them with their water levels, the highest first, so each follows those that feed it.
 fn Plan.overtopped_cells(self, water: Water, variant: Variant) -> List<(Cell, Int)> {
   var found = List<(Cell, Int)>()
-  for gate in @gates {
-    if not gate.is_closed { continue }
-    for cell in gate.cells {
-      gauge = gauge_at(cell, water, variant)
-      if gate.crest <= gauge.ground or gauge.above(gate.crest) <= 0 { continue }
-
-      // A higher gate may share the cell.
-      if gauge.above(@crest_at(cell, water)) > 0 { found.push((cell, gauge.above(0))) }
-    }
+  for cell, crest in @raised {
+    gauge = gauge_at(cell, water, variant)
+    if gauge.above(crest) > 0 { found.push((cell, gauge.above(0))) }
   }
 
   found.sort_by_int(((_, level)) => -level)
@@ -338,7 +339,7 @@ fn Plan.upstream_level(
   water: Water,
   variant: Variant,
 ) -> Int {
-  (own, crest) = (gauge_at(cell, water, variant).above(0), @crest_at(cell, water))
+  (own, crest) = (gauge_at(cell, water, variant).above(0), @raised[cell])
   var highest = own
   for toward in Direction.all {
     (x, y) = (cell.x + toward.dx, cell.y + toward.dy)
@@ -346,7 +347,7 @@ fn Plan.upstream_level(
     beside = Cell { x, y }
     gauge = gauge_at(beside, water, variant)
     if gauge.above(0) <= own { continue }
-    sill = max(crest, @crest_at(beside, water))
+    sill = max(crest, @raised.get(beside) else gauge.ground)
     if gauge.above(sill) <= 0 { continue }
 
     // What falls from a higher sill counts by its depth there, or rain on a wall would be a head.
