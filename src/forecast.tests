@@ -272,6 +272,7 @@ data Channel {
   beyond: F64 = -9.0,
   sea_cells: Int = 3,
   barrier_cells: Int = 1,
+  is_full: Bool = false,  // Whether a gate's own cells start with water up to its crest.
 }
 
 fn any_channel(edit rng: random.Rng) -> Channel {
@@ -330,7 +331,11 @@ fn Channel.flows(self, is_gate: Bool) -> List<F64> {
     \{"gates": [\{"name": "g", "line": {@line(3, @barrier_cells)}, "crest_m": 1,
     "closed_minutes": [[0, 99]]}]}
     """
-  channel = Scenario { city, storm: Storm.read(storm, city), starting_depths: none, flood_depth: 1 }
+  starting_depths = @grid(number => {
+    if is_gate and @is_full and 3 <= number < first_beyond { 1_000_000 } else { 0 }
+  })
+
+  channel = Scenario { city, storm: Storm.read(storm, city), starting_depths, flood_depth: 1 }
   var party = Party(channel, [Plan.read(gate, city)], sharing), flows = List<F64>(), passed = 0
   while party.now < channel.storm.minutes * ms_per_minute {
     party.step(party.step_length(0))
@@ -347,7 +352,7 @@ fn Channel.weir_flow(self) -> F64 { 1.7 * @cell_meters * @sea.pow(1.5) }
 test "a gate passes what a weir would, or what a wall would if that's less" (seed: u32) {
   set_time_limit(120s)
   var rng = random.new(seed), channel = any_channel(edit rng)
-  channel.barrier_cells = 1 + rng.below(2)
+  (channel.barrier_cells, channel.is_full) = (1 + rng.below(2), true)
   if rng.below(3) == 0 {
     channel.beyond = channel.sea - F64(5 + rng.below(100)) / 1000.0
   }
