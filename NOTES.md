@@ -1,11 +1,8 @@
 # Notes
 
 ## Open questions
-- **What is the "upstream level" on a gate's far side?** Here it's that of the water that feeds the
-  gate's cell. The cell's own level is lower, and going by that would hold back more than the tenth
-  that's allowed.
-- **Should a run that starts from final.asc count the water that was passing into a pump?** Here it
-  does, like all starting water, so a street at a large pump's intake may be closed from the start.
+- **May a bridge lie wholly over cells with no data?** Here it's refused, like any line that touches
+  no ground. So a middle span over such a river has to be part of a longer stretch.
 
 ## Rules that must always hold
 1. No water is made or lost: what's stored is exactly the starting water, plus inflow, minus outflow.
@@ -17,6 +14,10 @@
 7. A plan's results never depend on which other plans are run with it, even ones that fail.
 8. A closed gate never passes more than the weir's formula allows.
 9. Once a run has saved a result or exited with 1, no earlier result is left in its plans' folders.
+10. No street or place is ever reported as open during ten seconds in which it's blocked.
+11. Closures never depend on the threads, or on which other plans are run.
+12. Watching streets and places never alters a depth, a saved grid or the impassable area.
+13. A street with no bridge first closes with the first of its cells, and has their greatest peak.
 
 ## Other rules
 - Heights, levels and the cells' size are rounded to the millimeter, and flows to the liter a second.
@@ -45,9 +46,20 @@
 - Peaks include the starting water, and so the impassable area includes the sea and the rivers.
 - final.asc is taken after the last step has carried water on, so a river's or an outlet's own cells
   are lower there than the stream that leaves them. A gate's gauge at a pump's outlet sees that too.
-- A run that starts from another's final.asc starts with still water.
+- A run that starts from another's final.asc starts with still water. It counts the water that was
+  passing into a pump, so a street at a large pump's intake may be closed from the start.
+- A cell starts each ten seconds with what the rain and drains have just left, even on a tide's line.
+- A stretch leads from each cell to the next on its line, so cells that are only side by side aren't
+  joined. Stretches meet whatever their names.
+- To change stretches in a cell, it has to be unblocked on both. So water on the ground at a bridge's
+  end stops help from getting on or off there, but not from going on to a bridge that ends there too.
+  Two bridges meet only where both end, which may be in a cell with no data.
+- A deck doesn't hold back any water.
+- A street's mark on the maps is at the first cell along it that's blocked when it first closes. Every
+  place is named there, even if that leaves no room for a street's label.
+- closures.csv is saved even if it has no rows.
 - A plan is named after its file, or "no-plan" if there's none. Two plans can't share a name, and no
   input may be in a folder that results are saved in.
-- Once every input is accepted, and before the first forecast, the seven result files are removed from
+- Once every input is accepted, and before the first forecast, the eight result files are removed from
   the folder of each plan that was given. Nothing else is. If one can't be, the run exits with 3. A plan
   that fails keeps its folder, with no results in it.
