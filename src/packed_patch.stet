@@ -1,7 +1,7 @@
 // A patch that's been put aside, in less than half its memory.
 part of patch
 
-// `amounts` has the depths, and below them the peaks. `currents` is for the stirred blocks.
+// `amounts` has the depths, and below them the recent peaks. `currents` is for the stirred blocks.
 pub type PackedPatch {
   corner: Cell,
   amounts: PackedGrid,
@@ -11,17 +11,18 @@ pub type PackedPatch {
   terrain: Box<Terrain>?,
   flooded_at: Box<Times>?,
   passing: Box<Passing>?,
+  earlier_peaks: Box<EarlierPeaks>?,
   flood_depth: Depth where it > 0,
   stirred: BlockSet,
 }
 
 fn PackedPatch.depth_at(self, x: Offset, y: Offset) -> i32? { @amounts.get(x, y) }
 
-fn PackedPatch.peak_at(self, x: Offset, y: Offset) -> i32? { @amounts.get(x, side + y) }
+fn PackedPatch.recent_peak_at(self, x: Offset, y: Offset) -> i32? { @amounts.get(x, side + y) }
 
 fn PackedPatch.has_cell_of(self, patch: Patch, x: Offset, y: Offset) -> Bool {
   @depth_at(x, y) == patch.depth_at(x, y)
-    and @peak_at(x, y) == patch.peak_at(x, y)
+    and @recent_peak_at(x, y) == patch.recent_peak_at(x, y)
     and passing_in(@passing, x, y) == passing_in(patch.passing, x, y)
 }
 
@@ -31,6 +32,7 @@ pub spec fn PackedPatch.is_of(self, patch: Patch) -> Bool {
 
   @flooded_at == patch.flooded_at
     and @flood_depth == patch.flood_depth
+    and @earlier_peaks == patch.earlier_peaks
     and @terrain == patch.terrain
     and every x in 0..side, y in 0..side { @has_cell_of(patch, x, y) }
 }
@@ -47,7 +49,7 @@ pub fn Patch.pack(self) -> PackedPatch {
   packed = PackedPatch {
     corner: @corner,
     amounts: PackedGrid.filled_by(side, 2 * side, cell => {
-      if cell.y < side { @depth_at(cell.x, cell.y) } else { @peak_at(cell.x, cell.y - side) }
+      if cell.y < side { @depth_at(cell.x, cell.y) } else { @recent_peak_at(cell.x, cell.y - side) }
     }),
     currents,
     from_north: @cells.from_north,
@@ -55,6 +57,7 @@ pub fn Patch.pack(self) -> PackedPatch {
     terrain: @terrain,
     flooded_at: @flooded_at,
     passing: @passing,
+    earlier_peaks: @earlier_peaks,
     flood_depth: @flood_depth,
     stirred: @stirred,
   }
@@ -85,7 +88,7 @@ pub fn PackedPatch.unpack(self, ground: PackedGrid) -> Patch {
 
   var patch = Patch.dry(ground, @corner), left = @stirred
   (patch.terrain, patch.flooded_at, patch.flood_depth) = (@terrain, @flooded_at, @flood_depth)
-  patch.has_currents = true
+  (patch.earlier_peaks, patch.has_currents) = (@earlier_peaks, true)
   (patch.cells.from_north, patch.cells.from_west) = (@from_north, @from_west)
   for (eastward, southward) in @currents { patch.stir(take_first(edit left), eastward, southward) }
 
@@ -94,12 +97,13 @@ pub fn PackedPatch.unpack(self, ground: PackedGrid) -> Patch {
       if y * side + x < at {
         @has_cell_of(patch, x, y)
       } else {
-        patch.peak_at(x, y) == 0 and patch.depth_at(x, y) == 0
+        patch.recent_peak_at(x, y) == 0 and patch.depth_at(x, y) == 0
       }
     }
 
     (x, y) = (at % side, at / side)
-    (some(depth), some(peak)) = (@depth_at(x, y), @peak_at(x, y)) else panic("each cell was packed")
+    (some(depth), some(peak)) =
+      (@depth_at(x, y), @recent_peak_at(x, y)) else panic("each cell was packed")
     passing = passing_in(@passing, x, y)
     if depth - passing > peak { panic("each cell's water was counted in its peak") }
     patch.set_passing(x, y, passing)
@@ -112,16 +116,19 @@ pub fn PackedPatch.unpack(self, ground: PackedGrid) -> Patch {
 
 fn Patch.raise_peak(edit self, x: Offset, y: Offset, peak: Held) {
   claim every i in 0..side, j in 0..side {
-    @peak_at(i, j) == max((old self).peak_at(i, j), if i == x and j == y { peak } else { 0 })
+    @recent_peak_at(i, j)
+      == max((old self).recent_peak_at(i, j), if i == x and j == y { peak } else { 0 })
   }
 
-  add_if(edit @wet, block_at(x, y), peak >= @flood_depth and @flood_time_at(x, y) is none)
+  add_if(edit @wet, block_at(x, y), peak > 0)
   edit known = @cells.records[block_at(x, y)].peak[lane_at(x, y)]
   known = max(known, peak + passing_in(@passing, x, y))
 }
 
 fn Patch.stir(edit self, block: BlockId, eastward: Currents, southward: Currents) {
-  claim every x in 0..side, y in 0..side { @peak_at(x, y) == (old self).peak_at(x, y) }
+  claim every x in 0..side, y in 0..side {
+    @recent_peak_at(x, y) == (old self).recent_peak_at(x, y)
+  }
 
   @has_currents = true
   add_if(edit @stirred, block, true)
@@ -139,6 +146,7 @@ pub proof fn packing_loses_nothing(
   require packed.is_of(before), packed.is_of(after)
   claim after.depth_at(x, y) == before.depth_at(x, y)
     and after.peak_at(x, y) == before.peak_at(x, y)
+    and after.recent_peak_at(x, y) == before.recent_peak_at(x, y)
     and after.flood_time_at(x, y) == before.flood_time_at(x, y)
     and after.terrain == before.terrain
 

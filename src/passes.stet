@@ -105,6 +105,7 @@ spec fn Job.turns(self, before: Version, after: Version, halo: Borders) -> Bool 
     :end_spell(weather, flood_depth, time) => after.patch.is_after_spell(
       before.patch, weather, flood_depth, time,
     ) and after.patch.is_timed(flood_depth)
+    :restart_peaks(_) => after.tidal == before.tidal and after.patch.has_water_of(before.patch)
   }
 }
 

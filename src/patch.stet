@@ -95,7 +95,8 @@ type Cells {
 
 type Records = [Record; blocks]
 
-// `peak` includes a cell's passing water, so that a step needn't know about that.
+// `peak` is the *recent* one, since the peaks were last restarted. It includes a cell's passing
+// water. So a step needn't know about either.
 type Record {
   eastward: Currents = still,
   southward: Currents = still,
@@ -125,14 +126,19 @@ type Times = [[i32; lanes]; blocks]
 // How much of each cell's water is only *passing* into a pump, and so isn't counted in its peak.
 type Passing = [[Held; lanes]; blocks]
 
+// Each cell's peak when they were last restarted.
+type EarlierPeaks = [[Held; lanes]; blocks]
+
 pub type Patch {
   corner: Cell,
   cells: Box<Cells>,
   terrain: Box<Terrain>? = none,
   flooded_at: Box<Times>? = none,
   passing: Box<Passing>? = none,
+  earlier_peaks: Box<EarlierPeaks>? = none,
   flood_depth: Depth = 1,             // The one that the last spell ended with.
   wet: BlockSet = 0,                  // No other block has had water in this spell.
+  was_wet: Bool = false,              // Whether a wet spell has ended since the last restart.
   all_flooded: BlockSet = 0,          // Each cell of these has its time.
   stirred: BlockSet = 0,              // No other block has a current.
   has_currents: Bool = false,         // If not, the halo's faces have none either.
@@ -166,6 +172,10 @@ spec fn time_in(times: Box<Times>?, x: Offset, y: Offset) -> i32 {
 
 inline fn passing_in(passing: Box<Passing>?, x: Offset, y: Offset) -> Held {
   if passing is some(all) { all.value[block_at(x, y)][lane_at(x, y)] } else { 0 }
+}
+
+inline fn earlier_in(peaks: Box<EarlierPeaks>?, x: Offset, y: Offset) -> Held {
+  if peaks is some(all) { all.value[block_at(x, y)][lane_at(x, y)] } else { 0 }
 }
 
 spec fn has_all_peaks(records: Records, depth: [Held; padded_size]) -> Bool {
@@ -357,7 +367,36 @@ spec fn depth_in(depth: [Held; padded_size], x: Offset, y: Offset) -> Held {
 pub spec fn Patch.water(self) -> Int { water_in(@cells.depth) }
 
 pub fn Patch.peak_at(self, x: Offset, y: Offset) -> i32 {
+  max(earlier_in(@earlier_peaks, x, y), @recent_peak_at(x, y))
+}
+
+pub fn Patch.recent_peak_at(self, x: Offset, y: Offset) -> i32 {
   @cells.records[block_at(x, y)].peak[lane_at(x, y)] - passing_in(@passing, x, y)
+}
+
+// If not, every recent peak is 0.
+pub fn Patch.was_recently_wet(self) -> Bool { @was_wet or @wet != 0 }
+
+// Whether they have the same depths, peaks and flood times.
+pub spec fn Patch.has_water_of(self, other: Patch) -> Bool {
+  opaque
+
+  @flooded_at == other.flooded_at and every x in 0..side, y in 0..side {
+    @depth(x, y) == other.depth(x, y) and @peak_at(x, y) == other.peak_at(x, y)
+  }
+}
+
+// Starts each cell's recent peak again, from the water that it has now.
+pub simd fn Patch.restart_peaks(edit self) {
+  var earlier: Box<EarlierPeaks> = @earlier_peaks.take() else Box.of([[0; lanes]; blocks])
+  for block in 0..blocks {
+    recent = peaks(@cells.records, @passing, block)
+    earlier.value[block] = block_of<Held>(k => max(earlier.value[block][k], recent[k]))
+    @cells.records[block].peak =
+      higher(load(@cells.depth, padded(block) * lanes), passing_through(@passing, block))
+  }
+
+  (@earlier_peaks, @was_wet) = (earlier, false)
 }
 
 pub proof fn only_passing_water_is_left_out(patch: Patch, x: Offset, y: Offset) {
@@ -424,7 +463,7 @@ pub fn Patch.set_passing(edit self, x: Offset, y: Offset, amount: Held) {
 
   if amount == passing_in(@passing, x, y) { return }
   (block, lane) = (block_at(x, y), lane_at(x, y))
-  peak = max(@peak_at(x, y) + amount, @depth_at(x, y))
+  peak = max(@recent_peak_at(x, y) + amount, @depth_at(x, y))
   var passing: Box<Passing> = @passing.take() else Box.of([[0; lanes]; blocks])
   passing.value[block][lane] = amount
   @passing = passing

@@ -11,6 +11,7 @@ pub data PlainSurface {
   drawdown: List<Depth>,
   depth: List<Int>,
   peak: List<Int>,
+  recent_peak: List<Int>,
   passing: List<Int>,
   flooded_at: List<i32?>,
   faces: List<Face>,
@@ -33,18 +34,30 @@ pub fn PlainSurface.new(ground: Grid<Height>) -> PlainSurface {
     drawdown: List.filled(size, 0),
     depth: List.filled(size, 0),
     peak: List.filled(size, 0),
+    recent_peak: List.filled(size, 0),
     passing: List.filled(size, 0),
     flooded_at: List.filled(size, none),
     faces: faces.filter(face => ground.cells[face.from] != wall and ground.cells[face.to] != wall),
   }
 }
 
+fn PlainSurface.count_water(edit self, at: Int) {
+  @peak[at] = max(@peak[at], @depth[at] - @passing[at])
+  @recent_peak[at] = max(@recent_peak[at], @depth[at] - @passing[at])
+}
+
+pub fn PlainSurface.restart_peaks(edit self) {
+  for at, depth in @depth { @recent_peak[at] = max(depth - @passing[at], 0) }
+}
+
 pub fn PlainSurface.set_depth(edit self, at: Int, depth: Int) {
-  (@depth[at], @peak[at]) = (depth, max(@peak[at], depth - @passing[at]))
+  @depth[at] = depth
+  @count_water(at)
 }
 
 pub fn PlainSurface.set_passing(edit self, at: Int, amount: Int) {
-  (@passing[at], @peak[at]) = (amount, max(@peak[at], @depth[at] - amount))
+  @passing[at] = amount
+  @count_water(at)
 }
 
 pub fn PlainSurface.pour(edit self, at: Int, amount: Int) { @set_depth(at, @depth[at] + amount) }
@@ -64,7 +77,7 @@ pub fn PlainSurface.step(edit self, step: Step) {
     @depth[face.to] += crossing.moved
   }
 
-  for at, depth in @depth { @peak[at] = max(@peak[at], depth - @passing[at]) }
+  for at in 0..@depth.size { @count_water(at) }
 }
 
 // Returns what fell and what drained.
@@ -76,12 +89,11 @@ pub fn PlainSurface.end_spell(
   time: i32,
 ) -> (Int, Int) {
   var rained = 0, drained = 0
-  for at, edit depth in @depth {
+  for at, depth in copy @depth {
     if @ground[at] == wall { continue }
     rained += rain
     drained += min(depth + rain, drain)
-    depth = max(depth + rain - drain, 0)
-    @peak[at] = max(@peak[at], depth - @passing[at])
+    @set_depth(at, max(depth + rain - drain, 0))
     if @peak[at] >= flood_depth and @flooded_at[at] is none { @flooded_at[at] = time }
   }
 

@@ -76,6 +76,7 @@ pub simd fn Patch.end_spell(
     flood_depth,
     time,
   )
+  if among != 0 { @was_wet = true }
   (@wet, @flood_depth) = (found.wet, flood_depth)
   SpellEnd {
     drained: @open_cells * weather.rain - found.gained.sum(),
@@ -247,8 +248,12 @@ inline fn mark_flooded(
 }
 
 inline fn peaks(records: Records, passing: Box<Passing>?, block: BlockId) -> [i32; lanes] {
-  uncounted: [Held; lanes] = if passing is some(all) { all.value[block] } else { [0; lanes] }
+  uncounted = passing_through(passing, block)
   block_of(k => records[block].peak[k] - uncounted[k])
+}
+
+inline fn passing_through(passing: Box<Passing>?, block: BlockId) -> [Held; lanes] {
+  if passing is some(all) { all.value[block] } else { [0; lanes] }
 }
 
 // Returns whether all of its cells have flooded.

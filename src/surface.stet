@@ -172,6 +172,25 @@ pub fn Surface.end_spell(
   totals
 }
 
+// Starts these patches' recent peaks again. Call it between a spell's end and any redrawing, when
+// those that are asleep have none. It takes memory, so it's only for patches that are watched.
+pub fn Surface.restart_peaks(edit self, among: Set<PatchId>) {
+  claim if (old self).is_sound() { @is_sound() }
+
+  if among.is_empty() { return }
+  @sweep(:restart_peaks(among))
+}
+
+pub fn Surface.patch_at(self, variant: Variant, cell: Cell) -> read Patch {
+  require has(@variants, variant), cell.x < @ground.width
+
+  @patch(@directory.tiling.locate(cell).patch, variant)
+}
+
+pub fn Surface.recent_peak(self, variant: Variant, cell: Cell) -> i32 {
+  @patch_at(variant, cell).recent_peak_at(cell.x % side, cell.y % side)
+}
+
 pub fn Surface.depth_in(self, variant: Variant, cell: Cell) -> Depth {
   require has(@variants, variant), cell.x < @ground.width
   claim result == @depth_of(variant, cell)

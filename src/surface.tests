@@ -225,3 +225,22 @@ test "variants share a patch until they differ in it, and again once they're ali
   surface.step(physics.step(400))
   expect surface.awake_patches() == 5
 }
+
+test "a patch that dries while its plan waits has that spell's peak, and none in the next" {
+  var surface = flat(64, 1)
+  (watched, unwatched) = (Cell { x: 3, y: 0 }, Cell { x: 40, y: 0 })
+  surface.branch(0b111)
+  for cell in [watched, unwatched] {
+    surface.set_depth(cell, 700, 2)
+    surface.set_depth(cell, 0, 2)
+  }
+
+  var waited = surface.park(0b110).resume()
+  waited.step(physics.step(400))
+  _ = waited.park(0b010)
+  _ = waited.end_spell(calm, 500, 0)
+  expect waited.recent_peak(2, watched) == 700 and waited.patch_at(2, watched).was_recently_wet()
+  waited.restart_peaks(Set<PatchId>.of([0]))
+  expect waited.recent_peak(2, watched) == 0 and not waited.patch_at(2, watched).was_recently_wet()
+  expect waited.peak(watched) == 700 and waited.recent_peak(2, unwatched) == 700
+}

@@ -47,6 +47,7 @@ type Job =
   | hold_tides(levels: [Height])
   | step(Step, is_deep: Bool, next_tides: [Height])
   | end_spell(Weather, flood_depth: Depth, time: i32)
+  | restart_peaks(among: read Set<PatchId>)
 
 simd fn Territory.run(edit self, job: Job, directory: Directory, edit posted: List<Borders>) {
   claim @has_done(old self, job, directory, posted)
@@ -108,6 +109,7 @@ simd fn Holding.run(
       rained = @patch.open_cells * weather.rain
       report.tally(@variants, Tally { rained, drained: found.drained, stored: @patch.stored() })
     }
+    :restart_peaks(among) => if among.has(@id) { @patch.restart_peaks() }
   }
 }
 

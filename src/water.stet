@@ -8,7 +8,7 @@ import ./patch { Crest, Weather }
 import ./surface {
   ParkedSurface, Surface, Variant, Variants, first, has, max_variants, members, only,
 }
-import ./tiling { Threads, territory_count }
+import ./tiling { PatchId, Threads, territory_count }
 import ./units { Depth, Height, Held, max_depth, units_per_mm, wall }
 
 // Totals in units. `stored` is counted from the cells at the end of each spell.
@@ -111,6 +111,8 @@ pub fn Water.end_spell(edit self, weather: Weather, flood_depth: Depth, time: i3
     }
   }
 }
+
+pub fn Water.restart_peaks(edit self, among: Set<PatchId>) { @surface.restart_peaks(among) }
 
 pub fn Water.add_from_river(edit self, cell: Cell, amount: Size) {
   // Each variant gets just what it books.

@@ -84,6 +84,7 @@ fn Water.expect_same(self, variant: Variant, plain: PlainWater) {
     cell = Cell { x: at % plain.surface.width, y: at / plain.surface.width }
     expect alone.surface.depth(cell) == depth
     expect alone.surface.peak(cell) == plain.surface.peak[at]
+    expect alone.surface.recent_peak(variant, cell) == plain.surface.recent_peak[at]
     expect alone.surface.flood_time(cell) == plain.surface.flooded_at[at]
   }
 }
@@ -159,6 +160,10 @@ test "each plan's water and books match a plain version's" (seed: u32) {
           plain.ledger.drained += drained
           waters[which].expect_same(variant, plain)
         }
+
+        if rng.below(3) == 0 { continue }
+        waters[which].restart_peaks(Set<PatchId>.of([0, 1]))
+        for variant in members(variants) { plains[variant].surface.restart_peaks() }
       }
       8 => waters[which].redraw(1 + rng.below(3))
       9 | 10 => {
