@@ -8,6 +8,8 @@ const clear_seconds = 5 * 60
 // These are seconds from the start of the run.
 pub data Closure { from: Size, until: Size? = none }
 
+pub fn first_closing(closures: [Closure]) -> Size? { closures.first()?.from }
+
 // The closures so far, in order, as they'd be reported if the run ended now.
 pub type Timeline {
   pub readonly closures: List<Closure> = [],

@@ -1,27 +1,37 @@
 // Runs a storm over a city, under each plan.
 //
 // Time passes in *spells* of ten seconds, each cut into steps that are short enough to be stable.
-// Rain, drains, flood times and the books are dealt with once a spell, and all else at every step.
+// Rain, drains, flood times, closures and the books are dealt with once a spell, and all else at
+// every step.
 import ./city { City }
+import ./closures { spell_seconds }
 import ./packed_grid { PackedGrid }
 import ./plan { Plan }
+import ./road { Flood }
 import ./series { ms_per_minute }
 import ./storm { Storm }
 import ./surface { Variant, Variants, has, max_variants, members, only }
 import ./tiling { Threads }
 import ./units { Depth }
+import ./watch { Watch, Watchlist }
 import ./water { ParkedWater, TooDeep, Water }
 
-const spell_ms = 10_000
+const spell_ms = spell_seconds * 1000
 
 // All that the plans have in common. A cell is impassable once it's `flood_depth` deep.
-pub data Scenario { city: City, starting_depths: PackedGrid?, storm: Storm, flood_depth: Depth }
+pub data Scenario {
+  city: City,
+  starting_depths: PackedGrid?,
+  storm: Storm,
+  flood_depth: Depth,
+  watchlist: Watchlist = Watchlist.empty(),
+}
 
 // How the work is shared, which has no effect on the result.
 pub data Sharing { threads: Threads, spells_per_redraw: Int where it > 0 }
 
 // The plan has the record of what its pumps and gates did.
-pub data Outcome { water: Water, plan: Plan }
+pub data Outcome { water: Water, plan: Plan, watch: Watch }
 
 // Runs one plan by itself.
 pub fn run(scenario: Scenario, take plan: Plan, sharing: Sharing) -> Outcome {
@@ -51,11 +61,13 @@ pub fn Forecasts.next(edit self) -> Outcome {
   party = if variant == 0 {
     Party(@scenario, @plans[number..].first_items(max_variants), @sharing)
   } else if @parked.find_where(parked => has(parked.variants(), variant)) is some(at) {
-    Parked { water, storm, plans, now } = @parked.remove(at)
+    Parked { water, storm, plans, watches, now } = @parked.remove(at)
     Party {
       water: water.resume(),
       storm,
       plans,
+      watches,
+      watchlist: @scenario.watchlist,
       flood_depth: @scenario.flood_depth,
       sharing: @sharing,
       now,
@@ -73,17 +85,19 @@ pub fn Forecasts.next(edit self) -> Outcome {
   }
 }
 
-// Plans that have taken the same steps so far. `plans` is by Variant.
+// Plans that have taken the same steps so far. `plans` and `watches` are by Variant.
 type Party {
   water: Water,
   storm: Storm,
   plans: List<Plan>,
+  watches: List<Watch>,
+  watchlist: read Watchlist,
   flood_depth: Depth,
   sharing: Sharing,
   now: Size = 0,
 }
 
-type Parked { water: ParkedWater, storm: Storm, plans: List<Plan>, now: Size }
+type Parked { water: ParkedWater, storm: Storm, plans: List<Plan>, watches: List<Watch>, now: Size }
 
 fn Parked.variants(self) -> Variants { @water.surface.variants() }
 
@@ -95,6 +109,8 @@ fn Party.new(scenario: Scenario, plans: [Plan], sharing: Sharing) -> Party {
     water,
     storm: scenario.storm,
     plans,
+    watches: List.filled(plans.size, Watch(scenario.watchlist)),
+    watchlist: scenario.watchlist,
     flood_depth: scenario.flood_depth,
     sharing,
   }
@@ -119,13 +135,13 @@ fn Party.finish(take self, wanted: Variant, edit parked: List<Parked>) -> Outcom
   }
 
   @park(@variants() & ~only(wanted), edit parked)
-  Outcome { plan: @plans[wanted], water: take @water }
+  Outcome { plan: @plans[wanted], watch: @watches[wanted], water: take @water }
 }
 
 fn Party.park(edit self, leaving: Variants, edit parked: List<Parked>) {
   if leaving == 0 { return }
   water = @water.park(leaving)
-  parked.push(Parked { water, storm: @storm, plans: @plans, now: @now })
+  parked.push(Parked { water, storm: @storm, plans: @plans, watches: @watches, now: @now })
 }
 
 fn Party.begin_spell(edit self) {
@@ -217,7 +233,18 @@ fn Party.step(edit self, ms: Int) {
   start = @now - spell_ms
   weather = @storm.weather(start, spell_ms)
   @water.end_spell(weather, @flood_depth, i32(start / 1000))
+  @watch_spell()
   if @now < @storm.minutes * ms_per_minute { @begin_spell() }
+}
+
+fn Party.watch_spell(edit self) {
+  for variant in 0..max_variants {
+    if not has(@variants(), variant) { continue }
+    flood = Flood { surface: @water.surface, variant, impassable: @flood_depth }
+    @watches[variant].add_spell(@watchlist, flood)
+  }
+
+  @water.restart_peaks(@watchlist.patches)
 }
 
 // Cuts the time that's left into equal steps, since a sliver of a step at its end would set up

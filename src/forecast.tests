@@ -1,8 +1,10 @@
 import random
+import ./closures { Closure }
 import ./fixtures { city_of }
 import ./grid { Cell }
 import ./patch { Direction }
 import ./raster
+import ./streets
 import ./water { Ledger, TooDeep }
 
 const sharing = Sharing { threads: 2, spells_per_redraw: 1 }
@@ -10,6 +12,19 @@ const sharing = Sharing { threads: 2, spells_per_redraw: 1 }
 fn scenario(ground: [Str], storm: Str) -> Scenario {
   city = city_of(ground)
   Scenario { storm: Storm.read(storm, city), city, starting_depths: none, flood_depth: 300_000 }
+}
+
+// Makes each open cell in a city of one row a street of its own.
+fn watch_each_cell(city: City) -> Watchlist {
+  var entries = List<Text>()
+  for x in 0..city.frame.width {
+    if not city.is_open(Cell { x, y: 0 }) { continue }
+    entries.push("""
+      \{"name": "{x}", "line": [[{(F64(x) + 0.5) * city.frame.cell_meters}, 0]]}
+      """)
+  }
+
+  Watchlist(city, streets.read("[{entries.join(", ")}]", city))
 }
 
 fn forecast(ground: [Str], storm: Str) -> Outcome {
@@ -21,6 +36,10 @@ fn Outcome.depth(self, x: Size) -> Int { @water.surface.depth(Cell { x, y: 0 }) 
 fn Outcome.peak(self, x: Size) -> Int { @water.surface.peak(Cell { x, y: 0 }) }
 
 fn Outcome.flood_time(self, x: Size) -> i32? { @water.surface.flood_time(Cell { x, y: 0 }) }
+
+fn Outcome.closures(self) -> List<List<Closure>> {
+  @watch.streets.map(seen => seen.timeline.closures)
+}
 
 test "rain less drains fills a flat yard, which floods no later than it's said to" {
   outcome = forecast(
@@ -409,6 +428,7 @@ fn pumping(city: City, outlet: Int, rate: Int) -> Plan {
 
 fn expect_same(together: Outcome, alone: Outcome) {
   expect together.water.ledger() == alone.water.ledger() and together.plan == alone.plan
+  expect together.closures() == alone.closures()
   for x in 0..alone.water.surface.ground.width {
     expect together.depth(x) == alone.depth(x) and together.peak(x) == alone.peak(x)
     expect together.flood_time(x) == alone.flood_time(x)
@@ -474,6 +494,7 @@ test "neither other plans nor the sharing of the work alters a forecast" (seed: 
     storm: Storm.read(storm, city),
     starting_depths: tank,
     flood_depth: 300_000,
+    watchlist: watch_each_cell(city),
   }
 
   plans = List.filled_by(2 + rng.below(5), _ => any_plan(edit rng, city))
@@ -506,4 +527,44 @@ test "a cell that floods and dries within one spell is impassable from that spel
   outcome = run(slope, Plan.empty(), sharing)
   expect outcome.depth(1) == 0 and outcome.peak(1) >= 300_000
   expect outcome.flood_time(0) == 0 and outcome.flood_time(1) == 0
+}
+
+test "a wave that comes and goes within one spell closes a street for just that spell" {
+  dry = scenario(["20 10 0"], `{"minutes": 6, "drains_mm_per_hour": 10000}`)
+  heap = PackedGrid.filled_by(3, 1, cell => if cell.x == 0 { 800_000 } else { 0 })
+  slope = Scenario { ..dry, starting_depths: heap, watchlist: watch_each_cell(dry.city) }
+  expect run(slope, Plan.empty(), sharing).closures()[1] == [Closure { from: 0, until: 10 }]
+}
+
+test "watching alters nothing, and a street first closes when its cell floods" (seed: u32) {
+  set_time_limit(120s)
+  var rng = random.new(seed)
+  storm = """
+    \{"minutes": 2, "rain_mm_per_hour": [[0, {rng.below(2) * 900}]], "drains_mm_per_hour": 300,
+    "rivers": [\{"name": "r", "line": [[315, 5]], "m3_per_second": [[0, {rng.below(16)}], [1, 0]]}],
+    "tides": [\{"name": "t", "line": [[335, 5]], "level_m": [[0, 0], [1, 0.{rng.below(9)}], [2, 0]]}]}
+    """
+  yard = scenario(["-9999 ".repeat(30) + "0.1 0 0 0"], storm)
+  intake = Cell { x: 30 + rng.below(4), y: 0 }
+  pump =
+    pump_text(yard.city, intake, F64(rng.below(40)) / 10.0, 250 + rng.below(99), rng.below(250))
+  plan = plan_of_pumps(yard.city, [pump])
+  watched = run(Scenario { ..yard, watchlist: watch_each_cell(yard.city) }, plan, sharing)
+  for at, found in watched.closures() {
+    expect found.first().map(closure => i32(closure.from)) == watched.flood_time(30 + at)
+  }
+
+  unwatched = run(yard, plan, sharing)
+  expect_same(Outcome { ..watched, watch: unwatched.watch }, unwatched)
+}
+
+test "water that's only passing into a pump doesn't keep its street closed" {
+  river = `{"name": "r", "line": [[5, 5]], "m3_per_second": [[0, 2]]}`
+  dry = scenario(["1 0"], `{"minutes": 6, "rivers": [` + river + "]}")
+  pond = PackedGrid.filled_by(2, 1, cell => i32(cell.x * 310_000))
+  yard = Scenario { ..dry, starting_depths: pond, watchlist: watch_each_cell(dry.city) }
+  pump = pump_text(yard.city, Cell { x: 1, y: 0 }, 9.0, 295, 290)
+  outcome = run(yard, plan_of_pumps(yard.city, [pump]), sharing)
+  expect outcome.depth(1) > yard.flood_depth
+  expect outcome.closures()[1] == [Closure { from: 0, until: 10 }]
 }

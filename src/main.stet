@@ -14,10 +14,11 @@ import ./plan { Plan }
 import ./raster { Kind, Raster, Reader }
 import ./report { Summary }
 import ./storm { Storm }
-import ./streets { Street }
+import ./streets
 import ./surface { Surface }
 import ./tiling { Threads }
 import ./units { units_per_meter, wall }
+import ./watch { Watchlist }
 import ./water { TooDeep }
 
 // Forecasts street flooding in a storm, under each plan for pumps and gates.
@@ -69,7 +70,7 @@ fn run(options: Options) -> u8 {
   // Every file is checked before the first forecast, which may take a while.
   scenario = load_scenario(options)
   city = scenario.city
-  watched = options.streets.map(file => load(file, bytes => streets.read(bytes, city))) else []
+  watched = scenario.watchlist.streets
   plans = load_plans(options.plans, city)
   if options.out is some(out) {
     for name, _ in plans { prepare_folder("{out.path()}/{name}", options) }
@@ -91,13 +92,7 @@ fn run(options: Options) -> u8 {
 
     summary = Summary(name, city.frame, outcome, watched)
     if options.out is some(out) {
-      save_results(
-        "{out.path()}/{name}",
-        scenario,
-        outcome.water.surface,
-        watched,
-        summary,
-      ) catch e {
+      save_results("{out.path()}/{name}", scenario, outcome.water.surface, summary) catch e {
         fail Failure.lost_output("{e.unquoted()}")
       }
     }
@@ -156,8 +151,14 @@ fn load_scenario(options: Options) -> Scenario {
     flood_depth: i32(
       (options.impassable * F64(units_per_meter)).round().to_int() else panic("it's a FloodDepth")
     ),
+    watchlist: load_watchlist(options, city),
     city,
   }
+}
+
+fn load_watchlist(options: Options, city: City) -> Watchlist {
+  file = options.streets else return Watchlist.empty()
+  Watchlist(city, load(file, bytes => streets.read(bytes, city)))
 }
 
 // A plan is named after its file.
@@ -229,15 +230,10 @@ const batches: List<List<Output>> = [
   [:balance],
 ]
 
-fn save_results(
-  folder: Path,
-  scenario: Scenario,
-  surface: Surface,
-  watched: [Street],
-  summary: Summary,
-) {
+fn save_results(folder: Path, scenario: Scenario, surface: Surface, summary: Summary) {
   city = scenario.city
-  mapper = Mapper { city, surface, streets: watched, plan_name: summary.name }
+  watched = scenario.watchlist.streets
+  mapper = Mapper { city, surface, streets: watched, fates: summary.fates, plan_name: summary.name }
   _ = cores.map(batches, batch => {
     for output in batch {
       path: Path = "{folder}/{output.file}"

@@ -46,6 +46,9 @@ test "a pump keeps a street open" with scenarios {
         Impassable from     idle  pump
         West             0:00:20     -
 
+        Open again from     idle  pump
+        West             not yet     -
+
         Pumps and gates     time  m3
         pump: P ran      0:01:00   6
 
@@ -137,6 +140,9 @@ test "a street that floods at a running pump's intake closes on time" with scena
 
         Impassable from     pump
         Low Road         0:02:40
+
+        Open again from     pump
+        Low Road         not yet
 
         Pumps and gates     time  m3
         pump: Marsh ran  0:05:00   6
@@ -436,5 +442,68 @@ test "the report says how long each gate was closed, on any number of threads" w
     result = run_command("ground storm g.json --threads 1")
     expect result.stdout.lines().last() == "g: G was closed  0:01:00"
     expect run_command("ground storm g.json --threads 256 --redraw-every 2") == result
+  })
+}
+
+// Returns what a run that succeeds prints after its totals, which begin with these counts.
+fn tables_after(counts: [Str], command: Str) -> Text {
+  result = run_command(command)
+  expect result.exit_code == 0 and result.stderr == ""
+  for at, line in result.stdout.lines()[1..=counts.size] {
+    expect line.words().list().join(" ") == counts[at]
+  }
+
+  result.stdout.cut_text("\n\n").1 else ""
+}
+
+test "a street opens again only if its five clear minutes are all within the run" with scenarios {
+  with_tool(() => {
+    write_file("ground", grid_text(["0 -9999 0 -9999 0"]))
+    write_file("water", grid_text(["0.306 0 0.305 0 0.299"]))
+    write_file("storm", `{"minutes": 6, "drains_mm_per_hour": 360}`)
+    write_file(
+      "streets",
+      `[{"name": "Low Road", "line": [[5, 5]]}, {"name": "Mill Lane", "line": [[25, 5]]}, `
+        + `{"name": "High Street", "line": [[45, 5]]}]`,
+    )
+    counts = ["impassable streets 2", "impassable area, m2 200"]
+    expect tables_after(counts, "ground storm --water water --streets streets") == """
+      Impassable from  no-plan
+      Low Road         0:00:00
+      Mill Lane        0:00:00
+
+      Open again from  no-plan
+      Low Road         not yet
+      Mill Lane        0:01:00
+
+      """
+  })
+}
+
+test "a street that two tides close opens again after the second" with scenarios {
+  with_tool(() => {
+    write_file("ground", grid_text(["0 -9999 0.2 -9999 0.45"]))
+    write_file(
+      "storm",
+      `{"minutes": 30, "tides": [{"name": "Sea", "line": [[5, 5], [45, 5]], `
+        + `"level_m": [[0, 0], [4, 0.83], [8, 0], [14, 0], [18, 0.61], [22, 0]]}]}`,
+    )
+    write_file(
+      "streets",
+      `[{"name": "Cliff Road", "line": [[45, 5]]}, {"name": "Mill Lane", "line": [[25, 5]]}, `
+        + `{"name": "Quay Street", "line": [[5, 5]]}]`,
+    )
+    expect tables_after(["impassable streets 3"], "ground storm --streets streets -o out") == """
+      Impassable from  no-plan
+      Quay Street      0:01:20
+      Mill Lane        0:02:20
+      Cliff Road       0:03:30
+
+      Open again from  no-plan
+      Quay Street      0:20:10
+      Mill Lane        0:18:50
+      Cliff Road       0:04:30
+
+      """
   })
 }

@@ -2,11 +2,12 @@
 import codec
 import markup
 import ./city { City, Point }
+import ./closures { first_closing }
 import ./grid { Cell, Grid }
 import ./patch { Layer }
 import ./png { Color }
 import ./report { clock }
-import ./streets { Street }
+import ./streets { Fate, Street }
 import ./surface { Surface }
 import ./units { units_per_mm, wall }
 
@@ -44,7 +45,14 @@ const time_colors: List<Color> = [
 
 const standing_water: Color = [150, 176, 200]
 
-pub data Mapper { city: read City, surface: read Surface, streets: [Street], plan_name: Str }
+// `fates` is in the streets' order.
+pub data Mapper {
+  city: read City,
+  surface: read Surface,
+  streets: [Street],
+  fates: [Fate],
+  plan_name: Str,
+}
 
 pub fn Mapper.peak_depths(self) -> Text {
   bands = depth_bands.map(((mm, color)) => Band { label: "{F64(mm) / 1000.0} m +", color })
@@ -167,8 +175,8 @@ fn legend(bands: [Band]) -> List<Html> {
 
 fn Mapper.street_lines(self) -> List<Html> {
   var lines = List<Html>()
-  for street in @streets {
-    (color, thickness, note) = match street.fate(@surface).closes_at {
+  for at, street in @streets {
+    (color, thickness, note) = match first_closing(@fates[at].closures) {
       some(time) => ("#c81e1e", 1.6, "impassable from {clock(time)}")
       none => ("#77776f", 1.0, "stays open")
     }
@@ -211,11 +219,12 @@ fn Mapper.labels(self, page_width: F64) -> List<Html> {
   marks + labels
 }
 
-fn Mapper.first_floods(self) -> List<(i32, Cell, Text)> {
-  floods = @streets.filter_map(street => {
-    time = try street.fate(@surface).closes_at
-    (time, try street.cells.first_where(cell => @surface.flood_time(cell) == time), street.name)
-  })
+fn Mapper.first_floods(self) -> List<(Size, Cell, Text)> {
+  var floods = List<(Size, Cell, Text)>()
+  for at, fate in @fates {
+    time = first_closing(fate.closures) else continue
+    floods.push((time, fate.first_blocked else panic("a cell closed it"), @streets[at].name))
+  }
 
   floods.sorted_by(flood => flood.0)
 }

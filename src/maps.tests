@@ -1,5 +1,9 @@
+import ./closures { Closure }
 import ./fixtures { city_of }
-import ./patch { Weather }
+
+fn closed_from(time: Size) -> Fate {
+  Fate { peak: 400_000, closures: [Closure { from: time }], first_blocked: Cell { x: 1, y: 0 } }
+}
 
 test "a map names its streets safely, with their times" {
   city = city_of(["0 0 0", "0 0 0"])
@@ -7,9 +11,9 @@ test "a map names its streets safely, with their times" {
     `[{"name": "<A&B>", "line": [[5, 15], [25, 15]]}, {"name": "C", "line": [[5, 5]]}]`,
     city,
   )
-  var surface = Surface(city.ground, cell => if cell == Cell { x: 1, y: 0 } { 400_000 } else { 0 })
-  _ = surface.end_spell(Weather { rain: 0, drain: 0 }, 300_000, 50)
-  mapper = Mapper { city, surface, streets: watched, plan_name: "p" }
+  surface = Surface(city.ground, cell => if cell == Cell { x: 1, y: 0 } { 400_000 } else { 0 })
+  fates = [closed_from(50), Fate { peak: 0, closures: [] }]
+  mapper = Mapper { city, surface, streets: watched, fates, plan_name: "p" }
   for svg in [mapper.peak_depths(), mapper.flood_times(1)] {
     expect svg.contains(`href="data:image/png;base64,iVBOR`)
     expect svg.contains(`points="200,200 1000,200"`)
@@ -21,16 +25,15 @@ test "a map names its streets safely, with their times" {
 test "a shrunken picture keeps the worst cell of each block" {
   city = city_of(["0 0 -9999", "0 0 -9999"])
   surface = Surface(city.ground, cell => if cell.x == 1 { i32(3 - cell.y) } else { 0 })
-  mapper = Mapper { city, surface, streets: [], plan_name: "p" }
+  mapper = Mapper { city, surface, streets: [], fates: [], plan_name: "p" }
   pixels = mapper.picture(2, :peak, peak => peak)
   expect pixels.cells == [first_band + 3, 0]
 }
 
 test "where many streets flood at one spot, each is marked, and labels stop when the room runs out" {
   city = city_of(["0 0 0"])
-  watched = List.filled_by(6, n => Street { name: "S{n}", cells: [Cell { x: 1, y: 0 }] })
-  var surface = Surface(city.ground, _ => 400_000)
-  _ = surface.end_spell(Weather { rain: 0, drain: 0 }, 300_000, 0)
-  svg = Mapper { city, surface, streets: watched, plan_name: "p" }.peak_depths()
+  watched = List.filled_by(6, n => Street { name: "S{n}" })
+  (surface, fates) = (Surface(city.ground, _ => 400_000), List.filled(6, closed_from(0)))
+  svg = Mapper { city, surface, streets: watched, fates, plan_name: "p" }.peak_depths()
   expect svg.count("<circle") == 6 and svg.count("0:00:00</text>") == 4
 }

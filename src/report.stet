@@ -1,6 +1,7 @@
 // What a forecast comes to, as tables for people and for spreadsheets.
 import csv
 import unicode { Align }
+import ./closures { Closure, first_closing }
 import ./flow { CellSize }
 import ./forecast { Outcome }
 import ./plan { Plan }
@@ -27,14 +28,14 @@ pub fn Summary.new(name: Str, frame: Frame, outcome: Outcome, streets: [Street])
     cell_size: frame.cell_size(),
     ledger: outcome.water.ledger(),
     plan: outcome.plan,
-    fates: streets.map(street => street.fate(surface)),
+    fates: List.filled_by(streets.size, at => streets[at].fate(outcome.watch.streets[at], surface)),
     flooded_cells: surface.flooded_cells(),
   }
 }
 
 // Sets the plans side by side.
 pub fn comparison(summaries: [Summary], streets: [Street]) -> Text {
-  tables = [totals(summaries), closures(summaries, streets), workings(summaries)]
+  tables = [totals(summaries)] + closure_tables(summaries, streets) + [workings(summaries)]
   alignments =
     List.filled_by(summaries.size + 2, column => if column == 0 { Align.left } else { :right })
   tables
@@ -66,22 +67,31 @@ fn totals(summaries: [Summary]) -> List<Row> {
   rows
 }
 
-// Lists the streets that close under any plan, the earliest first.
-fn closures(summaries: [Summary], streets: [Street]) -> List<Row> {
-  var timed_rows = List<(i32, Row)>()
-  for at, street in streets {
-    earliest = summaries.filter_map(summary => summary.fates[at].closes_at).min() else continue
-    times = row(
-      street.name,
-      summaries,
-      summary => summary.fates[at].closes_at.map(time => clock(time)) else "-",
-    )
-    timed_rows.push((earliest, times))
+// Says when they first close, and when they last open again. Both tables list those that close
+// under any plan, the earliest first.
+fn closure_tables(summaries: [Summary], streets: [Street]) -> List<List<Row>> {
+  var closed = List<(Size, Size)>()
+  for at in 0..streets.size {
+    closings = summaries.filter_map(summary => first_closing(summary.fates[at].closures))
+    closed.push((closings.min() else continue, at))
   }
 
-  timed_rows.sort_by(((earliest, _)) => earliest)
-  [row("Impassable from", summaries, summary => summary.name)]
-    + timed_rows.map(((_, times)) => times)
+  var closing: List<Row> = [row("Impassable from", summaries, summary => summary.name)]
+  var opening: List<Row> = [row("Open again from", summaries, summary => summary.name)]
+  for (_, at) in closed.sorted() {
+    name = streets[at].name
+    closing.push(row(name, summaries, summary => closing_text(summary.fates[at].closures)))
+    opening.push(row(name, summaries, summary => opening_text(summary.fates[at].closures)))
+  }
+
+  [closing, opening]
+}
+
+fn closing_text(closures: [Closure]) -> Text { clock(first_closing(closures) else return "-") }
+
+fn opening_text(closures: [Closure]) -> Text {
+  last = closures.last() else return "-"
+  clock(last.until else return "not yet")
 }
 
 fn workings(summaries: [Summary]) -> List<Row> {
@@ -106,7 +116,7 @@ pub fn Summary.streets_csv(self, streets: [Street]) -> Text {
   for at, fate in @fates {
     sheet.write_row([
       streets[at].name,
-      fate.closes_at.map(time => "{time}") else "",
+      first_closing(fate.closures).map(time => "{time}") else "",
       meters(fate.peak),
     ])
   }
@@ -150,7 +160,7 @@ fn Account.units(self, ledger: Ledger) -> Int {
   }
 }
 
-fn Summary.closed_streets(self) -> Int { @fates.count(fate => fate.closes_at is not none) }
+fn Summary.closed_streets(self) -> Int { @fates.count(fate => not fate.closures.is_empty()) }
 
 fn Summary.flooded_area(self) -> Int {
   @flooded_cells.mul_div(@cell_size * @cell_size, 1_000_000, :half_even)

@@ -4,7 +4,12 @@ const town: List<Street> = [
   Street { name: "Quay" },
 ]
 
-fn summary(name: Str, closing_times: [i32?]) -> Summary {
+const twice: List<Closure> = [
+  Closure { from: 3670, until: 3700 },
+  Closure { from: 5000, until: 7210 },
+]
+
+fn summary(name: Str, by_street: [List<Closure>]) -> Summary {
   Summary {
     name,
     cell_size: 100_000,
@@ -19,13 +24,16 @@ fn summary(name: Str, closing_times: [i32?]) -> Summary {
       stored: 99_099,
     },
     plan: Plan.empty(),
-    fates: closing_times.map(closes_at => Fate { peak: 1_002_999, closes_at }),
+    fates: by_street.map(closures => Fate { peak: 1_002_999, closures }),
     flooded_cells: 3,
   }
 }
 
 test "plans are set side by side, with the first street to close at the top" {
-  summaries = [summary("a", [none, 3670, none]), summary("b", [none, 4000, 0])]
+  summaries = [
+    summary("a", [[], twice, []]),
+    summary("b", [[], [Closure { from: 4000 }], [Closure { from: 0, until: 10 }]]),
+  ]
   expect comparison(summaries, town) == """
     Plan                      a       b
     impassable streets        1       2
@@ -43,11 +51,15 @@ test "plans are set side by side, with the first street to close at the top" {
     Quay                   -  0:00:00
     Mill             1:01:10  1:06:40
 
+    Open again from        a        b
+    Quay                   -  0:00:10
+    Mill             2:00:10  not yet
+
     """
 }
 
 test "the spreadsheets have every street, and exact units" {
-  one = summary("a", [none, 3670, none])
+  one = summary("a", [[], twice, []])
   expect one.streets_csv(town).lines()[1..] == ["Hill,,1.002", "Mill,3670,1.002", "Quay,,1.002"]
   expect one.balance_csv().lines()[7..] == ["pumped_out,701,7", "stored,99099,991"]
 }

@@ -1,43 +1,44 @@
 // The streets, and how each fared in a forecast.
 import json { Json }
 import ./city { City, Point }
+import ./closures { Closure, Timeline }
 import ./grid { Cell }
 import ./invalid { read_json }
+import ./road { Flood, Road }
 import ./surface { Surface }
 import ./units { Depth }
 
 data StreetEntry is Json { name: Text, line: List<Point> }
 
-pub data Street { name: Text, lines: List<List<Point>> = [], cells: List<Cell> = [] }
+pub data Street { name: Text, lines: List<List<Point>> = [], road: Road = Road() }
 
-// `closes_at` is the second at which its first cell became impassable.
-pub data Fate { peak: Depth, closes_at: i32? }
+// What's been seen of a street so far.
+pub data Sightings { timeline: Timeline = Timeline(), first_blocked: Cell? = none }
+
+pub data Fate { peak: Depth, closures: List<Closure>, first_blocked: Cell? = none }
 
 // Entries with the same name are stretches of one street.
 pub fn read(bytes: [u8], city: City) -> List<Street> {
   var by_name = Map<Text, Street>()
   for entry in read_json<List<StreetEntry>>(bytes) {
     edit street = by_name.get_or_insert(entry.name, Street { name: entry.name })
-    street.cells.append(city.cells_along(entry.name, entry.line))
+    for cell in city.cells_along(entry.name, entry.line) { street.road.add(cell) }
     street.lines.push(entry.line)
   }
 
   by_name.values()
 }
 
-pub fn Street.fate(self, surface: Surface) -> Fate {
-  // It closes no later than any of its cells, and not before the first of them.
-  claim every cell in @cells {
-    if surface.flood_time(cell) is some(time) {
-      result.closes_at is some(closing) and closing <= time
-    }
-  }
+pub fn Sightings.add_spell(edit self, street: Street, flood: Flood) {
+  blocked = street.road.first_blocked(flood)
+  @timeline.add_spell(blocked is not none)
+  if @first_blocked is none { @first_blocked = blocked }
+}
 
-  claim result.closes_at is none
-    or any cell in @cells { surface.flood_time(cell) == result.closes_at }
-
+pub fn Street.fate(self, seen: Sightings, surface: Surface) -> Fate {
   Fate {
-    peak: @cells.map(cell => surface.peak(cell)).max() else panic("a street has a cell"),
-    closes_at: @cells.filter_map(cell => surface.flood_time(cell)).min(),
+    peak: @road.peak(surface),
+    closures: seen.timeline.closures,
+    first_blocked: seen.first_blocked,
   }
 }

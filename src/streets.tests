@@ -1,5 +1,4 @@
 import ./fixtures { city_of }
-import ./patch { Weather }
 
 test "a street closes when its first cell does, on any of its stretches" {
   city = city_of(["0 0 0", "0 0 0"])
@@ -9,11 +8,15 @@ test "a street closes when its first cell does, on any of its stretches" {
     city,
   )
   var surface = Surface(city.ground, _ => 299)
-  for (x, depth, time) in [(2, 300, 10), (0, 800, 20)] {
+  var seen = List.filled(2, Sightings {})
+  for (x, depth) in [(2, 299), (2, 300), (0, 800)] {
     surface.set_depth(Cell { x, y: 0 }, i32(depth))
-    _ = surface.end_spell(Weather { rain: 0, drain: 0 }, 300, i32(time))
+    for at, street in streets {
+      seen[at].add_spell(street, Flood { surface, variant: 0, impassable: 300 })
+    }
   }
 
-  expect streets.map(street => street.fate(surface))
-    == [Fate { peak: 800, closes_at: 10 }, Fate { peak: 299, closes_at: none }]
+  expect streets[0].fate(seen[0], surface)
+    == Fate { peak: 800, closures: [Closure { from: 10 }], first_blocked: Cell { x: 2, y: 0 } }
+  expect streets[1].fate(seen[1], surface) == Fate { peak: 299, closures: [] }
 }

@@ -18,6 +18,6 @@ for name in town valley; do
 done > sums
 
 diff sums - <<'END'
-town 2010151924 2477064
+town 4142285259 2478072
 valley 2963126722 3258031
 END

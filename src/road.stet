@@ -1,0 +1,57 @@
+// Cells that are driven over, and whether the water blocks any of them.
+import ./grid { Cell }
+import ./patch { side }
+import ./surface { Surface, Variant }
+import ./units { Depth }
+
+// One plan's water at the end of a spell, when its recent peaks are that spell's.
+pub data Flood { surface: read Surface, variant: Variant, impassable: Depth }
+
+// The cells are in order. They're kept in *legs*, each within one patch, so that dry ground is
+// quick to skip.
+pub type Road { legs: List<Leg> = [] }
+
+type Leg { corner: Cell, cells: List<Cell> }
+
+fn corner_of(cell: Cell) -> Cell { Cell { x: cell.x / side * side, y: cell.y / side * side } }
+
+pub fn Road.new() -> Road { Road {} }
+
+pub fn Road.add(edit self, cell: Cell) {
+  corner = corner_of(cell)
+  if @legs.last()?.corner == corner {
+    @legs[@legs.size - 1].cells.push(cell)
+  } else {
+    @legs.push(Leg { corner, cells: [cell] })
+  }
+}
+
+// Returns the north-west cell of each patch that it passes through.
+pub fn Road.corners(self) -> List<Cell> { @legs.map(leg => leg.corner) }
+
+pub fn Road.first_blocked(self, flood: Flood) -> Cell? {
+  for leg in @legs {
+    if leg.first_blocked(flood) is some(cell) { return cell }
+  }
+
+  none
+}
+
+fn Leg.first_blocked(self, flood: Flood) -> Cell? {
+  under = flood.surface.patch_at(flood.variant, @corner)
+  if not under.was_recently_wet() { return none }
+  for cell in @cells {
+    if under.recent_peak_at(cell.x % side, cell.y % side) >= flood.impassable { return cell }
+  }
+
+  none
+}
+
+pub fn Road.peak(self, surface: Surface) -> Depth {
+  var peak: Depth = 0
+  for leg in @legs {
+    for cell in leg.cells { peak = max(peak, surface.peak(cell)) }
+  }
+
+  peak
+}
