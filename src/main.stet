@@ -206,6 +206,7 @@ table Output      | file: Str {
   peak_map        | "peak.svg"
   final_grid      | "final.asc"
   streets         | "streets.csv"
+  closures        | "closures.csv"
   balance         | "balance.csv"
 }
 
@@ -227,6 +228,7 @@ const batches: List<List<Output>> = [
   [:peak_grid],
   [:final_grid],
   [:streets],
+  [:closures],
   [:balance],
 ]
 
@@ -244,6 +246,7 @@ fn save_results(folder: Path, scenario: Scenario, surface: Surface, summary: Sum
         :peak_map => io.save(path, mapper.peak_depths())
         :impassable_map => io.save(path, mapper.flood_times(scenario.storm.minutes))
         :streets => io.save(path, summary.streets_csv(watched))
+        :closures => io.save(path, summary.closures_csv(watched))
         :balance => io.save(path, summary.balance_csv())
       }
     }

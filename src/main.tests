@@ -58,6 +58,8 @@ test "a pump keeps a street open" with scenarios {
     expect saved_lines("out/idle/final.asc")[6] == "0.335 -9999 0.06"
     expect saved_lines("out/idle/impassable.asc")[6] == "20 -9999 -9999"
     expect saved_lines("out/idle/streets.csv")[1..] == ["West,20,0.335", "East,,0.060"]
+    expect saved_lines("out/idle/closures.csv")[1..] == ["street,West,20,"]
+    expect saved_lines("out/pump/closures.csv") == ["kind,name,from_s,until_s"]
     expect saved_lines("out/pump/balance.csv")[7..] == ["pumped_out,60000,6", "stored,335000,34"]
   })
 }
@@ -309,8 +311,8 @@ test "if every plan fails, each is named and no table is printed" with scenarios
 }
 
 const result_names: List<Text> = [
-  "balance.csv", "final.asc", "impassable.asc", "impassable.svg", "peak.asc", "peak.svg",
-  "streets.csv",
+  "balance.csv", "closures.csv", "final.asc", "impassable.asc", "impassable.svg", "peak.asc",
+  "peak.svg", "streets.csv",
 ]
 
 fn results_in(folder: Str) -> List<Text?> { result_names.map(name => read_file("{folder}/{name}")) }
@@ -505,5 +507,12 @@ test "a street that two tides close opens again after the second" with scenarios
       Cliff Road       0:04:30
 
       """
+    expect saved_lines("out/no-plan/closures.csv")[1..] == [
+      "street,Cliff Road,210,270",
+      "street,Mill Lane,140,340",
+      "street,Mill Lane,1030,1130",
+      "street,Quay Street,80,400",
+      "street,Quay Street,950,1210",
+    ]
   })
 }

@@ -124,6 +124,19 @@ pub fn Summary.streets_csv(self, streets: [Street]) -> Text {
   sheet.take_text()
 }
 
+pub fn Summary.closures_csv(self, streets: [Street]) -> Text {
+  var sheet = csv.Writer.for_people(',')
+  sheet.write_row(["kind", "name", "from_s", "until_s"])
+  for at, fate in @fates {
+    for closure in fate.closures {
+      until = closure.until.map(time => "{time}") else ""
+      sheet.write_row(["street", streets[at].name, "{closure.from}", until])
+    }
+  }
+
+  sheet.take_text()
+}
+
 // The units add up exactly. The cubic meters are rounded.
 pub fn Summary.balance_csv(self) -> Text {
   var sheet = csv.Writer.for_programs(',')

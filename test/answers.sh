@@ -18,6 +18,6 @@ for name in town valley; do
 done > sums
 
 diff sums - <<'END'
-town 4142285259 2478072
-valley 2963126722 3258031
+town 1716688728 2479166
+valley 1974088006 3258057
 END
