@@ -181,8 +181,8 @@ fn Mapper.street_lines(self) -> List<Html> {
       none => ("#77776f", 1.0, "stays open")
     }
 
-    for line in street.lines {
-      points = line.map(point => @point_text(point)).join(" ")
+    for stretch in street.stretches {
+      points = stretch.line.map(point => @point_text(point)).join(" ")
       lines.push("""
         <polyline points="{points}" stroke="{color}" stroke-width="{thickness}"><title>{street.name}: {note}</title></polyline>
         """)

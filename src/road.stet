@@ -2,27 +2,34 @@
 import ./grid { Cell }
 import ./patch { side }
 import ./surface { Surface, Variant }
-import ./units { Depth }
+import ./units { Depth, Height, units_per_mm }
 
 // One plan's water at the end of a spell, when its recent peaks are that spell's.
 pub data Flood { surface: read Surface, variant: Variant, impassable: Depth }
+
+// The first `clearance` units of the cell's water are under a bridge, and don't count.
+pub data RoadCell { cell: Cell, clearance: Size }
+
+pub fn RoadCell.new(cell: Cell, ground: Height, deck: Height?) -> RoadCell {
+  RoadCell { cell, clearance: max(Int(deck else ground) - ground, 0) * units_per_mm }
+}
 
 // The cells are in order. They're kept in *legs*, each within one patch, so that dry ground is
 // quick to skip.
 pub type Road { legs: List<Leg> = [] }
 
-type Leg { corner: Cell, cells: List<Cell> }
+type Leg { corner: Cell, cells: List<RoadCell> }
 
 fn corner_of(cell: Cell) -> Cell { Cell { x: cell.x / side * side, y: cell.y / side * side } }
 
 pub fn Road.new() -> Road { Road {} }
 
-pub fn Road.add(edit self, cell: Cell) {
-  corner = corner_of(cell)
+pub fn Road.add(edit self, next: RoadCell) {
+  corner = corner_of(next.cell)
   if @legs.last()?.corner == corner {
-    @legs[@legs.size - 1].cells.push(cell)
+    @legs[@legs.size - 1].cells.push(next)
   } else {
-    @legs.push(Leg { corner, cells: [cell] })
+    @legs.push(Leg { corner, cells: [next] })
   }
 }
 
@@ -40,18 +47,21 @@ pub fn Road.first_blocked(self, flood: Flood) -> Cell? {
 fn Leg.first_blocked(self, flood: Flood) -> Cell? {
   under = flood.surface.patch_at(flood.variant, @corner)
   if not under.was_recently_wet() { return none }
-  for cell in @cells {
-    if under.recent_peak_at(cell.x % side, cell.y % side) >= flood.impassable { return cell }
+  for RoadCell { cell, clearance } in @cells {
+    depth = under.recent_peak_at(cell.x % side, cell.y % side)
+    if depth - clearance >= flood.impassable { return cell }
   }
 
   none
 }
 
 pub fn Road.peak(self, surface: Surface) -> Depth {
-  var peak: Depth = 0
+  var peak = 0
   for leg in @legs {
-    for cell in leg.cells { peak = max(peak, surface.peak(cell)) }
+    for RoadCell { cell, clearance } in leg.cells {
+      peak = max(peak, surface.peak(cell) - clearance)
+    }
   }
 
-  peak
+  i32(peak)
 }

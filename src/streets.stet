@@ -4,13 +4,17 @@ import ./city { City, Point }
 import ./closures { Closure, Timeline }
 import ./grid { Cell }
 import ./invalid { read_json }
-import ./road { Flood, Road }
+import ./road { Flood, Road, RoadCell }
+import ./series { Quantity }
 import ./surface { Surface }
-import ./units { Depth }
+import ./units { Depth, Height }
 
-data StreetEntry is Json { name: Text, line: List<Point> }
+data StreetEntry is Json { name: Text, line: List<Point>, deck_m: F64? }
 
-pub data Street { name: Text, lines: List<List<Point>> = [], road: Road = Road() }
+// One with a deck is a bridge.
+pub data Stretch { line: List<Point>, deck: Height? }
+
+pub data Street { name: Text, stretches: List<Stretch> = [], road: Road = Road() }
 
 // What's been seen of a street so far.
 pub data Sightings { timeline: Timeline = Timeline(), first_blocked: Cell? = none }
@@ -22,8 +26,12 @@ pub fn read(bytes: [u8], city: City) -> List<Street> {
   var by_name = Map<Text, Street>()
   for entry in read_json<List<StreetEntry>>(bytes) {
     edit street = by_name.get_or_insert(entry.name, Street { name: entry.name })
-    for cell in city.cells_along(entry.name, entry.line) { street.road.add(cell) }
-    street.lines.push(entry.line)
+    deck = entry.deck_m.map(meters => Height(i32(Quantity.level.thousandths(entry.name, meters))))
+    for cell in city.cells_along(entry.name, entry.line) {
+      street.road.add(RoadCell(cell, city.ground.at(cell), deck))
+    }
+
+    street.stretches.push(Stretch { line: entry.line, deck })
   }
 
   by_name.values()

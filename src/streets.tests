@@ -1,4 +1,5 @@
 import ./fixtures { city_of }
+import ./invalid { Invalid }
 
 test "a street closes when its first cell does, on any of its stretches" {
   city = city_of(["0 0 0", "0 0 0"])
@@ -19,4 +20,39 @@ test "a street closes when its first cell does, on any of its stretches" {
   expect streets[0].fate(seen[0], surface)
     == Fate { peak: 800, closures: [Closure { from: 10 }], first_blocked: Cell { x: 2, y: 0 } }
   expect streets[1].fate(seen[1], surface) == Fate { peak: 299, closures: [] }
+}
+
+// Returns how a street fares in one spell of these depths, in a city of one row.
+fn fate_under(ground: Str, text: Str, depths: [Depth]) -> Fate {
+  city = city_of([ground])
+  (street, surface) = (read(text, city)[0], Surface(city.ground, cell => depths[cell.x]))
+  var seen = Sightings {}
+  seen.add_spell(street, Flood { surface, variant: 0, impassable: 300_000 })
+  street.fate(seen, surface)
+}
+
+test "on a bridge, only water above the deck counts, or all of it where the ground is higher" {
+  (river, bank, peak, mark) = each(
+    (2_000_000, 0, 0, none),
+    (3_299_999, 299_999, 299_999, none),
+    (3_300_000, 900_000, 900_000, some(0)),
+    (3_100_000, 300_000, 300_000, some(2)),
+  )
+  bridge = `[{"name": "B", "line": [[5, 5], [25, 5]], "deck_m": 2}]`
+  fate = fate_under("-1 -9999 2.5", bridge, [i32(river), 0, i32(bank)])
+  expect fate.peak == peak and fate.first_blocked == mark.map(x => Cell { x, y: 0 })
+  expect fate.closures.is_empty() == (mark is none)
+}
+
+test "a street that passes under its own bridge counts the water there" {
+  looped = `[{"name": "B", "line": [[5, 5]], "deck_m": 2}, {"name": "B", "line": [[5, 5]]}]`
+  expect fate_under("0", looped, [400_000]).closures == [Closure { from: 0 }]
+}
+
+test "a deck may be at any level that the ground may" {
+  bridge = `[{"name": "B", "line": [[5, 5]], "deck_m": 10000}]`
+  expect fate_under("-10000", bridge, [units.max_depth]) == Fate { peak: 0, closures: [] }
+  expect fate_under("0", bridge.replace("10000", "10001"), [0]) fails Invalid {
+    message: "B: 10001 isn't from -10000 to 10000 m",
+  }
 }
