@@ -44,15 +44,20 @@ pub fn City.cell_at(self, what: Str, point: Point) -> Cell {
 
 // Returns each open cell that a line passes through, once. A line can be a single point.
 pub fn City.cells_along(self, what: Str, line: [Point]) -> List<Cell> {
-  positions = line.map(point => @position(what, point))
-  var cells = Set<Cell>()
-  for at, position in positions { add_segment(positions[max(at - 1, 0)], position, edit cells) }
-  open_cells = cells.keys().filter(cell => @is_open(cell))
+  open_cells = Set.of(@path_along(what, line)).keys().filter(cell => @is_open(cell))
   if open_cells.is_empty() {
     fail Invalid { message: "{what}: its line touches no ground" }
   }
 
   open_cells
+}
+
+// Returns a cell for each time that a line enters one, even if it has no data.
+pub fn City.path_along(self, what: Str, line: [Point]) -> List<Cell> {
+  positions = line.map(point => @position(what, point))
+  var cells = positions.first_items(1).map(position => position.cell)
+  for at in 1..positions.size { add_segment(positions[at - 1], positions[at], edit cells) }
+  cells
 }
 
 // Returns how many cells east and south of the north-west corner a point is.
@@ -84,9 +89,8 @@ fn City.position(self, what: Str, point: Point) -> Position {
 
 // Walks from cell to cell, across whichever side the segment reaches first. It never cuts a corner,
 // so a gate has no gaps, and a street misses no puddle.
-fn add_segment(from: Position, to: Position, edit cells: Set<Cell>) {
+fn add_segment(from: Position, to: Position, edit cells: List<Cell>) {
   var cell = from.cell
-  cells.add(cell)
   while cell != to.cell {
     (dx, dy) = ((to.cell.x - cell.x).sign(), (to.cell.y - cell.y).sign())
     if share_to_side(from.x, to.x, cell.x, dx) <= share_to_side(from.y, to.y, cell.y, dy) {
@@ -95,7 +99,7 @@ fn add_segment(from: Position, to: Position, edit cells: Set<Cell>) {
       cell.y += dy
     }
 
-    cells.add(cell)
+    cells.push(cell)
   }
 }
 
