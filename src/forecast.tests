@@ -3,6 +3,7 @@ import ./closures { Closure }
 import ./fixtures { city_of }
 import ./grid { Cell }
 import ./patch { Direction }
+import ./places { Places }
 import ./raster
 import ./streets
 import ./water { Ledger, TooDeep }
@@ -38,7 +39,7 @@ fn Outcome.peak(self, x: Size) -> Int { @water.surface.peak(Cell { x, y: 0 }) }
 fn Outcome.flood_time(self, x: Size) -> i32? { @water.surface.flood_time(Cell { x, y: 0 }) }
 
 fn Outcome.closures(self) -> List<List<Closure>> {
-  @watch.streets.map(seen => seen.timeline.closures)
+  @watch.streets.map(seen => seen.timeline.closures) + @watch.places.map(seen => seen.closures)
 }
 
 test "rain less drains fills a flat yard, which floods no later than it's said to" {
@@ -567,4 +568,42 @@ test "water that's only passing into a pump doesn't keep its street closed" {
   outcome = run(yard, plan_of_pumps(yard.city, [pump]), sharing)
   expect outcome.depth(1) > yard.flood_depth
   expect outcome.closures()[1] == [Closure { from: 0, until: 10 }]
+}
+
+test "streets and places open again at the same times, whatever else is run" (seed: u32) {
+  set_time_limit(120s)
+  var rng = random.new(seed)
+  city = city_of(["-9999 ".repeat(30) + "9 0 0 9 -9999 0"], 100.0)
+  roads = streets.read(`[{"name": "Dip", "line": [[3050, 50], [3350, 50]]}]`, city)
+  stops = `[{"name": "A", "point": [3050, 50], "base": true}, {"name": "B", "point": [3350, 50]}]`
+
+  // Each pump empties the dip into a tank, whose depth then shortens its plan's steps.
+  depths = PackedGrid.filled_by(36, 1, cell => match cell.x {
+    31 | 32 => 900_000
+    35 => 14_000_000
+    else => 0
+  })
+
+  town = Scenario {
+    city,
+    storm: Storm.read(`{"minutes": 7}`, city),
+    starting_depths: depths,
+    flood_depth: 300_000,
+    watchlist: Watchlist(city, roads, Places.read(stops, city, roads)),
+  }
+
+  rates = List.filled_by(2 + rng.below(5), _ => [0, 170, 200, 300][rng.below(4)])
+  plans = rates.map(rate => {
+    pump = pump_text(city, Cell { x: 31 + rng.below(2), y: 0 }, F64(rate), 20, 10)
+    plan_of_pumps(city, [pump.replace("}", `, "outlet": [3550, 50]}`)])
+  })
+
+  shared = Sharing { threads: 1 + rng.below(8), spells_per_redraw: 1 + rng.below(20) }
+  var forecasts = Forecasts(town, plans, shared)
+  for at, plan in plans {
+    together = forecasts.next()
+    expect_same(together, run(town, plan, sharing))
+    [dip, base, place] = together.closures() else panic("there's a street and two places")
+    expect base.is_empty() and place == dip and (dip[0].until is none) == (rates[at] == 0)
+  }
 }

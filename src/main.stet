@@ -10,6 +10,7 @@ import ./forecast { Forecasts, Scenario, Sharing }
 import ./invalid { Invalid }
 import ./maps { Mapper }
 import ./patch { Layer }
+import ./places { Places }
 import ./plan { Plan }
 import ./raster { Kind, Raster, Reader }
 import ./report { Summary }
@@ -27,6 +28,7 @@ data Options {
   storm: cli.File,               // rain, rivers and tides, as JSON
   plans: List<cli.File>,         // pumps and gates, as JSON
   streets: cli.File?,            // the streets to watch, as JSON
+  places: cli.File?,             // places on those streets, and the bases of help, as JSON
   water: cli.File?,              // starting depths in meters, on the same grid as the ground
   out: cli.File?,                // save each plan's maps and tables in this folder
   impassable: FloodDepth = 0.3,  // the depth that closes a street
@@ -70,7 +72,7 @@ fn run(options: Options) -> u8 {
   // Every file is checked before the first forecast, which may take a while.
   scenario = load_scenario(options)
   city = scenario.city
-  watched = scenario.watchlist.streets
+  watched = scenario.watchlist
   plans = load_plans(options.plans, city)
   if options.out is some(out) {
     for name, _ in plans { prepare_folder("{out.path()}/{name}", options) }
@@ -90,7 +92,7 @@ fn run(options: Options) -> u8 {
       continue
     }
 
-    summary = Summary(name, city.frame, outcome, watched)
+    summary = Summary(name, city.frame, outcome, watched.streets)
     if options.out is some(out) {
       save_results("{out.path()}/{name}", scenario, outcome.water.surface, summary) catch e {
         fail Failure.lost_output("{e.unquoted()}")
@@ -157,8 +159,13 @@ fn load_scenario(options: Options) -> Scenario {
 }
 
 fn load_watchlist(options: Options, city: City) -> Watchlist {
-  file = options.streets else return Watchlist.empty()
-  Watchlist(city, load(file, bytes => streets.read(bytes, city)))
+  if options.places is not none and options.streets is none {
+    fail Failure.bad_input("--places needs --streets")
+  }
+
+  roads = options.streets.map(file => load(file, bytes => streets.read(bytes, city))) else []
+  stops = options.places.map(file => load(file, bytes => Places.read(bytes, city, roads)))
+  Watchlist(city, roads, stops else Places.empty())
 }
 
 // A plan is named after its file.
@@ -177,7 +184,7 @@ fn load_plans(files: [cli.File], city: City) -> Map<Text, Plan> {
 
 fn prepare_folder(folder: Path, options: Options) {
   var inputs = options.plans + [options.ground, options.storm]
-  for optional in [options.streets, options.water] {
+  for optional in [options.streets, options.places, options.water] {
     if optional is some(file) { inputs.push(file) }
   }
 
@@ -246,7 +253,7 @@ fn save_results(folder: Path, scenario: Scenario, surface: Surface, summary: Sum
         :peak_map => io.save(path, mapper.peak_depths())
         :impassable_map => io.save(path, mapper.flood_times(scenario.storm.minutes))
         :streets => io.save(path, summary.streets_csv(watched))
-        :closures => io.save(path, summary.closures_csv(watched))
+        :closures => io.save(path, summary.closures_csv(scenario.watchlist))
         :balance => io.save(path, summary.balance_csv())
       }
     }

@@ -420,7 +420,14 @@ test "a run that's refused removes nothing" with scenarios {
   with_tool(() => {
     write_earlier_results(["idle", "pump"])
     write_file("out/pump/streets", "[]")
-    mistake = each("missing.json", "--water storm", "--streets out/pump/streets")
+    write_file("out/pump/places", `[{"name": "Depot", "point": [5, 5], "base": true}]`)
+    mistake = each(
+      "missing.json",
+      "--water storm",
+      "--streets out/pump/streets",
+      "--streets streets --places storm",
+      "--streets streets --places out/pump/places",
+    )
     expect run_command("ground storm idle.json pump.json {mistake} -o out").exit_code == 2
     expect (results_in("out/idle") + results_in("out/pump")).all(saved => saved == "earlier")
   })
@@ -514,5 +521,176 @@ test "a street that two tides close opens again after the second" with scenarios
       "street,Quay Street,80,400",
       "street,Quay Street,950,1210",
     ]
+  })
+}
+
+const with_places = "ground storm --streets streets --places places"
+
+// These are at the west and east ends of the middle row, in a grid of 5 cells by 3.
+const station_and_home = `{"name": "Fire station", "point": [5, 15], "base": true}, `
+  + `{"name": "Care home", "point": [45, 15]}`
+
+// A ring road crosses a creek to the north and another to the south, which have these levels.
+fn write_ring_road(north: Str, south: Str) {
+  write_file("ground", grid_text(["2 2 0 2 2", "2 2 2 2 2", "2 2 0 2 2"]))
+  storm = """
+    \{"minutes": 20, "tides": [\{"name": "North creek", "line": [[25, 25]], "level_m": {north}},
+    \{"name": "South creek", "line": [[25, 5]], "level_m": {south}}]}
+    """
+  write_file("storm", storm)
+  write_file(
+    "streets",
+    `[{"name": "North Road", "line": [[5, 25], [45, 25]]}, `
+      + `{"name": "South Road", "line": [[5, 5], [45, 5]]}, `
+      + `{"name": "West Road", "line": [[5, 5], [5, 25]]}, `
+      + `{"name": "East Road", "line": [[45, 5], [45, 25]]}]`,
+  )
+  write_file("places", "[{station_and_home}, " + `{"name": "School", "point": [15, 25]}]`)
+}
+
+test "a place is cut off while every way to it is blocked" with scenarios {
+  with_tool(() => {
+    write_ring_road("[[0, 0], [5, 0.83], [10, 0]]", "[[0, 0], [3, 0], [8, 0.83], [13, 0]]")
+    counts = ["impassable streets 2", "places cut off 1", "impassable area, m2 200"]
+    expect tables_after(counts, with_places) == """
+      Impassable from  no-plan
+      North Road       0:01:40
+      South Road       0:04:40
+
+      Open again from  no-plan
+      North Road       0:08:20
+      South Road       0:11:20
+
+      Cut off at  no-plan
+      Care home   0:04:40
+
+      Reachable from  no-plan
+      Care home       0:08:20
+
+      """
+  })
+}
+
+test "it isn't if one way clears before the other is blocked" with scenarios {
+  with_tool(() => {
+    write_ring_road("[[0, 0], [3, 0.83], [6, 0]]", "[[0, 0], [5, 0], [8, 0.83], [11, 0]]")
+    expect tables_after(["impassable streets 2", "places cut off 0"], with_places) == """
+      Impassable from  no-plan
+      North Road       0:01:00
+      South Road       0:06:00
+
+      Open again from  no-plan
+      North Road       0:05:00
+      South Road       0:10:00
+
+      """
+  })
+}
+
+fn write_bridge_and_towpath() {
+  write_file("ground", grid_text(["4 4 4 4 4", "4 4 -1 4 4", "4 4 4 4 4"]))
+  write_file(
+    "streets",
+    `[{"name": "Bridge Street", "line": [[5, 15], [15, 15]]}, `
+      + `{"name": "Bridge Street", "line": [[15, 15], [35, 15]], "deck_m": 2}, `
+      + `{"name": "Bridge Street", "line": [[35, 15], [45, 15]]}, `
+      + `{"name": "Towpath", "line": [[25, 5], [25, 25]]}]`,
+  )
+}
+
+test "a bridge stays open over a flooded towpath, until the river covers its deck" with scenarios {
+  with_tool(() => {
+    write_bridge_and_towpath()
+    write_file(
+      "storm",
+      `{"minutes": 20, `
+        + `"tides": [{"name": "River", "line": [[25, 15]], "level_m": [[0, 1], [6, 2.9], [12, 1]]}]}`,
+    )
+    write_file("places", "[{station_and_home}]")
+    counts = ["impassable streets 2", "places cut off 1", "impassable area, m2 100"]
+    expect tables_after(counts, "{with_places} -o out") == """
+      Impassable from  no-plan
+      Towpath          0:00:00
+      Bridge Street    0:04:00
+
+      Open again from  no-plan
+      Towpath          not yet
+      Bridge Street    0:08:00
+
+      Cut off at  no-plan
+      Care home   0:04:00
+
+      Reachable from  no-plan
+      Care home       0:08:00
+
+      """
+    expect saved_lines("out/no-plan/streets.csv")[1..]
+      == ["Bridge Street,240,0.900", "Towpath,0,3.900"]
+    expect saved_lines("out/no-plan/peak.asc")[7] == "0 0 3.9 0 0"
+  })
+}
+
+test "places are refused if there are no streets, or none that lead to one" with scenarios {
+  with_tool(() => {
+    unreachable = "no base can reach it, even with nothing blocked"
+    write_bridge_and_towpath()
+    write_file("places", "[{station_and_home}, " + `{"name": "Boathouse", "point": [25, 5]}]`)
+    expect run_command("ground storm --places places") == refusal(2, "--places needs --streets")
+    expect run_command(with_places) == refusal(2, "places: Boathouse: {unreachable}")
+
+    write_file("ground", grid_text(["0 0 0", "0 0 0"]))
+    write_file(
+      "streets",
+      `[{"name": "North Road", "line": [[5, 15], [25, 15]]}, `
+        + `{"name": "South Road", "line": [[5, 5], [25, 5]]}]`,
+    )
+    write_file(
+      "places",
+      `[{"name": "Fire station", "point": [5, 15], "base": true}, `
+        + `{"name": "School", "point": [25, 5]}]`,
+    )
+    expect run_command(with_places) == refusal(2, "places: School: {unreachable}")
+  })
+}
+
+test "a flooded base is cut off too, and a pump opens the way from another" with scenarios {
+  with_tool(() => {
+    write_file("ground", grid_text(["2 0 2 0 2"]))
+    write_file("water", grid_text(["0 0.5 0 0.4 0"]))
+    write_file("storm", `{"minutes": 10}`)
+    write_file(
+      "pump.json",
+      `{"pumps": [{"name": "Dip", "intake": [35, 5], "m3_per_second": 0.08, `
+        + `"on_level_m": 0.2, "off_level_m": 0.1}]}`,
+    )
+    write_file("streets", `[{"name": "Long Road", "line": [[5, 5], [45, 5]]}]`)
+    write_file(
+      "places",
+      `[{"name": "Clinic", "point": [25, 5]}, `
+        + `{"name": "Fire station", "point": [15, 5], "base": true}, `
+        + `{"name": "Depot", "point": [45, 5], "base": true}, {"name": "Farm", "point": [5, 5]}]`,
+    )
+    counts = ["impassable streets 1 1", "places cut off 3 3"]
+    expect tables_after(counts, "{with_places} idle.json pump.json --water water") == """
+      Impassable from     idle     pump
+      Long Road        0:00:00  0:00:00
+
+      Open again from     idle     pump
+      Long Road        not yet  not yet
+
+      Cut off at       idle     pump
+      Clinic        0:00:00  0:00:00
+      Fire station  0:00:00  0:00:00
+      Farm          0:00:00  0:00:00
+
+      Reachable from     idle     pump
+      Clinic          not yet  0:02:10
+      Fire station    not yet  not yet
+      Farm            not yet  not yet
+
+      Pumps and gates     time  m3
+      pump: Dip ran    0:06:15  30
+
+      """
   })
 }

@@ -8,16 +8,18 @@ import ./plan { Plan }
 import ./raster { Frame }
 import ./streets { Fate, Street }
 import ./units { Depth, units_per_mm }
+import ./watch { Watchlist }
 import ./water { Ledger }
 
 // This is all that's kept of one plan's forecast while the next runs. `fates` is in the streets'
-// order.
+// order, and `cut_offs` in the places'.
 pub data Summary {
   name: Text,
   cell_size: CellSize,
   ledger: Ledger,
   plan: Plan,
   fates: List<Fate>,
+  cut_offs: List<List<Closure>> = [],
   flooded_cells: Int,
 }
 
@@ -29,13 +31,37 @@ pub fn Summary.new(name: Str, frame: Frame, outcome: Outcome, streets: [Street])
     ledger: outcome.water.ledger(),
     plan: outcome.plan,
     fates: List.filled_by(streets.size, at => streets[at].fate(outcome.watch.streets[at], surface)),
+    cut_offs: outcome.watch.places.map(timeline => timeline.closures),
     flooded_cells: surface.flooded_cells(),
   }
 }
 
+// What can close, and the titles of its tables.
+table Kind | closing: Str      | opening: Str {
+  street   | "Impassable from" | "Open again from"
+  place    | "Cut off at"      | "Reachable from"
+}
+
+fn Kind.names(self, watchlist: Watchlist) -> List<Text> {
+  match self {
+    :street => watchlist.streets.map(street => street.name)
+    :place => watchlist.places.all.map(place => place.name)
+  }
+}
+
+fn Summary.closures(self, kind: Kind, at: Size) -> [Closure] {
+  match kind {
+    :street => @fates[at].closures
+    :place => @cut_offs[at]
+  }
+}
+
 // Sets the plans side by side.
-pub fn comparison(summaries: [Summary], streets: [Street]) -> Text {
-  tables = [totals(summaries)] + closure_tables(summaries, streets) + [workings(summaries)]
+pub fn comparison(summaries: [Summary], watchlist: Watchlist) -> Text {
+  tables = [totals(summaries)]
+    + closure_tables(:street, summaries, watchlist)
+    + closure_tables(:place, summaries, watchlist)
+    + [workings(summaries)]
   alignments =
     List.filled_by(summaries.size + 2, column => if column == 0 { Align.left } else { :right })
   tables
@@ -56,8 +82,12 @@ fn totals(summaries: [Summary]) -> List<Row> {
   var rows: List<Row> = [
     row("Plan", summaries, summary => summary.name),
     row("impassable streets", summaries, summary => summary.closed_streets().with_commas()),
-    row("impassable area, m2", summaries, summary => summary.flooded_area().with_commas()),
   ]
+  if summaries.any(summary => not summary.cut_offs.is_empty()) {
+    rows.push(row("places cut off", summaries, summary => summary.places_cut_off().with_commas()))
+  }
+
+  rows.push(row("impassable area, m2", summaries, summary => summary.flooded_area().with_commas()))
   for account in Account.all {
     rows.push(row("{account.title}, m3", summaries, summary => {
       summary.cubic_meters(account.units(summary.ledger)).with_commas()
@@ -69,19 +99,19 @@ fn totals(summaries: [Summary]) -> List<Row> {
 
 // Says when they first close, and when they last open again. Both tables list those that close
 // under any plan, the earliest first.
-fn closure_tables(summaries: [Summary], streets: [Street]) -> List<List<Row>> {
+fn closure_tables(kind: Kind, summaries: [Summary], watchlist: Watchlist) -> List<List<Row>> {
+  names = kind.names(watchlist)
   var closed = List<(Size, Size)>()
-  for at in 0..streets.size {
-    closings = summaries.filter_map(summary => first_closing(summary.fates[at].closures))
+  for at in 0..names.size {
+    closings = summaries.filter_map(summary => first_closing(summary.closures(kind, at)))
     closed.push((closings.min() else continue, at))
   }
 
-  var closing: List<Row> = [row("Impassable from", summaries, summary => summary.name)]
-  var opening: List<Row> = [row("Open again from", summaries, summary => summary.name)]
+  var closing: List<Row> = [row(kind.closing, summaries, summary => summary.name)]
+  var opening: List<Row> = [row(kind.opening, summaries, summary => summary.name)]
   for (_, at) in closed.sorted() {
-    name = streets[at].name
-    closing.push(row(name, summaries, summary => closing_text(summary.fates[at].closures)))
-    opening.push(row(name, summaries, summary => opening_text(summary.fates[at].closures)))
+    closing.push(row(names[at], summaries, summary => closing_text(summary.closures(kind, at))))
+    opening.push(row(names[at], summaries, summary => opening_text(summary.closures(kind, at))))
   }
 
   [closing, opening]
@@ -124,13 +154,15 @@ pub fn Summary.streets_csv(self, streets: [Street]) -> Text {
   sheet.take_text()
 }
 
-pub fn Summary.closures_csv(self, streets: [Street]) -> Text {
+pub fn Summary.closures_csv(self, watchlist: Watchlist) -> Text {
   var sheet = csv.Writer.for_people(',')
   sheet.write_row(["kind", "name", "from_s", "until_s"])
-  for at, fate in @fates {
-    for closure in fate.closures {
-      until = closure.until.map(time => "{time}") else ""
-      sheet.write_row(["street", streets[at].name, "{closure.from}", until])
+  for kind in Kind.all {
+    for at, name in kind.names(watchlist) {
+      for closure in @closures(kind, at) {
+        until = closure.until.map(time => "{time}") else ""
+        sheet.write_row([kind.name, name, "{closure.from}", until])
+      }
     }
   }
 
@@ -174,6 +206,8 @@ fn Account.units(self, ledger: Ledger) -> Int {
 }
 
 fn Summary.closed_streets(self) -> Int { @fates.count(fate => not fate.closures.is_empty()) }
+
+fn Summary.places_cut_off(self) -> Int { @cut_offs.count(closures => not closures.is_empty()) }
 
 fn Summary.flooded_area(self) -> Int {
   @flooded_cells.mul_div(@cell_size * @cell_size, 1_000_000, :half_even)

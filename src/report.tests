@@ -1,8 +1,9 @@
-const town: List<Street> = [
-  Street { name: "Hill" },
-  Street { name: "Mill" },
-  Street { name: "Quay" },
-]
+import ./fixtures { city_of }
+import ./places { Places }
+
+fn town() -> Watchlist {
+  Watchlist(city_of(["0"]), ["Hill", "Mill", "Quay"].map(name => Street { name }))
+}
 
 const twice: List<Closure> = [
   Closure { from: 3670, until: 3700 },
@@ -34,7 +35,7 @@ test "plans are set side by side, with the first street to close at the top" {
     summary("a", [[], twice, []]),
     summary("b", [[], [Closure { from: 4000 }], [Closure { from: 0, until: 10 }]]),
   ]
-  expect comparison(summaries, town) == """
+  expect comparison(summaries, town()) == """
     Plan                      a       b
     impassable streets        1       2
     impassable area, m2  30,000  30,000
@@ -60,6 +61,42 @@ test "plans are set side by side, with the first street to close at the top" {
 
 test "the spreadsheets have every street, and exact units" {
   one = summary("a", [[], twice, []])
-  expect one.streets_csv(town).lines()[1..] == ["Hill,,1.002", "Mill,3670,1.002", "Quay,,1.002"]
+  expect one.streets_csv(town().streets).lines()[1..]
+    == ["Hill,,1.002", "Mill,3670,1.002", "Quay,,1.002"]
   expect one.balance_csv().lines()[7..] == ["pumped_out,701,7", "stored,99099,991"]
+}
+
+test "places follow the streets, the first to be cut off at the top, and ties in the file's order" {
+  city = city_of(["0"])
+  roads = streets.read(`[{"name": "Hill", "line": [[5, 5]]}]`, city)
+  entries = ["Zoo", "Depot", "Inn, Old", "School"].map(
+    name => `{"point": [5, 5], "base": true, "name": "` + name + `"}`
+  )
+  watchlist = Watchlist(city, roads, Places.read("[{entries.join(", ")}]", city, roads))
+  summaries = [
+    Summary { ..summary("a", [[]]), cut_offs: [[], [], twice, [Closure { from: 9000 }]] },
+    Summary { ..summary("b", [twice]), cut_offs: [twice, [], [], [Closure { from: 10 }]] },
+  ]
+  expect comparison(summaries, watchlist).ends_with("""
+    Hill             -  2:00:10
+
+    Cut off at        a        b
+    School      2:30:00  0:00:10
+    Zoo               -  1:01:10
+    Inn, Old    1:01:10        -
+
+    Reachable from        a        b
+    School          not yet  not yet
+    Zoo                   -  2:00:10
+    Inn, Old        2:00:10        -
+
+    """)
+  expect summaries[0].closures_csv(watchlist).lines()[1] == `place,"Inn, Old",3670,3700`
+  expect summaries[1].closures_csv(watchlist).lines()[1..] == [
+    "street,Hill,3670,3700",
+    "street,Hill,5000,7210",
+    "place,Zoo,3670,3700",
+    "place,Zoo,5000,7210",
+    "place,School,10,",
+  ]
 }
