@@ -241,8 +241,17 @@ const batches: List<List<Output>> = [
 
 fn save_results(folder: Path, scenario: Scenario, surface: Surface, summary: Summary) {
   city = scenario.city
-  watched = scenario.watchlist.streets
-  mapper = Mapper { city, surface, streets: watched, fates: summary.fates, plan_name: summary.name }
+  watched = scenario.watchlist
+  mapper = Mapper {
+    city,
+    surface,
+    streets: watched.streets,
+    fates: summary.fates,
+    places: watched.places.all,
+    cut_offs: summary.cut_offs,
+    plan_name: summary.name,
+  }
+
   _ = cores.map(batches, batch => {
     for output in batch {
       path: Path = "{folder}/{output.file}"
@@ -252,8 +261,8 @@ fn save_results(folder: Path, scenario: Scenario, surface: Surface, summary: Sum
         :final_grid => save_grid(path, city, surface, :depth)
         :peak_map => io.save(path, mapper.peak_depths())
         :impassable_map => io.save(path, mapper.flood_times(scenario.storm.minutes))
-        :streets => io.save(path, summary.streets_csv(watched))
-        :closures => io.save(path, summary.closures_csv(scenario.watchlist))
+        :streets => io.save(path, summary.streets_csv(watched.streets))
+        :closures => io.save(path, summary.closures_csv(watched))
         :balance => io.save(path, summary.balance_csv())
       }
     }

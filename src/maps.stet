@@ -2,9 +2,10 @@
 import codec
 import markup
 import ./city { City, Point }
-import ./closures { first_closing }
+import ./closures { Closure, first_closing }
 import ./grid { Cell, Grid }
 import ./patch { Layer }
+import ./places { Place }
 import ./png { Color }
 import ./report { clock }
 import ./streets { Fate, Street }
@@ -45,12 +46,14 @@ const time_colors: List<Color> = [
 
 const standing_water: Color = [150, 176, 200]
 
-// `fates` is in the streets' order.
+// `fates` is in the streets' order, and `cut_offs` in the places'.
 pub data Mapper {
   city: read City,
   surface: read Surface,
   streets: [Street],
   fates: [Fate],
+  places: [Place] = [],
+  cut_offs: [List<Closure>] = [],
   plan_name: Str,
 }
 
@@ -101,6 +104,11 @@ fn Mapper.page(self, title: Str, bands: [Band], block: Size) -> Text {
   width = @on_page(F64(frame.width.round_up(block)))
   height = @on_page(F64(frame.height.round_up(block)))
   page_width = max(width, least_page_width)
+
+  // Places get the first choice of room, and are drawn on top.
+  var taken = List<Extent>()
+  place_labels = @place_labels(page_width, height, edit taken)
+  street_labels = @street_labels(page_width, edit taken)
   svg: Html = """
     <svg xmlns="http://www.w3.org/2000/svg" viewBox="0 0 {page_width} {height + heading_height}" font-family="sans-serif" font-size="13">
     <rect width="100%" height="100%" fill="white"/>
@@ -109,7 +117,7 @@ fn Mapper.page(self, title: Str, bands: [Band], block: Size) -> Text {
     <g transform="translate(0 {heading_height})">
     <image width="{width}" height="{height}" style="image-rendering: pixelated" href="{address}"/>
     <g fill="none">{@street_lines()}</g>
-    <g stroke="white" stroke-width="3" stroke-linejoin="round" paint-order="stroke">{@labels(page_width)}</g>
+    <g stroke="white" stroke-width="3" stroke-linejoin="round" paint-order="stroke">{street_labels}{place_labels}</g>
     </g>
     </svg>
 
@@ -201,22 +209,73 @@ fn Extent.overlaps(self, other: Extent) -> Bool {
 
 // Marks where each street first floods. Where labels would collide, the earlier closure gets the
 // room.
-fn Mapper.labels(self, page_width: F64) -> List<Html> {
-  var marks = List<Html>(), labels = List<Html>(), taken = List<Extent>()
+fn Mapper.street_labels(self, page_width: F64, edit taken: List<Extent>) -> List<Html> {
+  var marks = List<Html>(), labels = List<Html>()
   for (time, cell, name) in @first_floods() {
-    (x, y) = (@on_page(F64(cell.x) + 0.5), @on_page(F64(cell.y) + 0.5))
+    (x, y) = @center_of(cell)
     marks.push("<circle cx='{x}' cy='{y}' r='3.5'/>")
     text = "{name} {clock(time)}"
     length = 7.0 * F64(text.char_count())
-    places = [(7.0, -5.0), (-7.0 - length, -5.0), (7.0, 15.0), (-7.0 - length, 15.0)]
+    spots = [(7.0, -5.0), (-7.0 - length, -5.0), (7.0, 15.0), (-7.0 - length, 15.0)]
       .map(((dx, dy)) => Extent { left: x + dx, right: x + dx + length, baseline: y + dy })
-      .filter(place => place.left >= 0.0 and place.right <= page_width)
-    free = places.first_where(place => not taken.any(other => other.overlaps(place))) else continue
+      .filter(spot => spot.left >= 0.0 and spot.right <= page_width)
+    free = spots.first_where(spot => not taken.any(other => other.overlaps(spot))) else continue
     labels.push("<text x='{free.left}' y='{free.baseline}'>{text}</text>")
     taken.push(free)
   }
 
   marks + labels
+}
+
+// A base is a square and any other place a diamond, and either is red if it's ever cut off.
+fn Mapper.place_labels(self, page_width: F64, height: F64, edit taken: List<Extent>) -> List<Html> {
+  var marks = List<Html>(), labels = List<Html>()
+  for place in @places {
+    (x, y) = @center_of(place.cell)
+    taken.push(Extent { left: x - 7.0, right: x + 7.0, baseline: y + 5.0 })
+  }
+
+  for at, place in @places {
+    (x, y) = @center_of(place.cell)
+    (shape, role) = if place.is_base {
+      ("m-6 -6h12v12h-12z", " (base)")
+    } else {
+      ("m0 -8l8 8l-8 8l-8 -8z", "")
+    }
+
+    (color, note) = match first_closing(@cut_offs[at]) {
+      some(time) => ("#c81e1e", ", cut off {clock(time)}")
+      none => ("#14783c", "")
+    }
+
+    text = "{place.name}{role}{note}"
+    spots = spots_around(x, y, 8.0 * F64(text.char_count()), page_width)
+    free = spots.first_where(spot => {
+      12.0 <= spot.baseline <= height - 3.0 and not taken.any(other => other.overlaps(spot))
+    })
+
+    // It's named even if there's no room. A line leads to the name, which may be a few rows away.
+    spot = free else spots[0]
+    leader = "M{x} {y}L{x.clamp(spot.left, spot.right)} {spot.baseline - 5.0}"
+    marks.push("<path d='{leader}' stroke='{color}' stroke-width='1'/>")
+    marks.push("<path d='M{x} {y}{shape}' fill='{color}'><title>{text}</title></path>")
+    labels.push("<text x='{spot.left}' y='{spot.baseline}' font-weight='bold'>{text}</text>")
+    taken.push(spot)
+  }
+
+  marks + labels
+}
+
+// Returns where a place's name might go, the nearest first. Each starts on the page.
+fn spots_around(x: F64, y: F64, length: F64, page_width: F64) -> List<Extent> {
+  lefts = [x + 11.0, x - 11.0 - length].map(left => max(min(left, page_width - length), 0.0))
+  [0.0, -16.0, 16.0, -32.0, 32.0, -48.0, 48.0].flat_map(dy => {
+    lefts.map(left => Extent { left, right: left + length, baseline: y + 5.0 + dy })
+  })
+}
+
+fn Mapper.center_of(self, cell: Cell) -> (F64, F64) {
+  (@on_page(F64(cell.x) + 0.5), @on_page(F64(cell.y) + 0.5))
 }
 
 fn Mapper.first_floods(self) -> List<(Size, Cell, Text)> {

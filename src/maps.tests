@@ -37,3 +37,31 @@ test "where many streets flood at one spot, each is marked, and labels stop when
   svg = Mapper { city, surface, streets: watched, fates, plan_name: "p" }.peak_depths()
   expect svg.count("<circle") == 6 and svg.count("0:00:00</text>") == 4
 }
+
+fn maps_of(places: [Place], cut_offs: [List<Closure>]) -> List<Text> {
+  city = city_of(["0 0 0"])
+  surface = Surface.dry(city.ground)
+  mapper = Mapper { city, surface, streets: [], fates: [], places, cut_offs, plan_name: "p" }
+  [mapper.peak_depths(), mapper.flood_times(1)]
+}
+
+test "both maps mark and name each place, tell bases apart, and say when it's first cut off" {
+  places = [
+    Place { name: "Depot", cell: Cell { x: 0, y: 0 }, is_base: true },
+    Place { name: "<B&B>", cell: Cell { x: 2, y: 0 }, is_base: false },
+  ]
+  for svg in maps_of(places, [[], [Closure { from: 70, until: 90 }, Closure { from: 900 }]]) {
+    expect svg.contains("M200 200m-6 -6h12") and svg.contains(">Depot (base)</text>")
+    expect svg.contains("M1000 200m0 -8l8 8")
+    expect svg.contains(">&lt;B&amp;B&gt;, cut off 0:01:10</text>")
+  }
+}
+
+test "every place is named, however little room there is" {
+  name = each("P", "P".repeat(300))
+  places =
+    List.filled_by(40, n => Place { name: "{name}{n}", cell: Cell { x: 1, y: 0 }, is_base: false })
+  for svg in maps_of(places, List.filled(40, List<Closure>())) {
+    for place in places { expect svg.contains(">{place.name}</text>") }
+  }
+}
