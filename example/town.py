@@ -1,4 +1,4 @@
-"""Writes a made-up estuary town, 3 km by 2, as ground.asc, water.asc and streets.json.
+"""Writes a made-up estuary town, 3 km by 2, as ground.asc, water.asc, streets.json and places.json.
 
 usage: python3 town.py FOLDER [CELL_METERS]
 """
@@ -10,6 +10,13 @@ import sys
 WIDTH, HEIGHT, SHORE, BLOCK = 3000, 2000, 200, 200
 AVENUES = "Ash Beech Cedar Elder Fir Hazel Holly Larch Lime Maple Oak Pine Rowan Willow".split()
 STREETS = "Quay Marsh Market Station Church Mill Orchard Hill".split()
+DECKS = {"Marsh": 2.2, "Orchard": 5.6}  # These streets have bridges.
+PLACES = [
+    {"name": "Fire station", "point": [1400, 1400], "base": True},
+    {"name": "Care home", "point": [2400, 400]},
+    {"name": "Clinic", "point": [1400, 600]},
+    {"name": "School", "point": [600, 600]},
+]
 
 
 def river_x(y):
@@ -47,8 +54,10 @@ def streets():
         yield {"name": f"{name} Avenue", "line": [[x, SHORE + 40], [x, HEIGHT]]}
     for number, name in enumerate(STREETS, 2):
         y = number * BLOCK
-        for west, east in (0, 1000), (1200, WIDTH):  # This leaves out the bridge.
+        for west, east in (0, 1000), (1200, WIDTH):
             yield {"name": f"{name} Street", "line": [[west, y], [east, y]]}
+        if name in DECKS:
+            yield {"name": f"{name} Street", "line": [[1000, y], [1200, y]], "deck_m": DECKS[name]}
 
 
 def write_grid(path, cell, value_at):
@@ -66,6 +75,7 @@ def main(folder, cell="5"):
     write_grid(folder / "ground.asc", float(cell), ground)
     write_grid(folder / "water.asc", float(cell), water)
     (folder / "streets.json").write_text(json.dumps(list(streets())))
+    (folder / "places.json").write_text(json.dumps(PLACES))
 
 
 if len(sys.argv) not in (2, 3):

@@ -8,7 +8,8 @@ example=$(dirname "$0")/../example
 python3 "$example/town.py" town 12.5
 "$PROGRAM" town/ground.asc "$example/storm.json" \
   "$example/do-nothing.json" "$example/gate.json" "$example/gate-and-pumps.json" \
-  --water town/water.asc --streets town/streets.json -o town/out > town/report
+  --water town/water.asc --streets town/streets.json --places town/places.json \
+  -o town/out > town/report
 
 python3 "$example/valley.py" valley 40
 "$PROGRAM" valley/ground.asc valley/storm.json -o valley/out > valley/report
@@ -18,6 +19,6 @@ for name in town valley; do
 done > sums
 
 diff sums - <<'END'
-town 1716688728 2479166
+town 1290845435 2486336
 valley 1974088006 3258057
 END

@@ -10,10 +10,14 @@ with open("ground.asc", "w") as file:
 END
 echo '{"minutes": 1, "rain_mm_per_hour": [[0, 600]]}' > storm.json
 echo '[{"name": "Long Road", "line": [[0, 0], [20000, 20000]]}]' > streets.json
-"$PROGRAM" ground.asc storm.json --streets streets.json --impassable 0.011 -o out > report
+echo '[{"name": "Depot", "point": [0, 0], "base": true}, {"name": "Farm", "point": [20000, 20000]}]' \
+  > places.json
+"$PROGRAM" ground.asc storm.json --streets streets.json --places places.json \
+  --impassable 0.011 -o out > report
 
 grep -q '^stored,160000000000,4000000' out/no-plan/balance.csv
 grep -q '^Long Road  *0:00:' report
+grep -q '^Farm  *0:00:' report
 
 python3 - <<'END'
 import base64, zlib

@@ -7,7 +7,8 @@ python3 "$example/town.py" . 10
 
 forecast() {
   "$PROGRAM" ground.asc "$example/storm.json" "$example/gate-and-pumps.json" \
-    --water water.asc --streets streets.json --threads "$1" --redraw-every "$2" -o "$1-$2" > report
+    --water water.asc --streets streets.json --places places.json \
+    --threads "$1" --redraw-every "$2" -o "$1-$2" > report
   mv report "$1-$2"
 }
 
@@ -20,7 +21,7 @@ done
 # Plans that run together share patches, which mustn't show in any of them.
 "$PROGRAM" ground.asc "$example/storm.json" \
   "$example/do-nothing.json" "$example/gate.json" "$example/gate-and-pumps.json" \
-  --water water.asc --streets streets.json -o together > report
+  --water water.asc --streets streets.json --places places.json -o together > report
 diff -rq 1-1/gate-and-pumps together/gate-and-pumps
 
 python3 - <<'END'
