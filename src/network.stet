@@ -2,6 +2,7 @@
 //
 // A section is a junction, or all the cells between two. So it's no use if any of its cells is
 // blocked, and a search needn't go cell by cell.
+import parallel
 import ./city { City }
 import ./grid { Cell }
 import ./road { Flood, Road, RoadCell }
@@ -112,7 +113,8 @@ pub fn Network.junction_on_ground(self, cell: Cell) -> SectionId? {
 
 // Returns whether help can get to each section, in a flood or with nothing blocked.
 pub fn Network.reached(self, bases: [SectionId], flood: Flood?) -> List<Bool> {
-  blocked = @roads.map(road => flood is some(water) and road.first_blocked(water) is not none)
+  blocked =
+    parallel.map(@roads, road => flood is some(water) and road.first_blocked(water) is not none)
   search(@links, bases, blocked)
 }
 
@@ -121,7 +123,9 @@ fn search(links: [List<SectionId>], bases: [SectionId], blocked: [Bool]) -> List
   while waiting.pop() is some(section) {
     if reached[section] or blocked[section] { continue }
     reached[section] = true
-    waiting.extend(links[section])
+    for next in links[section] {
+      if not reached[next] { waiting.push(next) }
+    }
   }
 
   reached
