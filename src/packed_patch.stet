@@ -13,8 +13,10 @@ pub type PackedPatch {
   passing: Box<Passing>?,
   earlier_peaks: Box<EarlierPeaks>?,
   flood_depth: Depth where it > 0,
+  wet: BlockSet,
   stirred: BlockSet,
 }
+  claim has_earlier_times(@earlier_peaks, @flooded_at, @flood_depth)
 
 fn PackedPatch.depth_at(self, x: Offset, y: Offset) -> i32? { @amounts.get(x, y) }
 
@@ -59,6 +61,7 @@ pub fn Patch.pack(self) -> PackedPatch {
     passing: @passing,
     earlier_peaks: @earlier_peaks,
     flood_depth: @flood_depth,
+    wet: @wet,
     stirred: @stirred,
   }
 
@@ -88,7 +91,7 @@ pub fn PackedPatch.unpack(self, ground: PackedGrid) -> Patch {
 
   var patch = Patch.dry(ground, @corner), left = @stirred
   (patch.terrain, patch.flooded_at, patch.flood_depth) = (@terrain, @flooded_at, @flood_depth)
-  (patch.earlier_peaks, patch.has_currents) = (@earlier_peaks, true)
+  (patch.earlier_peaks, patch.wet, patch.has_currents) = (@earlier_peaks, @wet, true)
   (patch.cells.from_north, patch.cells.from_west) = (@from_north, @from_west)
   for (eastward, southward) in @currents { patch.stir(take_first(edit left), eastward, southward) }
 
@@ -120,7 +123,8 @@ fn Patch.raise_peak(edit self, x: Offset, y: Offset, peak: Held) {
       == max((old self).recent_peak_at(i, j), if i == x and j == y { peak } else { 0 })
   }
 
-  add_if(edit @wet, block_at(x, y), peak > 0)
+  add_if(edit @wet, block_at(x, y), peak >= @flood_depth and @flood_time_at(x, y) is none)
+  @was_wet = true
   edit known = @cells.records[block_at(x, y)].peak[lane_at(x, y)]
   known = max(known, peak + passing_in(@passing, x, y))
 }

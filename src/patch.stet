@@ -154,7 +154,9 @@ pub type Patch {
   // ends.
   claim @flood_depth > 0
     and has_all_untimed(@wet, @cells.records, @passing, @flooded_at, @flood_depth)
+  claim has_earlier_times(@earlier_peaks, @flooded_at, @flood_depth)
   claim is_all_timed(@all_flooded, @flooded_at)
+  claim @was_wet or has_all_recent(@wet, @cells.records, @passing)
   // No peak ever falls, and no time is ever lost or put off.
   claim every method { @remembers(old self) }
 
@@ -203,6 +205,26 @@ spec fn has_all_untimed(
     peak_in(records, x, y) - passing_in(passing, x, y) < flood_depth
       or time_in(times, x, y) != not_flooded
       or covers(wet, x, y)
+  }
+}
+
+spec fn has_earlier_times(
+  earlier: Box<EarlierPeaks>?,
+  times: Box<Times>?,
+  flood_depth: Depth,
+) -> Bool {
+  opaque
+
+  every x in 0..side, y in 0..side {
+    earlier_in(earlier, x, y) < flood_depth or time_in(times, x, y) != not_flooded
+  }
+}
+
+spec fn has_all_recent(wet: BlockSet, records: Records, passing: Box<Passing>?) -> Bool {
+  opaque
+
+  every x in 0..side, y in 0..side {
+    covers(wet, x, y) or peak_in(records, x, y) == passing_in(passing, x, y)
   }
 }
 
@@ -257,6 +279,7 @@ pub spec fn Patch.is_blank(self) -> Bool {
   @is_at_rest()
     and @flooded_at is none
     and @passing is none
+    and @earlier_peaks is none
     and (every x in 0..side, y in 0..side { @depth(x, y) == 0 })
     and every x in 0..side, y in 0..side { @peak_at(x, y) == 0 }
 }
@@ -374,23 +397,50 @@ pub fn Patch.recent_peak_at(self, x: Offset, y: Offset) -> i32 {
   @cells.records[block_at(x, y)].peak[lane_at(x, y)] - passing_in(@passing, x, y)
 }
 
-// If not, every recent peak is 0.
-pub fn Patch.was_recently_wet(self) -> Bool { @was_wet or @wet != 0 }
+pub fn Patch.was_recently_wet(self) -> Bool {
+  claim result or every x in 0..side, y in 0..side { @recent_peak_at(x, y) == 0 }
 
-// Whether they have the same depths, peaks and flood times.
+  @was_wet or @wet != 0
+}
+
+// Whether they have the same depths, currents, gates, peaks and flood times.
 pub spec fn Patch.has_water_of(self, other: Patch) -> Bool {
   opaque
 
-  @flooded_at == other.flooded_at and every x in 0..side, y in 0..side {
-    @depth(x, y) == other.depth(x, y) and @peak_at(x, y) == other.peak_at(x, y)
-  }
+  have_same_currents(@cells.records, other.cells.records)
+    and identical(@cells.from_north, other.cells.from_north)
+    and identical(@cells.from_west, other.cells.from_west)
+    and @terrain == other.terrain
+    and @flooded_at == other.flooded_at
+    and every x in 0..side, y in 0..side {
+      @depth(x, y) == other.depth(x, y) and @peak_at(x, y) == other.peak_at(x, y)
+    }
 }
 
-// Starts each cell's recent peak again, from the water that it has now.
+// Starts each cell's recent peak again, from the water that it has now. Only recent peaks are given
+// times, so this is for just after a spell's end.
 pub simd fn Patch.restart_peaks(edit self) {
+  claim @has_water_of(old self)
+  claim every x in 0..side, y in 0..side {
+    @recent_peak_at(x, y) == max(@depth_at(x, y) - passing_in(@passing, x, y), 0)
+  }
+
   var earlier: Box<EarlierPeaks> = @earlier_peaks.take() else Box.of([[0; lanes]; blocks])
   for block in 0..blocks {
+    invariant have_same_currents(@cells.records, old @cells.records)
+    invariant every x in 0..side, y in 0..side {
+      (kept, peak) = (earlier.value[block_at(x, y)][lane_at(x, y)], peak_in(@cells.records, x, y))
+      if block_at(x, y) < block {
+        kept == (old self).peak_at(x, y)
+          and (kept < @flood_depth or time_in(@flooded_at, x, y) != not_flooded)
+          and peak == max(@cells.depth[index(x, y)], passing_in(@passing, x, y))
+      } else {
+        kept == earlier_in(old @earlier_peaks, x, y) and peak == peak_in(old @cells.records, x, y)
+      }
+    }
+
     recent = peaks(@cells.records, @passing, block)
+    if is_time_owed(@flooded_at, block, recent, @flood_depth) { panic("the spell hasn't ended") }
     earlier.value[block] = block_of<Held>(k => max(earlier.value[block][k], recent[k]))
     @cells.records[block].peak =
       higher(load(@cells.depth, padded(block) * lanes), passing_through(@passing, block))
@@ -400,7 +450,9 @@ pub simd fn Patch.restart_peaks(edit self) {
 }
 
 pub proof fn only_passing_water_is_left_out(patch: Patch, x: Offset, y: Offset) {
-  claim patch.peak_at(x, y) >= max(patch.depth_at(x, y) - passing_in(patch.passing, x, y), 0)
+  claim patch.peak_at(x, y)
+    >= patch.recent_peak_at(x, y)
+    >= max(patch.depth_at(x, y) - passing_in(patch.passing, x, y), 0)
 
   prove peak_in(patch.cells.records, x, y) >= passing_in(patch.passing, x, y)
 }
@@ -436,6 +488,7 @@ pub fn Patch.set_depth(edit self, x: Offset, y: Offset, depth: Held) {
   claim every i in 0..side, j in 0..side {
     counted = if i == x and j == y { depth - passing_in(@passing, x, y) } else { 0 }
     @peak_at(i, j) == max((old self).peak_at(i, j), counted)
+      and @recent_peak_at(i, j) == max((old self).recent_peak_at(i, j), counted)
   }
 
   claim @water() == old @water() + depth - (old self).depth_at(x, y) by {
@@ -459,6 +512,7 @@ pub fn Patch.set_passing(edit self, x: Offset, y: Offset, amount: Held) {
   claim every i in 0..side, j in 0..side {
     counted = if i == x and j == y { @depth_at(x, y) - amount } else { 0 }
     @peak_at(i, j) == max((old self).peak_at(i, j), counted)
+      and @recent_peak_at(i, j) == max((old self).recent_peak_at(i, j), counted)
   }
 
   if amount == passing_in(@passing, x, y) { return }

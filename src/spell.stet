@@ -24,6 +24,8 @@ pub spec fn Patch.is_after_spell(
     @depth_at(x, y) == before.cells.weathered(weather, x, y)
       and @peak_at(x, y)
         == max(before.peak_at(x, y), @depth_at(x, y) - passing_in(before.passing, x, y))
+      and @recent_peak_at(x, y)
+        == max(before.recent_peak_at(x, y), @depth_at(x, y) - passing_in(before.passing, x, y))
   })
     and every x in 0..side, y in 0..side {
       earlier = time_in(before.flooded_at, x, y)
@@ -283,4 +285,19 @@ inline fn mark_block(
   })
 
   masks.bitmask_x16(k => peak[k] < flood_depth) == 0
+}
+
+inline fn is_time_owed(
+  times: Box<Times>?,
+  block: BlockId,
+  peak: [i32; lanes],
+  flood_depth: Depth,
+) -> Bool {
+  claim result or every k in 0..lanes {
+    peak[k] < flood_depth or (times is some(all) and all.value[block][k] != not_flooded)
+  }
+
+  if masks.bitmask_x16(k => peak[k] >= flood_depth) == 0 { return false }
+  known = times else return true
+  masks.bitmask_x16(k => (peak[k] >= flood_depth) & (known.value[block][k] == not_flooded)) != 0
 }

@@ -175,7 +175,7 @@ pub fn Surface.end_spell(
 // Starts these patches' recent peaks again. Call it between a spell's end and any redrawing, when
 // those that are asleep have none. It takes memory, so it's only for patches that are watched.
 pub fn Surface.restart_peaks(edit self, among: Set<PatchId>) {
-  claim if (old self).is_sound() { @is_sound() }
+  claim if (old self).is_sound() { @is_sound() and @has_depths_of(old self) }
 
   if among.is_empty() { return }
   @sweep(:restart_peaks(among))

@@ -112,7 +112,11 @@ pub fn Water.end_spell(edit self, weather: Weather, flood_depth: Depth, time: i3
   }
 }
 
-pub fn Water.restart_peaks(edit self, among: Set<PatchId>) { @surface.restart_peaks(among) }
+pub fn Water.restart_peaks(edit self, among: Set<PatchId>) {
+  claim @surface.has_depths_of(old @surface)
+
+  @surface.restart_peaks(among)
+}
 
 pub fn Water.add_from_river(edit self, cell: Cell, amount: Size) {
   // Each variant gets just what it books.
