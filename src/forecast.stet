@@ -180,6 +180,12 @@ fn Party.step(edit self, ms: Int) {
     depth == old @flood_depth and time * 1000 == old @now - old @now % spell_ms
   }
 
+  // Streets and places are looked at once in each spell, after its rain.
+  claim if succeeds { Party.watch_spell.calls.size == Water.end_spell.calls.size }
+  claim before Party.watch_spell(_) {
+    Water.end_spell returned _ and Party.begin_spell never called
+  }
+
   // Gauges see the water that the step will move, with all that the rivers bring for it.
   claim before Plan.operate(_, _, now, length, _) {
     Storm.feed_rivers(now: now, ms: length) returned _
@@ -238,7 +244,23 @@ fn Party.step(edit self, ms: Int) {
 }
 
 fn Party.watch_spell(edit self) {
+  claim @water.surface.has_depths_of(old @water.surface)
+
+  // Each plan's record goes by its own water, and no peak is restarted before it's been seen.
+  claim before Watch.add_spell(watch, _, flood) {
+    flood.variant < (old @watches).size
+      and identical(watch, (old @watches)[flood.variant])
+      and identical(flood.surface, old @water.surface)
+      and flood.impassable == old @flood_depth
+  }
+
+  claim Watch.add_spell.calls.size == (old self).variants().count_ones()
+
   for variant in 0..max_variants {
+    invariant every later in variant..@watches.size {
+      identical(@watches[later], (old @watches)[later])
+    }
+
     if not has(@variants(), variant) { continue }
     flood = Flood { surface: @water.surface, variant, impassable: @flood_depth }
     @watches[variant].add_spell(@watchlist, flood)

@@ -113,19 +113,103 @@ pub fn Network.junction_on_ground(self, cell: Cell) -> SectionId? {
 
 // Returns whether help can get to each section, in a flood or with nothing blocked.
 pub fn Network.reached(self, bases: [SectionId], flood: Flood?) -> List<Bool> {
+  claim @has_reach(result, bases, flood)
+
   blocked =
     parallel.map(@roads, road => flood is some(water) and road.first_blocked(water) is not none)
   search(@links, bases, blocked)
 }
 
+pub spec fn Network.has_reach(self, reached: [Bool], bases: [SectionId], flood: Flood?) -> Bool {
+  opaque
+
+  any blocked: List<Bool> {
+    blocked.size == @roads.size
+      and (every at in 0..@roads.size {
+        blocked[at] == (flood is some(water) and @roads[at].is_blocked(water))
+      })
+      and is_reach(reached, @links, bases, blocked)
+  }
+}
+
+// Whether help has a route to each of these sections, and can't go on to any other.
+spec fn is_reach(
+  reached: [Bool],
+  links: [List<SectionId>],
+  bases: [SectionId],
+  blocked: [Bool],
+) -> Bool {
+  opaque
+
+  reached.size == links.size
+    and (any tour: Tour {
+      is_tour(tour.order, links, bases, blocked) and every at in 0..reached.size {
+        if reached[at] { tour.order.has(at) }
+      }
+    })
+    and are_settled(bases, reached, blocked, [])
+    and every at in 0..reached.size {
+      if reached[at] { are_settled(links[at], reached, blocked, []) }
+    }
+}
+
+spec data Tour { order: List<SectionId> }
+
+// Whether each section is unblocked, and is a base or is linked from an earlier one.
+spec fn is_tour(
+  order: [SectionId],
+  links: [List<SectionId>],
+  bases: [SectionId],
+  blocked: [Bool],
+) -> Bool {
+  last = order.last() else return true
+  earlier = order[..order.size - 1]
+  blocked.get(last) == false
+    and is_next(last, earlier, links, bases)
+    and is_tour(earlier, links, bases, blocked)
+}
+
+spec fn is_next(
+  section: SectionId,
+  earlier: [SectionId],
+  links: [List<SectionId>],
+  bases: [SectionId],
+) -> Bool {
+  bases.has(section) or any from in earlier { from < links.size and links[from].has(section) }
+}
+
+spec fn are_settled(
+  sections: [SectionId],
+  reached: [Bool],
+  blocked: [Bool],
+  waiting: [SectionId],
+) -> Bool {
+  every section in sections {
+    reached.get(section) == true or blocked.get(section) == true or waiting.has(section)
+  }
+}
+
 fn search(links: [List<SectionId>], bases: [SectionId], blocked: [Bool]) -> List<Bool> {
+  claim is_reach(result, links, bases, blocked)
+
   var reached = List.filled(links.size, false), waiting = copy bases
+  spec var tour = Tour { order: [] }
   while waiting.pop() is some(section) {
+    invariant reached.size == links.size, is_tour(tour.order, links, bases, blocked)
+    invariant every at in 0..reached.size {
+      if reached[at] { tour.order.has(at) }
+    }
+
+    invariant every next in waiting { is_next(next, tour.order, links, bases) }
+    invariant are_settled(bases, reached, blocked, waiting)
+    invariant every at in 0..reached.size {
+      if reached[at] { are_settled(links[at], reached, blocked, waiting) }
+    }
+
     if reached[section] or blocked[section] { continue }
     reached[section] = true
-    for next in links[section] {
-      if not reached[next] { waiting.push(next) }
-    }
+    spec tour = Tour { order: tour.order + [section] }
+    waiting.extend(links[section])
   }
 
   reached

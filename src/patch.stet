@@ -284,6 +284,13 @@ pub spec fn Patch.is_blank(self) -> Bool {
     and every x in 0..side, y in 0..side { @peak_at(x, y) == 0 }
 }
 
+pub proof fn blank_has_no_recent_peaks(patch: Patch) {
+  require patch.is_blank()
+  claim every x: Offset, y: Offset { patch.recent_peak_at(x, y) == 0 } by {
+    only_passing_water_is_left_out(patch, x, y)
+  }
+}
+
 // Returns a dry patch whose north-west cell is `corner`. Cells beyond the grid are walls.
 pub fn Patch.dry(ground: PackedGrid, corner: Cell) -> Patch {
   claim result.is_blank() and result.all_flooded == 0
@@ -398,7 +405,7 @@ pub fn Patch.recent_peak_at(self, x: Offset, y: Offset) -> i32 {
 }
 
 pub fn Patch.was_recently_wet(self) -> Bool {
-  claim result or every x in 0..side, y in 0..side { @recent_peak_at(x, y) == 0 }
+  claim result or every x: Offset, y: Offset { @recent_peak_at(x, y) == 0 }
 
   @was_wet or @wet != 0
 }

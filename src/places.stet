@@ -18,6 +18,7 @@ pub type Places {
   bases: List<SectionId> = [],
   network: Network = Network.empty(),
 }
+  claim @sections.size == @all.size
 
 pub fn Places.empty() -> Places { Places {} }
 
@@ -51,6 +52,17 @@ pub fn Places.read(bytes: [u8], city: City, streets: [Street]) -> Places {
 
 // Returns whether each place is out of every base's reach, in a flood or with nothing blocked.
 pub fn Places.blocked(self, flood: Flood?) -> List<Bool> {
+  claim @are_blocked(result, flood) and result.size == @all.size
+
   reached = @network.reached(@bases, flood)
   @sections.map(section => not reached[section])
+}
+
+pub spec fn Places.are_blocked(self, blocked: [Bool], flood: Flood?) -> Bool {
+  opaque
+
+  blocked.size == @sections.size and any reached: List<Bool> {
+    @network.has_reach(reached, @bases, flood)
+      and every at in 0..blocked.size { reached.get(@sections[at]) == (not blocked[at]) }
+  }
 }

@@ -68,6 +68,11 @@ spec fn depth_under(version: Version?, x: Offset, y: Offset) -> Int {
   if version is some(built) { built.patch.depth(x, y) } else { 0 }
 }
 
+pub spec fn Surface.recent_peak_of(self, variant: Variant, cell: Cell) -> Int {
+  built = @version(@directory.tiling.patch_of(cell), variant) else return 0
+  built.patch.recent_peak_at(cell.x % side, cell.y % side)
+}
+
 pub spec fn Surface.gain_since(self, earlier: Surface, variant: Variant, cell: Cell) -> Int {
   @depth_of(variant, cell) - earlier.depth_of(variant, cell)
 }

@@ -38,6 +38,8 @@ pub fn read(bytes: [u8], city: City) -> List<Street> {
 }
 
 pub fn Sightings.add_spell(edit self, street: Street, flood: Flood) {
+  claim @timeline.follows(old @timeline, street.road.is_blocked(flood))
+
   blocked = street.road.first_blocked(flood)
   @timeline.add_spell(blocked is not none)
   if @first_blocked is none { @first_blocked = blocked }

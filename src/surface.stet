@@ -183,7 +183,14 @@ pub fn Surface.restart_peaks(edit self, among: Set<PatchId>) {
 
 pub fn Surface.patch_at(self, variant: Variant, cell: Cell) -> read Patch {
   require has(@variants, variant), cell.x < @ground.width
+  claim every other: Cell {
+    if tiling.share_a_patch(cell, other) {
+      result.recent_peak_at(other.x % side, other.y % side) == @recent_peak_of(variant, other)
+    }
+  }
 
+  proof tiling.one_patch_has_one_id(@directory.tiling, cell)
+  proof patch.blank_has_no_recent_peaks(@directory.blank)
   @patch(@directory.tiling.locate(cell).patch, variant)
 }
 

@@ -42,6 +42,16 @@ pub proof fn each_cell_has_its_own_spot(tiling: Tiling, width: Int, a: Cell) {
   }
 }
 
+pub spec fn share_a_patch(a: Cell, b: Cell) -> Bool {
+  a.x / side == b.x / side and a.y / side == b.y / side
+}
+
+pub proof fn one_patch_has_one_id(tiling: Tiling, a: Cell) {
+  claim every b: Cell {
+    if share_a_patch(a, b) { tiling.patch_of(a) == tiling.patch_of(b) }
+  }
+}
+
 pub fn Tiling.locate(self, cell: Cell) -> Spot {
   claim result.patch == @patch_of(cell) and result.x == cell.x % side and result.y == cell.y % side
 

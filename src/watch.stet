@@ -35,6 +35,20 @@ pub fn Watch.new(watchlist: Watchlist) -> Watch {
 }
 
 pub fn Watch.add_spell(edit self, watchlist: Watchlist, flood: Flood) {
+  require @streets.size == watchlist.streets.size, @places.size == watchlist.places.all.size
+  claim every at in 0..@streets.size {
+    @streets[at].timeline.follows(
+      (old @streets)[at].timeline,
+      watchlist.streets[at].road.is_blocked(flood),
+    )
+  }
+
+  claim any blocked: List<Bool> {
+    watchlist.places.are_blocked(blocked, flood)
+      and blocked.size == @places.size
+      and every at in 0..@places.size { @places[at].follows((old @places)[at], blocked[at]) }
+  }
+
   for at, street in watchlist.streets { @streets[at].add_spell(street, flood) }
   for at, is_blocked in watchlist.places.blocked(flood) { @places[at].add_spell(is_blocked) }
 }
