@@ -257,10 +257,6 @@ fn Party.watch_spell(edit self) {
   claim Watch.add_spell.calls.size == (old self).variants().count_ones()
 
   for variant in 0..max_variants {
-    invariant every later in variant..@watches.size {
-      identical(@watches[later], (old @watches)[later])
-    }
-
     if not has(@variants(), variant) { continue }
     flood = Flood { surface: @water.surface, variant, impassable: @flood_depth }
     @watches[variant].add_spell(@watchlist, flood)

@@ -196,6 +196,8 @@ fn search(links: [List<SectionId>], bases: [SectionId], blocked: [Bool]) -> List
   spec var tour = Tour { order: [] }
   while waiting.pop() is some(section) {
     invariant reached.size == links.size, is_tour(tour.order, links, bases, blocked)
+
+    // The order in which sections are reached gives a route to each.
     invariant every at in 0..reached.size {
       if reached[at] { tour.order.has(at) }
     }

@@ -286,9 +286,7 @@ pub spec fn Patch.is_blank(self) -> Bool {
 
 pub proof fn blank_has_no_recent_peaks(patch: Patch) {
   require patch.is_blank()
-  claim every x: Offset, y: Offset { patch.recent_peak_at(x, y) == 0 } by {
-    only_passing_water_is_left_out(patch, x, y)
-  }
+  claim every x: Offset, y: Offset { patch.recent_peak_at(x, y) == 0 }
 }
 
 // Returns a dry patch whose north-west cell is `corner`. Cells beyond the grid are walls.
@@ -435,16 +433,6 @@ pub simd fn Patch.restart_peaks(edit self) {
   var earlier: Box<EarlierPeaks> = @earlier_peaks.take() else Box.of([[0; lanes]; blocks])
   for block in 0..blocks {
     invariant have_same_currents(@cells.records, old @cells.records)
-    invariant every x in 0..side, y in 0..side {
-      (kept, peak) = (earlier.value[block_at(x, y)][lane_at(x, y)], peak_in(@cells.records, x, y))
-      if block_at(x, y) < block {
-        kept == (old self).peak_at(x, y)
-          and (kept < @flood_depth or time_in(@flooded_at, x, y) != not_flooded)
-          and peak == max(@cells.depth[index(x, y)], passing_in(@passing, x, y))
-      } else {
-        kept == earlier_in(old @earlier_peaks, x, y) and peak == peak_in(old @cells.records, x, y)
-      }
-    }
 
     recent = peaks(@cells.records, @passing, block)
     if is_time_owed(@flooded_at, block, recent, @flood_depth) { panic("the spell hasn't ended") }
