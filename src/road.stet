@@ -95,13 +95,4 @@ fn Leg.first_blocked(self, flood: Flood) -> Cell? {
   none
 }
 
-pub fn Road.peak(self, surface: Surface) -> Depth {
-  var peak = 0
-  for leg in @legs {
-    for RoadCell { cell, clearance } in leg.cells {
-      peak = max(peak, surface.peak(cell) - clearance)
-    }
-  }
-
-  i32(peak)
-}
+pub fn Road.cells(self) -> List<RoadCell> { @legs.flat_map(leg => leg.cells) }

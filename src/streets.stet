@@ -1,7 +1,7 @@
 // The streets, and how each fared in a forecast.
 import json { Json }
 import ./city { City, Point }
-import ./closures { Closure, Timeline }
+import ./closures { Closure, Timeline, first_closing }
 import ./grid { Cell }
 import ./invalid { read_json }
 import ./road { Flood, Road, RoadCell }
@@ -46,9 +46,38 @@ pub fn Sightings.add_spell(edit self, street: Street, flood: Flood) {
 }
 
 pub fn Street.fate(self, seen: Sightings, surface: Surface) -> Fate {
-  Fate {
-    peak: @road.peak(surface),
-    closures: seen.timeline.closures,
-    first_blocked: seen.first_blocked,
+  claim result.closures == seen.timeline.closures and matches_flood_times returned true
+
+  (cells, closures) = (@road.cells(), seen.timeline.closures)
+  if not matches_flood_times(first_closing(closures), cells, surface) {
+    panic("a street's closures don't match its cells' flood times")
   }
+
+  peak = cells.map(part => surface.peak(part.cell) - part.clearance).max()
+    else panic("a street has a cell")
+  Fate { peak: i32(max(peak, 0)), closures, first_blocked: seen.first_blocked }
+}
+
+// Closures and flood times are found separately, so each checks the other.
+fn matches_flood_times(closing: Size?, cells: [RoadCell], surface: Surface) -> Bool {
+  // A street closes no later than any of its cells on the ground.
+  claim every part in cells {
+    if result and part.clearance == 0 and surface.flood_time(part.cell) is some(time) {
+      closing is some(from) and from <= time
+    }
+  }
+
+  // With no bridge, it doesn't close before the first of them.
+  claim if result and closing is some(from) {
+    any part in cells {
+      part.clearance > 0 or (surface.flood_time(part.cell) is some(time) and time == from)
+    }
+  }
+
+  on_ground = cells.filter(part => part.clearance == 0)
+  earliest = on_ground.filter_map(part => surface.flood_time(part.cell)).min()
+  from = closing else return earliest is none
+  has_bridge = cells.any(part => part.clearance > 0)
+  time = earliest else return has_bridge
+  from == time or (has_bridge and from < time)
 }

@@ -1,5 +1,8 @@
 import ./fixtures { city_of }
 import ./invalid { Invalid }
+import ./patch { Weather }
+
+const calm = Weather { rain: 0, drain: 0 }
 
 test "a street closes when its first cell does, on any of its stretches" {
   city = city_of(["0 0 0", "0 0 0"])
@@ -10,8 +13,9 @@ test "a street closes when its first cell does, on any of its stretches" {
   )
   var surface = Surface(city.ground, _ => 299)
   var seen = List.filled(2, Sightings {})
-  for (x, depth) in [(2, 299), (2, 300), (0, 800)] {
+  for (x, depth, time) in [(2, 299, 0), (2, 300, 10), (0, 800, 20)] {
     surface.set_depth(Cell { x, y: 0 }, i32(depth))
+    _ = surface.end_spell(calm, 300, i32(time))
     for at, street in streets {
       seen[at].add_spell(street, Flood { surface, variant: 0, impassable: 300 })
     }
@@ -25,8 +29,9 @@ test "a street closes when its first cell does, on any of its stretches" {
 // Returns how a street fares in one spell of these depths, in a city of one row.
 fn fate_under(ground: Str, text: Str, depths: [Depth]) -> Fate {
   city = city_of([ground])
-  (street, surface) = (read(text, city)[0], Surface(city.ground, cell => depths[cell.x]))
-  var seen = Sightings {}
+  street = read(text, city)[0]
+  var surface = Surface(city.ground, cell => depths[cell.x]), seen = Sightings {}
+  _ = surface.end_spell(calm, 300_000, 0)
   seen.add_spell(street, Flood { surface, variant: 0, impassable: 300_000 })
   street.fate(seen, surface)
 }
