@@ -1,8 +1,10 @@
 # Notes
 
 ## Open questions
-- **May a bridge lie wholly over cells with no data?** Here it's refused, like any line that touches
-  no ground. So a middle span over such a river has to be part of a longer stretch.
+- **May `--start` round to the nearest minute, even where that shows a blocked street as open?** The
+  ticket asks for the nearest, but from 09:00 that would give 09:04 for a street that's blocked at
+  09:03:30, against rules 6 and 10. Here the rules win: a closing is rounded down and an opening up.
+  That's the nearest minute except for a closing at 30 to 50 s past, or an opening at 10 or 20 s past.
 
 ## Rules that must always hold
 1. No water is made or lost: what's stored is exactly the starting water, plus inflow, minus outflow.
@@ -18,6 +20,8 @@
 11. Closures never depend on the threads, or on which other plans are run.
 12. Watching streets and places never alters a depth, a saved grid or the impassable area.
 13. A street with no bridge first closes with the first of its cells, and has their greatest peak.
+14. `--start` never alters a saved grid or CSV file, or the report's rows and their order.
+15. The maps and the report give the same time for the same street or place.
 
 ## Other rules
 - Heights, levels and the cells' size are rounded to the millimeter, and flows to the liter a second.
@@ -57,6 +61,8 @@
 - A deck doesn't hold back any water.
 - A street's mark on the maps is at the first cell along it that's blocked when it first closes. Every
   place is named there, even if that leaves no room for a street's label.
+- With `--start`, the legend's times are rounded down like any closing, since each is also when the next
+  color starts to flood. So in a storm of under six minutes, two colors can have the same time.
 - closures.csv is saved even if it has no rows.
 - A plan is named after its file, or "no-plan" if there's none. Two plans can't share a name, and no
   input may be in a folder that results are saved in.
