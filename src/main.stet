@@ -6,6 +6,7 @@ import cores
 import io
 import system
 import ./city { City }
+import ./clock { Start }
 import ./forecast { Forecasts, Scenario, Sharing }
 import ./invalid { Invalid }
 import ./maps { Mapper }
@@ -31,6 +32,7 @@ data Options {
   places: cli.File?,             // places on those streets, and the bases of help, as JSON
   water: cli.File?,              // starting depths in meters, on the same grid as the ground
   out: cli.File?,                // save each plan's maps and tables in this folder
+  start: Start?,                 // give times by the clock, with the storm starting at this one
   impassable: FloodDepth = 0.3,  // the depth that closes a street
   threads: Threads?,             // how many threads to draw territories for (default: all cores)
   redraw_every: Spells = 1,      // redraw the territories after this many spells of 10 s
@@ -44,6 +46,7 @@ Options is cli.Cli {
   storm as "STORM"
   plans as "PLAN"
   out as "-o --out FOLDER"
+  start as "--start HH:MM"
   impassable as "--impassable METERS"
 }
 
@@ -103,7 +106,7 @@ fn run(options: Options) -> u8 {
   }
 
   if summaries.is_empty() { return exit_code }
-  io.with_stdout(add => add(report.comparison(summaries, watched))) catch e {
+  io.with_stdout(add => add(report.comparison(summaries, watched, options.start))) catch e {
     fail Failure.lost_output("{e.unquoted()}")
   }
 

@@ -694,3 +694,183 @@ test "a flooded base is cut off too, and a pump opens the way from another" with
       """
   })
 }
+
+// Makes the city one cell with a street in it, which the sea holds at these levels.
+fn write_tidal_quay(minutes: Int, levels: Str, cell_meters: F64 = 10.0) {
+  write_file("ground", grid_text(["0"], cell_meters))
+  write_file("streets", `[{"name": "Quay", "line": [[5, 5]]}]`)
+  storm = """
+    \{"minutes": {minutes}, "tides": [\{"name": "Sea", "line": [[5, 5]], "level_m": {levels}}]}
+    """
+  write_file("storm", storm)
+}
+
+fn tables_from(start: Str, command: Str = "ground storm --streets streets") -> Text {
+  tables_after([], "{command} --start {start}")
+}
+
+test "--start gives the time of day, and counts the midnights" with scenarios {
+  (minutes, levels, cell_meters, start, closing, opening) = each(
+    (8, "[[0, 0], [6, 0.425]]", 10.0, "09:05", "  09:09", "not yet"),
+    (20, "[[0, 0], [5, 0.43], [13, 0]]", 10.0, "23:52", "  23:55", "00:00+1"),
+    (1600, "[[0, 0], [600, 0.6], [1500, 0.35], [1560, 0]]", 100.0, "22:59", "03:58+1", "00:08+2"),
+  )
+  with_tool(() => {
+    write_tidal_quay(minutes, levels, cell_meters)
+    expect tables_from(start) == """
+      Impassable from  no-plan
+      Quay             {closing}
+
+      Open again from  no-plan
+      Quay             {opening}
+
+      """
+  })
+}
+
+test "the clock never shows a street or a place as open while it's blocked" with scenarios {
+  with_tool(() => {
+    write_ring_road("[[0, 0], [5, 0.83], [10, 0]]", "[[0, 0], [3, 0], [8, 0.83], [13, 0]]")
+
+    // They close at 0:01:40 and 0:04:40, and open at 0:08:20 and 0:11:20.
+    expect tables_from("09:00", with_places) == """
+      Impassable from  no-plan
+      North Road         09:01
+      South Road         09:04
+
+      Open again from  no-plan
+      North Road         09:09
+      South Road         09:12
+
+      Cut off at  no-plan
+      Care home     09:04
+
+      Reachable from  no-plan
+      Care home         09:09
+
+      """
+  })
+}
+
+fn write_slipway_and_care_home() {
+  write_tidal_quay(30, "[[0, 0], [10, 0.5], [20, 0]]")
+  write_file("ground", grid_text(["0 0 0.4 2"]))
+  write_file("nothing.json", "\{}")
+  write_file(
+    "gate.json",
+    `{"gates": [{"name": "Slipway", "line": [[5, 5]], "crest_m": 1.5, "closed_minutes": [[0, 25]]}]}`,
+  )
+  write_file(
+    "streets",
+    `[{"name": "Hill Road", "line": [[35, 5], [25, 5]]}, `
+      + `{"name": "Low Road", "line": [[25, 5], [15, 5]]}]`,
+  )
+  write_file(
+    "places",
+    `[{"name": "Depot", "point": [35, 5], "base": true}, {"name": "Care home", "point": [15, 5]}]`,
+  )
+}
+
+test "all four tables go by the clock, but not how long a gate was closed" with scenarios {
+  with_tool(() => {
+    write_slipway_and_care_home()
+    expect run_command("{with_places} nothing.json gate.json --start 23:50") == CommandResult {
+      stdout: """
+        Plan                 nothing  gate
+        impassable streets         1     0
+        places cut off             1     0
+        impassable area, m2      200   100
+        starting water, m3         0     0
+        + rain, m3                 0     0
+        + rivers, m3               0     0
+        + from the sea, m3       111    50
+        - to the sea, m3         110    50
+        - drained, m3              0     0
+        - pumped out, m3           0     0
+        = stored, m3               0     0
+
+        Impassable from  nothing  gate
+        Low Road           23:56     -
+
+        Open again from  nothing  gate
+        Low Road         00:04+1     -
+
+        Cut off at  nothing  gate
+        Care home     23:56     -
+
+        Reachable from  nothing  gate
+        Care home       00:04+1     -
+
+        Pumps and gates              time  m3
+        gate: Slipway was closed  0:25:00
+
+        """,
+    }
+  })
+}
+
+test "streets that close in the same minute keep their order" with scenarios {
+  with_tool(() => {
+    write_file("ground", grid_text(["0 9 0.012"]))
+    write_file(
+      "storm",
+      `{"minutes": 6, "tides": [{"name": "Sea", "line": [[5, 5]], "level_m": [[0, 0], [6, 0.58]]}, `
+        + `{"name": "Creek", "line": [[25, 5]], "level_m": [[0, 0], [6, 0.58]]}]}`,
+    )
+    write_file(
+      "streets",
+      `[{"name": "Creek Road", "line": [[25, 5]]}, {"name": "Quay", "line": [[5, 5]]}]`,
+    )
+    expect tables_from("00:00") == """
+      Impassable from  no-plan
+      Quay               00:03
+      Creek Road         00:03
+
+      Open again from  no-plan
+      Quay             not yet
+      Creek Road       not yet
+
+      """
+  })
+}
+
+test "what's closed from the start has the start's time" with scenarios {
+  with_tool(() => {
+    write_tidal_quay(2, "[[0, 0.5]]")
+    write_file("places", `[{"name": "Depot", "point": [5, 5], "base": true}]`)
+    expect tables_from("23:59", with_places) == """
+      Impassable from  no-plan
+      Quay               23:59
+
+      Open again from  no-plan
+      Quay             not yet
+
+      Cut off at  no-plan
+      Depot         23:59
+
+      Reachable from  no-plan
+      Depot           not yet
+
+      """
+  })
+}
+
+test "a start that isn't a time of day is refused" with scenarios {
+  with_tool(() => {
+    result = run_command("ground storm --streets streets --start {each("24:00", "9:30")}")
+    expect result.exit_code == 2 and result.stdout == "" and result.stderr.contains("--start")
+  })
+}
+
+test "--start alters no grid or CSV file, nor how long a pump ran" with scenarios {
+  with_tool(() => {
+    write_slipway_and_care_home()
+    plain = run_command("{with_places} pump.json -o plain").stdout
+    timed = run_command("{with_places} pump.json -o timed --start 23:50").stdout
+    expect timed != plain and timed.lines().last() == plain.lines().last()
+    expect timed.contains("pump: P ran")
+    for name in result_names.filter(name => not name.ends_with(".svg")) {
+      expect saved_lines("timed/pump/{name}") == saved_lines("plain/pump/{name}")
+    }
+  })
+}

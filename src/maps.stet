@@ -2,12 +2,12 @@
 import codec
 import markup
 import ./city { City, Point }
+import ./clock { length_text }
 import ./closures { Closure, first_closing }
 import ./grid { Cell, Grid }
 import ./patch { Layer }
 import ./places { Place }
 import ./png { Color }
-import ./report { clock }
 import ./streets { Fate, Street }
 import ./surface { Surface }
 import ./units { units_per_mm, wall }
@@ -68,7 +68,7 @@ pub fn Mapper.flood_times(self, minutes: Int) -> Text {
   count = time_colors.size
   band_seconds = minutes * 60 / count
   var bands = List.filled_by(count, at => Band {
-    label: "by {clock((count - at) * band_seconds)}",
+    label: "by {length_text((count - at) * band_seconds)}",
     color: time_colors[at],
   })
 
@@ -185,7 +185,7 @@ fn Mapper.street_lines(self) -> List<Html> {
   var lines = List<Html>()
   for at, street in @streets {
     (color, thickness, note) = match first_closing(@fates[at].closures) {
-      some(time) => ("#c81e1e", 1.6, "impassable from {clock(time)}")
+      some(time) => ("#c81e1e", 1.6, "impassable from {length_text(time)}")
       none => ("#77776f", 1.0, "stays open")
     }
 
@@ -214,7 +214,7 @@ fn Mapper.street_labels(self, page_width: F64, edit taken: List<Extent>) -> List
   for (time, cell, name) in @first_floods() {
     (x, y) = @center_of(cell)
     marks.push("<circle cx='{x}' cy='{y}' r='3.5'/>")
-    text = "{name} {clock(time)}"
+    text = "{name} {length_text(time)}"
     length = 7.0 * F64(text.char_count())
     spots = [(7.0, -5.0), (-7.0 - length, -5.0), (7.0, 15.0), (-7.0 - length, 15.0)]
       .map(((dx, dy)) => Extent { left: x + dx, right: x + dx + length, baseline: y + dy })
@@ -244,7 +244,7 @@ fn Mapper.place_labels(self, page_width: F64, height: F64, edit taken: List<Exte
     }
 
     (color, note) = match first_closing(@cut_offs[at]) {
-      some(time) => ("#c81e1e", ", cut off {clock(time)}")
+      some(time) => ("#c81e1e", ", cut off {length_text(time)}")
       none => ("#14783c", "")
     }
 

@@ -1,6 +1,7 @@
 // What a forecast comes to, as tables for people and for spreadsheets.
 import csv
 import unicode { Align }
+import ./clock { Start, closing_time, length_text, opening_time }
 import ./closures { Closure, first_closing }
 import ./flow { CellSize }
 import ./forecast { Outcome }
@@ -57,10 +58,10 @@ fn Summary.closures(self, kind: Kind, at: Size) -> [Closure] {
 }
 
 // Sets the plans side by side.
-pub fn comparison(summaries: [Summary], watchlist: Watchlist) -> Text {
+pub fn comparison(summaries: [Summary], watchlist: Watchlist, start: Start? = none) -> Text {
   tables = [totals(summaries)]
-    + closure_tables(:street, summaries, watchlist)
-    + closure_tables(:place, summaries, watchlist)
+    + closure_tables(:street, summaries, watchlist, start)
+    + closure_tables(:place, summaries, watchlist, start)
     + [workings(summaries)]
   alignments =
     List.filled_by(summaries.size + 2, column => if column == 0 { Align.left } else { :right })
@@ -99,7 +100,12 @@ fn totals(summaries: [Summary]) -> List<Row> {
 
 // Says when they first close, and when they last open again. Both tables list those that close
 // under any plan, the earliest first.
-fn closure_tables(kind: Kind, summaries: [Summary], watchlist: Watchlist) -> List<List<Row>> {
+fn closure_tables(
+  kind: Kind,
+  summaries: [Summary],
+  watchlist: Watchlist,
+  start: Start?,
+) -> List<List<Row>> {
   names = kind.names(watchlist)
   var closed = List<(Size, Size)>()
   for at in 0..names.size {
@@ -110,18 +116,24 @@ fn closure_tables(kind: Kind, summaries: [Summary], watchlist: Watchlist) -> Lis
   var closing: List<Row> = [row(kind.closing, summaries, summary => summary.name)]
   var opening: List<Row> = [row(kind.opening, summaries, summary => summary.name)]
   for (_, at) in closed.sorted() {
-    closing.push(row(names[at], summaries, summary => closing_text(summary.closures(kind, at))))
-    opening.push(row(names[at], summaries, summary => opening_text(summary.closures(kind, at))))
+    closing.push(
+      row(names[at], summaries, summary => closing_text(summary.closures(kind, at), start))
+    )
+    opening.push(
+      row(names[at], summaries, summary => opening_text(summary.closures(kind, at), start))
+    )
   }
 
   [closing, opening]
 }
 
-fn closing_text(closures: [Closure]) -> Text { clock(first_closing(closures) else return "-") }
+fn closing_text(closures: [Closure], start: Start?) -> Text {
+  closing_time(first_closing(closures) else return "-", start)
+}
 
-fn opening_text(closures: [Closure]) -> Text {
+fn opening_text(closures: [Closure], start: Start?) -> Text {
   last = closures.last() else return "-"
-  clock(last.until else return "not yet")
+  opening_time(last.until else return "not yet", start)
 }
 
 fn workings(summaries: [Summary]) -> List<Row> {
@@ -129,11 +141,12 @@ fn workings(summaries: [Summary]) -> List<Row> {
   for summary in summaries {
     for station in summary.plan.stations {
       lifted = summary.cubic_meters(station.pump.lifted).with_commas()
-      rows.push(["{summary.name}: {station.name} ran", clock(station.pump.ran_ms / 1000), lifted])
+      ran = length_text(station.pump.ran_ms / 1000)
+      rows.push(["{summary.name}: {station.name} ran", ran, lifted])
     }
 
     for gate in summary.plan.gates {
-      rows.push(["{summary.name}: {gate.name} was closed", clock(gate.closed_ms / 1000)])
+      rows.push(["{summary.name}: {gate.name} was closed", length_text(gate.closed_ms / 1000)])
     }
   }
 
@@ -223,8 +236,4 @@ fn Summary.cubic_meters(self, amount: Int) -> Int {
 fn meters(depth: Depth) -> Text {
   mm = Int(depth) / units_per_mm
   "{mm / 1000}.{(mm % 1000).zero_pad(3)}"
-}
-
-pub fn clock(seconds: Int) -> Text {
-  "{seconds / 3600}:{(seconds / 60 % 60).zero_pad(2)}:{(seconds % 60).zero_pad(2)}"
 }
