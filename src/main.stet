@@ -97,7 +97,8 @@ fn run(options: Options) -> u8 {
 
     summary = Summary(name, city.frame, outcome, watched.streets)
     if options.out is some(out) {
-      save_results("{out.path()}/{name}", scenario, outcome.water.surface, summary) catch e {
+      folder: Path = "{out.path()}/{name}"
+      save_results(folder, scenario, outcome.water.surface, summary, options.start) catch e {
         fail Failure.lost_output("{e.unquoted()}")
       }
     }
@@ -242,7 +243,13 @@ const batches: List<List<Output>> = [
   [:balance],
 ]
 
-fn save_results(folder: Path, scenario: Scenario, surface: Surface, summary: Summary) {
+fn save_results(
+  folder: Path,
+  scenario: Scenario,
+  surface: Surface,
+  summary: Summary,
+  start: Start?,
+) {
   city = scenario.city
   watched = scenario.watchlist
   mapper = Mapper {
@@ -253,6 +260,7 @@ fn save_results(folder: Path, scenario: Scenario, surface: Surface, summary: Sum
     places: watched.places.all,
     cut_offs: summary.cut_offs,
     plan_name: summary.name,
+    start,
   }
 
   _ = cores.map(batches, batch => {

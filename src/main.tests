@@ -874,3 +874,23 @@ test "--start alters no grid or CSV file, nor how long a pump ran" with scenario
     }
   })
 }
+
+test "both maps give the report's times" with scenarios {
+  with_tool(() => {
+    write_ring_road("[[0, 0], [5, 0.83], [10, 0]]", "[[0, 0], [3, 0], [8, 0.83], [13, 0]]")
+    rows = tables_from("23:56", "{with_places} -o out").words().list().join(" ")
+    expect rows.contains("from no-plan North Road 23:57 South Road 00:00+1 ")
+    expect rows.contains("Cut off at no-plan Care home 00:00+1 ")
+    for name in ["peak", "impassable"] {
+      svg = saved_lines("out/no-plan/{name}.svg").join("\n")
+      for (street, time) in [("North Road", "23:57"), ("South Road", "00:00+1")] {
+        expect svg.contains(">{street} {time}</text>")
+        expect svg.contains("<title>{street}: impassable from {time}</title>")
+      }
+
+      expect svg.contains(">Care home, cut off 00:00+1</text>")
+      expect svg.contains("<title>Care home, cut off 00:00+1</title>")
+      expect svg.contains(">by 00:16+1</text>") == (name == "impassable")
+    }
+  })
+}

@@ -2,7 +2,7 @@
 import codec
 import markup
 import ./city { City, Point }
-import ./clock { length_text }
+import ./clock { Start, closing_time }
 import ./closures { Closure, first_closing }
 import ./grid { Cell, Grid }
 import ./patch { Layer }
@@ -55,6 +55,7 @@ pub data Mapper {
   places: [Place] = [],
   cut_offs: [List<Closure>] = [],
   plan_name: Str,
+  start: Start? = none,
 }
 
 pub fn Mapper.peak_depths(self) -> Text {
@@ -68,7 +69,7 @@ pub fn Mapper.flood_times(self, minutes: Int) -> Text {
   count = time_colors.size
   band_seconds = minutes * 60 / count
   var bands = List.filled_by(count, at => Band {
-    label: "by {length_text((count - at) * band_seconds)}",
+    label: "by {closing_time((count - at) * band_seconds, @start)}",
     color: time_colors[at],
   })
 
@@ -185,7 +186,7 @@ fn Mapper.street_lines(self) -> List<Html> {
   var lines = List<Html>()
   for at, street in @streets {
     (color, thickness, note) = match first_closing(@fates[at].closures) {
-      some(time) => ("#c81e1e", 1.6, "impassable from {length_text(time)}")
+      some(time) => ("#c81e1e", 1.6, "impassable from {closing_time(time, @start)}")
       none => ("#77776f", 1.0, "stays open")
     }
 
@@ -214,7 +215,7 @@ fn Mapper.street_labels(self, page_width: F64, edit taken: List<Extent>) -> List
   for (time, cell, name) in @first_floods() {
     (x, y) = @center_of(cell)
     marks.push("<circle cx='{x}' cy='{y}' r='3.5'/>")
-    text = "{name} {length_text(time)}"
+    text = "{name} {closing_time(time, @start)}"
     length = 7.0 * F64(text.char_count())
     spots = [(7.0, -5.0), (-7.0 - length, -5.0), (7.0, 15.0), (-7.0 - length, 15.0)]
       .map(((dx, dy)) => Extent { left: x + dx, right: x + dx + length, baseline: y + dy })
@@ -244,7 +245,7 @@ fn Mapper.place_labels(self, page_width: F64, height: F64, edit taken: List<Exte
     }
 
     (color, note) = match first_closing(@cut_offs[at]) {
-      some(time) => ("#c81e1e", ", cut off {length_text(time)}")
+      some(time) => ("#c81e1e", ", cut off {closing_time(time, @start)}")
       none => ("#14783c", "")
     }
 

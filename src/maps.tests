@@ -65,3 +65,14 @@ test "every place is named, however little room there is" {
     for place in places { expect svg.contains(">{place.name}</text>") }
   }
 }
+
+test "the legend goes by the clock too, and never puts off a band's start" {
+  city = city_of(["0"])
+  (surface, start) = (Surface.dry(city.ground), Start.read("23:55"))
+  svg = Mapper { city, surface, streets: [], fates: [], plan_name: "p", start }.flood_times(8)
+
+  // A band is 80 s long.
+  labels = svg.split_text(">by ").list()[1..].map(rest => "{rest.cut('<').0}")
+  expect labels == ["00:03+1", "00:01+1", "00:00+1", "23:59", "23:57", "23:56"]
+  expect svg.contains(">at once</text>")
+}
