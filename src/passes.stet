@@ -98,7 +98,8 @@ spec fn is_patch_of(patch: Patch, version: Version?) -> Bool {
 }
 
 spec fn Job.turns(self, before: Version, after: Version, halo: Borders) -> Bool {
-  match self {
+  keeps_times = identical(after.patch.timing(), before.patch.timing())
+  (keeps_times or self is :end_spell(_, _, _)) and match self {
     :post => identical(after, before)
     :hold_tides(_) => after.is_after_tides(before)
     :step(step, _, _) => after.is_after_step(before, halo, step)

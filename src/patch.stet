@@ -172,6 +172,20 @@ spec fn time_in(times: Box<Times>?, x: Offset, y: Offset) -> i32 {
   if times is some(all) { all.value[block_at(x, y)][lane_at(x, y)] } else { not_flooded }
 }
 
+// A patch's flood times, and the depth that they go by.
+pub spec type Timing { times: Box<Times>?, pub flood_depth: Depth }
+
+pub spec fn Patch.timing(self) -> Timing {
+  Timing { times: @flooded_at, flood_depth: @flood_depth }
+}
+
+pub spec fn Timing.blank() -> Timing { Timing { times: none, flood_depth: 1 } }
+
+pub spec fn Timing.at(self, x: Offset, y: Offset) -> i32? {
+  time = time_in(@times, x, y)
+  if time == not_flooded { none } else { time }
+}
+
 inline fn passing_in(passing: Box<Passing>?, x: Offset, y: Offset) -> Held {
   if passing is some(all) { all.value[block_at(x, y)][lane_at(x, y)] } else { 0 }
 }
@@ -278,6 +292,7 @@ inline fn index(x: HaloOffset, y: HaloOffset) -> Int {
 pub spec fn Patch.is_blank(self) -> Bool {
   @is_at_rest()
     and @flooded_at is none
+    and @flood_depth == 1
     and @passing is none
     and @earlier_peaks is none
     and (every x in 0..side, y in 0..side { @depth(x, y) == 0 })

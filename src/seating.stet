@@ -99,6 +99,24 @@ pub spec fn Surface.has_depths_of(self, earlier: Surface) -> Bool {
   }
 }
 
+spec fn timing_under(version: Version?) -> Timing {
+  opaque
+
+  if version is some(built) { built.patch.timing() } else { Timing.blank() }
+}
+
+spec fn Surface.timing_of(self, variant: Variant, cell: Cell) -> Timing {
+  timing_under(@version(@directory.tiling.patch_of(cell), variant))
+}
+
+pub spec fn Surface.has_times_of(self, earlier: Surface) -> Bool {
+  every variant: Variant, cell: Cell {
+    if has(@variants, variant) {
+      identical(@timing_of(variant, cell), earlier.timing_of(variant, cell))
+    }
+  }
+}
+
 spec fn are_all_placed(places: [Place], territories: [Territory], variants: Variants) -> Bool {
   opaque
 

@@ -15,6 +15,7 @@ part proofs/seats
 part proofs/sweeps
 part proofs/unseating
 part proofs/parking
+part proofs/times
 
 import parallel
 import ./flow { Step }
@@ -22,7 +23,7 @@ import ./grid { Cell }
 import ./packed_grid { PackedGrid }
 import ./patch {
   Borders, Crest, Direction, Edge, Halo, HaloOffset, Layer, Offset, PackedPatch, Patch, Scratch,
-  Weather, dry_edge, edge_x, edge_y, is_wet, opposite, side,
+  Timing, Weather, dry_edge, edge_x, edge_y, is_wet, opposite, side,
 }
 import ./tiling { Neighbors, PatchId, Spot, Tiling, owner }
 import ./units { Depth, Height, Held, units_per_mm, wall }
@@ -104,30 +105,39 @@ pub fn Surface.new(take ground: Frozen<PackedGrid>, starting_depth: fn(Cell) -> 
 // Makes these cells follow the tide with this number. Their patches never sleep.
 pub fn Surface.add_tide(edit self, tide: Size, cells: [Cell]) {
   require @variants == only(0)
-  claim if (old self).is_sound() { @is_sound() }
+  claim if (old self).is_sound() { @is_sound() and @has_times_of(old self) }
 
   for cell in cells {
+    invariant if (old self).is_sound() { @is_sound() and @has_times_of(old self) }
+
+    spec earlier = self
     spot = @directory.tiling.locate(cell)
     seat = @wake(spot.patch)[0]
     tidal = TidalCell { x: spot.x, y: spot.y, ground: @ground.at(cell), tide }
     spec woken = self
     @seated(seat).tidal.push(tidal)
-    proof if (old self).is_sound() { same_depths_stay_sound(woken, self, seat) }
+    proof if (old self).is_sound() {
+      same_depths_stay_sound(woken, self, seat)
+      keeping_keeps_times(earlier, woken)
+      editing_keeps_times(woken, self, seat)
+    }
   }
 }
 
 // Fills or empties each tide's cells to its level.
 pub fn Surface.hold_tides(edit self, levels: [Height]) {
-  claim if (old self).is_sound() { @is_sound() }
+  claim if (old self).is_sound() { @is_sound() and @has_times_of(old self) }
 
   if levels.is_empty() { return }
   @sweep(:hold_tides(levels))
+  proof if (old self).is_sound() { sweeping_keeps_times(old self, self, :hold_tides(levels)) }
 }
 
 // If it's given the tides' next levels, it then does `hold_tides` in the same pass.
 pub fn Surface.step(edit self, step: Step, next_tides: [Height] = []) {
   // No thread, territory or other variant comes into what happens to a patch.
   claim if (old self).is_sound() { @is_sound() and @is_after_step(old self, step) }
+  claim if (old self).is_sound() { @has_times_of(old self) }
 
   @part_where_halos_differ()
   is_deep = replace(edit @deepest, [0; max_variants]).any(depth => depth >= flow.quick_depth)
@@ -135,6 +145,8 @@ pub fn Surface.step(edit self, step: Step, next_tides: [Height] = []) {
   @sweep(:step(step, is_deep, next_tides))
   proof if (old self).is_sound() {
     sweeping_is_a_step(old self, parted, self, step, is_deep, next_tides)
+    keeping_keeps_times(old self, parted)
+    sweeping_keeps_times(parted, self, :step(step, is_deep, next_tides))
   }
 }
 
@@ -176,9 +188,11 @@ pub fn Surface.end_spell(
 // those that are asleep have none. It takes memory, so it's only for patches that are watched.
 pub fn Surface.restart_peaks(edit self, among: Set<PatchId>) {
   claim if (old self).is_sound() { @is_sound() and @has_depths_of(old self) }
+  claim if (old self).is_sound() { @has_times_of(old self) }
 
   if among.is_empty() { return }
   @sweep(:restart_peaks(among))
+  proof if (old self).is_sound() { sweeping_keeps_times(old self, self, :restart_peaks(among)) }
 }
 
 pub fn Surface.patch_at(self, variant: Variant, cell: Cell) -> read Patch {
@@ -252,10 +266,13 @@ pub fn Surface.set_depth(edit self, cell: Cell, depth: Depth, variant: Variant =
       and @has_gained(old self, cell, depth - (old self).depth_of(variant, cell), only(variant))
   }
 
+  claim if (old self).is_sound() { @has_times_of(old self) }
+
   if depth == @depth_in(variant, cell) { return }
   seat = @own_seat(@directory.tiling.locate(cell).patch, variant)
   proof if (old self).is_sound() {
     keeping_keeps_depths(old self, self)
+    keeping_keeps_times(old self, self)
     is_its_version(self, seat, @seated(seat))
     prove (old self).depth_of(variant, cell)
       == @seated(seat).patch.depth(cell.x % side, cell.y % side)
@@ -268,7 +285,7 @@ pub fn Surface.set_depth(edit self, cell: Cell, depth: Depth, variant: Variant =
 pub fn Surface.pour(edit self, cell: Cell, amount: Depth) {
   require cell.x < @ground.width
   claim if (old self).is_sound() {
-    @is_sound() and @has_gained(old self, cell, amount, @variants)
+    @is_sound() and @has_gained(old self, cell, amount, @variants) and @has_times_of(old self)
   }
 
   if amount == 0 { return }
@@ -277,6 +294,8 @@ pub fn Surface.pour(edit self, cell: Cell, amount: Depth) {
     invariant if (old self).is_sound() {
       @is_sound() and @has_gained(old self, cell, amount, @variants & ~left)
     }
+
+    invariant if (old self).is_sound() { @has_times_of(old self) }
 
     poured = @pour_into(first(left), cell, amount)
     if poured & ~left != 0 { panic("a variant has only one version") }
@@ -288,11 +307,13 @@ pub fn Surface.pour(edit self, cell: Cell, amount: Depth) {
 fn Surface.pour_into(edit self, variant: Variant, cell: Cell, amount: Depth) -> Variants {
   require has(@variants, variant)
   claim if (old self).is_sound() { @is_sound() and @has_gained(old self, cell, amount, result) }
+  claim if (old self).is_sound() { @has_times_of(old self) }
 
   spot = @directory.tiling.locate(cell)
   seat = @wake(spot.patch)[variant]
   proof if (old self).is_sound() {
     keeping_keeps_depths(old self, self)
+    keeping_keeps_times(old self, self)
     is_its_version(self, seat, @seated(seat))
   }
 
@@ -312,6 +333,7 @@ fn Surface.store(edit self, seat: Seat, cell: Cell, depth: Depth) {
         depth - holding.patch.depth(cell.x % side, cell.y % side),
         holding.variants,
       )
+      and @has_times_of(old self)
   }
 
   spot = @directory.tiling.locate(cell)
@@ -326,6 +348,7 @@ fn Surface.store(edit self, seat: Seat, cell: Cell, depth: Depth) {
     prove @is_in_order()
     editing_changes_one_patch(old self, self, seat)
     one_cell_needs_watching(old self, self, spot)
+    editing_keeps_times(old self, self, seat)
   }
 
   @wake_around(spot)
@@ -333,7 +356,7 @@ fn Surface.store(edit self, seat: Seat, cell: Cell, depth: Depth) {
 
 // Wakes the patches that have a cell in their halos.
 fn Surface.wake_around(edit self, spot: Spot) {
-  claim if (old self).is_seated() { @is_rearranged(old self) }
+  claim if (old self).is_seated() { @is_rearranged(old self) and @has_times_of(old self) }
   claim if (old self).is_seated() and (old self).is_alert_but_for(spot) { @is_alert() }
 
   for at, toward in Direction.all {
@@ -347,13 +370,19 @@ fn Surface.wake_around(edit self, spot: Spot) {
     _ = @wake(@directory.copier_of(spot, toward) else continue)
   }
 
-  proof if (old self).is_seated() { keeping_keeps_edges(old self, self) }
+  proof if (old self).is_seated() {
+    keeping_keeps_edges(old self, self)
+    keeping_keeps_times(old self, self)
+  }
 }
 
 // Leaves this much of a cell's depth out of its peak, until it's set again.
 pub fn Surface.set_passing(edit self, cell: Cell, amount: Held, variant: Variant = 0) {
   claim if (old self).is_sound() {
-    @is_sound() and @has_depths_of(old self) and @spares(old self, variant)
+    @is_sound()
+      and @has_depths_of(old self)
+      and @spares(old self, variant)
+      and @has_times_of(old self)
   }
 
   spot = @directory.tiling.locate(cell)
@@ -364,13 +393,18 @@ pub fn Surface.set_passing(edit self, cell: Cell, amount: Held, variant: Variant
     keeping_keeps_depths(old self, owned)
     same_depths_stay_sound(owned, self, seat)
     editing_changes_one_patch(owned, self, seat)
+    keeping_keeps_times(old self, owned)
+    editing_keeps_times(owned, self, seat)
   }
 }
 
 // Sets the height that water has to top to get into or out of a cell.
 pub fn Surface.set_crest(edit self, cell: Cell, crest: Crest, variant: Variant = 0) {
   claim if (old self).is_sound() {
-    @is_sound() and @has_depths_of(old self) and @spares(old self, variant)
+    @is_sound()
+      and @has_depths_of(old self)
+      and @spares(old self, variant)
+      and @has_times_of(old self)
   }
 
   spot = @directory.tiling.locate(cell)
@@ -390,7 +424,10 @@ fn Surface.set_crest_in(
   variant: Variant,
 ) {
   claim if (old self).is_sound() {
-    @is_sound() and @has_depths_of(old self) and @spares(old self, variant)
+    @is_sound()
+      and @has_depths_of(old self)
+      and @spares(old self, variant)
+      and @has_times_of(old self)
   }
 
   seat = @own_seat(id, variant)
@@ -401,5 +438,7 @@ fn Surface.set_crest_in(
     keeping_keeps_depths(old self, owned)
     same_depths_stay_sound(owned, self, seat)
     editing_changes_one_patch(owned, self, seat)
+    keeping_keeps_times(old self, owned)
+    editing_keeps_times(owned, self, seat)
   }
 }

@@ -238,6 +238,7 @@ pub fn Surface.redraw(edit self, territories: Size) {
 
   // Every variant's patches are as they were, to the last depth, peak, time and current.
   claim if (old self).is_sound() { @is_sound() and @is_like(old self) }
+  claim if (old self).is_sound() { @has_times_of(old self) }
 
   restless = @restless_patches()
   @unseat_all(territories)
@@ -248,6 +249,7 @@ pub fn Surface.redraw(edit self, territories: Size) {
   }
 
   @share_out(restless)
+  proof if (old self).is_sound() { likeness_keeps_times(old self, self) }
 }
 
 // Returns the patches that may not sleep, in order.
