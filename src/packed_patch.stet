@@ -39,6 +39,10 @@ pub spec fn PackedPatch.is_of(self, patch: Patch) -> Bool {
     and every x in 0..side, y in 0..side { @has_cell_of(patch, x, y) }
 }
 
+pub spec fn PackedPatch.timing(self) -> Timing {
+  Timing { times: @flooded_at, flood_depth: @flood_depth }
+}
+
 pub fn Patch.pack(self) -> PackedPatch {
   claim result.is_of(self)
 

@@ -123,6 +123,7 @@ pub fn Plan.operate(
     have_moved(old @stations, @stations, @stations.size, old water.surface, water.surface, variant)
   }
 
+  claim water.surface.has_times_of(old water.surface)
   claim before Water.set_crest(_, _, _, gated) { gated == variant }
   claim before gauge_at(_, _, gauged) { gauged == variant }
 
@@ -212,6 +213,7 @@ proof fn later_pumps_dont_count(
 fn Station.operate(edit self, edit water: Water, ms: Milliseconds, variant: Variant) {
   spec start = old water.surface
   claim has(start.variants, variant) and @intake.x < start.ground.width
+  claim water.surface.has_times_of(start)
   claim @has_obeyed(
     old self,
     start.ground.get(@intake.x, @intake.y),
@@ -233,6 +235,7 @@ fn Station.operate(edit self, edit water: Water, ms: Milliseconds, variant: Vari
 // peaks, but what flows in has to wait for `count_inflow`.
 pub fn Plan.await_inflow(edit self, edit water: Water, variant: Variant) {
   claim water.surface.has_depths_of(old water.surface)
+  claim water.surface.has_times_of(old water.surface)
   claim before Water.set_passing(_, _, _, whose) { whose == variant }
 
   for edit intake in @intakes {
@@ -247,6 +250,7 @@ pub fn Plan.await_inflow(edit self, edit water: Water, variant: Variant) {
 // all that has flowed in except what the pumps are about to take.
 pub fn Plan.count_inflow(self, edit water: Water, ms: Milliseconds, variant: Variant) {
   claim water.surface.has_depths_of(old water.surface)
+  claim water.surface.has_times_of(old water.surface)
   claim before Water.set_passing(_, _, _, whose) { whose == variant }
 
   for intake in @intakes {
@@ -265,6 +269,7 @@ pub fn Plan.count_inflow(self, edit water: Water, ms: Milliseconds, variant: Var
 
 fn Plan.work_gates(edit self, edit water: Water, now: Size, ms: Milliseconds, variant: Variant) {
   claim water.surface.has_depths_of(old water.surface)
+  claim water.surface.has_times_of(old water.surface)
 
   for at in 0..@gates.size {
     was_closed = @gates[at].is_closed
@@ -306,6 +311,7 @@ fn Plan.crest_at(self, cell: Cell, water: Water) -> Height {
 // side of a gate can't see, so this tells each overtopped cell how far it is below that.
 pub fn Plan.measure_drawdowns(self, edit water: Water, variant: Variant) {
   claim water.surface.has_depths_of(old water.surface)
+  claim water.surface.has_times_of(old water.surface)
   claim before Water.set_crest(_, _, _, gated) { gated == variant }
   claim before gauge_at(_, _, gauged) { gauged == variant }
 

@@ -117,6 +117,12 @@ pub spec fn Surface.has_times_of(self, earlier: Surface) -> Bool {
   }
 }
 
+pub spec fn Surface.is_untimed(self) -> Bool {
+  every variant: Variant, cell: Cell {
+    if has(@variants, variant) { identical(@timing_of(variant, cell), Timing.blank()) }
+  }
+}
+
 spec fn are_all_placed(places: [Place], territories: [Territory], variants: Variants) -> Bool {
   opaque
 
@@ -369,4 +375,24 @@ spec fn hold_version(packed: [PackedHolding], variant: Variant, version: Version
 
 spec fn PackedHolding.is_of(self, version: Version) -> Bool {
   @patch.is_of(version.patch) and @tidal == version.tidal
+}
+
+pub spec fn ParkedSurface.has_times_of(self, surface: Surface) -> Bool {
+  every variant: Variant, cell: Cell {
+    if has(@empty.variants, variant) {
+      identical(@timing_of(variant, cell), surface.timing_of(variant, cell))
+    }
+  }
+}
+
+spec fn ParkedSurface.timing_of(self, variant: Variant, cell: Cell) -> Timing {
+  packed = @patches.get(@empty.directory.tiling.patch_of(cell)) else return Timing.blank()
+  timing_among(packed, variant)
+}
+
+spec fn timing_among(packed: [PackedHolding], variant: Variant) -> Timing {
+  opaque
+
+  at = packed.find_where(holding => has(holding.variants, variant)) else return Timing.blank()
+  packed[at].patch.timing()
 }

@@ -65,6 +65,8 @@ pub fn Storm.read(bytes: [u8], city: City) -> Storm {
 }
 
 pub fn Storm.add_tides(self, edit water: Water) {
+  claim water.surface.has_times_of(old water.surface)
+
   for tide in @tides { water.add_tide(tide.cells) }
 }
 
@@ -73,6 +75,8 @@ pub fn Storm.tide_levels(self, now: Size) -> List<Height> {
 }
 
 pub fn Storm.feed_rivers(edit self, edit water: Water, now: Size, ms: Milliseconds) {
+  claim water.surface.has_times_of(old water.surface)
+
   for edit river in @rivers {
     due = river.spare + river.meter.measure(river.flow.area(now, ms))
     river.spare = due % river.cells.size

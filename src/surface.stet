@@ -61,7 +61,7 @@ fn Exchange.add(edit self, more: Exchange) {
 pub data Tally { rained: Int, drained: Int, stored: Int }
 
 pub fn Surface.dry(take ground: Frozen<PackedGrid>) -> Surface {
-  claim result.is_sound()
+  claim result.is_sound() and result.is_untimed()
 
   tiling = Tiling(ground.width, ground.height)
   neighbors = tiling.all_neighbors()
@@ -87,11 +87,11 @@ pub fn Surface.dry(take ground: Frozen<PackedGrid>) -> Surface {
 }
 
 pub fn Surface.new(take ground: Frozen<PackedGrid>, starting_depth: fn(Cell) -> Depth) -> Surface {
-  claim result.is_sound()
+  claim result.is_sound() and result.is_untimed()
 
   var surface = Surface.dry(ground)
   for y in 0..surface.ground.height {
-    invariant surface.is_sound()
+    invariant surface.is_sound() and surface.is_untimed()
 
     for x in 0..surface.ground.width {
       depth = starting_depth(Cell { x, y })

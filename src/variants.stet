@@ -35,6 +35,8 @@ pub Members is Iterator {
 pub fn Surface.branch(edit self, variants: Variants) {
   require @variants == only(0), variants != 0
   claim if (old self).is_sound() { @is_sound() and @is_branched(old self) }
+  claim @variants == variants
+  claim if (old self).is_sound() and (old self).is_untimed() { @is_untimed() }
 
   restless = @restless_patches()
   @unseat_all(@territories.size)
@@ -55,6 +57,7 @@ pub fn Surface.branch(edit self, variants: Variants) {
 
   proof if (old self).is_sound() { branching_keeps_seats(unseated, self, restless) }
   @share_out(restless)
+  proof if (old self).is_sound() { branching_keeps_times(old self, self) }
 }
 
 // Variants that are waiting for their turn. `empty` has everything but their patches, which are by
@@ -71,6 +74,7 @@ pub fn Surface.park(edit self, leaving: Variants) -> ParkedSurface {
   // Those that stay are untouched, and those that leave take their water with them.
   claim if (old self).is_sound() { @is_sound() and @keeps(old self) }
   claim if (old self).is_sound() { result.is_sound() and result.is_of(old self) }
+  claim if (old self).is_sound() { @has_times_of(old self) and result.has_times_of(old self) }
   claim result.variants() == leaving and @variants == old @variants & ~leaving
 
   proof splits_in_two(@variants, leaving)
@@ -81,6 +85,11 @@ pub fn Surface.park(edit self, leaving: Variants) -> ParkedSurface {
   proof if (old self).is_sound() { unseating_keeps_parked(parked, old self, unseated) }
   prove if (old self).is_sound() { @has_versions_of(old self) and @rests_outside(restless) }
   @share_out(restless)
+  proof if (old self).is_sound() {
+    keeping_keeps_times(old self, self)
+    packing_keeps_times(parked, old self)
+  }
+
   parked
 }
 
@@ -182,6 +191,7 @@ pub fn ParkedSurface.variants(self) -> Variants { @empty.variants }
 // Any patches that were asleep are awake until the next redrawing.
 pub fn ParkedSurface.resume(take self) -> Surface {
   claim if (old self).is_sound() { result.is_sound() and (old self).is_of(result) }
+  claim if (old self).is_sound() { (old self).has_times_of(result) }
   claim result.variants == (old self).variants()
 
   var surface = take @empty, ids = List<PatchId>(), places = List<Place>()
@@ -204,7 +214,11 @@ pub fn ParkedSurface.resume(take self) -> Surface {
   spec unpacked = surface
   proof if (old self).is_sound() { unpacking_seats_all(old self, surface, ids) }
   surface.share_out(ids)
-  proof if (old self).is_sound() { keeping_keeps_parked(old self, unpacked, surface) }
+  proof if (old self).is_sound() {
+    keeping_keeps_parked(old self, unpacked, surface)
+    packing_keeps_times(old self, surface)
+  }
+
   surface
 }
 

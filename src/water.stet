@@ -46,6 +46,8 @@ pub type Water {
 pub spec fn Water.ledger_of(self, variant: Variant) -> Ledger { @ledgers[variant] }
 
 pub fn Water.new(city: City, starting_depths: PackedGrid?) -> Water {
+  claim result.surface.is_untimed()
+
   depths = starting_depths
     else return Water { surface: Surface.dry(city.ground), ledgers: [Ledger {}; max_variants] }
   surface = Surface(city.ground, cell => depths.at(cell))
@@ -54,6 +56,9 @@ pub fn Water.new(city: City, starting_depths: PackedGrid?) -> Water {
 }
 
 pub fn Water.branch(edit self, variants: Variants) {
+  claim @surface.variants == variants
+  claim if (old @surface).is_untimed() { @surface.is_untimed() }
+
   @surface.branch(variants)
   @ledgers = [@ledgers[0]; max_variants]
 }
@@ -66,11 +71,15 @@ pub type ParkedWater {
   claim @surface.is_sound()
 
 pub fn Water.park(edit self, leaving: Variants) -> ParkedWater {
+  claim @surface.has_times_of(old @surface) and result.surface.has_times_of(old @surface)
+
   surface = @surface.park(leaving)
   ParkedWater { surface, ledgers: @ledgers, sea_beds: @sea_beds }
 }
 
 pub fn ParkedWater.resume(take self) -> Water {
+  claim (old @surface).has_times_of(result.surface)
+
   ParkedWater { surface, ledgers, sea_beds } = take self
   Water { surface: surface.resume(), ledgers, sea_beds }
 }
@@ -84,6 +93,7 @@ pub fn Water.ledger(self) -> Ledger {
 // If it's given the tides' next levels, it then does `hold_tides`.
 pub fn Water.step(edit self, step: Step, next_tides: [Height] = []) {
   claim if succeeds { @surface.is_after_step(old @surface, step) }
+  claim @surface.has_times_of(old @surface)
 
   @check_tides(next_tides)
   @surface.step(step, next_tides)
@@ -113,12 +123,14 @@ pub fn Water.end_spell(edit self, weather: Weather, flood_depth: Depth, time: i3
 }
 
 pub fn Water.restart_peaks(edit self, among: Set<PatchId>) {
-  claim @surface.has_depths_of(old @surface)
+  claim @surface.has_depths_of(old @surface) and @surface.has_times_of(old @surface)
 
   @surface.restart_peaks(among)
 }
 
 pub fn Water.add_from_river(edit self, cell: Cell, amount: Size) {
+  claim @surface.has_times_of(old @surface)
+
   // Each variant gets just what it books.
   claim if succeeds {
     @surface.has_gained(old @surface, cell, amount, @surface.variants)
@@ -140,6 +152,8 @@ pub fn Water.add_from_river(edit self, cell: Cell, amount: Size) {
 }
 
 pub fn Water.add_tide(edit self, cells: [Cell]) {
+  claim @surface.has_times_of(old @surface)
+
   @surface.add_tide(@sea_beds.size, cells)
   @sea_beds.push(cells.map(cell => @surface.ground.at(cell)).min() else wall)
 }
@@ -147,6 +161,8 @@ pub fn Water.add_tide(edit self, cells: [Cell]) {
 // Lets each tide fill or empty its cells to its own level. They're in the order that they were
 // added.
 pub fn Water.hold_tides(edit self, levels: [Height]) {
+  claim @surface.has_times_of(old @surface)
+
   @check_tides(levels)
   @surface.hold_tides(levels)
   @book_tides()
@@ -170,6 +186,8 @@ pub spec fn pumped_into(cell: Cell, intake: Cell, outlet: Cell?, amount: Int) ->
 
 // With no outlet, the water leaves the city.
 pub fn Water.pump(edit self, intake: Cell, outlet: Cell?, amount: Depth, variant: Variant = 0) {
+  claim @surface.has_times_of(old @surface)
+
   // What the intake loses, the outlet gains or the books show. No other cell or variant changes.
   claim every other: Variant, cell: Cell {
     if succeeds and has(@surface.variants, other) and cell.x < @surface.ground.width {
@@ -195,22 +213,25 @@ pub fn Water.pump(edit self, intake: Cell, outlet: Cell?, amount: Depth, variant
 }
 
 pub fn Water.set_passing(edit self, cell: Cell, amount: Held, variant: Variant) {
-  claim @surface.has_depths_of(old @surface)
+  claim @surface.has_depths_of(old @surface) and @surface.has_times_of(old @surface)
 
   @surface.set_passing(cell, amount, variant)
 }
 
 pub fn Water.set_crest(edit self, cell: Cell, crest: Crest, variant: Variant) {
-  claim @surface.has_depths_of(old @surface)
+  claim @surface.has_depths_of(old @surface) and @surface.has_times_of(old @surface)
 
   @surface.set_crest(cell, crest, variant)
 }
 
 pub fn Water.redraw(edit self, threads: Threads) {
+  claim @surface.has_times_of(old @surface)
+
   @surface.redraw(territory_count(threads, @surface.awake_patches()))
 }
 
 fn Water.change(edit self, variant: Variant, cell: Cell, amount: Int) {
+  claim @surface.has_times_of(old @surface)
   claim if succeeds {
     @surface.has_gained(old @surface, cell, amount, only(variant))
   }

@@ -31,3 +31,38 @@ proof fn sweeping_keeps_times(before: Surface, after: Surface, job: Job) {
   require after.directory.places.size == before.directory.places.size
   claim after.has_times_of(before)
 }
+
+proof fn branching_keeps_times(before: Surface, after: Surface) {
+  require after.is_branched(before), after.directory.tiling == before.directory.tiling
+  require after.directory.places.size == before.directory.places.size, before.variants == only(0)
+  claim if before.is_untimed() { after.is_untimed() }
+}
+
+proof fn packing_keeps_times(parked: ParkedSurface, surface: Surface) {
+  require parked.is_sound(), parked.is_of(surface)
+  require parked.empty.directory.tiling == surface.directory.tiling
+  require parked.patches.size == surface.directory.places.size
+  claim parked.has_times_of(surface)
+
+  prove every id in 0..parked.patches.size, variant in 0..max_variants {
+    if has(parked.variants(), variant) {
+      identical(
+        timing_among(parked.patches[id], variant),
+        timing_under(surface.version(id, variant)),
+      )
+    }
+  } by {
+    finds_its_timing(parked.patches[id], parked.variants(), variant, surface.version(id, variant))
+  }
+}
+
+proof fn finds_its_timing(
+  packed: [PackedHolding],
+  variants: Variants,
+  variant: Variant,
+  version: Version?,
+) {
+  require packed.is_empty() or is_packed_split(packed, variants)
+  require hold_version(packed, variant, version)
+  claim identical(timing_among(packed, variant), timing_under(version))
+}
