@@ -93,6 +93,27 @@ spec fn has_weathered(
     })
 }
 
+// Whether `time` has gone to just those cells that had none, and whose recent peak is this deep.
+pub spec fn Surface.has_timed(self, earlier: Surface, flood_depth: Depth, time: i32) -> Bool {
+  every variant: Variant, cell: Cell {
+    if has(@variants, variant) { @has_timed_cell(earlier, variant, cell, flood_depth, time) }
+  }
+}
+
+spec fn Surface.has_timed_cell(
+  self,
+  earlier: Surface,
+  variant: Variant,
+  cell: Cell,
+  flood_depth: Depth,
+  time: i32,
+) -> Bool {
+  had = earlier.flood_time_of(variant, cell)
+  is_new = had is none and @recent_peak_of(variant, cell) >= flood_depth
+  @flood_time_of(variant, cell) == (if is_new { some(time) } else { had })
+    and @timing_of(variant, cell).flood_depth <= flood_depth
+}
+
 spec fn is_patch_of(patch: Patch, version: Version?) -> Bool {
   if version is some(built) { identical(patch, built.patch) } else { patch.is_blank() }
 }

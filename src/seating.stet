@@ -109,6 +109,10 @@ spec fn Surface.timing_of(self, variant: Variant, cell: Cell) -> Timing {
   timing_under(@version(@directory.tiling.patch_of(cell), variant))
 }
 
+pub spec fn Surface.flood_time_of(self, variant: Variant, cell: Cell) -> i32? {
+  @timing_of(variant, cell).at(cell.x % side, cell.y % side)
+}
+
 pub spec fn Surface.has_times_of(self, earlier: Surface) -> Bool {
   every variant: Variant, cell: Cell {
     if has(@variants, variant) {
@@ -120,6 +124,13 @@ pub spec fn Surface.has_times_of(self, earlier: Surface) -> Bool {
 pub spec fn Surface.is_untimed(self) -> Bool {
   every variant: Variant, cell: Cell {
     if has(@variants, variant) { identical(@timing_of(variant, cell), Timing.blank()) }
+  }
+}
+
+// Whether no patch's flood times go by a greater depth than this.
+pub spec fn Surface.goes_by(self, flood_depth: Depth) -> Bool {
+  every variant: Variant, cell: Cell {
+    if has(@variants, variant) { @timing_of(variant, cell).flood_depth <= flood_depth }
   }
 }
 

@@ -20,13 +20,14 @@ pub spec fn Patch.is_after_spell(
 ) -> Bool {
   opaque
 
-  (every x in 0..side, y in 0..side {
-    @depth_at(x, y) == before.cells.weathered(weather, x, y)
-      and @peak_at(x, y)
-        == max(before.peak_at(x, y), @depth_at(x, y) - passing_in(before.passing, x, y))
-      and @recent_peak_at(x, y)
-        == max(before.recent_peak_at(x, y), @depth_at(x, y) - passing_in(before.passing, x, y))
-  })
+  @flood_depth == flood_depth
+    and (every x in 0..side, y in 0..side {
+      @depth_at(x, y) == before.cells.weathered(weather, x, y)
+        and @peak_at(x, y)
+          == max(before.peak_at(x, y), @depth_at(x, y) - passing_in(before.passing, x, y))
+        and @recent_peak_at(x, y)
+          == max(before.recent_peak_at(x, y), @depth_at(x, y) - passing_in(before.passing, x, y))
+    })
     and every x in 0..side, y in 0..side {
       earlier = time_in(before.flooded_at, x, y)
       time_in(@flooded_at, x, y)
@@ -41,6 +42,35 @@ pub spec fn Patch.is_timed(self, flood_depth: Depth) -> Bool {
 
   flood_depth < @flood_depth or every x in 0..side, y in 0..side {
     @peak_at(x, y) < flood_depth or @flood_time_at(x, y) is not none
+  }
+}
+
+// Whether `time` has gone to just those cells that had none, and whose recent peak is this deep.
+pub spec fn Patch.has_timed(self, earlier: Timing, flood_depth: Depth, time: i32) -> Bool {
+  @flood_depth <= flood_depth and every x: Offset, y: Offset {
+    is_new = earlier.at(x, y) is none and @recent_peak_at(x, y) >= flood_depth
+    @timing().at(x, y) == if is_new { some(time) } else { earlier.at(x, y) }
+  }
+}
+
+// A cell with an earlier peak of that depth already has its time. That's so whether the patch has
+// had the weather, or has slept through it.
+pub proof fn times_go_by_recent_peaks(
+  patch: Patch,
+  weather: Weather,
+  flood_depth: Depth,
+  time: i32,
+) {
+  require time >= 0
+  claim every before: Patch {
+    if patch.is_after_spell(before, weather, flood_depth, time)
+        and before.timing().flood_depth <= flood_depth {
+      patch.has_timed(before.timing(), flood_depth, time)
+    }
+  }
+
+  claim if patch.is_timed(flood_depth) and patch.timing().flood_depth <= flood_depth {
+    patch.has_timed(patch.timing(), flood_depth, time)
   }
 }
 

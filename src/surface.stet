@@ -163,6 +163,12 @@ pub fn Surface.end_spell(
     @is_sound() and @is_after_spell(old self, weather, flood_depth, time)
   }
 
+  claim if (old self).is_sound() and (old self).goes_by(flood_depth) and time >= 0 {
+    @has_timed(old self, flood_depth, time)
+  } by {
+    weather_times_recent_peaks(old self, self, weather, flood_depth, time)
+  }
+
   @deepest = [0; max_variants]
   if weather.rain > weather.drain { @wake_all() }
   spec woken = self
@@ -238,6 +244,8 @@ pub fn Surface.peak(self, cell: Cell) -> Depth {
 }
 
 pub fn Surface.flood_time(self, cell: Cell) -> i32? {
+  claim result == @flood_time_of(first(@variants), cell)
+
   spot = @directory.tiling.locate(cell)
   @sole_patch(spot.patch).flood_time_at(spot.x, spot.y)
 }

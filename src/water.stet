@@ -108,6 +108,9 @@ fn Water.check_depths(self) {
 // Applies a spell's weather, marks the cells that flooded in it, and checks the books.
 pub fn Water.end_spell(edit self, weather: Weather, flood_depth: Depth, time: i32) {
   claim @surface.is_after_spell(old @surface, weather, flood_depth, time)
+  claim if (old @surface).goes_by(flood_depth) and time >= 0 {
+    @surface.has_timed(old @surface, flood_depth, time)
+  }
 
   tallies = @surface.end_spell(weather, flood_depth, time)
   @check_depths()

@@ -66,3 +66,55 @@ proof fn finds_its_timing(
   require hold_version(packed, variant, version)
   claim identical(timing_among(packed, variant), timing_under(version))
 }
+
+proof fn weather_times_recent_peaks(
+  before: Surface,
+  after: Surface,
+  weather: Weather,
+  flood_depth: Depth,
+  time: i32,
+) {
+  require after.is_after_spell(before, weather, flood_depth, time), flood_depth > 0, time >= 0
+  require after.variants == before.variants, after.directory.tiling == before.directory.tiling
+  require after.directory.places.size == before.directory.places.size
+  require before.goes_by(flood_depth)
+  claim after.has_timed(before, flood_depth, time)
+
+  prove every variant: Variant, cell: Cell {
+    if has(after.variants, variant) {
+      after.has_timed_cell(before, variant, cell, flood_depth, time)
+    }
+  } by {
+    spec id = before.directory.tiling.patch_of(cell)
+    prove before.timing_of(variant, cell).flood_depth <= flood_depth
+    if 0 <= id < before.directory.places.size {
+      weather_times_a_patch(
+        before.version(id, variant),
+        after.version(id, variant),
+        weather,
+        flood_depth,
+        time,
+      )
+    }
+  }
+}
+
+proof fn weather_times_a_patch(
+  before: Version?,
+  after: Version?,
+  weather: Weather,
+  flood_depth: Depth,
+  time: i32,
+) {
+  require has_weathered(before, after, weather, flood_depth, time), time >= 0
+  require timing_under(before).flood_depth <= flood_depth
+  claim if after is some(later) {
+    later.patch.has_timed(timing_under(before), flood_depth, time)
+  } else {
+    before is none
+  }
+
+  if after is some(later) {
+    patch.times_go_by_recent_peaks(later.patch, weather, flood_depth, time)
+  }
+}
