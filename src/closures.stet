@@ -52,6 +52,12 @@ spec fn is_clear_after(blocked: [Size], end: Int) -> Bool {
 pub spec fn Timeline.follows(self, earlier: Timeline, is_blocked: Bool) -> Bool {
   @now == earlier.now + spell_seconds
     and @blocked == if is_blocked { earlier.blocked + [earlier.now] } else { earlier.blocked }
+    and first_closing(@closures)
+      == if is_blocked and earlier.closures.is_empty() {
+        some(earlier.now)
+      } else {
+        first_closing(earlier.closures)
+      }
 }
 
 // So the report's two times, which are the first start and the last end, take in every blocked

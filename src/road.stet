@@ -30,7 +30,7 @@ pub type Road { legs: List<Leg> = [] }
 type Leg { corner: Cell, cells: List<RoadCell> }
   claim every part in @cells { share_a_patch(@corner, part.cell) }
 
-spec fn Road.has(self, part: RoadCell) -> Bool {
+pub spec fn Road.has(self, part: RoadCell) -> Bool {
   any leg in @legs { leg.cells.has(part) }
 }
 
@@ -40,6 +40,34 @@ pub spec fn Road.is_blocked(self, flood: Flood) -> Bool {
 
 spec fn Leg.is_blocked(self, flood: Flood) -> Bool {
   any part in @cells { flood.blocks(part) }
+}
+
+// Whether a first closing is no later than any of its cells on the ground has flooded, and, if it
+// has no bridge, no earlier than the first of them.
+pub spec fn Road.closes_with_cells(
+  self,
+  closing: Size?,
+  surface: Surface,
+  variant: Variant,
+) -> Bool {
+  opaque
+
+  (every part: RoadCell {
+    if @has(part)
+        and part.clearance == 0
+        and surface.flood_time_of(variant, part.cell) is some(time) {
+      closing is some(from) and from <= time
+    }
+  })
+    and if closing is some(from) {
+      any part: RoadCell {
+        @has(part)
+          and (part.clearance > 0
+            or (surface.flood_time_of(variant, part.cell) is some(time) and time == from))
+      }
+    } else {
+      true
+    }
 }
 
 fn corner_of(cell: Cell) -> Cell { Cell { x: cell.x / side * side, y: cell.y / side * side } }

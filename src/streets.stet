@@ -6,7 +6,7 @@ import ./grid { Cell }
 import ./invalid { read_json }
 import ./road { Flood, Road, RoadCell }
 import ./series { Quantity }
-import ./surface { Surface }
+import ./surface { Surface, Variant }
 import ./units { Depth, Height }
 
 data StreetEntry is Json { name: Text, line: List<Point>, deck_m: F64? }
@@ -43,6 +43,18 @@ pub fn Sightings.add_spell(edit self, street: Street, flood: Flood) {
   blocked = street.road.first_blocked(flood)
   @timeline.add_spell(blocked is not none)
   if @first_blocked is none { @first_blocked = blocked }
+}
+
+// Whether it's been watched up to this second, and has closed when its cells' flood times say.
+pub spec fn Sightings.agree(
+  self,
+  street: Street,
+  surface: Surface,
+  variant: Variant,
+  now: Int,
+) -> Bool {
+  @timeline.now == now
+    and street.road.closes_with_cells(first_closing(@timeline.closures), surface, variant)
 }
 
 pub fn Street.fate(self, seen: Sightings, surface: Surface) -> Fate {

@@ -1,9 +1,12 @@
 // What a forecast looks at after each spell, and what it has seen. It only reads the water.
+part proofs/watching
+
 import ./city { City }
-import ./closures { Timeline }
+import ./closures { Timeline, first_closing, spell_seconds }
 import ./places { Places }
-import ./road { Flood }
+import ./road { Flood, RoadCell }
 import ./streets { Sightings, Street }
+import ./surface { Surface, Variant, has }
 import ./tiling { PatchId, Tiling }
 
 pub type Watchlist {
@@ -27,7 +30,37 @@ pub fn Watchlist.new(
 // One plan's record, in the watchlist's order.
 pub data Watch { streets: List<Sightings>, places: List<Timeline> }
 
+pub spec fn Watch.agrees(
+  self,
+  streets: [Street],
+  surface: Surface,
+  variant: Variant,
+  now: Int,
+) -> Bool {
+  opaque
+
+  @streets.size == streets.size
+    and every at in 0..streets.size { @streets[at].agree(streets[at], surface, variant, now) }
+}
+
+// Whether each street has had one more spell, of this water.
+pub spec fn Watch.follows(self, earlier: Watch, streets: [Street], flood: Flood) -> Bool {
+  @streets.size == streets.size
+    and earlier.streets.size == streets.size
+    and every at in 0..streets.size {
+      @streets[at].timeline.follows(
+        earlier.streets[at].timeline,
+        streets[at].road.is_blocked(flood),
+      )
+    }
+}
+
 pub fn Watch.new(watchlist: Watchlist) -> Watch {
+  claim result.streets.size == watchlist.streets.size
+  claim every seen in result.streets {
+    seen.timeline.now == 0 and seen.timeline.closures.is_empty()
+  }
+
   Watch {
     streets: List.filled(watchlist.streets.size, Sightings {}),
     places: List.filled(watchlist.places.all.size, Timeline()),
@@ -36,13 +69,7 @@ pub fn Watch.new(watchlist: Watchlist) -> Watch {
 
 pub fn Watch.add_spell(edit self, watchlist: Watchlist, flood: Flood) {
   require @streets.size == watchlist.streets.size, @places.size == watchlist.places.all.size
-  claim every at in 0..@streets.size {
-    @streets[at].timeline.follows(
-      (old @streets)[at].timeline,
-      watchlist.streets[at].road.is_blocked(flood),
-    )
-  }
-
+  claim @follows(old self, watchlist.streets, flood)
   claim any blocked: List<Bool> {
     watchlist.places.are_blocked(blocked, flood)
       and blocked.size == @places.size
