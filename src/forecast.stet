@@ -4,16 +4,17 @@
 // Rain, drains, flood times, closures and the books are dealt with once a spell, and all else at
 // every step.
 import ./city { City }
-import ./closures { spell_seconds }
+import ./closures { first_closing, spell_seconds }
 import ./packed_grid { PackedGrid }
 import ./plan { Plan }
 import ./road { Flood }
 import ./series { ms_per_minute }
 import ./storm { Storm }
-import ./surface { Variant, Variants, has, max_variants, members, only }
+import ./streets { Street }
+import ./surface { Surface, Variant, Variants, first, has, max_variants, members, only }
 import ./tiling { Threads }
 import ./units { Depth }
-import ./watch { Watch, Watchlist }
+import ./watch { Watch, Watchlist, all_agree, all_follow }
 import ./water { ParkedWater, TooDeep, Water }
 
 const spell_ms = spell_seconds * 1000
@@ -23,7 +24,7 @@ pub data Scenario {
   city: City,
   starting_depths: PackedGrid?,
   storm: Storm,
-  flood_depth: Depth,
+  flood_depth: Depth where it > 0,
   watchlist: Watchlist = Watchlist.empty(),
 }
 
@@ -33,8 +34,21 @@ pub data Sharing { threads: Threads, spells_per_redraw: Int where it > 0 }
 // The plan has the record of what its pumps and gates did.
 pub data Outcome { water: Water, plan: Plan, watch: Watch }
 
+// Whether each street first closed when its cells' flood times say.
+pub spec fn Outcome.agrees(self, streets: [Street]) -> Bool {
+  @watch.streets.size == streets.size and every at in 0..streets.size {
+    streets[at].road.closes_with_cells(
+      first_closing(@watch.streets[at].timeline.closures),
+      @water.surface,
+      first(@water.surface.variants),
+    )
+  }
+}
+
 // Runs one plan by itself.
 pub fn run(scenario: Scenario, take plan: Plan, sharing: Sharing) -> Outcome {
+  claim if succeeds { result.agrees(scenario.watchlist.streets) }
+
   var party = Party(scenario, [plan], sharing), parked = List<Parked>()
   party.finish(0, edit parked)
 }
@@ -48,22 +62,39 @@ pub type Forecasts {
   done: Size = 0,
   parked: List<Parked> = [],
 }
+  claim every parked in @parked {
+    parked.agrees(@scenario.watchlist.streets, @scenario.flood_depth)
+  }
+
+pub spec fn Forecasts.streets(self) -> [Street] { @scenario.watchlist.streets }
 
 pub fn Forecasts.new(scenario: Scenario, plans: [Plan], take sharing: Sharing) -> Forecasts {
+  claim identical(result.streets(), scenario.watchlist.streets)
+
   Forecasts { scenario, plans, sharing }
 }
 
 pub fn Forecasts.next(edit self) -> Outcome {
   require @done < @plans.size
+  claim if succeeds { result.agrees(@streets()) }
 
   (number, variant) = (@done, @done % max_variants)
   @done += 1
   party = if variant == 0 {
     Party(@scenario, @plans[number..].first_items(max_variants), @sharing)
   } else if @parked.find_where(parked => has(parked.variants(), variant)) is some(at) {
-    Parked { water, storm, plans, watches, now } = @parked.remove(at)
+    Parked { water, storm, plans, watches, now, origin } = @parked.remove(at)
+    resumed = water.resume()
+    proof watch.all_agree_within_a_spell(
+      watches,
+      @streets(),
+      origin,
+      resumed.surface,
+      @scenario.flood_depth,
+      spell_start(now),
+    )
     Party {
-      water: water.resume(),
+      water: resumed,
       storm,
       plans,
       watches,
@@ -92,16 +123,64 @@ type Party {
   plans: List<Plan>,
   watches: List<Watch>,
   watchlist: read Watchlist,
-  flood_depth: Depth,
+  flood_depth: Depth where it > 0,
   sharing: Sharing,
   now: Size = 0,
 }
 
-type Parked { water: ParkedWater, storm: Storm, plans: List<Plan>, watches: List<Watch>, now: Size }
+// In seconds.
+spec fn spell_start(now: Size) -> Int { now / spell_ms * spell_seconds }
+
+// Whether each plan's streets have so far closed when their cells' flood times say.
+spec fn Party.agrees(self) -> Bool {
+  all_agree(@watches, @watchlist.streets, @water.surface, @flood_depth, spell_start(@now))
+}
+
+// Whether that's still so, after a change that took no time.
+proof fn stays_agreed(before: Party, after: Party) {
+  require before.agrees(), after.water.surface.has_times_of(before.water.surface)
+  require identical(after, Party {
+    ..before,
+    water: after.water,
+    storm: after.storm,
+    plans: after.plans,
+    now: after.now,
+  })
+
+  require after.variants() & ~before.variants() == 0,
+    spell_start(after.now) == spell_start(before.now)
+  claim after.agrees()
+
+  watch.all_agree_within_a_spell(
+    after.watches,
+    after.watchlist.streets,
+    before.water.surface,
+    after.water.surface,
+    after.flood_depth,
+    spell_start(after.now),
+  )
+}
+
+type Parked {
+  water: ParkedWater,
+  storm: Storm,
+  plans: List<Plan>,
+  watches: List<Watch>,
+  now: Size,
+  origin: ProofOnly<Surface>,  // The one that they left.
+}
+
+spec fn Parked.agrees(self, streets: [Street], flood_depth: Depth) -> Bool {
+  all_agree(@watches, streets, @origin, flood_depth, spell_start(@now))
+    and @water.surface.has_times_of(@origin)
+    and @variants() & ~@origin.variants == 0
+}
 
 fn Parked.variants(self) -> Variants { @water.surface.variants() }
 
 fn Party.new(scenario: Scenario, plans: [Plan], sharing: Sharing) -> Party {
+  claim if succeeds { result.agrees() }
+
   var water = Water(scenario.city, scenario.starting_depths)
   scenario.storm.add_tides(edit water)
   water.branch(u8((1 << plans.size) - 1))
@@ -115,6 +194,9 @@ fn Party.new(scenario: Scenario, plans: [Plan], sharing: Sharing) -> Party {
     sharing,
   }
 
+  proof watch.all_agree_at_first(
+    party.watches, party.watchlist.streets, party.water.surface, party.flood_depth,
+  )
   party.begin_spell()
   party
 }
@@ -123,7 +205,16 @@ fn Party.variants(self) -> Variants { @water.surface.variants }
 
 // Runs to the end of the storm for one plan, and parks the others where they part from it.
 fn Party.finish(take self, wanted: Variant, edit parked: List<Parked>) -> Outcome {
+  spec streets = old @watchlist.streets
+  spec flood_depth = old @flood_depth
+
+  proved require @agrees(), every other in parked { other.agrees(streets, flood_depth) }
+  claim every other in parked { other.agrees(streets, flood_depth) }
+  claim if succeeds { result.agrees(streets) }
+
   while @now < @storm.minutes * ms_per_minute {
+    invariant @agrees(), every other in parked { other.agrees(streets, flood_depth) }
+
     ms = @step_length(wanted)
     var leaving: Variants = 0
     for variant in members(@variants() & ~only(wanted)) {
@@ -139,12 +230,21 @@ fn Party.finish(take self, wanted: Variant, edit parked: List<Parked>) -> Outcom
 }
 
 fn Party.park(edit self, leaving: Variants, edit parked: List<Parked>) {
+  proved require @agrees(), every other in parked { other.agrees(@watchlist.streets, @flood_depth) }
+  claim @agrees() and every other in parked { other.agrees(@watchlist.streets, @flood_depth) }
+  claim @variants() == (old self).variants() & ~leaving
+
   if leaving == 0 { return }
+  origin: ProofOnly<Surface> = proof_only(@water.surface)
   water = @water.park(leaving)
-  parked.push(Parked { water, storm: @storm, plans: @plans, watches: @watches, now: @now })
+  proof stays_agreed(old self, self)
+  parked.push(Parked { water, storm: @storm, plans: @plans, watches: @watches, now: @now, origin })
 }
 
 fn Party.begin_spell(edit self) {
+  proved require @agrees()
+  claim @agrees() by { stays_agreed(old self, self) }
+
   if @now / spell_ms % @sharing.spells_per_redraw == 0 { @water.redraw(@sharing.threads) }
   @water.hold_tides(@storm.tide_levels(@now))
 }
@@ -157,7 +257,8 @@ fn Party.step_length(self, variant: Variant) -> Int {
 }
 
 fn Party.step(edit self, ms: Int) {
-  proved require 0 < ms <= spell_ms - @now % spell_ms
+  proved require 0 < ms <= spell_ms - @now % spell_ms, @agrees()
+  claim if succeeds { @agrees() }
 
   // The time passes, the water moves, and each plan's pumps and gates work for all of it, once.
   claim if succeeds { @now == old @now + ms and Water.step.calls.size == 1 }
@@ -233,18 +334,50 @@ fn Party.step(edit self, ms: Int) {
     if has(@variants(), variant) { @plans[variant].count_inflow(edit @water, ms, variant) }
   }
 
-  if @now % spell_ms != 0 { return }
+  if @now % spell_ms != 0 {
+    proof stays_agreed(old self, self)
+    return
+  }
 
   // A cell that flooded during the spell gets the time of its start, so a warning is never late.
   start = @now - spell_ms
   weather = @storm.weather(start, spell_ms)
+  spec moved = @water.surface
+  proof watch.all_agree_within_a_spell(
+    @watches,
+    @watchlist.streets,
+    old @water.surface,
+    moved,
+    @flood_depth,
+    start / 1000,
+  )
   @water.end_spell(weather, @flood_depth, i32(start / 1000))
+  spec timed = @water.surface
   @watch_spell()
+  proof watch.all_agree_after_a_spell(
+    old @watches,
+    @watches,
+    @watchlist.streets,
+    moved,
+    timed,
+    @flood_depth,
+    i32(start / 1000),
+  )
+  proof watch.all_agree_within_a_spell(
+    @watches,
+    @watchlist.streets,
+    timed,
+    @water.surface,
+    @flood_depth,
+    spell_start(@now),
+  )
   if @now < @storm.minutes * ms_per_minute { @begin_spell() }
 }
 
 fn Party.watch_spell(edit self) {
   claim @water.surface.has_depths_of(old @water.surface)
+  claim @water.surface.has_times_of(old @water.surface)
+  claim all_follow(@watches, old @watches, @watchlist.streets, old @water.surface, @flood_depth)
 
   // Each plan's record goes by its own water, and no peak is restarted before it's been seen.
   claim before Watch.add_spell(watch, _, flood) {

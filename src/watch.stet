@@ -6,8 +6,9 @@ import ./closures { Timeline, first_closing, spell_seconds }
 import ./places { Places }
 import ./road { Flood, RoadCell }
 import ./streets { Sightings, Street }
-import ./surface { Surface, Variant, has }
+import ./surface { Surface, Variant, has, max_variants }
 import ./tiling { PatchId, Tiling }
+import ./units { Depth }
 
 pub type Watchlist {
   pub readonly streets: List<Street> = [],
@@ -55,11 +56,44 @@ pub spec fn Watch.follows(self, earlier: Watch, streets: [Street], flood: Flood)
     }
 }
 
-pub fn Watch.new(watchlist: Watchlist) -> Watch {
-  claim result.streets.size == watchlist.streets.size
-  claim every seen in result.streets {
-    seen.timeline.now == 0 and seen.timeline.closures.is_empty()
+pub spec fn Watch.is_new(self, streets: [Street]) -> Bool {
+  @streets.size == streets.size
+    and every seen in @streets { seen.timeline.now == 0 and seen.timeline.closures.is_empty() }
+}
+
+// `watches` is by Variant, and `now` is the second at which the last spell ended.
+pub spec fn all_agree(
+  watches: [Watch],
+  streets: [Street],
+  surface: Surface,
+  flood_depth: Depth,
+  now: Int,
+) -> Bool {
+  surface.goes_by(flood_depth) and every variant in 0..min(watches.size, max_variants) {
+    if has(surface.variants, variant) { watches[variant].agrees(streets, surface, variant, now) }
   }
+}
+
+pub spec fn all_follow(
+  watches: [Watch],
+  earlier: [Watch],
+  streets: [Street],
+  surface: Surface,
+  impassable: Depth,
+) -> Bool {
+  watches.size == earlier.size and every variant in 0..min(watches.size, max_variants) {
+    if has(surface.variants, variant) {
+      impassable > 0 and watches[variant].follows(earlier[variant], streets, Flood {
+        surface,
+        variant,
+        impassable,
+      })
+    }
+  }
+}
+
+pub fn Watch.new(watchlist: Watchlist) -> Watch {
+  claim result.is_new(watchlist.streets)
 
   Watch {
     streets: List.filled(watchlist.streets.size, Sightings {}),

@@ -2,16 +2,7 @@
 // apart.
 part of watch
 
-pub proof fn agrees_at_first(watch: Watch, streets: [Street], surface: Surface, variant: Variant) {
-  require surface.is_untimed(), has(surface.variants, variant), watch.streets.size == streets.size
-  require every seen in watch.streets {
-    seen.timeline.now == 0 and seen.timeline.closures.is_empty()
-  }
-
-  claim watch.agrees(streets, surface, variant, 0)
-}
-
-pub proof fn agrees_within_a_spell(
+proof fn agrees_within_a_spell(
   watch: Watch,
   streets: [Street],
   before: Surface,
@@ -25,7 +16,7 @@ pub proof fn agrees_within_a_spell(
   claim watch.agrees(streets, after, variant, now)
 }
 
-pub proof fn agrees_after_a_spell(
+proof fn agrees_after_a_spell(
   earlier: Watch,
   watch: Watch,
   streets: [Street],
@@ -74,4 +65,67 @@ proof fn street_agrees_after_a_spell(
       and flood.surface.recent_peak_of(flood.variant, part.cell) - part.clearance
         >= flood.impassable
   }
+}
+
+// The same, for each plan that shares a surface.
+pub proof fn all_agree_within_a_spell(
+  watches: [Watch],
+  streets: [Street],
+  before: Surface,
+  after: Surface,
+  flood_depth: Depth,
+  now: Int,
+) {
+  require all_agree(watches, streets, before, flood_depth, now), after.has_times_of(before)
+  require every variant: Variant {
+    if has(after.variants, variant) { has(before.variants, variant) }
+  }
+
+  claim all_agree(watches, streets, after, flood_depth, now)
+
+  prove every variant in 0..min(watches.size, max_variants) {
+    if has(after.variants, variant) { watches[variant].agrees(streets, after, variant, now) }
+  } by {
+    agrees_within_a_spell(watches[variant], streets, before, after, variant, now)
+  }
+}
+
+pub proof fn all_agree_after_a_spell(
+  earlier: [Watch],
+  watches: [Watch],
+  streets: [Street],
+  before: Surface,
+  after: Surface,
+  flood_depth: Depth,
+  time: i32,
+) {
+  require all_agree(earlier, streets, before, flood_depth, time), flood_depth > 0
+  require after.has_timed(before, flood_depth, time), after.variants == before.variants
+  require all_follow(watches, earlier, streets, after, flood_depth)
+  claim all_agree(watches, streets, after, flood_depth, time + spell_seconds)
+
+  prove every variant in 0..min(watches.size, max_variants) {
+    if has(after.variants, variant) {
+      watches[variant].agrees(streets, after, variant, time + spell_seconds)
+    }
+  } by {
+    agrees_after_a_spell(
+      earlier[variant],
+      watches[variant],
+      streets,
+      before,
+      Flood { surface: after, variant, impassable: flood_depth },
+      time,
+    )
+  }
+}
+
+pub proof fn all_agree_at_first(
+  watches: [Watch],
+  streets: [Street],
+  surface: Surface,
+  flood_depth: Depth,
+) {
+  require surface.is_untimed(), flood_depth > 0, every watch in watches { watch.is_new(streets) }
+  claim all_agree(watches, streets, surface, flood_depth, 0)
 }
