@@ -25,6 +25,11 @@ pub data Summary {
 }
 
 pub fn Summary.new(name: Str, frame: Frame, outcome: Outcome, streets: [Street]) -> Summary {
+  proved require outcome.agrees(streets)
+  claim result.fates.size == streets.size and every at in 0..streets.size {
+    result.fates[at].closures == outcome.watch.streets[at].timeline.closures
+  }
+
   surface = outcome.water.surface
   Summary {
     name,

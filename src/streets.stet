@@ -6,7 +6,7 @@ import ./grid { Cell }
 import ./invalid { read_json }
 import ./road { Flood, Road, RoadCell }
 import ./series { Quantity }
-import ./surface { Surface, Variant }
+import ./surface { Surface, Variant, first }
 import ./units { Depth, Height }
 
 data StreetEntry is Json { name: Text, line: List<Point>, deck_m: F64? }
@@ -58,38 +58,33 @@ pub spec fn Sightings.agree(
 }
 
 pub fn Street.fate(self, seen: Sightings, surface: Surface) -> Fate {
-  claim result.closures == seen.timeline.closures and matches_flood_times returned true
+  proved require @road.closes_with_cells(
+    first_closing(seen.timeline.closures),
+    surface,
+    first(surface.variants),
+  )
+  claim result.closures == seen.timeline.closures
 
-  (cells, closures) = (@road.cells(), seen.timeline.closures)
-  if not matches_flood_times(first_closing(closures), cells, surface) {
-    panic("a street's closures don't match its cells' flood times")
-  }
-
-  peak = cells.map(part => surface.peak(part.cell) - part.clearance).max()
-    else panic("a street has a cell")
-  Fate { peak: i32(max(peak, 0)), closures, first_blocked: seen.first_blocked }
-}
-
-// Closures and flood times are found separately, so each checks the other.
-fn matches_flood_times(closing: Size?, cells: [RoadCell], surface: Surface) -> Bool {
-  // A street closes no later than any of its cells on the ground.
-  claim every part in cells {
-    if result and part.clearance == 0 and surface.flood_time(part.cell) is some(time) {
-      closing is some(from) and from <= time
+  // It closes no later than any of its cells on the ground.
+  claim every part: RoadCell {
+    if @road.has(part) and part.clearance == 0 and surface.flood_time(part.cell) is some(time) {
+      first_closing(result.closures) is some(from) and from <= time
     }
   }
 
   // With no bridge, it doesn't close before the first of them.
-  claim if result and closing is some(from) {
-    any part in cells {
-      part.clearance > 0 or (surface.flood_time(part.cell) is some(time) and time == from)
+  claim if first_closing(result.closures) is some(from) {
+    any part: RoadCell {
+      @road.has(part)
+        and (part.clearance > 0 or (surface.flood_time(part.cell) is some(time) and time == from))
     }
   }
 
-  on_ground = cells.filter(part => part.clearance == 0)
-  earliest = on_ground.filter_map(part => surface.flood_time(part.cell)).min()
-  from = closing else return earliest is none
-  has_bridge = cells.any(part => part.clearance > 0)
-  time = earliest else return has_bridge
-  from == time or (has_bridge and from < time)
+  peak = @road.cells().map(part => surface.peak(part.cell) - part.clearance).max()
+    else panic("a street has a cell")
+  Fate {
+    peak: i32(max(peak, 0)),
+    closures: seen.timeline.closures,
+    first_blocked: seen.first_blocked,
+  }
 }
