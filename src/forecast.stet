@@ -213,6 +213,7 @@ fn Party.finish(take self, wanted: Variant, edit parked: List<Parked>) -> Outcom
   claim if succeeds { result.agrees(streets) }
 
   while @now < @storm.minutes * ms_per_minute {
+    // Closures and flood times agree after every step, for the plans that are waiting too.
     invariant @agrees(), every other in parked { other.agrees(streets, flood_depth) }
 
     ms = @step_length(wanted)

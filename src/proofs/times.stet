@@ -86,7 +86,6 @@ proof fn weather_times_recent_peaks(
     }
   } by {
     spec id = before.directory.tiling.patch_of(cell)
-    prove before.timing_of(variant, cell).flood_depth <= flood_depth
     if 0 <= id < before.directory.places.size {
       weather_times_a_patch(
         before.version(id, variant),
