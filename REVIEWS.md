@@ -86,3 +86,91 @@ I saw each of these. The first five follow from what README.md or NOTES.md says,
 - 4 million wet cells with 80,000 streets and 20,000 places (10 s for a minute's storm), or with 2,500
   pumps and 500 gates. Grids one cell wide, with no data at all, or with 20 km cliffs.
 - The README's example, with and without `--start`. I read the maps as XML, and didn't see them drawn.
+
+## 2027-01-08, a second review, at 28a232c
+Four more bugs, worst first, numbered on from the first review's. None is fixed. Every grid starts at
+(0, 0), and every run exits with 0. A cell's column x and row y count from 0, from the north-west.
+
+### 4. Deep water anywhere in the city sets up false waves on steep streets, and closes them
+The ground is one row of 1 m cells: a 5% hill of 300 cells at `15.95 - 0.05 * x`, and then a harbor of
+one cell at -20. The storm and the streets are:
+
+    {"minutes": 30, "roughness": 0.015,
+     "rivers": [{"name": "R", "line": [[0.5, 0.5]], "m3_per_second": [[0, 0], [10, 0.5]]}],
+     "tides": [{"name": "Sea", "line": [[300.5, 0.5]], "level_m": [[0, 0]]}]}
+
+    [{"name": "Hill", "line": [[0.5, 0.5], [299.5, 0.5]]}]
+
+- **Right:** Hill stays open. The stream is 0.13 m deep by Manning's formula, or 0.19 m at 2.6 m/s, and
+  the README says that a rising stream is never 2% over its steady depth. The sea is a meter below the
+  hill's foot, so its depth can't matter.
+- **Got:** Hill closes at 0:10:40 and never reopens, with a peak of 0.448 m. After 20 minutes of steady
+  inflow, final.asc still has waves. With the harbor at -2, Hill stays open at 0.190 m. It also closes
+  with the harbor at -15, and when the hill is ten cells wide.
+- It changes how plans compare. Put the harbor at -2, and add a cell with no data and then a tank at -25.
+  A plan that pumps 0.012 m3/s from the harbor to the tank closes Hill at 0:18:50, and `{}` leaves it open.
+- The README's torrent (2 m3/s for each meter, 5%, roughness 0.03) should be 0.45 to 0.75 m deep. On a
+  1 km hill with a walled-off pond 20 m deep, it peaks at 4.5 m in 1 m cells, and 1.2 m in 5 m cells.
+
+### 5. Water that runs diagonally across the grid is too shallow, so a flooded street is reported open
+A strip about 50 m wide falls 1 in 500, in 2.5 m cells, and carries 0.225 m3/s for each meter of its
+width. The storm lasts 120 minutes, with a river of `[[0, 0], [10, Q]]` and a tide of `[[0, 0]]`.
+
+| | Running east | Running south-east |
+|-|-|-|
+| Grid | 283 columns, 20 rows | 200 by 200, with no data where x and y differ by over 14 |
+| Ground | `5 - 0.005 * x` | `5 - 0.003536 * (x + y)` |
+| Q | 11.25 | 11.53 |
+| River's line | `[[1, 1], [1, 49]]` | `[[36.25, 498.75], [1.25, 463.75]]` |
+| Tide's line | `[[706, 1], [706, 49]]` | `[[463.75, 1.25], [498.75, 36.25]]` |
+| Street | `[[143, 25], [284, 25]]` | `[[101, 399], [201, 299]]` |
+
+- **Right:** both streets close. Manning's formula gives 0.322 m at 0.7 m/s, and the README says that
+  steady flow follows it up to 2.6 m/s. Rule 6 says that no street is passable for longer than it is.
+- **Got:** running east, it closes at 0:11:40 and peaks at 0.322 m. Running south-east, it never closes,
+  and peaks at 0.296 m. In a diagonal strip 101 m wide it's 0.293 m, and in one 9 m wide, 0.332 m.
+
+### 6. A river's line drawn exactly from bank to bank floods the land behind its east levee
+The ground is one row of 5 m cells, `0 3 -2 -2 -2 3 0`, so the channel runs from 10 to 25 m.
+
+    {"minutes": 10, "rivers": [{"name": "R", "line": [[10, 2], [25, 2]], "m3_per_second": [[0, 0.2]]}]}
+
+    [{"name": "West", "line": [[2, 2]]}, {"name": "East", "line": [[32, 2]]}]
+
+- **Right:** both streets stay dry, since the river stays 3.4 m below its levees. NOTES.md says that a line
+  covers each cell that it crosses, and this one crosses neither levee. The input is the same on both sides.
+- **Got:** East closes at 0:05:40, and ends 0.531 m deep with a quarter of the river's water. West stays
+  dry. It's the same with the line reversed. If it ends at 24.999, both are dry.
+
+### 7. With a place for every address, saving a plan's results takes minutes
+The ground is flat, 1,000 by 1,000 cells of 5 m, and the storm is `{"minutes": 1}`. For j from 0 to 249, a
+street runs from `[2, 2 + 20j]` to `[4998, 2 + 20j]`, and one from `[2, 2]` to `[2, 4998]` joins them. For
+i from 0 to 399, a place "i Street j" is at `[2 + 12i, 2 + 20j]`. The first of those 100,000 is a base.
+
+- **Right:** a few seconds. It takes 0.2 s without `--out`, and 0.1 s with `--out` but no places.
+- **Got:** 149 s with both, for one plan. A like city took 3 s with 10,000 places, and 49 s with 50,000.
+
+### For the owner to decide
+I saw each of these. They could hurt a user, and none gives a warning.
+- **A second `--streets` replaces the first.** With a flooded street in the first file, the report says
+  that no street is impassable.
+- **A film of water works a gate's gauge.** Take a gate that closes at 0.8 m and opens at 0.5 m. With its
+  gauge on a foreshore at 0.6 m, the 0.25 mm that one tide left kept it closed for the rest of a day. One
+  cell seaward, it closed for 29 minutes. On a quay at 1 m, drizzle closed it with the sea at -1 m.
+- **A pump whose intake is on a closed gate's line drains only that cell.** The 0.5 m flood behind the gate
+  was still there after an hour. With the intake one cell inland, it fell to 0.1 m.
+- **Beside deep water, a wall passes more than the README warns.** At 0.2 m over its top, in 1 m cells, it
+  passed 2.9 times a weir's flow with the sea 3 m deep, 4.4 times with 20 m, and 5.0 times with 40 m.
+- **Drains empty lakes too.** At 12 mm an hour, a closed lake fell 0.29 m in a dry day.
+- **A street that's mostly over cells with no data is reported open,** on the strength of its two ends.
+
+### What else I tried, and found nothing wrong in
+- 2,353 random networks of streets along the grid, bridges, holes and bases, in still water, against a
+  model that I wrote from the README and NOTES.md. They agreed on what's closed, cut off and refused.
+- 150 random dam breaks among buildings, each also turned by 90 degrees. The peaks were the same.
+- 120 rising streams on hills of 1,000 cells with no other deep water. None was 2% over its steady depth.
+- Pumps of 2 and 6 m3/s drawing down a pond, in cells of 1 to 20 m.
+- Three days of tides from `--start 23:59`. The report, closures.csv and the map of times agreed.
+- Plans named `.json` and `...json`, `-` for a file, an empty `--out`, `-o .`, `-o ../up`, a repeated JSON
+  field and a full standard output.
+- The picture inside one of the example's maps, which looks right. I didn't see the labels drawn.
