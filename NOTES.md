@@ -1,10 +1,7 @@
 # Notes
 
 ## Open questions
-- **May `--start` round to the nearest minute, even where that shows a blocked street as open?** The
-  ticket asks for the nearest, but from 09:00 that would give 09:04 for a street that's blocked at
-  09:03:30, against rules 6 and 10. Here the rules win: a closing is rounded down and an opening up.
-  That's the nearest minute except for a closing at 30 to 50 s past, or an opening at 10 or 20 s past.
+None.
 
 ## Rules that must always hold
 1. No water is made or lost: what's stored is exactly the starting water, plus inflow, minus outflow.
