@@ -211,6 +211,39 @@ test "so does one in fine cells, to the east or the north" with scenarios {
   })
 }
 
+// The sea stands 0.16 m over a closed gate, and Quay is behind it. These are their lines.
+fn report_behind_gate(minutes: Int, sea: Str, gate: Str, quay: Str) -> Text {
+  storm = """
+    \{"minutes": {minutes}, "tides": [\{"name": "Sea", "line": {sea}, "level_m": [[0, 3.16]]}]}
+    """
+  plan = """
+    \{"gates": [\{"name": "Slipway", "line": {gate}, "crest_m": 3, "closed_minutes": [[0, 60]]}]}
+    """
+  write_file("storm", storm)
+  write_file("gate.json", plan)
+  write_file("streets", `[{"name": "Quay", "line": ` + quay + "}]")
+  result = run_command("ground storm gate.json --water water --streets streets")
+  result.stdout.words().list().join(" ")
+}
+
+test "the sea that tops a gate floods the street behind it" with scenarios {
+  with_tool(() => {
+    write_file("ground", grid_text(["0 0 0 0 0"]))
+    write_file("water", grid_text(["3.16 {each("0", "0.5")} 0 0 0"]))
+    report = report_behind_gate(4, "[[5, 5]]", "[[15, 5]]", "[[25, 5], [45, 5]]")
+    expect report.contains("Quay 0:01:20") and report.contains("from the sea, m3 261")
+  })
+}
+
+test "so does the sea that tops a thick gate, to the north" with scenarios {
+  with_tool(() => {
+    write_file("ground", grid_text(["0"; 6], 5.0))
+    write_file("water", grid_text(["0", "0", "0", "0.4", "0.4", "3.16"], 5.0))
+    report = report_behind_gate(3, "[[2, 2]]", "[[2, 7], [2, 12]]", "[[2, 17], [2, 27]]")
+    expect report.contains("Quay 0:00:40") and report.contains("from the sea, m3 98")
+  })
+}
+
 fn refusal(exit_code: Int, message: Str) -> CommandResult {
   CommandResult { exit_code, stderr: "flood: {message}\n" }
 }
