@@ -372,7 +372,7 @@ fn Channel.weir_flow(self) -> F64 { 1.7 * @cell_meters * @sea.pow(1.5) }
 test "a gate passes what a weir would, or what a wall would if that's less" (seed: u32) {
   set_time_limit(120s)
   var rng = random.new(seed), channel = any_channel(edit rng)
-  (channel.barrier_cells, channel.is_full) = (1 + rng.below(2), true)
+  (channel.barrier_cells, channel.is_full) = (1 + rng.below(2), rng.below(2) == 0)
   if rng.below(3) == 0 {
     channel.beyond = channel.sea - F64(5 + rng.below(100)) / 1000.0
   }
@@ -388,6 +388,48 @@ test "a gate never passes more than a weir, even with the sea in its own cell" (
   var rng = random.new(seed), channel = any_channel(edit rng)
   channel.sea_cells = 3 + rng.below(2)
   for flow in channel.flows(is_gate: true) { expect flow <= 1.001 * channel.weir_flow() }
+}
+
+test "as much gets over any gate as if its cells were full, and they keep what they had" (
+  seed: u32,
+) {
+  set_time_limit(120s)
+  var rng = random.new(seed)
+
+  // The town is 8 cells by 4, across the border between two patches, with the sea at either end.
+  // Two gates run from north to south, and may slant, cross or lie side by side.
+  rows = List.filled_by(4, _ => {
+    "-9999 ".repeat(28) + List.filled_by(8, _ => "0.{rng.below(9)}").join(" ")
+  })
+
+  city = city_of(rows.map(row => row[..]))
+  ends = List.filled_by(2, _ => (295 + rng.below(50), 295 + rng.below(50)))
+  gated = ends.flat_map(((a, b)) => city.cells_along("g", [(F64(a), 0.0), (F64(b), 40.0)]))
+  gates = ends.map(((a, b)) => """
+    \{"name": "g", "line": [[{a}, 0], [{b}, 40]], "crest_m": 2, "closed_minutes": [[0, 9]]}
+    """)
+  plan = Plan.read(`{"gates": [` + gates.join(", ") + "]}", city)
+  (shore, drains) = ([285, 355][rng.below(2)], [0, 3000][rng.below(2)])
+  text = """
+    \{"minutes": 2, "drains_mm_per_hour": {drains}, "tides": [\{"name": "s",
+    "line": [[{shore}, 0], [{shore}, 40]], "level_m": [[0, 1], [1, 2.{1 + rng.below(6)}], [2, 1.9]]}]}
+    """
+  full = PackedGrid.filled_by(36, 4, cell => {
+    if gated.has(cell) { 2_000_000 - city.ground.at(cell) * 1000 } else { 0 }
+  })
+
+  amounts = List.filled_by(36 * 4, _ => i32(rng.below(2) * rng.below(1_000_000)))
+  partial = PackedGrid.filled_by(36, 4, cell => min(full.at(cell), amounts[cell.y * 36 + cell.x]))
+  town = Scenario { city, storm: Storm.read(text, city), starting_depths: full, flood_depth: 1 }
+  expected = run(town, plan, sharing).water.surface
+  found = run(Scenario { ..town, starting_depths: partial }, plan, sharing).water.surface
+  for at in 0..32 {
+    cell = Cell { x: 28 + at % 8, y: at / 8 }
+    if gated.has(cell) and drains > 0 { continue }
+    expect found.depth(cell) - partial.at(cell) == expected.depth(cell) - full.at(cell)
+    expect found.peak(cell) - partial.at(cell) == expected.peak(cell) - full.at(cell)
+    expect found.depth(cell) >= partial.at(cell)
+  }
 }
 
 test "rain on a wall beside a gate doesn't raise its limit" {
