@@ -19,6 +19,7 @@ None.
 13. A street with no bridge first closes with the first of its cells, and has their greatest peak.
 14. `--start` never alters a saved grid or CSV file, or the report's rows and their order.
 15. The maps and the report give the same time for the same street or place.
+16. A gate's own cells never swallow water that tops it.
 
 ## Other rules
 - Heights, levels and the cells' size are rounded to the millimeter, and flows to the liter a second.
@@ -33,7 +34,11 @@ None.
 - Pumps start off and gates open, and their rules apply from the first step. In a step, the tides and
   rivers come first, then the gates, and then the pumps in the plan's order, each seeing what the one
   before has left. A pump's rate doesn't depend on its lift.
-- Gates move at once. Water in a closed gate's own cells stays there, up to its crest.
+- Gates move at once. What a gate's own cells have when it closes stays there, up to its crest, and so
+  does what rain, a river or a pump puts in them. Water that runs onto it lies on top of the crest, and
+  runs off either side. Drains and pumps take that first. A cell on a tide's line has the tide's level.
+- The depth of a closed gate's cell is what it holds plus what's on top. Streets, the saved grids,
+  gauges and pumps there all take that depth as standing on the ground.
 - Each side of a cell where a closed gate stands above the ground passes at most 1.7 × w × h^1.5 m3/s,
   either way. For water that leaves such a cell, h is its own height over the crest, or that of any
   higher water that runs into it, directly or over other gates' cells. What falls in from a higher bank

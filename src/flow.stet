@@ -42,9 +42,12 @@ pub type Roughness = F64 where 0.01 <= it <= 1.0, "must be from 0.01 to 1"
 
 pub data Physics { cell_size: CellSize, roughness: Roughness }
 
-// `crest` is the height that water has to top to get in or out: the ground, or a closed gate. Water
-// dips as it runs over a gate, so `drawdown` is how far below the upstream level it is there.
-pub data Side { depth: Depth, ground: Height, crest: Height, drawdown: Depth = 0 }
+// `crest` is the height that water has to top to get in or out: the ground, or a closed gate. A
+// gate holds `brim` of its cell's water below that, and the rest lies on top of it. Water dips as
+// it runs over a gate, so `drawdown` is how far below the upstream level it is there.
+pub data Side { depth: Depth, ground: Height, crest: Height, brim: Brim = 0, drawdown: Depth = 0 }
+
+pub type Brim = i32 where 0 <= it <= max_depth
 
 // The range lets a cell's four moves be added up with no test for overflow.
 pub type Move = i32 where -max_move <= it <= max_move
@@ -91,21 +94,26 @@ pub inline fn cross(from: Side, to: Side, current: F32, step: Step) -> Crossing 
   claim if from.depth <= max_depth and level(from) <= to.crest * units_per_mm { result.moved <= 0 }
   claim if to.depth <= max_depth and level(to) <= from.crest * units_per_mm { result.moved >= 0 }
 
+  // What a gate holds below its crest stays there.
+  claim -max(to.depth - to.brim, 0) <= 4 * result.moved <= max(from.depth - from.brim, 0)
+
   // Water that does top a gate is held to a weir's flow, in both directions.
   claim -weir_limit(to, from, step) <= result.moved <= weir_limit(from, to, step)
 
   sill = max(from.crest, to.crest)
   (from_above, to_above) = (depth_above(from, sill), depth_above(to, sill))
   flow_depth = max(from_above, to_above)
-  (deeper, higher) = (from.depth - to.depth, from.ground - to.ground)
+  (deeper, higher) = (from.depth - to.depth, from.crest - to.crest)
 
   // Floats hold small numbers exactly, so `is_small` never changes an answer. The prover can't see
   // that, so those cases are spelled as the quick rule spells them.
-  is_small = (max(from.depth, to.depth) < quick_depth) & (higher.abs() <= max_relief_mm)
+  is_small = (max(from.depth, to.depth) < quick_depth)
+    & (higher.abs() <= max_relief_mm)
+    & (from.brim == to.brim)
   drop = if is_small {
     F32(deeper +% higher *% units_per_mm)
   } else {
-    F32(deeper) + F32(higher) * F32(units_per_mm)
+    F32(deeper) - F32(from.brim - to.brim) + F32(higher) * F32(units_per_mm)
   }
 
   inverse_root = inverse_cube_root(F32(max(flow_depth, 1)))
@@ -122,12 +130,12 @@ pub inline fn cross(from: Side, to: Side, current: F32, step: Step) -> Crossing 
   }
 }
 
-spec fn level(side: Side) -> Int { side.ground * units_per_mm + side.depth }
+spec fn level(side: Side) -> Int { side.crest * units_per_mm + side.depth - side.brim }
 
 inline fn depth_above(side: Side, sill: Height) -> Depth {
   // No water tops a rise of more than `max_depth`, and a greater one wouldn't fit in 32 bits.
-  rise = max(min(sill - side.ground, max_depth / units_per_mm), 0)
-  max(side.depth - rise * units_per_mm, 0)
+  rise = max(min(sill - side.crest, max_depth / units_per_mm), 0)
+  max(side.depth - side.brim - rise * units_per_mm, 0)
 }
 
 inline fn Side.has_gate(self) -> Bool { @crest > @ground }
@@ -150,7 +158,7 @@ inline fn weir_crest(a: Side, b: Side) -> Height {
 
 inline fn head_over(side: Side, crest: Height) -> F32 {
   F32(depth_above(side, crest))
-    + F32(max(side.ground - crest, 0)) * F32(units_per_mm)
+    + F32(max(side.crest - crest, 0)) * F32(units_per_mm)
     + F32(side.drawdown)
 }
 
@@ -205,7 +213,7 @@ pub proof fn no_cell_goes_negative(cell: Side, around: [Side; 4], currents: [F32
 
 // A face that's the side of a closed gate's cell passes at most 1.7 * width * head^1.5 m3/s.
 pub proof fn gate_is_a_weir(from: Side, to: Side, gate: Side, physics: Physics, ms: Int) {
-  require gate == from or gate == to, gate.crest > gate.ground
+  require gate == from or gate == to, gate.crest > gate.ground, from.has_gate() or from.brim == 0
   require 0 < ms <= 10_000, from.depth <= max_depth, level(from) > gate.crest * 1000
 
   spec head = level(from) + from.drawdown - gate.crest * 1000

@@ -300,7 +300,13 @@ fn Party.step(edit self, ms: Int) {
     }
   }
 
-  claim before Plan.measure_drawdowns(_, _, which) { Plan.operate(variant: which) returned _ }
+  claim before Plan.measure_brims(_, _, which) { Plan.operate(variant: which) returned _ }
+  claim before Plan.measure_drawdowns(_, _, which) { Plan.measure_brims(variant: which) returned _ }
+
+  // What has run onto a gate is told apart from the rain that falls there.
+  claim before Plan.note_overflow(_, _, _) {
+    Water.step returned _ and Water.end_spell never called
+  }
 
   // What flows into an intake is counted in the same step, before any cell is given its time.
   claim if succeeds {
@@ -325,6 +331,7 @@ fn Party.step(edit self, ms: Int) {
 
     if not has(@variants(), variant) { continue }
     @plans[variant].operate(edit @water, @now, ms, variant)
+    @plans[variant].measure_brims(edit @water, variant)
     @plans[variant].measure_drawdowns(edit @water, variant)
     @plans[variant].await_inflow(edit @water, variant)
   }
@@ -332,7 +339,9 @@ fn Party.step(edit self, ms: Int) {
   @now += ms
   @water.step(@storm.physics.step(ms), @storm.tide_levels(@now))
   for variant in 0..max_variants {
-    if has(@variants(), variant) { @plans[variant].count_inflow(edit @water, ms, variant) }
+    if not has(@variants(), variant) { continue }
+    @plans[variant].note_overflow(@water, variant)
+    @plans[variant].count_inflow(edit @water, ms, variant)
   }
 
   if @now % spell_ms != 0 {

@@ -432,6 +432,33 @@ test "as much gets over any gate as if its cells were full, and they keep what t
   }
 }
 
+test "what rain or a river puts in a closed gate's cell stays there, up to the crest" {
+  source = each(
+    `"rain_mm_per_hour": [[0, 6000]]`,
+    `"rivers": [{"name": "r", "line": [[5, 5]], "m3_per_second": [[0, 0.2]]}]`,
+  )
+  gate = `{"gates": [{"name": "g", "line": [[5, 5]], "crest_m": 0.15, "closed_minutes": [[0, 9]]}]}`
+  (minutes, kept) = each((1, 100_000), (2, 150_000))
+  yard = scenario(["0 -9"], "\{" + `"minutes": ` + "{minutes}, {source}}")
+  outcome = run(yard, Plan.read(gate, yard.city), sharing)
+  expect outcome.depth(0) >= kept
+  expect (outcome.depth(1) > outcome.water.ledger().rain / 2) == (minutes == 2)
+}
+
+test "a gate that closes where another is overtopped traps that water only if it's higher" {
+  crest = each(0.5, 1.0, 9.0)
+  yard = scenario(
+    ["0 0 -99"],
+    `{"minutes": 5, "tides": [{"name": "s", "line": [[5, 5]], "level_m": [[0, 2], [1, 2], [2, 0]]}]}`,
+  )
+  gates = """
+    \{"gates": [\{"name": "a", "line": [[15, 5]], "crest_m": 1, "closed_minutes": [[0, 9]]},
+    \{"name": "b", "line": [[15, 5]], "crest_m": {crest}, "closed_minutes": [[1, 9]]}]}
+    """
+  left = run(yard, Plan.read(gates, yard.city), sharing).depth(1)
+  expect if crest > 1.0 { left > 300_000 } else { left < 5000 }
+}
+
 test "rain on a wall beside a gate doesn't raise its limit" {
   yard = scenario(
     ["9 0 0"],

@@ -10,8 +10,8 @@ import masks
 import cpu/simd512
 import ./block { Lane, block_of, block_side, east_of, lanes, north_of, west_of }
 import ./flow {
-  Crossing, Currents, Driven, Limits, Move, QuickSide, Relief, Resisted, Side, Sides, Slowed, Step,
-  no_crossing, no_limits, still,
+  Brim, Crossing, Currents, Driven, Limits, Move, QuickSide, Relief, Resisted, Side, Sides, Slowed,
+  Step, no_crossing, no_limits, still,
 }
 import ./grid { Cell }
 import ./packed_grid { PackedGrid }
@@ -105,13 +105,19 @@ type Record {
 
 // What `flow.cross` needs, where the quick rule won't do.
 type Terrain { ground: [Height; ringed_size], gates: Box<Gates>? = none }
-type Gates { crest: Crests, drawdown: Drawdowns = no_drawdown }
+type Gates { crest: Crests, brim: Brims = no_brim, drawdown: Drawdowns = no_drawdown }
 type Crests = [Height; ringed_size]
+type Brims = [Brim; ringed_size]
 type Drawdowns = [Depth; ringed_size]
+const no_brim: Brims = [0; ringed_size]
 const no_drawdown: Drawdowns = [0; ringed_size]
 
 inline fn Terrain.crest(self) -> read Crests {
   if @gates is some(gates) { gates.value.crest } else { @ground }
+}
+
+inline fn Terrain.brim(self) -> read Brims {
+  if @gates is some(gates) { gates.value.brim } else { no_brim }
 }
 
 inline fn Terrain.drawdown(self) -> read Drawdowns {
@@ -119,7 +125,7 @@ inline fn Terrain.drawdown(self) -> read Drawdowns {
 }
 
 // These are as in a Side.
-pub data Crest { height: Height, drawdown: Depth = 0 }
+pub data Crest { height: Height, brim: Brim = 0, drawdown: Depth = 0 }
 
 type Times = [[i32; lanes]; blocks]
 
@@ -540,7 +546,8 @@ pub fn Patch.set_crest(edit self, ground: PackedGrid, x: HaloOffset, y: HaloOffs
   @need_terrain(ground)
   edit terrain = @terrain else panic("it was just made")
   var gates = terrain.gates.take() else Box.of(Gates { crest: terrain.ground })
-  (gates.crest[index(x, y)], gates.drawdown[index(x, y)]) = (crest.height, crest.drawdown)
+  at = index(x, y)
+  (gates.crest[at], gates.brim[at], gates.drawdown[at]) = (crest.height, crest.brim, crest.drawdown)
   terrain.gates = gates
 }
 

@@ -141,10 +141,31 @@ inline fn Cells.plain_moves(
   proof is_still_to_come(sweep, block, self)
   (depth, ground, crest) =
     (around(@depth, block), around(terrain.ground, block), around(terrain.crest(), block))
-  drawdown = around(terrain.drawdown(), block)
-  own = Banks { depth: depth.0, ground: ground.0, crest: crest.0, drawdown: drawdown.0 }
-  to_east = Banks { depth: depth.1, ground: ground.1, crest: crest.1, drawdown: drawdown.1 }
-  to_south = Banks { depth: depth.2, ground: ground.2, crest: crest.2, drawdown: drawdown.2 }
+  (brim, drawdown) = (around(terrain.brim(), block), around(terrain.drawdown(), block))
+  own = Banks {
+    depth: depth.0,
+    ground: ground.0,
+    crest: crest.0,
+    brim: brim.0,
+    drawdown: drawdown.0,
+  }
+
+  to_east = Banks {
+    depth: depth.1,
+    ground: ground.1,
+    crest: crest.1,
+    brim: brim.1,
+    drawdown: drawdown.1,
+  }
+
+  to_south = Banks {
+    depth: depth.2,
+    ground: ground.2,
+    crest: crest.2,
+    brim: brim.2,
+    drawdown: drawdown.2,
+  }
+
   prove every x in 0..side, y in 0..side {
     k = lane_at(x, y)
     if is_in(block, x, y) {
@@ -181,6 +202,7 @@ data Banks {
   depth: [Held; lanes],
   ground: [Height; lanes],
   crest: [Height; lanes],
+  brim: [Brim; lanes],
   drawdown: [Depth; lanes],
 }
 
@@ -194,6 +216,7 @@ inline fn Terrain.beyond(self, edge: Edge, start: Int, half: Half) -> Banks {
     depth: load(edge, half * lanes),
     ground: load(@ground, at),
     crest: load(@crest(), at),
+    brim: load(@brim(), at),
     drawdown: load(@drawdown(), at),
   }
 }
@@ -208,6 +231,7 @@ inline fn Terrain.first_row(self, depth: [Held; padded_size], half: Half) -> Ban
     depth: half_row(depth, half, 0),
     ground: half_row(@ground, half, 0),
     crest: half_row(@crest(), half, 0),
+    brim: half_row(@brim(), half, 0),
     drawdown: half_row(@drawdown(), half, 0),
   }
 }
@@ -217,15 +241,22 @@ inline fn Terrain.first_column(self, depth: [Held; padded_size], half: Half) -> 
     depth: half_column(depth, half, 0),
     ground: half_column(@ground, half, 0),
     crest: half_column(@crest(), half, 0),
+    brim: half_column(@brim(), half, 0),
     drawdown: half_column(@drawdown(), half, 0),
   }
 }
 
 inline fn Banks.side(self, k: Lane) -> Side {
-  Side { depth: @depth[k], ground: @ground[k], crest: @crest[k], drawdown: @drawdown[k] }
+  Side {
+    depth: @depth[k],
+    ground: @ground[k],
+    crest: @crest[k],
+    brim: @brim[k],
+    drawdown: @drawdown[k],
+  }
 }
 
-inline fn Banks.ungated(self) -> Banks { Banks { ..self, crest: @ground } }
+inline fn Banks.ungated(self) -> Banks { Banks { ..self, crest: @ground, brim: [0; lanes] } }
 
 inline fn Banks.cross(self, to: Banks, step: Step, edit currents: Currents) -> Moves {
   claim every k in 0..lanes {

@@ -1,6 +1,6 @@
 // The plain version of Surface: one grid, with no patches, halos, threads or sleeping. It shares
 // only the rule for one face with the real code, and flow.tests checks that against theory.
-import ./flow { Side, Step }
+import ./flow { Brim, Side, Step }
 import ./grid { Grid }
 import ./units { Depth, Height, wall }
 
@@ -8,6 +8,7 @@ pub data PlainSurface {
   width: Int,
   ground: List<Height>,
   crest: List<Height>,
+  brim: List<Brim>,
   drawdown: List<Depth>,
   depth: List<Int>,
   peak: List<Int>,
@@ -31,6 +32,7 @@ pub fn PlainSurface.new(ground: Grid<Height>) -> PlainSurface {
     width: ground.width,
     ground: ground.cells,
     crest: ground.cells,
+    brim: List.filled(size, 0),
     drawdown: List.filled(size, 0),
     depth: List.filled(size, 0),
     peak: List.filled(size, 0),
@@ -67,6 +69,7 @@ pub fn PlainSurface.step(edit self, step: Step) {
     depth: i32(@depth[at]),
     ground: @ground[at],
     crest: @crest[at],
+    brim: @brim[at],
     drawdown: @drawdown[at],
   })
 

@@ -2,6 +2,7 @@
 import json { Json }
 import ./city { City, Point }
 import ./controls { Gauge, Pump, Switch }
+import ./flow { Brim }
 import ./grid { Cell }
 import ./invalid { Invalid, read_json }
 import ./meter { Milliseconds }
@@ -37,7 +38,7 @@ pub type Plan {
   pub readonly stations: List<Station>,
   pub readonly gates: List<Gate>,
   intakes: List<Intake>,
-  raised: Map<Cell, Height> = Map(),  // The crests that closed gates hold above the ground.
+  raised: Map<Cell, Barrier> = Map(),
 }
 
 pub type Station { pub readonly name: Text, pub readonly pump: Pump, intake: Cell, outlet: Cell? }
@@ -56,6 +57,10 @@ pub type Gate {
 }
 
 type Trigger { gauge: Cell, switch: Switch }
+
+// A cell where a closed gate stands above the ground. `brim` is as in a Side, and can be up to
+// `room`. `depth` is what the cell had when it was last looked at.
+type Barrier { crest: Height, room: Brim, is_tidal: Bool, brim: Brim = 0, depth: Depth = 0 }
 
 pub fn Plan.empty() -> Plan { Plan { stations: [], gates: [], intakes: [] } }
 
@@ -275,16 +280,27 @@ fn Plan.work_gates(edit self, edit water: Water, now: Size, ms: Milliseconds, va
     was_closed = @gates[at].is_closed
     @gates[at].update(water, variant, now, ms)
     if @gates[at].is_closed == was_closed { continue }
-    for cell in @gates[at].cells {
-      height = @crest_at(cell, water)
-      water.set_crest(cell, Crest { height }, variant)
-      if height > water.surface.ground.at(cell) {
-        @raised[cell] = height
-      } else {
-        _ = @raised.swap_remove(cell)
-      }
+    for cell in copy @gates[at].cells {
+      crest = @move_crest(cell, water)
+      water.set_crest(cell, crest, variant)
     }
   }
+}
+
+fn Plan.move_crest(edit self, cell: Cell, water: Water) -> Crest {
+  (height, ground) = (@crest_at(cell, water), water.surface.ground.at(cell))
+  earlier = @raised.swap_remove(cell)
+  if height == ground { return Crest { height } }
+  room = i32(min(Int(height - ground) * units_per_mm, max_depth))
+  var barrier = Barrier { crest: height, room, is_tidal: water.is_tidal(cell) }
+
+  // Only a crest that rises traps the water that was running over the cell.
+  if earlier is some(was) and was.crest >= height {
+    (barrier.brim, barrier.depth) = (was.brim, was.depth)
+  }
+
+  @raised[cell] = barrier
+  Crest { height, brim: barrier.brim }
 }
 
 fn Gate.update(edit self, water: Water, variant: Variant, now: Size, ms: Milliseconds) {
@@ -307,8 +323,47 @@ fn Plan.crest_at(self, cell: Cell, water: Water) -> Height {
   crest
 }
 
-// Call this just before the water moves. A weir's flow goes by the level upstream, which the far
-// side of a gate can't see, so this tells each overtopped cell how far it is below that.
+// Call this just before the water moves. It tells each closed gate's cell how much of its water is
+// trapped below the crest.
+pub fn Plan.measure_brims(edit self, edit water: Water, variant: Variant) {
+  claim water.surface.has_depths_of(old water.surface)
+  claim water.surface.has_times_of(old water.surface)
+  claim before Water.set_crest(_, _, _, gated) { gated == variant }
+
+  for cell, edit barrier in @raised {
+    before = barrier.brim
+    barrier.trap(water.surface.depth_in(variant, cell))
+    if barrier.brim == before { continue }
+    water.set_crest(cell, Crest { height: barrier.crest, brim: barrier.brim }, variant)
+  }
+}
+
+// A gate traps what its cell had when it closed, and what rain, a river or a pump has put there
+// since the last step. Drains and pumps take from the top. On a tide's line, the level is the
+// sea's.
+fn Barrier.trap(edit self, depth: Depth) {
+  // What a step has left on top of a gate is never swallowed.
+  claim if not @is_tidal {
+    depth - @brim >= min(depth, old @depth) - old @brim and @brim <= depth
+  }
+
+  // What's trapped stays so, for as long as it's there and below the crest.
+  claim min(min(old @brim, depth), @room) <= @brim <= @room
+
+  @brim = if @is_tidal { @room } else { min(min(@brim + max(depth - @depth, 0), depth), @room) }
+  @depth = depth
+}
+
+// Call this just after the water moves, so that what has run onto a gate isn't trapped there.
+pub fn Plan.note_overflow(edit self, water: Water, variant: Variant) {
+  for cell, edit barrier in @raised { barrier.depth = water.surface.depth_in(variant, cell) }
+}
+
+// The water on top of the gate.
+fn Barrier.overflow(self) -> Gauge { Gauge { ground: @crest, depth: max(@depth - @brim, 0) } }
+
+// Call this after `measure_brims`. A weir's flow goes by the level upstream, which the far side of
+// a gate can't see, so this tells each overtopped cell how far it is below that.
 pub fn Plan.measure_drawdowns(self, edit water: Water, variant: Variant) {
   claim water.surface.has_depths_of(old water.surface)
   claim water.surface.has_times_of(old water.surface)
@@ -316,49 +371,49 @@ pub fn Plan.measure_drawdowns(self, edit water: Water, variant: Variant) {
   claim before gauge_at(_, _, gauged) { gauged == variant }
 
   var upstream = Map<Cell, Int>()
-  for (cell, level) in @overtopped_cells(water, variant) {
-    fed_from = @upstream_level(cell, upstream, water, variant)
+  for (cell, level) in @overtopped_cells() {
+    fed_from = @upstream_level(cell, level, upstream, water, variant)
     upstream[cell] = fed_from
-    crest = Crest { height: @raised[cell], drawdown: i32(fed_from - level) }
+    barrier = @raised[cell]
+    crest = Crest { height: barrier.crest, brim: barrier.brim, drawdown: i32(fed_from - level) }
     water.set_crest(cell, crest, variant)
   }
 }
 
 // Returns them with their water levels, the highest first, so each follows those that feed it.
-fn Plan.overtopped_cells(self, water: Water, variant: Variant) -> List<(Cell, Int)> {
+fn Plan.overtopped_cells(self) -> List<(Cell, Int)> {
   var found = List<(Cell, Int)>()
-  for cell, crest in @raised {
-    gauge = gauge_at(cell, water, variant)
-    if gauge.above(crest) > 0 { found.push((cell, gauge.above(0))) }
+  for cell, barrier in @raised {
+    overflow = barrier.overflow()
+    if overflow.depth > 0 { found.push((cell, overflow.above(0))) }
   }
 
   found.sort_by_int(((_, level)) => -level)
   found
 }
 
-// Returns the level of the highest water that runs into a gate's cell, or else the cell's own.
+// Returns the level of the highest water that runs into a gate's cell, or else the cell's `own`.
 // `known` has that for the gates' cells that are higher, since water may have to cross several.
 fn Plan.upstream_level(
   self,
   cell: Cell,
+  own: Int,
   known: Map<Cell, Int>,
   water: Water,
   variant: Variant,
 ) -> Int {
-  (own, crest) = (gauge_at(cell, water, variant).above(0), @raised[cell])
+  crest = @raised[cell].crest
   var highest = own
   for toward in Direction.all {
     (x, y) = (cell.x + toward.dx, cell.y + toward.dy)
     if water.surface.ground.get(x, y) is none { continue }
     beside = Cell { x, y }
-    gauge = gauge_at(beside, water, variant)
-    if gauge.above(0) <= own { continue }
-    sill = max(crest, @raised.get(beside) else gauge.ground)
-    if gauge.above(sill) <= 0 { continue }
+    gauge = @raised.get(beside)?.overflow() else gauge_at(beside, water, variant)
+    if gauge.depth == 0 or gauge.above(0) <= own { continue }
 
     // What falls from a higher sill counts by its depth there, or rain on a wall would be a head.
     level = known.get(beside) else gauge.above(0)
-    highest = max(highest, level - Int(sill - crest) * units_per_mm)
+    highest = max(highest, level - Int(max(gauge.ground - crest, 0)) * units_per_mm)
   }
 
   highest

@@ -227,6 +227,7 @@ pub spec fn QuickSide.describes(self, side: Side, ceiling: Int) -> Bool {
   @depth == side.depth
     and @depth < quick_depth
     and side.crest == side.ground
+    and side.brim == 0
     and if side.ground == wall {
       @relief == 0 and @depth == 0
     } else {
@@ -251,9 +252,9 @@ pub proof fn face_is_dry(from: Side, to: Side, current: F32, step: Step) {
   claim identical(cross(from, to, current, step), no_crossing)
 
   spec deeper = from.depth - to.depth
-  spec higher = from.ground - to.ground
+  spec higher = from.crest - to.crest
   current_dies(F32(deeper +% higher *% units_per_mm), step)
-  current_dies(F32(deeper) + F32(higher) * F32(units_per_mm), step)
+  current_dies(F32(deeper) - F32(from.brim - to.brim) + F32(higher) * F32(units_per_mm), step)
 }
 
 proof fn current_dies(drop: F32, step: Step) {

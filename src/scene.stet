@@ -36,7 +36,13 @@ spec fn Scene.plain_side(self, terrain: Terrain, x: Int, y: Int) -> Side {
 spec fn Terrain.side(self, at: Int, depth: Held) -> Side {
   require 0 <= at < ringed_size
 
-  Side { depth, ground: @ground[at], crest: @crest()[at], drawdown: @drawdown()[at] }
+  Side {
+    depth,
+    ground: @ground[at],
+    crest: @crest()[at],
+    brim: @brim()[at],
+    drawdown: @drawdown()[at],
+  }
 }
 
 spec fn Scene.crossing(self, x: Int, y: Int, to_x: Int, to_y: Int, current: F32) -> Crossing {

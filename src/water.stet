@@ -39,6 +39,7 @@ pub type Water {
   pub readonly surface: Surface,
   ledgers: [Ledger; max_variants],
   sea_beds: List<Height> = [],  // The lowest ground under each tide.
+  tidal: Set<Cell> = Set(),
 }
   // So the claims of Surface's methods apply to every call that a forecast makes.
   claim @surface.is_sound()
@@ -67,6 +68,7 @@ pub type ParkedWater {
   pub readonly surface: ParkedSurface,
   ledgers: [Ledger; max_variants],
   sea_beds: List<Height>,
+  tidal: Set<Cell>,
 }
   claim @surface.is_sound()
 
@@ -74,14 +76,14 @@ pub fn Water.park(edit self, leaving: Variants) -> ParkedWater {
   claim @surface.has_times_of(old @surface) and result.surface.has_times_of(old @surface)
 
   surface = @surface.park(leaving)
-  ParkedWater { surface, ledgers: @ledgers, sea_beds: @sea_beds }
+  ParkedWater { surface, ledgers: @ledgers, sea_beds: @sea_beds, tidal: @tidal }
 }
 
 pub fn ParkedWater.resume(take self) -> Water {
   claim (old @surface).has_times_of(result.surface)
 
-  ParkedWater { surface, ledgers, sea_beds } = take self
-  Water { surface: surface.resume(), ledgers, sea_beds }
+  ParkedWater { surface, ledgers, sea_beds, tidal } = take self
+  Water { surface: surface.resume(), ledgers, sea_beds, tidal }
 }
 
 pub fn Water.ledger(self) -> Ledger {
@@ -159,7 +161,10 @@ pub fn Water.add_tide(edit self, cells: [Cell]) {
 
   @surface.add_tide(@sea_beds.size, cells)
   @sea_beds.push(cells.map(cell => @surface.ground.at(cell)).min() else wall)
+  @tidal.extend(cells)
 }
+
+pub fn Water.is_tidal(self, cell: Cell) -> Bool { @tidal.has(cell) }
 
 // Lets each tide fill or empty its cells to its own level. They're in the order that they were
 // added.

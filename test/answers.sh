@@ -19,6 +19,6 @@ for name in town valley; do
 done > sums
 
 diff sums - <<'END'
-town 1290845435 2486336
+town 1856698795 2486412
 valley 1974088006 3258057
 END
