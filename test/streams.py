@@ -3,6 +3,7 @@
 import json
 import os
 import pathlib
+import random
 import subprocess
 
 NO_DATA = -9999
@@ -45,5 +46,37 @@ def check_hill_above_harbor(harbor):
     assert 0.13 < peak < 1.02 * 0.5 / 2.6, f"above a harbor of {harbor} m, it peaks at {peak} m"
 
 
+def check_stream(cell, slope, roughness, flow, pond, rise=2):
+    """`flow` is for each meter of width, and rises for `rise` minutes. A walled-off pond is `pond` m deep."""
+    length = 600
+    manning = (flow * roughness / slope**0.5) ** 0.6
+    deepest = max(manning, flow / 2.6)
+    storm = {
+        "minutes": rise + 1 + round(2 * length * cell * deepest / flow / 60),
+        "roughness": roughness,
+        "rivers": [{"name": "Stream", "line": [[0, 0]], "m3_per_second": [[0, 0], [rise, flow * cell]]}],
+        "tides": [tide([[(length - 0.5) * cell, 0]], -9999), tide([[(length + 1.5) * cell, 0]], 0)],
+    }
+    ground = [9000 - slope * cell * x for x in range(length)] + [NO_DATA, -pond]
+    (peaks,), (finals,) = forecast([ground], cell, storm)
+    peak, steady = max(peaks[:length]), finals[50]
+    case = f"{cell, slope, roughness, flow, pond, rise}: peaks at {peak} m, and settles at {steady} m"
+    assert 0.98 * manning < steady < 1.01 * deepest, case
+    assert peak < 1.02 * steady, case
+
+
 check_hill_above_harbor(2)
 check_hill_above_harbor(20)
+check_stream(1, 0.05, 0.03, 2, pond=20)
+check_stream(1, 0.05, 0.03, 2, pond=999)
+
+draw = random.Random(0)
+for _ in range(24):
+    check_stream(
+        cell=draw.choice([1, 1, 2, 5, 10, 100]),
+        slope=draw.randint(1, 15) / 100,
+        roughness=draw.randint(10, 40) / 1000,
+        flow=round(draw.uniform(0.3, 2) ** 2, 2),
+        pond=round(2 ** draw.uniform(1, 8)),
+        rise=draw.randint(1, 5),
+    )
