@@ -27,9 +27,10 @@ const least_design_depth = 4.0
 // These equations leave out the momentum that water carries along. So where a flood, which travels
 // at 5/3 of the water's speed, outruns its own ripples, they'd heap it into waves many times its
 // true depth. Such water is *hastened*: push and friction both act on it faster, which leaves its
-// steady speed as it was. Its ripples then travel as if it were deeper, though never deeper than
-// this many units. That outruns any flood at 2.6 m/s, and more would need shorter steps.
-const hastened_depth: F32 = 2e6
+// steady speed as it was. Its ripples then travel as if it were deeper, though they're never
+// hastened across more than this share of a cell in a step. Water crosses at most a quarter, so
+// that outruns any flood, however short the steps are.
+const ripple_reach = 0.42
 
 // Each meter of a weir passes this many m3/s, times the head in meters to the power of 1.5.
 const weir_coefficient = 1.7
@@ -57,7 +58,15 @@ const max_move = max_depth / 4
 pub data Crossing { moved: Move, current: F32 }
 
 // The factors that are the same for every face in a step.
-pub type Step { seconds: F32, per_second: F32, push: F32, drag: F32, haste: F32, weir: F32 }
+pub type Step {
+  seconds: F32,
+  per_second: F32,
+  push: F32,
+  drag: F32,
+  haste: F32,
+  hastened_depth: F32,
+  weir: F32,
+}
   claim 0.0 < @per_second <= 1e4 and @push.abs() <= 1e15 and @haste.abs() <= 1e15
 
 pub fn Physics.step(self, ms: Int) -> Step {
@@ -65,6 +74,7 @@ pub fn Physics.step(self, ms: Int) -> Step {
 
   seconds = F64(ms) / 1000.0
   meters = F64(@cell_size) / 1000.0
+  ripple_speed = ripple_reach * meters / seconds
 
   // The powers of ten are there because depths and currents are in units, and not in meters.
   Step {
@@ -73,6 +83,7 @@ pub fn Physics.step(self, ms: Int) -> Step {
     push: F32(gravity * seconds / (meters * meters) * 1e-6),
     drag: F32(gravity * seconds * @roughness * @roughness * meters * 1e8),
     haste: F32(3.0 * meters / (gravity * gravity * seconds * @roughness * @roughness) * 1e-2),
+    hastened_depth: F32(ripple_speed * ripple_speed / gravity * 1e6),
     weir: F32(weir_coefficient * seconds / meters * 1e-3),
   }
 }
@@ -171,7 +182,8 @@ inline fn over_weir(head: F32, weir: F32) -> Depth {
 inline fn forces(depth: F32, inverse_root: F32, drop: F32, step: Step) -> (F32, F32) {
   push = step.push * depth * drop
   squared = inverse_root * inverse_root
-  haste = limited(step.haste * push.abs() * squared, 1.0, hastened_depth * inverse_root * squared)
+  haste =
+    limited(step.haste * push.abs() * squared, 1.0, step.hastened_depth * inverse_root * squared)
   (push * haste, step.drag * haste)
 }
 

@@ -19,6 +19,6 @@ for name in town valley; do
 done > sums
 
 diff sums - <<'END'
-town 1856698795 2486412
-valley 1974088006 3258057
+town 3820765226 2486440
+valley 1291951253 3257999
 END
