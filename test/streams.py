@@ -65,6 +65,30 @@ def check_stream(cell, slope, roughness, flow, pond, rise=2):
     assert peak < 1.02 * steady, case
 
 
+def check_slanting_stream(cell, slope, roughness, flow, pond, slant=1):
+    """Its street is 11 cells from north to south, and goes `slant` cells south for each one east."""
+    length, width, along = 400, 11, (1 + slant**2) ** 0.5
+    ground = [[NO_DATA] * length for _ in range(length + width)]
+    for x in range(length):
+        for y in range(int(x * slant), int(x * slant) + width):
+            ground[y][x] = 9000 - round(slope * cell / along, 3) * (x + slant * y)
+    ground[-1][2] = -pond
+    east, north = length * cell, len(ground) * cell
+    rate = flow * width * cell / along
+    storm = {
+        "minutes": 4 + round(length * cell / 30),
+        "roughness": roughness,
+        "rivers": [{"name": "Stream", "line": [[0, 0], [0, north]], "m3_per_second": [[0, 0], [2, rate]]}],
+        "tides": [tide([[east, 0], [east, north]], -9999), tide([[2.5 * cell, 0]], 0)],
+    }
+    peaks, finals = forecast(ground, cell, storm)
+    for x in range(2 * width, length - 2 * width):
+        y = int(x * slant) + width // 2
+        peak, steady = peaks[y][x], finals[y][x]
+        case = f"{cell, slope, roughness, flow, pond, slant}: peaks at {peak} m, and ends at {steady} m"
+        assert 0 < peak < 1.02 * steady, case
+
+
 check_hill_above_harbor(2)
 check_hill_above_harbor(20)
 check_stream(1, 0.05, 0.03, 2, pond=20)
@@ -79,4 +103,17 @@ for _ in range(24):
         flow=round(draw.uniform(0.3, 2) ** 2, 2),
         pond=round(2 ** draw.uniform(1, 8)),
         rise=draw.randint(1, 5),
+    )
+
+check_slanting_stream(1, 0.05, 0.03, 2, pond=2)
+check_slanting_stream(1, 0.05, 0.03, 2, pond=20)
+check_slanting_stream(1, 0.04, 0.04, 2.38, pond=5.5)  # It's just short of the top speed.
+for _ in range(8):
+    check_slanting_stream(
+        cell=draw.choice([1, 2, 5]),
+        slope=draw.randint(2, 8) / 100,
+        roughness=draw.randint(10, 30) / 1000,
+        flow=draw.randint(3, 20) / 10,
+        pond=round(2 ** draw.uniform(1, 6)),
+        slant=draw.choice([1, 1, 0.5]),
     )
