@@ -28,9 +28,10 @@ const least_design_depth = 4.0
 // at 5/3 of the water's speed, outruns its own ripples, they'd heap it into waves many times its
 // true depth. Such water is *hastened*: push and friction both act on it faster, which leaves its
 // steady speed as it was. Its ripples then travel as if it were deeper, though they're never
-// hastened across more than this share of a cell in a step. Water crosses at most a quarter, so
-// that outruns any flood, however short the steps are.
-const ripple_reach = 0.42
+// hastened across more than this share of a cell in a step, as the water's own limit is a share
+// too. With less, the fastest floods still outrun them along a diagonal. From about 0.55, choppy
+// water may never settle.
+const ripple_reach = 0.53
 
 // Each meter of a weir passes this many m3/s, times the head in meters to the power of 1.5.
 const weir_coefficient = 1.7
@@ -82,7 +83,7 @@ pub fn Physics.step(self, ms: Int) -> Step {
     per_second: F32(1.0 / seconds),
     push: F32(gravity * seconds / (meters * meters) * 1e-6),
     drag: F32(gravity * seconds * @roughness * @roughness * meters * 1e8),
-    haste: F32(3.0 * meters / (gravity * gravity * seconds * @roughness * @roughness) * 1e-2),
+    haste: F32(6.0 * meters / (gravity * gravity * seconds * @roughness * @roughness) * 1e-2),
     hastened_depth: F32(ripple_speed * ripple_speed / gravity * 1e6),
     weir: F32(weir_coefficient * seconds / meters * 1e-3),
   }
@@ -177,8 +178,9 @@ inline fn over_weir(head: F32, weir: F32) -> Depth {
   i32((weir * head * head.sqrt()).to_int_clamped(0, max_move))
 }
 
-// Returns a face's push and drag. They're hastened by three times the square of the Froude number
-// that steady flow would have at this depth and slope, which is a little over (5/3)^2 times.
+// Returns a face's push and drag. They're hastened by six times the square of the Froude number
+// that steady flow would have at this depth and slope. That's a little over twice (5/3)^2, since a
+// face sees only half the square of a diagonal stream's speed.
 inline fn forces(depth: F32, inverse_root: F32, drop: F32, step: Step) -> (F32, F32) {
   push = step.push * depth * drop
   squared = inverse_root * inverse_root

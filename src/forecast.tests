@@ -192,6 +192,26 @@ test "ripples on deep water die away" {
   }
 }
 
+test "choppy, shallow water settles, however deep the water elsewhere" {
+  set_time_limit(120s)
+  row = "0 ".repeat(24) + "-9999 0"
+  (city, pond) = (city_of(List.filled(24, row[..]), 20.0), each(2, 50, 1000))
+  var rng = random.new(1)
+  heaps = List.filled_by(24 * 24, _ => 3_000_000 + rng.below(2_700_000))
+  depths = PackedGrid.filled_by(26, 24, cell => i32(match cell.x {
+    24 => 0
+    25 => pond * 1_000_000
+    else => heaps[cell.y * 24 + cell.x]
+  }))
+
+  storm = Storm.read(`{"minutes": 20, "roughness": 0.02}`, city)
+  outcome =
+    run(Scenario { city, starting_depths: depths, storm, flood_depth: 1 }, Plan.empty(), sharing)
+  for x in 1..24 {
+    expect (outcome.depth(x) - outcome.depth(x - 1)).abs() < 40_000
+  }
+}
+
 // It lifts water out of the city, from the middle of a cell.
 fn pump_text(city: City, intake: Cell, rate: F64, on_mm: Int, off_mm: Int) -> Text {
   east = (F64(intake.x) + 0.5) * city.frame.cell_meters

@@ -19,6 +19,6 @@ for name in town valley; do
 done > sums
 
 diff sums - <<'END'
-town 3820765226 2486440
-valley 1291951253 3257999
+town 2842119510 2486414
+valley 980377187 3258104
 END
