@@ -686,6 +686,75 @@ test "places are refused if there are no streets, or none that lead to one" with
   })
 }
 
+// The ground is 10 flat cells by 10, but for one pit with half a meter of water in it.
+fn write_square_with_pit(row: Size, column: Size) {
+  for (name, value) in [("ground", "-1"), ("water", "0.5")] {
+    var rows = List.filled(10, "0 ".repeat(10))
+    rows[row] = "0 ".repeat(column) + value + " 0".repeat(9 - column)
+    write_file(name, grid_text(rows.map(text => text[..])))
+  }
+
+  write_file("storm", `{"minutes": 1}`)
+}
+
+test "a junction or a place at a corner is on the diagonal street through it" with scenarios {
+  with_tool(() => {
+    write_square_with_pit(9, 4)
+    high = each("[[5, 5], [95, 95]]", "[[95, 95], [5, 5]]", "[[3, 3], [97, 97]]")
+    (side, clinic) =
+      each((`{"name": "Side", "line": [[50, 50], [95, 5]]}, `, "[95, 5]"), ("", "[50, 50]"))
+    write_file(
+      "streets",
+      """
+        [\{"name": "High", "line": {high}}, {side}\{"name": "Low", "line": [[5, 5], [95, 5]]}]
+        """,
+    )
+    write_file(
+      "places",
+      """
+        [\{"name": "Depot", "point": [3, 3], "base": true}, \{"name": "Clinic", "point": {clinic}}]
+        """,
+    )
+    _ = tables_after(["impassable streets 1", "places cut off 0"], "{with_places} --water water")
+  })
+}
+
+test "a street through a pit's corner closes only if the pit is south of that" with scenarios {
+  with_tool(() => {
+    write_square_with_pit(5, 5)
+    (a, b, count) = each(
+      ("[45, 45]", "[55, 55]", 2),
+      ("[65, 45]", "[55, 55]", 2),
+      ("[55, 35]", "[45, 45]", 0),
+      ("[55, 35]", "[65, 45]", 0),
+    )
+    write_file(
+      "streets",
+      """
+        [\{"name": "Up", "line": [{a}, {b}]}, \{"name": "Down", "line": [{b}, {a}]}]
+        """,
+    )
+    _ = tables_after(["impassable streets {count}"], "ground storm --water water --streets streets")
+  })
+}
+
+test "a river that's drawn from bank to bank stays between them" with scenarios {
+  with_tool(() => {
+    write_file("ground", grid_text(["0 3 -2 -2 -2 3 0"], 5.0))
+    write_file(
+      "storm",
+      `{"minutes": 10, `
+        + `"rivers": [{"name": "River", "line": [[10, 2], [25, 2]], "m3_per_second": [[0, 0.2]]}]}`,
+    )
+    write_file(
+      "streets",
+      `[{"name": "West", "line": [[2, 2]]}, {"name": "East", "line": [[32, 2]]}]`,
+    )
+    counts = ["impassable streets 0", "impassable area, m2 75"]
+    expect tables_after(counts, "ground storm --streets streets") == ""
+  })
+}
+
 test "a flooded base is cut off too, and a pump opens the way from another" with scenarios {
   with_tool(() => {
     write_file("ground", grid_text(["2 0 2 0 2"]))
