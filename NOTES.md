@@ -20,13 +20,13 @@ None.
 14. `--start` never alters a saved grid or CSV file, or the report's rows and their order.
 15. The maps and the report give the same time for the same street or place.
 16. A gate's own cells never swallow water that tops it.
+17. Reversing a line never changes which cells it covers.
 
 ## Other rules
 - Heights, levels and the cells' size are rounded to the millimeter, and flows to the liter a second.
   Cells are from 0.25 to 1,000 m wide, and heights within 10,000 m of the datum.
-- A point that's over half a millimeter outside the grid is refused. A line covers each cell that it
-  crosses, except those with no data, and is refused if that leaves none. Unknown JSON fields are
-  refused.
+- A point that's over half a millimeter outside the grid is refused. A line leaves out cells with no
+  data, and is refused if that leaves none. Unknown JSON fields are refused.
 - Rain falls, and then drains work, at the end of every ten seconds, on roofs and open water too.
 - Water moves at most a quarter of a cell in a step. That cap is never below 2.6 m/s.
 - A river's flow is shared equally among its line's cells. A cell on two tides' lines follows the first.

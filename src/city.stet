@@ -42,9 +42,21 @@ pub fn City.cell_at(self, what: Str, point: Point) -> Cell {
   cell
 }
 
-// Returns each open cell that a line passes through, once. A line can be a single point.
+// Returns each open cell that a line covers, once. A line can be a single point.
 pub fn City.cells_along(self, what: Str, line: [Point]) -> List<Cell> {
-  open_cells = Set.of(@path_along(what, line)).keys().filter(cell => @is_open(cell))
+  @open_among(what, @path_along(what, line))
+}
+
+// This leaves out the cells that a line touches at just a point, unless that's the whole line. So a
+// river that's drawn from bank to bank pours nothing on them.
+pub fn City.cells_run_through(self, what: Str, line: [Point]) -> List<Cell> {
+  visits = @visits(what, line)
+  is_point = not visits.any(visit => visit.has_length)
+  @open_among(what, visits.filter(visit => visit.has_length or is_point).map(visit => visit.cell))
+}
+
+fn City.open_among(self, what: Str, cells: [Cell]) -> List<Cell> {
+  open_cells = Set.of(cells).keys().filter(cell => @is_open(cell))
   if open_cells.is_empty() {
     fail Invalid { message: "{what}: its line touches no ground" }
   }
@@ -54,10 +66,19 @@ pub fn City.cells_along(self, what: Str, line: [Point]) -> List<Cell> {
 
 // Returns a cell for each time that a line enters one, even if it has no data.
 pub fn City.path_along(self, what: Str, line: [Point]) -> List<Cell> {
+  @visits(what, line).map(visit => visit.cell)
+}
+
+data Visit { cell: Cell, has_length: Bool = false }
+
+fn City.visits(self, what: Str, line: [Point]) -> List<Visit> {
   positions = line.map(point => @position(what, point))
-  var cells = positions.first_items(1).map(position => position.cell)
-  for at in 1..positions.size { add_segment(positions[at - 1], positions[at], edit cells) }
-  cells
+  var visits = positions.first_items(1).map(position => Visit { cell: position.cell })
+  for at in 1..positions.size {
+    add_segment(positions[at - 1], positions[at], @cell_micrometers(), edit visits)
+  }
+
+  visits
 }
 
 // Returns how many cells east and south of the north-west corner a point is.
@@ -69,7 +90,15 @@ pub fn City.in_cells(self, point: Point) -> (F64, F64) {
 // Rounding can put a point that's on the grid's edge just outside it. This is in meters.
 const edge_slack = 0.0005
 
-data Position { x: F64, y: F64, cell: Cell }
+// In whole micrometers east and south of the north-west corner, so that a float's rounding can't
+// move a point off a side, or a line off a corner.
+data Position { x: Int, y: Int, cell: Cell }
+
+fn City.cell_micrometers(self) -> Int { nearest(@frame.cell_meters * 1e6) }
+
+fn nearest(micrometers: F64) -> Int {
+  micrometers.round().to_int() else panic("it's within a grid")
+}
 
 fn City.position(self, what: Str, point: Point) -> Position {
   (x, y) = @in_cells(point)
@@ -78,32 +107,42 @@ fn City.position(self, what: Str, point: Point) -> Position {
     fail Invalid { message: "{what}: {point} is outside the grid" }
   }
 
-  // A point on the grid's east or south edge is in the last cell.
+  // A point on a side is in the cell east or south of it, or the last one at the grid's edge.
+  size = @cell_micrometers()
+  (east, south) = (nearest(x * F64(size)), nearest(y * F64(size)))
   cell = Cell {
-    x: x.to_int_clamped(0, @frame.width - 1),
-    y: y.to_int_clamped(0, @frame.height - 1),
+    x: (east / size).clamp(0, @frame.width - 1),
+    y: (south / size).clamp(0, @frame.height - 1),
   }
 
-  Position { x, y, cell }
+  Position { x: east, y: south, cell }
 }
 
 // Walks from cell to cell, across whichever side the segment reaches first. It never cuts a corner,
-// so a gate has no gaps, and a street misses no puddle.
-fn add_segment(from: Position, to: Position, edit cells: List<Cell>) {
-  var cell = from.cell
+// so a gate has no gaps, and a street misses no puddle. Whichever way it's going, it takes the
+// southern way around one that it meets exactly.
+fn add_segment(from: Position, to: Position, size: Int, edit visits: List<Visit>) {
+  if from == to { return }
+
+  // Distances along the segment are out of `across * down`, which makes them all whole numbers.
+  (across, down) = (max((to.x - from.x).abs(), 1), max((to.y - from.y).abs(), 1))
+  var cell = from.cell, entered: i128 = 0
   while cell != to.cell {
     (dx, dy) = ((to.cell.x - cell.x).sign(), (to.cell.y - cell.y).sign())
-    if share_to_side(from.x, to.x, cell.x, dx) <= share_to_side(from.y, to.y, cell.y, dy) {
-      cell.x += dx
-    } else {
-      cell.y += dy
-    }
-
-    cells.push(cell)
+    to_column = distance_to_side(from.x, cell.x, dx, size) * down
+    to_row = distance_to_side(from.y, cell.y, dy, size) * across
+    is_row_next = dy != 0 and (dx == 0 or to_row < to_column or (to_row == to_column and dy > 0))
+    left = if is_row_next { to_row } else { to_column }
+    if left > entered { visits[visits.size - 1].has_length = true }
+    if is_row_next { cell.y += dy } else { cell.x += dx }
+    visits.push(Visit { cell })
+    entered = left
   }
+
+  if i128(across) * down > entered { visits[visits.size - 1].has_length = true }
 }
 
-// How far along the segment it leaves a cell on one axis, from 0 to 1.
-fn share_to_side(from: F64, to: F64, cell: Int, direction: Int) -> F64 {
-  if direction == 0 { F64.infinity() } else { (F64(cell + max(direction, 0)) - from) / (to - from) }
+// How far it is, on one axis, to the side by which a cell is left in this direction.
+fn distance_to_side(from: Int, cell: Int, direction: Int, size: Int) -> i128 {
+  ((cell + max(direction, 0)) * size - from).abs()
 }

@@ -53,7 +53,7 @@ pub fn Storm.read(bytes: [u8], city: City) -> Storm {
     drain_rate: Quantity.intensity.thousandths("drains_mm_per_hour", file.drains_mm_per_hour),
     drain_meter: Meter.for_rain(),
     rivers: file.rivers.map(river => River {
-      cells: city.cells_along(river.name, river.line),
+      cells: city.cells_run_through(river.name, river.line),
       flow: Series(river.name, :discharge, river.m3_per_second),
       meter: Meter.for_flow(cell_size),
     }),
