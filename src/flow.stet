@@ -28,10 +28,9 @@ const least_design_depth = 4.0
 // at 5/3 of the water's speed, outruns its own ripples, they'd heap it into waves many times its
 // true depth. Such water is *hastened*: push and friction both act on it faster, which leaves its
 // steady speed as it was. Its ripples then travel as if it were deeper, though they're never
-// hastened across more than this share of a cell in a step, as the water's own limit is a share
-// too. With less, the fastest floods still outrun them along a diagonal. From about 0.55, choppy
-// water may never settle.
-const ripple_reach = 0.53
+// hastened across more than this share of a cell in a step. That's twice the water's own limit,
+// however short the steps are. With more, choppy water might never settle.
+const ripple_reach = 0.5
 
 // Each meter of a weir passes this many m3/s, times the head in meters to the power of 1.5.
 const weir_coefficient = 1.7

@@ -192,24 +192,22 @@ test "ripples on deep water die away" {
   }
 }
 
-test "choppy, shallow water settles, however deep the water elsewhere" {
+test "the choppiest water settles, however deep the water elsewhere" {
   set_time_limit(120s)
   row = "0 ".repeat(24) + "-9999 0"
-  (city, pond) = (city_of(List.filled(24, row[..]), 20.0), each(2, 50, 1000))
-  var rng = random.new(1)
-  heaps = List.filled_by(24 * 24, _ => 3_000_000 + rng.below(2_700_000))
+  city = city_of(List.filled(24, row[..]))
+  (trough, pond) = (each(600_000, 860_000, 1_200_000), each(2, 5, 16, 80))
   depths = PackedGrid.filled_by(26, 24, cell => i32(match cell.x {
     24 => 0
     25 => pond * 1_000_000
-    else => heaps[cell.y * 24 + cell.x]
+    else => trough + (cell.x + cell.y) % 2 * trough * 9 / 10
   }))
 
-  storm = Storm.read(`{"minutes": 20, "roughness": 0.02}`, city)
+  storm = Storm.read(`{"minutes": 10}`, city)
   outcome =
     run(Scenario { city, starting_depths: depths, storm, flood_depth: 1 }, Plan.empty(), sharing)
-  for x in 1..24 {
-    expect (outcome.depth(x) - outcome.depth(x - 1)).abs() < 40_000
-  }
+  middle = List.filled_by(24, x => outcome.water.surface.depth(Cell { x, y: 12 }))
+  for x in 1..24 { expect (middle[x] - middle[x - 1]).abs() < 20_000 }
 }
 
 // It lifts water out of the city, from the middle of a cell.

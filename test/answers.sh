@@ -19,6 +19,6 @@ for name in town valley; do
 done > sums
 
 diff sums - <<'END'
-town 2842119510 2486414
-valley 980377187 3258104
+town 17442384 2486312
+valley 2104965065 3258006
 END
