@@ -1,6 +1,6 @@
 // These tests run the real main on a simulated machine.
 import random
-import server/scenarios { CommandResult, read_file, run_command, write_file }
+import server/scenarios { CommandResult, check_concurrent, read_file, run_command, write_file }
 import ./fixtures { grid_text }
 
 // Two yards with a wall between them get a millimeter of rain a second.
@@ -433,6 +433,16 @@ test "however a run ends, no earlier result is left beside one of its own" with 
     simulate(() => { _ = run_command("ground storm idle.json pump.json -o out") })
     found = (results_in("out/idle") + results_in("out/pump")).filter_map(saved => saved)
     expect found.all(text => text == "earlier") or found.all(text => text != "earlier")
+  })
+}
+
+const light_rain = `{"minutes": 1, "rain_mm_per_hour": [[0, 60]]}`
+
+test "two runs at once with one --out don't mix their storms" with scenarios {
+  set_time_limit(120s)
+  with_tool(() => {
+    write_file("light", light_rain)
+    check_concurrent("ground storm -o out", "ground light -o out", busy: ["in use"])
   })
 }
 
