@@ -1,5 +1,6 @@
 // These tests run the real main on a simulated machine.
 import random
+import tasks
 import server/scenarios { CommandResult, check_concurrent, read_file, run_command, write_file }
 import ./fixtures { grid_text }
 
@@ -443,6 +444,28 @@ test "two runs at once with one --out don't mix their storms" with scenarios {
   with_tool(() => {
     write_file("light", light_rain)
     check_concurrent("ground storm -o out", "ground light -o out", busy: ["in use"])
+  })
+}
+
+test "however runs overlap or end, no plan's folder holds results from two" with scenarios {
+  set_time_limit(120s)
+  with_tool(() => {
+    write_file("light", light_rain)
+    for storm in ["storm", "light"] {
+      _ = run_command("ground {storm} idle.json pump.json -o alone-{storm}")
+    }
+
+    commands = ["storm idle.json pump.json", "light pump.json idle.json", "light pump.json"]
+    simulate(() => {
+      _ = tasks.map(commands, command => run_command("ground {command} -o out"))
+    })
+
+    for plan in ["idle", "pump"] {
+      expect ["storm", "light"].any(storm => result_names.all(name => {
+        saved = read_file("out/{plan}/{name}")
+        saved is none or saved == read_file("alone-{storm}/{plan}/{name}")
+      }))
+    }
   })
 }
 
