@@ -21,6 +21,7 @@ None.
 15. The maps and the report give the same time for the same street or place.
 16. A gate's own cells never swallow water that tops it.
 17. Reversing a line never changes which cells it covers.
+18. A plan's folder never holds two runs' results.
 
 ## Other rules
 - Heights, levels and the cells' size are rounded to the millimeter, and flows to the liter a second.
@@ -71,3 +72,5 @@ None.
 - Once every input is accepted, and before the first forecast, the eight result files are removed from
   the folder of each plan that was given. Nothing else is. If one can't be, the run exits with 3. A plan
   that fails keeps its folder, with no results in it.
+- A run checks its inputs, and makes its plans' folders, before it finds out whether one is in use. If
+  two of its own plans' folders are the same, as through a link, that counts as in use too.

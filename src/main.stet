@@ -50,13 +50,14 @@ Options is cli.Cli {
   impassable as "--impassable METERS"
 }
 
-type Failure = bad_input(Text) | lost_output(Text)
+type Failure = bad_input(Text) | lost_output(Text) | in_use(folder: Text)
 
 fn main() -> u8 {
   options = cli.read<Options>("flood") catch e { return cli.report(e) }
   run(options) catch failure {
     match failure {
       :bad_input(message) => report_error(2, message)
+      :in_use(folder) => report_error(3, "{folder} is in use by another run or plan")
       :lost_output(message) => report_error(3, "the output is incomplete: {message}")
     }
   }
@@ -77,13 +78,11 @@ fn run(options: Options) -> u8 {
   city = scenario.city
   watched = scenario.watchlist
   plans = load_plans(options.plans, city)
-  if options.out is some(out) {
-    for name, _ in plans { prepare_folder("{out.path()}/{name}", options) }
+  folders = hold_folders(plans.keys(), options)
 
-    // No input can be refused now. If the run stops later, it leaves no earlier storm's results.
-    for name, _ in plans {
-      remove_results("{out.path()}/{name}") catch e { fail Failure.lost_output("{e.unquoted()}") }
-    }
+  // Nothing can be refused now. If the run stops later, it leaves no earlier storm's results.
+  for _, held in folders {
+    remove_results(held.folder) catch e { fail Failure.lost_output("{e.unquoted()}") }
   }
 
   in_order = plans.values()
@@ -96,9 +95,8 @@ fn run(options: Options) -> u8 {
     }
 
     summary = Summary(name, city.frame, outcome, watched.streets)
-    if options.out is some(out) {
-      folder: Path = "{out.path()}/{name}"
-      save_results(folder, scenario, outcome.water.surface, summary, options.start) catch e {
+    if folders.get(name) is some(held) {
+      save_results(held.folder, scenario, outcome.water.surface, summary, options.start) catch e {
         fail Failure.lost_output("{e.unquoted()}")
       }
     }
@@ -186,6 +184,33 @@ fn load_plans(files: [cli.File], city: City) -> Map<Text, Plan> {
   plans
 }
 
+// No other run can use the folder until this is dropped or the process ends. It's kept open, so
+// that if it's moved or removed, no result goes to another run's new folder of the same name.
+type HeldFolder { folder: io.Folder, lock: io.Lock }
+
+// Returns each plan's folder by its name, or nothing without --out.
+fn hold_folders(names: [Text], options: Options) -> Map<Text, HeldFolder> {
+  var folders = Map<Text, HeldFolder>()
+  out = options.out else return folders
+  for name in names { prepare_folder("{out.path()}/{name}", options) }
+
+  // All runs take them in the same order, or two that start together could each stop the other.
+  for name in names.sorted() {
+    folders[name] = hold_folder("{out.path()}/{name}") catch e {
+      if e.reason is :busy { fail Failure.in_use(e.path) }
+      fail Failure.lost_output("{e.unquoted()}")
+    }
+  }
+
+  folders
+}
+
+fn hold_folder(path: Path) -> HeldFolder {
+  folder = io.Folder.open_to_edit(path)
+  lock = folder.lock(0s)
+  HeldFolder { folder, lock }
+}
+
 fn prepare_folder(folder: Path, options: Options) {
   var inputs = options.plans + [options.ground, options.storm]
   for optional in [options.streets, options.places, options.water] {
@@ -221,13 +246,11 @@ table Output      | file: Str {
   balance         | "balance.csv"
 }
 
-fn remove_results(folder: Path) {
-  // `io.remove` would take an empty folder too, and no run saves one.
-  subfolders = io.list(folder).filter(entry => entry.stat.kind == :folder)
+fn remove_results(folder: io.Folder) {
+  // `remove` would take an empty folder too, and no run saves one.
+  subfolders = folder.list().filter(entry => entry.stat.kind == :folder)
   for output in Output.all {
-    if not subfolders.any(entry => entry.name == output.file) {
-      io.remove("{folder}/{output.file}")
-    }
+    if not subfolders.any(entry => entry.name == output.file) { folder.remove(output.file) }
   }
 }
 
@@ -244,7 +267,7 @@ const batches: List<List<Output>> = [
 ]
 
 fn save_results(
-  folder: Path,
+  folder: io.Folder,
   scenario: Scenario,
   surface: Surface,
   summary: Summary,
@@ -265,25 +288,25 @@ fn save_results(
 
   _ = cores.map(batches, batch => {
     for output in batch {
-      path: Path = "{folder}/{output.file}"
+      file = output.file
       match output {
-        :impassable_grid => save_grid(path, city, surface, :flood_time)
-        :peak_grid => save_grid(path, city, surface, :peak)
-        :final_grid => save_grid(path, city, surface, :depth)
-        :peak_map => io.save(path, mapper.peak_depths())
-        :impassable_map => io.save(path, mapper.flood_times(scenario.storm.minutes))
-        :streets => io.save(path, summary.streets_csv(watched.streets))
-        :closures => io.save(path, summary.closures_csv(watched))
-        :balance => io.save(path, summary.balance_csv())
+        :impassable_grid => save_grid(folder, file, city, surface, :flood_time)
+        :peak_grid => save_grid(folder, file, city, surface, :peak)
+        :final_grid => save_grid(folder, file, city, surface, :depth)
+        :peak_map => folder.save(file, mapper.peak_depths())
+        :impassable_map => folder.save(file, mapper.flood_times(scenario.storm.minutes))
+        :streets => folder.save(file, summary.streets_csv(watched.streets))
+        :closures => folder.save(file, summary.closures_csv(watched))
+        :balance => folder.save(file, summary.balance_csv())
       }
     }
   })
 }
 
-fn save_grid(path: Path, city: City, surface: Surface, layer: Layer) {
+fn save_grid(folder: io.Folder, file: Str, city: City, surface: Surface, layer: Layer) {
   scale = if layer is :flood_time { raster.Scale.whole } else { :millionths }
-  io.save_with(
-    path,
+  folder.save_with(
+    file,
     add => city.frame.write(scale, (y, edit row) => {
       surface.read_row(layer, y, edit row)
       city.ground.each_at_least(y, wall, x => { row[x] = raster.no_value })

@@ -3,12 +3,14 @@
 import json
 import os
 import pathlib
+import signal
 import subprocess
 
 FILES = {
     "ground": "ncols 1\nnrows 1\nxllcorner 0\nyllcorner 0\ncellsize 10\n0\n",
     "heavy": '{"minutes": 4, "rain_mm_per_hour": [[0, 6000]]}',
     "light": '{"minutes": 1, "rain_mm_per_hour": [[0, 60]]}',
+    "long": '{"minutes": 2000}',
     "streets": json.dumps([{"name": f"{n:200}", "line": [[5, 5]]} for n in range(5000)]),
     **{plan: "{}" for plan in "abcd"},
 }
@@ -45,3 +47,17 @@ with subprocess.Popen(command("heavy b c --streets streets"), stdout=subprocess.
 
 assert run("light a b c d").returncode == 0
 assert len(results()) == 4 * 8
+
+# Its folder is moved away once it has been cleared, and another run makes a new one.
+with subprocess.Popen(command("long a"), stdout=subprocess.DEVNULL, stderr=subprocess.DEVNULL) as first:
+    try:
+        while os.path.exists("out/a/balance.csv") and first.poll() is None:
+            pass
+        first.send_signal(signal.SIGSTOP)
+        os.rename("out", "earlier")
+        assert run("light a").returncode == 0
+        before = results()
+    finally:
+        first.send_signal(signal.SIGCONT)
+
+assert results() == before
