@@ -155,6 +155,34 @@ test "a street that floods at a running pump's intake closes on time" with scena
   })
 }
 
+test "a pump doesn't delay a closing on a tide's line" with scenarios {
+  with_tool(() => {
+    write_file("ground", grid_text(["0"], 5.0))
+    write_file(
+      "storm",
+      `{"minutes": 1, "rain_mm_per_hour": [[0, 360]], `
+        + `"tides": [{"name": "Sea", "line": [[2, 2]], "level_m": [[0, 0.299]]}]}`,
+    )
+    write_file("streets", `[{"name": "Quay", "line": [[2, 2]]}]`)
+    write_file(
+      "pump.json",
+      `{"pumps": [{"name": "Marsh", "intake": [2, 2], "m3_per_second": 1, `
+        + `"on_level_m": 0.2, "off_level_m": 0.05}]}`,
+    )
+    expect tables_after([], "ground storm idle.json pump.json --streets streets") == """
+      Impassable from     idle     pump
+      Quay             0:00:00  0:00:00
+
+      Open again from     idle     pump
+      Quay             not yet  not yet
+
+      Pumps and gates     time  m3
+      pump: Marsh ran  0:01:00  60
+
+      """
+  })
+}
+
 // A gate with a crest of 1 m stands in the middle of seven cells, between the sea and an outfall.
 // `point` gives the place that's so many cells along them.
 fn run_slipway(sea_level: F64, minutes: Int, point: fn(F64) -> Text) -> CommandResult {
