@@ -291,6 +291,27 @@ test "rain or a tide on a running pump's intake counts in full" {
   expect outcome.peak(0) == peak and outcome.flood_time(0) == i32(time)
 }
 
+test "all the water on a tide's line counts, after every step, whatever is pumped" (seed: u32) {
+  set_time_limit(120s)
+  var rng = random.new(seed)
+  storm = """
+    \{"minutes": 1, "rain_mm_per_hour": [[0, {rng.below(3) * 900}]], "drains_mm_per_hour": 300,
+    "rivers": [\{"name": "r", "line": [[{5 + 10 * rng.below(3)}, 5]], "m3_per_second": [[0, {rng.below(3)}]]}],
+    "tides": [\{"name": "t", "line": [[15, 5]], "level_m": [[0, 0.{rng.below(9)}], [1, 0.{rng.below(9)}]]}]}
+    """
+  dry = scenario(["0.1 0 0"], storm)
+  (yard, quay) = (Scenario { ..dry, watchlist: watch_each_cell(dry.city) }, Cell { x: 1, y: 0 })
+  pumps = List.filled_by(1 + rng.below(2), _ => {
+    pump_text(yard.city, quay, F64(rng.below(40)) / 10.0, 150 + rng.below(200), rng.below(150))
+  })
+
+  var party = Party(yard, [plan_of_pumps(yard.city, pumps)], sharing)
+  while party.now < ms_per_minute {
+    party.step(party.step_length(0))
+    expect party.water.surface.recent_peak(0, quay) >= party.water.surface.depth(quay)
+  }
+}
+
 test "a street closes if its pump only starts at the impassable depth" {
   river = `{"name": "r", "line": [[5, 5]], "m3_per_second": [[0, 0.5]]}`
   yard = scenario(["1 0"], `{"minutes": 3, "rivers": [` + river + "]}")

@@ -71,7 +71,6 @@ fn PlainWater.hold_tides(edit self, tides: [Cell], levels: [Height]) {
     depth = max(Int(level) - @surface.ground[cell.y * @surface.width + cell.x], 0) * 1000
     @ledger.tide_in += max(depth - @depth(cell), 0)
     @ledger.tide_out += max(@depth(cell) - depth, 0)
-    @surface.set_passing(cell.y * @surface.width + cell.x, 0)
     @add(cell, depth - @depth(cell))
   }
 }
@@ -169,7 +168,9 @@ test "each plan's water and books match a plain version's" (seed: u32) {
       9 | 10 => {
         amount = [0, 398_000, max_depth][rng.below(3)]
         waters[which].set_passing(cell, i32(amount), chosen)
-        plains[chosen].surface.set_passing(cell.y * width + cell.x, amount)
+        if not tides.has(cell) {
+          plains[chosen].surface.set_passing(cell.y * width + cell.x, amount)
+        }
       }
       else => {
         step = Physics { cell_size: 5000, roughness: 0.03 }.step(100)
