@@ -139,9 +139,6 @@ fn Holding.hold_tides(edit self, levels: [Height], edit report: Report) {
 
     depth = max(levels[cell.tide] - cell.ground, 0) * units_per_mm
     rise = depth - @patch.depth_at(cell.x, cell.y)
-
-    // No pump can lower the sea, so all of it counts.
-    @patch.set_passing(cell.x, cell.y, 0)
     @patch.set_depth(cell.x, cell.y, depth)
     sea.came_in += max(rise, 0)
     sea.went_out += max(-rise, 0)

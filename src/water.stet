@@ -223,7 +223,8 @@ pub fn Water.pump(edit self, intake: Cell, outlet: Cell?, amount: Depth, variant
 pub fn Water.set_passing(edit self, cell: Cell, amount: Held, variant: Variant) {
   claim @surface.has_depths_of(old @surface) and @surface.has_times_of(old @surface)
 
-  @surface.set_passing(cell, amount, variant)
+  // No pump can lower the sea, so all of it counts.
+  if not @is_tidal(cell) { @surface.set_passing(cell, amount, variant) }
 }
 
 pub fn Water.set_crest(edit self, cell: Cell, crest: Crest, variant: Variant) {
