@@ -1,7 +1,10 @@
 # Notes
 
 ## Open questions
-None.
+- **Should torrents always be held to 2.6 m/s?** Their top speed follows the city's deepest water. So while
+  that rises quickly, as in a pumped tank, a torrent thins and sends a surge downstream (README.md has
+  figures). A fixed speed would end that, and the waves on diagonal torrents that deep water speeds up.
+  But every torrent would then run too deep, and deep rivers and high weirs too slowly. So the speed varies.
 
 ## Rules that must always hold
 1. No water is made or lost: what's stored is exactly the starting water, plus inflow, minus outflow.

@@ -1,7 +1,7 @@
 # Reviews
 
 ## 2027-01-08, at 77efbdf
-Three bugs, worst first. None is fixed.
+Three bugs, worst first. All have since been fixed.
 
 ### 1. The sea tops a closed gate for minutes, and the street behind it is reported dry and open
 ground.asc:
@@ -88,8 +88,9 @@ I saw each of these. The first five follow from what README.md or NOTES.md says,
 - The README's example, with and without `--start`. I read the maps as XML, and didn't see them drawn.
 
 ## 2027-01-08, a second review, at 28a232c
-Four more bugs, worst first, numbered on from the first review's. None is fixed. Every grid starts at
-(0, 0), and every run exits with 0. A cell's column x and row y count from 0, from the north-west.
+Four more bugs, worst first, numbered on from the first review's. 4 and 6 have since been fixed, and 5
+and 7 are open. Every grid starts at (0, 0), and every run exits with 0.
+A cell's column x and row y count from 0, from the north-west.
 
 ### 4. Deep water anywhere in the city sets up false waves on steep streets, and closes them
 The ground is one row of 1 m cells: a 5% hill of 300 cells at `15.95 - 0.05 * x`, and then a harbor of
