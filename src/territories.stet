@@ -206,11 +206,7 @@ fn Surface.wake_each(edit self, wanted: [(PatchId, Size)]) {
         and identical(@directory.places[id], (old @directory.places)[id]))
   }
 
-  for (id, territory) in wanted {
-    invariant if (old self).is_seated() { @is_rearranged(old self) }
-
-    _ = @wake(id, territory)
-  }
+  for (id, territory) in wanted { _ = @wake(id, territory) }
 }
 
 fn run_all(
