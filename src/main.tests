@@ -1,8 +1,34 @@
-// These tests run the real main on a simulated machine.
+// These tests, and those in command_tests/, run the real main on a simulated machine.
+import json
 import random
 import tasks
 import server/scenarios { CommandResult, check_concurrent, read_file, run_command, write_file }
 import ./fixtures { grid_text }
+import ./input_json { GateJson, PlaceJson, PlanJson, PumpJson, StormJson, StreetJson }
+
+pub fn with_empty_disk(scene: fn()) { scenarios.run(main, autostart: false, scene) }
+
+pub fn write_ground(rows: [Str], cell_meters: F64 = 10.0) {
+  write_file("ground", grid_text(rows, cell_meters))
+}
+
+pub fn write_water(rows: [Str], cell_meters: F64 = 10.0) {
+  write_file("water", grid_text(rows, cell_meters))
+}
+
+pub fn write_storm(storm: StormJson, path: Str = "storm") { write_file(path, json.encode(storm)) }
+
+pub fn write_plan(path: Str, pumps: [PumpJson] = [], gates: [GateJson] = []) {
+  write_file(path, json.encode(PlanJson { pumps, gates }))
+}
+
+pub fn write_streets(take streets: List<StreetJson>, path: Str = "streets") {
+  write_file(path, json.encode(streets))
+}
+
+pub fn write_places(take places: List<PlaceJson>, path: Str = "places") {
+  write_file(path, json.encode(places))
+}
 
 // Two yards with a wall between them get a millimeter of rain a second.
 fn with_tool(scene: fn()) {
@@ -273,7 +299,7 @@ test "so does the sea that tops a thick gate, to the north" with scenarios {
   })
 }
 
-fn refusal(exit_code: Int, message: Str) -> CommandResult {
+pub fn refusal(exit_code: Int, message: Str) -> CommandResult {
   CommandResult { exit_code, stderr: "flood: {message}\n" }
 }
 
