@@ -5,6 +5,7 @@
 // every step.
 import ./city { City }
 import ./closures { first_closing, spell_seconds }
+import ./gates { Gates }
 import ./packed_grid { PackedGrid }
 import ./plan { Plan }
 import ./road { Flood }
@@ -296,15 +297,17 @@ fn Party.step(edit self, ms: Int) {
   // A gate's limit goes by the water that the step will move, once the pumps have worked.
   claim before Water.step(_, _, _) {
     every which in 0..max_variants {
-      if has((old self).variants(), which) { Plan.measure_drawdowns(variant: which) returned _ }
+      if has((old self).variants(), which) { Gates.measure_drawdowns(variant: which) returned _ }
     }
   }
 
-  claim before Plan.measure_brims(_, _, which) { Plan.operate(variant: which) returned _ }
-  claim before Plan.measure_drawdowns(_, _, which) { Plan.measure_brims(variant: which) returned _ }
+  claim before Gates.measure_brims(_, _, which) { Plan.operate(variant: which) returned _ }
+  claim before Gates.measure_drawdowns(_, _, which) {
+    Gates.measure_brims(variant: which) returned _
+  }
 
   // What has run onto a gate is told apart from the rain that falls there.
-  claim before Plan.note_overflow(_, _, _) {
+  claim before Gates.note_overflow(_, _, _) {
     Water.step returned _ and Water.end_spell never called
   }
 
@@ -331,8 +334,8 @@ fn Party.step(edit self, ms: Int) {
 
     if not has(@variants(), variant) { continue }
     @plans[variant].operate(edit @water, @now, ms, variant)
-    @plans[variant].measure_brims(edit @water, variant)
-    @plans[variant].measure_drawdowns(edit @water, variant)
+    @plans[variant].gates.measure_brims(edit @water, variant)
+    @plans[variant].gates.measure_drawdowns(edit @water, variant)
     @plans[variant].await_inflow(edit @water, variant)
   }
 
@@ -340,7 +343,7 @@ fn Party.step(edit self, ms: Int) {
   @water.step(@storm.physics.step(ms), @storm.tide_levels(@now))
   for variant in 0..max_variants {
     if not has(@variants(), variant) { continue }
-    @plans[variant].note_overflow(@water, variant)
+    @plans[variant].gates.note_overflow(@water, variant)
     @plans[variant].count_inflow(edit @water, ms, variant)
   }
 

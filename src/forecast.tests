@@ -148,7 +148,8 @@ test "a pump and a gate see the river's level where it comes in" {
       + `"closed_by_level": {"gauge": [5, 5], "close_level_m": 0.3, "open_level_m": 0.1}}]}`
   )
   expect outcome.peak(0) > 310_000
-  expect outcome.plan.stations[0].pump.ran_ms > 60_000 and outcome.plan.gates[0].closed_ms > 60_000
+  expect outcome.plan.stations[0].pump.ran_ms > 60_000
+    and outcome.plan.gates.all[0].closed_ms > 60_000
 }
 
 test "a quay closes in the spell in which the tide covers it, though the water runs off it" {

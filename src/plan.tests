@@ -37,7 +37,7 @@ test "a gate is closed for just its minutes" {
   text = `{"gates": [` + gate(`"closed_minutes": [[0, 1]]`) + "]}"
   expect operated(text, 1_000_000, 60).1[0] == 1_000_000
   (plan, depths) = operated(text, 1_000_000, 65)
-  expect plan.gates[0].closed_ms == 60_000 and depths[2] > 0
+  expect plan.gates.all[0].closed_ms == 60_000 and depths[2] > 0
 }
 
 test "a gate closes at its level" {
@@ -51,7 +51,7 @@ test "a gate opens again when its level falls" {
   rule = `"closed_by_level": {"gauge": [5, 5], "close_level_m": 1, "open_level_m": 0.4}`
   (plan, depths) =
     operated(`{"pumps": [` + pump + `], "gates": [` + gate(rule) + "]}", 1_000_000, 5)
-  expect plan.gates[0].closed_ms == 1000 and depths[2] > 0
+  expect plan.gates.all[0].closed_ms == 1000 and depths[2] > 0
 }
 
 test "a gate that opens leaves no gap in one that it meets" {
@@ -77,5 +77,5 @@ test "a pump and a gate go by their own plan's water" {
   water.pump(intake, none, 1, lowered)
   plan.operate(edit water, 0, 500, operating)
   busy_ms = if operating == lowered { 0 } else { 500 }
-  expect plan.stations[0].pump.ran_ms == busy_ms and plan.gates[0].closed_ms == busy_ms
+  expect plan.stations[0].pump.ran_ms == busy_ms and plan.gates.all[0].closed_ms == busy_ms
 }

@@ -150,7 +150,7 @@ fn workings(summaries: [Summary]) -> List<Row> {
       rows.push(["{summary.name}: {station.name} ran", ran, lifted])
     }
 
-    for gate in summary.plan.gates {
+    for gate in summary.plan.gates.all {
       rows.push(["{summary.name}: {gate.name} was closed", length_text(gate.closed_ms / 1000)])
     }
   }

@@ -1,6 +1,7 @@
 // The city's water and its books. Everything that adds or removes water does so through this
 // module.
 import ./city { City }
+import ./controls { Gauge }
 import ./flow { Step }
 import ./grid { Cell }
 import ./packed_grid { PackedGrid }
@@ -90,6 +91,10 @@ pub fn Water.ledger(self) -> Ledger {
   require @surface.variants.count_ones() == 1
 
   @ledgers[first(@surface.variants)]
+}
+
+pub fn Water.gauge(self, cell: Cell, variant: Variant) -> Gauge {
+  Gauge { ground: @surface.ground.at(cell), depth: @surface.depth_in(variant, cell) }
 }
 
 // If it's given the tides' next levels, it then does `hold_tides`.

@@ -1,0 +1,191 @@
+// A plan's gates: when each closes, and what the flow rule has to know about the cells that it's
+// in.
+import ./controls { Gauge, Switch }
+import ./flow { Brim }
+import ./grid { Cell }
+import ./meter { Milliseconds }
+import ./patch { Crest, Direction }
+import ./series { Minute, ms_per_minute }
+import ./surface { Variant }
+import ./units { Depth, Height, max_depth, units_per_mm }
+import ./water { Water }
+
+pub type Gates { pub readonly all: List<Gate>, raised: Map<Cell, Barrier> = Map() }
+
+pub type Gate {
+  pub readonly name: Text,
+  pub readonly closed_ms: Size = 0,
+  cells: Set<Cell>,
+  crest: Height,
+  closed_minutes: List<(Minute, Minute)>,
+  trigger: Trigger?,
+  is_closed: Bool = false,
+}
+
+pub data Trigger { gauge: Cell, switch: Switch }
+
+// A cell where a closed gate stands above the ground. `brim` is as in a Side, and can be up to
+// `room`. `depth` is what the cell had when it was last looked at.
+type Barrier { crest: Height, room: Brim, is_tidal: Bool, brim: Brim = 0, depth: Depth = 0 }
+
+pub fn Gates.new(take all: List<Gate>) -> Gates { Gates { all } }
+
+pub fn Gate.new(
+  name: Str,
+  cells: [Cell],
+  crest: Height,
+  closed_minutes: [(Minute, Minute)],
+  trigger: Trigger?,
+) -> Gate {
+  Gate { name, cells: Set.of(cells), crest, closed_minutes, trigger }
+}
+
+// Opens and closes them, for the step that begins now.
+pub fn Gates.operate(edit self, edit water: Water, now: Size, ms: Milliseconds, variant: Variant) {
+  claim water.surface.has_depths_of(old water.surface)
+  claim water.surface.has_times_of(old water.surface)
+  claim before Water.set_crest(_, _, _, gated) { gated == variant }
+  claim before Water.gauge(_, _, gauged) { gauged == variant }
+
+  for at in 0..@all.size {
+    was_closed = @all[at].is_closed
+    @all[at].update(water, variant, now, ms)
+    if @all[at].is_closed == was_closed { continue }
+    for cell in copy @all[at].cells {
+      crest = @move_crest(cell, water)
+      water.set_crest(cell, crest, variant)
+    }
+  }
+}
+
+fn Gates.move_crest(edit self, cell: Cell, water: Water) -> Crest {
+  (height, ground) = (@crest_at(cell, water), water.surface.ground.at(cell))
+  earlier = @raised.swap_remove(cell)
+  if height == ground { return Crest { height } }
+  room = i32(min(Int(height - ground) * units_per_mm, max_depth))
+  var barrier = Barrier { crest: height, room, is_tidal: water.is_tidal(cell) }
+
+  // Only a crest that rises traps the water that was running over the cell.
+  if earlier is some(was) and was.crest >= height {
+    (barrier.brim, barrier.depth) = (was.brim, was.depth)
+  }
+
+  @raised[cell] = barrier
+  Crest { height, brim: barrier.brim }
+}
+
+fn Gate.update(edit self, water: Water, variant: Variant, now: Size, ms: Milliseconds) {
+  @is_closed = @closed_minutes.any(((from, until)) => from <= now / ms_per_minute < until)
+  if edit @trigger is some(trigger) {
+    trigger.switch.update(water.gauge(trigger.gauge, variant))
+    if trigger.switch.is_on { @is_closed = true }
+  }
+
+  if @is_closed { @closed_ms += ms }
+}
+
+// Gates may meet in a cell, and one that opens mustn't leave a gap in another.
+fn Gates.crest_at(self, cell: Cell, water: Water) -> Height {
+  var crest = water.surface.ground.at(cell)
+  for gate in @all {
+    if gate.is_closed and gate.cells.has(cell) { crest = max(crest, gate.crest) }
+  }
+
+  crest
+}
+
+// Call this just before the water moves. It tells each closed gate's cell how much of its water is
+// trapped below the crest.
+pub fn Gates.measure_brims(edit self, edit water: Water, variant: Variant) {
+  claim water.surface.has_depths_of(old water.surface)
+  claim water.surface.has_times_of(old water.surface)
+  claim before Water.set_crest(_, _, _, gated) { gated == variant }
+
+  for cell, edit barrier in @raised {
+    before = barrier.brim
+    barrier.trap(water.surface.depth_in(variant, cell))
+    if barrier.brim == before { continue }
+    water.set_crest(cell, Crest { height: barrier.crest, brim: barrier.brim }, variant)
+  }
+}
+
+// A gate traps what its cell had when it closed, and what rain, a river or a pump has put there
+// since the last step. Drains and pumps take from the top. On a tide's line, the level is the
+// sea's.
+fn Barrier.trap(edit self, depth: Depth) {
+  // What a step has left on top of a gate is never swallowed.
+  claim if not @is_tidal {
+    depth - @brim >= min(depth, old @depth) - old @brim and @brim <= depth
+  }
+
+  // What's trapped stays so, for as long as it's there and below the crest.
+  claim min(min(old @brim, depth), @room) <= @brim <= @room
+
+  @brim = if @is_tidal { @room } else { min(min(@brim + max(depth - @depth, 0), depth), @room) }
+  @depth = depth
+}
+
+// Call this just after the water moves, so that what has run onto a gate isn't trapped there.
+pub fn Gates.note_overflow(edit self, water: Water, variant: Variant) {
+  for cell, edit barrier in @raised { barrier.depth = water.surface.depth_in(variant, cell) }
+}
+
+// The water on top of the gate.
+fn Barrier.overflow(self) -> Gauge { Gauge { ground: @crest, depth: max(@depth - @brim, 0) } }
+
+// Call this after `measure_brims`. A weir's flow goes by the level upstream, which the far side of
+// a gate can't see, so this tells each overtopped cell how far it is below that.
+pub fn Gates.measure_drawdowns(self, edit water: Water, variant: Variant) {
+  claim water.surface.has_depths_of(old water.surface)
+  claim water.surface.has_times_of(old water.surface)
+  claim before Water.set_crest(_, _, _, gated) { gated == variant }
+  claim before Water.gauge(_, _, gauged) { gauged == variant }
+
+  var upstream = Map<Cell, Int>()
+  for (cell, level) in @overtopped_cells() {
+    fed_from = @upstream_level(cell, level, upstream, water, variant)
+    upstream[cell] = fed_from
+    barrier = @raised[cell]
+    crest = Crest { height: barrier.crest, brim: barrier.brim, drawdown: i32(fed_from - level) }
+    water.set_crest(cell, crest, variant)
+  }
+}
+
+// Returns them with their water levels, the highest first, so each follows those that feed it.
+fn Gates.overtopped_cells(self) -> List<(Cell, Int)> {
+  var found = List<(Cell, Int)>()
+  for cell, barrier in @raised {
+    overflow = barrier.overflow()
+    if overflow.depth > 0 { found.push((cell, overflow.above(0))) }
+  }
+
+  found.sort_by_int(((_, level)) => -level)
+  found
+}
+
+// Returns the level of the highest water that runs into a gate's cell, or else the cell's `own`.
+// `known` has that for the gates' cells that are higher, since water may have to cross several.
+fn Gates.upstream_level(
+  self,
+  cell: Cell,
+  own: Int,
+  known: Map<Cell, Int>,
+  water: Water,
+  variant: Variant,
+) -> Int {
+  crest = @raised[cell].crest
+  var highest = own
+  for toward in Direction.all {
+    (x, y) = (cell.x + toward.dx, cell.y + toward.dy)
+    if water.surface.ground.get(x, y) is none { continue }
+    beside = Cell { x, y }
+    gauge = @raised.get(beside)?.overflow() else water.gauge(beside, variant)
+    if gauge.depth == 0 or gauge.above(0) <= own { continue }
+
+    // What falls from a higher sill counts by its depth there, or rain on a wall would be a head.
+    level = known.get(beside) else gauge.above(0)
+    highest = max(highest, level - Int(max(gauge.ground - crest, 0)) * units_per_mm)
+  }
+
+  highest
+}
