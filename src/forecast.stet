@@ -8,6 +8,7 @@ import ./closures { first_closing, spell_seconds }
 import ./gates { Gates }
 import ./packed_grid { PackedGrid }
 import ./plan { Plan }
+import ./pumps { Pumps }
 import ./road { Flood }
 import ./series { ms_per_minute }
 import ./storm { Storm }
@@ -314,11 +315,11 @@ fn Party.step(edit self, ms: Int) {
   // What flows into an intake is counted in the same step, before any cell is given its time.
   claim if succeeds {
     every which in 0..max_variants {
-      if has((old self).variants(), which) { Plan.count_inflow(variant: which) returned _ }
+      if has((old self).variants(), which) { Pumps.count_inflow(variant: which) returned _ }
     }
   }
 
-  claim before Plan.count_inflow(_, _, _, _) {
+  claim before Pumps.count_inflow(_, _, _, _) {
     Water.step returned _ and Water.end_spell never called
   }
 
@@ -336,7 +337,7 @@ fn Party.step(edit self, ms: Int) {
     @plans[variant].operate(edit @water, @now, ms, variant)
     @plans[variant].gates.measure_brims(edit @water, variant)
     @plans[variant].gates.measure_drawdowns(edit @water, variant)
-    @plans[variant].await_inflow(edit @water, variant)
+    @plans[variant].pumps.await_inflow(edit @water, variant)
   }
 
   @now += ms
@@ -344,7 +345,7 @@ fn Party.step(edit self, ms: Int) {
   for variant in 0..max_variants {
     if not has(@variants(), variant) { continue }
     @plans[variant].gates.note_overflow(@water, variant)
-    @plans[variant].count_inflow(edit @water, ms, variant)
+    @plans[variant].pumps.count_inflow(edit @water, ms, variant)
   }
 
   if @now % spell_ms != 0 {

@@ -148,7 +148,7 @@ test "a pump and a gate see the river's level where it comes in" {
       + `"closed_by_level": {"gauge": [5, 5], "close_level_m": 0.3, "open_level_m": 0.1}}]}`
   )
   expect outcome.peak(0) > 310_000
-  expect outcome.plan.stations[0].pump.ran_ms > 60_000
+  expect outcome.plan.pumps.stations[0].pump.ran_ms > 60_000
     and outcome.plan.gates.all[0].closed_ms > 60_000
 }
 
@@ -262,12 +262,13 @@ test "all the water that a pump doesn't go on to lift counts, and on time" (seed
   var party = Party(yard, [plan_of_pumps(yard.city, pumps)], sharing)
   while party.now < 2 * ms_per_minute {
     depths = List.filled_by(3, x => party.water.surface.depth(Cell { x, y: 0 }))
-    (before, ms) = (party.plans[0].stations.map(station => station.pump), party.step_length(0))
+    (before, ms) =
+      (party.plans[0].pumps.stations.map(station => station.pump), party.step_length(0))
     party.step(ms)
     for x, depth in depths {
       (cell, surface) = (Cell { x, y: 0 }, party.water.surface)
       var lifted = 0, most = 0
-      for at, station in party.plans[0].stations {
+      for at, station in party.plans[0].pumps.stations {
         if intakes[at] != cell or station.pump.ran_ms == 0 { continue }
         lifted += station.pump.lifted - before[at].lifted
         most += (station.pump.capacity * ms).ceil_div(100)

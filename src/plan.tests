@@ -1,5 +1,6 @@
 import ./fixtures { city_of }
 import ./flow { Physics }
+import ./grid { Cell }
 
 // Works a plan for some seconds, on a row of flat cells whose first starts with this many units.
 fn operated(plan_text: Str, start: Size, seconds: Int) -> (Plan, List<Int>) {
@@ -23,13 +24,13 @@ fn gate(rule: Str) -> Text {
 
 test "a pump stays off just below its level" {
   (plan, depths) = operated(`{"pumps": [` + pump + "]}", 999_999, 5)
-  expect plan.stations[0].pump.ran_ms == 0 and depths[4] == 0
+  expect plan.pumps.stations[0].pump.ran_ms == 0 and depths[4] == 0
 }
 
 test "a second pump at an intake sees what the first has left" {
   (plan, depths) = operated(`{"pumps": [` + "{pump}, {pump}, {pump}]}", 1_500_000, 1)
-  expect plan.stations[1].pump.lifted == 500_000 and plan.stations[2].pump.ran_ms == 0
-  expect depths[4] == plan.stations.sum(station => station.pump.lifted)
+  expect plan.pumps.stations[1].pump.lifted == 500_000 and plan.pumps.stations[2].pump.ran_ms == 0
+  expect depths[4] == plan.pumps.stations.sum(station => station.pump.lifted)
   expect depths.sum() == 1_500_000
 }
 
@@ -77,5 +78,5 @@ test "a pump and a gate go by their own plan's water" {
   water.pump(intake, none, 1, lowered)
   plan.operate(edit water, 0, 500, operating)
   busy_ms = if operating == lowered { 0 } else { 500 }
-  expect plan.stations[0].pump.ran_ms == busy_ms and plan.gates.all[0].closed_ms == busy_ms
+  expect plan.pumps.stations[0].pump.ran_ms == busy_ms and plan.gates.all[0].closed_ms == busy_ms
 }

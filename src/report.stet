@@ -144,7 +144,7 @@ fn opening_text(closures: [Closure], start: Start?) -> Text {
 fn workings(summaries: [Summary]) -> List<Row> {
   var rows: List<Row> = [["Pumps and gates", "time", "m3"]]
   for summary in summaries {
-    for station in summary.plan.stations {
+    for station in summary.plan.pumps.stations {
       lifted = summary.cubic_meters(station.pump.lifted).with_commas()
       ran = length_text(station.pump.ran_ms / 1000)
       rows.push(["{summary.name}: {station.name} ran", ran, lifted])
