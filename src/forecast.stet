@@ -5,10 +5,8 @@
 // every step.
 import ./city { City }
 import ./closures { first_closing, spell_seconds }
-import ./gates { Gates }
 import ./packed_grid { PackedGrid }
 import ./plan { Plan }
-import ./pumps { Pumps }
 import ./road { Flood }
 import ./series { ms_per_minute }
 import ./storm { Storm }
@@ -265,13 +263,13 @@ fn Party.step(edit self, ms: Int) {
 
   // The time passes, the water moves, and each plan's pumps and gates work for all of it, once.
   claim if succeeds { @now == old @now + ms and Water.step.calls.size == 1 }
-  claim before Plan.operate(_, _, now, length, which) {
-    now == old @now and length == ms and Plan.operate(variant: which) never called
+  claim before Plan.begin_step(_, _, now, length, which) {
+    now == old @now and length == ms and Plan.begin_step(variant: which) never called
   }
 
   claim if succeeds {
     every which in 0..max_variants {
-      if has((old self).variants(), which) { Plan.operate(variant: which) returned _ }
+      if has((old self).variants(), which) { Plan.begin_step(variant: which) returned _ }
     }
   }
 
@@ -291,40 +289,29 @@ fn Party.step(edit self, ms: Int) {
   }
 
   // Gauges see the water that the step will move, with all that the rivers bring for it.
-  claim before Plan.operate(_, _, now, length, _) {
+  claim before Plan.begin_step(_, _, now, length, _) {
     Storm.feed_rivers(now: now, ms: length) returned _
   }
 
-  // A gate's limit goes by the water that the step will move, once the pumps have worked.
+  // Every plan is ready before the water moves.
   claim before Water.step(_, _, _) {
     every which in 0..max_variants {
-      if has((old self).variants(), which) { Gates.measure_drawdowns(variant: which) returned _ }
+      if has((old self).variants(), which) { Plan.begin_step(variant: which) returned _ }
     }
   }
 
-  claim before Gates.measure_brims(_, _, which) { Plan.operate(variant: which) returned _ }
-  claim before Gates.measure_drawdowns(_, _, which) {
-    Gates.measure_brims(variant: which) returned _
-  }
-
-  // What has run onto a gate is told apart from the rain that falls there.
-  claim before Gates.note_overflow(_, _, _) {
-    Water.step returned _ and Water.end_spell never called
-  }
-
-  // What flows into an intake is counted in the same step, before any cell is given its time.
+  // What has run onto a gate is told apart from the rain that falls there, and what flows into an
+  // intake is counted in the same step, before any cell is given its time.
   claim if succeeds {
     every which in 0..max_variants {
-      if has((old self).variants(), which) { Pumps.count_inflow(variant: which) returned _ }
+      if has((old self).variants(), which) { Plan.end_step(variant: which) returned _ }
     }
   }
 
-  claim before Pumps.count_inflow(_, _, _, _) {
-    Water.step returned _ and Water.end_spell never called
-  }
+  claim before Plan.end_step(_, _, _, _) { Water.step returned _ and Water.end_spell never called }
 
   // Each plan works on its own water.
-  claim before Plan.operate(plan, _, _, _, variant) {
+  claim before Plan.begin_step(plan, _, _, _, variant) {
     variant < (old @plans).size and identical(plan, (old @plans)[variant])
   }
 
@@ -333,19 +320,13 @@ fn Party.step(edit self, ms: Int) {
     // No plan is changed before its own turn.
     invariant every later in variant..@plans.size { identical(@plans[later], (old @plans)[later]) }
 
-    if not has(@variants(), variant) { continue }
-    @plans[variant].operate(edit @water, @now, ms, variant)
-    @plans[variant].gates.measure_brims(edit @water, variant)
-    @plans[variant].gates.measure_drawdowns(edit @water, variant)
-    @plans[variant].pumps.await_inflow(edit @water, variant)
+    if has(@variants(), variant) { @plans[variant].begin_step(edit @water, @now, ms, variant) }
   }
 
   @now += ms
   @water.step(@storm.physics.step(ms), @storm.tide_levels(@now))
   for variant in 0..max_variants {
-    if not has(@variants(), variant) { continue }
-    @plans[variant].gates.note_overflow(@water, variant)
-    @plans[variant].pumps.count_inflow(edit @water, ms, variant)
+    if has(@variants(), variant) { @plans[variant].end_step(edit @water, ms, variant) }
   }
 
   if @now % spell_ms != 0 {

@@ -94,12 +94,26 @@ fn Gates.crest_at(self, cell: Cell, water: Water) -> Height {
   crest
 }
 
-// Call this just before the water moves. It tells each closed gate's cell how much of its water is
-// trapped below the crest.
-pub fn Gates.measure_brims(edit self, edit water: Water, variant: Variant) {
+// Tells the flow rule about the water in the closed gates' cells, for the step that's about to move
+// it.
+pub fn Gates.measure(edit self, edit water: Water, variant: Variant) {
   claim water.surface.has_depths_of(old water.surface)
   claim water.surface.has_times_of(old water.surface)
   claim before Water.set_crest(_, _, _, gated) { gated == variant }
+  claim before Water.gauge(_, _, gauged) { gauged == variant }
+  claim Gates.measure_drawdowns(variant: variant) returned _
+  claim before Gates.measure_drawdowns(_, _, which) {
+    Gates.measure_brims(variant: which) returned _
+  }
+
+  @measure_brims(edit water, variant)
+  @measure_drawdowns(edit water, variant)
+}
+
+// Works out how much of each cell's water is trapped below the crest.
+fn Gates.measure_brims(edit self, edit water: Water, variant: Variant) {
+  claim water.surface.has_depths_of(old water.surface)
+  claim water.surface.has_times_of(old water.surface)
 
   for cell, edit barrier in @raised {
     before = barrier.brim
@@ -125,7 +139,8 @@ fn Barrier.trap(edit self, depth: Depth) {
   @depth = depth
 }
 
-// Call this just after the water moves, so that what has run onto a gate isn't trapped there.
+// Looks at the cells again once the water has moved, so that what ran onto a gate isn't trapped
+// there.
 pub fn Gates.note_overflow(edit self, water: Water, variant: Variant) {
   for cell, edit barrier in @raised { barrier.depth = water.surface.depth_in(variant, cell) }
 }
@@ -133,13 +148,11 @@ pub fn Gates.note_overflow(edit self, water: Water, variant: Variant) {
 // The water on top of the gate.
 fn Barrier.overflow(self) -> Gauge { Gauge { ground: @crest, depth: max(@depth - @brim, 0) } }
 
-// Call this after `measure_brims`. A weir's flow goes by the level upstream, which the far side of
-// a gate can't see, so this tells each overtopped cell how far it is below that.
-pub fn Gates.measure_drawdowns(self, edit water: Water, variant: Variant) {
+// A weir's flow goes by the level upstream, which the far side of a gate can't see, so this tells
+// each overtopped cell how far it is below that.
+fn Gates.measure_drawdowns(self, edit water: Water, variant: Variant) {
   claim water.surface.has_depths_of(old water.surface)
   claim water.surface.has_times_of(old water.surface)
-  claim before Water.set_crest(_, _, _, gated) { gated == variant }
-  claim before Water.gauge(_, _, gauged) { gauged == variant }
 
   var upstream = Map<Cell, Int>()
   for (cell, level) in @overtopped_cells() {

@@ -8,8 +8,9 @@ fn operated(plan_text: Str, start: Size, seconds: Int) -> (Plan, List<Int>) {
   var water = Water(city, none), plan = Plan.read(plan_text, city)
   water.add_from_river(Cell { x: 0, y: 0 }, start)
   for now in 0..seconds * 1000 by 500 {
-    plan.operate(edit water, now, 500)
+    plan.begin_step(edit water, now, 500)
     water.step(Physics { cell_size: 10_000, roughness: 0.1 }.step(500))
+    plan.end_step(edit water, 500, 0)
   }
 
   (plan, List.filled_by(5, x => Int(water.surface.depth(Cell { x, y: 0 }))))
@@ -76,7 +77,7 @@ test "a pump and a gate go by their own plan's water" {
   water.add_from_river(intake, 1_000_000)
   water.branch(0b11)
   water.pump(intake, none, 1, lowered)
-  plan.operate(edit water, 0, 500, operating)
+  plan.begin_step(edit water, 0, 500, operating)
   busy_ms = if operating == lowered { 0 } else { 500 }
   expect plan.pumps.stations[0].pump.ran_ms == busy_ms and plan.gates.all[0].closed_ms == busy_ms
 }
