@@ -3,7 +3,7 @@ import ./controls { Gauge, Pump }
 import ./grid { Cell }
 import ./meter { Milliseconds }
 import ./surface { Surface, Variant, has }
-import ./units { Depth, max_depth }
+import ./units { Depth }
 import ./water { Water, pumped_into }
 
 pub type Pumps { pub readonly stations: List<Station>, intakes: List<Intake> }
@@ -163,7 +163,7 @@ fn Station.operate(edit self, edit water: Water, ms: Milliseconds, variant: Vari
   water.pump(@intake, @outlet, lifted, variant)
 }
 
-// Call this just before the water moves. What the pumps have left counts toward their intakes'
+// What the pumps have left counts toward their intakes'
 // peaks, but what flows in has to wait for `count_inflow`.
 pub fn Pumps.await_inflow(edit self, edit water: Water, variant: Variant) {
   claim water.surface.has_depths_of(old water.surface)
@@ -173,8 +173,7 @@ pub fn Pumps.await_inflow(edit self, edit water: Water, variant: Variant) {
   for edit intake in @intakes {
     if intake.stations.all(at => @stations[at].pump.ran_ms == 0) { continue }
     intake.left = water.surface.depth_in(variant, intake.cell)
-    water.set_passing(intake.cell, 0, variant)
-    water.set_passing(intake.cell, max_depth, variant)
+    water.pause_peak(intake.cell, variant)
   }
 }
 

@@ -225,6 +225,20 @@ pub fn Water.pump(edit self, intake: Cell, outlet: Cell?, amount: Depth, variant
   }
 }
 
+// Counts all the water that a cell has now toward its peak, and then none until `set_passing`.
+//
+// A step raises the peaks as it moves the water, before anyone can know how much of an intake's is
+// passing. But a peak leaves out what's marked as passing, and never falls. So marking none counts
+// what's there, and marking more than a cell may hold keeps the step from adding to that.
+pub fn Water.pause_peak(edit self, cell: Cell, variant: Variant) {
+  claim @surface.has_depths_of(old @surface) and @surface.has_times_of(old @surface)
+
+  @set_passing(cell, 0, variant)
+  @set_passing(cell, max_depth, variant)
+}
+
+// Leaves this much of a cell's depth out of its peak, until it's set again. The rest counts at
+// once.
 pub fn Water.set_passing(edit self, cell: Cell, amount: Held, variant: Variant) {
   claim @surface.has_depths_of(old @surface) and @surface.has_times_of(old @surface)
 

@@ -56,6 +56,18 @@ test "holding the tides in a step is the same as holding them after it" {
   expect together.surface.peak(east) == apart.surface.peak(east)
 }
 
+test "a paused peak has the water that was there, and later what turns out not to be passing" {
+  var water = Water(city_of(["0 0"]), none)
+  water.set_passing(west, 30, 0)
+  water.add_from_river(west, 100)
+  expect water.surface.peak(west) == 70
+  water.pause_peak(west, 0)
+  water.add_from_river(west, 50)
+  expect water.surface.peak(west) == 100
+  water.set_passing(west, 20, 0)
+  expect water.surface.peak(west) == 130
+}
+
 // One plan's water, with books that are kept a cell at a time.
 data PlainWater { surface: PlainSurface, ledger: Ledger = Ledger {} }
 
