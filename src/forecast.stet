@@ -223,7 +223,7 @@ fn Party.finish(take self, wanted: Variant, edit parked: List<Parked>) -> Outcom
     }
 
     @park(leaving, edit parked)
-    @step(ms)
+    @advance(ms)
   }
 
   @park(@variants() & ~only(wanted), edit parked)
@@ -257,21 +257,20 @@ fn Party.step_length(self, variant: Variant) -> Int {
   )
 }
 
-fn Party.step(edit self, ms: Int) {
+// Takes a step. If that was a spell's last, it ends the spell and begins the next.
+fn Party.advance(edit self, ms: Int) {
   proved require 0 < ms <= spell_ms - @now % spell_ms, @agrees()
   claim if succeeds { @agrees() }
 
-  // The time passes, the water moves, and each plan's pumps and gates work for all of it, once.
-  claim if succeeds { @now == old @now + ms and Water.step.calls.size == 1 }
-  claim before Plan.begin_step(_, _, now, length, which) {
-    now == old @now and length == ms and Plan.begin_step(variant: which) never called
+  // There's one step, of this length, and it comes before any rain.
+  claim if succeeds { @now == old @now + ms and Party.step.calls.size == 1 }
+  claim before Party.step(party, length) {
+    identical(party, old self) and length == ms and Water.end_spell never called
   }
 
-  claim if succeeds {
-    every which in 0..max_variants {
-      if has((old self).variants(), which) { Plan.begin_step(variant: which) returned _ }
-    }
-  }
+  claim never uses Plan.begin_step except [Party.step]
+  claim never uses Water.step except [Party.step]
+  claim never uses Plan.end_step except [Party.step]
 
   // No step runs past the end of a spell, and no cell gets a later time than any step in its spell.
   claim if succeeds {
@@ -288,20 +287,46 @@ fn Party.step(edit self, ms: Int) {
     Water.end_spell returned _ and Party.begin_spell never called
   }
 
+  @step(ms)
+  if @now % spell_ms != 0 {
+    proof stays_agreed(old self, self)
+    return
+  }
+
+  proof watch.all_agree_within_a_spell(
+    @watches,
+    @watchlist.streets,
+    old @water.surface,
+    @water.surface,
+    @flood_depth,
+    spell_start(old @now),
+  )
+  @end_spell()
+  if @now < @storm.minutes * ms_per_minute { @begin_spell() }
+}
+
+fn Party.step(edit self, ms: Int) {
+  proved require 0 < ms <= spell_ms
+  claim @water.surface.has_times_of(old @water.surface)
+
+  // The time passes, the water moves, and each plan's pumps and gates work for all of it, once.
+  claim if succeeds { @now == old @now + ms and Water.step.calls.size == 1 }
+  claim before Plan.begin_step(_, _, now, length, which) {
+    now == old @now and length == ms and Plan.begin_step(variant: which) never called
+  }
+
   // Gauges see the water that the step will move, with all that the rivers bring for it.
   claim before Plan.begin_step(_, _, now, length, _) {
     Storm.feed_rivers(now: now, ms: length) returned _
   }
 
-  // Every plan is ready before the water moves.
+  // Every plan begins the step before the water moves, and ends it afterward.
   claim before Water.step(_, _, _) {
     every which in 0..max_variants {
       if has((old self).variants(), which) { Plan.begin_step(variant: which) returned _ }
     }
   }
 
-  // What has run onto a gate is told apart from the rain that falls there, and what flows into an
-  // intake is counted in the same step, before any cell is given its time.
   claim if succeeds {
     every which in 0..max_variants {
       if has((old self).variants(), which) { Plan.end_step(variant: which) returned _ }
@@ -328,35 +353,34 @@ fn Party.step(edit self, ms: Int) {
   for variant in 0..max_variants {
     if has(@variants(), variant) { @plans[variant].end_step(edit @water, ms, variant) }
   }
+}
 
-  if @now % spell_ms != 0 {
-    proof stays_agreed(old self, self)
-    return
-  }
+// Lets the spell's rain fall and its drains work, and then records what it flooded.
+fn Party.end_spell(edit self) {
+  proved require @now >= spell_ms, @now % spell_ms == 0
+  proved require all_agree(
+    @watches,
+    @watchlist.streets,
+    @water.surface,
+    @flood_depth,
+    spell_start(@now) - spell_seconds,
+  )
+  claim if succeeds { @agrees() }
 
   // A cell that flooded during the spell gets the time of its start, so a warning is never late.
   start = @now - spell_ms
-  weather = @storm.weather(start, spell_ms)
-  spec moved = @water.surface
-  proof watch.all_agree_within_a_spell(
-    @watches,
-    @watchlist.streets,
-    old @water.surface,
-    moved,
-    @flood_depth,
-    start / 1000,
-  )
-  @water.end_spell(weather, @flood_depth, i32(start / 1000))
+  time = i32(start / 1000)
+  @water.end_spell(@storm.weather(start, spell_ms), @flood_depth, time)
   spec timed = @water.surface
   @watch_spell()
   proof watch.all_agree_after_a_spell(
     old @watches,
     @watches,
     @watchlist.streets,
-    moved,
+    old @water.surface,
     timed,
     @flood_depth,
-    i32(start / 1000),
+    time,
   )
   proof watch.all_agree_within_a_spell(
     @watches,
@@ -366,7 +390,6 @@ fn Party.step(edit self, ms: Int) {
     @flood_depth,
     spell_start(@now),
   )
-  if @now < @storm.minutes * ms_per_minute { @begin_spell() }
 }
 
 fn Party.watch_spell(edit self) {

@@ -264,7 +264,7 @@ test "all the water that a pump doesn't go on to lift counts, and on time" (seed
     depths = List.filled_by(3, x => party.water.surface.depth(Cell { x, y: 0 }))
     (before, ms) =
       (party.plans[0].pumps.stations.map(station => station.pump), party.step_length(0))
-    party.step(ms)
+    party.advance(ms)
     for x, depth in depths {
       (cell, surface) = (Cell { x, y: 0 }, party.water.surface)
       var lifted = 0, most = 0
@@ -309,7 +309,7 @@ test "all the water on a tide's line counts, after every step, whatever is pumpe
 
   var party = Party(yard, [plan_of_pumps(yard.city, pumps)], sharing)
   while party.now < ms_per_minute {
-    party.step(party.step_length(0))
+    party.advance(party.step_length(0))
     expect party.water.surface.recent_peak(0, quay) >= party.water.surface.depth(quay)
   }
 }
@@ -399,7 +399,7 @@ fn Channel.flows(self, is_gate: Bool) -> List<F64> {
   channel = Scenario { city, storm: Storm.read(storm, city), starting_depths, flood_depth: 1 }
   var party = Party(channel, [Plan.read(gate, city)], sharing), flows = List<F64>(), passed = 0
   while party.now < channel.storm.minutes * ms_per_minute {
-    party.step(party.step_length(0))
+    party.advance(party.step_length(0))
     if party.now % spell_ms != 0 { continue }
     total = party.water.ledger().tide_out
     flows.push(F64(total - replace(edit passed, total)) * @cell_meters * @cell_meters / 1e7)

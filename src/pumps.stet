@@ -93,7 +93,9 @@ spec fn first_have_obeyed(
   count <= min(before.size, after.size) and every at in 0..count {
     intake = before[at].intake
     depth = start.depth_of(variant, intake) + pumped_by(before, after, at, intake)
-    after[at].has_obeyed(before[at], start.ground.get(intake.x, intake.y), depth, ms)
+    has(start.variants, variant)
+      and intake.x < start.ground.width
+      and after[at].has_obeyed(before[at], start.ground.get(intake.x, intake.y), depth, ms)
   }
 }
 
@@ -166,6 +168,7 @@ fn Station.operate(edit self, edit water: Water, ms: Milliseconds, variant: Vari
 // What the pumps have left counts toward their intakes'
 // peaks, but what flows in has to wait for `count_inflow`.
 pub fn Pumps.await_inflow(edit self, edit water: Water, variant: Variant) {
+  claim identical(@stations, old @stations)
   claim water.surface.has_depths_of(old water.surface)
   claim water.surface.has_times_of(old water.surface)
   claim before Water.set_passing(_, _, _, whose) { whose == variant }
