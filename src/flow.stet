@@ -44,11 +44,17 @@ pub type Roughness = F64 where 0.01 <= it <= 1.0, "must be from 0.01 to 1"
 pub data Physics { cell_size: CellSize, roughness: Roughness }
 
 // `crest` is the height that water has to top to get in or out: the ground, or a closed gate. A
-// gate holds `brim` of its cell's water below that, and the rest lies on top of it. Water dips as
-// it runs over a gate, so `drawdown` is how far below the upstream level it is there.
-pub data Side { depth: Depth, ground: Height, crest: Height, brim: Brim = 0, drawdown: Depth = 0 }
+// gate holds `trapped` of its cell's water below that, and the rest lies on top of it. Water dips
+// as it runs over a gate, so `drawdown` is how far below the upstream level it is there.
+pub data Side {
+  depth: Depth,
+  ground: Height,
+  crest: Height,
+  trapped: Trapped = 0,
+  drawdown: Depth = 0,
+}
 
-pub type Brim = i32 where 0 <= it <= max_depth
+pub type Trapped = i32 where 0 <= it <= max_depth
 
 // The range lets a cell's four moves be added up with no test for overflow.
 pub type Move = i32 where -max_move <= it <= max_move
@@ -106,7 +112,7 @@ pub inline fn cross(from: Side, to: Side, current: F32, step: Step) -> Crossing 
   claim if to.depth <= max_depth and level(to) <= from.crest * units_per_mm { result.moved >= 0 }
 
   // What a gate holds below its crest stays there.
-  claim -max(to.depth - to.brim, 0) <= 4 * result.moved <= max(from.depth - from.brim, 0)
+  claim -max(to.depth - to.trapped, 0) <= 4 * result.moved <= max(from.depth - from.trapped, 0)
 
   // Water that does top a gate is held to a weir's flow, in both directions.
   claim -weir_limit(to, from, step) <= result.moved <= weir_limit(from, to, step)
@@ -120,11 +126,11 @@ pub inline fn cross(from: Side, to: Side, current: F32, step: Step) -> Crossing 
   // that, so those cases are spelled as the quick rule spells them.
   is_small = (max(from.depth, to.depth) < quick_depth)
     & (higher.abs() <= max_relief_mm)
-    & (from.brim == to.brim)
+    & (from.trapped == to.trapped)
   drop = if is_small {
     F32(deeper +% higher *% units_per_mm)
   } else {
-    F32(deeper) - F32(from.brim - to.brim) + F32(higher) * F32(units_per_mm)
+    F32(deeper) - F32(from.trapped - to.trapped) + F32(higher) * F32(units_per_mm)
   }
 
   inverse_root = inverse_cube_root(F32(max(flow_depth, 1)))
@@ -141,12 +147,12 @@ pub inline fn cross(from: Side, to: Side, current: F32, step: Step) -> Crossing 
   }
 }
 
-spec fn level(side: Side) -> Int { side.crest * units_per_mm + side.depth - side.brim }
+spec fn level(side: Side) -> Int { side.crest * units_per_mm + side.depth - side.trapped }
 
 inline fn depth_above(side: Side, sill: Height) -> Depth {
   // No water tops a rise of more than `max_depth`, and a greater one wouldn't fit in 32 bits.
   rise = max(min(sill - side.crest, max_depth / units_per_mm), 0)
-  max(side.depth - side.brim - rise * units_per_mm, 0)
+  max(side.depth - side.trapped - rise * units_per_mm, 0)
 }
 
 inline fn Side.has_gate(self) -> Bool { @crest > @ground }
@@ -226,7 +232,7 @@ pub proof fn no_cell_goes_negative(cell: Side, around: [Side; 4], currents: [F32
 
 // A face that's the side of a closed gate's cell passes at most 1.7 * width * head^1.5 m3/s.
 pub proof fn gate_is_a_weir(from: Side, to: Side, gate: Side, physics: Physics, ms: Int) {
-  require gate == from or gate == to, gate.crest > gate.ground, from.has_gate() or from.brim == 0
+  require gate == from or gate == to, gate.crest > gate.ground, from.has_gate() or from.trapped == 0
   require 0 < ms <= 10_000, from.depth <= max_depth, level(from) > gate.crest * 1000
 
   spec head = level(from) + from.drawdown - gate.crest * 1000

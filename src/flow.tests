@@ -70,14 +70,19 @@ fn any_quick_side(edit rng: random.Rng) -> Side {
   open(i32(depth), i32(-headroom_mm - any_amount(edit rng, -lowest_mm - headroom_mm)))
 }
 
-fn quick_sides(sides: [Side]) -> Sides {
-  Sides {
+fn quick_sides(sides: [Side]) -> QuickSides {
+  QuickSides {
     depth: block_of<Held>(k => sides[k].depth),
     relief: block_of<Relief>(k => if sides[k].ground == wall { 0 } else { sides[k].ground * 1000 }),
   }
 }
 
-fn cross_quickly(from: Sides, to: Sides, step: Step, edit currents: Currents) -> [Move; lanes] {
+fn cross_quickly(
+  from: QuickSides,
+  to: QuickSides,
+  step: Step,
+  edit currents: Currents,
+) -> [Move; lanes] {
   var limits = no_limits
   driven = drive(from, to, currents, step, edit limits)
   driven.resist().slow().pass(limits, step, edit currents)

@@ -1,7 +1,7 @@
 // A plan's gates: when each closes, and what the flow rule has to know about the cells that it's
 // in.
 import ./controls { Gauge, Switch }
-import ./flow { Brim }
+import ./flow { Trapped }
 import ./grid { Cell }
 import ./meter { Milliseconds }
 import ./patch { Crest, Direction }
@@ -24,9 +24,15 @@ pub type Gate {
 
 pub data Trigger { gauge: Cell, switch: Switch }
 
-// A cell where a closed gate stands above the ground. `brim` is as in a Side, and can be up to
+// A cell where a closed gate stands above the ground. `trapped` is as in a Side, and can be up to
 // `room`. `depth` is what the cell had when it was last looked at.
-type Barrier { crest: Height, room: Brim, is_tidal: Bool, brim: Brim = 0, depth: Depth = 0 }
+type Barrier {
+  crest: Height,
+  room: Trapped,
+  is_tidal: Bool,
+  trapped: Trapped = 0,
+  depth: Depth = 0,
+}
 
 pub fn Gates.new(take all: List<Gate>) -> Gates { Gates { all } }
 
@@ -67,11 +73,11 @@ fn Gates.move_crest(edit self, cell: Cell, water: Water) -> Crest {
 
   // Only a crest that rises traps the water that was running over the cell.
   if earlier is some(was) and was.crest >= height {
-    (barrier.brim, barrier.depth) = (was.brim, was.depth)
+    (barrier.trapped, barrier.depth) = (was.trapped, was.depth)
   }
 
   @raised[cell] = barrier
-  Crest { height, brim: barrier.brim }
+  Crest { height, trapped: barrier.trapped }
 }
 
 fn Gate.update(edit self, water: Water, variant: Variant, now: Size, ms: Milliseconds) {
@@ -103,23 +109,23 @@ pub fn Gates.measure(edit self, edit water: Water, variant: Variant) {
   claim before Water.gauge(_, _, gauged) { gauged == variant }
   claim Gates.measure_drawdowns(variant: variant) returned _
   claim before Gates.measure_drawdowns(_, _, which) {
-    Gates.measure_brims(variant: which) returned _
+    Gates.measure_trapped(variant: which) returned _
   }
 
-  @measure_brims(edit water, variant)
+  @measure_trapped(edit water, variant)
   @measure_drawdowns(edit water, variant)
 }
 
 // Works out how much of each cell's water is trapped below the crest.
-fn Gates.measure_brims(edit self, edit water: Water, variant: Variant) {
+fn Gates.measure_trapped(edit self, edit water: Water, variant: Variant) {
   claim water.surface.has_depths_of(old water.surface)
   claim water.surface.has_times_of(old water.surface)
 
   for cell, edit barrier in @raised {
-    before = barrier.brim
+    before = barrier.trapped
     barrier.trap(water.surface.depth_in(variant, cell))
-    if barrier.brim == before { continue }
-    water.set_crest(cell, Crest { height: barrier.crest, brim: barrier.brim }, variant)
+    if barrier.trapped == before { continue }
+    water.set_crest(cell, Crest { height: barrier.crest, trapped: barrier.trapped }, variant)
   }
 }
 
@@ -129,13 +135,18 @@ fn Gates.measure_brims(edit self, edit water: Water, variant: Variant) {
 fn Barrier.trap(edit self, depth: Depth) {
   // What a step has left on top of a gate is never swallowed.
   claim if not @is_tidal {
-    depth - @brim >= min(depth, old @depth) - old @brim and @brim <= depth
+    depth - @trapped >= min(depth, old @depth) - old @trapped and @trapped <= depth
   }
 
   // What's trapped stays so, for as long as it's there and below the crest.
-  claim min(min(old @brim, depth), @room) <= @brim <= @room
+  claim min(min(old @trapped, depth), @room) <= @trapped <= @room
 
-  @brim = if @is_tidal { @room } else { min(min(@brim + max(depth - @depth, 0), depth), @room) }
+  @trapped = if @is_tidal {
+    @room
+  } else {
+    min(min(@trapped + max(depth - @depth, 0), depth), @room)
+  }
+
   @depth = depth
 }
 
@@ -146,7 +157,7 @@ pub fn Gates.note_overflow(edit self, water: Water, variant: Variant) {
 }
 
 // The water on top of the gate.
-fn Barrier.overflow(self) -> Gauge { Gauge { ground: @crest, depth: max(@depth - @brim, 0) } }
+fn Barrier.overflow(self) -> Gauge { Gauge { ground: @crest, depth: max(@depth - @trapped, 0) } }
 
 // A weir's flow goes by the level upstream, which the far side of a gate can't see, so this tells
 // each overtopped cell how far it is below that.
@@ -159,7 +170,12 @@ fn Gates.measure_drawdowns(self, edit water: Water, variant: Variant) {
     fed_from = @upstream_level(cell, level, upstream, water, variant)
     upstream[cell] = fed_from
     barrier = @raised[cell]
-    crest = Crest { height: barrier.crest, brim: barrier.brim, drawdown: i32(fed_from - level) }
+    crest = Crest {
+      height: barrier.crest,
+      trapped: barrier.trapped,
+      drawdown: i32(fed_from - level),
+    }
+
     water.set_crest(cell, crest, variant)
   }
 }

@@ -10,8 +10,8 @@ import masks
 import cpu/simd512
 import ./block { Lane, block_of, block_side, east_of, lanes, north_of, west_of }
 import ./flow {
-  Brim, Crossing, Currents, Driven, Limits, Move, QuickSide, Relief, Resisted, Side, Sides, Slowed,
-  Step, no_crossing, no_limits, still,
+  Trapped, Crossing, Currents, Driven, Limits, Move, QuickSide, Relief, Resisted, Side, QuickSides,
+  Slowed, Step, no_crossing, no_limits, still,
 }
 import ./grid { Cell }
 import ./packed_grid { PackedGrid }
@@ -105,19 +105,19 @@ type Record {
 
 // What `flow.cross` needs, where the quick rule won't do.
 type Terrain { ground: [Height; ringed_size], gates: Box<Gates>? = none }
-type Gates { crest: Crests, brim: Brims = no_brim, drawdown: Drawdowns = no_drawdown }
+type Gates { crest: Crests, trapped: AllTrapped = none_trapped, drawdown: Drawdowns = no_drawdown }
 type Crests = [Height; ringed_size]
-type Brims = [Brim; ringed_size]
+type AllTrapped = [Trapped; ringed_size]
 type Drawdowns = [Depth; ringed_size]
-const no_brim: Brims = [0; ringed_size]
+const none_trapped: AllTrapped = [0; ringed_size]
 const no_drawdown: Drawdowns = [0; ringed_size]
 
 inline fn Terrain.crest(self) -> read Crests {
   if @gates is some(gates) { gates.value.crest } else { @ground }
 }
 
-inline fn Terrain.brim(self) -> read Brims {
-  if @gates is some(gates) { gates.value.brim } else { no_brim }
+inline fn Terrain.trapped(self) -> read AllTrapped {
+  if @gates is some(gates) { gates.value.trapped } else { none_trapped }
 }
 
 inline fn Terrain.drawdown(self) -> read Drawdowns {
@@ -125,7 +125,7 @@ inline fn Terrain.drawdown(self) -> read Drawdowns {
 }
 
 // These are as in a Side.
-pub data Crest { height: Height, brim: Brim = 0, drawdown: Depth = 0 }
+pub data Crest { height: Height, trapped: Trapped = 0, drawdown: Depth = 0 }
 
 type Times = [[i32; lanes]; blocks]
 
@@ -547,7 +547,8 @@ pub fn Patch.set_crest(edit self, ground: PackedGrid, x: HaloOffset, y: HaloOffs
   edit terrain = @terrain else panic("it was just made")
   var gates = terrain.gates.take() else Box.of(Gates { crest: terrain.ground })
   at = index(x, y)
-  (gates.crest[at], gates.brim[at], gates.drawdown[at]) = (crest.height, crest.brim, crest.drawdown)
+  (gates.crest[at], gates.trapped[at], gates.drawdown[at]) =
+    (crest.height, crest.trapped, crest.drawdown)
   terrain.gates = gates
 }
 

@@ -141,28 +141,28 @@ inline fn Cells.plain_moves(
   proof is_still_to_come(sweep, block, self)
   (depth, ground, crest) =
     (around(@depth, block), around(terrain.ground, block), around(terrain.crest(), block))
-  (brim, drawdown) = (around(terrain.brim(), block), around(terrain.drawdown(), block))
-  own = Banks {
+  (trapped, drawdown) = (around(terrain.trapped(), block), around(terrain.drawdown(), block))
+  own = Sides {
     depth: depth.0,
     ground: ground.0,
     crest: crest.0,
-    brim: brim.0,
+    trapped: trapped.0,
     drawdown: drawdown.0,
   }
 
-  to_east = Banks {
+  to_east = Sides {
     depth: depth.1,
     ground: ground.1,
     crest: crest.1,
-    brim: brim.1,
+    trapped: trapped.1,
     drawdown: drawdown.1,
   }
 
-  to_south = Banks {
+  to_south = Sides {
     depth: depth.2,
     ground: ground.2,
     crest: crest.2,
-    brim: brim.2,
+    trapped: trapped.2,
     drawdown: drawdown.2,
   }
 
@@ -198,67 +198,67 @@ inline fn Cells.plain_moves(
 }
 
 // A Side for each lane.
-data Banks {
+data Sides {
   depth: [Held; lanes],
   ground: [Height; lanes],
   crest: [Height; lanes],
-  brim: [Brim; lanes],
+  trapped: [Trapped; lanes],
   drawdown: [Depth; lanes],
 }
 
-inline fn Terrain.beyond(self, edge: Edge, start: Int, half: Half) -> Banks {
+inline fn Terrain.beyond(self, edge: Edge, start: Int, half: Half) -> Sides {
   claim every k in 0..lanes {
     result.side(k) == @side(start + half * lanes + k, edge[half * lanes + k])
   }
 
   at = start + half * lanes
-  Banks {
+  Sides {
     depth: load(edge, half * lanes),
     ground: load(@ground, at),
     crest: load(@crest(), at),
-    brim: load(@brim(), at),
+    trapped: load(@trapped(), at),
     drawdown: load(@drawdown(), at),
   }
 }
 
-inline fn Terrain.first_row(self, depth: [Held; padded_size], half: Half) -> Banks {
+inline fn Terrain.first_row(self, depth: [Held; padded_size], half: Half) -> Sides {
   claim every k in 0..lanes {
     at = index(half * lanes + k, 0)
     result.side(k) == @side(at, depth[at])
   }
 
-  Banks {
+  Sides {
     depth: half_row(depth, half, 0),
     ground: half_row(@ground, half, 0),
     crest: half_row(@crest(), half, 0),
-    brim: half_row(@brim(), half, 0),
+    trapped: half_row(@trapped(), half, 0),
     drawdown: half_row(@drawdown(), half, 0),
   }
 }
 
-inline fn Terrain.first_column(self, depth: [Held; padded_size], half: Half) -> Banks {
-  Banks {
+inline fn Terrain.first_column(self, depth: [Held; padded_size], half: Half) -> Sides {
+  Sides {
     depth: half_column(depth, half, 0),
     ground: half_column(@ground, half, 0),
     crest: half_column(@crest(), half, 0),
-    brim: half_column(@brim(), half, 0),
+    trapped: half_column(@trapped(), half, 0),
     drawdown: half_column(@drawdown(), half, 0),
   }
 }
 
-inline fn Banks.side(self, k: Lane) -> Side {
+inline fn Sides.side(self, k: Lane) -> Side {
   Side {
     depth: @depth[k],
     ground: @ground[k],
     crest: @crest[k],
-    brim: @brim[k],
+    trapped: @trapped[k],
     drawdown: @drawdown[k],
   }
 }
 
-inline fn Banks.ungated(self) -> Banks { Banks { ..self, crest: @ground, brim: [0; lanes] } }
+inline fn Sides.ungated(self) -> Sides { Sides { ..self, crest: @ground, trapped: [0; lanes] } }
 
-inline fn Banks.cross(self, to: Banks, step: Step, edit currents: Currents) -> Moves {
+inline fn Sides.cross(self, to: Sides, step: Step, edit currents: Currents) -> Moves {
   claim every k in 0..lanes {
     has_crossing(result, currents, k, flow.cross(@side(k), to.side(k), (old currents)[k], step))
   }

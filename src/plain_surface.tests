@@ -1,6 +1,6 @@
 // The plain version of Surface: one grid, with no patches, halos, threads or sleeping. It shares
 // only the rule for one face with the real code, and flow.tests checks that against theory.
-import ./flow { Brim, Side, Step }
+import ./flow { Trapped, Side, Step }
 import ./grid { Grid }
 import ./units { Depth, Height, wall }
 
@@ -8,7 +8,7 @@ pub data PlainSurface {
   width: Int,
   ground: List<Height>,
   crest: List<Height>,
-  brim: List<Brim>,
+  trapped: List<Trapped>,
   drawdown: List<Depth>,
   depth: List<Int>,
   peak: List<Int>,
@@ -32,7 +32,7 @@ pub fn PlainSurface.new(ground: Grid<Height>) -> PlainSurface {
     width: ground.width,
     ground: ground.cells,
     crest: ground.cells,
-    brim: List.filled(size, 0),
+    trapped: List.filled(size, 0),
     drawdown: List.filled(size, 0),
     depth: List.filled(size, 0),
     peak: List.filled(size, 0),
@@ -69,7 +69,7 @@ pub fn PlainSurface.step(edit self, step: Step) {
     depth: i32(@depth[at]),
     ground: @ground[at],
     crest: @crest[at],
-    brim: @brim[at],
+    trapped: @trapped[at],
     drawdown: @drawdown[at],
   })
 

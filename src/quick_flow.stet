@@ -14,7 +14,7 @@ pub type Relief = i32 where -max_relief_mm * units_per_mm <= it <= 0
 const max_relief_mm = 134_000
 pub const headroom_mm = 17_000
 
-pub data Sides { depth: [Held; lanes], relief: [Relief; lanes] }
+pub data QuickSides { depth: [Held; lanes], relief: [Relief; lanes] }
 
 pub type Currents = [F32; lanes]
 pub const still: Currents = [0.0; lanes]
@@ -32,10 +32,10 @@ pub type Driven { pushed: Currents, inverse_root: [F32; lanes], drag: [F32; lane
 pub type Resisted { pushed: Currents, friction: [F32; lanes] }
 pub type Slowed { current: Currents }
 
-// One lane of a Sides.
+// One lane of a QuickSides.
 pub data QuickSide { depth: Held, relief: Relief }
 
-pub spec fn Sides.at(self, k: Lane) -> QuickSide {
+pub spec fn QuickSides.at(self, k: Lane) -> QuickSide {
   QuickSide { depth: @depth[k], relief: @relief[k] }
 }
 
@@ -99,15 +99,15 @@ pub spec fn Limits.crossing(self, slowed: F32, step: Step, k: Lane) -> Crossing 
 }
 
 // The depth of water over a face's sill. Where that's 0, nothing moves and the current dies.
-pub inline fn depth_over_sill(from: Sides, to: Sides, k: Lane) -> i32 {
+pub inline fn depth_over_sill(from: QuickSides, to: QuickSides, k: Lane) -> i32 {
   max(from.level(k), to.level(k)) - max(from.relief[k], to.relief[k])
 }
 
-inline fn Sides.level(self, k: Lane) -> i32 { @depth[k] + @relief[k] }
+inline fn QuickSides.level(self, k: Lane) -> i32 { @depth[k] + @relief[k] }
 
 pub inline fn drive(
-  from: Sides,
-  to: Sides,
+  from: QuickSides,
+  to: QuickSides,
   current: Currents,
   step: Step,
   edit limits: Limits,
@@ -227,7 +227,7 @@ pub spec fn QuickSide.describes(self, side: Side, ceiling: Int) -> Bool {
   @depth == side.depth
     and @depth < quick_depth
     and side.crest == side.ground
-    and side.brim == 0
+    and side.trapped == 0
     and if side.ground == wall {
       @relief == 0 and @depth == 0
     } else {
@@ -254,7 +254,7 @@ pub proof fn face_is_dry(from: Side, to: Side, current: F32, step: Step) {
   spec deeper = from.depth - to.depth
   spec higher = from.crest - to.crest
   current_dies(F32(deeper +% higher *% units_per_mm), step)
-  current_dies(F32(deeper) - F32(from.brim - to.brim) + F32(higher) * F32(units_per_mm), step)
+  current_dies(F32(deeper) - F32(from.trapped - to.trapped) + F32(higher) * F32(units_per_mm), step)
 }
 
 proof fn current_dies(drop: F32, step: Step) {

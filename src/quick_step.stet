@@ -115,21 +115,21 @@ inline fn Cells.enter_quickly_from_west(
   handover.enter_from_west(1, moved.1)
 }
 
-inline fn Cells.beyond(self, edge: Edge, start: Int, half: Half) -> Sides {
-  Sides { depth: load(edge, half * lanes), relief: load(@relief, start + half * lanes) }
+inline fn Cells.beyond(self, edge: Edge, start: Int, half: Half) -> QuickSides {
+  QuickSides { depth: load(edge, half * lanes), relief: load(@relief, start + half * lanes) }
 }
 
-inline fn Cells.first_row(self, half: Half) -> Sides {
-  Sides { depth: half_row(@depth, half, 0), relief: half_row(@relief, half, 0) }
+inline fn Cells.first_row(self, half: Half) -> QuickSides {
+  QuickSides { depth: half_row(@depth, half, 0), relief: half_row(@relief, half, 0) }
 }
 
-inline fn Cells.first_column(self, half: Half) -> Sides {
-  Sides { depth: half_column(@depth, half, 0), relief: half_column(@relief, half, 0) }
+inline fn Cells.first_column(self, half: Half) -> QuickSides {
+  QuickSides { depth: half_column(@depth, half, 0), relief: half_column(@relief, half, 0) }
 }
 
 inline fn cross_border(
-  outside: (Sides, Sides),
-  inside: (Sides, Sides),
+  outside: (QuickSides, QuickSides),
+  inside: (QuickSides, QuickSides),
   step: Step,
   edit currents: [Currents; 2],
 ) -> (Moves, Moves) {

@@ -40,7 +40,7 @@ spec fn Terrain.side(self, at: Int, depth: Held) -> Side {
     depth,
     ground: @ground[at],
     crest: @crest()[at],
-    brim: @brim()[at],
+    trapped: @trapped()[at],
     drawdown: @drawdown()[at],
   }
 }

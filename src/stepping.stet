@@ -234,12 +234,12 @@ inline fn around<T: Plain, n>(
   (own, east_of(own, load(cells, at + column_size)), load(cells, at + block_side))
 }
 
-inline fn Cells.sides(self, block: BlockId) -> (Sides, Sides, Sides) {
+inline fn Cells.sides(self, block: BlockId) -> (QuickSides, QuickSides, QuickSides) {
   (depth, relief) = (around(@depth, block), around(@relief, block))
   (
-    Sides { depth: depth.0, relief: relief.0 },
-    Sides { depth: depth.1, relief: relief.1 },
-    Sides { depth: depth.2, relief: relief.2 },
+    QuickSides { depth: depth.0, relief: relief.0 },
+    QuickSides { depth: depth.1, relief: relief.1 },
+    QuickSides { depth: depth.2, relief: relief.2 },
   )
 }
 

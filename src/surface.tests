@@ -63,11 +63,11 @@ test "patches, sleep and territories never alter a depth" (seed: u32) {
         }
         1 => {
           plain.crest[at] = ground.at(cell) + i32(rng.below(3) * 50)
-          plain.brim[at] = (plain.crest[at] - ground.at(cell)) * i32(rng.below(3) * 500)
+          plain.trapped[at] = (plain.crest[at] - ground.at(cell)) * i32(rng.below(3) * 500)
           plain.drawdown[at] = i32(rng.below(2) * 20_000)
           surface.set_crest(cell, Crest {
             height: plain.crest[at],
-            brim: plain.brim[at],
+            trapped: plain.trapped[at],
             drawdown: plain.drawdown[at],
           })
         }
