@@ -43,16 +43,15 @@ pub type Roughness = F64 where 0.01 <= it <= 1.0, "must be from 0.01 to 1"
 
 pub data Physics { cell_size: CellSize, roughness: Roughness }
 
-// `crest` is the height that water has to top to get in or out: the ground, or a closed gate. A
-// gate holds `trapped` of its cell's water below that, and the rest lies on top of it. Water dips
-// as it runs over a gate, so `drawdown` is how far below the upstream level it is there.
-pub data Side {
-  depth: Depth,
-  ground: Height,
+// What water has to top to get into or out of a cell: a closed gate, or else just the ground.
+pub data Barrier {
   crest: Height,
-  trapped: Trapped = 0,
-  drawdown: Depth = 0,
+  trapped: Trapped = 0,  // The cell's water that's held below the crest. The rest lies on top.
+  drawdown: Depth = 0,   // Water dips as it runs over a gate, to this far below the upstream level.
 }
+
+// The cell on one side of a face.
+pub data Side { depth: Depth, ground: Height, barrier: Barrier }
 
 pub type Trapped = i32 where 0 <= it <= max_depth
 
@@ -108,29 +107,36 @@ pub inline fn cross(from: Side, to: Side, current: F32, step: Step) -> Crossing 
   claim -to.depth <= 4 * result.moved <= from.depth
 
   // Water that doesn't top a bank or a closed gate doesn't get past it.
-  claim if from.depth <= max_depth and level(from) <= to.crest * units_per_mm { result.moved <= 0 }
-  claim if to.depth <= max_depth and level(to) <= from.crest * units_per_mm { result.moved >= 0 }
+  claim if from.depth <= max_depth and level(from) <= to.barrier.crest * units_per_mm {
+    result.moved <= 0
+  }
+
+  claim if to.depth <= max_depth and level(to) <= from.barrier.crest * units_per_mm {
+    result.moved >= 0
+  }
 
   // What a gate holds below its crest stays there.
-  claim -max(to.depth - to.trapped, 0) <= 4 * result.moved <= max(from.depth - from.trapped, 0)
+  claim -max(to.depth - to.barrier.trapped, 0)
+    <= 4 * result.moved
+    <= max(from.depth - from.barrier.trapped, 0)
 
   // Water that does top a gate is held to a weir's flow, in both directions.
   claim -weir_limit(to, from, step) <= result.moved <= weir_limit(from, to, step)
 
-  sill = max(from.crest, to.crest)
+  sill = sill_between(from, to)
   (from_above, to_above) = (depth_above(from, sill), depth_above(to, sill))
   flow_depth = max(from_above, to_above)
-  (deeper, higher) = (from.depth - to.depth, from.crest - to.crest)
+  (deeper, higher) = (from.depth - to.depth, from.barrier.crest - to.barrier.crest)
 
   // Floats hold small numbers exactly, so `is_small` never changes an answer. The prover can't see
   // that, so those cases are spelled as the quick rule spells them.
   is_small = (max(from.depth, to.depth) < quick_depth)
     & (higher.abs() <= max_relief_mm)
-    & (from.trapped == to.trapped)
+    & (from.barrier.trapped == to.barrier.trapped)
   drop = if is_small {
     F32(deeper +% higher *% units_per_mm)
   } else {
-    F32(deeper) - F32(from.trapped - to.trapped) + F32(higher) * F32(units_per_mm)
+    F32(deeper) - F32(from.barrier.trapped - to.barrier.trapped) + F32(higher) * F32(units_per_mm)
   }
 
   inverse_root = inverse_cube_root(F32(max(flow_depth, 1)))
@@ -147,15 +153,19 @@ pub inline fn cross(from: Side, to: Side, current: F32, step: Step) -> Crossing 
   }
 }
 
-spec fn level(side: Side) -> Int { side.crest * units_per_mm + side.depth - side.trapped }
+spec fn level(side: Side) -> Int {
+  side.barrier.crest * units_per_mm + side.depth - side.barrier.trapped
+}
+
+inline fn sill_between(a: Side, b: Side) -> Height { max(a.barrier.crest, b.barrier.crest) }
 
 inline fn depth_above(side: Side, sill: Height) -> Depth {
   // No water tops a rise of more than `max_depth`, and a greater one wouldn't fit in 32 bits.
-  rise = max(min(sill - side.crest, max_depth / units_per_mm), 0)
-  max(side.depth - side.trapped - rise * units_per_mm, 0)
+  rise = max(min(sill - side.barrier.crest, max_depth / units_per_mm), 0)
+  max(side.depth - side.barrier.trapped - rise * units_per_mm, 0)
 }
 
-inline fn Side.has_gate(self) -> Bool { @crest > @ground }
+inline fn Side.has_gate(self) -> Bool { @barrier.crest > @ground }
 
 // Returns the most that may go from one cell to the other in a step, if either has a closed gate.
 inline fn weir_limit(from: Side, to: Side, step: Step) -> Depth {
@@ -165,18 +175,18 @@ inline fn weir_limit(from: Side, to: Side, step: Step) -> Depth {
 
 inline fn weir_crest(a: Side, b: Side) -> Height {
   if not a.has_gate() {
-    b.crest
+    b.barrier.crest
   } else if not b.has_gate() {
-    a.crest
+    a.barrier.crest
   } else {
-    max(a.crest, b.crest)
+    sill_between(a, b)
   }
 }
 
 inline fn head_over(side: Side, crest: Height) -> F32 {
   F32(depth_above(side, crest))
-    + F32(max(side.crest - crest, 0)) * F32(units_per_mm)
-    + F32(side.drawdown)
+    + F32(max(side.barrier.crest - crest, 0)) * F32(units_per_mm)
+    + F32(side.barrier.drawdown)
 }
 
 inline fn over_weir(head: F32, weir: F32) -> Depth {
@@ -232,10 +242,12 @@ pub proof fn no_cell_goes_negative(cell: Side, around: [Side; 4], currents: [F32
 
 // A face that's the side of a closed gate's cell passes at most 1.7 * width * head^1.5 m3/s.
 pub proof fn gate_is_a_weir(from: Side, to: Side, gate: Side, physics: Physics, ms: Int) {
-  require gate == from or gate == to, gate.crest > gate.ground, from.has_gate() or from.trapped == 0
-  require 0 < ms <= 10_000, from.depth <= max_depth, level(from) > gate.crest * 1000
+  require gate == from or gate == to,
+    gate.barrier.crest > gate.ground,
+    from.has_gate() or from.barrier.trapped == 0
+  require 0 < ms <= 10_000, from.depth <= max_depth, level(from) > gate.barrier.crest * 1000
 
-  spec head = level(from) + from.drawdown - gate.crest * 1000
+  spec head = level(from) + from.barrier.drawdown - gate.barrier.crest * 1000
   claim is_within_weir(weir_limit(from, to, physics.step(ms)), F64(head), physics, ms)
 
   spec rounded = head_over(from, weir_crest(from, to))

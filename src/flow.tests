@@ -2,7 +2,9 @@ import random
 
 const physics = Physics { cell_size: 5000, roughness: 0.03 }
 
-fn open(depth: Depth, ground: Height) -> Side { Side { depth, ground, crest: ground } }
+fn open(depth: Depth, ground: Height) -> Side {
+  Side { depth, ground, barrier: Barrier { crest: ground } }
+}
 
 test "the quick cube root is within 0.2% at every depth" {
   var depth = 1.0

@@ -1,16 +1,15 @@
-// A plan's gates: when each closes, and what the flow rule has to know about the cells that it's
-// in.
+// A plan's gates: when each closes, and what the flow rule has to know about its cells.
 import ./controls { Gauge, Switch }
-import ./flow { Trapped }
+import ./flow { Barrier, Trapped }
 import ./grid { Cell }
 import ./meter { Milliseconds }
-import ./patch { Crest, Direction }
+import ./patch { Direction }
 import ./series { Minute, ms_per_minute }
 import ./surface { Variant }
 import ./units { Depth, Height, max_depth, units_per_mm }
 import ./water { Water }
 
-pub type Gates { pub readonly all: List<Gate>, raised: Map<Cell, Barrier> = Map() }
+pub type Gates { pub readonly all: List<Gate>, raised: Map<Cell, GatedCell> = Map() }
 
 pub type Gate {
   pub readonly name: Text,
@@ -24,14 +23,12 @@ pub type Gate {
 
 pub data Trigger { gauge: Cell, switch: Switch }
 
-// A cell where a closed gate stands above the ground. `trapped` is as in a Side, and can be up to
-// `room`. `depth` is what the cell had when it was last looked at.
-type Barrier {
-  crest: Height,
-  room: Trapped,
+// A cell where a closed gate stands above the ground.
+type GatedCell {
+  barrier: Barrier,
+  room: Trapped,  // The most that it can trap.
   is_tidal: Bool,
-  trapped: Trapped = 0,
-  depth: Depth = 0,
+  depth: Depth = 0,  // What it had when it was last looked at.
 }
 
 pub fn Gates.new(take all: List<Gate>) -> Gates { Gates { all } }
@@ -50,7 +47,7 @@ pub fn Gate.new(
 pub fn Gates.operate(edit self, edit water: Water, now: Size, ms: Milliseconds, variant: Variant) {
   claim water.surface.has_depths_of(old water.surface)
   claim water.surface.has_times_of(old water.surface)
-  claim before Water.set_crest(_, _, _, gated) { gated == variant }
+  claim before Water.set_barrier(_, _, _, gated) { gated == variant }
   claim before Water.gauge(_, _, gauged) { gauged == variant }
 
   for at in 0..@all.size {
@@ -58,26 +55,27 @@ pub fn Gates.operate(edit self, edit water: Water, now: Size, ms: Milliseconds, 
     @all[at].update(water, variant, now, ms)
     if @all[at].is_closed == was_closed { continue }
     for cell in copy @all[at].cells {
-      crest = @move_crest(cell, water)
-      water.set_crest(cell, crest, variant)
+      barrier = @move_crest(cell, water)
+      water.set_barrier(cell, barrier, variant)
     }
   }
 }
 
-fn Gates.move_crest(edit self, cell: Cell, water: Water) -> Crest {
-  (height, ground) = (@crest_at(cell, water), water.surface.ground.at(cell))
+// Returns a cell's new barrier, now that a gate there has opened or closed.
+fn Gates.move_crest(edit self, cell: Cell, water: Water) -> Barrier {
+  (crest, ground) = (@crest_at(cell, water), water.surface.ground.at(cell))
   earlier = @raised.swap_remove(cell)
-  if height == ground { return Crest { height } }
-  room = i32(min(Int(height - ground) * units_per_mm, max_depth))
-  var barrier = Barrier { crest: height, room, is_tidal: water.is_tidal(cell) }
+  room = i32(min(Int(crest - ground) * units_per_mm, max_depth))
+  var gated = GatedCell { barrier: Barrier { crest }, room, is_tidal: water.is_tidal(cell) }
+  if crest == ground { return gated.barrier }
 
   // Only a crest that rises traps the water that was running over the cell.
-  if earlier is some(was) and was.crest >= height {
-    (barrier.trapped, barrier.depth) = (was.trapped, was.depth)
+  if earlier is some(was) and was.barrier.crest >= crest {
+    (gated.barrier.trapped, gated.depth) = (was.barrier.trapped, was.depth)
   }
 
-  @raised[cell] = barrier
-  Crest { height, trapped: barrier.trapped }
+  @raised[cell] = gated
+  gated.barrier
 }
 
 fn Gate.update(edit self, water: Water, variant: Variant, now: Size, ms: Milliseconds) {
@@ -105,7 +103,7 @@ fn Gates.crest_at(self, cell: Cell, water: Water) -> Height {
 pub fn Gates.measure(edit self, edit water: Water, variant: Variant) {
   claim water.surface.has_depths_of(old water.surface)
   claim water.surface.has_times_of(old water.surface)
-  claim before Water.set_crest(_, _, _, gated) { gated == variant }
+  claim before Water.set_barrier(_, _, _, gated) { gated == variant }
   claim before Water.gauge(_, _, gauged) { gauged == variant }
   claim Gates.measure_drawdowns(variant: variant) returned _
   claim before Gates.measure_drawdowns(_, _, which) {
@@ -121,30 +119,31 @@ fn Gates.measure_trapped(edit self, edit water: Water, variant: Variant) {
   claim water.surface.has_depths_of(old water.surface)
   claim water.surface.has_times_of(old water.surface)
 
-  for cell, edit barrier in @raised {
-    before = barrier.trapped
-    barrier.trap(water.surface.depth_in(variant, cell))
-    if barrier.trapped == before { continue }
-    water.set_crest(cell, Crest { height: barrier.crest, trapped: barrier.trapped }, variant)
+  for cell, edit gated in @raised {
+    before = gated.barrier.trapped
+    gated.trap(water.surface.depth_in(variant, cell))
+    if gated.barrier.trapped != before { water.set_barrier(cell, gated.barrier, variant) }
   }
 }
 
 // A gate traps what its cell had when it closed, and what rain, a river or a pump has put there
 // since the last step. Drains and pumps take from the top. On a tide's line, the level is the
 // sea's.
-fn Barrier.trap(edit self, depth: Depth) {
+fn GatedCell.trap(edit self, depth: Depth) {
   // What a step has left on top of a gate is never swallowed.
   claim if not @is_tidal {
-    depth - @trapped >= min(depth, old @depth) - old @trapped and @trapped <= depth
+    depth - @barrier.trapped >= min(depth, old @depth) - old @barrier.trapped
+      and @barrier.trapped <= depth
   }
 
   // What's trapped stays so, for as long as it's there and below the crest.
-  claim min(min(old @trapped, depth), @room) <= @trapped <= @room
+  claim min(min(old @barrier.trapped, depth), @room) <= @barrier.trapped <= @room
 
-  @trapped = if @is_tidal {
+  added = max(depth - @depth, 0)
+  @barrier.trapped = if @is_tidal {
     @room
   } else {
-    min(min(@trapped + max(depth - @depth, 0), depth), @room)
+    min(min(@barrier.trapped + added, depth), @room)
   }
 
   @depth = depth
@@ -153,11 +152,13 @@ fn Barrier.trap(edit self, depth: Depth) {
 // Looks at the cells again once the water has moved, so that what ran onto a gate isn't trapped
 // there.
 pub fn Gates.note_overflow(edit self, water: Water, variant: Variant) {
-  for cell, edit barrier in @raised { barrier.depth = water.surface.depth_in(variant, cell) }
+  for cell, edit gated in @raised { gated.depth = water.surface.depth_in(variant, cell) }
 }
 
 // The water on top of the gate.
-fn Barrier.overflow(self) -> Gauge { Gauge { ground: @crest, depth: max(@depth - @trapped, 0) } }
+fn GatedCell.overflow(self) -> Gauge {
+  Gauge { ground: @barrier.crest, depth: max(@depth - @barrier.trapped, 0) }
+}
 
 // A weir's flow goes by the level upstream, which the far side of a gate can't see, so this tells
 // each overtopped cell how far it is below that.
@@ -169,22 +170,16 @@ fn Gates.measure_drawdowns(self, edit water: Water, variant: Variant) {
   for (cell, level) in @overtopped_cells() {
     fed_from = @upstream_level(cell, level, upstream, water, variant)
     upstream[cell] = fed_from
-    barrier = @raised[cell]
-    crest = Crest {
-      height: barrier.crest,
-      trapped: barrier.trapped,
-      drawdown: i32(fed_from - level),
-    }
-
-    water.set_crest(cell, crest, variant)
+    barrier = Barrier { ..@raised[cell].barrier, drawdown: i32(fed_from - level) }
+    water.set_barrier(cell, barrier, variant)
   }
 }
 
 // Returns them with their water levels, the highest first, so each follows those that feed it.
 fn Gates.overtopped_cells(self) -> List<(Cell, Int)> {
   var found = List<(Cell, Int)>()
-  for cell, barrier in @raised {
-    overflow = barrier.overflow()
+  for cell, gated in @raised {
+    overflow = gated.overflow()
     if overflow.depth > 0 { found.push((cell, overflow.above(0))) }
   }
 
@@ -202,7 +197,7 @@ fn Gates.upstream_level(
   water: Water,
   variant: Variant,
 ) -> Int {
-  crest = @raised[cell].crest
+  crest = @raised[cell].barrier.crest
   var highest = own
   for toward in Direction.all {
     (x, y) = (cell.x + toward.dx, cell.y + toward.dy)

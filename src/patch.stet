@@ -10,8 +10,8 @@ import masks
 import cpu/simd512
 import ./block { Lane, block_of, block_side, east_of, lanes, north_of, west_of }
 import ./flow {
-  Trapped, Crossing, Currents, Driven, Limits, Move, QuickSide, Relief, Resisted, Side, QuickSides,
-  Slowed, Step, no_crossing, no_limits, still,
+  Barrier, Crossing, Currents, Driven, Limits, Move, QuickSide, QuickSides, Relief, Resisted, Side,
+  Slowed, Step, Trapped, no_crossing, no_limits, still,
 }
 import ./grid { Cell }
 import ./packed_grid { PackedGrid }
@@ -103,29 +103,25 @@ type Record {
   peak: [Held; lanes] = [0; lanes],
 }
 
-// What `flow.cross` needs, where the quick rule won't do.
-type Terrain { ground: [Height; ringed_size], gates: Box<Gates>? = none }
-type Gates { crest: Crests, trapped: AllTrapped = none_trapped, drawdown: Drawdowns = no_drawdown }
-type Crests = [Height; ringed_size]
-type AllTrapped = [Trapped; ringed_size]
-type Drawdowns = [Depth; ringed_size]
-const none_trapped: AllTrapped = [0; ringed_size]
-const no_drawdown: Drawdowns = [0; ringed_size]
+// What `flow.cross` needs, where the quick rule won't do. It has no barriers until a gate closes.
+type Terrain { ground: [Height; ringed_size], barriers: Box<Barriers<ringed_size>>? = none }
 
-inline fn Terrain.crest(self) -> read Crests {
-  if @gates is some(gates) { gates.value.crest } else { @ground }
+// A Barrier for each of n cells, kept field by field so that a step can load them as vectors.
+data Barriers<n> { crest: [Height; n], trapped: [Trapped; n], drawdown: [Depth; n] }
+
+inline fn no_gates<n>(ground: [Height; n]) -> Barriers<n> {
+  Barriers { crest: ground, trapped: [0; n], drawdown: [0; n] }
 }
 
-inline fn Terrain.trapped(self) -> read AllTrapped {
-  if @gates is some(gates) { gates.value.trapped } else { none_trapped }
+inline fn Barriers.get(self, at: Int) -> Barrier {
+  require 0 <= at < n
+
+  Barrier { crest: @crest[at], trapped: @trapped[at], drawdown: @drawdown[at] }
 }
 
-inline fn Terrain.drawdown(self) -> read Drawdowns {
-  if @gates is some(gates) { gates.value.drawdown } else { no_drawdown }
+fn Barriers.set(edit self, at: Int, barrier: Barrier) {
+  (@crest[at], @trapped[at], @drawdown[at]) = (barrier.crest, barrier.trapped, barrier.drawdown)
 }
-
-// These are as in a Side.
-pub data Crest { height: Height, trapped: Trapped = 0, drawdown: Depth = 0 }
 
 type Times = [[i32; lanes]; blocks]
 
@@ -540,16 +536,20 @@ pub fn Patch.set_passing(edit self, x: Offset, y: Offset, amount: Held) {
   @cells.records[block].peak[lane] = peak
 }
 
-pub fn Patch.set_crest(edit self, ground: PackedGrid, x: HaloOffset, y: HaloOffset, crest: Crest) {
-  require crest.height >= ground.at(Cell { x: @corner.x + x, y: @corner.y + y })
+pub fn Patch.set_barrier(
+  edit self,
+  ground: PackedGrid,
+  x: HaloOffset,
+  y: HaloOffset,
+  barrier: Barrier,
+) {
+  require barrier.crest >= ground.at(Cell { x: @corner.x + x, y: @corner.y + y })
 
   @need_terrain(ground)
   edit terrain = @terrain else panic("it was just made")
-  var gates = terrain.gates.take() else Box.of(Gates { crest: terrain.ground })
-  at = index(x, y)
-  (gates.crest[at], gates.trapped[at], gates.drawdown[at]) =
-    (crest.height, crest.trapped, crest.drawdown)
-  terrain.gates = gates
+  var barriers = terrain.barriers.take() else Box.of(no_gates(terrain.ground))
+  barriers.value.set(index(x, y), barrier)
+  terrain.barriers = barriers
 }
 
 // A patch's bordering rows, by Direction.

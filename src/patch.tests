@@ -73,7 +73,7 @@ test "a crest holds water back until it's topped" {
   crest: Height = each(1000, 900)
   var patch = patch_on(3, 1, _ => 0)
   patch.set_depth(0, 0, 1_000_000)
-  patch.set_crest(PackedGrid.filled_by(3, 1, _ => 0), 1, 0, Crest { height: crest })
+  patch.set_barrier(PackedGrid.filled_by(3, 1, _ => 0), 1, 0, Barrier { crest })
   for _ in 0..20 { patch.advance() }
   expect (patch.depth_at(0, 0) == 1_000_000) == (crest == 1000)
   expect patch.depth_at(0, 0) >= 900_000

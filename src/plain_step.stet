@@ -55,9 +55,9 @@ inline fn Cells.enter_plainly_from_north(
   proof is_untouched(sweep, @depth)
   moved = (
     terrain.beyond(halo.north, north_halo, 0)
-      .cross(terrain.first_row(@depth, 0), step, edit @from_north[0]),
+      .cross(terrain.sides(:first_row(0), @depth), step, edit @from_north[0]),
     terrain.beyond(halo.north, north_halo, 1)
-      .cross(terrain.first_row(@depth, 1), step, edit @from_north[1]),
+      .cross(terrain.sides(:first_row(1), @depth), step, edit @from_north[1]),
   )
   prove every x in 0..side {
     has_crossing(
@@ -88,9 +88,9 @@ inline fn Cells.enter_plainly_from_west(
   proof is_untouched(sweep, @depth)
   moved = (
     terrain.beyond(halo.west, west_halo, 0)
-      .cross(terrain.first_column(@depth, 0), step, edit @from_west[0]),
+      .cross(terrain.sides(:first_column(0), @depth), step, edit @from_west[0]),
     terrain.beyond(halo.west, west_halo, 1)
-      .cross(terrain.first_column(@depth, 1), step, edit @from_west[1]),
+      .cross(terrain.sides(:first_column(1), @depth), step, edit @from_west[1]),
   )
   prove every y in 0..side {
     has_crossing(
@@ -139,33 +139,9 @@ inline fn Cells.plain_moves(
   claim sweep.scene.has_moves(block, result.0, result.1)
 
   proof is_still_to_come(sweep, block, self)
-  (depth, ground, crest) =
-    (around(@depth, block), around(terrain.ground, block), around(terrain.crest(), block))
-  (trapped, drawdown) = (around(terrain.trapped(), block), around(terrain.drawdown(), block))
-  own = Sides {
-    depth: depth.0,
-    ground: ground.0,
-    crest: crest.0,
-    trapped: trapped.0,
-    drawdown: drawdown.0,
-  }
-
-  to_east = Sides {
-    depth: depth.1,
-    ground: ground.1,
-    crest: crest.1,
-    trapped: trapped.1,
-    drawdown: drawdown.1,
-  }
-
-  to_south = Sides {
-    depth: depth.2,
-    ground: ground.2,
-    crest: crest.2,
-    trapped: trapped.2,
-    drawdown: drawdown.2,
-  }
-
+  own = terrain.sides(:block(block), @depth)
+  to_east = terrain.sides(:to_east(block), @depth)
+  to_south = terrain.sides(:to_south(block), @depth)
   prove every x in 0..side, y in 0..side {
     k = lane_at(x, y)
     if is_in(block, x, y) {
@@ -181,7 +157,7 @@ inline fn Cells.plain_moves(
   }
 
   // Once the compiler can see that there's no weir to work out, this takes a third less time.
-  (east, south) = if terrain.gates is none {
+  (east, south) = if terrain.barriers is none {
     (
       own.ungated().cross(to_east.ungated(), step, edit @records[block].eastward),
       own.ungated().cross(to_south.ungated(), step, edit @records[block].southward),
@@ -198,12 +174,51 @@ inline fn Cells.plain_moves(
 }
 
 // A Side for each lane.
-data Sides {
-  depth: [Held; lanes],
-  ground: [Height; lanes],
-  crest: [Height; lanes],
-  trapped: [Trapped; lanes],
-  drawdown: [Depth; lanes],
+data Sides { depth: [Held; lanes], ground: [Height; lanes], barriers: Barriers<lanes> }
+
+// Which cells of a patch a vector is loaded from. A block's cells' neighbors may be in the halo,
+// and so is a `run`, which starts at an index.
+type Window =
+  | block(BlockId)
+  | to_east(BlockId)
+  | to_south(BlockId)
+  | first_row(Half)
+  | first_column(Half)
+  | run(Int)
+
+// Where a lane's cell is, in a padded or a ringed array.
+spec fn Window.index(self, k: Lane) -> Int {
+  match self {
+    :block(block) => padded(block) * lanes + k
+    :to_east(block) => padded(block) * lanes
+      + if k % block_side < 3 { k + 1 } else { column_size + k - 3 }
+    :to_south(block) => padded(block) * lanes + block_side + k
+    :first_row(half) => index(half * lanes + k, 0)
+    :first_column(half) => index(0, half * lanes + k)
+    :run(start) => start + k
+  }
+}
+
+inline fn Window.load<T: Plain, n>(self, cells: [T; n]) -> [T; lanes] {
+  require n >= padded_size
+  claim every k in 0..lanes { identical(result[k], cells[@index(k)]) }
+
+  match self {
+    :block(block) => around(cells, block).0
+    :to_east(block) => around(cells, block).1
+    :to_south(block) => around(cells, block).2
+    :first_row(half) => half_row(cells, half, 0)
+    :first_column(half) => half_column(cells, half, 0)
+    :run(start) => load(cells, start)
+  }
+}
+
+inline fn Terrain.sides(self, window: Window, depth: [Held; padded_size]) -> Sides {
+  claim every k in 0..lanes {
+    result.side(k) == @side(window.index(k), depth[window.index(k)])
+  }
+
+  @under(window, window.load(depth))
 }
 
 inline fn Terrain.beyond(self, edge: Edge, start: Int, half: Half) -> Sides {
@@ -211,52 +226,26 @@ inline fn Terrain.beyond(self, edge: Edge, start: Int, half: Half) -> Sides {
     result.side(k) == @side(start + half * lanes + k, edge[half * lanes + k])
   }
 
-  at = start + half * lanes
-  Sides {
-    depth: load(edge, half * lanes),
-    ground: load(@ground, at),
-    crest: load(@crest(), at),
-    trapped: load(@trapped(), at),
-    drawdown: load(@drawdown(), at),
-  }
+  @under(:run(start + half * lanes), load(edge, half * lanes))
 }
 
-inline fn Terrain.first_row(self, depth: [Held; padded_size], half: Half) -> Sides {
-  claim every k in 0..lanes {
-    at = index(half * lanes + k, 0)
-    result.side(k) == @side(at, depth[at])
+inline fn Terrain.under(self, window: Window, depth: [Held; lanes]) -> Sides {
+  ground = window.load(@ground)
+  all = @barriers else return Sides { depth, ground, barriers: no_gates(ground) }
+  barriers = Barriers {
+    crest: window.load(all.value.crest),
+    trapped: window.load(all.value.trapped),
+    drawdown: window.load(all.value.drawdown),
   }
 
-  Sides {
-    depth: half_row(depth, half, 0),
-    ground: half_row(@ground, half, 0),
-    crest: half_row(@crest(), half, 0),
-    trapped: half_row(@trapped(), half, 0),
-    drawdown: half_row(@drawdown(), half, 0),
-  }
-}
-
-inline fn Terrain.first_column(self, depth: [Held; padded_size], half: Half) -> Sides {
-  Sides {
-    depth: half_column(depth, half, 0),
-    ground: half_column(@ground, half, 0),
-    crest: half_column(@crest(), half, 0),
-    trapped: half_column(@trapped(), half, 0),
-    drawdown: half_column(@drawdown(), half, 0),
-  }
+  Sides { depth, ground, barriers }
 }
 
 inline fn Sides.side(self, k: Lane) -> Side {
-  Side {
-    depth: @depth[k],
-    ground: @ground[k],
-    crest: @crest[k],
-    trapped: @trapped[k],
-    drawdown: @drawdown[k],
-  }
+  Side { depth: @depth[k], ground: @ground[k], barrier: @barriers.get(k) }
 }
 
-inline fn Sides.ungated(self) -> Sides { Sides { ..self, crest: @ground, trapped: [0; lanes] } }
+inline fn Sides.ungated(self) -> Sides { Sides { ..self, barriers: no_gates(@ground) } }
 
 inline fn Sides.cross(self, to: Sides, step: Step, edit currents: Currents) -> Moves {
   claim every k in 0..lanes {

@@ -1,15 +1,13 @@
 // The plain version of Surface: one grid, with no patches, halos, threads or sleeping. It shares
 // only the rule for one face with the real code, and flow.tests checks that against theory.
-import ./flow { Trapped, Side, Step }
+import ./flow { Barrier, Side, Step }
 import ./grid { Grid }
-import ./units { Depth, Height, wall }
+import ./units { Height, wall }
 
 pub data PlainSurface {
   width: Int,
   ground: List<Height>,
-  crest: List<Height>,
-  trapped: List<Trapped>,
-  drawdown: List<Depth>,
+  barrier: List<Barrier>,
   depth: List<Int>,
   peak: List<Int>,
   recent_peak: List<Int>,
@@ -31,9 +29,7 @@ pub fn PlainSurface.new(ground: Grid<Height>) -> PlainSurface {
   PlainSurface {
     width: ground.width,
     ground: ground.cells,
-    crest: ground.cells,
-    trapped: List.filled(size, 0),
-    drawdown: List.filled(size, 0),
+    barrier: ground.cells.map(crest => Barrier { crest }),
     depth: List.filled(size, 0),
     peak: List.filled(size, 0),
     recent_peak: List.filled(size, 0),
@@ -68,9 +64,7 @@ pub fn PlainSurface.step(edit self, step: Step) {
   before = List.filled_by(@depth.size, at => Side {
     depth: i32(@depth[at]),
     ground: @ground[at],
-    crest: @crest[at],
-    trapped: @trapped[at],
-    drawdown: @drawdown[at],
+    barrier: @barrier[at],
   })
 
   for edit face in @faces {

@@ -38,7 +38,7 @@ pub fn Plan.begin_step(
   claim water.surface.has_times_of(old water.surface)
 
   // It goes by its own plan's water.
-  claim before Water.set_crest(_, _, _, gated) { gated == variant }
+  claim before Water.set_barrier(_, _, _, gated) { gated == variant }
   claim before Water.gauge(_, _, gauged) { gauged == variant }
 
   // A gate's limit goes by the water that the step will move, once the pumps have worked.

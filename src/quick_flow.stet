@@ -226,8 +226,8 @@ pub proof fn no_cell_goes_negative_quickly(
 pub spec fn QuickSide.describes(self, side: Side, ceiling: Int) -> Bool {
   @depth == side.depth
     and @depth < quick_depth
-    and side.crest == side.ground
-    and side.trapped == 0
+    and side.barrier.crest == side.ground
+    and side.barrier.trapped == 0
     and if side.ground == wall {
       @relief == 0 and @depth == 0
     } else {
@@ -247,14 +247,17 @@ pub proof fn quick_face_is_dry(from: QuickSide, to: QuickSide, current: F32, ste
 }
 
 pub proof fn face_is_dry(from: Side, to: Side, current: F32, step: Step) {
-  require depth_above(from, max(from.crest, to.crest)) == 0
-  require depth_above(to, max(from.crest, to.crest)) == 0
+  require depth_above(from, sill_between(from, to)) == 0
+  require depth_above(to, sill_between(from, to)) == 0
   claim identical(cross(from, to, current, step), no_crossing)
 
   spec deeper = from.depth - to.depth
-  spec higher = from.crest - to.crest
+  spec higher = from.barrier.crest - to.barrier.crest
   current_dies(F32(deeper +% higher *% units_per_mm), step)
-  current_dies(F32(deeper) - F32(from.trapped - to.trapped) + F32(higher) * F32(units_per_mm), step)
+  current_dies(
+    F32(deeper) - F32(from.barrier.trapped - to.barrier.trapped) + F32(higher) * F32(units_per_mm),
+    step,
+  )
 }
 
 proof fn current_dies(drop: F32, step: Step) {
@@ -277,8 +280,8 @@ pub proof fn rules_agree(
   claim identical(quick_cross(from.0, to.0, current, step), cross(from.1, to.1, current, step))
 
   spec sill = max(from.0.relief, to.0.relief)
-  spec from_above = depth_above(from.1, max(from.1.crest, to.1.crest))
-  spec to_above = depth_above(to.1, max(from.1.crest, to.1.crest))
+  spec from_above = depth_above(from.1, sill_between(from.1, to.1))
+  spec to_above = depth_above(to.1, sill_between(from.1, to.1))
   prove from_above == max(from.0.depth + from.0.relief, sill) - sill
   prove to_above == max(to.0.depth + to.0.relief, sill) - sill
   if from_above == 0 and to_above == 0 {

@@ -36,13 +36,9 @@ spec fn Scene.plain_side(self, terrain: Terrain, x: Int, y: Int) -> Side {
 spec fn Terrain.side(self, at: Int, depth: Held) -> Side {
   require 0 <= at < ringed_size
 
-  Side {
-    depth,
-    ground: @ground[at],
-    crest: @crest()[at],
-    trapped: @trapped()[at],
-    drawdown: @drawdown()[at],
-  }
+  ground = @ground[at]
+  barrier = if @barriers is some(all) { all.value.get(at) } else { Barrier { crest: ground } }
+  Side { depth, ground, barrier }
 }
 
 spec fn Scene.crossing(self, x: Int, y: Int, to_x: Int, to_y: Int, current: F32) -> Crossing {

@@ -18,12 +18,12 @@ part proofs/parking
 part proofs/times
 
 import parallel
-import ./flow { Step }
+import ./flow { Barrier, Step }
 import ./grid { Cell }
 import ./packed_grid { PackedGrid }
 import ./patch {
-  Borders, Crest, Direction, Edge, Halo, HaloOffset, Layer, Offset, PackedPatch, Patch, Scratch,
-  Timing, Weather, dry_edge, edge_x, edge_y, is_wet, opposite, side,
+  Borders, Direction, Edge, Halo, HaloOffset, Layer, Offset, PackedPatch, Patch, Scratch, Timing,
+  Weather, dry_edge, edge_x, edge_y, is_wet, opposite, side,
 }
 import ./tiling { Neighbors, PatchId, Spot, Tiling, owner }
 import ./units { Depth, Height, Held, units_per_mm, wall }
@@ -406,8 +406,7 @@ pub fn Surface.set_passing(edit self, cell: Cell, amount: Held, variant: Variant
   }
 }
 
-// Sets the height that water has to top to get into or out of a cell.
-pub fn Surface.set_crest(edit self, cell: Cell, crest: Crest, variant: Variant = 0) {
+pub fn Surface.set_barrier(edit self, cell: Cell, barrier: Barrier, variant: Variant = 0) {
   claim if (old self).is_sound() {
     @is_sound()
       and @has_depths_of(old self)
@@ -416,19 +415,25 @@ pub fn Surface.set_crest(edit self, cell: Cell, crest: Crest, variant: Variant =
   }
 
   spot = @directory.tiling.locate(cell)
-  @set_crest_in(spot.patch, spot.x, spot.y, crest, variant)
+  @set_barrier_in(spot.patch, spot.x, spot.y, barrier, variant)
   for toward in Direction.all {
     neighbor = @directory.copier_of(spot, toward) else continue
-    @set_crest_in(neighbor, spot.x - side * toward.dx, spot.y - side * toward.dy, crest, variant)
+    @set_barrier_in(
+      neighbor,
+      spot.x - side * toward.dx,
+      spot.y - side * toward.dy,
+      barrier,
+      variant,
+    )
   }
 }
 
-fn Surface.set_crest_in(
+fn Surface.set_barrier_in(
   edit self,
   id: PatchId,
   x: HaloOffset,
   y: HaloOffset,
-  crest: Crest,
+  barrier: Barrier,
   variant: Variant,
 ) {
   claim if (old self).is_sound() {
@@ -441,7 +446,7 @@ fn Surface.set_crest_in(
   seat = @own_seat(id, variant)
   spec owned = self
   ground = @ground
-  @seated(seat).patch.set_crest(ground.value, x, y, crest)
+  @seated(seat).patch.set_barrier(ground.value, x, y, barrier)
   proof if (old self).is_sound() {
     keeping_keeps_depths(old self, owned)
     same_depths_stay_sound(owned, self, seat)

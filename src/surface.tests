@@ -62,14 +62,14 @@ test "patches, sleep and territories never alter a depth" (seed: u32) {
           plain.set_depth(at, depth)
         }
         1 => {
-          plain.crest[at] = ground.at(cell) + i32(rng.below(3) * 50)
-          plain.trapped[at] = (plain.crest[at] - ground.at(cell)) * i32(rng.below(3) * 500)
-          plain.drawdown[at] = i32(rng.below(2) * 20_000)
-          surface.set_crest(cell, Crest {
-            height: plain.crest[at],
-            trapped: plain.trapped[at],
-            drawdown: plain.drawdown[at],
-          })
+          rise = i32(rng.below(3) * 50)
+          plain.barrier[at] = Barrier {
+            crest: ground.at(cell) + rise,
+            trapped: rise * i32(rng.below(3) * 500),
+            drawdown: i32(rng.below(2) * 20_000),
+          }
+
+          surface.set_barrier(cell, plain.barrier[at])
         }
         else => {
           step = physics.step(100 + rng.below(400))
@@ -127,7 +127,7 @@ test "rain wakes patches only if the drains can't take it" {
 test "a gate on a patch's border holds from both sides" {
   var surface = flat(64, 1)
   (gate, water) = each((31, 32), (32, 31))
-  surface.set_crest(Cell { x: gate, y: 0 }, Crest { height: 5000 })
+  surface.set_barrier(Cell { x: gate, y: 0 }, Barrier { crest: 5000 })
   surface.set_depth(Cell { x: water, y: 0 }, 1_000_000)
   for _ in 0..5 { surface.step(physics.step(400)) }
   expect surface.peak(Cell { x: gate, y: 0 }) == 0
@@ -180,8 +180,8 @@ test "sharing patches among variants never alters a depth" (seed: u32) {
           plains[variant].set_depth(at, amount)
         }
         4 => for variant in members(variants & chosen) {
-          surfaces[which].set_crest(cell, Crest { height: 500, drawdown: amount }, variant)
-          (plains[variant].crest[at], plains[variant].drawdown[at]) = (500, amount)
+          plains[variant].barrier[at] = Barrier { crest: 500, drawdown: amount }
+          surfaces[which].set_barrier(cell, plains[variant].barrier[at], variant)
         }
         5 | 6 => {
           surfaces[which].pour(cell, amount)

@@ -2,10 +2,10 @@
 // module.
 import ./city { City }
 import ./controls { Gauge }
-import ./flow { Step }
+import ./flow { Barrier, Step }
 import ./grid { Cell }
 import ./packed_grid { PackedGrid }
-import ./patch { Crest, Weather }
+import ./patch { Weather }
 import ./surface {
   ParkedSurface, Surface, Variant, Variants, first, has, max_variants, members, only,
 }
@@ -246,10 +246,10 @@ pub fn Water.set_passing(edit self, cell: Cell, amount: Held, variant: Variant) 
   if not @is_tidal(cell) { @surface.set_passing(cell, amount, variant) }
 }
 
-pub fn Water.set_crest(edit self, cell: Cell, crest: Crest, variant: Variant) {
+pub fn Water.set_barrier(edit self, cell: Cell, barrier: Barrier, variant: Variant) {
   claim @surface.has_depths_of(old @surface) and @surface.has_times_of(old @surface)
 
-  @surface.set_crest(cell, crest, variant)
+  @surface.set_barrier(cell, barrier, variant)
 }
 
 pub fn Water.redraw(edit self, threads: Threads) {
