@@ -4,9 +4,24 @@ import random
 import tasks
 import server/scenarios { CommandResult, check_concurrent, read_file, run_command, write_file }
 import ./fixtures { grid_text }
-import ./input_json { GateJson, PlaceJson, PlanJson, PumpJson, StormJson, StreetJson }
+import ./input_json { GateJson, PlaceJson, PlanJson, PumpJson, StormJson, StreetJson, street }
 
 pub fn with_empty_disk(scene: fn()) { scenarios.run(main, autostart: false, scene) }
+
+// Writes a small city and its storm: two yards with a wall between them, which get a millimeter of
+// rain a second for a minute. Each has a street, and "water" leaves the west one nearly impassable.
+// The plan pump.json keeps up with the rain there, and idle.json does nothing.
+pub fn with_two_yards(scene: fn()) {
+  with_empty_disk(() => {
+    write_ground(["0 -9999 2"])
+    write_water(["0.275 -9999 0"])
+    write_storm(StormJson { minutes: 1, rain_mm_per_hour: [(0, 3600)] })
+    write_streets([street("West", [(5, 5)]), street("East", [(25, 5)])])
+    write_file("idle.json", "\{}")
+    write_plan("pump.json", [PumpJson { intake: (5, 5), m3_per_second: 0.1 }])
+    scene()
+  })
+}
 
 pub fn write_ground(rows: [Str], cell_meters: F64 = 10.0) {
   write_file("ground", grid_text(rows, cell_meters))
@@ -30,31 +45,37 @@ pub fn write_places(take places: List<PlaceJson>, path: Str = "places") {
   write_file(path, json.encode(places))
 }
 
-// Two yards with a wall between them get a millimeter of rain a second.
-fn with_tool(scene: fn()) {
-  scenarios.run(main, autostart: false, () => {
-    write_file("ground", grid_text(["0 -9999 2"]))
-    write_file("storm", `{"minutes": 1, "rain_mm_per_hour": [[0, 3600]]}`)
-    write_file(
-      "streets",
-      `[{"name": "West", "line": [[5, 5]]}, {"name": "East", "line": [[25, 5]]}]`,
-    )
-    write_file("water", grid_text(["0.275 -9999 0"]))
-    write_file("idle.json", "\{}")
-    write_file(
-      "pump.json",
-      `{"pumps": [{"name": "P", "intake": [5, 5], "m3_per_second": 0.1, "on_level_m": 0.2, "off_level_m": 0.1}]}`,
-    )
-    scene()
-  })
+pub const result_names: List<Text> = [
+  "balance.csv", "closures.csv", "final.asc", "impassable.asc", "impassable.svg", "peak.asc",
+  "peak.svg", "streets.csv",
+]
+
+pub fn results_in(folder: Str) -> List<Text?> {
+  result_names.map(name => read_file("{folder}/{name}"))
 }
 
-fn saved_lines(path: Str) -> List<Text> {
+pub fn saved_lines(path: Str) -> List<Text> {
   (read_file(path) else panic("{path} wasn't saved")).lines().map(line => "{line}")
 }
 
-test "a pump keeps a street open" with scenarios {
-  with_tool(() => {
+pub fn refusal(exit_code: Int, message: Str) -> CommandResult {
+  CommandResult { exit_code, stderr: "flood: {message}\n" }
+}
+
+// Returns the text's words with one space between them, however they were lined up.
+pub fn squeezed(text: Str) -> Text { text.words().list().join(" ") }
+
+// Returns what a run that succeeds prints after its totals, which begin with these counts.
+pub fn tables_after(counts: [Str], command: Str) -> Text {
+  result = run_command(command)
+  expect result.exit_code == 0 and result.stderr == ""
+  for at, line in result.stdout.lines()[1..=counts.size] { expect squeezed(line) == counts[at] }
+
+  result.stdout.cut_text("\n\n").1 else ""
+}
+
+test "a run compares two plans, and saves each one's results" with scenarios {
+  with_two_yards(() => {
     result = run_command("ground storm idle.json pump.json --streets streets --water water -o out")
     expect result == CommandResult {
       stdout: """
@@ -91,124 +112,6 @@ test "a pump keeps a street open" with scenarios {
   })
 }
 
-test "a street that starts under water is closed from the start, even if it drains" with scenarios {
-  with_tool(() => {
-    write_file("storm", `{"minutes": 1}`)
-    expect run_command(
-      "ground storm pump.json --streets streets --water water -o out --impassable 0.275"
-    ).exit_code == 0
-    expect saved_lines("out/pump/streets.csv")[1] == "West,0,0.275"
-    expect saved_lines("out/pump/peak.asc")[6] == "0.275 -9999 0"
-    expect saved_lines("out/pump/final.asc")[6] == "0.215 -9999 0"
-  })
-}
-
-test "a pump doesn't close the street that it drains" with scenarios {
-  with_tool(() => {
-    (ground, water) = ("0 ".repeat(20), "0.28 ".repeat(20))
-    write_file("ground", grid_text(List.filled(20, ground[..]), 5.0))
-    write_file("water", grid_text(List.filled(20, water[..]), 5.0))
-    write_file("storm", `{"minutes": 2}`)
-    write_file("streets", `[{"name": "Low Road", "line": [[1, 51], [99, 51]]}]`)
-    write_file(
-      "pump.json",
-      `{"pumps": [{"name": "Marsh", "intake": [51, 51], "m3_per_second": 2, `
-        + `"on_level_m": 0.2, "off_level_m": 0.05}]}`,
-    )
-    result = run_command("ground storm idle.json pump.json --water water --streets streets")
-    expect result == CommandResult {
-      stdout: """
-        Plan                  idle   pump
-        impassable streets       0      0
-        impassable area, m2      0      0
-        starting water, m3   2,800  2,800
-        + rain, m3               0      0
-        + rivers, m3             0      0
-        + from the sea, m3       0      0
-        - to the sea, m3         0      0
-        - drained, m3            0      0
-        - pumped out, m3         0    240
-        = stored, m3         2,800  2,560
-
-        Pumps and gates     time   m3
-        pump: Marsh ran  0:02:00  240
-
-        """,
-    }
-  })
-}
-
-test "a street that floods at a running pump's intake closes on time" with scenarios {
-  with_tool(() => {
-    write_file("ground", grid_text(["0 0"]))
-    write_file("water", grid_text(["0.135 0.135"]))
-    write_file(
-      "storm",
-      `{"minutes": 5, `
-        + `"tides": [{"name": "Sea", "line": [[5, 5]], "level_m": [[0, 0.135], [5, 0.435]]}]}`,
-    )
-    write_file("streets", `[{"name": "Low Road", "line": [[15, 5]]}]`)
-    write_file(
-      "pump.json",
-      `{"pumps": [{"name": "Marsh", "intake": [15, 5], "m3_per_second": 0.02, `
-        + `"on_level_m": 0.1, "off_level_m": 0.05}]}`,
-    )
-    expect run_command("ground storm pump.json --water water --streets streets") == CommandResult {
-      stdout: """
-        Plan                 pump
-        impassable streets      1
-        impassable area, m2   200
-        starting water, m3     27
-        + rain, m3              0
-        + rivers, m3            0
-        + from the sea, m3     66
-        - to the sea, m3        0
-        - drained, m3           0
-        - pumped out, m3        6
-        = stored, m3           87
-
-        Impassable from     pump
-        Low Road         0:02:40
-
-        Open again from     pump
-        Low Road         not yet
-
-        Pumps and gates     time  m3
-        pump: Marsh ran  0:05:00   6
-
-        """,
-    }
-  })
-}
-
-test "a pump doesn't delay a closing on a tide's line" with scenarios {
-  with_tool(() => {
-    write_file("ground", grid_text(["0"], 5.0))
-    write_file(
-      "storm",
-      `{"minutes": 1, "rain_mm_per_hour": [[0, 360]], `
-        + `"tides": [{"name": "Sea", "line": [[2, 2]], "level_m": [[0, 0.299]]}]}`,
-    )
-    write_file("streets", `[{"name": "Quay", "line": [[2, 2]]}]`)
-    write_file(
-      "pump.json",
-      `{"pumps": [{"name": "Marsh", "intake": [2, 2], "m3_per_second": 1, `
-        + `"on_level_m": 0.2, "off_level_m": 0.05}]}`,
-    )
-    expect tables_after([], "ground storm idle.json pump.json --streets streets") == """
-      Impassable from     idle     pump
-      Quay             0:00:00  0:00:00
-
-      Open again from     idle     pump
-      Quay             not yet  not yet
-
-      Pumps and gates     time  m3
-      pump: Marsh ran  0:01:00  60
-
-      """
-  })
-}
-
 // A gate with a crest of 1 m stands in the middle of seven cells, between the sea and an outfall.
 // `point` gives the place that's so many cells along them.
 fn run_slipway(sea_level: F64, minutes: Int, point: fn(F64) -> Text) -> CommandResult {
@@ -227,7 +130,7 @@ fn run_slipway(sea_level: F64, minutes: Int, point: fn(F64) -> Text) -> CommandR
 }
 
 test "an overtopped gate passes what a weir would" with scenarios {
-  with_tool(() => {
+  with_two_yards(() => {
     write_file("ground", grid_text(["0 0 0 0 0 0 0"], 5.0))
     write_file("water", grid_text(["1.2 1.2 1.2 1 0 0 0"], 5.0))
     result = run_slipway(1.2, 10, cells => "[{cells * 5.0}, 2.5]")
@@ -236,7 +139,7 @@ test "an overtopped gate passes what a weir would" with scenarios {
 }
 
 test "so does one in fine cells, to the east or the north" with scenarios {
-  with_tool(() => {
+  with_two_yards(() => {
     report = """
       Plan                 gate
       impassable streets      0
@@ -282,7 +185,7 @@ fn report_behind_gate(minutes: Int, sea: Str, gate: Str, quay: Str) -> Text {
 }
 
 test "the sea that tops a gate floods the street behind it" with scenarios {
-  with_tool(() => {
+  with_two_yards(() => {
     write_file("ground", grid_text(["0 0 0 0 0"]))
     write_file("water", grid_text(["3.16 {each("0", "0.5")} 0 0 0"]))
     report = report_behind_gate(4, "[[5, 5]]", "[[15, 5]]", "[[25, 5], [45, 5]]")
@@ -291,7 +194,7 @@ test "the sea that tops a gate floods the street behind it" with scenarios {
 }
 
 test "so does the sea that tops a thick gate, to the north" with scenarios {
-  with_tool(() => {
+  with_two_yards(() => {
     write_file("ground", grid_text(["0"; 6], 5.0))
     write_file("water", grid_text(["0", "0", "0", "0.4", "0.4", "3.16"], 5.0))
     report = report_behind_gate(3, "[[2, 2]]", "[[2, 7], [2, 12]]", "[[2, 17], [2, 27]]")
@@ -299,12 +202,8 @@ test "so does the sea that tops a thick gate, to the north" with scenarios {
   })
 }
 
-pub fn refusal(exit_code: Int, message: Str) -> CommandResult {
-  CommandResult { exit_code, stderr: "flood: {message}\n" }
-}
-
 test "bad input is refused, with the file's name" with scenarios {
-  with_tool(() => {
+  with_two_yards(() => {
     expect run_command("ground x") == refusal(2, "x: no such file or folder")
     expect run_command("storm ground") == refusal(2, "storm: the header has no ncols")
     expect run_command("ground storm idle.json ./idle.json")
@@ -320,7 +219,7 @@ test "bad input is refused, with the file's name" with scenarios {
 }
 
 test "a forecast can go on from another's water, but can't save over it" with scenarios {
-  with_tool(() => {
+  with_two_yards(() => {
     expect run_command("ground storm -o a").exit_code == 0
     expect run_command("ground storm --water a/no-plan/final.asc -o a")
       == refusal(2, "a/no-plan/final.asc is in a folder that results are saved in")
@@ -330,7 +229,7 @@ test "a forecast can go on from another's water, but can't save over it" with sc
 }
 
 test "a forecast that can't finish or be saved says so" with scenarios {
-  with_tool(() => {
+  with_two_yards(() => {
     write_file("water", grid_text(["1000 0 0"]))
     expect run_command("ground storm --water water")
       == refusal(1, "no-plan: stopped, as some water got over 1000 m deep")
@@ -341,7 +240,7 @@ test "a forecast that can't finish or be saved says so" with scenarios {
 // The sea is beside a walled-in cell. The pump of a mistyped plan fills that past 1,000 m in the
 // long storm, but not in the short one.
 fn with_quay(scene: fn()) {
-  with_tool(() => {
+  with_two_yards(() => {
     write_file("ground", grid_text(["0 -9999 0"], 1.0))
     sea = `"tides": [{"name": "Sea", "line": [[0.5, 0.5]], "level_m": [[0, 2]]}]}`
     write_file("short", `{"minutes": 1, ` + sea)
@@ -398,17 +297,10 @@ test "if every plan fails, each is named and no table is printed" with scenarios
   })
 }
 
-const result_names: List<Text> = [
-  "balance.csv", "closures.csv", "final.asc", "impassable.asc", "impassable.svg", "peak.asc",
-  "peak.svg", "streets.csv",
-]
-
-fn results_in(folder: Str) -> List<Text?> { result_names.map(name => read_file("{folder}/{name}")) }
-
 test "whichever plans fail, the rest come out as if those hadn't been given" (seed: u32)
     with scenarios {
   set_time_limit(120s)
-  with_tool(() => {
+  with_two_yards(() => {
     // A nearly full tank fails while its plan is still running with others, and an empty one later.
     var rng = random.new(seed)
     tank = [0, 990][rng.below(2)]
@@ -483,7 +375,7 @@ fn write_earlier_results(plans: [Str]) {
 
 test "however a run ends, no earlier result is left beside one of its own" with scenarios {
   set_time_limit(120s)
-  with_tool(() => {
+  with_two_yards(() => {
     write_earlier_results(["idle", "pump"])
     simulate(() => { _ = run_command("ground storm idle.json pump.json -o out") })
     found = (results_in("out/idle") + results_in("out/pump")).filter_map(saved => saved)
@@ -495,7 +387,7 @@ const light_rain = `{"minutes": 1, "rain_mm_per_hour": [[0, 60]]}`
 
 test "two runs at once with one --out don't mix their storms" with scenarios {
   set_time_limit(120s)
-  with_tool(() => {
+  with_two_yards(() => {
     write_file("light", light_rain)
     check_concurrent("ground storm -o out", "ground light -o out", busy: ["in use"])
   })
@@ -503,7 +395,7 @@ test "two runs at once with one --out don't mix their storms" with scenarios {
 
 test "however runs overlap or end, no plan's folder holds results from two" with scenarios {
   set_time_limit(120s)
-  with_tool(() => {
+  with_two_yards(() => {
     write_file("light", light_rain)
     for storm in ["storm", "light"] {
       _ = run_command("ground {storm} idle.json pump.json -o alone-{storm}")
@@ -524,7 +416,7 @@ test "however runs overlap or end, no plan's folder holds results from two" with
 }
 
 test "a run whose plans all fail removes their results, and nothing else" with scenarios {
-  with_tool(() => {
+  with_two_yards(() => {
     write_earlier_results(["idle", "other"])
     others = ["out/peak.asc", "out/idle/mine.asc", "out/idle/a/peak.asc", "out/pump/peak.asc/a"]
     for path in others { write_file(path, "mine") }
@@ -537,7 +429,7 @@ test "a run whose plans all fail removes their results, and nothing else" with s
 }
 
 test "a run that's refused removes nothing" with scenarios {
-  with_tool(() => {
+  with_two_yards(() => {
     write_earlier_results(["idle", "pump"])
     write_file("out/pump/streets", "[]")
     write_file("out/pump/places", `[{"name": "Depot", "point": [5, 5], "base": true}]`)
@@ -563,7 +455,7 @@ test "results that can't be saved outrank a failed plan" with scenarios {
 }
 
 test "the report says how long each gate was closed, on any number of threads" with scenarios {
-  with_tool(() => {
+  with_two_yards(() => {
     write_file(
       "g.json",
       `{"gates": [{"name": "G", "line": [[5, 5]], "crest_m": 1, "closed_minutes": [[0, 5]]}]}`,
@@ -574,19 +466,8 @@ test "the report says how long each gate was closed, on any number of threads" w
   })
 }
 
-// Returns what a run that succeeds prints after its totals, which begin with these counts.
-fn tables_after(counts: [Str], command: Str) -> Text {
-  result = run_command(command)
-  expect result.exit_code == 0 and result.stderr == ""
-  for at, line in result.stdout.lines()[1..=counts.size] {
-    expect line.words().list().join(" ") == counts[at]
-  }
-
-  result.stdout.cut_text("\n\n").1 else ""
-}
-
 test "a street opens again only if its five clear minutes are all within the run" with scenarios {
-  with_tool(() => {
+  with_two_yards(() => {
     write_file("ground", grid_text(["0 -9999 0 -9999 0"]))
     write_file("water", grid_text(["0.306 0 0.305 0 0.299"]))
     write_file("storm", `{"minutes": 6, "drains_mm_per_hour": 360}`)
@@ -610,7 +491,7 @@ test "a street opens again only if its five clear minutes are all within the run
 }
 
 test "a street that two tides close opens again after the second" with scenarios {
-  with_tool(() => {
+  with_two_yards(() => {
     write_file("ground", grid_text(["0 -9999 0.2 -9999 0.45"]))
     write_file(
       "storm",
@@ -669,7 +550,7 @@ fn write_ring_road(north: Str, south: Str) {
 }
 
 test "a place is cut off while every way to it is blocked" with scenarios {
-  with_tool(() => {
+  with_two_yards(() => {
     write_ring_road("[[0, 0], [5, 0.83], [10, 0]]", "[[0, 0], [3, 0], [8, 0.83], [13, 0]]")
     counts = ["impassable streets 2", "places cut off 1", "impassable area, m2 200"]
     expect tables_after(counts, with_places) == """
@@ -692,7 +573,7 @@ test "a place is cut off while every way to it is blocked" with scenarios {
 }
 
 test "it isn't if one way clears before the other is blocked" with scenarios {
-  with_tool(() => {
+  with_two_yards(() => {
     write_ring_road("[[0, 0], [3, 0.83], [6, 0]]", "[[0, 0], [5, 0], [8, 0.83], [11, 0]]")
     expect tables_after(["impassable streets 2", "places cut off 0"], with_places) == """
       Impassable from  no-plan
@@ -719,7 +600,7 @@ fn write_bridge_and_towpath() {
 }
 
 test "a bridge stays open over a flooded towpath, until the river covers its deck" with scenarios {
-  with_tool(() => {
+  with_two_yards(() => {
     write_bridge_and_towpath()
     write_file(
       "storm",
@@ -751,7 +632,7 @@ test "a bridge stays open over a flooded towpath, until the river covers its dec
 }
 
 test "places are refused if there are no streets, or none that lead to one" with scenarios {
-  with_tool(() => {
+  with_two_yards(() => {
     unreachable = "no base can reach it, even with nothing blocked"
     write_bridge_and_towpath()
     write_file("places", "[{station_and_home}, " + `{"name": "Boathouse", "point": [25, 5]}]`)
@@ -785,7 +666,7 @@ fn write_square_with_pit(row: Size, column: Size) {
 }
 
 test "a junction or a place at a corner is on the diagonal street through it" with scenarios {
-  with_tool(() => {
+  with_two_yards(() => {
     write_square_with_pit(9, 4)
     high = each("[[5, 5], [95, 95]]", "[[95, 95], [5, 5]]", "[[3, 3], [97, 97]]")
     (side, clinic) =
@@ -807,7 +688,7 @@ test "a junction or a place at a corner is on the diagonal street through it" wi
 }
 
 test "a street through a pit's corner closes only if the pit is south of that" with scenarios {
-  with_tool(() => {
+  with_two_yards(() => {
     write_square_with_pit(5, 5)
     (a, b, count) = each(
       ("[45, 45]", "[55, 55]", 2),
@@ -826,7 +707,7 @@ test "a street through a pit's corner closes only if the pit is south of that" w
 }
 
 test "a river that's drawn from bank to bank stays between them" with scenarios {
-  with_tool(() => {
+  with_two_yards(() => {
     write_file("ground", grid_text(["0 3 -2 -2 -2 3 0"], 5.0))
     write_file(
       "storm",
@@ -843,7 +724,7 @@ test "a river that's drawn from bank to bank stays between them" with scenarios 
 }
 
 test "a flooded base is cut off too, and a pump opens the way from another" with scenarios {
-  with_tool(() => {
+  with_two_yards(() => {
     write_file("ground", grid_text(["2 0 2 0 2"]))
     write_file("water", grid_text(["0 0.5 0 0.4 0"]))
     write_file("storm", `{"minutes": 10}`)
@@ -904,7 +785,7 @@ test "--start gives the time of day, and counts the midnights" with scenarios {
     (20, "[[0, 0], [5, 0.43], [13, 0]]", 10.0, "23:52", "  23:55", "00:00+1"),
     (1600, "[[0, 0], [600, 0.6], [1500, 0.35], [1560, 0]]", 100.0, "22:59", "03:58+1", "00:08+2"),
   )
-  with_tool(() => {
+  with_two_yards(() => {
     write_tidal_quay(minutes, levels, cell_meters)
     expect tables_from(start) == """
       Impassable from  no-plan
@@ -918,7 +799,7 @@ test "--start gives the time of day, and counts the midnights" with scenarios {
 }
 
 test "the clock never shows a street or a place as open while it's blocked" with scenarios {
-  with_tool(() => {
+  with_two_yards(() => {
     write_ring_road("[[0, 0], [5, 0.83], [10, 0]]", "[[0, 0], [3, 0], [8, 0.83], [13, 0]]")
 
     // They close at 0:01:40 and 0:04:40, and open at 0:08:20 and 0:11:20.
@@ -961,7 +842,7 @@ fn write_slipway_and_care_home() {
 }
 
 test "all four tables go by the clock, but not how long a gate was closed" with scenarios {
-  with_tool(() => {
+  with_two_yards(() => {
     write_slipway_and_care_home()
     expect run_command("{with_places} nothing.json gate.json --start 23:50") == CommandResult {
       stdout: """
@@ -999,7 +880,7 @@ test "all four tables go by the clock, but not how long a gate was closed" with 
 }
 
 test "streets that close in the same minute keep their order" with scenarios {
-  with_tool(() => {
+  with_two_yards(() => {
     write_file("ground", grid_text(["0 9 0.012"]))
     write_file(
       "storm",
@@ -1024,7 +905,7 @@ test "streets that close in the same minute keep their order" with scenarios {
 }
 
 test "what's closed from the start has the start's time" with scenarios {
-  with_tool(() => {
+  with_two_yards(() => {
     write_tidal_quay(2, "[[0, 0.5]]")
     write_file("places", `[{"name": "Depot", "point": [5, 5], "base": true}]`)
     expect tables_from("23:59", with_places) == """
@@ -1045,14 +926,14 @@ test "what's closed from the start has the start's time" with scenarios {
 }
 
 test "a start that isn't a time of day is refused" with scenarios {
-  with_tool(() => {
+  with_two_yards(() => {
     result = run_command("ground storm --streets streets --start {each("24:00", "9:30")}")
     expect result.exit_code == 2 and result.stdout == "" and result.stderr.contains("--start")
   })
 }
 
 test "--start alters no grid or CSV file, nor how long a pump ran" with scenarios {
-  with_tool(() => {
+  with_two_yards(() => {
     write_slipway_and_care_home()
     plain = run_command("{with_places} pump.json -o plain").stdout
     timed = run_command("{with_places} pump.json -o timed --start 23:50").stdout
@@ -1065,7 +946,7 @@ test "--start alters no grid or CSV file, nor how long a pump ran" with scenario
 }
 
 test "both maps give the report's times" with scenarios {
-  with_tool(() => {
+  with_two_yards(() => {
     write_ring_road("[[0, 0], [5, 0.83], [10, 0]]", "[[0, 0], [3, 0], [8, 0.83], [13, 0]]")
     rows = tables_from("23:56", "{with_places} -o out").words().list().join(" ")
     expect rows.contains("from no-plan North Road 23:57 South Road 00:00+1 ")
