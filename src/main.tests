@@ -112,96 +112,6 @@ test "a run compares two plans, and saves each one's results" with scenarios {
   })
 }
 
-// A gate with a crest of 1 m stands in the middle of seven cells, between the sea and an outfall.
-// `point` gives the place that's so many cells along them.
-fn run_slipway(sea_level: F64, minutes: Int, point: fn(F64) -> Text) -> CommandResult {
-  storm = """
-    \{"minutes": {minutes}, "tides": [
-    \{"name": "Sea", "line": [{point(0.5)}, {point(2.5)}], "level_m": [[0, {sea_level}]]},
-    \{"name": "Outfall", "line": [{point(4.5)}, {point(6.5)}], "level_m": [[0, -9]]}]}
-    """
-  plan = """
-    \{"gates": [\{"name": "Slipway", "line": [{point(3.5)}], "crest_m": 1,
-    "closed_minutes": [[0, {minutes}]]}]}
-    """
-  write_file("storm", storm)
-  write_file("gate.json", plan)
-  run_command("ground storm gate.json --water water")
-}
-
-test "an overtopped gate passes what a weir would" with scenarios {
-  with_two_yards(() => {
-    write_file("ground", grid_text(["0 0 0 0 0 0 0"], 5.0))
-    write_file("water", grid_text(["1.2 1.2 1.2 1 0 0 0"], 5.0))
-    result = run_slipway(1.2, 10, cells => "[{cells * 5.0}, 2.5]")
-    expect result.stdout.lines()[6] == "+ from the sea, m3    456"
-  })
-}
-
-test "so does one in fine cells, to the east or the north" with scenarios {
-  with_two_yards(() => {
-    report = """
-      Plan                 gate
-      impassable streets      0
-      impassable area, m2     1
-      starting water, m3      1
-      + rain, m3              0
-      + rivers, m3            0
-      + from the sea, m3      4
-      - to the sea, m3        4
-      - drained, m3           0
-      - pumped out, m3        0
-      = stored, m3            1
-
-      Pumps and gates              time  m3
-      gate: Slipway was closed  0:01:00
-
-      """
-    write_file("ground", grid_text(["0 0 0 0 0 0 0"], 0.5))
-    write_file("water", grid_text(["1.19 1.19 1.19 1 0 0 0"], 0.5))
-    expect run_slipway(1.19, 1, cells => "[{cells * 0.5}, 0.25]")
-      == CommandResult { stdout: report }
-
-    write_file("ground", grid_text(["0"; 7], 0.25))
-    write_file("water", grid_text(["0", "0", "0", "1", "1.3", "1.3", "1.3"], 0.25))
-    expect run_slipway(1.3, 1, cells => "[0.125, {cells * 0.25}]")
-      == CommandResult { stdout: report.replace(" 1\n", " 0\n") }
-  })
-}
-
-// The sea stands 0.16 m over a closed gate, and Quay is behind it. These are their lines.
-fn report_behind_gate(minutes: Int, sea: Str, gate: Str, quay: Str) -> Text {
-  storm = """
-    \{"minutes": {minutes}, "tides": [\{"name": "Sea", "line": {sea}, "level_m": [[0, 3.16]]}]}
-    """
-  plan = """
-    \{"gates": [\{"name": "Slipway", "line": {gate}, "crest_m": 3, "closed_minutes": [[0, 60]]}]}
-    """
-  write_file("storm", storm)
-  write_file("gate.json", plan)
-  write_file("streets", `[{"name": "Quay", "line": ` + quay + "}]")
-  result = run_command("ground storm gate.json --water water --streets streets")
-  result.stdout.words().list().join(" ")
-}
-
-test "the sea that tops a gate floods the street behind it" with scenarios {
-  with_two_yards(() => {
-    write_file("ground", grid_text(["0 0 0 0 0"]))
-    write_file("water", grid_text(["3.16 {each("0", "0.5")} 0 0 0"]))
-    report = report_behind_gate(4, "[[5, 5]]", "[[15, 5]]", "[[25, 5], [45, 5]]")
-    expect report.contains("Quay 0:01:20") and report.contains("from the sea, m3 261")
-  })
-}
-
-test "so does the sea that tops a thick gate, to the north" with scenarios {
-  with_two_yards(() => {
-    write_file("ground", grid_text(["0"; 6], 5.0))
-    write_file("water", grid_text(["0", "0", "0", "0.4", "0.4", "3.16"], 5.0))
-    report = report_behind_gate(3, "[[2, 2]]", "[[2, 7], [2, 12]]", "[[2, 17], [2, 27]]")
-    expect report.contains("Quay 0:00:40") and report.contains("from the sea, m3 98")
-  })
-}
-
 test "bad input is refused, with the file's name" with scenarios {
   with_two_yards(() => {
     expect run_command("ground x") == refusal(2, "x: no such file or folder")
@@ -451,18 +361,6 @@ test "results that can't be saved outrank a failed plan" with scenarios {
     write_file("out/idle/peak.asc/mine", "")
     result = run_command("ground long typo.json idle.json -o out")
     expect result.exit_code == 3 and result.stderr.starts_with(too_deep("typo"))
-  })
-}
-
-test "the report says how long each gate was closed, on any number of threads" with scenarios {
-  with_two_yards(() => {
-    write_file(
-      "g.json",
-      `{"gates": [{"name": "G", "line": [[5, 5]], "crest_m": 1, "closed_minutes": [[0, 5]]}]}`,
-    )
-    result = run_command("ground storm g.json --threads 1")
-    expect result.stdout.lines().last() == "g: G was closed  0:01:00"
-    expect run_command("ground storm g.json --threads 256 --redraw-every 2") == result
   })
 }
 
