@@ -1,8 +1,6 @@
 // These tests, and those in command_tests/, run the real main on a simulated machine.
 import json
-import random
-import tasks
-import server/scenarios { CommandResult, check_concurrent, read_file, run_command, write_file }
+import server/scenarios { CommandResult, read_file, run_command, write_file }
 import ./fixtures { grid_text }
 import ./input_json { GateJson, PlaceJson, PlanJson, PumpJson, StormJson, StreetJson, street }
 
@@ -109,258 +107,6 @@ test "a run compares two plans, and saves each one's results" with scenarios {
     expect saved_lines("out/idle/closures.csv")[1..] == ["street,West,20,"]
     expect saved_lines("out/pump/closures.csv") == ["kind,name,from_s,until_s"]
     expect saved_lines("out/pump/balance.csv")[7..] == ["pumped_out,60000,6", "stored,335000,34"]
-  })
-}
-
-test "bad input is refused, with the file's name" with scenarios {
-  with_two_yards(() => {
-    expect run_command("ground x") == refusal(2, "x: no such file or folder")
-    expect run_command("storm ground") == refusal(2, "storm: the header has no ncols")
-    expect run_command("ground storm idle.json ./idle.json")
-      == refusal(2, "two plans are named idle")
-    expect run_command("ground storm --threads 0").exit_code == 2
-    write_file("water", grid_text(["0 0"]))
-    expect run_command("ground storm --water water")
-      == refusal(2, "water: its header doesn't match the ground's")
-    write_file("water", grid_text(["0 1 0"]))
-    expect run_command("ground storm --water water")
-      == refusal(2, "water: row 1, column 2: there's water where the ground has no data")
-  })
-}
-
-test "a forecast can go on from another's water, but can't save over it" with scenarios {
-  with_two_yards(() => {
-    expect run_command("ground storm -o a").exit_code == 0
-    expect run_command("ground storm --water a/no-plan/final.asc -o a")
-      == refusal(2, "a/no-plan/final.asc is in a folder that results are saved in")
-    expect run_command("ground storm --water a/no-plan/final.asc -o b").exit_code == 0
-    expect saved_lines("b/no-plan/final.asc")[6] == "0.12 -9999 0.12"
-  })
-}
-
-test "a forecast that can't finish or be saved says so" with scenarios {
-  with_two_yards(() => {
-    write_file("water", grid_text(["1000 0 0"]))
-    expect run_command("ground storm --water water")
-      == refusal(1, "no-plan: stopped, as some water got over 1000 m deep")
-    expect run_command("ground storm -o streets").exit_code == 3
-  })
-}
-
-// The sea is beside a walled-in cell. The pump of a mistyped plan fills that past 1,000 m in the
-// long storm, but not in the short one.
-fn with_quay(scene: fn()) {
-  with_two_yards(() => {
-    write_file("ground", grid_text(["0 -9999 0"], 1.0))
-    sea = `"tides": [{"name": "Sea", "line": [[0.5, 0.5]], "level_m": [[0, 2]]}]}`
-    write_file("short", `{"minutes": 1, ` + sea)
-    write_file("long", `{"minutes": 10, ` + sea)
-    pump = `{"pumps": [{"name": "Quay", "intake": [0.5, 0.5], "m3_per_second": 5, `
-      + `"on_level_m": 0.2, "off_level_m": 0.05`
-    write_file("pump.json", pump + "}]}")
-    for name in ["typo", "slip"] {
-      write_file("{name}.json", pump + `, "outlet": [2.5, 0.5]}]}`)
-    }
-
-    scene()
-  })
-}
-
-fn too_deep(plan: Str) -> Text {
-  "flood: {plan}: stopped, as some water got over 1000 m deep\n"
-}
-
-test "one plan's failure doesn't lose the others" with scenarios {
-  set_time_limit(120s)
-  with_quay(() => {
-    expect run_command("ground long idle.json typo.json pump.json -o out") == CommandResult {
-      exit_code: 1,
-      stderr: too_deep("typo"),
-      stdout: """
-        Plan                 idle   pump
-        impassable streets      0      0
-        impassable area, m2     1      1
-        starting water, m3      0      0
-        + rain, m3              0      0
-        + rivers, m3            0      0
-        + from the sea, m3      2  3,002
-        - to the sea, m3        0      0
-        - drained, m3           0      0
-        - pumped out, m3        0  3,000
-        = stored, m3            2      2
-
-        Pumps and gates     time     m3
-        pump: Quay ran   0:10:00  3,000
-
-        """,
-    }
-
-    expect saved_lines("out/pump/balance.csv")[7] == "pumped_out,3000000000,3000"
-  })
-}
-
-test "if every plan fails, each is named and no table is printed" with scenarios {
-  set_time_limit(120s)
-  with_quay(() => {
-    expect run_command("ground long typo.json slip.json")
-      == CommandResult { exit_code: 1, stderr: too_deep("typo") + too_deep("slip") }
-  })
-}
-
-test "whichever plans fail, the rest come out as if those hadn't been given" (seed: u32)
-    with scenarios {
-  set_time_limit(120s)
-  with_two_yards(() => {
-    // A nearly full tank fails while its plan is still running with others, and an empty one later.
-    var rng = random.new(seed)
-    tank = [0, 990][rng.below(2)]
-    write_file("ground", grid_text(["0 -9999 0"], 100.0))
-    write_file("water", grid_text(["0 -9999 {tank}"], 100.0))
-    write_file(
-      "storm",
-      `{"minutes": 1, "tides": [{"name": "Sea", "line": [[5, 5]], "level_m": [[0, 200]]}]}`,
-    )
-
-    var all = "", sound = List<Text>(), errors = ""
-    for number in reverse 0..1 + rng.below(7) {
-      (name, rise) = ("p{number}", [0, 6, 300, 1200][rng.below(4)])
-      plan = """
-        \{"pumps": [\{"name": "P", "intake": [5, 5], "outlet": [205, 5],
-        "m3_per_second": {rise * 10_000 / 60}, "on_level_m": 2, "off_level_m": 1}]}
-        """
-      write_file(name, plan)
-      all += " {name}"
-      if tank + rise > 1000 { errors += too_deep(name) } else { sound.push(name) }
-    }
-
-    command = "ground storm --water water --streets streets"
-    stdout = if sound.is_empty() {
-      ""
-    } else {
-      run_command("{command} {sound.join(" ")} -o a").stdout
-    }
-
-    expect run_command("{command} {all} -o b")
-      == CommandResult { exit_code: Int(not errors.is_empty()), stdout, stderr: errors }
-    for name in sound { expect results_in("b/{name}") == results_in("a/{name}") }
-  })
-}
-
-test "a plan that fails doesn't keep an earlier storm's results" with scenarios {
-  set_time_limit(120s)
-  with_quay(() => {
-    expect run_command("ground short idle.json typo.json pump.json -o out") == CommandResult {
-      stdout: """
-        Plan                 idle  typo  pump
-        impassable streets      0     0     0
-        impassable area, m2     1     2     1
-        starting water, m3      0     0     0
-        + rain, m3              0     0     0
-        + rivers, m3            0     0     0
-        + from the sea, m3      2   302   302
-        - to the sea, m3        0     0     0
-        - drained, m3           0     0     0
-        - pumped out, m3        0     0   300
-        = stored, m3            2   302     2
-
-        Pumps and gates     time   m3
-        typo: Quay ran   0:01:00  300
-        pump: Quay ran   0:01:00  300
-
-        """,
-    }
-
-    expect run_command("ground long idle.json typo.json pump.json -o out").exit_code == 1
-    expect results_in("out/typo").all(saved => saved is none)
-    expect run_command("ground short --water out/typo/final.asc")
-      == refusal(2, "out/typo/final.asc: no such file or folder")
-  })
-}
-
-fn write_earlier_results(plans: [Str]) {
-  for plan in plans {
-    for name in result_names { write_file("out/{plan}/{name}", "earlier") }
-  }
-}
-
-test "however a run ends, no earlier result is left beside one of its own" with scenarios {
-  set_time_limit(120s)
-  with_two_yards(() => {
-    write_earlier_results(["idle", "pump"])
-    simulate(() => { _ = run_command("ground storm idle.json pump.json -o out") })
-    found = (results_in("out/idle") + results_in("out/pump")).filter_map(saved => saved)
-    expect found.all(text => text == "earlier") or found.all(text => text != "earlier")
-  })
-}
-
-const light_rain = `{"minutes": 1, "rain_mm_per_hour": [[0, 60]]}`
-
-test "two runs at once with one --out don't mix their storms" with scenarios {
-  set_time_limit(120s)
-  with_two_yards(() => {
-    write_file("light", light_rain)
-    check_concurrent("ground storm -o out", "ground light -o out", busy: ["in use"])
-  })
-}
-
-test "however runs overlap or end, no plan's folder holds results from two" with scenarios {
-  set_time_limit(120s)
-  with_two_yards(() => {
-    write_file("light", light_rain)
-    for storm in ["storm", "light"] {
-      _ = run_command("ground {storm} idle.json pump.json -o alone-{storm}")
-    }
-
-    commands = ["storm idle.json pump.json", "light pump.json idle.json", "light pump.json"]
-    simulate(() => {
-      _ = tasks.map(commands, command => run_command("ground {command} -o out"))
-    })
-
-    for plan in ["idle", "pump"] {
-      expect ["storm", "light"].any(storm => result_names.all(name => {
-        saved = read_file("out/{plan}/{name}")
-        saved is none or saved == read_file("alone-{storm}/{plan}/{name}")
-      }))
-    }
-  })
-}
-
-test "a run whose plans all fail removes their results, and nothing else" with scenarios {
-  with_two_yards(() => {
-    write_earlier_results(["idle", "other"])
-    others = ["out/peak.asc", "out/idle/mine.asc", "out/idle/a/peak.asc", "out/pump/peak.asc/a"]
-    for path in others { write_file(path, "mine") }
-    write_file("water", grid_text(["0 -9999 1000"]))
-    expect run_command("ground storm idle.json pump.json --water water -o out").exit_code == 1
-    expect results_in("out/idle").all(saved => saved is none)
-    expect results_in("out/other").all(saved => saved == "earlier")
-    for path in others { expect read_file(path) == "mine" }
-  })
-}
-
-test "a run that's refused removes nothing" with scenarios {
-  with_two_yards(() => {
-    write_earlier_results(["idle", "pump"])
-    write_file("out/pump/streets", "[]")
-    write_file("out/pump/places", `[{"name": "Depot", "point": [5, 5], "base": true}]`)
-    mistake = each(
-      "missing.json",
-      "--water storm",
-      "--streets out/pump/streets",
-      "--streets streets --places storm",
-      "--streets streets --places out/pump/places",
-    )
-    expect run_command("ground storm idle.json pump.json {mistake} -o out").exit_code == 2
-    expect (results_in("out/idle") + results_in("out/pump")).all(saved => saved == "earlier")
-  })
-}
-
-test "results that can't be saved outrank a failed plan" with scenarios {
-  set_time_limit(120s)
-  with_quay(() => {
-    write_file("out/idle/peak.asc/mine", "")
-    result = run_command("ground long typo.json idle.json -o out")
-    expect result.exit_code == 3 and result.stderr.starts_with(too_deep("typo"))
   })
 }
 

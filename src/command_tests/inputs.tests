@@ -3,7 +3,8 @@ import server/scenarios { CommandResult, run_command, write_file }
 import /src/fixtures { grid_text }
 import /src/input_json { StormJson, street }
 import /src/main {
-  refusal, with_empty_disk, write_ground, write_plan, write_storm, write_streets, write_water,
+  refusal, saved_lines, with_empty_disk, with_two_yards, write_ground, write_plan, write_storm,
+  write_streets, write_water,
 }
 
 test "the last --streets counts, and a street goes by its cells that have data" with scenarios {
@@ -68,5 +69,31 @@ test "an input in a folder of results is refused" with scenarios {
     write_file("out/no-plan/final.asc", grid_text(["0.1 0.1"]))
     expect run_command("ground storm --water out/no-plan/final.asc --out out")
       == refusal(2, "out/no-plan/final.asc is in a folder that results are saved in")
+  })
+}
+
+test "bad input is refused, with the file's name" with scenarios {
+  with_two_yards(() => {
+    expect run_command("ground x") == refusal(2, "x: no such file or folder")
+    expect run_command("storm ground") == refusal(2, "storm: the header has no ncols")
+    expect run_command("ground storm idle.json ./idle.json")
+      == refusal(2, "two plans are named idle")
+    expect run_command("ground storm --threads 0").exit_code == 2
+    write_water(["0 0"])
+    expect run_command("ground storm --water water")
+      == refusal(2, "water: its header doesn't match the ground's")
+    write_water(["0 1 0"])
+    expect run_command("ground storm --water water")
+      == refusal(2, "water: row 1, column 2: there's water where the ground has no data")
+  })
+}
+
+test "a forecast can go on from another's water, but can't save over it" with scenarios {
+  with_two_yards(() => {
+    expect run_command("ground storm -o a").exit_code == 0
+    expect run_command("ground storm --water a/no-plan/final.asc -o a")
+      == refusal(2, "a/no-plan/final.asc is in a folder that results are saved in")
+    expect run_command("ground storm --water a/no-plan/final.asc -o b").exit_code == 0
+    expect saved_lines("b/no-plan/final.asc")[6] == "0.12 -9999 0.12"
   })
 }
