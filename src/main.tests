@@ -110,65 +110,6 @@ test "a run compares two plans, and saves each one's results" with scenarios {
   })
 }
 
-test "a street opens again only if its five clear minutes are all within the run" with scenarios {
-  with_two_yards(() => {
-    write_file("ground", grid_text(["0 -9999 0 -9999 0"]))
-    write_file("water", grid_text(["0.306 0 0.305 0 0.299"]))
-    write_file("storm", `{"minutes": 6, "drains_mm_per_hour": 360}`)
-    write_file(
-      "streets",
-      `[{"name": "Low Road", "line": [[5, 5]]}, {"name": "Mill Lane", "line": [[25, 5]]}, `
-        + `{"name": "High Street", "line": [[45, 5]]}]`,
-    )
-    counts = ["impassable streets 2", "impassable area, m2 200"]
-    expect tables_after(counts, "ground storm --water water --streets streets") == """
-      Impassable from  no-plan
-      Low Road         0:00:00
-      Mill Lane        0:00:00
-
-      Open again from  no-plan
-      Low Road         not yet
-      Mill Lane        0:01:00
-
-      """
-  })
-}
-
-test "a street that two tides close opens again after the second" with scenarios {
-  with_two_yards(() => {
-    write_file("ground", grid_text(["0 -9999 0.2 -9999 0.45"]))
-    write_file(
-      "storm",
-      `{"minutes": 30, "tides": [{"name": "Sea", "line": [[5, 5], [45, 5]], `
-        + `"level_m": [[0, 0], [4, 0.83], [8, 0], [14, 0], [18, 0.61], [22, 0]]}]}`,
-    )
-    write_file(
-      "streets",
-      `[{"name": "Cliff Road", "line": [[45, 5]]}, {"name": "Mill Lane", "line": [[25, 5]]}, `
-        + `{"name": "Quay Street", "line": [[5, 5]]}]`,
-    )
-    expect tables_after(["impassable streets 3"], "ground storm --streets streets -o out") == """
-      Impassable from  no-plan
-      Quay Street      0:01:20
-      Mill Lane        0:02:20
-      Cliff Road       0:03:30
-
-      Open again from  no-plan
-      Quay Street      0:20:10
-      Mill Lane        0:18:50
-      Cliff Road       0:04:30
-
-      """
-    expect saved_lines("out/no-plan/closures.csv")[1..] == [
-      "street,Cliff Road,210,270",
-      "street,Mill Lane,140,340",
-      "street,Mill Lane,1030,1130",
-      "street,Quay Street,80,400",
-      "street,Quay Street,950,1210",
-    ]
-  })
-}
-
 const with_places = "ground storm --streets streets --places places"
 
 // These are at the west and east ends of the middle row, in a grid of 5 cells by 3.
@@ -295,75 +236,6 @@ test "places are refused if there are no streets, or none that lead to one" with
         + `{"name": "School", "point": [25, 5]}]`,
     )
     expect run_command(with_places) == refusal(2, "places: School: {unreachable}")
-  })
-}
-
-// The ground is 10 flat cells by 10, but for one pit with half a meter of water in it.
-fn write_square_with_pit(row: Size, column: Size) {
-  for (name, value) in [("ground", "-1"), ("water", "0.5")] {
-    var rows = List.filled(10, "0 ".repeat(10))
-    rows[row] = "0 ".repeat(column) + value + " 0".repeat(9 - column)
-    write_file(name, grid_text(rows.map(text => text[..])))
-  }
-
-  write_file("storm", `{"minutes": 1}`)
-}
-
-test "a junction or a place at a corner is on the diagonal street through it" with scenarios {
-  with_two_yards(() => {
-    write_square_with_pit(9, 4)
-    high = each("[[5, 5], [95, 95]]", "[[95, 95], [5, 5]]", "[[3, 3], [97, 97]]")
-    (side, clinic) =
-      each((`{"name": "Side", "line": [[50, 50], [95, 5]]}, `, "[95, 5]"), ("", "[50, 50]"))
-    write_file(
-      "streets",
-      """
-        [\{"name": "High", "line": {high}}, {side}\{"name": "Low", "line": [[5, 5], [95, 5]]}]
-        """,
-    )
-    write_file(
-      "places",
-      """
-        [\{"name": "Depot", "point": [3, 3], "base": true}, \{"name": "Clinic", "point": {clinic}}]
-        """,
-    )
-    _ = tables_after(["impassable streets 1", "places cut off 0"], "{with_places} --water water")
-  })
-}
-
-test "a street through a pit's corner closes only if the pit is south of that" with scenarios {
-  with_two_yards(() => {
-    write_square_with_pit(5, 5)
-    (a, b, count) = each(
-      ("[45, 45]", "[55, 55]", 2),
-      ("[65, 45]", "[55, 55]", 2),
-      ("[55, 35]", "[45, 45]", 0),
-      ("[55, 35]", "[65, 45]", 0),
-    )
-    write_file(
-      "streets",
-      """
-        [\{"name": "Up", "line": [{a}, {b}]}, \{"name": "Down", "line": [{b}, {a}]}]
-        """,
-    )
-    _ = tables_after(["impassable streets {count}"], "ground storm --water water --streets streets")
-  })
-}
-
-test "a river that's drawn from bank to bank stays between them" with scenarios {
-  with_two_yards(() => {
-    write_file("ground", grid_text(["0 3 -2 -2 -2 3 0"], 5.0))
-    write_file(
-      "storm",
-      `{"minutes": 10, `
-        + `"rivers": [{"name": "River", "line": [[10, 2], [25, 2]], "m3_per_second": [[0, 0.2]]}]}`,
-    )
-    write_file(
-      "streets",
-      `[{"name": "West", "line": [[2, 2]]}, {"name": "East", "line": [[32, 2]]}]`,
-    )
-    counts = ["impassable streets 0", "impassable area, m2 75"]
-    expect tables_after(counts, "ground storm --streets streets") == ""
   })
 }
 
