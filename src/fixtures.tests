@@ -1,5 +1,6 @@
 import ./city { City }
-import ./raster
+import ./packed_grid { PackedGrid }
+import ./raster { Frame }
 
 // Returns the text of a grid whose south-west corner is at (0, 0).
 pub fn grid_text(rows: [Str], cell_meters: F64 = 10.0) -> Text {
@@ -9,4 +10,9 @@ pub fn grid_text(rows: [Str], cell_meters: F64 = 10.0) -> Text {
 
 pub fn city_of(rows: [Str], cell_meters: F64 = 10.0) -> City {
   City(raster.read(:ground, grid_text(rows, cell_meters)))
+}
+
+pub fn city_on(take ground: PackedGrid, cell_meters: F64) -> City {
+  frame = Frame { width: ground.width, height: ground.height, west: 0.0, south: 0.0, cell_meters }
+  City { frame, ground: Frozen.of(ground) }
 }

@@ -1,214 +1,91 @@
+// The helpers for the tests in forecast_tests/, and the tests of plans that are run together.
+import json
 import random
 import ./closures { Closure }
 import ./fixtures { city_of }
 import ./grid { Cell }
+import ./input_json { GateJson, PlanJson, Point, PumpJson, StormJson, street }
 import ./patch { Direction }
 import ./places { Places }
 import ./raster
 import ./streets
-import ./water { Ledger, TooDeep }
 
 const sharing = Sharing { threads: 2, spells_per_redraw: 1 }
 
-fn scenario(ground: [Str], storm: Str) -> Scenario {
+// The city starts dry, nothing is watched, and 0.3 m is impassable.
+pub fn scenario(city: City, storm: StormJson) -> Scenario {
+  Scenario {
+    city,
+    storm: Storm.read(json.encode(storm), city),
+    starting_depths: none,
+    flood_depth: 300_000,
+  }
+}
+
+// Returns the same town, with these units in each cell at the start.
+pub fn with_water(town: Scenario, units_in: fn(Cell) -> i32) -> Scenario {
+  Scenario {
+    ..town,
+    starting_depths: PackedGrid.filled_by(town.city.frame.width, town.city.frame.height, units_in),
+  }
+}
+
+// Returns the same town, with a street in each open cell of its one row.
+pub fn with_streets(town: Scenario) -> Scenario {
+  cells = List
+    .filled_by(town.city.frame.width, x => Cell { x, y: 0 })
+    .filter(cell => town.city.is_open(cell))
+  entries = cells.map(cell => street("{cell.x}", [middle_of(town.city, cell)]))
+  Scenario {
+    ..town,
+    watchlist: Watchlist(town.city, streets.read(json.encode(entries), town.city)),
+  }
+}
+
+pub fn middle_of(city: City, cell: Cell) -> Point {
+  (east, north) = (F64(cell.x) + 0.5, F64(city.frame.height - cell.y) - 0.5)
+  (east * city.frame.cell_meters, north * city.frame.cell_meters)
+}
+
+pub fn thousandths(count: Int) -> F64 { F64(count) / 1000.0 }
+
+pub fn tenths(count: Int) -> F64 { F64(count) / 10.0 }
+
+pub fn plan_for(town: Scenario, pumps: [PumpJson] = [], gates: [GateJson] = []) -> Plan {
+  Plan.read(json.encode(PlanJson { pumps, gates }), town.city)
+}
+
+pub fn run_plan(town: Scenario, pumps: [PumpJson] = [], gates: [GateJson] = []) -> Outcome {
+  run(town, plan_for(town, pumps, gates), sharing)
+}
+
+// These are of a cell in the first row.
+pub fn depth_at(outcome: Outcome, x: Size) -> Int { outcome.water.surface.depth(Cell { x, y: 0 }) }
+
+pub fn peak_at(outcome: Outcome, x: Size) -> Int { outcome.water.surface.peak(Cell { x, y: 0 }) }
+
+pub fn flood_time_at(outcome: Outcome, x: Size) -> i32? {
+  outcome.water.surface.flood_time(Cell { x, y: 0 })
+}
+
+// Returns each street's, and then each place's.
+pub fn closures_of(outcome: Outcome) -> List<List<Closure>> {
+  outcome.watch.streets.map(seen => seen.timeline.closures)
+    + outcome.watch.places.map(seen => seen.closures)
+}
+
+pub fn expect_same(together: Outcome, alone: Outcome) {
+  expect together.water.ledger() == alone.water.ledger() and together.plan == alone.plan
+  expect closures_of(together) == closures_of(alone)
+  for x in 0..alone.water.surface.ground.width {
+    expect depth_at(together, x) == depth_at(alone, x) and peak_at(together, x) == peak_at(alone, x)
+    expect flood_time_at(together, x) == flood_time_at(alone, x)
+  }
+}
+
+fn scenario_in_text(ground: [Str], storm: Str) -> Scenario {
   city = city_of(ground)
   Scenario { storm: Storm.read(storm, city), city, starting_depths: none, flood_depth: 300_000 }
-}
-
-// Makes each open cell in a city of one row a street of its own.
-fn watch_each_cell(city: City) -> Watchlist {
-  var entries = List<Text>()
-  for x in 0..city.frame.width {
-    if not city.is_open(Cell { x, y: 0 }) { continue }
-    entries.push("""
-      \{"name": "{x}", "line": [[{(F64(x) + 0.5) * city.frame.cell_meters}, 0]]}
-      """)
-  }
-
-  Watchlist(city, streets.read("[{entries.join(", ")}]", city))
-}
-
-fn forecast(ground: [Str], storm: Str) -> Outcome {
-  run(scenario(ground, storm), Plan.empty(), sharing)
-}
-
-fn Outcome.depth(self, x: Size) -> Int { @water.surface.depth(Cell { x, y: 0 }) }
-
-fn Outcome.peak(self, x: Size) -> Int { @water.surface.peak(Cell { x, y: 0 }) }
-
-fn Outcome.flood_time(self, x: Size) -> i32? { @water.surface.flood_time(Cell { x, y: 0 }) }
-
-fn Outcome.closures(self) -> List<List<Closure>> {
-  @watch.streets.map(seen => seen.timeline.closures) + @watch.places.map(seen => seen.closures)
-}
-
-test "rain less drains fills a flat yard, which floods no later than it's said to" {
-  outcome = forecast(
-    ["0 0"],
-    `{"minutes": 4, "rain_mm_per_hour": [[0, 7260], [3, 0]], "drains_mm_per_hour": 60}`,
-  )
-  expect outcome.peak(0) == 360_000 and outcome.depth(0) == 359_000
-  expect outcome.water.ledger() == Ledger { rain: 726_000, drained: 8000, stored: 718_000 }
-
-  // At 2 mm a second, it's 0.3 m deep at the end of the spell from 140 to 150 s.
-  expect outcome.water.surface.flood_time(Cell { x: 0, y: 0 }) == 140
-}
-
-test "a river brings the area under its curve" {
-  river = `{"name": "r", "line": [[5, 5], [25, 5]], "m3_per_second": [[0, 0], [1, 3]]}`
-  outcome = forecast(["0 0 0"], `{"minutes": 2, "rivers": [` + river + "]}")
-
-  expect outcome.water.ledger().stored == 2_700_000  // That's 270 cubic meters.
-}
-
-test "a river settles at Manning's depth, and leaves by a low tide" {
-  set_time_limit(120s)
-  slope = List.filled_by(30, x => "{F64(30 - x) / 10.0}").join(" ")
-  river = `{"name": "r", "line": [[5, 5]], "m3_per_second": [[0, 4]]}`
-  outfall = `{"name": "t", "line": [[295, 5]], "level_m": [[0, -9]]}`
-  outcome =
-    forecast([slope], `{"minutes": 5, "rivers": [` + river + `], "tides": [` + outfall + "]}")
-
-  // (0.4 * 0.03 / sqrt(0.01))^0.6 is 0.280 m.
-  expect (outcome.depth(15) - 280_200).abs() < 1500
-  expect outcome.water.ledger().tide_out > 0 and outcome.water.ledger().tide_in == 0
-}
-
-// A street that's one cell wide. A stream at its top rises for two minutes and then holds, and its
-// foot is an outfall. `flow` is for each meter of its width.
-data Hill { cell_meters: F64, slope: F64, roughness: F64, flow: F64 }
-
-const hill_cells = 60
-
-fn Hill.forecast(self, plan_text: Str = "\{}") -> Outcome {
-  frame = raster.Frame {
-    width: hill_cells,
-    height: 1,
-    west: 0.0,
-    south: 0.0,
-    cell_meters: @cell_meters,
-  }
-
-  fall = (@slope * @cell_meters * 1000.0).round().to_int() else panic("a hill isn't a cliff")
-  ground = PackedGrid.filled_by(hill_cells, 1, cell => i32(-fall * cell.x))
-  city = City { frame, ground: Frozen.of(ground) }
-  (foot, rate) = (F64(hill_cells) * @cell_meters - 0.1, @flow * @cell_meters)
-  text = """
-    \{"minutes": 3, "roughness": {@roughness},
-    "rivers": [\{"name": "r", "line": [[0, 0]], "m3_per_second": [[0, 0], [2, {rate}]]}],
-    "tides": [\{"name": "t", "line": [[{foot}, 0]], "level_m": [[0, -999]]}]}
-    """
-  storm = Storm.read(text, city)
-  street = Scenario { city, storm, starting_depths: none, flood_depth: 300_000 }
-  run(street, Plan.read(plan_text, city), sharing)
-}
-
-test "a stream that's 15 cm deep doesn't close a steep street" {
-  set_time_limit(120s)
-  outcome = Hill { cell_meters: 2.0, slope: 0.05, roughness: 0.03, flow: 0.3 }.forecast()
-  expect outcome.water.surface.flooded_cells() == 0
-  expect (outcome.peak(50) - 145_500).abs() < 1000
-}
-
-test "on any hill, a rising stream reaches its steady depth and never passes it" (seed: u32) {
-  set_time_limit(120s)
-  var rng = random.new(seed)
-  hill = Hill {
-    cell_meters: F64(3 + rng.below(6)),
-    slope: F64(10 + rng.below(140)) / 1000.0,
-    roughness: F64(10 + rng.below(31)) / 1000.0,
-    flow: F64(5 + rng.below(96)) / 100.0,
-  }
-
-  // That's Manning's depth, unless the water would have to pass its top speed.
-  steady = max((hill.flow * hill.roughness / hill.slope.sqrt()).pow(0.6), hill.flow / 2.6) * 1e6
-  outcome = hill.forecast()
-  expect F64(outcome.peak(1)) > 0.9 * steady
-  for x in 0..hill_cells { expect F64(outcome.peak(x)) < 1.02 * steady }
-}
-
-test "the tide comes in as far as a bank, and goes out again" {
-  tide = `{"name": "t", "line": [[5, 5]], "level_m": [[0, 0], [1, 0.8], [2, -1]]}`
-  outcome = forecast(["-1 0 0.1 1.5 0"], `{"minutes": 3, "tides": [` + tide + "]}")
-  expect outcome.peak(2) > 600_000 and outcome.depth(2) < 20_000
-  expect outcome.peak(4) == 0
-}
-
-test "a street where a river comes in is as deep as the stream below it" {
-  outcome = Hill { cell_meters: 10.0, slope: 0.01, roughness: 0.03, flow: 0.5 }.forecast()
-  expect outcome.flood_time(0) is not none and outcome.flood_time(1) is not none
-  expect (outcome.peak(0) - 320_400).abs() < 1500
-}
-
-test "a pump and a gate see the river's level where it comes in" {
-  outcome = Hill { cell_meters: 10.0, slope: 0.01, roughness: 0.03, flow: 0.5 }.forecast(
-    `{"pumps": [{"name": "p", "intake": [5, 5], "m3_per_second": 0.001, `
-      + `"on_level_m": 0.3, "off_level_m": 0.1}], `
-      + `"gates": [{"name": "g", "line": [[555, 5]], "crest_m": 0, `
-      + `"closed_by_level": {"gauge": [5, 5], "close_level_m": 0.3, "open_level_m": 0.1}}]}`
-  )
-  expect outcome.peak(0) > 310_000
-  expect outcome.plan.pumps.stations[0].pump.ran_ms > 60_000
-    and outcome.plan.gates.all[0].closed_ms > 60_000
-}
-
-test "a quay closes in the spell in which the tide covers it, though the water runs off it" {
-  tide = `{"name": "t", "line": [[5, 5]], "level_m": [[0, 1], [1, 1.362]]}`
-  outcome = forecast(["1 -9"], `{"minutes": 1, "tides": [` + tide + "]}")
-
-  // It's 0.3 m deep after 49.7 s.
-  expect outcome.flood_time(0) == 40 and outcome.peak(0) == 362_000
-}
-
-test "however fast a tide rises, its quay closes in the spell in which it's covered" (more: u8) {
-  mm = 300 + 2 * Int(more)
-  tide = `{"name": "t", "line": [[5, 5]], "level_m": [[0, 0], ` + "[1, {F64(mm) / 1000.0}]]}"
-  outcome = forecast([each("0", "0 -9")], `{"minutes": 1, "tides": [` + tide + "]}")
-  time = Int(outcome.flood_time(0) else 60)
-
-  // The level is rounded to the millimeter.
-  expect mm * time < 300 * 60 and 2 * mm * (time + 10) >= 599 * 60
-}
-
-test "a forecast stops if the water gets too deep to count" {
-  river = `{"name": "r", "line": [[5, 5]], "m3_per_second": [[0, 500000]]}`
-  expect forecast(["0 0"], `{"minutes": 1, "rivers": [` + river + "]}") fails TooDeep {}
-}
-
-test "ripples on deep water die away" {
-  set_time_limit(120s)
-  frame = raster.Frame { width: 32, height: 32, west: 0.0, south: 0.0, cell_meters: 2.0 }
-  city = City { frame, ground: Frozen.of(PackedGrid.filled_by(32, 32, _ => 0)) }
-  splash = PackedGrid.filled_by(32, 32, cell => if cell == Cell { x: 9, y: 14 } {
-    9_000_000
-  } else {
-    7_000_000
-  })
-
-  storm = Storm.read(`{"minutes": 1, "roughness": 0.015}`, city)
-  outcome =
-    run(Scenario { city, starting_depths: splash, storm, flood_depth: 1 }, Plan.empty(), sharing)
-  for x in 1..32 {
-    expect (outcome.depth(x) - outcome.depth(x - 1)).abs() < 5000
-  }
-}
-
-test "the choppiest water settles, however deep the water elsewhere" {
-  set_time_limit(120s)
-  row = "0 ".repeat(24) + "-9999 0"
-  city = city_of(List.filled(24, row[..]))
-  (trough, pond) = (each(600_000, 860_000, 1_200_000), each(2, 5, 16, 80))
-  depths = PackedGrid.filled_by(26, 24, cell => i32(match cell.x {
-    24 => 0
-    25 => pond * 1_000_000
-    else => trough + (cell.x + cell.y) % 2 * trough * 9 / 10
-  }))
-
-  storm = Storm.read(`{"minutes": 10}`, city)
-  outcome =
-    run(Scenario { city, starting_depths: depths, storm, flood_depth: 1 }, Plan.empty(), sharing)
-  middle = List.filled_by(24, x => outcome.water.surface.depth(Cell { x, y: 12 }))
-  for x in 1..24 { expect (middle[x] - middle[x - 1]).abs() < 20_000 }
 }
 
 // It lifts water out of the city, from the middle of a cell.
@@ -253,7 +130,7 @@ test "all the water that a pump doesn't go on to lift counts, and on time" (seed
     \{"minutes": 2, "rain_mm_per_hour": [[0, {rng.below(2) * 900}]], "drains_mm_per_hour": 300,
     "rivers": [\{"name": "r", "line": [[{source}, 5]], "m3_per_second": [[0, {rate}], [1, 0]]}]}
     """
-  yard = scenario(["0.1 0 0"], storm)
+  yard = scenario_in_text(["0.1 0 0"], storm)
   intakes = List.filled_by(1 + rng.below(3), _ => Cell { x: rng.below(3), y: 0 })
   pumps = intakes.map(cell => {
     pump_text(yard.city, cell, F64(rng.below(40)) / 10.0, 250 + rng.below(200), rng.below(250))
@@ -287,10 +164,10 @@ test "rain or a tide on a running pump's intake counts in full" {
     (`"rain_mm_per_hour": [[0, 9000]]`, 365_000, 140),
     (`"tides": [{"name": "t", "line": [[5, 5]], "level_m": [[0, 0], [3, 0.3]]}]`, 300_000, 170),
   )
-  yard = scenario(["0"], `{"minutes": 3, ` + source + "}")
+  yard = scenario_in_text(["0"], `{"minutes": 3, ` + source + "}")
   pump = pump_text(yard.city, Cell { x: 0, y: 0 }, 0.05, 20, 10)
   outcome = run(yard, plan_of_pumps(yard.city, [pump]), sharing)
-  expect outcome.peak(0) == peak and outcome.flood_time(0) == i32(time)
+  expect peak_at(outcome, 0) == peak and flood_time_at(outcome, 0) == i32(time)
 }
 
 test "all the water on a tide's line counts, after every step, whatever is pumped" (seed: u32) {
@@ -301,8 +178,8 @@ test "all the water on a tide's line counts, after every step, whatever is pumpe
     "rivers": [\{"name": "r", "line": [[{5 + 10 * rng.below(3)}, 5]], "m3_per_second": [[0, {rng.below(3)}]]}],
     "tides": [\{"name": "t", "line": [[15, 5]], "level_m": [[0, 0.{rng.below(9)}], [1, 0.{rng.below(9)}]]}]}
     """
-  dry = scenario(["0.1 0 0"], storm)
-  (yard, quay) = (Scenario { ..dry, watchlist: watch_each_cell(dry.city) }, Cell { x: 1, y: 0 })
+  dry = scenario_in_text(["0.1 0 0"], storm)
+  (yard, quay) = (with_streets(dry), Cell { x: 1, y: 0 })
   pumps = List.filled_by(1 + rng.below(2), _ => {
     pump_text(yard.city, quay, F64(rng.below(40)) / 10.0, 150 + rng.below(200), rng.below(150))
   })
@@ -316,11 +193,11 @@ test "all the water on a tide's line counts, after every step, whatever is pumpe
 
 test "a street closes if its pump only starts at the impassable depth" {
   river = `{"name": "r", "line": [[5, 5]], "m3_per_second": [[0, 0.5]]}`
-  yard = scenario(["1 0"], `{"minutes": 3, "rivers": [` + river + "]}")
+  yard = scenario_in_text(["1 0"], `{"minutes": 3, "rivers": [` + river + "]}")
   pump = pump_text(yard.city, Cell { x: 1, y: 0 }, 2.0, 300, 100)
   outcome = run(yard, plan_of_pumps(yard.city, [pump]), sharing)
-  expect 300_000 <= outcome.peak(1) < 305_000
-  expect outcome.flood_time(1) == run(yard, Plan.empty(), sharing).flood_time(1)
+  expect 300_000 <= peak_at(outcome, 1) < 305_000
+  expect flood_time_at(outcome, 1) == flood_time_at(run(yard, Plan.empty(), sharing), 1)
 }
 
 // A channel of eight cells, with the sea in the first few and a lower tide beyond its barrier.
@@ -480,15 +357,15 @@ test "what rain or a river puts in a closed gate's cell stays there, up to the c
   )
   gate = `{"gates": [{"name": "g", "line": [[5, 5]], "crest_m": 0.15, "closed_minutes": [[0, 9]]}]}`
   (minutes, kept) = each((1, 100_000), (2, 150_000))
-  yard = scenario(["0 -9"], "\{" + `"minutes": ` + "{minutes}, {source}}")
+  yard = scenario_in_text(["0 -9"], "\{" + `"minutes": ` + "{minutes}, {source}}")
   outcome = run(yard, Plan.read(gate, yard.city), sharing)
-  expect outcome.depth(0) >= kept
-  expect (outcome.depth(1) > outcome.water.ledger().rain / 2) == (minutes == 2)
+  expect depth_at(outcome, 0) >= kept
+  expect (depth_at(outcome, 1) > outcome.water.ledger().rain / 2) == (minutes == 2)
 }
 
 test "a gate that closes where another is overtopped traps that water only if it's higher" {
   crest = each(0.5, 1.0, 9.0)
-  yard = scenario(
+  yard = scenario_in_text(
     ["0 0 -99"],
     `{"minutes": 5, "tides": [{"name": "s", "line": [[5, 5]], "level_m": [[0, 2], [1, 2], [2, 0]]}]}`,
   )
@@ -496,12 +373,12 @@ test "a gate that closes where another is overtopped traps that water only if it
     \{"gates": [\{"name": "a", "line": [[15, 5]], "crest_m": 1, "closed_minutes": [[0, 9]]},
     \{"name": "b", "line": [[15, 5]], "crest_m": {crest}, "closed_minutes": [[1, 9]]}]}
     """
-  left = run(yard, Plan.read(gates, yard.city), sharing).depth(1)
+  left = depth_at(run(yard, Plan.read(gates, yard.city), sharing), 1)
   expect if crest > 1.0 { left > 300_000 } else { left < 5000 }
 }
 
 test "rain on a wall beside a gate doesn't raise its limit" {
-  yard = scenario(
+  yard = scenario_in_text(
     ["9 0 0"],
     `{"minutes": 1, "rain_mm_per_hour": [[0, 60]], "tides": [`
       + `{"name": "s", "line": [[15, 5]], "level_m": [[0, 2]]}, `
@@ -517,7 +394,7 @@ test "rain on a wall beside a gate doesn't raise its limit" {
 test "a gate that's open, or no higher than the ground, changes nothing" {
   rule = each(`"crest_m": 1.1`, `"crest_m": 1, "closed_minutes": [[0, 1]]`)
   tide = `{"name": "s", "line": [[5, 5]], "level_m": [[0, 2]]}`
-  yard = scenario(["0 1 -9"], `{"minutes": 1, "tides": [` + tide + "]}")
+  yard = scenario_in_text(["0 1 -9"], `{"minutes": 1, "tides": [` + tide + "]}")
   plan = Plan.read(`{"gates": [{"name": "g", "line": [[15, 5]], ` + rule + "}]}", yard.city)
   gated = run(yard, plan, sharing)
   expect_same(Outcome { ..gated, plan: Plan.empty() }, run(yard, Plan.empty(), sharing))
@@ -537,15 +414,6 @@ fn pumping(city: City, outlet: Int, rate: Int) -> Plan {
   )
 }
 
-fn expect_same(together: Outcome, alone: Outcome) {
-  expect together.water.ledger() == alone.water.ledger() and together.plan == alone.plan
-  expect together.closures() == alone.closures()
-  for x in 0..alone.water.surface.ground.width {
-    expect together.depth(x) == alone.depth(x) and together.peak(x) == alone.peak(x)
-    expect together.flood_time(x) == alone.flood_time(x)
-  }
-}
-
 test "plans that are run together end as they would alone" {
   set_time_limit(120s)
   tide = `{"name": "t", "line": [[5, 5]], "level_m": [[0, 0], [1, 1]]}`
@@ -555,7 +423,7 @@ test "plans that are run together end as they would alone" {
     + `], "rivers": [`
     + river
     + "]}"
-  town = scenario(["0 ".repeat(70) + "-9999 0"], storm)
+  town = scenario_in_text(["0 ".repeat(70) + "-9999 0"], storm)
 
   // The strong pumps fill the last cell so deep that their plans take shorter steps.
   plans = [0, 1, 90, 90, 30, 0].map(rate => pumping(town.city, 715, rate))
@@ -605,7 +473,7 @@ test "neither other plans nor the sharing of the work alters a forecast" (seed: 
     storm: Storm.read(storm, city),
     starting_depths: tank,
     flood_depth: 300_000,
-    watchlist: watch_each_cell(city),
+    watchlist: with_streets(scenario(city, StormJson { minutes: 1 })).watchlist,
   }
 
   plans = List.filled_by(2 + rng.below(5), _ => any_plan(edit rng, city))
@@ -623,28 +491,28 @@ test "one plan's water getting too deep doesn't stop the others" {
   town = Scenario { city, storm, starting_depths: full, flood_depth: 1 }
   plans = [Plan.empty(), pumping(city, 2500, 100), Plan.empty()]
   var forecasts = Forecasts(town, plans, sharing)
-  expect forecasts.next().depth(2) == units.max_depth
+  expect depth_at(forecasts.next(), 2) == units.max_depth
   expect forecasts.next() fails TooDeep {}
-  expect forecasts.next().depth(2) == units.max_depth
+  expect depth_at(forecasts.next(), 2) == units.max_depth
 }
 
 test "a cell that floods and dries within one spell is impassable from that spell's start" {
   heap = PackedGrid.filled_by(3, 1, cell => if cell.x == 0 { 2_000_000 } else { 0 })
   slope = Scenario {
-    ..scenario(["20 10 0"], `{"minutes": 1, "drains_mm_per_hour": 10000}`),
+    ..scenario_in_text(["20 10 0"], `{"minutes": 1, "drains_mm_per_hour": 10000}`),
     starting_depths: heap,
   }
 
   outcome = run(slope, Plan.empty(), sharing)
-  expect outcome.depth(1) == 0 and outcome.peak(1) >= 300_000
-  expect outcome.flood_time(0) == 0 and outcome.flood_time(1) == 0
+  expect depth_at(outcome, 1) == 0 and peak_at(outcome, 1) >= 300_000
+  expect flood_time_at(outcome, 0) == 0 and flood_time_at(outcome, 1) == 0
 }
 
 test "a wave that comes and goes within one spell closes a street for just that spell" {
-  dry = scenario(["20 10 0"], `{"minutes": 6, "drains_mm_per_hour": 10000}`)
+  dry = scenario_in_text(["20 10 0"], `{"minutes": 6, "drains_mm_per_hour": 10000}`)
   heap = PackedGrid.filled_by(3, 1, cell => if cell.x == 0 { 800_000 } else { 0 })
-  slope = Scenario { ..dry, starting_depths: heap, watchlist: watch_each_cell(dry.city) }
-  expect run(slope, Plan.empty(), sharing).closures()[1] == [Closure { from: 0, until: 10 }]
+  slope = Scenario { ..dry, starting_depths: heap, watchlist: with_streets(dry).watchlist }
+  expect closures_of(run(slope, Plan.empty(), sharing))[1] == [Closure { from: 0, until: 10 }]
 }
 
 test "watching alters nothing, and a street first closes when its cell floods" (seed: u32) {
@@ -655,14 +523,14 @@ test "watching alters nothing, and a street first closes when its cell floods" (
     "rivers": [\{"name": "r", "line": [[315, 5]], "m3_per_second": [[0, {rng.below(16)}], [1, 0]]}],
     "tides": [\{"name": "t", "line": [[335, 5]], "level_m": [[0, 0], [1, 0.{rng.below(9)}], [2, 0]]}]}
     """
-  yard = scenario(["-9999 ".repeat(30) + "0.1 0 0 0"], storm)
+  yard = scenario_in_text(["-9999 ".repeat(30) + "0.1 0 0 0"], storm)
   intake = Cell { x: 30 + rng.below(4), y: 0 }
   pump =
     pump_text(yard.city, intake, F64(rng.below(40)) / 10.0, 250 + rng.below(99), rng.below(250))
   plan = plan_of_pumps(yard.city, [pump])
-  watched = run(Scenario { ..yard, watchlist: watch_each_cell(yard.city) }, plan, sharing)
-  for at, found in watched.closures() {
-    expect found.first().map(closure => i32(closure.from)) == watched.flood_time(30 + at)
+  watched = run(Scenario { ..yard, watchlist: with_streets(yard).watchlist }, plan, sharing)
+  for at, found in closures_of(watched) {
+    expect found.first().map(closure => i32(closure.from)) == flood_time_at(watched, 30 + at)
   }
 
   unwatched = run(yard, plan, sharing)
@@ -671,13 +539,13 @@ test "watching alters nothing, and a street first closes when its cell floods" (
 
 test "water that's only passing into a pump doesn't keep its street closed" {
   river = `{"name": "r", "line": [[5, 5]], "m3_per_second": [[0, 2]]}`
-  dry = scenario(["1 0"], `{"minutes": 6, "rivers": [` + river + "]}")
+  dry = scenario_in_text(["1 0"], `{"minutes": 6, "rivers": [` + river + "]}")
   pond = PackedGrid.filled_by(2, 1, cell => i32(cell.x * 310_000))
-  yard = Scenario { ..dry, starting_depths: pond, watchlist: watch_each_cell(dry.city) }
+  yard = Scenario { ..dry, starting_depths: pond, watchlist: with_streets(dry).watchlist }
   pump = pump_text(yard.city, Cell { x: 1, y: 0 }, 9.0, 295, 290)
   outcome = run(yard, plan_of_pumps(yard.city, [pump]), sharing)
-  expect outcome.depth(1) > yard.flood_depth
-  expect outcome.closures()[1] == [Closure { from: 0, until: 10 }]
+  expect depth_at(outcome, 1) > yard.flood_depth
+  expect closures_of(outcome)[1] == [Closure { from: 0, until: 10 }]
 }
 
 test "streets and places open again at the same times, whatever else is run" (seed: u32) {
@@ -713,7 +581,7 @@ test "streets and places open again at the same times, whatever else is run" (se
   for at, plan in plans {
     together = forecasts.next()
     expect_same(together, run(town, plan, sharing))
-    [dip, base, place] = together.closures() else panic("there's a street and two places")
+    [dip, base, place] = closures_of(together) else panic("there's a street and two places")
     expect base.is_empty() and place == dip and (dip[0].until is none) == (rates[at] == 0)
   }
 }

@@ -1,8 +1,7 @@
 import random
-import ./fixtures { city_of }
+import ./fixtures { city_of, city_on }
 import ./flow { Physics }
 import ./plain_surface { PlainSurface }
-import ./raster { Frame }
 
 const west = Cell { x: 0, y: 0 }
 const east = Cell { x: 1, y: 0 }
@@ -120,9 +119,8 @@ test "each plan's water and books match a plain version's" (seed: u32) {
     if rng.below(4) == 0 and not cells.has(cell) { wall } else { i32(rng.below(300)) }
   })
 
-  frame = Frame { width, height, west: 0.0, south: 0.0, cell_meters: 5.0 }
-  ground = Frozen.of(PackedGrid.filled_by(width, height, cell => heights.at(cell)))
-  var all = Water(City { frame, ground }, none)
+  ground = PackedGrid.filled_by(width, height, cell => heights.at(cell))
+  var all = Water(city_on(ground, 5.0), none)
   for cell in tides { all.add_tide([cell]) }
   all.branch(0b111)
   var waters: List<Water> = [all]
