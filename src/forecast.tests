@@ -59,6 +59,19 @@ pub fn run_plan(town: Scenario, pumps: [PumpJson] = [], gates: [GateJson] = []) 
   run(town, plan_for(town, pumps, gates), sharing)
 }
 
+// How a forecast stands after a step of `ms` milliseconds.
+pub data Progress { water: read Water, plan: read Plan, ms: Int, has_ended_spell: Bool }
+
+pub fn step_through(town: Scenario, plan: Plan, after_step: fn(Progress)) {
+  var party = Party(town, [plan], sharing)
+  while party.now < town.storm.minutes * ms_per_minute {
+    ms = party.step_length(0)
+    party.advance(ms)
+    has_ended_spell = party.now % spell_ms == 0
+    after_step(Progress { water: party.water, plan: party.plans[0], ms, has_ended_spell })
+  }
+}
+
 // These are of a cell in the first row.
 pub fn depth_at(outcome: Outcome, x: Size) -> Int { outcome.water.surface.depth(Cell { x, y: 0 }) }
 
@@ -100,104 +113,6 @@ fn pump_text(city: City, intake: Cell, rate: F64, on_mm: Int, off_mm: Int) -> Te
 
 fn plan_of_pumps(city: City, pumps: [Text]) -> Plan {
   Plan.read(`{"pumps": [` + pumps.join(", ") + "]}", city)
-}
-
-test "pumps that drain a pond never raise a peak by a centimeter" (seed: u32) {
-  set_time_limit(120s)
-  var rng = random.new(seed)
-  row = "0 ".repeat(20)
-  city = city_of(List.filled(20, row[..]), F64(4 + rng.below(37)) / 4.0)
-  pond = Scenario {
-    city,
-    storm: Storm.read(`{"minutes": 1, "rain_mm_per_hour": ` + "[[0, {rng.below(9)}]]}", city),
-    starting_depths: PackedGrid.filled_by(20, 20, _ => 280_000),
-    flood_depth: 290_001,
-  }
-
-  count = 1 + rng.below(3)
-  pumps = List.filled_by(count, _ => {
-    pump_text(city, Cell { x: 10, y: 9 }, 2.0 / F64(count), 150 + rng.below(100), rng.below(150))
-  })
-
-  expect run(pond, plan_of_pumps(city, pumps), sharing).water.surface.flooded_cells() == 0
-}
-
-test "all the water that a pump doesn't go on to lift counts, and on time" (seed: u32) {
-  set_time_limit(120s)
-  var rng = random.new(seed)
-  (source, rate) = (5 + 10 * rng.below(3), F64(rng.below(80)) / 10.0)
-  storm = """
-    \{"minutes": 2, "rain_mm_per_hour": [[0, {rng.below(2) * 900}]], "drains_mm_per_hour": 300,
-    "rivers": [\{"name": "r", "line": [[{source}, 5]], "m3_per_second": [[0, {rate}], [1, 0]]}]}
-    """
-  yard = scenario_in_text(["0.1 0 0"], storm)
-  intakes = List.filled_by(1 + rng.below(3), _ => Cell { x: rng.below(3), y: 0 })
-  pumps = intakes.map(cell => {
-    pump_text(yard.city, cell, F64(rng.below(40)) / 10.0, 250 + rng.below(200), rng.below(250))
-  })
-
-  var party = Party(yard, [plan_of_pumps(yard.city, pumps)], sharing)
-  while party.now < 2 * ms_per_minute {
-    depths = List.filled_by(3, x => party.water.surface.depth(Cell { x, y: 0 }))
-    (before, ms) =
-      (party.plans[0].pumps.stations.map(station => station.pump), party.step_length(0))
-    party.advance(ms)
-    for x, depth in depths {
-      (cell, surface) = (Cell { x, y: 0 }, party.water.surface)
-      var lifted = 0, most = 0
-      for at, station in party.plans[0].pumps.stations {
-        if intakes[at] != cell or station.pump.ran_ms == 0 { continue }
-        lifted += station.pump.lifted - before[at].lifted
-        most += (station.pump.capacity * ms).ceil_div(100)
-      }
-
-      expect surface.peak(cell) >= max(depth - lifted, surface.depth(cell) - most)
-      if party.now % spell_ms == 0 {
-        expect (surface.flood_time(cell) is not none) == (surface.peak(cell) >= yard.flood_depth)
-      }
-    }
-  }
-}
-
-test "rain or a tide on a running pump's intake counts in full" {
-  (source, peak, time) = each(
-    (`"rain_mm_per_hour": [[0, 9000]]`, 365_000, 140),
-    (`"tides": [{"name": "t", "line": [[5, 5]], "level_m": [[0, 0], [3, 0.3]]}]`, 300_000, 170),
-  )
-  yard = scenario_in_text(["0"], `{"minutes": 3, ` + source + "}")
-  pump = pump_text(yard.city, Cell { x: 0, y: 0 }, 0.05, 20, 10)
-  outcome = run(yard, plan_of_pumps(yard.city, [pump]), sharing)
-  expect peak_at(outcome, 0) == peak and flood_time_at(outcome, 0) == i32(time)
-}
-
-test "all the water on a tide's line counts, after every step, whatever is pumped" (seed: u32) {
-  set_time_limit(120s)
-  var rng = random.new(seed)
-  storm = """
-    \{"minutes": 1, "rain_mm_per_hour": [[0, {rng.below(3) * 900}]], "drains_mm_per_hour": 300,
-    "rivers": [\{"name": "r", "line": [[{5 + 10 * rng.below(3)}, 5]], "m3_per_second": [[0, {rng.below(3)}]]}],
-    "tides": [\{"name": "t", "line": [[15, 5]], "level_m": [[0, 0.{rng.below(9)}], [1, 0.{rng.below(9)}]]}]}
-    """
-  dry = scenario_in_text(["0.1 0 0"], storm)
-  (yard, quay) = (with_streets(dry), Cell { x: 1, y: 0 })
-  pumps = List.filled_by(1 + rng.below(2), _ => {
-    pump_text(yard.city, quay, F64(rng.below(40)) / 10.0, 150 + rng.below(200), rng.below(150))
-  })
-
-  var party = Party(yard, [plan_of_pumps(yard.city, pumps)], sharing)
-  while party.now < ms_per_minute {
-    party.advance(party.step_length(0))
-    expect party.water.surface.recent_peak(0, quay) >= party.water.surface.depth(quay)
-  }
-}
-
-test "a street closes if its pump only starts at the impassable depth" {
-  river = `{"name": "r", "line": [[5, 5]], "m3_per_second": [[0, 0.5]]}`
-  yard = scenario_in_text(["1 0"], `{"minutes": 3, "rivers": [` + river + "]}")
-  pump = pump_text(yard.city, Cell { x: 1, y: 0 }, 2.0, 300, 100)
-  outcome = run(yard, plan_of_pumps(yard.city, [pump]), sharing)
-  expect 300_000 <= peak_at(outcome, 1) < 305_000
-  expect flood_time_at(outcome, 1) == flood_time_at(run(yard, Plan.empty(), sharing), 1)
 }
 
 // A channel of eight cells, with the sea in the first few and a lower tide beyond its barrier.
@@ -494,58 +409,6 @@ test "one plan's water getting too deep doesn't stop the others" {
   expect depth_at(forecasts.next(), 2) == units.max_depth
   expect forecasts.next() fails TooDeep {}
   expect depth_at(forecasts.next(), 2) == units.max_depth
-}
-
-test "a cell that floods and dries within one spell is impassable from that spell's start" {
-  heap = PackedGrid.filled_by(3, 1, cell => if cell.x == 0 { 2_000_000 } else { 0 })
-  slope = Scenario {
-    ..scenario_in_text(["20 10 0"], `{"minutes": 1, "drains_mm_per_hour": 10000}`),
-    starting_depths: heap,
-  }
-
-  outcome = run(slope, Plan.empty(), sharing)
-  expect depth_at(outcome, 1) == 0 and peak_at(outcome, 1) >= 300_000
-  expect flood_time_at(outcome, 0) == 0 and flood_time_at(outcome, 1) == 0
-}
-
-test "a wave that comes and goes within one spell closes a street for just that spell" {
-  dry = scenario_in_text(["20 10 0"], `{"minutes": 6, "drains_mm_per_hour": 10000}`)
-  heap = PackedGrid.filled_by(3, 1, cell => if cell.x == 0 { 800_000 } else { 0 })
-  slope = Scenario { ..dry, starting_depths: heap, watchlist: with_streets(dry).watchlist }
-  expect closures_of(run(slope, Plan.empty(), sharing))[1] == [Closure { from: 0, until: 10 }]
-}
-
-test "watching alters nothing, and a street first closes when its cell floods" (seed: u32) {
-  set_time_limit(120s)
-  var rng = random.new(seed)
-  storm = """
-    \{"minutes": 2, "rain_mm_per_hour": [[0, {rng.below(2) * 900}]], "drains_mm_per_hour": 300,
-    "rivers": [\{"name": "r", "line": [[315, 5]], "m3_per_second": [[0, {rng.below(16)}], [1, 0]]}],
-    "tides": [\{"name": "t", "line": [[335, 5]], "level_m": [[0, 0], [1, 0.{rng.below(9)}], [2, 0]]}]}
-    """
-  yard = scenario_in_text(["-9999 ".repeat(30) + "0.1 0 0 0"], storm)
-  intake = Cell { x: 30 + rng.below(4), y: 0 }
-  pump =
-    pump_text(yard.city, intake, F64(rng.below(40)) / 10.0, 250 + rng.below(99), rng.below(250))
-  plan = plan_of_pumps(yard.city, [pump])
-  watched = run(Scenario { ..yard, watchlist: with_streets(yard).watchlist }, plan, sharing)
-  for at, found in closures_of(watched) {
-    expect found.first().map(closure => i32(closure.from)) == flood_time_at(watched, 30 + at)
-  }
-
-  unwatched = run(yard, plan, sharing)
-  expect_same(Outcome { ..watched, watch: unwatched.watch }, unwatched)
-}
-
-test "water that's only passing into a pump doesn't keep its street closed" {
-  river = `{"name": "r", "line": [[5, 5]], "m3_per_second": [[0, 2]]}`
-  dry = scenario_in_text(["1 0"], `{"minutes": 6, "rivers": [` + river + "]}")
-  pond = PackedGrid.filled_by(2, 1, cell => i32(cell.x * 310_000))
-  yard = Scenario { ..dry, starting_depths: pond, watchlist: with_streets(dry).watchlist }
-  pump = pump_text(yard.city, Cell { x: 1, y: 0 }, 9.0, 295, 290)
-  outcome = run(yard, plan_of_pumps(yard.city, [pump]), sharing)
-  expect depth_at(outcome, 1) > yard.flood_depth
-  expect closures_of(outcome)[1] == [Closure { from: 0, until: 10 }]
 }
 
 test "streets and places open again at the same times, whatever else is run" (seed: u32) {
