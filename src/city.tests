@@ -148,7 +148,7 @@ test "a line that misses a corner by a micrometer doesn't go through it" {
   expect along([(5.0, 25.0), (15.0, 15.000_001)]) == [(0, 0), (1, 0), (1, 1)]
 }
 
-test "nor does the direction matter for ends that are nearly on a side or an edge" (seed: u32) {
+test "a line covers the same cells either way, with ends nearly on a side or an edge" (seed: u32) {
   var rng = random.new(seed)
   city = square(4, "0", "{1.0 / 3.0}")
   for _ in 0..20 {

@@ -4,9 +4,10 @@ import random
 import ./closures { Closure }
 import ./fixtures { city_of }
 import ./grid { Cell }
-import ./input_json { GateJson, PlanJson, Point, PumpJson, StormJson, street }
+import ./input_json {
+  GateJson, PlanJson, Point, PumpJson, StormJson, TriggerJson, base, place, river, street, tide,
+}
 import ./places { Places }
-import ./raster
 import ./streets
 
 const sharing = Sharing { threads: 2, spells_per_redraw: 1 }
@@ -95,52 +96,41 @@ pub fn expect_same(together: Outcome, alone: Outcome) {
   }
 }
 
-fn scenario_in_text(ground: [Str], storm: Str) -> Scenario {
-  city = city_of(ground)
-  Scenario { storm: Storm.read(storm, city), city, starting_depths: none, flood_depth: 300_000 }
+// Its gate and its pump's intake are near the border between two patches. A strong pump fills the
+// last cell so deep that the plan takes shorter steps, and has to wait for its turn.
+fn any_plan(edit rng: random.Rng, town: Scenario) -> Plan {
+  points = List.filled_by(3, _ => (F64(2950 + 100 * rng.below(6)), 50.0))
+  (gated, intake, gauge) = (points[0], points[1], points[2])
+  var gate = GateJson { line: [gated], crest_m: 2 }
+  if rng.below(2) == 0 {
+    times: List<List<(Int, Int)>> = [[], [(0, 2)], [(1, 9)]]
+    gate.closed_minutes = times[rng.below(3)]
+  } else {
+    gate.closed_by_level = TriggerJson { gauge, close_level_m: 0.4, open_level_m: 0.3 }
+  }
+
+  m3_per_second = F64([0, 50, 500, 900][rng.below(4)])
+  plan_for(town, [PumpJson { intake, outlet: (3750, 50), m3_per_second }], [gate])
 }
 
-// It lifts water out of the city, from the middle of a cell.
-fn pump_text(city: City, intake: Cell, rate: F64, on_mm: Int, off_mm: Int) -> Text {
-  east = (F64(intake.x) + 0.5) * city.frame.cell_meters
-  north = (F64(city.frame.height - intake.y) - 0.5) * city.frame.cell_meters
-  """
-    \{"name": "p", "intake": [{east}, {north}], "m3_per_second": {rate},
-    "on_level_m": {F64(on_mm) / 1000.0}, "off_level_m": {F64(off_mm) / 1000.0}}
-    """
-}
-
-fn plan_of_pumps(city: City, pumps: [Text]) -> Plan {
-  Plan.read(`{"pumps": [` + pumps.join(", ") + "]}", city)
-}
-
-// Its pump lifts water from the first cell of a row, to this many meters east.
-fn pumping(city: City, outlet: Int, rate: Int) -> Plan {
-  levels = `"name": "p", "intake": [5, 5], "on_level_m": 0.2, "off_level_m": 0.1`
-  Plan.read(
-    `{"pumps": [{`
-      + levels
-      + `, "outlet": `
-      + "[{outlet}, 5]"
-      + `, "m3_per_second": `
-      + "{rate}}]}",
-    city,
-  )
+fn any_sharing(edit rng: random.Rng) -> Sharing {
+  Sharing { threads: 1 + rng.below(8), spells_per_redraw: 1 + rng.below(20) }
 }
 
 test "plans that are run together end as they would alone" {
   set_time_limit(120s)
-  tide = `{"name": "t", "line": [[5, 5]], "level_m": [[0, 0], [1, 1]]}`
-  river = `{"name": "r", "line": [[315, 5], [325, 5]], "m3_per_second": [[0, 3]]}`
-  storm = `{"minutes": 1, "rain_mm_per_hour": [[0, 70]], "tides": [`
-    + tide
-    + `], "rivers": [`
-    + river
-    + "]}"
-  town = scenario_in_text(["0 ".repeat(70) + "-9999 0"], storm)
+  town = scenario(city_of(["0 ".repeat(70) + "-9999 0"]), StormJson {
+    minutes: 1,
+    rain_mm_per_hour: [(0, 70)],
+    rivers: [river([(315, 5), (325, 5)], [(0, 3)])],
+    tides: [tide([(5, 5)], [(0, 0), (1, 1)])],
+  })
 
   // The strong pumps fill the last cell so deep that their plans take shorter steps.
-  plans = [0, 1, 90, 90, 30, 0].map(rate => pumping(town.city, 715, rate))
+  plans = [0, 1, 90, 90, 30, 0].map(rate => {
+    plan_for(town, [PumpJson { intake: (5, 5), outlet: (715, 5), m3_per_second: F64(rate) }])
+  })
+
   var forecasts = Forecasts(town, plans, sharing)
   for number, plan in plans {
     together = forecasts.next()
@@ -153,57 +143,30 @@ test "plans that are run together end as they would alone" {
   }
 }
 
-// Its gate and its pump's intake are near the border between two patches. A strong pump fills the
-// last cell so deep that the plan takes shorter steps, and has to wait for its turn.
-fn any_plan(edit rng: random.Rng, city: City) -> Plan {
-  places = List.filled_by(3, _ => "[{2950 + 100 * rng.below(6)}, 50]")
-  rule = if rng.below(2) == 0 {
-    `"closed_minutes": ` + ["[]", "[[0, 2]]", "[[1, 9]]"][rng.below(3)]
-  } else {
-    `"closed_by_level": {"close_level_m": 0.4, "open_level_m": 0.3, "gauge": ` + places[2] + "}"
-  }
-
-  text = """
-    \{"gates": [\{"name": "g", "line": [{places[0]}], "crest_m": 2, {rule}}],
-    "pumps": [\{"name": "p", "intake": {places[1]}, "outlet": [3750, 50],
-    "m3_per_second": {[0, 50, 500, 900][rng.below(4)]}, "on_level_m": 0.2, "off_level_m": 0.1}]}
-    """
-  Plan.read(text, city)
-}
-
 test "neither other plans nor the sharing of the work alters a forecast" (seed: u32) {
   set_time_limit(120s)
   var rng = random.new(seed)
-  frame = raster.Frame { width: 38, height: 1, west: 0.0, south: 0.0, cell_meters: 100.0 }
-  city = City { ..city_of(["0 ".repeat(36) + "-9999 0"]), frame }
-  storm = `{"minutes": 3, "rain_mm_per_hour": [[0, 7], [1, 70]], "drains_mm_per_hour": 11, `
-    + `"rivers": [{"name": "r", "line": [[3150, 50]], "m3_per_second": [[0, 700], [3, 1000]]}], `
-    + `"tides": [{"name": "t", "line": [[3550, 50]], "level_m": [[0, 1], [3, -1]]}]}`
+  dry = scenario(city_of(["0 ".repeat(36) + "-9999 0"], 100.0), StormJson {
+    minutes: 3,
+    rain_mm_per_hour: [(0, 7), (1, 70)],
+    drains_mm_per_hour: 11,
+    rivers: [river([(3150, 50)], [(0, 700), (3, 1000)])],
+    tides: [tide([(3550, 50)], [(0, 1), (3, -1)])],
+  })
 
   // In these cells, steps get shorter at 14.7 m.
-  tank = PackedGrid.filled_by(38, 1, cell => if cell.x == 37 { 14_000_000 } else { 0 })
-  town = Scenario {
-    city,
-    storm: Storm.read(storm, city),
-    starting_depths: tank,
-    flood_depth: 300_000,
-    watchlist: with_streets(scenario(city, StormJson { minutes: 1 })).watchlist,
-  }
-
-  plans = List.filled_by(2 + rng.below(5), _ => any_plan(edit rng, city))
-  shared = Sharing { threads: 1 + rng.below(8), spells_per_redraw: 1 + rng.below(20) }
-  var forecasts = Forecasts(town, plans, shared)
+  town = with_streets(with_water(dry, cell => if cell.x == 37 { 14_000_000 } else { 0 }))
+  plans = List.filled_by(2 + rng.below(5), _ => any_plan(edit rng, town))
+  var forecasts = Forecasts(town, plans, any_sharing(edit rng))
   for plan in plans { expect_same(forecasts.next(), run(town, plan, sharing)) }
 }
 
 test "one plan's water getting too deep doesn't stop the others" {
-  tide = `{"name": "t", "line": [[5, 5]], "level_m": [[0, 600]]}`
-  frame = raster.Frame { width: 3, height: 1, west: 0.0, south: 0.0, cell_meters: 1000.0 }
-  city = City { ..city_of(["0 -9999 0"]), frame }
-  storm = Storm.read(`{"minutes": 1, "tides": [` + tide + "]}", city)
-  full = PackedGrid.filled_by(3, 1, cell => if cell.x == 2 { units.max_depth } else { 0 })
-  town = Scenario { city, storm, starting_depths: full, flood_depth: 1 }
-  plans = [Plan.empty(), pumping(city, 2500, 100), Plan.empty()]
+  storm = StormJson { minutes: 1, tides: [tide([(5, 5)], [(0, 600)])] }
+  dry = scenario(city_of(["0 -9999 0"], 1000.0), storm)
+  town = with_water(dry, cell => if cell.x == 2 { units.max_depth } else { 0 })
+  pump = PumpJson { intake: (5, 5), outlet: (2500, 5), m3_per_second: 100 }
+  plans = [Plan.empty(), plan_for(town, [pump]), Plan.empty()]
   var forecasts = Forecasts(town, plans, sharing)
   expect depth_at(forecasts.next(), 2) == units.max_depth
   expect forecasts.next() fails TooDeep {}
@@ -214,36 +177,33 @@ test "streets and places open again at the same times, whatever else is run" (se
   set_time_limit(120s)
   var rng = random.new(seed)
   city = city_of(["-9999 ".repeat(30) + "9 0 0 9 -9999 0"], 100.0)
-  roads = streets.read(`[{"name": "Dip", "line": [[3050, 50], [3350, 50]]}]`, city)
-  stops = `[{"name": "A", "point": [3050, 50], "base": true}, {"name": "B", "point": [3350, 50]}]`
+  dip_road = streets.read(json.encode([street("Dip", [(3050, 50), (3350, 50)])]), city)
+  ends = Places.read(json.encode([base("A", (3050, 50)), place("B", (3350, 50))]), city, dip_road)
 
   // Each pump empties the dip into a tank, whose depth then shortens its plan's steps.
-  depths = PackedGrid.filled_by(36, 1, cell => match cell.x {
+  flooded = with_water(scenario(city, StormJson { minutes: 7 }), cell => match cell.x {
     31 | 32 => 900_000
     35 => 14_000_000
     else => 0
   })
 
-  town = Scenario {
-    city,
-    storm: Storm.read(`{"minutes": 7}`, city),
-    starting_depths: depths,
-    flood_depth: 300_000,
-    watchlist: Watchlist(city, roads, Places.read(stops, city, roads)),
-  }
-
+  town = Scenario { ..flooded, watchlist: Watchlist(city, dip_road, ends) }
   rates = List.filled_by(2 + rng.below(5), _ => [0, 170, 200, 300][rng.below(4)])
-  plans = rates.map(rate => {
-    pump = pump_text(city, Cell { x: 31 + rng.below(2), y: 0 }, F64(rate), 20, 10)
-    plan_of_pumps(city, [pump.replace("}", `, "outlet": [3550, 50]}`)])
-  })
+  plans = rates.map(rate => plan_for(town, [
+    PumpJson {
+      intake: middle_of(city, Cell { x: 31 + rng.below(2), y: 0 }),
+      outlet: (3550, 50),
+      m3_per_second: F64(rate),
+      on_level_m: 0.02,
+      off_level_m: 0.01,
+    },
+  ]))
 
-  shared = Sharing { threads: 1 + rng.below(8), spells_per_redraw: 1 + rng.below(20) }
-  var forecasts = Forecasts(town, plans, shared)
+  var forecasts = Forecasts(town, plans, any_sharing(edit rng))
   for at, plan in plans {
     together = forecasts.next()
     expect_same(together, run(town, plan, sharing))
-    [dip, base, place] = closures_of(together) else panic("there's a street and two places")
-    expect base.is_empty() and place == dip and (dip[0].until is none) == (rates[at] == 0)
+    [dip, at_base, at_place] = closures_of(together) else panic("there's a street and two places")
+    expect at_base.is_empty() and at_place == dip and (dip[0].until is none) == (rates[at] == 0)
   }
 }

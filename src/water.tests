@@ -33,7 +33,7 @@ test "water may not be poured or flow deeper than the limit" {
   expect water.step(Physics { cell_size: 10_000, roughness: 0.03 }.step(50)) fails TooDeep {}
 }
 
-test "nor may a tide be deeper than that" {
+test "a tide may not be deeper than the limit" {
   var water = Water(city_of(["0 -900"]), none)
   water.add_tide([west, east])
   water.hold_tides([100_000])
