@@ -13,7 +13,7 @@ spec fn Surface.has_halo(self, id: Int, variant: Variant, halo: Borders) -> Bool
 
 // Each variant's patch has taken the step with its true halo, or else had nothing to do.
 pub spec fn Surface.is_after_step(self, earlier: Surface, step: Step) -> Bool {
-  every id in 0..@directory.places.size, variant in 0..max_variants {
+  every id in 0..@directory.states.size, variant in 0..max_variants {
     if has(@variants, variant) {
       halo = earlier.directory.halo_of(id, variant)
       earlier.has_halo(id, variant, halo)
@@ -69,7 +69,7 @@ pub spec fn Surface.is_after_spell(
   flood_depth: Depth,
   time: i32,
 ) -> Bool {
-  every id in 0..@directory.places.size, variant in 0..max_variants {
+  every id in 0..@directory.states.size, variant in 0..max_variants {
     if has(@variants, variant) {
       has_weathered(earlier.version(id, variant), @version(id, variant), weather, flood_depth, time)
     }
@@ -132,14 +132,14 @@ spec fn Job.turns(self, before: Version, after: Version, halo: Borders) -> Bool 
 }
 
 spec fn Surface.has_done(self, earlier: Surface, job: Job) -> Bool {
-  every id in 0..earlier.directory.places.size, variant in 0..max_variants {
+  every id in 0..earlier.directory.states.size, variant in 0..max_variants {
     if has(earlier.variants, variant) { @has_done_to(earlier, job, id, variant) }
   }
 }
 
 spec fn Surface.has_done_to(self, earlier: Surface, job: Job, id: Int, variant: Variant) -> Bool {
   (before, after) = (earlier.version(id, variant), @version(id, variant))
-  if is_idle(earlier.directory.places, id) {
+  if is_idle(earlier.directory.states, id) {
     is_kept(before, after)
   } else {
     before is some(was)

@@ -25,17 +25,17 @@ spec fn version_among(versions: [Holding], variant: Variant) -> Version? {
 }
 
 spec fn version_in(
-  places: [Place],
+  states: [PatchState],
   territories: [Territory],
   id: Int,
   variant: Variant,
 ) -> Version? {
   opaque
 
-  claim 0 <= id < places.size or result is none
+  claim 0 <= id < states.size or result is none
 
-  if not (0 <= id < places.size) { return none }
-  match places[id] {
+  if not (0 <= id < states.size) { return none }
+  match states[id] {
     :untouched => none
     :asleep(versions) => version_among(versions, variant)
     :awake(seats) => if holding_at(territories, seats[variant].territory, seats[variant].slot)
@@ -49,13 +49,13 @@ spec fn version_in(
 
 // This is none if the patch hasn't been built.
 pub spec fn Surface.version(self, id: Int, variant: Variant) -> Version? {
-  version_in(@directory.places, @territories, id, variant)
+  version_in(@directory.states, @territories, id, variant)
 }
 
 // Whether each variant has just one version of each patch that's built, and the directory finds it.
 pub spec fn Surface.is_seated(self) -> Bool {
-  are_all_placed(@directory.places, @territories, @variants)
-    and are_all_listed(@directory.places, @territories, @variants)
+  are_all_held(@directory.states, @territories, @variants)
+    and are_all_listed(@directory.states, @territories, @variants)
 }
 
 pub spec fn Surface.depth_of(self, variant: Variant, cell: Cell) -> Int {
@@ -134,14 +134,14 @@ pub spec fn Surface.goes_by(self, flood_depth: Depth) -> Bool {
   }
 }
 
-spec fn are_all_placed(places: [Place], territories: [Territory], variants: Variants) -> Bool {
+spec fn are_all_held(states: [PatchState], territories: [Territory], variants: Variants) -> Bool {
   opaque
 
-  (every id in 0..places.size {
-    if places[id] is :asleep(versions) { is_split(versions, id, variants) }
+  (every id in 0..states.size {
+    if states[id] is :asleep(versions) { is_split(versions, id, variants) }
   })
-    and every id in 0..places.size, variant in 0..max_variants {
-      if places[id] is :awake(seats) and has(variants, variant) {
+    and every id in 0..states.size, variant in 0..max_variants {
+      if states[id] is :awake(seats) and has(variants, variant) {
         holding_at(territories, seats[variant].territory, seats[variant].slot) is some(holding)
           and holding.id == id
           and has(holding.variants, variant)
@@ -149,20 +149,20 @@ spec fn are_all_placed(places: [Place], territories: [Territory], variants: Vari
     }
 }
 
-spec fn are_all_listed(places: [Place], territories: [Territory], variants: Variants) -> Bool {
+spec fn are_all_listed(states: [PatchState], territories: [Territory], variants: Variants) -> Bool {
   opaque
 
   every territory in 0..territories.size {
     every slot in 0..territories[territory].holdings.size {
       holding = territories[territory].holdings[slot]
-      holding.id < places.size
+      holding.id < states.size
         and is_part(holding.variants, variants)
-        and places[holding.id].seats_at(holding.variants, territory, slot)
+        and states[holding.id].seats_at(holding.variants, territory, slot)
     }
   }
 }
 
-spec fn Place.seats_at(self, variants: Variants, territory: Int, slot: Int) -> Bool {
+spec fn PatchState.seats_at(self, variants: Variants, territory: Int, slot: Int) -> Bool {
   self is :awake(seats) and every variant in 0..max_variants {
     if has(variants, variant) {
       seats[variant].territory == territory and seats[variant].slot == slot
@@ -205,16 +205,16 @@ pub spec fn is_kept(before: Version?, after: Version?) -> Bool {
 }
 
 pub spec fn Surface.keeps(self, earlier: Surface) -> Bool {
-  @directory.places.size == earlier.directory.places.size
-    and every id in 0..@directory.places.size, variant in 0..max_variants {
+  @directory.states.size == earlier.directory.states.size
+    and every id in 0..@directory.states.size, variant in 0..max_variants {
       if has(@variants, variant) { is_kept(earlier.version(id, variant), @version(id, variant)) }
     }
 }
 
 // Whether it keeps the patches of every variant but this one.
 pub spec fn Surface.spares(self, earlier: Surface, changed: Variant) -> Bool {
-  @directory.places.size == earlier.directory.places.size
-    and every id in 0..@directory.places.size, variant in 0..max_variants {
+  @directory.states.size == earlier.directory.states.size
+    and every id in 0..@directory.states.size, variant in 0..max_variants {
       if has(@variants, variant) and variant != changed {
         is_kept(earlier.version(id, variant), @version(id, variant))
       }
@@ -231,7 +231,7 @@ spec fn Surface.is_seat_of(self, seat: Seat, id: Int, variants: Variants) -> Boo
 pub spec fn Surface.is_sound(self) -> Bool { @is_seated() and @is_in_order() and @is_alert() }
 
 spec fn Surface.is_in_order(self) -> Bool {
-  are_all_posted(@directory.borders, @territories) and sleepers_rest(@directory.places)
+  are_all_posted(@directory.borders, @territories) and sleepers_rest(@directory.states)
 }
 
 spec fn are_all_posted(borders: [List<Borders>], territories: [Territory]) -> Bool {
@@ -246,13 +246,13 @@ spec fn are_posted(borders: [Borders], holdings: [Holding]) -> Bool {
     and every slot in 0..holdings.size { holdings[slot].patch.has_borders(borders[slot]) }
 }
 
-spec fn sleepers_rest(places: [Place]) -> Bool {
+spec fn sleepers_rest(states: [PatchState]) -> Bool {
   opaque
 
-  every place in places { place.rests_if_asleep() }
+  every state in states { state.rests_if_asleep() }
 }
 
-spec fn Place.rests_if_asleep(self) -> Bool {
+spec fn PatchState.rests_if_asleep(self) -> Bool {
   if self is :asleep(versions) {
     every holding in versions { holding.is_resting() }
   } else {
@@ -265,8 +265,8 @@ spec fn Holding.is_resting(self) -> Bool {
 }
 
 // Whether a patch is there, and isn't being stepped.
-spec fn is_idle(places: [Place], id: Int) -> Bool {
-  0 <= id < places.size and places[id] is not :awake(_)
+spec fn is_idle(states: [PatchState], id: Int) -> Bool {
+  0 <= id < states.size and states[id] is not :awake(_)
 }
 
 spec fn edge_of(version: Version?, toward: Direction, at: Offset) -> Int {
@@ -277,21 +277,21 @@ spec fn edge_of(version: Version?, toward: Direction, at: Offset) -> Int {
 
 // Whether every patch that has water in its halo is awake.
 spec fn Surface.is_alert(self) -> Bool {
-  are_alert(@directory.places, @territories, @directory.tiling, @variants)
+  are_alert(@directory.states, @territories, @directory.tiling, @variants)
 }
 
 spec fn are_alert(
-  places: [Place],
+  states: [PatchState],
   territories: [Territory],
   tiling: Tiling,
   variants: Variants,
 ) -> Bool {
   opaque
 
-  every id in 0..places.size {
+  every id in 0..states.size {
     every variant: Variant, toward: Direction, at: Offset {
-      if has(variants, variant) and is_idle(places, tiling.beside(id, toward)) {
-        edge_of(version_in(places, territories, id, variant), toward, at) == 0
+      if has(variants, variant) and is_idle(states, tiling.beside(id, toward)) {
+        edge_of(version_in(states, territories, id, variant), toward, at) == 0
       }
     }
   }
@@ -301,12 +301,12 @@ spec fn are_alert(
 spec fn Surface.is_rearranged(self, earlier: Surface) -> Bool {
   @is_seated()
     and @keeps(earlier)
-    and stay_awake(earlier.directory.places, @directory.places)
+    and stay_awake(earlier.directory.states, @directory.states)
     and (@is_in_order() or not earlier.is_in_order())
     and (@is_alert() or not earlier.is_alert())
 }
 
-spec fn stay_awake(before: [Place], after: [Place]) -> Bool {
+spec fn stay_awake(before: [PatchState], after: [PatchState]) -> Bool {
   after.size == before.size and every id in 0..before.size {
     if before[id] is :awake(_) { after[id] is :awake(_) }
   }
@@ -316,8 +316,8 @@ spec fn stay_awake(before: [Place], after: [Place]) -> Bool {
 spec fn Directory.posted(self, id: Int, variant: Variant) -> Borders {
   opaque
 
-  if 0 <= id < @places.size
-      and @places[id] is :awake(seats)
+  if 0 <= id < @states.size
+      and @states[id] is :awake(seats)
       and seats[variant].territory < @borders.size {
     @borders[seats[variant].territory].get(seats[variant].slot) else dry_borders
   } else {
@@ -353,7 +353,7 @@ spec fn Version.is_like(self, other: Version) -> Bool {
 }
 
 pub spec fn Surface.is_like(self, earlier: Surface) -> Bool {
-  every id in 0..@directory.places.size, variant in 0..max_variants {
+  every id in 0..@directory.states.size, variant in 0..max_variants {
     if has(@variants, variant) {
       is_alike(earlier.version(id, variant), @version(id, variant))
     }
@@ -362,7 +362,7 @@ pub spec fn Surface.is_like(self, earlier: Surface) -> Bool {
 
 // Whether each variant has the patches that the only one had.
 pub spec fn Surface.is_branched(self, earlier: Surface) -> Bool {
-  every id in 0..@directory.places.size, variant in 0..max_variants {
+  every id in 0..@directory.states.size, variant in 0..max_variants {
     if has(@variants, variant) { is_kept(earlier.version(id, 0), @version(id, variant)) }
   }
 }

@@ -44,7 +44,7 @@ pub type Surface {
   claim @directory.blank.is_blank() and @directory.tiling.spans(@ground.width)
   claim @directory.tiling.has_neighbors(@directory.neighbors)
   claim @directory.tiling.has_count(@directory.neighbors.size)
-    and @directory.places.size == @directory.neighbors.size
+    and @directory.states.size == @directory.neighbors.size
 
 // The units that the sea brought and took.
 pub data Exchange { came_in: Int = 0, went_out: Int = 0 }
@@ -77,7 +77,7 @@ pub fn Surface.dry(take ground: Frozen<PackedGrid>) -> Surface {
       ground,
       blank: Patch.dry(ground.value, tiling.corner(0)),
       tiling,
-      places: List.filled(neighbors.size, Place.untouched),
+      states: List.filled(neighbors.size, PatchState.untouched),
       neighbors,
       borders: [[]],
     },
@@ -256,7 +256,7 @@ pub fn Surface.read_row(self, layer: Layer, y: Size, edit row: [i32]) {
   row.fill(layer.if_never_wet)
   for x in 0..row.size by side {
     spot = @directory.tiling.locate(Cell { x, y })
-    if @directory.places[spot.patch] is :untouched { continue }
+    if @directory.states[spot.patch] is :untouched { continue }
     end = min(x + side, row.size)
     @sole_patch(spot.patch).read_row(layer, spot.y, edit row[x..end])
   }
@@ -264,7 +264,7 @@ pub fn Surface.read_row(self, layer: Layer, y: Size, edit row: [i32]) {
 
 pub fn Surface.flooded_cells(self) -> Int {
   var count = 0
-  for id in 0..@directory.places.size { count += @sole_patch(id).flooded_cells() }
+  for id in 0..@directory.states.size { count += @sole_patch(id).flooded_cells() }
   count
 }
 
@@ -371,7 +371,7 @@ fn Surface.wake_around(edit self, spot: Spot) {
     invariant if (old self).is_seated() { @is_rearranged(old self) }
     invariant every earlier: Direction {
       if Int(earlier) < at and is_on_edge(spot.x, spot.y, earlier) {
-        not is_idle(@directory.places, @directory.tiling.beside(spot.patch, earlier))
+        not is_idle(@directory.states, @directory.tiling.beside(spot.patch, earlier))
       }
     }
 

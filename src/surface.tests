@@ -150,7 +150,7 @@ test "a patch that water never reaches is never built" {
   surface.set_depth(Cell { x: 3, y: 0 }, 60_000)
   surface.step(physics.step(400))
   _ = surface.end_spell(calm, 1, 0)
-  expect surface.directory.places.count(place => place is :untouched) == 2
+  expect surface.directory.states.count(state => state is :untouched) == 2
   far = Cell { x: 67, y: 0 }
   expect surface.depth(far) == 0 and surface.peak(far) == 0 and surface.flood_time(far) is none
 }

@@ -7,12 +7,12 @@ type Directory {
   blank: Patch,  // This stands in for an untouched patch, and the one after a territory's last.
   tiling: Tiling,
   neighbors: List<Neighbors>,
-  places: List<Place>,
+  states: List<PatchState>,
   borders: List<List<Borders>>,
 }
 
 // A patch isn't built until something wakes it. It's awake in all variants or in none.
-type Place = untouched | asleep(Versions) | awake(Seats)
+type PatchState = untouched | asleep(Versions) | awake(Seats)
 
 // One patch, as each group of variants has it.
 type Versions = List<Holding>
@@ -153,7 +153,7 @@ fn Holding.hold_tides(edit self, levels: [Height], edit report: Report) {
 
 // Has the threads do a job in their territories, and then wakes the patches that water has reached.
 fn Surface.sweep(edit self, job: Job) {
-  spec was_ready = (old self).is_seated() and sleepers_rest(old @directory.places)
+  spec was_ready = (old self).is_seated() and sleepers_rest(old @directory.states)
   claim if was_ready { @is_sound() }
   claim if was_ready and (job is not :step(_, _, _) or (old self).is_agreed()) {
     @has_done(old self, job)
@@ -200,10 +200,10 @@ fn add_all(edit all: List<(PatchId, Size)>, ids: [PatchId], territory: Size) {
 
 fn Surface.wake_each(edit self, wanted: [(PatchId, Size)]) {
   claim if (old self).is_seated() { @is_rearranged(old self) }
-  claim every id in 0..@directory.places.size {
-    @directory.places[id] is :awake(_)
+  claim every id in 0..@directory.states.size {
+    @directory.states[id] is :awake(_)
       or (not is_listed(wanted, id)
-        and identical(@directory.places[id], (old @directory.places)[id]))
+        and identical(@directory.states[id], (old @directory.states)[id]))
   }
 
   for (id, territory) in wanted { _ = @wake(id, territory) }
@@ -237,7 +237,7 @@ pub fn Surface.redraw(edit self, territories: Size) {
   @unseat_all(territories)
   spec unseated = self
   if @variants.count_ones() > 1 {
-    rejoin_all(edit @directory.places)
+    rejoin_all(edit @directory.states)
     proof if (old self).is_sound() { rejoining_keeps_seats(unseated, self, restless) }
   }
 
@@ -288,7 +288,7 @@ fn Surface.unseat_all(edit self, count: Size) {
   @next_borders = List.filled(count, List<Borders>())
   proof if (old self).is_seated() { unseating_begins(old self) }
   for at, territory in take territories {
-    lay_down_all(edit @directory.places, take territory.holdings, proof_only((old self, at)))
+    lay_down_all(edit @directory.states, take territory.holdings, proof_only((old self, at)))
   }
 
   proof if (old self).is_seated() { unseating_ends(old self, self) }
@@ -296,7 +296,7 @@ fn Surface.unseat_all(edit self, count: Size) {
 
 // `origin` is the surface and the territory that they come from.
 fn lay_down_all(
-  edit places: [Place],
+  edit states: [PatchState],
   take holdings: List<Holding>,
   origin: ProofOnly<(Surface, Int)>,
 ) {
@@ -305,22 +305,22 @@ fn lay_down_all(
   spec is_next = before.is_seated()
     and 0 <= at < before.territories.size
     and identical(old holdings, before.territories[at].holdings)
-    and are_unseated(old places, before, at, 0)
-  claim if is_next { are_unseated(places, before, at + 1, 0) }
+    and are_unseated(old states, before, at, 0)
+  claim if is_next { are_unseated(states, before, at + 1, 0) }
 
   for slot, holding in take holdings {
-    // Each place has got back the versions that sat before this slot, and no others.
-    invariant if is_next { are_unseated(places, before, at, slot) }
+    // Each patch has got back the versions that sat before this slot, and no others.
+    invariant if is_next { are_unseated(states, before, at, slot) }
 
-    spec earlier = places
-    places[holding.id].lay_down(holding)
-    proof if is_next { unseats_one(earlier, places, before, at, slot) }
+    spec earlier = states
+    states[holding.id].lay_down(holding)
+    proof if is_next { unseats_one(earlier, states, before, at, slot) }
   }
 
-  proof if is_next { unseats_a_territory(places, before, at) }
+  proof if is_next { unseats_a_territory(states, before, at) }
 }
 
-fn Place.lay_down(edit self, take holding: Holding) {
+fn PatchState.lay_down(edit self, take holding: Holding) {
   claim @has_taken(old self, old holding)
 
   if edit self is :asleep(versions) { versions.push(holding) } else { self = :asleep([holding]) }
@@ -332,7 +332,7 @@ fn Surface.share_out(edit self, ids: [PatchId]) {
     @is_sound() and @keeps(old self)
   }
 
-  work = ids.map(id => @directory.places[id].work())
+  work = ids.map(id => @directory.states[id].work())
   all_work = work.sum()
   var work_before = 0
   for at, id in ids {
@@ -351,7 +351,7 @@ fn Surface.share_out(edit self, ids: [PatchId]) {
   prove if @has_done(woken, :post) { @keeps(woken) }
 }
 
-fn Place.work(self) -> Size {
+fn PatchState.work(self) -> Size {
   :asleep(versions) = self else panic("a patch is asleep until it's shared out")
   versions.sum(holding => holding.patch.work())
 }
@@ -362,38 +362,38 @@ pub fn Surface.awake_patches(self) -> Size {
 
 fn Surface.wake_all(edit self) {
   claim if (old self).is_seated() { @is_seated() and @keeps(old self) }
-  claim every place in @directory.places { place is :awake(_) }
+  claim every state in @directory.states { state is :awake(_) }
 
-  if @directory.places.all(place => place is :awake(_)) { return }
-  build_all(edit @directory.places, @ground.value, @directory.tiling, @variants)
+  if @directory.states.all(state => state is :awake(_)) { return }
+  build_all(edit @directory.states, @ground.value, @directory.tiling, @variants)
   proof if (old self).is_seated() { building_keeps_seats(old self, self) }
-  count = @directory.places.size
+  count = @directory.states.size
   for id in 0..count { _ = @wake(id, owner(id, count, @territories.size)) }
 }
 
-fn build_all(edit places: [Place], ground: PackedGrid, tiling: Tiling, variants: Variants) {
-  claim every id in 0..places.size { places[id].is_built_from((old places)[id], id, variants) }
+fn build_all(edit states: [PatchState], ground: PackedGrid, tiling: Tiling, variants: Variants) {
+  claim every id in 0..states.size { states[id].is_built_from((old states)[id], id, variants) }
 
-  places.parallel_each((id, edit place) => {
-    if place is :untouched { place = :asleep(unbuilt(ground, tiling, id, variants)) }
+  states.parallel_each((id, edit state) => {
+    if state is :untouched { state = :asleep(unbuilt(ground, tiling, id, variants)) }
   })
 }
 
 // A patch that was asleep joins this territory, until the next redrawing.
 fn Surface.wake(edit self, id: PatchId, territory: Size = 0) -> Seats {
   claim if (old self).is_seated() { @is_rearranged(old self) }
-  claim id < (old @directory.places).size
-    and identical(@directory.places, (old @directory.places).with_item_at(id, :awake(result)))
+  claim id < (old @directory.states).size
+    and identical(@directory.states, (old @directory.states).with_item_at(id, :awake(result)))
 
-  if @directory.places[id] is :awake(seats) { return seats }
-  versions = match replace(edit @directory.places[id], :untouched) {
+  if @directory.states[id] is :awake(seats) { return seats }
+  versions = match replace(edit @directory.states[id], :untouched) {
     :asleep(sleepers) => sleepers
     else => unbuilt(@ground.value, @directory.tiling, id, @variants)
   }
 
   spec woken = versions
   seats = seats_for(versions, territory, @territories[territory].holdings.size)
-  @directory.places[id] = :awake(seats)
+  @directory.states[id] = :awake(seats)
   @directory.borders[territory].grow_by(versions.size, dry_borders)
   @territories[territory].holdings.append(versions)
   proof if (old self).is_seated() {
@@ -440,7 +440,7 @@ fn Surface.patch(self, id: PatchId, variant: Variant) -> read Patch {
     identical(result, @directory.blank)
   }
 
-  match @directory.places[id] {
+  match @directory.states[id] {
     :untouched => @directory.blank
     :awake(seats) => @seated(seats[variant]).patch
     :asleep(versions) => {
@@ -451,7 +451,7 @@ fn Surface.patch(self, id: PatchId, variant: Variant) -> read Patch {
 }
 
 fn Directory.seats(self, id: PatchId) -> Seats {
-  :awake(seats) = @places[id] else panic("a patch in a territory is awake")
+  :awake(seats) = @states[id] else panic("a patch in a territory is awake")
   seats
 }
 
@@ -466,7 +466,7 @@ inline fn Directory.facing_edge(
   claim result == @edge_toward(id, variant, toward)
 
   neighbor = @neighbors[id][Int(toward)] else return dry_edge
-  :awake(seats) = @places[neighbor] else return dry_edge
+  :awake(seats) = @states[neighbor] else return dry_edge
   seat = seats[variant]
   @borders[seat.territory][seat.slot][Int(opposite(toward))]
 }
@@ -507,7 +507,7 @@ inline fn Directory.post_borders(
     }
 
     neighbor = @neighbors[holding.id][Int(toward)] else continue
-    if @places[neighbor] is not :awake(_) and is_wet(borders[Int(toward)]) {
+    if @states[neighbor] is not :awake(_) and is_wet(borders[Int(toward)]) {
       to_wake.push(neighbor)
     }
   }

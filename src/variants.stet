@@ -43,16 +43,16 @@ pub fn Surface.branch(edit self, variants: Variants) {
   spec unseated = self
   @variants = variants
   (@deepest, @sea) = ([@deepest[0]; max_variants], [@sea[0]; max_variants])
-  for id, edit place in @directory.places {
+  for id, edit state in @directory.states {
     invariant every done in 0..id {
-      @directory.places[done].is_branched(unseated.directory.places[done], variants)
+      @directory.states[done].is_branched(unseated.directory.states[done], variants)
     }
 
-    invariant every later in id..@directory.places.size {
-      identical(@directory.places[later], unseated.directory.places[later])
+    invariant every later in id..@directory.states.size {
+      identical(@directory.states[later], unseated.directory.states[later])
     }
 
-    if edit place is :asleep(versions) { versions[0].variants = variants }
+    if edit state is :asleep(versions) { versions[0].variants = variants }
   }
 
   proof if (old self).is_sound() { branching_keeps_seats(unseated, self, restless) }
@@ -63,7 +63,7 @@ pub fn Surface.branch(edit self, variants: Variants) {
 // Variants that are waiting for their turn. `empty` has everything but their patches, which are by
 // PatchId.
 pub type ParkedSurface { empty: Surface, patches: List<List<PackedHolding>> }
-  claim @patches.size == @empty.directory.places.size
+  claim @patches.size == @empty.directory.states.size
 
 type PackedHolding { variants: Variants, patch: PackedPatch, tidal: List<TidalCell> }
 
@@ -102,10 +102,10 @@ fn Surface.take_out(edit self, leaving: Variants) -> ParkedSurface {
 
   claim result.variants() == leaving and @variants == old @variants & ~leaving
 
-  (kept, patches) = part_all(replace(edit @directory.places, []), leaving)
-  @directory.places = kept
+  (kept, patches) = part_all(replace(edit @directory.states, []), leaving)
+  @directory.states = kept
   @variants &= ~leaving
-  directory = Directory { ..@directory, places: List.filled(patches.size, Place.untouched) }
+  directory = Directory { ..@directory, states: List.filled(patches.size, PatchState.untouched) }
   parked = ParkedSurface { empty: Surface { ..self, variants: leaving, directory }, patches }
   proof if (old self).is_seated() and (old self).is_all_asleep() {
     parking_keeps_seats(old self, self, parked)
@@ -115,23 +115,23 @@ fn Surface.take_out(edit self, leaving: Variants) -> ParkedSurface {
 }
 
 fn part_all(
-  take places: List<Place>,
+  take states: List<PatchState>,
   leaving: Variants,
-) -> (List<Place>, List<List<PackedHolding>>) {
-  claim result.0.size == (old places).size
-    and result.1.size == (old places).size
-    and every id in 0..(old places).size {
-      result.0[id].is_parted((old places)[id], leaving, result.1[id])
+) -> (List<PatchState>, List<List<PackedHolding>>) {
+  claim result.0.size == (old states).size
+    and result.1.size == (old states).size
+    and every id in 0..(old states).size {
+      result.0[id].is_parted((old states)[id], leaving, result.1[id])
     }
 
-  var staying = List<Place>(), patches = List<List<PackedHolding>>()
-  for id, place in take places {
+  var staying = List<PatchState>(), patches = List<List<PackedHolding>>()
+  for id, state in take states {
     invariant staying.size == id, patches.size == id
     invariant every done in 0..id {
-      staying[done].is_parted((old places)[done], leaving, patches[done])
+      staying[done].is_parted((old states)[done], leaving, patches[done])
     }
 
-    (kept, packed) = place.part(leaving)
+    (kept, packed) = state.part(leaving)
     staying.push(kept)
     patches.push(packed)
   }
@@ -139,7 +139,7 @@ fn part_all(
   (staying, patches)
 }
 
-fn Place.part(take self, leaving: Variants) -> (Place, List<PackedHolding>) {
+fn PatchState.part(take self, leaving: Variants) -> (PatchState, List<PackedHolding>) {
   claim result.0.is_parted(old self, leaving, result.1)
 
   match take self {
@@ -194,23 +194,23 @@ pub fn ParkedSurface.resume(take self) -> Surface {
   claim if (old self).is_sound() { (old self).has_times_of(result) }
   claim result.variants == (old self).variants()
 
-  var surface = take @empty, ids = List<PatchId>(), places = List<Place>()
+  var surface = take @empty, ids = List<PatchId>(), states = List<PatchState>()
   for id, packed in take @patches {
-    invariant places.size == id
+    invariant states.size == id
     invariant every done in 0..id {
-      places[done].is_unpacked((old @patches)[done], done)
+      states[done].is_unpacked((old @patches)[done], done)
         and ((old @patches)[done].is_empty() or ids.has(done))
     }
 
     if packed.is_empty() {
-      places.push(:untouched)
+      states.push(:untouched)
     } else {
-      places.push(:asleep(unpack(packed, id, surface.ground.value)))
+      states.push(:asleep(unpack(packed, id, surface.ground.value)))
       ids.push(id)
     }
   }
 
-  surface.directory.places = places
+  surface.directory.states = states
   spec unpacked = surface
   proof if (old self).is_sound() { unpacking_seats_all(old self, surface, ids) }
   surface.share_out(ids)
@@ -261,7 +261,7 @@ fn Surface.unshare(edit self, seat: Seat, leaving: Variants) -> Seat {
 
   other = Holding { ..@seated(seat), variants: leaving }
   new_seat = Seat { ..seat, slot: @territories[seat.territory].holdings.size }
-  @directory.places[other.id] = :awake(moved(@directory.seats(other.id), leaving, new_seat))
+  @directory.states[other.id] = :awake(moved(@directory.seats(other.id), leaving, new_seat))
   @directory.borders[seat.territory].push(@directory.borders[seat.territory][seat.slot])
   @seated(seat).variants &= ~leaving
   @territories[seat.territory].holdings.push(other)
@@ -290,7 +290,7 @@ fn moved(seats: Seats, variants: Variants, to: Seat) -> Seats {
 
 fn Surface.part_where_halos_differ(edit self) {
   claim if (old self).is_sound() { @is_rearranged(old self) and @is_agreed() }
-  claim stay_awake(@directory.places, old @directory.places)
+  claim stay_awake(@directory.states, old @directory.states)
 
   if @variants.count_ones() == 1 { return }
 
@@ -378,17 +378,17 @@ inline fn Directory.has_same_edge(
 ) -> Bool {
   claim if result { @edge_toward(id, a, toward) == @edge_toward(id, b, toward) }
 
-  :awake(seats) = @places[@neighbors[id][Int(toward)] else return true] else return true
+  :awake(seats) = @states[@neighbors[id][Int(toward)] else return true] else return true
   seats[a] == seats[b] or @facing_edge(a, id, toward) == @facing_edge(b, id, toward)
 }
 
-fn rejoin_all(edit places: [Place]) {
-  claim every id in 0..places.size { places[id].is_rejoined((old places)[id]) }
+fn rejoin_all(edit states: [PatchState]) {
+  claim every id in 0..states.size { states[id].is_rejoined((old states)[id]) }
 
-  places.parallel_each((id, edit place) => {
-    invariant every later in id..places.size { identical(places[later], (old places)[later]) }
+  states.parallel_each((id, edit state) => {
+    invariant every later in id..states.size { identical(states[later], (old states)[later]) }
 
-    if edit place is :asleep(versions) { rejoin(edit versions) }
+    if edit state is :asleep(versions) { rejoin(edit versions) }
   })
 }
 

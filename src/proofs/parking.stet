@@ -1,7 +1,7 @@
 // Why branching, parking and resuming leave each variant with its own patches.
 part of surface
 
-spec fn Place.is_branched(self, earlier: Place, variants: Variants) -> Bool {
+spec fn PatchState.is_branched(self, earlier: PatchState, variants: Variants) -> Bool {
   if earlier is :asleep(before) {
     before.size > 0
       and self is :asleep(after)
@@ -19,33 +19,33 @@ proof fn one_variant_has_one_version(versions: [Holding], id: Int) {
 }
 
 proof fn branching_keeps_seats(before: Surface, after: Surface, ids: [PatchId]) {
-  spec places = after.directory.places
+  spec states = after.directory.states
 
   require before.is_seated(),
     before.is_all_asleep(),
     before.variants == only(0),
     before.rests_outside(ids)
   require identical(after.territories, before.territories),
-    places.size == before.directory.places.size
-  require every id in 0..places.size {
-    places[id].is_branched(before.directory.places[id], after.variants)
+    states.size == before.directory.states.size
+  require every id in 0..states.size {
+    states[id].is_branched(before.directory.states[id], after.variants)
   }
 
   claim after.is_seated() and after.rests_outside(ids)
-  claim every id in 0..places.size, variant in 0..max_variants {
+  claim every id in 0..states.size, variant in 0..max_variants {
     if has(after.variants, variant) { identical(after.version(id, variant), before.version(id, 0)) }
   }
 
   prove has(before.variants, 0)
-  prove every id in 0..places.size {
-    if before.directory.places[id] is :asleep(versions) {
+  prove every id in 0..states.size {
+    if before.directory.states[id] is :asleep(versions) {
       versions.size == 1 and has(versions[0].variants, 0)
     }
   } by {
-    one_variant_has_one_version(before.directory.places[id].sleepers(), id)
+    one_variant_has_one_version(before.directory.states[id].sleepers(), id)
   }
 
-  prove every id in 0..places.size, variant in 0..max_variants {
+  prove every id in 0..states.size, variant in 0..max_variants {
     if has(after.variants, variant) { identical(after.version(id, variant), before.version(id, 0)) }
   }
 }
@@ -122,7 +122,12 @@ spec fn are_left(kept: [Holding], versions: [Holding], leaving: Variants, count:
     }
 }
 
-spec fn Place.is_parted(self, earlier: Place, leaving: Variants, packed: [PackedHolding]) -> Bool {
+spec fn PatchState.is_parted(
+  self,
+  earlier: PatchState,
+  leaving: Variants,
+  packed: [PackedHolding],
+) -> Bool {
   opaque
 
   :asleep(versions) = earlier else return identical(self, earlier) and packed.is_empty()
@@ -162,10 +167,10 @@ proof fn parking_splits(
 }
 
 spec fn is_parked_at(before: Surface, after: Surface, parked: ParkedSurface, id: Int) -> Bool {
-  (some(place), some(packed)) =
-    (after.directory.places.get(id), parked.patches.get(id)) else return false
-  place is not :awake(_)
-    and (place is :untouched or is_split(place.sleepers(), id, after.variants))
+  (some(state), some(packed)) =
+    (after.directory.states.get(id), parked.patches.get(id)) else return false
+  state is not :awake(_)
+    and (state is :untouched or is_split(state.sleepers(), id, after.variants))
     and (packed.is_empty() or is_packed_split(packed, parked.empty.variants))
     and (every variant in 0..max_variants {
       if has(after.variants, variant) {
@@ -180,7 +185,7 @@ spec fn is_parked_at(before: Surface, after: Surface, parked: ParkedSurface, id:
 }
 
 proof fn parking_keeps_seats(before: Surface, after: Surface, parked: ParkedSurface) {
-  spec places = after.directory.places
+  spec states = after.directory.states
   spec leaving = parked.empty.variants
 
   require before.is_seated(),
@@ -189,21 +194,21 @@ proof fn parking_keeps_seats(before: Surface, after: Surface, parked: ParkedSurf
     leaving & ~before.variants == 0
   require identical(after.territories, before.territories),
     identical(parked.empty.territories, before.territories)
-  require places.size == before.directory.places.size, parked.patches.size == places.size
-  require every id in 0..places.size {
-    places[id].is_parted(before.directory.places[id], leaving, parked.patches[id])
+  require states.size == before.directory.states.size, parked.patches.size == states.size
+  require every id in 0..states.size {
+    states[id].is_parted(before.directory.states[id], leaving, parked.patches[id])
   }
 
   claim after.is_seated() and after.has_versions_of(before)
   claim parked.is_sound() and parked.is_of(before)
 
   splits_in_two(before.variants, leaving)
-  prove every id in 0..places.size { is_parked_at(before, after, parked, id) } by {
-    prove places[id].is_parted(before.directory.places[id], leaving, parked.patches[id])
-    if before.directory.places[id] is :asleep(versions) {
+  prove every id in 0..states.size { is_parked_at(before, after, parked, id) } by {
+    prove states[id].is_parted(before.directory.states[id], leaving, parked.patches[id])
+    if before.directory.states[id] is :asleep(versions) {
       prove is_split(versions, id, before.variants)
       parking_splits(
-        places[id].sleepers(),
+        states[id].sleepers(),
         parked.patches[id],
         versions,
         id,
@@ -227,7 +232,7 @@ spec fn are_unpacked(versions: [Holding], packed: [PackedHolding], id: Int) -> B
   }
 }
 
-spec fn Place.is_unpacked(self, packed: [PackedHolding], id: Int) -> Bool {
+spec fn PatchState.is_unpacked(self, packed: [PackedHolding], id: Int) -> Bool {
   opaque
 
   if packed.is_empty() {
@@ -255,13 +260,13 @@ proof fn unpacking_splits(
 }
 
 proof fn unpacking_seats_all(parked: ParkedSurface, surface: Surface, ids: [PatchId]) {
-  spec places = surface.directory.places
+  spec states = surface.directory.states
 
   require parked.is_sound(), surface.variants == parked.empty.variants
   require identical(surface.territories, parked.empty.territories),
-    places.size == parked.patches.size
-  require every id in 0..places.size {
-    places[id].is_unpacked(parked.patches[id], id)
+    states.size == parked.patches.size
+  require every id in 0..states.size {
+    states[id].is_unpacked(parked.patches[id], id)
       and (parked.patches[id].is_empty() or ids.has(id))
   }
 
@@ -269,26 +274,26 @@ proof fn unpacking_seats_all(parked: ParkedSurface, surface: Surface, ids: [Patc
   claim surface.rests_outside(ids)
   claim parked.is_of(surface)
 
-  prove every id in 0..places.size {
-    if parked.patches[id].is_empty() { places[id] is :untouched } else { places[id] is :asleep(_) }
+  prove every id in 0..states.size {
+    if parked.patches[id].is_empty() { states[id] is :untouched } else { states[id] is :asleep(_) }
   }
 
-  prove every id in 0..places.size {
+  prove every id in 0..states.size {
     if not parked.patches[id].is_empty() {
-      is_split(places[id].sleepers(), id, surface.variants) and every variant in 0..max_variants {
+      is_split(states[id].sleepers(), id, surface.variants) and every variant in 0..max_variants {
         if has(surface.variants, variant) {
           hold_version(parked.patches[id], variant, surface.version(id, variant))
         }
       }
     }
   } by {
-    unpacking_splits(places[id].sleepers(), parked.patches[id], id, surface.variants)
+    unpacking_splits(states[id].sleepers(), parked.patches[id], id, surface.variants)
   }
 }
 
 proof fn keeping_keeps_parked(parked: ParkedSurface, before: Surface, after: Surface) {
   require parked.is_of(before), after.keeps(before), after.variants == parked.empty.variants
-  require before.directory.places.size == parked.patches.size
+  require before.directory.states.size == parked.patches.size
   claim parked.is_of(after)
 }
 
@@ -296,6 +301,6 @@ proof fn unseating_keeps_parked(parked: ParkedSurface, before: Surface, after: S
   require parked.is_of(after),
     after.has_versions_of(before),
     is_part(parked.empty.variants, after.variants)
-  require before.directory.places.size == parked.patches.size
+  require before.directory.states.size == parked.patches.size
   claim parked.is_of(before)
 }

@@ -42,7 +42,7 @@ proof fn joining_moves_nobody(
 
 spec fn seat_in_order(seats: Seats, versions: [Holding], territory: Int, from: Int) -> Bool {
   every at in 0..versions.size {
-    Place.awake(seats).seats_at(versions[at].variants, territory, from + at)
+    PatchState.awake(seats).seats_at(versions[at].variants, territory, from + at)
   }
 }
 
@@ -54,20 +54,20 @@ proof fn waking_keeps_seats(
   versions: [Holding],
   seats: Seats,
 ) {
-  spec places = before.directory.places
+  spec states = before.directory.states
 
   require before.is_seated(),
     after.variants == before.variants,
     is_split(versions, id, before.variants)
-  require id < places.size,
-    places[id] is not :awake(_),
-    identical(after.directory.places, places.with_item_at(id, :awake(seats)))
+  require id < states.size,
+    states[id] is not :awake(_),
+    identical(after.directory.states, states.with_item_at(id, :awake(seats)))
   require has_joined(before.territories, after.territories, territory, versions)
   require seat_in_order(seats, versions, territory, before.territories[territory].holdings.size)
 
-  claim are_all_placed(after.directory.places, after.territories, after.variants)
-  claim are_all_listed(after.directory.places, after.territories, after.variants)
-  claim every other in 0..places.size, variant in 0..max_variants {
+  claim are_all_held(after.directory.states, after.territories, after.variants)
+  claim are_all_listed(after.directory.states, after.territories, after.variants)
+  claim every other in 0..states.size, variant in 0..max_variants {
     if has(before.variants, variant) {
       identical(
         after.version(other, variant),
@@ -96,7 +96,7 @@ spec fn Holding.is_still(self, earlier: Holding) -> Bool {
 proof fn same_seats_stay_seated(before: Surface, after: Surface) {
   require before.is_seated(), has_same_seats(before.territories, after.territories)
   require after.variants == before.variants,
-    identical(after.directory.places, before.directory.places)
+    identical(after.directory.states, before.directory.states)
   claim after.is_seated()
 }
 
@@ -105,8 +105,8 @@ proof fn is_its_version(surface: Surface, seat: Seat, holding: Holding) {
   require surface.is_seated(),
     holding_at(surface.territories, seat.territory, seat.slot) is some(found)
       and identical(found, holding)
-  claim holding.id < surface.directory.places.size and is_part(holding.variants, surface.variants)
-  claim surface.directory.places[holding.id].seats_at(holding.variants, seat.territory, seat.slot)
+  claim holding.id < surface.directory.states.size and is_part(holding.variants, surface.variants)
+  claim surface.directory.states[holding.id].seats_at(holding.variants, seat.territory, seat.slot)
   claim every variant in 0..max_variants {
     if has(holding.variants, variant) {
       surface.version(holding.id, variant) is some(found) and identical(found, holding.version())
@@ -116,7 +116,7 @@ proof fn is_its_version(surface: Surface, seat: Seat, holding: Holding) {
 
 spec fn has_parted(before: Surface, after: Surface, seat: Seat, leaving: Variants) -> Bool {
   holding = holding_at(before.territories, seat.territory, seat.slot) else return false
-  (places, holdings) = (before.directory.places, before.territories[seat.territory].holdings)
+  (states, holdings) = (before.directory.states, before.territories[seat.territory].holdings)
   after.variants == before.variants
     and leaving != 0
     and leaving != holding.variants
@@ -131,13 +131,13 @@ spec fn has_parted(before: Surface, after: Surface, seat: Seat, leaving: Variant
       holdings.with_item_at(seat.slot, Holding { ..holding, variants: holding.variants & ~leaving })
         + [Holding { ..holding, variants: leaving }],
     )
-    and after.directory.places.size == places.size
-    and (every id in 0..places.size {
-      id == holding.id or identical(after.directory.places[id], places[id])
+    and after.directory.states.size == states.size
+    and (every id in 0..states.size {
+      id == holding.id or identical(after.directory.states[id], states[id])
     })
-    and holding.id < places.size
-    and places[holding.id] is :awake(seats)
-    and after.directory.places[holding.id] is :awake(new_seats)
+    and holding.id < states.size
+    and states[holding.id] is :awake(seats)
+    and after.directory.states[holding.id] is :awake(new_seats)
     and every variant in 0..max_variants {
       if has(leaving, variant) {
         new_seats[variant].territory == seat.territory and new_seats[variant].slot == holdings.size
@@ -161,9 +161,9 @@ proof fn splits_in_two(variants: Variants, leaving: Variants) {
 
 proof fn parting_keeps_seats(before: Surface, after: Surface, seat: Seat, leaving: Variants) {
   require before.is_seated(), has_parted(before, after, seat, leaving)
-  claim are_all_placed(after.directory.places, after.territories, after.variants)
-  claim are_all_listed(after.directory.places, after.territories, after.variants)
-  claim every id in 0..before.directory.places.size, variant in 0..max_variants {
+  claim are_all_held(after.directory.states, after.territories, after.variants)
+  claim are_all_listed(after.directory.states, after.territories, after.variants)
+  claim every id in 0..before.directory.states.size, variant in 0..max_variants {
     if has(before.variants, variant) {
       identical(after.version(id, variant), before.version(id, variant))
     }
@@ -184,7 +184,7 @@ spec fn has_edited(before: Surface, after: Surface, seat: Seat) -> Bool {
   earlier = holding_at(before.territories, seat.territory, seat.slot) else return false
   later = holding_at(after.territories, seat.territory, seat.slot) else return false
   after.variants == before.variants
-    and identical(after.directory.places, before.directory.places)
+    and identical(after.directory.states, before.directory.states)
     and later.is_still(earlier)
     and after.territories.size == before.territories.size
     and every at in 0..before.territories.size {
@@ -201,8 +201,8 @@ proof fn editing_changes_one_patch(before: Surface, after: Surface, seat: Seat) 
 
   spec holding = before.territories[seat.territory].holdings[seat.slot]
   spec edited = after.territories[seat.territory].holdings[seat.slot]
-  claim after.is_seated() and holding.id < before.directory.places.size
-  claim every id in 0..before.directory.places.size, variant in 0..max_variants {
+  claim after.is_seated() and holding.id < before.directory.states.size
+  claim every id in 0..before.directory.states.size, variant in 0..max_variants {
     if id == holding.id and has(holding.variants, variant) {
       before.version(id, variant) is some(earlier)
         and identical(earlier, holding.version())
@@ -247,7 +247,7 @@ proof fn storing_changes_one_cell(
 
 proof fn keeping_keeps_edges(before: Surface, after: Surface) {
   require after.keeps(before)
-  claim every id in -1..before.directory.places.size {
+  claim every id in -1..before.directory.states.size {
     every variant: Variant, toward: Direction, at: Offset {
       if has(after.variants, variant) {
         edge_of(after.version(id, variant), toward, at)
@@ -258,7 +258,7 @@ proof fn keeping_keeps_edges(before: Surface, after: Surface) {
 }
 
 proof fn keeping_stays_alert(before: Surface, after: Surface) {
-  require after.keeps(before), stay_awake(before.directory.places, after.directory.places)
+  require after.keeps(before), stay_awake(before.directory.states, after.directory.states)
   require after.variants == before.variants, after.directory.tiling == before.directory.tiling
   claim if before.is_alert() { after.is_alert() }
 
@@ -270,10 +270,10 @@ spec fn is_on_edge(x: Offset, y: Offset, toward: Direction) -> Bool {
 }
 
 spec fn Surface.is_alert_but_for(self, spot: Spot) -> Bool {
-  every id in 0..@directory.places.size {
+  every id in 0..@directory.states.size {
     every variant: Variant, toward: Direction, at: Offset {
       if has(@variants, variant)
-          and is_idle(@directory.places, @directory.tiling.beside(id, toward)) {
+          and is_idle(@directory.states, @directory.tiling.beside(id, toward)) {
         edge_of(@version(id, variant), toward, at) == 0
           or (id == spot.patch and is_on_edge(spot.x, spot.y, toward))
       }
@@ -282,9 +282,9 @@ spec fn Surface.is_alert_but_for(self, spot: Spot) -> Bool {
 }
 
 proof fn one_cell_needs_watching(before: Surface, after: Surface, spot: Spot) {
-  require before.is_alert(), identical(after.directory.places, before.directory.places)
+  require before.is_alert(), identical(after.directory.states, before.directory.states)
   require after.variants == before.variants, after.directory.tiling == before.directory.tiling
-  require every id in 0..before.directory.places.size {
+  require every id in 0..before.directory.states.size {
     every variant: Variant, x: Offset, y: Offset {
       if has(before.variants, variant) and not (id == spot.patch and x == spot.x and y == spot.y) {
         depth_under(after.version(id, variant), x, y)
@@ -295,7 +295,7 @@ proof fn one_cell_needs_watching(before: Surface, after: Surface, spot: Spot) {
 
   claim after.is_alert_but_for(spot)
 
-  prove every id in 0..before.directory.places.size {
+  prove every id in 0..before.directory.states.size {
     every variant: Variant, toward: Direction, at: Offset {
       if has(before.variants, variant)
           and not (id == spot.patch and is_on_edge(spot.x, spot.y, toward)) {
@@ -324,7 +324,7 @@ proof fn same_depths_stay_sound(before: Surface, after: Surface, seat: Seat) {
   prove edited.patch.has_borders(before.directory.borders[seat.territory][seat.slot])
 }
 
-spec fn Place.is_built_from(self, earlier: Place, id: Int, variants: Variants) -> Bool {
+spec fn PatchState.is_built_from(self, earlier: PatchState, id: Int, variants: Variants) -> Bool {
   if earlier is :untouched {
     self is :asleep(versions)
       and is_split(versions, id, variants)
@@ -337,14 +337,14 @@ spec fn Place.is_built_from(self, earlier: Place, id: Int, variants: Variants) -
 }
 
 proof fn building_keeps_seats(before: Surface, after: Surface) {
-  spec places = after.directory.places
+  spec states = after.directory.states
 
   require before.is_seated(),
     after.variants == before.variants,
     identical(after.territories, before.territories)
-  require places.size == before.directory.places.size
-  require every id in 0..places.size {
-    places[id].is_built_from(before.directory.places[id], id, before.variants)
+  require states.size == before.directory.states.size
+  require every id in 0..states.size {
+    states[id].is_built_from(before.directory.states[id], id, before.variants)
   }
 
   claim after.is_seated()

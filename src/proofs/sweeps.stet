@@ -25,7 +25,7 @@ spec fn Directory.will_wake_toward(
 ) -> Bool {
   if 0 <= id < @neighbors.size
       and @neighbors[id][Int(toward)] is some(neighbor)
-      and is_idle(@places, neighbor) {
+      and is_idle(@states, neighbor) {
     borders[Int(toward)] == dry_edge or to_wake.has(neighbor)
   } else {
     true
@@ -73,7 +73,7 @@ spec fn Surface.is_agreed(self) -> Bool {
 }
 
 spec fn Surface.has_halos_of(self, earlier: Surface) -> Bool {
-  every id in 0..@directory.places.size, variant in 0..max_variants {
+  every id in 0..@directory.states.size, variant in 0..max_variants {
     if has(@variants, variant) {
       @directory.halo_of(id, variant) == earlier.directory.halo_of(id, variant)
     }
@@ -81,7 +81,7 @@ spec fn Surface.has_halos_of(self, earlier: Surface) -> Bool {
 }
 
 spec fn Surface.has_only_changed(self, earlier: Surface, territory: Int) -> Bool {
-  stay_awake(@directory.places, earlier.directory.places)
+  stay_awake(@directory.states, earlier.directory.states)
     and @territories.size == earlier.territories.size
     and every at in 0..@territories.size {
       at == territory or identical(@territories[at].holdings, earlier.territories[at].holdings)
@@ -109,7 +109,7 @@ proof fn posted_is_true(
 proof fn halo_is_true(surface: Surface, id: Int, variant: Variant) {
   require surface.is_sound(),
     has(surface.variants, variant),
-    0 <= id < surface.directory.places.size
+    0 <= id < surface.directory.states.size
 
   spec directory = surface.directory
   claim surface.has_halo(id, variant, directory.halo_of(id, variant))
@@ -135,7 +135,7 @@ proof fn keeping_keeps_halos(before: Surface, after: Surface) {
   require after.variants == before.variants, after.directory.tiling == before.directory.tiling
   claim after.has_halos_of(before)
 
-  prove every id in 0..after.directory.places.size, variant in 0..max_variants {
+  prove every id in 0..after.directory.states.size, variant in 0..max_variants {
     if has(after.variants, variant) {
       after.directory.halo_of(id, variant) == before.directory.halo_of(id, variant)
     }
@@ -148,10 +148,10 @@ proof fn keeping_keeps_halos(before: Surface, after: Surface) {
 }
 
 spec fn Surface.is_alert_once_woken(self, wanted: [(PatchId, Size)]) -> Bool {
-  every id in 0..@directory.places.size {
+  every id in 0..@directory.states.size {
     every variant: Variant, toward: Direction, at: Offset {
       neighbor = @directory.tiling.beside(id, toward)
-      if has(@variants, variant) and is_idle(@directory.places, neighbor) {
+      if has(@variants, variant) and is_idle(@directory.states, neighbor) {
         edge_of(@version(id, variant), toward, at) == 0 or is_listed(wanted, neighbor)
       }
     }
@@ -160,9 +160,9 @@ spec fn Surface.is_alert_once_woken(self, wanted: [(PatchId, Size)]) -> Bool {
 
 spec fn has_swept(before: Surface, after: Surface, job: Job) -> Bool {
   before.is_seated()
-    and sleepers_rest(before.directory.places)
+    and sleepers_rest(before.directory.states)
     and after.variants == before.variants
-    and identical(after.directory.places, before.directory.places)
+    and identical(after.directory.states, before.directory.states)
     and after.directory.tiling == before.directory.tiling
     and after.territories.size == before.territories.size
     and after.directory.borders.size == after.territories.size
@@ -192,7 +192,7 @@ proof fn sweeping_does_its_job(
   claim if job is not :step(_, _, _) or before.is_agreed() { after.has_done(before, job) }
 
   same_seats_stay_seated(before, after)
-  prove every id in 0..before.directory.places.size, variant in 0..max_variants {
+  prove every id in 0..before.directory.states.size, variant in 0..max_variants {
     if has(before.variants, variant) and (job is not :step(_, _, _) or before.is_agreed()) {
       after.has_done_to(before, job, id, variant)
     }
@@ -201,9 +201,9 @@ proof fn sweeping_does_its_job(
   }
 
   prove every id: PatchId, variant: Variant, toward: Direction, at: Offset {
-    if id < after.directory.places.size
+    if id < after.directory.states.size
         and has(after.variants, variant)
-        and is_idle(after.directory.places, after.directory.tiling.beside(id, toward)) {
+        and is_idle(after.directory.states, after.directory.tiling.beside(id, toward)) {
       edge_of(after.version(id, variant), toward, at) == 0
         or is_listed(wanted, after.directory.tiling.beside(id, toward))
     }
@@ -215,12 +215,12 @@ proof fn sweeping_does_its_job(
 
 proof fn sweeping_reaches(before: Surface, after: Surface, job: Job, id: Int, variant: Variant) {
   require has_swept(before, after, job),
-    0 <= id < before.directory.places.size,
+    0 <= id < before.directory.states.size,
     has(before.variants, variant)
   require job is not :step(_, _, _) or before.is_agreed()
   claim after.has_done_to(before, job, id, variant)
 
-  if before.directory.places[id] is :awake(seats) {
+  if before.directory.states[id] is :awake(seats) {
     spec at = seats[variant].territory
     spec slot = seats[variant].slot
     prove holding_at(before.territories, at, slot) is some(holding)
@@ -241,17 +241,17 @@ proof fn wet_border_is_reported(
   spec neighbor = after.directory.tiling.beside(id, toward)
 
   require has_swept(before, after, job),
-    0 <= id < before.directory.places.size,
+    0 <= id < before.directory.states.size,
     has(before.variants, variant)
   require every territory in after.territories {
     every other in territory.report.to_wake { is_listed(wanted, other) }
   }
 
-  require is_idle(after.directory.places, neighbor)
+  require is_idle(after.directory.states, neighbor)
 
   claim after.directory.posted(id, variant)[Int(toward)] == dry_edge or is_listed(wanted, neighbor)
 
-  if before.directory.places[id] is :awake(seats) {
+  if before.directory.states[id] is :awake(seats) {
     spec at = seats[variant].territory
     spec slot = seats[variant].slot
     prove holding_at(before.territories, at, slot) is some(holding) and holding.id == id
@@ -267,8 +267,8 @@ proof fn wet_border_is_reported(
 proof fn waking_makes_alert(before: Surface, after: Surface, wanted: [(PatchId, Size)]) {
   require before.is_alert_once_woken(wanted), after.is_rearranged(before)
   require after.variants == before.variants, after.directory.tiling == before.directory.tiling
-  require every id in 0..after.directory.places.size {
-    after.directory.places[id] is :awake(_) or not is_listed(wanted, id)
+  require every id in 0..after.directory.states.size {
+    after.directory.states[id] is :awake(_) or not is_listed(wanted, id)
   }
 
   claim after.is_alert()
@@ -278,12 +278,12 @@ proof fn waking_makes_alert(before: Surface, after: Surface, wanted: [(PatchId, 
 
 proof fn job_stays_done(before: Surface, swept: Surface, after: Surface, job: Job) {
   require swept.has_done(before, job), after.keeps(swept), after.variants == before.variants
-  require swept.directory.places.size == before.directory.places.size
+  require swept.directory.states.size == before.directory.states.size
   claim after.has_done(before, job)
 }
 
 proof fn idle_patch_rests(surface: Surface, id: Int, variant: Variant) {
-  require surface.is_sound(), is_idle(surface.directory.places, id), has(surface.variants, variant)
+  require surface.is_sound(), is_idle(surface.directory.states, id), has(surface.variants, variant)
   claim is_at_rest(surface.version(id, variant))
   claim surface.directory.halo_of(id, variant) == dry_borders
 
@@ -295,7 +295,7 @@ proof fn idle_patch_rests(surface: Surface, id: Int, variant: Variant) {
       at,
     ) == 0
   } by {
-    tiling.neighbors_are_mutual(surface.directory.tiling, surface.directory.places.size, id, toward)
+    tiling.neighbors_are_mutual(surface.directory.tiling, surface.directory.states.size, id, toward)
   }
 }
 
@@ -312,12 +312,12 @@ proof fn sweeping_is_a_step(
     after.has_done(parted, :step(step, is_deep, tides))
   require parted.variants == before.variants, after.variants == before.variants
   require parted.directory.tiling == before.directory.tiling,
-    after.directory.places.size == before.directory.places.size
-  require stay_awake(parted.directory.places, before.directory.places)
+    after.directory.states.size == before.directory.states.size
+  require stay_awake(parted.directory.states, before.directory.states)
   claim after.is_after_step(before, step)
 
   keeping_keeps_halos(before, parted)
-  prove every id in 0..before.directory.places.size, variant in 0..max_variants {
+  prove every id in 0..before.directory.states.size, variant in 0..max_variants {
     if has(before.variants, variant) {
       before.has_halo(id, variant, before.directory.halo_of(id, variant))
         and has_stepped(
@@ -330,7 +330,7 @@ proof fn sweeping_is_a_step(
   } by {
     halo_is_true(before, id, variant)
     prove after.has_done_to(parted, :step(step, is_deep, tides), id, variant)
-    if is_idle(before.directory.places, id) { idle_patch_rests(before, id, variant) }
+    if is_idle(before.directory.states, id) { idle_patch_rests(before, id, variant) }
   }
 }
 
@@ -346,16 +346,16 @@ proof fn sweeping_ends_a_spell(
 
   require before.is_sound(), woken.keeps(before), after.has_done(woken, job)
   require woken.variants == before.variants, after.variants == before.variants
-  require after.directory.places.size == before.directory.places.size
-  require every id in 0..before.directory.places.size {
-    if is_idle(woken.directory.places, id) {
-      is_idle(before.directory.places, id) and weather.rain <= weather.drain
+  require after.directory.states.size == before.directory.states.size
+  require every id in 0..before.directory.states.size {
+    if is_idle(woken.directory.states, id) {
+      is_idle(before.directory.states, id) and weather.rain <= weather.drain
     }
   }
 
   claim after.is_after_spell(before, weather, flood_depth, time)
 
-  prove every id in 0..before.directory.places.size, variant in 0..max_variants {
+  prove every id in 0..before.directory.states.size, variant in 0..max_variants {
     if has(before.variants, variant) {
       has_weathered(
         before.version(id, variant),
@@ -368,7 +368,7 @@ proof fn sweeping_ends_a_spell(
   } by {
     prove after.has_done_to(woken, job, id, variant)
     prove is_kept(before.version(id, variant), woken.version(id, variant))
-    if is_idle(woken.directory.places, id) {
+    if is_idle(woken.directory.states, id) {
       idle_patch_rests(before, id, variant)
       if after.version(id, variant) is some(later) { patch.rest_changes_nothing(later.patch) }
     }

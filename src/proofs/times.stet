@@ -8,7 +8,7 @@ proof fn keeping_keeps_times(before: Surface, after: Surface) {
 
 proof fn likeness_keeps_times(before: Surface, after: Surface) {
   require after.is_like(before), after.directory.tiling == before.directory.tiling
-  require after.directory.places.size == before.directory.places.size
+  require after.directory.states.size == before.directory.states.size
   claim after.has_times_of(before)
 }
 
@@ -28,20 +28,20 @@ proof fn editing_keeps_times(before: Surface, after: Surface, seat: Seat) {
 proof fn sweeping_keeps_times(before: Surface, after: Surface, job: Job) {
   require after.has_done(before, job), job is not :end_spell(_, _, _)
   require after.variants == before.variants, after.directory.tiling == before.directory.tiling
-  require after.directory.places.size == before.directory.places.size
+  require after.directory.states.size == before.directory.states.size
   claim after.has_times_of(before)
 }
 
 proof fn branching_keeps_times(before: Surface, after: Surface) {
   require after.is_branched(before), after.directory.tiling == before.directory.tiling
-  require after.directory.places.size == before.directory.places.size, before.variants == only(0)
+  require after.directory.states.size == before.directory.states.size, before.variants == only(0)
   claim if before.is_untimed() { after.is_untimed() }
 }
 
 proof fn packing_keeps_times(parked: ParkedSurface, surface: Surface) {
   require parked.is_sound(), parked.is_of(surface)
   require parked.empty.directory.tiling == surface.directory.tiling
-  require parked.patches.size == surface.directory.places.size
+  require parked.patches.size == surface.directory.states.size
   claim parked.has_times_of(surface)
 
   prove every id in 0..parked.patches.size, variant in 0..max_variants {
@@ -76,7 +76,7 @@ proof fn weather_times_recent_peaks(
 ) {
   require after.is_after_spell(before, weather, flood_depth, time), flood_depth > 0, time >= 0
   require after.variants == before.variants, after.directory.tiling == before.directory.tiling
-  require after.directory.places.size == before.directory.places.size
+  require after.directory.states.size == before.directory.states.size
   require before.goes_by(flood_depth)
   claim after.has_timed(before, flood_depth, time)
 
@@ -86,7 +86,7 @@ proof fn weather_times_recent_peaks(
     }
   } by {
     spec id = before.directory.tiling.patch_of(cell)
-    if 0 <= id < before.directory.places.size {
+    if 0 <= id < before.directory.states.size {
       weather_times_a_patch(
         before.version(id, variant),
         after.version(id, variant),

@@ -2,8 +2,8 @@
 part of surface
 
 spec fn Surface.has_versions_of(self, earlier: Surface) -> Bool {
-  @directory.places.size == earlier.directory.places.size
-    and every id in 0..@directory.places.size, variant in 0..max_variants {
+  @directory.states.size == earlier.directory.states.size
+    and every id in 0..@directory.states.size, variant in 0..max_variants {
       if has(@variants, variant) {
         identical(@version(id, variant), earlier.version(id, variant))
       }
@@ -12,11 +12,11 @@ spec fn Surface.has_versions_of(self, earlier: Surface) -> Bool {
 
 spec fn Surface.is_all_asleep(self) -> Bool {
   (every territory in @territories { territory.holdings.is_empty() })
-    and every place in @directory.places { place is not :awake(_) }
+    and every state in @directory.states { state is not :awake(_) }
 }
 
 spec fn Surface.rests_outside(self, ids: [PatchId]) -> Bool {
-  every id in 0..@directory.places.size, variant in 0..max_variants {
+  every id in 0..@directory.states.size, variant in 0..max_variants {
     if has(@variants, variant) { is_at_rest(@version(id, variant)) or ids.has(id) }
   }
 }
@@ -28,13 +28,13 @@ spec fn rest_or_are_in(holdings: [Holding], ids: [PatchId]) -> Bool {
 proof fn only_the_resting_sleep(surface: Surface, ids: [PatchId]) {
   require surface.is_seated(),
     surface.rests_outside(ids),
-    every id in ids { not is_idle(surface.directory.places, id) }
-  claim sleepers_rest(surface.directory.places)
+    every id in ids { not is_idle(surface.directory.states, id) }
+  claim sleepers_rest(surface.directory.states)
 
-  prove every id in 0..surface.directory.places.size {
-    surface.directory.places[id].rests_if_asleep()
+  prove every id in 0..surface.directory.states.size {
+    surface.directory.states[id].rests_if_asleep()
   } by {
-    if surface.directory.places[id] is :asleep(versions) {
+    if surface.directory.states[id] is :asleep(versions) {
       prove is_split(versions, id, surface.variants)
       finds_its_own(versions)
       prove every holding in versions { holding.is_resting() } by {
@@ -49,11 +49,11 @@ spec fn Seat.is_before(self, territory: Int, slot: Int) -> Bool {
   @territory < territory or (@territory == territory and @slot < slot)
 }
 
-// Whether a place has just those of its versions that sat before this slot.
-spec fn Place.is_unseated(self, before: Surface, id: Int, territory: Int, slot: Int) -> Bool {
+// Whether a patch has just those of its versions that sat before this slot.
+spec fn PatchState.is_unseated(self, before: Surface, id: Int, territory: Int, slot: Int) -> Bool {
   opaque
 
-  earlier = before.directory.places.get(id) else return false
+  earlier = before.directory.states.get(id) else return false
   :awake(seats) = earlier else return identical(self, earlier)
   versions = @sleepers()
   are_apart(versions)
@@ -74,28 +74,28 @@ spec fn Place.is_unseated(self, before: Surface, id: Int, territory: Int, slot: 
     }
 }
 
-spec fn Place.sleepers(self) -> [Holding] {
+spec fn PatchState.sleepers(self) -> [Holding] {
   if self is :asleep(versions) { versions } else { [] }
 }
 
-spec fn Place.has_taken(self, earlier: Place, holding: Holding) -> Bool {
+spec fn PatchState.has_taken(self, earlier: PatchState, holding: Holding) -> Bool {
   identical(@sleepers(), earlier.sleepers() + [holding])
 }
 
-spec fn are_unseated(places: [Place], before: Surface, territory: Int, slot: Int) -> Bool {
+spec fn are_unseated(states: [PatchState], before: Surface, territory: Int, slot: Int) -> Bool {
   opaque
 
-  places.size == before.directory.places.size
-    and every id in 0..places.size { places[id].is_unseated(before, id, territory, slot) }
+  states.size == before.directory.states.size
+    and every id in 0..states.size { states[id].is_unseated(before, id, territory, slot) }
 }
 
 proof fn unseating_begins(before: Surface) {
-  claim are_unseated(before.directory.places, before, 0, 0)
+  claim are_unseated(before.directory.states, before, 0, 0)
 }
 
 proof fn unseats_one(
-  earlier: [Place],
-  places: [Place],
+  earlier: [PatchState],
+  states: [PatchState],
   before: Surface,
   territory: Int,
   slot: Int,
@@ -104,20 +104,20 @@ proof fn unseats_one(
 
   spec holding = before.territories[territory].holdings[slot]
 
-  require are_unseated(earlier, before, territory, slot), places.size == earlier.size
-  require every id in 0..places.size {
+  require are_unseated(earlier, before, territory, slot), states.size == earlier.size
+  require every id in 0..states.size {
     if id == holding.id {
-      places[id].has_taken(earlier[id], holding)
+      states[id].has_taken(earlier[id], holding)
     } else {
-      identical(places[id], earlier[id])
+      identical(states[id], earlier[id])
     }
   }
 
-  claim are_unseated(places, before, territory, slot + 1)
+  claim are_unseated(states, before, territory, slot + 1)
 
   is_its_version(before, Seat { territory, slot }, holding)
-  prove every id in 0..places.size { places[id].is_unseated(before, id, territory, slot + 1) } by {
-    if before.directory.places[id] is :awake(seats) {
+  prove every id in 0..states.size { states[id].is_unseated(before, id, territory, slot + 1) } by {
+    if before.directory.states[id] is :awake(seats) {
       prove every variant in 0..max_variants {
         if has(before.variants, variant) {
           seats[variant].is_before(territory, slot + 1)
@@ -129,34 +129,34 @@ proof fn unseats_one(
   }
 }
 
-proof fn unseats_a_territory(places: [Place], before: Surface, territory: Int) {
+proof fn unseats_a_territory(states: [PatchState], before: Surface, territory: Int) {
   require before.is_seated(), 0 <= territory < before.territories.size
 
   spec count = before.territories[territory].holdings.size
 
-  require are_unseated(places, before, territory, count)
+  require are_unseated(states, before, territory, count)
 
-  claim are_unseated(places, before, territory + 1, 0)
+  claim are_unseated(states, before, territory + 1, 0)
 }
 
 proof fn unseating_ends(before: Surface, after: Surface) {
-  spec places = after.directory.places
+  spec states = after.directory.states
 
   require before.is_seated(),
     after.variants == before.variants,
-    are_unseated(places, before, before.territories.size, 0)
+    are_unseated(states, before, before.territories.size, 0)
   require every territory in after.territories { territory.holdings.is_empty() }
 
   claim after.is_all_asleep()
   claim after.is_seated()
   claim after.has_versions_of(before)
 
-  prove every id in 0..places.size { places[id].is_laid_down(before, id) } by {
-    is_all_unseated(places[id], before, id)
+  prove every id in 0..states.size { states[id].is_laid_down(before, id) } by {
+    is_all_unseated(states[id], before, id)
   }
 }
 
-spec fn Place.is_laid_down(self, before: Surface, id: Int) -> Bool {
+spec fn PatchState.is_laid_down(self, before: Surface, id: Int) -> Bool {
   match self {
     :untouched => every variant in 0..max_variants { before.version(id, variant) is none }
     :awake(_) => false
@@ -169,11 +169,11 @@ spec fn Place.is_laid_down(self, before: Surface, id: Int) -> Bool {
   }
 }
 
-proof fn is_all_unseated(place: Place, before: Surface, id: Int) {
+proof fn is_all_unseated(state: PatchState, before: Surface, id: Int) {
   require before.is_seated(),
-    0 <= id < before.directory.places.size,
-    place.is_unseated(before, id, before.territories.size, 0)
-  claim place.is_laid_down(before, id)
+    0 <= id < before.directory.states.size,
+    state.is_unseated(before, id, before.territories.size, 0)
+  claim state.is_laid_down(before, id)
 }
 
 spec fn are_rejoined(before: [Holding], after: [Holding]) -> Bool {
@@ -195,7 +195,7 @@ spec fn come_from(before: [Holding], after: [Holding]) -> Bool {
   }
 }
 
-spec fn Place.is_rejoined(self, earlier: Place) -> Bool {
+spec fn PatchState.is_rejoined(self, earlier: PatchState) -> Bool {
   if earlier is :asleep(before) {
     self is :asleep(after) and are_rejoined(before, after)
   } else {
@@ -257,21 +257,21 @@ proof fn two_join(start: [Holding], before: [Holding], after: [Holding], earlier
 }
 
 proof fn rejoining_keeps_seats(before: Surface, after: Surface, ids: [PatchId]) {
-  spec places = after.directory.places
+  spec states = after.directory.states
 
-  require before.is_seated(), before.rests_outside(ids), places.size == before.directory.places.size
+  require before.is_seated(), before.rests_outside(ids), states.size == before.directory.states.size
   require after.variants == before.variants, identical(after.territories, before.territories)
-  require every id in 0..places.size { places[id].is_rejoined(before.directory.places[id]) }
+  require every id in 0..states.size { states[id].is_rejoined(before.directory.states[id]) }
 
   claim after.is_seated() and after.is_like(before) and after.rests_outside(ids)
 
-  prove every id in 0..places.size {
-    if places[id] is :asleep(versions) {
+  prove every id in 0..states.size {
+    if states[id] is :asleep(versions) {
       is_split(versions, id, after.variants)
-        and come_from(before.directory.places[id].sleepers(), versions)
+        and come_from(before.directory.states[id].sleepers(), versions)
     }
   } by {
-    prove is_split(before.directory.places[id].sleepers(), id, after.variants)
+    prove is_split(before.directory.states[id].sleepers(), id, after.variants)
   }
 
   prove after.is_like(before)
