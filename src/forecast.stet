@@ -402,14 +402,14 @@ fn Party.watch_spell(edit self) {
     flood.variant < (old @watches).size
       and identical(watch, (old @watches)[flood.variant])
       and identical(flood.surface, old @water.surface)
-      and flood.impassable == old @flood_depth
+      and flood.flood_depth == old @flood_depth
   }
 
   claim Watch.add_spell.calls.size == (old self).variants().count_ones()
 
   for variant in 0..max_variants {
     if not has(@variants(), variant) { continue }
-    flood = Flood { surface: @water.surface, variant, impassable: @flood_depth }
+    flood = Flood { surface: @water.surface, variant, flood_depth: @flood_depth }
     @watches[variant].add_spell(@watchlist, flood)
   }
 

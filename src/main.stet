@@ -25,17 +25,17 @@ import ./water { TooDeep }
 
 // Forecasts street flooding in a storm, under each plan for pumps and gates.
 data Options {
-  ground: cli.File,              // ground heights in meters, as an Esri ASCII grid
-  storm: cli.File,               // rain, rivers and tides, as JSON
-  plans: List<cli.File>,         // pumps and gates, as JSON
-  streets: cli.File?,            // the streets to watch, as JSON
-  places: cli.File?,             // places on those streets, and the bases of help, as JSON
-  water: cli.File?,              // starting depths in meters, on the same grid as the ground
-  out: cli.File?,                // save each plan's maps and tables in this folder
-  start: Start?,                 // give times by the clock, with the storm starting at this one
-  impassable: FloodDepth = 0.3,  // the depth that closes a street
-  threads: Threads?,             // how many threads to draw territories for (default: all cores)
-  redraw_every: Spells = 1,      // redraw the territories after this many spells of 10 s
+  ground: cli.File,               // ground heights in meters, as an Esri ASCII grid
+  storm: cli.File,                // rain, rivers and tides, as JSON
+  plans: List<cli.File>,          // pumps and gates, as JSON
+  streets: cli.File?,             // the streets to watch, as JSON
+  places: cli.File?,              // places on those streets, and the bases of help, as JSON
+  water: cli.File?,               // starting depths in meters, on the same grid as the ground
+  out: cli.File?,                 // save each plan's maps and tables in this folder
+  start: Start?,                  // give times by the clock, with the storm starting at this one
+  flood_depth: FloodDepth = 0.3,  // the depth that closes a street
+  threads: Threads?,              // how many threads to draw territories for (default: all cores)
+  redraw_every: Spells = 1,       // redraw the territories after this many spells of 10 s
 }
 
 type FloodDepth = F64 where 0.001 <= it <= 1000.0, "must be from 0.001 to 1000 m"
@@ -47,7 +47,7 @@ Options is cli.Cli {
   plans as "PLAN"
   out as "-o --out FOLDER"
   start as "--start HH:MM"
-  impassable as "--impassable METERS"
+  flood_depth as "--impassable METERS"
 }
 
 type Failure = bad_input(Text) | lost_output(Text) | in_use(folder: Text)
@@ -153,7 +153,7 @@ fn load_scenario(options: Options) -> Scenario {
       file => load_raster(file, :depths, (take depths) => city.place_depths(depths))
     ),
     flood_depth: i32(
-      (options.impassable * F64(units_per_meter)).round().to_int() else panic("it's a FloodDepth")
+      (options.flood_depth * F64(units_per_meter)).round().to_int() else panic("it's a FloodDepth")
     ),
     watchlist: load_watchlist(options, city),
     city,
@@ -165,9 +165,9 @@ fn load_watchlist(options: Options, city: City) -> Watchlist {
     fail Failure.bad_input("--places needs --streets")
   }
 
-  roads = options.streets.map(file => load(file, bytes => streets.read(bytes, city))) else []
-  stops = options.places.map(file => load(file, bytes => Places.read(bytes, city, roads)))
-  Watchlist(city, roads, stops else Places.empty())
+  streets = options.streets.map(file => load(file, bytes => streets.read(bytes, city))) else []
+  places = options.places.map(file => load(file, bytes => Places.read(bytes, city, streets)))
+  Watchlist(city, streets, places else Places.empty())
 }
 
 // A plan is named after its file.

@@ -31,8 +31,8 @@ fn Way.ramps(self) -> List<Cell> {
 
 pub fn Network.empty() -> Network { Network {} }
 
-// Each of the `stops` that a stretch covers on the ground becomes a junction.
-pub fn Network.new(city: City, streets: [Street], stops: [Cell]) -> Network {
+// Each of the `place_cells` that a stretch covers on the ground becomes a junction.
+pub fn Network.new(city: City, streets: [Street], place_cells: [Cell]) -> Network {
   var ways = List<Way>()
   for street in streets {
     for stretch in street.stretches {
@@ -42,7 +42,7 @@ pub fn Network.new(city: City, streets: [Street], stops: [Cell]) -> Network {
   }
 
   var network = Network {}
-  junctions = find_junctions(ways, stops)
+  junctions = find_junctions(ways, place_cells)
   for way in ways { network.add_way(way, junctions, city) }
   for way in ways {
     for cell in way.ramps() { network.add_ramp(cell, way.tier) }
@@ -51,8 +51,8 @@ pub fn Network.new(city: City, streets: [Street], stops: [Cell]) -> Network {
   network
 }
 
-fn find_junctions(ways: [Way], stops: [Cell]) -> Set<(Cell, Tier)> {
-  var found = Set.of(stops.map(cell => (cell, Tier.ground))), passed = Set<(Cell, Tier)>()
+fn find_junctions(ways: [Way], place_cells: [Cell]) -> Set<(Cell, Tier)> {
+  var found = Set.of(place_cells.map(cell => (cell, Tier.ground))), passed = Set<(Cell, Tier)>()
   for way in ways {
     for cell in way.cells {
       if not passed.add((cell, way.tier)) { _ = found.add((cell, way.tier)) }

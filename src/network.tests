@@ -12,11 +12,11 @@ fn streets_of(city: City, stretches: [Text]) -> List<Street> {
 // Whether help gets from the north-west cell to the south-east one, with a meter of water in some.
 fn gets_across(ground: [Str], stretches: [Text], wet: [Cell] = []) -> Bool {
   city = city_of(ground)
-  stops = [Cell { x: 0, y: 0 }, Cell { x: city.frame.width - 1, y: city.frame.height - 1 }]
-  network = Network(city, streets_of(city, stretches), stops)
-  ends = stops.map(cell => network.junction_on_ground(cell) else panic("a stretch covers it"))
+  place_cells = [Cell { x: 0, y: 0 }, Cell { x: city.frame.width - 1, y: city.frame.height - 1 }]
+  network = Network(city, streets_of(city, stretches), place_cells)
+  ends = place_cells.map(cell => network.junction_on_ground(cell) else panic("a stretch covers it"))
   surface = Surface(city.ground, cell => if wet.has(cell) { 1_000_000 } else { 0 })
-  network.reached([ends[0]], Flood { surface, variant: 0, impassable: 300_000 })[ends[1]]
+  network.reached([ends[0]], Flood { surface, variant: 0, flood_depth: 300_000 })[ends[1]]
 }
 
 test "stretches meet in a cell that they share, and not side by side" {
@@ -113,8 +113,8 @@ test "help reaches what a plain version says, in any streets and water" (seed: u
     "[{line}]" + ["", "", `, "deck_m": 0`, `, "deck_m": 2`][rng.below(4)]
   })
 
-  (town, stops) = (streets_of(city, stretches), land.filter(_ => rng.below(3) == 0))
-  network = Network(city, town, stops)
+  (town, place_cells) = (streets_of(city, stretches), land.filter(_ => rng.below(3) == 0))
+  network = Network(city, town, place_cells)
   for _ in 0..6 {
     depths =
       List<Depth>.filled_by(24, _ => i32([299_999, 300_000, 1_300_000].get(rng.below(14)) else 0))
@@ -122,15 +122,15 @@ test "help reaches what a plain version says, in any streets and water" (seed: u
       if city.is_open(cell) and land.find(cell) is some(at) { depths[at] } else { 0 }
     })
 
-    bases = stops.filter(_ => rng.below(4) == 0)
+    bases = place_cells.filter(_ => rng.below(4) == 0)
     expected = plainly_reached(city, town[0], bases, cell => surface.depth(cell))
     reached = network.reached(bases.filter_map(cell => network.junction_on_ground(cell)), Flood {
       surface,
       variant: 0,
-      impassable: 300_000,
+      flood_depth: 300_000,
     })
 
-    for cell in stops {
+    for cell in place_cells {
       expect (network.junction_on_ground(cell) is some(section) and reached[section])
         == expected.has(cell)
     }

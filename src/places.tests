@@ -42,5 +42,5 @@ test "a base needn't be within another's reach" {
 test "a place is blocked by water in its own cell, the base's, or one between them" {
   (wet, places) = (each(0..4), depot_and(`"name": "Farm", "point": [25, 5]`))
   surface = Surface(town().ground, cell => if cell.x == wet { 300 } else { 0 })
-  expect places.blocked(Flood { surface, variant: 0, impassable: 300 }) == [wet == 0, wet <= 2]
+  expect places.blocked(Flood { surface, variant: 0, flood_depth: 300 }) == [wet == 0, wet <= 2]
 }

@@ -6,10 +6,10 @@ import ./tiling { share_a_patch }
 import ./units { Depth, Height, units_per_mm }
 
 // One plan's water at the end of a spell, when its recent peaks are that spell's.
-pub data Flood { surface: read Surface, variant: Variant, impassable: Depth where it > 0 }
+pub data Flood { surface: read Surface, variant: Variant, flood_depth: Depth where it > 0 }
 
 spec fn Flood.blocks(self, part: RoadCell) -> Bool {
-  @surface.recent_peak_of(@variant, part.cell) - part.clearance >= @impassable
+  @surface.recent_peak_of(@variant, part.cell) - part.clearance >= @flood_depth
 }
 
 // The first `clearance` units of the cell's water are under a bridge, and don't count.
@@ -117,7 +117,7 @@ fn Leg.first_blocked(self, flood: Flood) -> Cell? {
 
   for RoadCell { cell, clearance } in @cells {
     depth = under.recent_peak_at(cell.x % side, cell.y % side)
-    if depth - clearance >= flood.impassable { return cell }
+    if depth - clearance >= flood.flood_depth { return cell }
   }
 
   none

@@ -17,7 +17,7 @@ test "a street closes when its first cell does, on any of its stretches" {
     surface.set_depth(Cell { x, y: 0 }, i32(depth))
     _ = surface.end_spell(calm, 300, i32(time))
     for at, street in streets {
-      seen[at].add_spell(street, Flood { surface, variant: 0, impassable: 300 })
+      seen[at].add_spell(street, Flood { surface, variant: 0, flood_depth: 300 })
     }
   }
 
@@ -32,7 +32,7 @@ fn fate_under(ground: Str, text: Str, depths: [Depth]) -> Fate {
   street = read(text, city)[0]
   var surface = Surface(city.ground, cell => depths[cell.x]), seen = Sightings {}
   _ = surface.end_spell(calm, 300_000, 0)
-  seen.add_spell(street, Flood { surface, variant: 0, impassable: 300_000 })
+  seen.add_spell(street, Flood { surface, variant: 0, flood_depth: 300_000 })
   street.fate(seen, surface)
 }
 

@@ -79,14 +79,14 @@ pub spec fn all_follow(
   earlier: [Watch],
   streets: [Street],
   surface: Surface,
-  impassable: Depth,
+  flood_depth: Depth,
 ) -> Bool {
   watches.size == earlier.size and every variant in 0..min(watches.size, max_variants) {
     if has(surface.variants, variant) {
-      impassable > 0 and watches[variant].follows(earlier[variant], streets, Flood {
+      flood_depth > 0 and watches[variant].follows(earlier[variant], streets, Flood {
         surface,
         variant,
-        impassable,
+        flood_depth,
       })
     }
   }

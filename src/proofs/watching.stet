@@ -26,7 +26,7 @@ proof fn agrees_after_a_spell(
 ) {
   require earlier.agrees(streets, before, flood.variant, time),
     watch.follows(earlier, streets, flood)
-  require flood.surface.has_timed(before, flood.impassable, time),
+  require flood.surface.has_timed(before, flood.flood_depth, time),
     has(flood.surface.variants, flood.variant)
   claim watch.agrees(streets, flood.surface, flood.variant, time + spell_seconds)
 
@@ -55,7 +55,7 @@ proof fn street_agrees_after_a_spell(
 ) {
   require earlier.agree(street, before, flood.variant, time),
     seen.timeline.follows(earlier.timeline, street.road.is_blocked(flood))
-  require flood.surface.has_timed(before, flood.impassable, time),
+  require flood.surface.has_timed(before, flood.flood_depth, time),
     has(flood.surface.variants, flood.variant)
   claim seen.agree(street, flood.surface, flood.variant, time + spell_seconds)
 
@@ -63,7 +63,7 @@ proof fn street_agrees_after_a_spell(
   prove street.road.is_blocked(flood) == any part: RoadCell {
     street.road.has(part)
       and flood.surface.recent_peak_of(flood.variant, part.cell) - part.clearance
-        >= flood.impassable
+        >= flood.flood_depth
   }
 }
 
@@ -114,7 +114,7 @@ pub proof fn all_agree_after_a_spell(
       watches[variant],
       streets,
       before,
-      Flood { surface: after, variant, impassable: flood_depth },
+      Flood { surface: after, variant, flood_depth },
       time,
     )
   }
