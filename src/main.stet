@@ -76,7 +76,6 @@ fn run(options: Options) -> u8 {
   // Every file is checked before the first forecast, which may take a while.
   scenario = load_scenario(options)
   city = scenario.city
-  watched = scenario.watchlist
   plans = load_plans(options.plans, city)
   folders = hold_folders(plans.keys(), options)
 
@@ -94,7 +93,7 @@ fn run(options: Options) -> u8 {
       continue
     }
 
-    summary = Summary(name, city.frame, outcome, watched.streets)
+    summary = Summary(name, city.frame, outcome, scenario.watchlist)
     if folders.get(name) is some(held) {
       save_results(held.folder, scenario, outcome.water.surface, summary, options.start) catch e {
         fail Failure.lost_output("{e.unquoted()}")
@@ -105,7 +104,7 @@ fn run(options: Options) -> u8 {
   }
 
   if summaries.is_empty() { return exit_code }
-  io.with_stdout(add => add(report.comparison(summaries, watched, options.start))) catch e {
+  io.with_stdout(add => add(report.comparison(summaries, options.start))) catch e {
     fail Failure.lost_output("{e.unquoted()}")
   }
 
@@ -274,18 +273,7 @@ fn save_results(
   start: Start?,
 ) {
   city = scenario.city
-  watched = scenario.watchlist
-  mapper = Mapper {
-    city,
-    surface,
-    streets: watched.streets,
-    fates: summary.fates,
-    places: watched.places.all,
-    cut_offs: summary.cut_offs,
-    plan_name: summary.name,
-    start,
-  }
-
+  mapper = Mapper { city, surface, fates: summary.fates, plan_name: summary.name, start }
   _ = cores.map(batches, batch => {
     for output in batch {
       file = output.file
@@ -295,8 +283,8 @@ fn save_results(
         :final_grid => save_grid(folder, file, city, surface, :depth)
         :peak_map => folder.save(file, mapper.peak_depths())
         :impassable_map => folder.save(file, mapper.flood_times(scenario.storm.minutes))
-        :streets => folder.save(file, summary.streets_csv(watched.streets))
-        :closures => folder.save(file, summary.closures_csv(watched))
+        :streets => folder.save(file, summary.streets_csv())
+        :closures => folder.save(file, summary.closures_csv())
         :balance => folder.save(file, summary.balance_csv())
       }
     }

@@ -3,12 +3,11 @@ import codec
 import markup
 import ./city { City, Point }
 import ./clock { Start, closing_time }
-import ./closures { Closure, first_closing }
+import ./closures { first_closing }
+import ./fate { Fate }
 import ./grid { Cell, Grid }
 import ./patch { Layer }
-import ./places { Place }
 import ./png { Color }
-import ./streets { Fate, Street }
 import ./surface { Surface }
 import ./units { units_per_mm, wall }
 
@@ -46,14 +45,10 @@ const time_colors: List<Color> = [
 
 const standing_water: Color = [150, 176, 200]
 
-// `fates` is in the streets' order, and `cut_offs` in the places'.
 pub data Mapper {
   city: read City,
   surface: read Surface,
-  streets: [Street],
   fates: [Fate],
-  places: [Place] = [],
-  cut_offs: [List<Closure>] = [],
   plan_name: Str,
   start: Start? = none,
 }
@@ -184,8 +179,9 @@ fn legend(bands: [Band]) -> List<Html> {
 
 fn Mapper.street_lines(self) -> List<Html> {
   var lines = List<Html>()
-  for at, street in @streets {
-    (color, thickness, note) = match first_closing(@fates[at].closures) {
+  for fate in @fates {
+    :street(street, _, _) = fate.subject else continue
+    (color, thickness, note) = match first_closing(fate.closures) {
       some(time) => ("#c81e1e", 1.6, "impassable from {closing_time(time, @start)}")
       none => ("#77776f", 1.0, "stays open")
     }
@@ -231,12 +227,14 @@ fn Mapper.street_labels(self, page_width: F64, edit taken: List<Extent>) -> List
 // A base is a square and any other place a diamond, and either is red if it's ever cut off.
 fn Mapper.place_labels(self, page_width: F64, height: F64, edit taken: List<Extent>) -> List<Html> {
   var marks = List<Html>(), labels = List<Html>()
-  for place in @places {
+  for fate in @fates {
+    :place(place) = fate.subject else continue
     (x, y) = @center_of(place.cell)
     taken.push(Extent { left: x - 7.0, right: x + 7.0, baseline: y + 5.0 })
   }
 
-  for at, place in @places {
+  for fate in @fates {
+    :place(place) = fate.subject else continue
     (x, y) = @center_of(place.cell)
     (shape, role) = if place.is_base {
       ("m-6 -6h12v12h-12z", " (base)")
@@ -244,7 +242,7 @@ fn Mapper.place_labels(self, page_width: F64, height: F64, edit taken: List<Exte
       ("m0 -8l8 8l-8 8l-8 -8z", "")
     }
 
-    (color, note) = match first_closing(@cut_offs[at]) {
+    (color, note) = match first_closing(fate.closures) {
       some(time) => ("#c81e1e", ", cut off {closing_time(time, @start)}")
       none => ("#14783c", "")
     }
@@ -281,9 +279,10 @@ fn Mapper.center_of(self, cell: Cell) -> (F64, F64) {
 
 fn Mapper.first_floods(self) -> List<(Size, Cell, Text)> {
   var floods = List<(Size, Cell, Text)>()
-  for at, fate in @fates {
+  for fate in @fates {
+    :street(street, _, first_blocked) = fate.subject else continue
     time = first_closing(fate.closures) else continue
-    floods.push((time, fate.first_blocked else panic("a cell closed it"), @streets[at].name))
+    floods.push((time, first_blocked else panic("a cell closed it"), street.name))
   }
 
   floods.sorted_by(flood => flood.0)

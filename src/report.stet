@@ -3,70 +3,75 @@ import csv
 import unicode { Align }
 import ./clock { Start, closing_time, length_text, opening_time }
 import ./closures { Closure, first_closing }
+import ./fate { Fate, Subject }
 import ./flow { CellSize }
 import ./forecast { Outcome }
 import ./plan { Plan }
 import ./raster { Frame }
-import ./streets { Fate, Street }
 import ./units { Depth, units_per_mm }
 import ./watch { Watchlist }
 import ./water { Ledger }
 
-// This is all that's kept of one plan's forecast while the next runs. `fates` is in the streets'
-// order, and `cut_offs` in the places'.
+// This is all that's kept of one plan's forecast while the next runs.
 pub data Summary {
   name: Text,
   cell_size: CellSize,
   ledger: Ledger,
   plan: Plan,
-  fates: List<Fate>,
-  cut_offs: List<List<Closure>> = [],
+  fates: List<Fate>,  // The streets' and then the places', in the same order for every plan.
   flooded_cells: Int,
 }
 
-pub fn Summary.new(name: Str, frame: Frame, outcome: Outcome, streets: [Street]) -> Summary {
-  proved require outcome.agrees(streets)
-  claim result.fates.size == streets.size and every at in 0..streets.size {
+pub fn Summary.new(name: Str, frame: Frame, outcome: Outcome, watchlist: Watchlist) -> Summary {
+  from watchlist
+  spec street_count = watchlist.streets.size
+  proved require outcome.agrees(watchlist.streets)
+  claim result.fates.size == street_count + watchlist.places.all.size
+  claim every at in 0..street_count {
     result.fates[at].closures == outcome.watch.streets[at].timeline.closures
   }
 
-  surface = outcome.water.surface
+  claim every at in street_count..result.fates.size {
+    result.fates[at].closures == outcome.watch.places[at - street_count].closures
+  }
+
+  (surface, watch) = (outcome.water.surface, outcome.watch)
+  streets = List.filled_by(
+    watchlist.streets.size,
+    at => Fate.of_street(watchlist.streets[at], watch.streets[at], surface),
+  )
+  places = List.filled_by(
+    watchlist.places.all.size,
+    at => Fate.of_place(watchlist.places.all[at], watch.places[at]),
+  )
   Summary {
     name,
     cell_size: frame.cell_size(),
     ledger: outcome.water.ledger(),
     plan: outcome.plan,
-    fates: List.filled_by(streets.size, at => streets[at].fate(outcome.watch.streets[at], surface)),
-    cut_offs: outcome.watch.places.map(timeline => timeline.closures),
+    fates: streets + places,
     flooded_cells: surface.flooded_cells(),
   }
 }
 
-// What can close, and the titles of its tables.
-table Kind | closing: Str      | opening: Str {
-  street   | "Impassable from" | "Open again from"
-  place    | "Cut off at"      | "Reachable from"
+// What can close, and its titles in the report.
+table Kind | count: Str           | closing: Str      | opening: Str {
+  street   | "impassable streets" | "Impassable from" | "Open again from"
+  place    | "places cut off"     | "Cut off at"      | "Reachable from"
 }
 
-fn Kind.names(self, watchlist: Watchlist) -> List<Text> {
-  match self {
-    :street => watchlist.streets.map(street => street.name)
-    :place => watchlist.places.all.map(place => place.name)
-  }
-}
-
-fn Summary.closures(self, kind: Kind, at: Size) -> [Closure] {
-  match kind {
-    :street => @fates[at].closures
-    :place => @cut_offs[at]
-  }
+table kind_of(subject: Subject) -> Kind {
+  :street(_, _, _) => :street
+  :place(_)        => :place
 }
 
 // Sets the plans side by side.
-pub fn comparison(summaries: [Summary], watchlist: Watchlist, start: Start? = none) -> Text {
+pub fn comparison(summaries: [Summary], start: Start? = none) -> Text {
+  require not summaries.is_empty()
+
   tables = [totals(summaries)]
-    + closure_tables(:street, summaries, watchlist, start)
-    + closure_tables(:place, summaries, watchlist, start)
+    + closure_tables(:street, summaries, start)
+    + closure_tables(:place, summaries, start)
     + [workings(summaries)]
   alignments =
     List.filled_by(summaries.size + 2, column => if column == 0 { Align.left } else { :right })
@@ -85,12 +90,11 @@ fn row(title: Str, summaries: [Summary], cell: fn(Summary) -> Text) -> Row {
 }
 
 fn totals(summaries: [Summary]) -> List<Row> {
-  var rows: List<Row> = [
-    row("Plan", summaries, summary => summary.name),
-    row("impassable streets", summaries, summary => summary.closed_streets().with_commas()),
-  ]
-  if summaries.any(summary => not summary.cut_offs.is_empty()) {
-    rows.push(row("places cut off", summaries, summary => summary.places_cut_off().with_commas()))
+  var rows: List<Row> = [row("Plan", summaries, summary => summary.name)]
+  has_places = summaries[0].fates.any(fate => fate.subject is :place(_))
+  for kind in Kind.all {
+    if kind == :place and not has_places { continue }
+    rows.push(row(kind.count, summaries, summary => summary.closed(kind).with_commas()))
   }
 
   rows.push(row("impassable area, m2", summaries, summary => summary.flooded_area().with_commas()))
@@ -105,28 +109,20 @@ fn totals(summaries: [Summary]) -> List<Row> {
 
 // Says when they first close, and when they last open again. Both tables list those that close
 // under any plan, the earliest first.
-fn closure_tables(
-  kind: Kind,
-  summaries: [Summary],
-  watchlist: Watchlist,
-  start: Start?,
-) -> List<List<Row>> {
-  names = kind.names(watchlist)
+fn closure_tables(kind: Kind, summaries: [Summary], start: Start?) -> List<List<Row>> {
   var closed = List<(Size, Size)>()
-  for at in 0..names.size {
-    closings = summaries.filter_map(summary => first_closing(summary.closures(kind, at)))
+  for at, fate in summaries[0].fates {
+    if kind_of(fate.subject) != kind { continue }
+    closings = summaries.filter_map(summary => first_closing(summary.fates[at].closures))
     closed.push((closings.min() else continue, at))
   }
 
   var closing: List<Row> = [row(kind.closing, summaries, summary => summary.name)]
   var opening: List<Row> = [row(kind.opening, summaries, summary => summary.name)]
   for (_, at) in closed.sorted() {
-    closing.push(
-      row(names[at], summaries, summary => closing_text(summary.closures(kind, at), start))
-    )
-    opening.push(
-      row(names[at], summaries, summary => opening_text(summary.closures(kind, at), start))
-    )
+    name = summaries[0].fates[at].name()
+    closing.push(row(name, summaries, summary => closing_text(summary.fates[at].closures, start)))
+    opening.push(row(name, summaries, summary => opening_text(summary.fates[at].closures, start)))
   }
 
   [closing, opening]
@@ -158,29 +154,25 @@ fn workings(summaries: [Summary]) -> List<Row> {
   rows
 }
 
-pub fn Summary.streets_csv(self, streets: [Street]) -> Text {
+pub fn Summary.streets_csv(self) -> Text {
   var sheet = csv.Writer.for_people(',')
   sheet.write_row(["street", "impassable_from_s", "peak_depth_m"])
-  for at, fate in @fates {
-    sheet.write_row([
-      streets[at].name,
-      first_closing(fate.closures).map(time => "{time}") else "",
-      meters(fate.peak),
-    ])
+  for fate in @fates {
+    :street(street, peak, _) = fate.subject else continue
+    closing = first_closing(fate.closures).map(time => "{time}") else ""
+    sheet.write_row([street.name, closing, meters(peak)])
   }
 
   sheet.take_text()
 }
 
-pub fn Summary.closures_csv(self, watchlist: Watchlist) -> Text {
+pub fn Summary.closures_csv(self) -> Text {
   var sheet = csv.Writer.for_people(',')
   sheet.write_row(["kind", "name", "from_s", "until_s"])
-  for kind in Kind.all {
-    for at, name in kind.names(watchlist) {
-      for closure in @closures(kind, at) {
-        until = closure.until.map(time => "{time}") else ""
-        sheet.write_row([kind.name, name, "{closure.from}", until])
-      }
+  for fate in @fates {
+    for closure in fate.closures {
+      until = closure.until.map(time => "{time}") else ""
+      sheet.write_row([kind_of(fate.subject).name, fate.name(), "{closure.from}", until])
     }
   }
 
@@ -223,9 +215,10 @@ fn Account.units(self, ledger: Ledger) -> Int {
   }
 }
 
-fn Summary.closed_streets(self) -> Int { @fates.count(fate => not fate.closures.is_empty()) }
-
-fn Summary.places_cut_off(self) -> Int { @cut_offs.count(closures => not closures.is_empty()) }
+// Returns how many of this kind were ever closed.
+fn Summary.closed(self, kind: Kind) -> Int {
+  @fates.count(fate => kind_of(fate.subject) == kind and not fate.closures.is_empty())
+}
 
 fn Summary.flooded_area(self) -> Int {
   @flooded_cells.mul_div(@cell_size * @cell_size, 1_000_000, :half_even)

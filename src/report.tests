@@ -1,16 +1,28 @@
-import ./fixtures { city_of }
-import ./places { Places }
+import ./grid { Cell }
+import ./places { Place }
+import ./streets { Street }
 
-fn town() -> Watchlist {
-  Watchlist(city_of(["0"]), ["Hill", "Mill", "Quay"].map(name => Street { name }))
-}
+const town: List<Street> = ["Hill", "Mill", "Quay"].map(name => Street { name })
+
+const homes: List<Place> = ["Zoo", "Depot", "Inn, Old", "School"].map(name => Place {
+  name,
+  cell: Cell { x: 0, y: 0 },
+  is_base: true,
+})
 
 const twice: List<Closure> = [
   Closure { from: 3670, until: 3700 },
   Closure { from: 5000, until: 7210 },
 ]
 
-fn summary(name: Str, by_street: [List<Closure>]) -> Summary {
+// The closures are for the first of `town` and of `homes`.
+fn summary(name: Str, by_street: [List<Closure>], by_place: [List<Closure>] = []) -> Summary {
+  var fates = List<Fate>()
+  for at, closures in by_street {
+    fates.push(Fate { subject: :street(town[at], peak: 1_002_999, first_blocked: none), closures })
+  }
+
+  for at, closures in by_place { fates.push(Fate { subject: :place(homes[at]), closures }) }
   Summary {
     name,
     cell_size: 100_000,
@@ -25,7 +37,7 @@ fn summary(name: Str, by_street: [List<Closure>]) -> Summary {
       stored: 99_099,
     },
     plan: Plan.empty(),
-    fates: by_street.map(closures => Fate { peak: 1_002_999, closures }),
+    fates,
     flooded_cells: 3,
   }
 }
@@ -35,7 +47,7 @@ test "plans are set side by side, with the first street to close at the top" {
     summary("a", [[], twice, []]),
     summary("b", [[], [Closure { from: 4000 }], [Closure { from: 0, until: 10 }]]),
   ]
-  expect comparison(summaries, town()) == """
+  expect comparison(summaries) == """
     Plan                      a       b
     impassable streets        1       2
     impassable area, m2  30,000  30,000
@@ -61,23 +73,16 @@ test "plans are set side by side, with the first street to close at the top" {
 
 test "the spreadsheets have every street, and exact units" {
   one = summary("a", [[], twice, []])
-  expect one.streets_csv(town().streets).lines()[1..]
-    == ["Hill,,1.002", "Mill,3670,1.002", "Quay,,1.002"]
+  expect one.streets_csv().lines()[1..] == ["Hill,,1.002", "Mill,3670,1.002", "Quay,,1.002"]
   expect one.balance_csv().lines()[7..] == ["pumped_out,701,7", "stored,99099,991"]
 }
 
 test "places follow the streets, the first to be cut off at the top, and ties in the file's order" {
-  city = city_of(["0"])
-  roads = streets.read(`[{"name": "Hill", "line": [[5, 5]]}]`, city)
-  entries = ["Zoo", "Depot", "Inn, Old", "School"].map(
-    name => `{"point": [5, 5], "base": true, "name": "` + name + `"}`
-  )
-  watchlist = Watchlist(city, roads, Places.read("[{entries.join(", ")}]", city, roads))
   summaries = [
-    Summary { ..summary("a", [[]]), cut_offs: [[], [], twice, [Closure { from: 9000 }]] },
-    Summary { ..summary("b", [twice]), cut_offs: [twice, [], [], [Closure { from: 10 }]] },
+    summary("a", [[]], [[], [], twice, [Closure { from: 9000 }]]),
+    summary("b", [twice], [twice, [], [], [Closure { from: 10 }]]),
   ]
-  expect comparison(summaries, watchlist).ends_with("""
+  expect comparison(summaries).ends_with("""
     Hill             -  2:00:10
 
     Cut off at        a        b
@@ -91,8 +96,8 @@ test "places follow the streets, the first to be cut off at the top, and ties in
     Inn, Old        2:00:10        -
 
     """)
-  expect summaries[0].closures_csv(watchlist).lines()[1] == `place,"Inn, Old",3670,3700`
-  expect summaries[1].closures_csv(watchlist).lines()[1..] == [
+  expect summaries[0].closures_csv().lines()[1] == `place,"Inn, Old",3670,3700`
+  expect summaries[1].closures_csv().lines()[1..] == [
     "street,Hill,3670,3700",
     "street,Hill,5000,7210",
     "place,Zoo,3670,3700",

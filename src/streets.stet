@@ -1,13 +1,13 @@
-// The streets, and how each fared in a forecast.
+// The streets, and what a forecast sees of each.
 import json { Json }
 import ./city { City, Point }
-import ./closures { Closure, Timeline, first_closing }
+import ./closures { Timeline, first_closing }
 import ./grid { Cell }
 import ./invalid { read_json }
 import ./road { Flood, Road, RoadCell }
 import ./series { Quantity }
-import ./surface { Surface, Variant, first }
-import ./units { Depth, Height }
+import ./surface { Surface, Variant }
+import ./units { Height }
 
 data StreetEntry is Json { name: Text, line: List<Point>, deck_m: F64? }
 
@@ -18,8 +18,6 @@ pub data Street { name: Text, stretches: List<Stretch> = [], road: Road = Road()
 
 // What's been seen of a street so far.
 pub data Sightings { timeline: Timeline = Timeline(), first_blocked: Cell? = none }
-
-pub data Fate { peak: Depth, closures: List<Closure>, first_blocked: Cell? = none }
 
 // Entries with the same name are stretches of one street.
 pub fn read(bytes: [u8], city: City) -> List<Street> {
@@ -55,36 +53,4 @@ pub spec fn Sightings.agree(
 ) -> Bool {
   @timeline.now == now
     and street.road.closes_with_cells(first_closing(@timeline.closures), surface, variant)
-}
-
-pub fn Street.fate(self, seen: Sightings, surface: Surface) -> Fate {
-  proved require @road.closes_with_cells(
-    first_closing(seen.timeline.closures),
-    surface,
-    first(surface.variants),
-  )
-  claim result.closures == seen.timeline.closures
-
-  // It closes no later than any of its cells on the ground.
-  claim every part: RoadCell {
-    if @road.has(part) and part.clearance == 0 and surface.flood_time(part.cell) is some(time) {
-      first_closing(result.closures) is some(from) and from <= time
-    }
-  }
-
-  // With no bridge, it doesn't close before the first of them.
-  claim if first_closing(result.closures) is some(from) {
-    any part: RoadCell {
-      @road.has(part)
-        and (part.clearance > 0 or (surface.flood_time(part.cell) is some(time) and time == from))
-    }
-  }
-
-  peak = @road.cells().map(part => surface.peak(part.cell) - part.clearance).max()
-    else panic("a street has a cell")
-  Fate {
-    peak: i32(max(peak, 0)),
-    closures: seen.timeline.closures,
-    first_blocked: seen.first_blocked,
-  }
 }
