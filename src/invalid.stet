@@ -1,6 +1,6 @@
 import json { Json }
 
-// What's wrong with one of the user's files, in words for the user.
+// What's wrong with the user's input, in words for the user.
 pub data Invalid { message: Text }
 
 // It refuses unknown names, since a misspelled one would silently leave out a river or a pump.
