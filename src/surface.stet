@@ -214,10 +214,6 @@ pub fn Surface.patch_at(self, variant: Variant, cell: Cell) -> read Patch {
   @patch(@directory.tiling.locate(cell).patch, variant)
 }
 
-pub fn Surface.recent_peak(self, variant: Variant, cell: Cell) -> i32 {
-  @patch_at(variant, cell).recent_peak_at(cell.x % side, cell.y % side)
-}
-
 pub fn Surface.depth_in(self, variant: Variant, cell: Cell) -> Depth {
   require has(@variants, variant), cell.x < @ground.width
   claim result == @depth_of(variant, cell)

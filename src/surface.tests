@@ -11,6 +11,10 @@ fn flat(width: Size, height: Size) -> Surface {
 
 fn Surface.shares(self) -> List<Int> { @territories.map(territory => territory.holdings.size) }
 
+pub fn recent_peak(surface: Surface, variant: Variant, cell: Cell) -> i32 {
+  surface.patch_at(variant, cell).recent_peak_at(cell.x % side, cell.y % side)
+}
+
 // Favors the cells at and near the patches' borders.
 fn any_offset(edit rng: random.Rng, size: Size) -> Size {
   if rng.below(4) == 0 {
@@ -244,8 +248,8 @@ test "a patch that dries while its plan waits has that spell's peak, and none in
   waited.step(physics.step(400))
   _ = waited.park(0b010)
   _ = waited.end_spell(calm, 500, 0)
-  expect waited.recent_peak(2, watched) == 700 and waited.patch_at(2, watched).was_recently_wet()
+  expect recent_peak(waited, 2, watched) == 700 and waited.patch_at(2, watched).was_recently_wet()
   waited.restart_peaks(Set<PatchId>.of([0]))
-  expect waited.recent_peak(2, watched) == 0 and not waited.patch_at(2, watched).was_recently_wet()
-  expect waited.peak(watched) == 700 and waited.recent_peak(2, unwatched) == 700
+  expect recent_peak(waited, 2, watched) == 0 and not waited.patch_at(2, watched).was_recently_wet()
+  expect waited.peak(watched) == 700 and recent_peak(waited, 2, unwatched) == 700
 }

@@ -45,8 +45,6 @@ pub type Water {
   // So the claims of Surface's methods apply to every call that a forecast makes.
   claim @surface.is_sound()
 
-pub spec fn Water.ledger_of(self, variant: Variant) -> Ledger { @ledgers[variant] }
-
 pub fn Water.new(city: City, starting_depths: PackedGrid?) -> Water {
   claim result.surface.is_untimed()
 

@@ -2,6 +2,7 @@ import random
 import ./fixtures { city_of, city_on }
 import ./flow { Physics }
 import ./plain_surface { PlainSurface }
+import ./surface { recent_peak }
 
 const west = Cell { x: 0, y: 0 }
 const east = Cell { x: 1, y: 0 }
@@ -94,7 +95,7 @@ fn Water.expect_same(self, variant: Variant, plain: PlainWater) {
     cell = Cell { x: at % plain.surface.width, y: at / plain.surface.width }
     expect alone.surface.depth(cell) == depth
     expect alone.surface.peak(cell) == plain.surface.peak[at]
-    expect alone.surface.recent_peak(variant, cell) == plain.surface.recent_peak[at]
+    expect recent_peak(alone.surface, variant, cell) == plain.surface.recent_peak[at]
     expect alone.surface.flood_time(cell) == plain.surface.flooded_at[at]
   }
 }

@@ -8,6 +8,7 @@ import /src/forecast {
 }
 import /src/grid { Cell }
 import /src/input_json { PumpJson, StormJson, river, tide }
+import /src/surface { recent_peak }
 
 test "pumps that drain a pond never raise a peak by a centimeter" (seed: u32) {
   set_time_limit(120s)
@@ -100,7 +101,7 @@ test "all the water on a tide's line counts, after every step, whatever is pumpe
   })
 
   step_through(yard, plan_for(yard, pumps), progress => {
-    expect progress.water.surface.recent_peak(0, quay) >= progress.water.surface.depth(quay)
+    expect recent_peak(progress.water.surface, 0, quay) >= progress.water.surface.depth(quay)
   })
 }
 
