@@ -26,7 +26,7 @@ test "a street closes when its first cell does, on any of its stretches" {
   var surface = Surface(city.ground, _ => 299)
   var seen = List.filled(2, Sightings {})
   for (x, depth, time) in [(2, 299, 0), (2, 300, 10), (0, 800, 20)] {
-    surface.set_depth(Cell { x, y: 0 }, i32(depth))
+    surface.set_depth(Cell { x, y: 0 }, i32(depth), 0)
     _ = surface.end_spell(calm, 300, i32(time))
     for at, street in both {
       seen[at].add_spell(street, Flood { surface, variant: 0, flood_depth: 300 })

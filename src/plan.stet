@@ -24,7 +24,7 @@ pub fn Plan.begin_step(
   edit water: Water,
   now: Size,
   ms: Milliseconds,
-  variant: Variant = 0,
+  variant: Variant,
 ) {
   // The pumps obey their rules, and nothing else moves any water.
   claim if succeeds {

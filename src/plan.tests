@@ -8,7 +8,7 @@ fn operated(plan_text: Str, start: Size, seconds: Int) -> (Plan, List<Int>) {
   var water = Water(city, none), plan = Plan.read(plan_text, city)
   water.add_from_river(Cell { x: 0, y: 0 }, start)
   for now in 0..seconds * 1000 by 500 {
-    plan.begin_step(edit water, now, 500)
+    plan.begin_step(edit water, now, 500, 0)
     water.step(Physics { cell_size: 10_000, roughness: 0.1 }.step(500))
     plan.end_step(edit water, 500, 0)
   }

@@ -95,7 +95,7 @@ pub fn Surface.new(take ground: Frozen<PackedGrid>, starting_depth: fn(Cell) -> 
 
     for x in 0..surface.ground.width {
       depth = starting_depth(Cell { x, y })
-      if depth > 0 { surface.set_depth(Cell { x, y }, depth) }
+      if depth > 0 { surface.set_depth(Cell { x, y }, depth, 0) }
     }
   }
 
@@ -264,7 +264,7 @@ pub fn Surface.flooded_cells(self) -> Int {
   count
 }
 
-pub fn Surface.set_depth(edit self, cell: Cell, depth: Depth, variant: Variant = 0) {
+pub fn Surface.set_depth(edit self, cell: Cell, depth: Depth, variant: Variant) {
   claim if (old self).is_sound() {
     @is_sound()
       and @has_gained(old self, cell, depth - (old self).depth_of(variant, cell), only(variant))
@@ -381,7 +381,7 @@ fn Surface.wake_around(edit self, spot: Spot) {
 }
 
 // Leaves this much of a cell's depth out of its peak, until it's set again.
-pub fn Surface.set_passing(edit self, cell: Cell, amount: Held, variant: Variant = 0) {
+pub fn Surface.set_passing(edit self, cell: Cell, amount: Held, variant: Variant) {
   claim if (old self).is_sound() {
     @is_sound()
       and @has_depths_of(old self)
@@ -402,7 +402,7 @@ pub fn Surface.set_passing(edit self, cell: Cell, amount: Held, variant: Variant
   }
 }
 
-pub fn Surface.set_barrier(edit self, cell: Cell, barrier: Barrier, variant: Variant = 0) {
+pub fn Surface.set_barrier(edit self, cell: Cell, barrier: Barrier, variant: Variant) {
   claim if (old self).is_sound() {
     @is_sound()
       and @has_depths_of(old self)

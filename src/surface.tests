@@ -62,7 +62,7 @@ test "patches, sleep and territories never alter a depth" (seed: u32) {
         0 => {
           depth = [0, 3, 80_000, 4_000_000, flow.quick_depth - 1, 90_000_001][rng.below(6)]
           expected_store += depth - plain.depth[at]
-          surface.set_depth(cell, i32(depth))
+          surface.set_depth(cell, i32(depth), 0)
           plain.set_depth(at, depth)
         }
         1 => {
@@ -73,7 +73,7 @@ test "patches, sleep and territories never alter a depth" (seed: u32) {
             drawdown: i32(rng.below(2) * 20_000),
           }
 
-          surface.set_barrier(cell, plain.barrier[at])
+          surface.set_barrier(cell, plain.barrier[at], 0)
         }
         else => {
           step = physics.step(100 + rng.below(400))
@@ -101,7 +101,7 @@ test "patches, sleep and territories never alter a depth" (seed: u32) {
 test "a patch wakes when water reaches it, and sleeps once it has dried" {
   var surface = flat(96, 1)
   expect surface.shares() == [0]
-  surface.set_depth(Cell { x: 30, y: 0 }, 60_000)
+  surface.set_depth(Cell { x: 30, y: 0 }, 60_000, 0)
   expect surface.shares() == [1]
   surface.step(physics.step(400))
   _ = surface.end_spell(calm, 1, 0)
@@ -131,8 +131,8 @@ test "rain wakes patches only if the drains can't take it" {
 test "a gate on a patch's border holds from both sides" {
   var surface = flat(64, 1)
   (gate, water) = each((31, 32), (32, 31))
-  surface.set_barrier(Cell { x: gate, y: 0 }, Barrier { crest: 5000 })
-  surface.set_depth(Cell { x: water, y: 0 }, 1_000_000)
+  surface.set_barrier(Cell { x: gate, y: 0 }, Barrier { crest: 5000 }, 0)
+  surface.set_depth(Cell { x: water, y: 0 }, 1_000_000, 0)
   for _ in 0..5 { surface.step(physics.step(400)) }
   expect surface.peak(Cell { x: gate, y: 0 }) == 0
   expect surface.end_spell(calm, 1, 0)[0].stored == 1_000_000
@@ -141,17 +141,17 @@ test "a gate on a patch's border holds from both sides" {
 test "territories are equal in work, and not in patches" {
   var surface = flat(32, 8 * 32)
   for y in 0..31 {
-    for x in 0..32 { surface.set_depth(Cell { x, y }, 1) }
+    for x in 0..32 { surface.set_depth(Cell { x, y }, 1, 0) }
   }
 
-  for y in 48..8 * 32 by 32 { surface.set_depth(Cell { x: 16, y }, 1) }
+  for y in 48..8 * 32 by 32 { surface.set_depth(Cell { x: 16, y }, 1, 0) }
   surface.redraw(2)
   expect surface.shares() == [1, 7]
 }
 
 test "a patch that water never reaches is never built" {
   var surface = flat(96, 1)
-  surface.set_depth(Cell { x: 3, y: 0 }, 60_000)
+  surface.set_depth(Cell { x: 3, y: 0 }, 60_000, 0)
   surface.step(physics.step(400))
   _ = surface.end_spell(calm, 1, 0)
   expect surface.directory.states.count(state => state is :untouched) == 2

@@ -196,7 +196,7 @@ pub spec fn pumped_into(cell: Cell, intake: Cell, outlet: Cell?, amount: Int) ->
 }
 
 // With no outlet, the water leaves the city.
-pub fn Water.pump(edit self, intake: Cell, outlet: Cell?, amount: Depth, variant: Variant = 0) {
+pub fn Water.pump(edit self, intake: Cell, outlet: Cell?, amount: Depth, variant: Variant) {
   claim @surface.has_times_of(old @surface)
 
   // What the intake loses, the outlet gains or the books show. No other cell or variant changes.

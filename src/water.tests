@@ -12,8 +12,8 @@ test "each way in and out has its own line in the books" {
   water.add_from_river(west, 50)
   water.add_tide([east])
   water.hold_tides([-998])
-  water.pump(west, east, 20)
-  water.pump(west, none, 30)
+  water.pump(west, east, 20, 0)
+  water.pump(west, none, 30, 0)
   water.hold_tides([-5000])
   water.end_spell(Weather { rain: 4, drain: 7 }, 1, 0)
   expect water.ledger() == Ledger {
